@@ -1,0 +1,34 @@
+# Notes
+
+## Open questions
+- **May a poll close while a required person hasn't answered?** The brief only rules out a time that
+  they refused or have booked. We wait for their answer too, since otherwise anyone could fill a
+  stranger's calendar. An organizer who can't wait can make that person optional.
+- **Who are "those people" whom closing books?** We book everyone, required or optional, whose yes or
+  "if necessary" for that time still stands. They can't drop out while the meeting stands.
+- **Is a time "workable" before everyone has answered?** We say that it is until it passes, or a
+  required person refuses it or has their answer suspended. There's a second, milder warning for
+  taking a poll's last time that all of its required people have accepted.
+- **How much may a clash give away?** A suspended answer tells a poll that this person is booked then,
+  and a warning tells it that some other poll needs one of its people. Neither says which poll or who
+  else is in it, but in a small group people may guess.
+
+## Rules that always hold
+Who may see and do what:
+- A visitor can only join, sign in or reset a password.
+- Anyone who is signed in can look people up by name, and start a poll. They're then its organizer.
+- A poll's guests, who include its organizer, see its subject, guest list, times and answers.
+- Nobody sees the subject or guest list of a poll they aren't part of. That goes for staff and admins
+  too, who only manage accounts.
+- Only the organizer changes a poll's details, guests or times, or closes, cancels or reopens it.
+- Nobody answers for anyone else.
+
+Meetings:
+- A poll never closes on a time that a required person refused, hasn't answered or has since booked.
+- A poll only closes on one of its own times, and never on one that has already begun.
+- Nobody is booked for a time that they didn't accept.
+- Nobody is ever booked for two meetings at once.
+- A yes or an "if necessary" is suspended exactly while its owner has a meeting that overlaps it.
+- Canceling a meeting restores exactly the answers that it alone had suspended.
+
+## Other rules

@@ -1,0 +1,49 @@
+// A poll as it's saved, and the changes that can be made to one. These functions refuse what would
+// be wrong whoever asked. access.stet says who may ask.
+import calls
+import ../share/schedule { Answer, Minutes, max_guests, max_times }
+
+pub type Status = open | closed | canceled
+
+pub data Guest { is_required: Bool, answers: Map<Moment, Answer> = Map() }
+
+// A time is known by its start, and a poll's length never changes. So an answer from a screen
+// that's out of date is still about the hours that the person saw.
+pub data Poll {
+  organizer_id: Text,
+  minutes: Minutes,
+  status: Status = :open,
+  starts: List<Moment> = [],
+  guests: Map<Text, Guest> = Map(),  // by user id, including the organizer
+}
+
+// This catches a slip in a typed year.
+const furthest_ahead = 5 * 365 * 24h
+
+pub fn Poll.invite(edit self, person_id: Str, is_required: Bool) {
+  if @guests.has(person_id) { fail calls.invalid("That person is already invited.") }
+  if @guests.size >= max_guests {
+    fail calls.invalid("A poll can have up to {max_guests} people.")
+  }
+
+  @guests[person_id] = Guest { is_required }
+}
+
+// An organizer who has to be there is taken to say yes to what they propose.
+pub fn Poll.propose(edit self, start: Moment, now: Moment) {
+  if start <= now {
+    fail calls.invalid("A time that has already passed can't be proposed.")
+  }
+
+  if start > now + furthest_ahead { fail calls.invalid("Propose times in the next five years.") }
+  if start.round_down(1m) != start { fail calls.invalid("A time has to start on a whole minute.") }
+  if @starts.has(start) { fail calls.invalid("That time is already in the poll.") }
+  if @starts.size >= max_times {
+    fail calls.invalid("A poll can have up to {max_times} times.")
+  }
+
+  @starts.push(start)
+  if edit @guests.get(@organizer_id) is some(organizer) and organizer.is_required {
+    organizer.answers[start] = :yes
+  }
+}

@@ -1,0 +1,40 @@
+// Starting a poll.
+import calls
+import server/backend { Tx, User }
+import ../share/schedule { Minutes }
+import ./poll { Poll }
+import ./state { State }
+
+pub data Invitee { key id: Text, is_required: Bool }
+
+pub data Proposal {
+  minutes: Minutes,
+  starts: List<Moment>,
+  is_organizer_required: Bool,
+  invitees: List<Invitee>,
+}
+
+// Returns the new poll's id.
+export mutation create(user: User, edit db: State, edit tx: Tx, proposal: Proposal) -> Text {
+  if proposal.invitees.is_empty() { fail calls.invalid("Invite at least one person.") }
+  if proposal.starts.is_empty() { fail calls.invalid("Propose at least one time.") }
+
+  var new_poll = Poll { organizer_id: user.id, minutes: proposal.minutes }
+  new_poll.invite(user.id, proposal.is_organizer_required)
+  for invitee in proposal.invitees {
+    check_can_be_invited(tx, invitee.id)
+    new_poll.invite(invitee.id, invitee.is_required)
+  }
+
+  for start in proposal.starts { new_poll.propose(start, tx.now) }
+
+  id = tx.new_id()
+  db.add_poll(id, new_poll)
+  id
+}
+
+fn check_can_be_invited(tx: Tx, person_id: Str) {
+  if tx.members.get(person_id)?.disabled != false {
+    fail calls.invalid("Someone you've chosen doesn't have an account here any more.")
+  }
+}

@@ -3,6 +3,9 @@ import time
 import server/scenarios { TestClient }
 import ./account { joined, signed_in }
 import ./people { id_of }
+import ./poll_page { PollPage }
+import ./polls { Invitee, Proposal }
+import ./topic { Details }
 
 // A time in March 2027, in UTC.
 pub fn march(day: Int, hour: Int, minute: Int = 0) -> Moment {
@@ -16,3 +19,33 @@ pub fn member(name: Str) -> Member {
   client = joined(name)
   Member { id: id_of(signed_in("admin"), name), client }
 }
+
+// A poll for an hour's meeting, which the organizer has to attend.
+pub fn proposal_for(
+  subject: Str,
+  starts: [Moment],
+  required: [Member] = [],
+  optional: [Member] = [],
+) -> Proposal {
+  invitees = required.map(it => Invitee { id: it.id, is_required: true })
+    + optional.map(it => Invitee { id: it.id, is_required: false })
+  Proposal {
+    details: Details { subject },
+    minutes: 60,
+    starts,
+    is_organizer_required: true,
+    invitees,
+  }
+}
+
+pub fn Member.start_poll(
+  self,
+  subject: Str,
+  starts: [Moment],
+  required: [Member] = [],
+  optional: [Member] = [],
+) -> Text {
+  @client.send(Server.polls.create(proposal_for(subject, starts, required, optional)))
+}
+
+pub fn Member.page(self, id: Str) -> PollPage { @client.send(Server.poll_page.get(id)) }

@@ -4,10 +4,12 @@ import server/backend { Tx, User }
 import ../share/schedule { Minutes }
 import ./poll { Poll }
 import ./state { State }
+import ./topic { Details }
 
 pub data Invitee { key id: Text, is_required: Bool }
 
 pub data Proposal {
+  details: Details,
   minutes: Minutes,
   starts: List<Moment>,
   is_organizer_required: Bool,
@@ -30,6 +32,7 @@ export mutation create(user: User, edit db: State, edit tx: Tx, proposal: Propos
 
   id = tx.new_id()
   db.add_poll(id, new_poll)
+  db.put_topic(id, proposal.details.topic())
   id
 }
 

@@ -1,10 +1,16 @@
 // What the server saves, and the rules that it follows. Rows are held in memory, and each change is
 // synced to a log on disk before the reply is sent.
+part access
+part rules
+
+import calls
 import server/members
+import server/private_rows { Private }
 import server/saved_state
 import server/store
 import ./poll { Poll }
 import ./roles { Role }
+import ./topic { Topic }
 
 // A form shows the message that follows each `where`.
 pub type UserName = Text
@@ -15,6 +21,8 @@ pub type State {
   // By user id. Show these to others, and not email addresses.
   pub names: store.Table<Text, UserName> = store.Table(),
   polls: store.Table<Text, Poll> = store.Table(),  // by id
+  // By the poll's id, which is also each row's owner.
+  topics: store.Table<Text, Private<Topic>> = store.Table(),
 }
 
 pub State is store.Tables
@@ -41,7 +49,7 @@ pub State is saved_state.Stored {
   // nothing is saved.
   fn rules(before: State, after: State, edit tx: saved_state.Tx) {
     // A new table won't compile until it's listed here. Give it a rule, or write `name: _`.
-    State { names, polls } = after
+    State { names, polls: _, topics: _ } = after
 
     only_own_name = names.all_changes(before.names, (member_id, _, _) => member_id == tx.user_id)
     tx.guard_rule(
@@ -49,10 +57,25 @@ pub State is saved_state.Stored {
       only_own_name or tx.role >= Role.staff.rank(),
     )
 
-    by_organizer = polls.all_new_values(before.polls, it => it.organizer_id, id => id == tx.user_id)
-    kept_by_organizer = tx.keeps_rule("nobody starts a poll in someone else's name", by_organizer)
-    proved require kept_by_organizer
+    // rules.stet has the rest. Each is tested as a change is saved, and proved of every mutation.
+    kept_organizers = tx.keeps_rule(
+      "nobody starts a poll in someone else's name",
+      only_organizers_start_polls(before, after, tx.user_id),
+    )
+    proved require kept_organizers
+
+    kept_topics = tx.keeps_rule(
+      "only its organizer says what a poll is about",
+      only_organizers_set_topics(before, after, tx.user_id),
+    )
+    proved require kept_topics
   }
 }
 
+// ## Changing rows
+
 pub fn State.add_poll(edit self, id: Str, take new_poll: Poll) { @polls.insert(id, new_poll) }
+
+pub fn State.put_topic(edit self, id: Str, take changed: Topic) {
+  @topics.put(id, Private(id, changed))
+}

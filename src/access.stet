@@ -1,0 +1,25 @@
+// Who may see and do what. State's tables are private, so queries and mutations get their rows from
+// these functions, and don't test the user themselves.
+part of state
+
+// To anyone who isn't part of it, a poll looks just like one that doesn't exist.
+pub fn State.poll_for(self, user_id: Str, id: Str) -> Poll {
+  claim succeeds == @is_part_of(user_id, id)
+  claim if succeeds { identical(@polls.row(id), some(result)) }
+
+  if @polls.get(id) is some(found) and found.guests.has(user_id) { return found }
+  fail calls.not_found("There's no such poll, or you aren't part of it.")
+}
+
+// This is the only way to read a subject.
+pub fn State.topic_for(self, user_id: Str, id: Str) -> Topic {
+  claim if succeeds { @is_part_of(user_id, id) }
+
+  _ = @poll_for(user_id, id)
+  stored = @topics.get(id) else panic("a poll is saved with its topic")
+  stored.read(private_rows.read_as(id)) else panic("a topic's owner is its poll")
+}
+
+spec fn State.is_part_of(self, user_id: Str, id: Str) -> Bool {
+  @polls.row(id) is some(saved) and saved.guests.has(user_id)
+}

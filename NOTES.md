@@ -32,3 +32,7 @@ Meetings:
 - Canceling a meeting restores exactly the answers that it alone had suspended.
 
 ## Other rules
+- A poll has up to 30 times and 50 people. Its meeting lasts from 5 minutes to 12 hours, and that
+  can't be changed later. Times start on a whole minute, within the next five years.
+- Proposing a time is the organizer's own yes to it, unless they've made themselves optional.
+- An answer can be changed until the poll closes or that time begins, but it can't be left blank again.

@@ -23,3 +23,12 @@ pub fn State.topic_for(self, user_id: Str, id: Str) -> Topic {
 spec fn State.is_part_of(self, user_id: Str, id: Str) -> Bool {
   @polls.row(id) is some(saved) and saved.guests.has(user_id)
 }
+
+pub fn State.turnout(self, asking: Poll, start: Moment) -> Turnout {
+  replies = asking.guests.map((person_id, guest) => {
+    answer = guest.answers.get(start)
+    Reply { person_id, is_required: guest.is_required, answer, is_suspended: false }
+  })
+
+  Turnout { span: asking.span(start), replies }
+}

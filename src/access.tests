@@ -47,7 +47,8 @@ fn set_up_users(name: Str) -> Customer {
   ((clerk, _), (leaver, leaver_id)) =
     (invited("clerk-{name}", :staff), invited("left-{name}", :staff))
   colleague = member("{name}-colleague")
-  _ = user.start_poll("{name}'s budget", [march(2, 12)], required: [copy colleague])
+  id = user.start_poll("{name}'s budget", [march(2, 12), march(2, 14)], required: [copy colleague])
+  user.answer(id, march(2, 12), :if_necessary)
   Customer {
     people: [user.client, colleague.client],
     staff: [copy admin, copy clerk],  // They may see every user's data.

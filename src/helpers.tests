@@ -1,9 +1,11 @@
 // What the tests share. A scene starts on Monday, March 1, 2027, just after 09:00 UTC.
 import time
 import server/scenarios { TestClient }
+import ../share/schedule { Answer }
 import ./account { joined, signed_in }
+import ./answers { TimeId }
 import ./people { id_of }
-import ./poll_page { PollPage }
+import ./poll_page { PollPage, ShownTime }
 import ./polls { Invitee, Proposal }
 import ./topic { Details }
 
@@ -49,3 +51,23 @@ pub fn Member.start_poll(
 }
 
 pub fn Member.page(self, id: Str) -> PollPage { @client.send(Server.poll_page.get(id)) }
+
+pub fn Member.time(self, id: Str, start: Moment) -> ShownTime {
+  @page(id).times.first_where(it => it.start == start) else panic("the poll has no such time")
+}
+
+pub fn Member.answer(self, poll_id: Str, start: Moment, answer: Answer) {
+  @client.send(Server.answers.set(TimeId { poll_id, start }, answer))
+}
+
+// A time's verdict and everyone's answers, as in "waiting: yes, -, (yes)". The organizer's is
+// first, and one that's suspended is in parentheses.
+pub fn Member.replies(self, id: Str, start: Moment) -> Text {
+  shown = @time(id, start)
+  words = shown.turnout.replies.map(reply => {
+    word = reply.answer?.name else "-"
+    if reply.is_suspended { "({word})" } else { "{word}" }
+  })
+
+  "{shown.verdict.name}: {words.join(", ")}"
+}

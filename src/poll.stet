@@ -1,7 +1,7 @@
 // A poll as it's saved, and the changes that can be made to one. These functions refuse what would
 // be wrong whoever asked. access.stet says who may ask.
 import calls
-import ../share/schedule { Answer, Minutes, max_guests, max_times }
+import ../share/schedule { Answer, Minutes, Span, max_guests, max_times }
 
 pub type Status = open | closed | canceled
 
@@ -15,6 +15,38 @@ pub data Poll {
   status: Status = :open,
   starts: List<Moment> = [],
   guests: Map<Text, Guest> = Map(),  // by user id, including the organizer
+}
+
+pub fn Poll.span(self, start: Moment) -> Span { Span { start, end: start + @minutes * 1m } }
+
+pub fn Poll.answer_of(self, person_id: Str, start: Moment) -> Answer? {
+  (try @guests.get(person_id)).answers.get(start)
+}
+
+// Whether this person could still answer for this time, and hasn't.
+pub fn Poll.awaits(self, person_id: Str, start: Moment, now: Moment) -> Bool {
+  @starts.has(start) and now < start and @answer_of(person_id, start) is none
+}
+
+pub fn Poll.check_is_open(self) {
+  match @status {
+    :open => {}
+    :closed => fail calls.invalid("This poll has closed, and its meeting is booked.")
+    :canceled => fail calls.invalid("This poll has been canceled.")
+  }
+}
+
+pub fn Poll.check_offers(self, start: Moment, now: Moment) {
+  @check_is_open()
+  if not @starts.has(start) { fail calls.invalid("That time is no longer in the poll.") }
+  if start <= now { fail calls.invalid("That time has already passed.") }
+}
+
+pub fn Poll.answer(edit self, person_id: Str, start: Moment, answer: Answer, now: Moment) {
+  require @guests.has(person_id)
+
+  @check_offers(start, now)
+  @guests[person_id].answers[start] = answer
 }
 
 // This catches a slip in a typed year.
@@ -46,4 +78,20 @@ pub fn Poll.propose(edit self, start: Moment, now: Moment) {
   if edit @guests.get(@organizer_id) is some(organizer) and organizer.is_required {
     organizer.answers[start] = :yes
   }
+}
+
+// ## For proofs
+
+pub spec fn Poll.is_new_from(self, user_id: Str) -> Bool {
+  @organizer_id == user_id
+    and @status == :open
+    and every id, guest in @guests { id == user_id or guest.answers.is_empty() }
+}
+
+pub spec fn Poll.differs_only_in_answers_of(self, user_id: Str, other: Poll) -> Bool {
+  identical(self, Poll { ..other, guests: @guests })
+    and @guests.get(user_id)?.is_required == other.guests.get(user_id)?.is_required
+    and every id: Text {
+      id == user_id or identical(@guests.get(id), other.guests.get(id))
+    }
 }

@@ -24,11 +24,17 @@ export mutation create(user: User, edit db: State, edit tx: Tx, proposal: Propos
   var new_poll = Poll { organizer_id: user.id, minutes: proposal.minutes }
   new_poll.invite(user.id, proposal.is_organizer_required)
   for invitee in proposal.invitees {
+    invariant new_poll.is_new_from(user.id)
+
     check_can_be_invited(tx, invitee.id)
     new_poll.invite(invitee.id, invitee.is_required)
   }
 
-  for start in proposal.starts { new_poll.propose(start, tx.now) }
+  for start in proposal.starts {
+    invariant new_poll.is_new_from(user.id)
+
+    new_poll.propose(start, tx.now)
+  }
 
   id = tx.new_id()
   db.add_poll(id, new_poll)

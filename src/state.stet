@@ -8,7 +8,8 @@ import server/members
 import server/private_rows { Private }
 import server/saved_state
 import server/store
-import ./poll { Poll }
+import ../share/turnout { Reply, Turnout }
+import ./poll { Guest, Poll }
 import ./roles { Role }
 import ./topic { Topic }
 
@@ -69,12 +70,19 @@ pub State is saved_state.Stored {
       only_organizers_set_topics(before, after, tx.user_id),
     )
     proved require kept_topics
+
+    kept_answers = tx.keeps_rule(
+      "nobody answers for anyone else",
+      others_answers_are_untouched(before, after, tx.user_id),
+    )
+    proved require kept_answers
   }
 }
 
 // ## Changing rows
 
 pub fn State.add_poll(edit self, id: Str, take new_poll: Poll) { @polls.insert(id, new_poll) }
+pub fn State.put_poll(edit self, id: Str, take changed: Poll) { @polls.put(id, changed) }
 
 pub fn State.put_topic(edit self, id: Str, take changed: Topic) {
   @topics.put(id, Private(id, changed))

@@ -18,9 +18,39 @@ test "only staff can set someone else's name" {
   expect is_allowed("bo", Role.staff.rank(), current => current.names.put("ann", "Ann"))
 }
 
-fn anns_poll() -> Poll { Poll { organizer_id: "ann", minutes: 60 } }
+const noon = Moment.epoch() + 12h
+
+// Ann and Bo are required, and have said yes to noon. Cy is optional, and hasn't answered.
+fn anns_poll() -> Poll {
+  var sample = Poll { organizer_id: "ann", minutes: 60, starts: [noon] }
+  for id in ["ann", "bo"] {
+    sample.guests[id] = Guest { is_required: true }
+    sample.guests[id].answers[noon] = :yes
+  }
+
+  sample.guests["cy"] = Guest { is_required: false }
+  sample
+}
+
+fn may_edit_poll(user_id: Str, make_edit: fn(edit Poll)) -> Bool {
+  is_allowed(user_id, db => _ = db.polls.update("1", make_edit))
+}
 
 test "nobody starts a poll in someone else's name" {
-  expect is_allowed("ann", db => db.polls.put("2", anns_poll()))
-  expect not is_allowed("bo", db => db.polls.put("2", anns_poll()))
+  blank = Poll { organizer_id: "ann", minutes: 60 }
+  expect is_allowed("ann", db => db.polls.put("2", blank))
+  expect not is_allowed("bo", db => db.polls.put("2", blank))
+}
+
+test "only its organizer says what a poll is about" {
+  expect is_allowed("ann", db => db.put_topic("1", Topic { subject: "Budget" }))
+  expect not is_allowed("bo", db => db.put_topic("1", Topic { subject: "Budget" }))
+}
+
+test "nobody answers for anyone else, not even the organizer" {
+  expect may_edit_poll("bo", it => it.guests["bo"].answers[noon] = :no)
+  expect not may_edit_poll("ann", it => it.guests["bo"].answers[noon] = :no)
+  expect not may_edit_poll("ann", it => it.guests["cy"].answers[noon] = :yes)
+  expect not may_edit_poll("ann", it => it.guests["bo"].answers.clear())
+  expect not is_allowed("ann", db => db.polls.put("2", anns_poll()))
 }

@@ -1,0 +1,27 @@
+// Who can come at one of a poll's times, and whether the poll could close on it.
+import ./schedule { Answer, Span }
+
+// An answer is suspended while its owner is booked for a meeting that overlaps it.
+pub data Reply { key person_id: Text, is_required: Bool, answer: Answer?, is_suspended: Bool }
+
+pub fn accepts(answer: Answer?) -> Bool { answer is some(:yes | :if_necessary) }
+
+pub fn Reply.can_come(self) -> Bool { accepts(@answer) and not @is_suspended }
+pub fn Reply.cannot_come(self) -> Bool { @answer == :no or @is_suspended }
+
+pub data Turnout { span: Span, replies: List<Reply> }
+
+// These go from best to worst, and the ranking follows their order.
+pub table Verdict | is_workable: Bool {
+  agreed          | true  // Everyone who is required can come.
+  waiting         | true  // Someone who is required has yet to answer.
+  ruled_out       | false
+  passed          | false
+}
+
+pub fn Turnout.verdict(self, now: Moment) -> Verdict {
+  if @span.start <= now { return :passed }
+  if @replies.any(it => it.is_required and it.cannot_come()) { return :ruled_out }
+  if @replies.any(it => it.is_required and it.answer is none) { return :waiting }
+  :agreed
+}

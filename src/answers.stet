@@ -1,0 +1,27 @@
+// Answering a poll.
+import server/backend { Now, User }
+import ../share/schedule { Answer }
+import ./state { State }
+
+pub data TimeId { poll_id: Text, start: Moment }
+
+export mutation set(user: User, edit db: State, now: Now, time: TimeId, answer: Answer) {
+  var answered = db.poll_for(user.id, time.poll_id)
+  answered.answer(user.id, time.start, answer, now)
+  db.put_poll(time.poll_id, answered)
+}
+
+// Says no to those of `starts` that still need an answer. The page names the times that it showed,
+// so one that has been added since isn't refused unseen.
+export mutation decline_rest(user: User, edit db: State, now: Now, id: Text, starts: List<Moment>) {
+  var answered = db.poll_for(user.id, id)
+  answered.check_is_open()
+  spec saved = answered
+  for start in starts {
+    invariant answered.differs_only_in_answers_of(user.id, saved)
+
+    if answered.awaits(user.id, start, now) { answered.answer(user.id, start, :no, now) }
+  }
+
+  db.put_poll(id, answered)
+}

@@ -36,3 +36,7 @@ Meetings:
   can't be changed later. Times start on a whole minute, within the next five years.
 - Proposing a time is the organizer's own yes to it, unless they've made themselves optional.
 - An answer can be changed until the poll closes or that time begins, but it can't be left blank again.
+- Back-to-back meetings don't clash.
+- A yes that's given while its owner is booked is kept, and is suspended from the start.
+- A poll only learns that someone is booked at times that they've accepted in it, so inviting a person
+  reveals nothing of their calendar.

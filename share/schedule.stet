@@ -11,6 +11,10 @@ pub type Answer = yes | if_necessary | no
 
 pub data Span { start: Moment, end: Moment }
 
+pub fn Span.new(start: Moment, minutes: Minutes) -> Span {
+  Span { start, end: start + minutes * 1m }
+}
+
 // Back-to-back meetings don't overlap.
 pub fn Span.overlaps(self, other: Span) -> Bool {
   // The rules and the code both call this, so only this claim would notice a mistake in it.

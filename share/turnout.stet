@@ -11,6 +11,11 @@ pub fn Reply.cannot_come(self) -> Bool { @answer == :no or @is_suspended }
 
 pub data Turnout { span: Span, replies: List<Reply> }
 
+// The people whom closing on this time would book.
+pub fn Turnout.attendees(self) -> List<Text> {
+  @replies.filter(it => it.can_come()).map(it => it.person_id)
+}
+
 // These go from best to worst, and the ranking follows their order.
 pub table Verdict | is_workable: Bool {
   agreed          | true  // Everyone who is required can come.

@@ -11,6 +11,22 @@ pub fn State.poll_for(self, user_id: Str, id: Str) -> Poll {
   fail calls.not_found("There's no such poll, or you aren't part of it.")
 }
 
+pub fn State.organized_poll(self, user_id: Str, id: Str) -> Poll {
+  found = @poll_for(user_id, id)
+  if found.organizer_id != user_id {
+    fail calls.forbidden("Only the poll's organizer can do that.")
+  }
+
+  found
+}
+
+pub fn State.meeting_for(self, user_id: Str, id: Str) -> Meeting? {
+  claim if succeeds { @is_part_of(user_id, id) }
+
+  _ = @poll_for(user_id, id)
+  @meetings.get(id)
+}
+
 // This is the only way to read a subject.
 pub fn State.topic_for(self, user_id: Str, id: Str) -> Topic {
   claim if succeeds { @is_part_of(user_id, id) }
@@ -22,13 +38,4 @@ pub fn State.topic_for(self, user_id: Str, id: Str) -> Topic {
 
 spec fn State.is_part_of(self, user_id: Str, id: Str) -> Bool {
   @polls.row(id) is some(saved) and saved.guests.has(user_id)
-}
-
-pub fn State.turnout(self, asking: Poll, start: Moment) -> Turnout {
-  replies = asking.guests.map((person_id, guest) => {
-    answer = guest.answers.get(start)
-    Reply { person_id, is_required: guest.is_required, answer, is_suspended: false }
-  })
-
-  Turnout { span: asking.span(start), replies }
 }

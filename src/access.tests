@@ -2,6 +2,7 @@ import server/access_test { Customer }
 import server/scenarios { anonymous }
 import server/two_worlds
 import ./account { joined, signed_in }
+import ./answers
 import ./helpers { march, member }
 import ./main { play }
 import ./people { invited }
@@ -49,6 +50,8 @@ fn set_up_users(name: Str) -> Customer {
   colleague = member("{name}-colleague")
   id = user.start_poll("{name}'s budget", [march(2, 12), march(2, 14)], required: [copy colleague])
   user.answer(id, march(2, 12), :if_necessary)
+  user.client.send(Server.answers.decline_rest(id, [march(2, 12), march(2, 14)]))
+  user.close(user.agreed_poll("{name}'s review", [march(3, 12)], [colleague]), march(3, 12))
   Customer {
     people: [user.client, colleague.client],
     staff: [copy admin, copy clerk],  // They may see every user's data.

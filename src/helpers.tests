@@ -1,9 +1,11 @@
 // What the tests share. A scene starts on Monday, March 1, 2027, just after 09:00 UTC.
+import calls { Seen }
 import time
 import server/scenarios { TestClient }
 import ../share/schedule { Answer }
 import ./account { joined, signed_in }
 import ./answers { TimeId }
+import ./closing
 import ./people { id_of }
 import ./poll_page { PollPage, ShownTime }
 import ./polls { Invitee, Proposal }
@@ -70,4 +72,18 @@ pub fn Member.replies(self, id: Str, start: Moment) -> Text {
   })
 
   "{shown.verdict.name}: {words.join(", ")}"
+}
+
+// A poll in which everyone is required, and has said yes to every time.
+pub fn Member.agreed_poll(self, subject: Str, starts: [Moment], guests: [Member]) -> Text {
+  id = @start_poll(subject, starts, required: guests)
+  for guest in guests {
+    for start in starts { guest.answer(id, start, :yes) }
+  }
+
+  id
+}
+
+pub fn Member.close(self, id: Str, start: Moment) {
+  @client.send(Server.closing.close(Seen.of(@time(id, start).plan)))
 }

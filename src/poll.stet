@@ -17,7 +17,7 @@ pub data Poll {
   guests: Map<Text, Guest> = Map(),  // by user id, including the organizer
 }
 
-pub fn Poll.span(self, start: Moment) -> Span { Span { start, end: start + @minutes * 1m } }
+pub fn Poll.span(self, start: Moment) -> Span { Span(start, @minutes) }
 
 pub fn Poll.answer_of(self, person_id: Str, start: Moment) -> Answer? {
   (try @guests.get(person_id)).answers.get(start)

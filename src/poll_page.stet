@@ -1,15 +1,18 @@
 // One poll, as one of its guests sees it.
 import server/backend { Now, User }
-import ../share/schedule { Minutes }
+import ../share/schedule { Minutes, Span }
 import ../share/turnout { Turnout, Verdict }
 import ./account
-import ./poll { Status }
+import ./closing { Plan }
+import ./poll { Poll, Status }
 import ./state { State }
 import ./topic { Details }
 
 pub data ShownGuest { key id: Text, name: Text, is_required: Bool }
 
-pub data ShownTime { key start: Moment, turnout: Turnout, verdict: Verdict }
+pub data ShownTime { key start: Moment, turnout: Turnout, verdict: Verdict, plan: Plan }
+
+pub data Booking { span: Span, attendees: List<Text> }
 
 pub data PollPage {
   id: Text,
@@ -19,7 +22,8 @@ pub data PollPage {
   my_id: Text,
   organizer_id: Text,
   guests: List<ShownGuest>,
-  times: List<ShownTime>,  // earliest first
+  times: List<ShownTime>,  // earliest first, and only while the poll is open
+  booking: Booking?,
 }
 
 export query get(user: User, db: State, now: Now, id: Text) -> PollPage {
@@ -32,11 +36,6 @@ export query get(user: User, db: State, now: Now, id: Text) -> PollPage {
     }
   })
 
-  times = saved.starts.sorted().map(start => {
-    expected = db.turnout(saved, start)
-    ShownTime { start, turnout: expected, verdict: expected.verdict(now) }
-  })
-
   PollPage {
     id,
     details: db.topic_for(user.id, id).details(),
@@ -45,6 +44,20 @@ export query get(user: User, db: State, now: Now, id: Text) -> PollPage {
     my_id: user.id,
     organizer_id: saved.organizer_id,
     guests,
-    times,
+    times: if saved.status == :open { shown_times(db, id, saved, now) } else { [] },
+    booking: db.meeting_for(user.id, id)
+      .map(it => Booking { span: it.span(), attendees: it.attendees }),
   }
+}
+
+fn shown_times(db: State, id: Str, saved: Poll, now: Moment) -> List<ShownTime> {
+  saved.starts.sorted().map(start => {
+    expected = db.turnout(saved, start)
+    ShownTime {
+      start,
+      turnout: expected,
+      verdict: expected.verdict(now),
+      plan: closing.plan_for(id, expected),
+    }
+  })
 }

@@ -4,6 +4,7 @@ import server/http
 import ./account
 import ./account_mail
 import ./answers
+import ./closing
 import ./people
 import ./poll_page
 import ./polls
@@ -21,6 +22,7 @@ pub fn config() -> http.Config {
 pub fn add(edit router: backend.Router) {
   account.add_routes(edit router)
   answers.add_routes(edit router)
+  closing.add_routes(edit router)
   people.add_routes(edit router)
   poll_page.add_routes(edit router)
   polls.add_routes(edit router)

@@ -1,8 +1,22 @@
 // The rules that `State.rules` holds every change to.
 part of state
 
-fn only_organizers_start_polls(before: State, after: State, user_id: Str) -> Bool {
+// All that anyone else can change is an answer.
+fn only_organizers_change_polls(before: State, after: State, user_id: Str) -> Bool {
   after.polls.all_new_values(before.polls, it => it.organizer_id, id => id == user_id)
+    and after.polls.all_changes(before.polls, (_, old_poll, new_poll) => {
+      was = old_poll else return true
+      was.organizer_id == user_id or (new_poll is some(changed) and asks_the_same(was, changed))
+    })
+}
+
+fn asks_the_same(was: Poll, changed: Poll) -> Bool {
+  was.organizer_id == changed.organizer_id
+    and was.minutes == changed.minutes
+    and was.status == changed.status
+    and was.starts == changed.starts
+    and was.guests.all((id, _) => changed.guests.has(id))
+    and changed.guests.all((id, guest) => was.guests.get(id)?.is_required == guest.is_required)
 }
 
 fn only_organizers_set_topics(before: State, after: State, user_id: Str) -> Bool {
@@ -26,4 +40,51 @@ fn keeps_answers(old_guest: Guest?, guest: Guest, starts: [Moment]) -> Bool {
   was = old_guest else return guest.answers.is_empty()
   guest.answers.all((start, answer) => was.answers.get(start) == answer)
     and was.answers.all((start, _) => guest.answers.has(start) or not starts.has(start))
+}
+
+fn meetings_are_agreed(before: State, after: State, now: Moment) -> Bool {
+  after.meetings.all_changes(before.meetings, (id, _, new_meeting) => {
+    booked = new_meeting else return true
+    asked = before.polls.get(id) else return false
+    asked.status == :open
+      and asked.starts.has(booked.start)
+      and asked.minutes == booked.minutes
+      and now < booked.start
+      and asked.guests.all(
+        (person_id, guest) => not guest.is_required or booked.attendees.has(person_id)
+      )
+      and booked.attendees.all(
+        it => asked.answer_of(it, booked.start) is some(:yes | :if_necessary)
+      )
+  })
+}
+
+fn meetings_match_polls(before: State, after: State) -> Bool {
+  after.polls.all_changes(before.polls, (id, old_poll, new_poll) => {
+    (old_poll?.status == :closed) == (new_poll?.status == :closed) or after.meeting_matches_poll(id)
+  }) and after.meetings.all_changes(before.meetings, (id, _, _) => after.meeting_matches_poll(id))
+}
+
+fn State.meeting_matches_poll(self, id: Str) -> Bool {
+  @meetings.has(id) == (@polls.get(id)?.status == :closed)
+}
+
+fn new_meetings_are_clear(before: State, after: State) -> Bool {
+  after.meetings.all_changes(before.meetings, (id, _, new_meeting) => {
+    after.is_clear(id, new_meeting else return true)
+  })
+}
+
+fn State.is_clear(self, id: Str, booked: Meeting) -> Bool {
+  claim result == every other_id: Text {
+    if other_id != id
+        and @meetings.row(other_id) is some(other)
+        and other.span().overlaps(booked.span()) {
+      every person_id in booked.attendees { not other.attendees.has(person_id) }
+    }
+  }
+
+  @meetings_during(booked.span()).all(((other_id, other)) => {
+    other_id == id or not booked.attendees.any(it => other.attendees.has(it))
+  })
 }

@@ -1,6 +1,7 @@
 // What the server saves, and the rules that it follows. Rows are held in memory, and each change is
 // synced to a log on disk before the reply is sent.
 part access
+part bookings
 part rules
 
 import calls
@@ -8,7 +9,9 @@ import server/members
 import server/private_rows { Private }
 import server/saved_state
 import server/store
-import ../share/turnout { Reply, Turnout }
+import ../share/schedule { Span, max_minutes }
+import ../share/turnout { Reply, Turnout, accepts }
+import ./meeting { Meeting, MeetingIndexes }
 import ./poll { Guest, Poll }
 import ./roles { Role }
 import ./topic { Topic }
@@ -24,6 +27,8 @@ pub type State {
   polls: store.Table<Text, Poll> = store.Table(),  // by id
   // By the poll's id, which is also each row's owner.
   topics: store.Table<Text, Private<Topic>> = store.Table(),
+  // By the poll's id.
+  meetings: store.Table<Text, Meeting, store.InMemory, MeetingIndexes> = store.Table(),
 }
 
 pub State is store.Tables
@@ -50,7 +55,7 @@ pub State is saved_state.Stored {
   // nothing is saved.
   fn rules(before: State, after: State, edit tx: saved_state.Tx) {
     // A new table won't compile until it's listed here. Give it a rule, or write `name: _`.
-    State { names, polls: _, topics: _ } = after
+    State { names, polls: _, topics: _, meetings: _ } = after
 
     only_own_name = names.all_changes(before.names, (member_id, _, _) => member_id == tx.user_id)
     tx.guard_rule(
@@ -60,8 +65,8 @@ pub State is saved_state.Stored {
 
     // rules.stet has the rest. Each is tested as a change is saved, and proved of every mutation.
     kept_organizers = tx.keeps_rule(
-      "nobody starts a poll in someone else's name",
-      only_organizers_start_polls(before, after, tx.user_id),
+      "only its organizer starts or changes a poll",
+      only_organizers_change_polls(before, after, tx.user_id),
     )
     proved require kept_organizers
 
@@ -76,6 +81,23 @@ pub State is saved_state.Stored {
       others_answers_are_untouched(before, after, tx.user_id),
     )
     proved require kept_answers
+
+    kept_closing = tx.keeps_rule(
+      "a poll closes on a time that's still to come, with everyone required, and only those who accepted",
+      meetings_are_agreed(before, after, tx.now),
+    )
+    proved require kept_closing
+  }
+
+  // These are proved too, and a release tests them on the rows that it starts with.
+  fn invariants(before: State, after: State, edit checks: saved_state.Checks) {
+    kept_in_step =
+      checks.keeps_rule("just the closed polls have meetings", meetings_match_polls(before, after))
+    proved require kept_in_step
+
+    kept_apart =
+      checks.keeps_rule("nobody is booked twice at once", new_meetings_are_clear(before, after))
+    proved require kept_apart
   }
 }
 

@@ -1,0 +1,58 @@
+// Who is booked when. That an answer is suspended is never saved, but worked out from the meetings
+// each time, so there's nothing to forget when one is booked or canceled.
+part of state
+
+// Each is paired with its poll's id.
+fn State.meetings_during(self, span: Span) -> List<(Text, Meeting)> {
+  claim every (id, found) in result {
+    identical(@meetings.row(id), some(found)) and found.span().overlaps(span)
+  }
+
+  claim every id: Text {
+    if @meetings.row(id) is some(saved) and saved.span().overlaps(span) {
+      result.any(it => it.0 == id)
+    }
+  }
+
+  nearby = @meetings.all_by(it => it.start).from(span.start - max_minutes * 1m).before(span.end)
+  nearby.to_list().filter(it => it.1.span().overlaps(span))
+}
+
+// All that this tells a poll about other meetings is which of its own answers they suspend. So
+// inviting someone reveals nothing of their calendar.
+pub fn State.turnout(self, asking: Poll, start: Moment) -> Turnout {
+  claim result.replies.map(it => it.person_id) == asking.guests.keys()
+  claim every reply in result.replies {
+    reply.answer == asking.answer_of(reply.person_id, start)
+      and reply.is_suspended == @is_suspended(asking, reply.person_id, start)
+  }
+
+  span = asking.span(start)
+  overlapping = @meetings_during(span)
+  replies = asking.guests.map((person_id, guest) => {
+    answer = guest.answers.get(start)
+    is_suspended = accepts(answer) and overlapping.any(it => it.1.attendees.has(person_id))
+    Reply { person_id, is_required: guest.is_required, answer, is_suspended }
+  })
+
+  Turnout { span, replies }
+}
+
+pub fn State.book(edit self, id: Str, take booked: Meeting) {
+  _ = @polls.update(id, it => it.status = :closed)
+  @meetings.put(id, booked)
+}
+
+// ## For proofs
+
+// Whether the meeting `id` suspends this person's answer for one of a poll's times.
+spec fn State.suspends(self, id: Str, asking: Poll, person_id: Str, start: Moment) -> Bool {
+  asking.answer_of(person_id, start) is some(:yes | :if_necessary)
+    and @meetings.row(id) is some(booked)
+    and booked.attendees.has(person_id)
+    and booked.span().overlaps(asking.span(start))
+}
+
+spec fn State.is_suspended(self, asking: Poll, person_id: Str, start: Moment) -> Bool {
+  any id: Text { @suspends(id, asking, person_id, start) }
+}

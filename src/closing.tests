@@ -1,0 +1,108 @@
+import tasks
+import server/scenarios { kill, start, wait }
+import ./helpers { march, member, proposal_for }
+import ./main { play }
+import ./polls { Proposal }
+
+with scenarios
+
+test "a poll closes only once everyone who is required has accepted, and only by its organizer" {
+  play(() => {
+    (ann, bo, mal, noon) = (member("Ann"), member("Bo"), member("Mal"), march(2, 12))
+    id = ann.start_poll("Budget", [noon], required: [copy bo])
+    expect ann.close(id, noon) fails e
+      and e.message == "Bo is required, and hasn't answered for that time."
+    bo.answer(id, noon, :no)
+    expect ann.close(id, noon) fails e and e.message == "Bo is required, and said no to that time."
+    bo.answer(id, noon, :if_necessary)
+
+    closing = Server.closing.close(Seen.of(ann.time(id, noon).plan))
+    expect bo.client.send(closing) fails e and e.message == "Only the poll's organizer can do that."
+    expect mal.client.send(closing) fails e and e.kind is :not_found
+    ann.client.send(closing)
+    expect ann.client.send(closing) fails e and e.message.contains("has closed")
+    expect bo.answer(id, noon, :no) fails e and e.message.contains("has closed")
+  })
+}
+
+test "a poll doesn't close on a time that has begun" {
+  play(() => {
+    (ann, bo, ten) = (member("Ann"), member("Bo"), march(1, 10))
+    id = ann.agreed_poll("Budget", [ten], [bo])
+    wait(1h)
+    expect ann.close(id, ten) fails e and e.message == "That time has already passed."
+  })
+}
+
+test "closing suspends the answers that overlap the meeting, and not those that touch it" {
+  play(() => {
+    (ann, bo, cy, noon) = (member("Ann"), member("Bo"), member("Cy"), march(2, 12))
+    times = [noon - 60m, noon - 59m, noon + 59m, noon + 60m]
+    hiring = cy.agreed_poll("Hiring", times, [copy bo])
+    ann.close(ann.agreed_poll("Budget", [noon], [bo]), noon)
+    expect times.map(it => cy.replies(hiring, it))
+      == ["agreed: yes, yes", "ruled_out: yes, (yes)", "ruled_out: yes, (yes)", "agreed: yes, yes"]
+    expect cy.close(hiring, times[1]) fails e
+      and e.message == "Bo is required, and is now booked at that time."
+    cy.close(hiring, times[0])
+  })
+}
+
+test "the longest meeting suspends an answer in its last minute, even one that's given later" {
+  play(() => {
+    (ann, bo, eight, late) = (member("Ann"), member("Bo"), march(2, 8), march(2, 19, 59))
+    all_day = Proposal { ..proposal_for("Retreat", [eight], optional: [copy bo]), minutes: 720 }
+    ann.close(ann.client.send(Server.polls.create(all_day)), eight)
+    expect bo.replies(bo.agreed_poll("Dinner", [late], [ann]), late) == "ruled_out: yes, (yes)"
+  })
+}
+
+test "an optional person is booked only if they accepted, and are still free" {
+  play(() => {
+    (ann, bo, cy, di, ed) = (member("Ann"), member("Bo"), member("Cy"), member("Di"), member("Ed"))
+    noon = march(2, 12)
+    id = ann.start_poll("Budget", [noon], optional: [copy bo, copy cy, copy di, copy ed])
+    bo.answer(id, noon, :if_necessary)
+    cy.answer(id, noon, :no)
+    di.answer(id, noon, :yes)
+    as_first_seen = Seen.of(ann.time(id, noon).plan)
+    di.close(di.start_poll("Dentist", [noon], optional: [ed]), noon)
+
+    expect ann.replies(id, noon) == "agreed: yes, if_necessary, no, (yes), -"
+    expect ann.client.send(Server.closing.close(as_first_seen)) fails e
+      and e.code == "changed_elsewhere"
+    ann.close(id, noon)
+    expect ann.page(id).booking?.attendees == some([ann.id, bo.id])
+  })
+}
+
+test "of three organizers who race for the same person, exactly one books them" {
+  play(() => {
+    (bo, noon) = (member("Bo"), march(2, 12))
+    organizers = ["Ann", "Cy", "Di"].map(name => member(name))
+    plans = organizers.map(it => it.time(it.agreed_poll("Budget", [noon], [bo]), noon).plan)
+    simulate(only: [], () => {
+      replies = tasks.map_index(
+        3,
+        i => organizers[i].client.post_call(Server.closing.close(Seen.of(plans[i]))),
+      )
+      expect replies.count(it => it.contains("Bo is required, and is now booked")) == 2
+      expect plans.count(it => bo.page(it.poll_id).status == :closed) == 1
+    })
+  })
+}
+
+test "a poll closes once, even if the server crashes or its disk fails" {
+  play(() => {
+    (ann, bo, noon) = (member("Ann"), member("Bo"), march(2, 12))
+    (budget, hiring) =
+      (ann.agreed_poll("Budget", [noon], [bo]), bo.agreed_poll("Hiring", [noon], [ann]))
+    closing = Server.closing.close(Seen.of(ann.time(budget, noon).plan))
+    same_call = ann.client.with_header("idempotency-key", "closing")
+    _ = simulate(() => same_call.post_call(closing))
+    same_call.send(closing)
+    kill()
+    start([])
+    expect bo.replies(hiring, noon) == "ruled_out: (yes), (yes)"
+  })
+}

@@ -1,0 +1,13 @@
+// The meeting that a closed poll has booked.
+import server/store
+import ../share/schedule { Minutes, Span }
+
+pub data Meeting { start: Moment, minutes: Minutes, attendees: List<Text> }
+
+pub fn Meeting.span(self) -> Span { Span(@start, @minutes) }
+
+pub data MeetingIndexes { start: store.Index<Moment> }
+
+pub MeetingIndexes is store.Indexes<Text, Meeting> {
+  fn add_keys(edit self, _poll_id: Text, meeting: Meeting) { @start.add(meeting.start) }
+}

@@ -40,3 +40,5 @@ Meetings:
 - A yes that's given while its owner is booked is kept, and is suspended from the start.
 - A poll only learns that someone is booked at times that they've accepted in it, so inviting a person
   reveals nothing of their calendar.
+- An open poll can be canceled too. A meeting can be canceled until it's over.
+- A canceled poll can be reopened with its answers, or deleted for everyone.

@@ -52,6 +52,7 @@ fn set_up_users(name: Str) -> Customer {
   user.answer(id, march(2, 12), :if_necessary)
   user.client.send(Server.answers.decline_rest(id, [march(2, 12), march(2, 14)]))
   user.close(user.agreed_poll("{name}'s review", [march(3, 12)], [colleague]), march(3, 12))
+  user.cancel(user.agreed_poll("{name}'s party", [march(4, 12)], [colleague]))
   Customer {
     people: [user.client, colleague.client],
     staff: [copy admin, copy clerk],  // They may see every user's data.

@@ -43,6 +43,27 @@ pub fn State.book(edit self, id: Str, take booked: Meeting) {
   @meetings.put(id, booked)
 }
 
+pub fn State.cancel(edit self, id: Str) {
+  // An answer stays suspended exactly if some other meeting was suspending it.
+  claim every asking: Poll {
+    every person_id: Text {
+      every start: Moment {
+        @is_suspended(asking, person_id, start) == any other_id: Text {
+          other_id != id and (old self).suspends(other_id, asking, person_id, start)
+        }
+      }
+    }
+  }
+
+  // What people said is untouched, in every poll.
+  claim every poll_id: Text {
+    identical(@polls.row(poll_id)?.guests, (old @polls).row(poll_id)?.guests)
+  }
+
+  _ = @polls.update(id, it => it.status = :canceled)
+  @meetings.remove(id)
+}
+
 // ## For proofs
 
 // Whether the meeting `id` suspends this person's answer for one of a poll's times.

@@ -87,7 +87,7 @@ test "of three organizers who race for the same person, exactly one books them" 
         i => organizers[i].client.post_call(Server.closing.close(Seen.of(plans[i]))),
       )
       expect replies.count(it => it.contains("Bo is required, and is now booked")) == 2
-      expect plans.count(it => bo.page(it.poll_id).status == :closed) == 1
+      expect plans.count(it => bo.page(it.poll_id).stage.status == :closed) == 1
     })
   })
 }

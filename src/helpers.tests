@@ -5,6 +5,7 @@ import server/scenarios { TestClient }
 import ../share/schedule { Answer }
 import ./account { joined, signed_in }
 import ./answers { TimeId }
+import ./canceling
 import ./closing
 import ./people { id_of }
 import ./poll_page { PollPage, ShownTime }
@@ -86,4 +87,8 @@ pub fn Member.agreed_poll(self, subject: Str, starts: [Moment], guests: [Member]
 
 pub fn Member.close(self, id: Str, start: Moment) {
   @client.send(Server.closing.close(Seen.of(@time(id, start).plan)))
+}
+
+pub fn Member.cancel(self, id: Str) {
+  @client.send(Server.canceling.cancel(Seen.of(@page(id).stage)))
 }

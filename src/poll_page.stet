@@ -3,8 +3,9 @@ import server/backend { Now, User }
 import ../share/schedule { Minutes, Span }
 import ../share/turnout { Turnout, Verdict }
 import ./account
+import ./canceling { Stage }
 import ./closing { Plan }
-import ./poll { Poll, Status }
+import ./poll { Poll }
 import ./state { State }
 import ./topic { Details }
 
@@ -18,7 +19,7 @@ pub data PollPage {
   id: Text,
   details: Details,
   minutes: Minutes,
-  status: Status,
+  stage: Stage,
   my_id: Text,
   organizer_id: Text,
   guests: List<ShownGuest>,
@@ -40,7 +41,7 @@ export query get(user: User, db: State, now: Now, id: Text) -> PollPage {
     id,
     details: db.topic_for(user.id, id).details(),
     minutes: saved.minutes,
-    status: saved.status,
+    stage: canceling.stage_of(db, user.id, id),
     my_id: user.id,
     organizer_id: saved.organizer_id,
     guests,

@@ -21,7 +21,7 @@ fn asks_the_same(was: Poll, changed: Poll) -> Bool {
 
 fn only_organizers_set_topics(before: State, after: State, user_id: Str) -> Bool {
   after.topics.all_changes(before.topics, (id, _, _) => {
-    after.polls.get(id)?.organizer_id == user_id
+    before.polls.get(id)?.organizer_id == user_id or after.polls.get(id)?.organizer_id == user_id
   })
 }
 

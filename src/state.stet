@@ -109,3 +109,8 @@ pub fn State.put_poll(edit self, id: Str, take changed: Poll) { @polls.put(id, c
 pub fn State.put_topic(edit self, id: Str, take changed: Topic) {
   @topics.put(id, Private(id, changed))
 }
+
+pub fn State.remove_poll(edit self, id: Str) {
+  @polls.remove(id)
+  @topics.remove(id)
+}

@@ -1,0 +1,47 @@
+// Canceling a meeting or an open poll, and then reopening or deleting it.
+import calls { Seen }
+import server/backend { Tx, User }
+import ./poll { Poll, Status }
+import ./state { State }
+
+// How far a poll has got. Someone who meant to call off a poll mustn't cancel a meeting that has
+// been booked since, as from their other device.
+pub data Stage { poll_id: Text, status: Status, booked_start: Moment? }
+
+pub fn stage_of(db: State, user_id: Str, poll_id: Str) -> Stage {
+  status = db.poll_for(user_id, poll_id).status
+  Stage { poll_id, status, booked_start: db.meeting_for(user_id, poll_id)?.start }
+}
+
+export mutation cancel(user: User, edit db: State, edit tx: Tx, seen: Seen<Stage>) {
+  id = seen.value.poll_id
+  saved = db.organized_poll(user.id, id)
+  if saved.status == :canceled { fail calls.invalid("This has already been canceled.") }
+  seen.check_unchanged(stage_of(db, user.id, id))
+  if db.meeting_for(user.id, id) is some(booked) and booked.span().end <= tx.now {
+    fail calls.invalid("This meeting has already taken place.")
+  }
+
+  db.cancel(id)
+}
+
+// The poll still has everyone's answers.
+export mutation reopen(user: User, edit db: State, id: Text) {
+  var reopened = canceled_poll(db, user, id)
+  reopened.status = :open
+  db.put_poll(id, reopened)
+}
+
+export mutation delete(user: User, edit db: State, id: Text) {
+  _ = canceled_poll(db, user, id)
+  db.remove_poll(id)
+}
+
+fn canceled_poll(db: State, user: User, id: Str) -> Poll {
+  saved = db.organized_poll(user.id, id)
+  if saved.status != :canceled {
+    fail calls.invalid("Only a canceled poll can be reopened or deleted.")
+  }
+
+  saved
+}

@@ -1,0 +1,75 @@
+import server/scenarios { wait }
+import ./helpers { march, member }
+import ./main { play }
+
+with scenarios
+
+test "canceling a meeting restores the answers that it alone had suspended, as they were" {
+  play(() => {
+    (ann, bo, cy) = (member("Ann"), member("Bo"), member("Cy"))
+    times = [march(2, 12), march(2, 12, 30), march(2, 13)]
+    hiring = cy.agreed_poll("Hiring", times, [copy bo])
+    bo.answer(hiring, times[0], :if_necessary)
+    budget = ann.agreed_poll("Budget", [times[0]], [copy bo])
+    review = ann.agreed_poll("Review", [times[2]], [copy bo])
+    ann.close(budget, times[0])
+    ann.close(review, times[2])
+
+    ann.cancel(budget)
+    expect times.map(it => cy.replies(hiring, it))
+      == ["agreed: yes, if_necessary", "ruled_out: yes, (yes)", "ruled_out: yes, (yes)"]
+
+    // Bo changes his mind while his answer is suspended, so his old yes mustn't come back.
+    bo.answer(hiring, times[2], :no)
+    ann.cancel(review)
+    expect times.map(it => cy.replies(hiring, it))
+      == ["agreed: yes, if_necessary", "agreed: yes, yes", "ruled_out: yes, no"]
+  })
+}
+
+test "a reopened poll has its answers, but not a time that has been taken meanwhile" {
+  play(() => {
+    (ann, bo, noon, three) = (member("Ann"), member("Bo"), march(2, 12), march(2, 15))
+    id = ann.agreed_poll("Budget", [noon, three], [copy bo])
+    ann.close(id, noon)
+    ann.cancel(id)
+    expect ann.page(id).booking is none
+    expect bo.answer(id, noon, :no) fails e and e.message == "This poll has been canceled."
+
+    bo.close(bo.start_poll("Dentist", [noon], optional: [copy ann]), noon)
+    ann.client.send(Server.canceling.reopen(id))
+    expect ann.close(id, noon) fails e and e.message.contains("is now booked")
+    ann.close(id, three)
+  })
+}
+
+test "only the organizer cancels, reopens or deletes, and a booked meeting isn't deleted" {
+  play(() => {
+    (ann, bo, noon) = (member("Ann"), member("Bo"), march(2, 12))
+    id = ann.agreed_poll("Budget", [noon], [copy bo])
+    ann.close(id, noon)
+    expect bo.cancel(id) fails e and e.kind is :forbidden
+    later_calls = [Server.canceling.reopen(id), Server.canceling.delete(id)]
+    for call in later_calls {
+      expect ann.client.send(call) fails e and e.message.contains("Only a canceled poll")
+    }
+
+    ann.cancel(id)
+    for call in later_calls { expect bo.client.send(call) fails e and e.kind is :forbidden }
+    ann.client.send(Server.canceling.delete(id))
+    expect bo.page(id) fails e and e.kind is :not_found
+  })
+}
+
+test "a meeting isn't canceled from a screen that's behind, or once it's over" {
+  play(() => {
+    (ann, bo, ten) = (member("Ann"), member("Bo"), march(1, 10))
+    id = ann.agreed_poll("Budget", [ten], [bo])
+    while_open = Seen.of(ann.page(id).stage)
+    ann.close(id, ten)
+    expect ann.client.send(Server.canceling.cancel(while_open)) fails e
+      and e.code == "changed_elsewhere"
+    wait(2h)
+    expect ann.cancel(id) fails e and e.message == "This meeting has already taken place."
+  })
+}

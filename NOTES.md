@@ -7,11 +7,12 @@
 - **Who are "those people" whom closing books?** We book everyone, required or optional, whose yes or
   "if necessary" for that time still stands. They can't drop out while the meeting stands.
 - **Is a time "workable" before everyone has answered?** We say that it is until it passes, or a
-  required person refuses it or has their answer suspended. There's a second, milder warning for
+  required person refuses it or is booked then. There's a second, milder warning for
   taking a poll's last time that all of its required people have accepted.
 - **How much may a clash give away?** A suspended answer tells a poll that this person is booked then,
   and a warning tells it that some other poll needs one of its people. Neither says which poll or who
-  else is in it, but in a small group people may guess.
+  else is in it, but in a small group people may guess. Warnings go by real bookings, so someone who
+  sets up polls for the purpose can also work out when a person is busy.
 
 ## Rules that always hold
 Who may see and do what:
@@ -38,7 +39,10 @@ Meetings:
 - An answer can be changed until the poll closes or that time begins, but it can't be left blank again.
 - Back-to-back meetings don't clash.
 - A yes that's given while its owner is booked is kept, and is suspended from the start.
-- A poll only learns that someone is booked at times that they've accepted in it, so inviting a person
-  reveals nothing of their calendar.
+- A poll only shows others that someone is booked at times that they've accepted in it. Until they
+  answer, the time shows as waiting for them, though warnings already count it as lost.
 - An open poll can be canceled too. A meeting can be canceled until it's over.
 - A canceled poll can be reopened with its answers, or deleted for everyone.
+- A warning never stops an organizer, but closing is refused once if the warnings or the people who
+  would be booked have changed since they were shown.
+- A warning goes by who has accepted so far. Every guest sees it.

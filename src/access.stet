@@ -29,11 +29,41 @@ pub fn State.meeting_for(self, user_id: Str, id: Str) -> Meeting? {
 
 // This is the only way to read a subject.
 pub fn State.topic_for(self, user_id: Str, id: Str) -> Topic {
-  claim if succeeds { @is_part_of(user_id, id) }
+  claim succeeds == @is_part_of(user_id, id)
 
   _ = @poll_for(user_id, id)
   stored = @topics.get(id) else panic("a poll is saved with its topic")
   stored.read(private_rows.read_as(id)) else panic("a topic's owner is its poll")
+}
+
+// The other open polls that have any of this one's people. Only those that the user is part of are
+// named.
+pub fn State.rivals_for(self, user_id: Str, id: Str, asking: Poll, now: Moment) -> List<Rival> {
+  var ids = Set<Text>()
+  for person_id, _ in asking.guests {
+    for row in @polls.all_with_key(it => it.guest_while_open, person_id) { ids.add(row.key()) }
+  }
+
+  var found = List<Rival>()
+  for other_id in ids {
+    other = @polls.get(other_id) else panic("the index has just given its id")
+    if other_id == id or not other.shares_hours_with(asking) { continue }
+
+    // A time is lost once a required person is booked then, even if they haven't answered for it.
+    required = other.required_people()
+    free_starts = other.starts.filter(start => @are_free(required, other.span(start)))
+    times = free_starts.map(start => @turnout(other, start))
+    found.push(Rival(@link_for(user_id, other_id), required, times, now))
+  }
+
+  found
+}
+
+fn State.link_for(self, user_id: Str, id: Str) -> PollLink? {
+  claim (result is not none) == @is_part_of(user_id, id)
+
+  about = @topic_for(user_id, id) catch _ { return none }
+  PollLink { id, subject: about.subject }
 }
 
 spec fn State.is_part_of(self, user_id: Str, id: Str) -> Bool {

@@ -4,13 +4,24 @@ import server/backend { Tx, User }
 import ../share/turnout { Turnout }
 import ./account
 import ./meeting { Meeting }
+import ./rivals { Rival, Warning }
 import ./state { State }
 
-// What closing on one time would do, as the organizer was shown it.
-pub data Plan { poll_id: Text, start: Moment, attendees: List<Text> }
+// What closing on one time would do. The organizer sends back the one that they saw, so they can't
+// miss a new warning, or that someone has dropped out.
+pub data Plan { poll_id: Text, start: Moment, attendees: List<Text>, warnings: List<Warning> }
 
-pub fn plan_for(poll_id: Str, expected: Turnout) -> Plan {
-  Plan { poll_id, start: expected.span.start, attendees: expected.attendees() }
+pub fn plan_for(poll_id: Str, expected: Turnout, others: [Rival], now: Moment) -> Plan {
+  Plan {
+    poll_id,
+    start: expected.span.start,
+    attendees: expected.attendees(),
+    warnings: if expected.verdict(now).is_workable {
+      rivals.warnings(others, expected)
+    } else {
+      []
+    },
+  }
 }
 
 export mutation close(user: User, edit db: State, edit tx: Tx, seen: Seen<Plan>) {
@@ -20,7 +31,7 @@ export mutation close(user: User, edit db: State, edit tx: Tx, seen: Seen<Plan>)
   expected = db.turnout(closing, start)
   check_required_can_come(db, expected)
 
-  plan = plan_for(id, expected)
+  plan = plan_for(id, expected, db.rivals_for(user.id, id, closing, tx.now), tx.now)
   seen.check_unchanged(plan)
   db.book(id, Meeting { start, minutes: closing.minutes, attendees: plan.attendees })
 }

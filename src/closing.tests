@@ -80,7 +80,8 @@ test "of three organizers who race for the same person, exactly one books them" 
   play(() => {
     (bo, noon) = (member("Bo"), march(2, 12))
     organizers = ["Ann", "Cy", "Di"].map(name => member(name))
-    plans = organizers.map(it => it.time(it.agreed_poll("Budget", [noon], [bo]), noon).plan)
+    ids = organizers.map(it => it.agreed_poll("Budget", [noon], [bo]))
+    plans = List.filled_by(3, i => organizers[i].time(ids[i], noon).plan)
     simulate(only: [], () => {
       replies = tasks.map_index(
         3,

@@ -1,6 +1,7 @@
 // A poll as it's saved, and the changes that can be made to one. These functions refuse what would
 // be wrong whoever asked. access.stet says who may ask.
 import calls
+import server/store
 import ../share/schedule { Answer, Minutes, Span, max_guests, max_times }
 
 pub type Status = open | closed | canceled
@@ -17,7 +18,24 @@ pub data Poll {
   guests: Map<Text, Guest> = Map(),  // by user id, including the organizer
 }
 
+pub data PollIndexes { guest: store.Index<Text>, guest_while_open: store.Index<Text> }
+
+pub PollIndexes is store.Indexes<Text, Poll> {
+  fn add_keys(edit self, _id: Text, poll: Poll) {
+    for person_id, _ in poll.guests {
+      @guest.add(person_id)
+      if poll.status == :open { @guest_while_open.add(person_id) }
+    }
+  }
+}
+
+pub fn Poll.required_people(self) -> List<Text> { @guests.filter((_, it) => it.is_required).keys() }
+
 pub fn Poll.span(self, start: Moment) -> Span { Span(start, @minutes) }
+
+pub fn Poll.shares_hours_with(self, other: Poll) -> Bool {
+  @starts.any(mine => other.starts.any(theirs => @span(mine).overlaps(other.span(theirs))))
+}
 
 pub fn Poll.answer_of(self, person_id: Str, start: Moment) -> Answer? {
   (try @guests.get(person_id)).answers.get(start)

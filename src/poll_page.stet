@@ -45,20 +45,21 @@ export query get(user: User, db: State, now: Now, id: Text) -> PollPage {
     my_id: user.id,
     organizer_id: saved.organizer_id,
     guests,
-    times: if saved.status == :open { shown_times(db, id, saved, now) } else { [] },
+    times: if saved.status == :open { shown_times(db, user, id, saved, now) } else { [] },
     booking: db.meeting_for(user.id, id)
       .map(it => Booking { span: it.span(), attendees: it.attendees }),
   }
 }
 
-fn shown_times(db: State, id: Str, saved: Poll, now: Moment) -> List<ShownTime> {
+fn shown_times(db: State, user: User, id: Str, saved: Poll, now: Moment) -> List<ShownTime> {
+  rivals = db.rivals_for(user.id, id, saved, now)
   saved.starts.sorted().map(start => {
     expected = db.turnout(saved, start)
     ShownTime {
       start,
       turnout: expected,
       verdict: expected.verdict(now),
-      plan: closing.plan_for(id, expected),
+      plan: closing.plan_for(id, expected, rivals, now),
     }
   })
 }

@@ -12,7 +12,8 @@ import server/store
 import ../share/schedule { Span, max_minutes }
 import ../share/turnout { Reply, Turnout, accepts }
 import ./meeting { Meeting, MeetingIndexes }
-import ./poll { Guest, Poll }
+import ./poll { Guest, Poll, PollIndexes }
+import ./rivals { PollLink, Rival }
 import ./roles { Role }
 import ./topic { Topic }
 
@@ -24,7 +25,7 @@ pub type UserName = Text
 pub type State {
   // By user id. Show these to others, and not email addresses.
   pub names: store.Table<Text, UserName> = store.Table(),
-  polls: store.Table<Text, Poll> = store.Table(),  // by id
+  polls: store.Table<Text, Poll, store.InMemory, PollIndexes> = store.Table(),  // by id
   // By the poll's id, which is also each row's owner.
   topics: store.Table<Text, Private<Topic>> = store.Table(),
   // By the poll's id.

@@ -1,6 +1,8 @@
 // These tests break each rule in `State.rules` on purpose. The mutations never do, so nothing else
 // would notice if a rule were weakened or removed.
 
+pub fn empty_state() -> State { State {} }
+
 // Returns whether the rules let `user_id` make this edit, starting from a State in which Ann has
 // one poll.
 fn is_allowed(user_id: Str, role: Int = 0, make_edit: fn(edit State)) -> Bool {

@@ -1,0 +1,143 @@
+import calls { Seen }
+import server/scenarios { wait }
+import ../share/schedule { Answer }
+import ./closing
+import ./helpers { Member, march, member }
+import ./main { play }
+import ./poll { Guest, Poll }
+import ./meeting { Meeting }
+import ./state { empty_state }
+
+fn warned(reader: Member, id: Str, start: Moment) -> List<Text> {
+  reader.time(id, start).plan.warnings.map(it => "{it.poll?.subject else "hidden"}: {it.loss.name}")
+}
+
+test "a warning comes, and gets worse, as another poll runs out of times" with scenarios {
+  play(() => {
+    (ann, bo, cy) = (member("Ann"), member("Bo"), member("Cy"))
+    (noon, three) = (march(2, 12), march(2, 15))
+    budget = ann.agreed_poll("Budget", [noon], [copy bo])
+    hiring = cy.agreed_poll("Hiring", [noon + 30m, three], [copy bo])
+    expect warned(bo, budget, noon).is_empty()
+    unwarned = Seen.of(ann.time(budget, noon).plan)
+
+    bo.answer(hiring, three, :no)
+    expect warned(bo, budget, noon) == ["Hiring: last_workable_time"]
+    expect warned(ann, budget, noon) == ["hidden: last_workable_time"]
+
+    review = cy.start_poll("Review", [noon, three], required: [copy bo])
+    bo.answer(review, noon, :yes)
+    expect warned(bo, budget, noon) == ["Hiring: last_workable_time", "Review: last_agreed_time"]
+
+    // Ann can't miss the warning, but she may go ahead.
+    expect ann.client.send(Server.closing.close(unwarned)) fails e and e.code == "changed_elsewhere"
+    ann.close(budget, noon)
+  })
+}
+
+test "a time that has passed doesn't save a poll, and hidden polls can't be counted"
+    with scenarios {
+  play(() => {
+    (ann, bo, cy, noon) = (member("Ann"), member("Bo"), member("Cy"), march(2, 12))
+    budget = ann.agreed_poll("Budget", [noon], [copy bo])
+    for subject in ["Hiring", "Review"] {
+      _ = cy.agreed_poll(subject, [march(1, 10), noon], [copy bo])
+    }
+
+    expect warned(ann, budget, noon).is_empty()
+    wait(1h)
+    expect warned(ann, budget, noon) == ["hidden: last_workable_time"]
+  })
+}
+
+test "a time doesn't save a poll if a required person is booked then, though they never answered"
+    with scenarios {
+  play(() => {
+    (ann, bo, noon, three) = (member("Ann"), member("Bo"), march(2, 12), march(2, 15))
+    _ = member("Cy").start_poll("Hiring", [noon, three], required: [copy bo])
+    budget = ann.agreed_poll("Budget", [noon], [copy bo])
+    expect warned(bo, budget, noon).is_empty()
+    ann.close(ann.agreed_poll("Review", [three], [copy bo]), three)
+    expect warned(bo, budget, noon) == ["Hiring: last_workable_time"]
+  })
+}
+
+// ## Against what really happens
+// There are only three people and six half hours, so that polls often compete.
+
+type Person = ann | bo | cy
+type HalfHour = Int where 0 <= it < 6
+type Sketch { is_long: Bool, optional: Person?, times: List<(HalfHour, List<(Person, Answer?)>)> }
+
+// Everyone says yes to each time, unless the sketch has another answer for them.
+fn Sketch.poll(self) -> Poll {
+  var made = Poll { organizer_id: "ann", minutes: if @is_long { 90 } else { 30 } }
+  for person in Person.all {
+    made.guests[person.name] = Guest { is_required: @optional != person }
+  }
+
+  for (half_hour, exceptions) in @times[..min(3, @times.size)] {
+    start = march(2, 9, half_hour * 30)
+    if made.starts.has(start) { continue }
+    made.starts.push(start)
+    for person in Person.all {
+      answer = (exceptions.first_where(it => it.0 == person) else (person, some(:yes))).1
+      made.guests[person.name].answers[start] = answer else continue
+    }
+  }
+
+  made
+}
+
+// Whether the poll has a time that suits everyone required, if those who haven't answered say
+// `blank`.
+fn could_close(asking: Poll, meetings: [Meeting], blank: Answer) -> Bool {
+  asking.starts.any(start => asking.guests.all((id, guest) => {
+    is_booked = meetings.any(it => {
+      it.attendees.has(id) and it.start - asking.minutes * 1m < start < it.start + it.minutes * 1m
+    })
+
+    not guest.is_required or (not is_booked and (guest.answers.get(start) else blank) != :no)
+  }))
+}
+
+fn real_losses(other: Poll, before: [Meeting], booked: Meeting) -> List<Loss> {
+  after = before + [booked]
+  if could_close(other, before, :yes) and not could_close(other, after, :yes) {
+    return [:last_workable_time]
+  }
+
+  if could_close(other, before, :no) and not could_close(other, after, :no) {
+    return [:last_agreed_time]
+  }
+
+  []
+}
+
+test "a warning says just what booking would do" (
+  mine: Sketch,
+  other: Sketch,
+  busy: (HalfHour, Person)?,
+) {
+  (my_poll, other_poll) = (mine.poll(), other.poll())
+  var db = empty_state(), meetings = List<Meeting>()
+  db.add_poll("mine", my_poll)
+  db.add_poll("other", other_poll)
+  if busy is some((half_hour, person)) {
+    meetings.push(Meeting {
+      start: march(2, 9, half_hour * 30),
+      minutes: 30,
+      attendees: [person.name],
+    })
+
+    db.book("third", meetings[0])
+  }
+
+  others = db.rivals_for("outsider", "mine", my_poll, march(1, 9))
+  for start in my_poll.starts {
+    expected = db.turnout(my_poll, start)
+    booked = Meeting { start, minutes: my_poll.minutes, attendees: expected.attendees() }
+    expect warnings(others, expected).map(it => it.loss)
+      == real_losses(other_poll, meetings, booked)
+  }
+}

@@ -46,3 +46,6 @@ Meetings:
 - A warning never stops an organizer, but closing is refused once if the warnings or the people who
   would be booked have changed since they were shown.
 - A warning goes by who has accepted so far. Every guest sees it.
+- Workable times are ranked by these, in order: everyone required has accepted; most people can come;
+  fewest required people said "if necessary"; fewest optional people did; least harm to other polls;
+  earliest. The organizer may close on any time that everyone required has accepted.

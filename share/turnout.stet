@@ -16,7 +16,6 @@ pub fn Turnout.attendees(self) -> List<Text> {
   @replies.filter(it => it.can_come()).map(it => it.person_id)
 }
 
-// These go from best to worst, and the ranking follows their order.
 pub table Verdict | is_workable: Bool {
   agreed          | true  // Everyone who is required can come.
   waiting         | true  // Someone who is required has yet to answer.

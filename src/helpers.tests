@@ -8,8 +8,9 @@ import ./answers { TimeId }
 import ./canceling
 import ./closing
 import ./people { id_of }
-import ./poll_page { PollPage, ShownTime }
+import ./poll_page { PollPage }
 import ./polls { Invitee, Proposal }
+import ./ranking { Candidate }
 import ./topic { Details }
 
 // A time in March 2027, in UTC.
@@ -55,8 +56,8 @@ pub fn Member.start_poll(
 
 pub fn Member.page(self, id: Str) -> PollPage { @client.send(Server.poll_page.get(id)) }
 
-pub fn Member.time(self, id: Str, start: Moment) -> ShownTime {
-  @page(id).times.first_where(it => it.start == start) else panic("the poll has no such time")
+pub fn Member.time(self, id: Str, start: Moment) -> Candidate {
+  @page(id).times.first_where(it => it.plan.start == start) else panic("the poll has no such time")
 }
 
 pub fn Member.answer(self, poll_id: Str, start: Moment, answer: Answer) {

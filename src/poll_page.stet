@@ -1,17 +1,13 @@
 // One poll, as one of its guests sees it.
 import server/backend { Now, User }
 import ../share/schedule { Minutes, Span }
-import ../share/turnout { Turnout, Verdict }
 import ./account
 import ./canceling { Stage }
-import ./closing { Plan }
-import ./poll { Poll }
+import ./ranking { Candidate }
 import ./state { State }
 import ./topic { Details }
 
 pub data ShownGuest { key id: Text, name: Text, is_required: Bool }
-
-pub data ShownTime { key start: Moment, turnout: Turnout, verdict: Verdict, plan: Plan }
 
 pub data Booking { span: Span, attendees: List<Text> }
 
@@ -23,7 +19,8 @@ pub data PollPage {
   my_id: Text,
   organizer_id: Text,
   guests: List<ShownGuest>,
-  times: List<ShownTime>,  // earliest first, and only while the poll is open
+  times: List<Candidate>,    // earliest first, and only while the poll is open
+  best_first: List<Moment>,  // the starts of the workable times
   booking: Booking?,
 }
 
@@ -37,6 +34,7 @@ export query get(user: User, db: State, now: Now, id: Text) -> PollPage {
     }
   })
 
+  times = ranking.candidates(db, user.id, id, saved, now)
   PollPage {
     id,
     details: db.topic_for(user.id, id).details(),
@@ -45,21 +43,9 @@ export query get(user: User, db: State, now: Now, id: Text) -> PollPage {
     my_id: user.id,
     organizer_id: saved.organizer_id,
     guests,
-    times: if saved.status == :open { shown_times(db, user, id, saved, now) } else { [] },
+    times,
+    best_first: ranking.best_first(times),
     booking: db.meeting_for(user.id, id)
       .map(it => Booking { span: it.span(), attendees: it.attendees }),
   }
-}
-
-fn shown_times(db: State, user: User, id: Str, saved: Poll, now: Moment) -> List<ShownTime> {
-  rivals = db.rivals_for(user.id, id, saved, now)
-  saved.starts.sorted().map(start => {
-    expected = db.turnout(saved, start)
-    ShownTime {
-      start,
-      turnout: expected,
-      verdict: expected.verdict(now),
-      plan: closing.plan_for(id, expected, rivals, now),
-    }
-  })
 }

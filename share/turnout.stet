@@ -27,5 +27,8 @@ pub fn Turnout.verdict(self, now: Moment) -> Verdict {
   if @span.start <= now { return :passed }
   if @replies.any(it => it.is_required and it.cannot_come()) { return :ruled_out }
   if @replies.any(it => it.is_required and it.answer is none) { return :waiting }
-  :agreed
+  if @replies.any(it => it.can_come()) { return :agreed }
+
+  // Nobody is required, but a meeting still needs someone.
+  if @replies.any(it => it.answer is none) { :waiting } else { :ruled_out }
 }

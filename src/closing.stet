@@ -30,6 +30,7 @@ export mutation close(user: User, edit db: State, edit tx: Tx, seen: Seen<Plan>)
   closing.check_offers(start, tx.now)
   expected = db.turnout(closing, start)
   check_required_can_come(db, expected)
+  if expected.attendees().is_empty() { fail calls.invalid("Nobody can come at that time.") }
 
   plan = plan_for(id, expected, db.rivals_for(user.id, id, closing, tx.now), tx.now)
   seen.check_unchanged(plan)

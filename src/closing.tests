@@ -107,3 +107,18 @@ test "a poll closes once, even if the server crashes or its disk fails" {
     expect bo.replies(hiring, noon) == "ruled_out: (yes), (yes)"
   })
 }
+
+test "a poll in which nobody is required still needs someone to come" {
+  play(() => {
+    (ann, bo, noon) = (member("Ann"), member("Bo"), march(2, 12))
+    lunch = proposal_for("Lunch", [noon], optional: [copy bo])
+    id = ann.client.send(Server.polls.create(Proposal { ..lunch, is_organizer_required: false }))
+    expect ann.replies(id, noon) == "waiting: -, -"
+    expect ann.close(id, noon) fails e and e.message == "Nobody can come at that time."
+    for guest in [copy ann, copy bo] { guest.answer(id, noon, :no) }
+    expect ann.replies(id, noon) == "ruled_out: no, no"
+    bo.answer(id, noon, :yes)
+    ann.close(id, noon)
+    expect ann.page(id).booking?.attendees == some([bo.id])
+  })
+}

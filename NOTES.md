@@ -49,3 +49,5 @@ Meetings:
 - Workable times are ranked by these, in order: everyone required has accepted; most people can come;
   fewest required people said "if necessary"; fewest optional people did; least harm to other polls;
   earliest. The organizer may close on any time that everyone required has accepted.
+- Times and guests can only be changed while a poll is open, and its details at any time. Removing a
+  time or a guest removes their answers. A poll keeps its organizer, and at least one time.

@@ -5,7 +5,9 @@ import ./account { joined, signed_in }
 import ./answers
 import ./helpers { march, member }
 import ./main { play }
+import ./organizing
 import ./people { invited }
+import ./polls { Invitee }
 
 // This fails if a user can see or change what's another's, or use what's only for staff. It finds
 // each export by itself, so keep it when you replace the example. If the app is meant to share
@@ -51,6 +53,8 @@ fn set_up_users(name: Str) -> Customer {
   id = user.start_poll("{name}'s budget", [march(2, 12), march(2, 14)], required: [copy colleague])
   user.answer(id, march(2, 12), :if_necessary)
   user.client.send(Server.answers.decline_rest(id, [march(2, 12), march(2, 14)]))
+  latecomer = Invitee { id: leaver_id, is_required: false }
+  user.client.send(Server.organizing.invite(id, latecomer))
   user.close(user.agreed_poll("{name}'s review", [march(3, 12)], [colleague]), march(3, 12))
   user.cancel(user.agreed_poll("{name}'s party", [march(4, 12)], [colleague]))
   Customer {

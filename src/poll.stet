@@ -79,6 +79,16 @@ pub fn Poll.invite(edit self, person_id: Str, is_required: Bool) {
   @guests[person_id] = Guest { is_required }
 }
 
+pub fn Poll.set_required(edit self, person_id: Str, is_required: Bool) {
+  if not @guests.has(person_id) { fail calls.invalid("That person is no longer invited.") }
+  @guests[person_id].is_required = is_required
+}
+
+pub fn Poll.remove_guest(edit self, person_id: Str) {
+  if person_id == @organizer_id { fail calls.invalid("The organizer can't be removed.") }
+  @guests.retain((id, _) => id != person_id)
+}
+
 // An organizer who has to be there is taken to say yes to what they propose.
 pub fn Poll.propose(edit self, start: Moment, now: Moment) {
   if start <= now {
@@ -98,6 +108,21 @@ pub fn Poll.propose(edit self, start: Moment, now: Moment) {
   }
 }
 
+pub fn Poll.withdraw(edit self, start: Moment) {
+  if @starts == [start] {
+    fail calls.invalid("A poll needs at least one time, so add another first.")
+  }
+
+  @starts.retain(it => it != start)
+  for person_id in @guests.keys() {
+    invariant every id, guest in @guests {
+      (old @guests).get(id) is some(was) and guest.lacks_at_most(start, was)
+    }
+
+    @guests[person_id].answers.swap_remove(start)
+  }
+}
+
 // ## For proofs
 
 pub spec fn Poll.is_new_from(self, user_id: Str) -> Bool {
@@ -112,4 +137,10 @@ pub spec fn Poll.differs_only_in_answers_of(self, user_id: Str, other: Poll) -> 
     and every id: Text {
       id == user_id or identical(@guests.get(id), other.guests.get(id))
     }
+}
+
+spec fn Guest.lacks_at_most(self, start: Moment, was: Guest) -> Bool {
+  every at: Moment {
+    @answers.get(at) == was.answers.get(at) or (at == start and not @answers.has(at))
+  }
 }

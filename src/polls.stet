@@ -42,7 +42,7 @@ export mutation create(user: User, edit db: State, edit tx: Tx, proposal: Propos
   id
 }
 
-fn check_can_be_invited(tx: Tx, person_id: Str) {
+pub fn check_can_be_invited(tx: Tx, person_id: Str) {
   if tx.members.get(person_id)?.disabled != false {
     fail calls.invalid("Someone you've chosen doesn't have an account here any more.")
   }

@@ -1,0 +1,48 @@
+// Changing a poll once it has begun. Each mutation makes one small change, so that a screen that's
+// out of date can't undo another.
+import calls { Edit }
+import server/backend { Now, Tx, User }
+import ./poll { Poll }
+import ./polls { Invitee }
+import ./state { State }
+import ./topic { Details }
+
+export mutation update_details(
+  user: User,
+  edit db: State,
+  id: Text,
+  change: Edit<Details>,
+) -> Details {
+  _ = db.organized_poll(user.id, id)
+  details = change.over(db.topic_for(user.id, id).details())
+  db.put_topic(id, details.topic())
+  details
+}
+
+export mutation add_time(user: User, edit db: State, now: Now, id: Text, start: Moment) {
+  change_poll(edit db, user, id, it => it.propose(start, now))
+}
+
+export mutation remove_time(user: User, edit db: State, id: Text, start: Moment) {
+  change_poll(edit db, user, id, it => it.withdraw(start))
+}
+
+export mutation invite(user: User, edit db: State, edit tx: Tx, id: Text, invitee: Invitee) {
+  change_poll(edit db, user, id, it => it.invite(invitee.id, invitee.is_required))
+  polls.check_can_be_invited(tx, invitee.id)
+}
+
+export mutation set_required(user: User, edit db: State, id: Text, invitee: Invitee) {
+  change_poll(edit db, user, id, it => it.set_required(invitee.id, invitee.is_required))
+}
+
+export mutation remove_guest(user: User, edit db: State, id: Text, person_id: Text) {
+  change_poll(edit db, user, id, it => it.remove_guest(person_id))
+}
+
+fn change_poll(edit db: State, user: User, id: Str, change: fn(edit Poll) fails calls.CallError) {
+  var changed = db.organized_poll(user.id, id)
+  changed.check_is_open()
+  change(edit changed)
+  db.put_poll(id, changed)
+}

@@ -1,0 +1,76 @@
+import server/scenarios
+import ./helpers { march, member }
+import ./main { play }
+
+with scenarios
+
+test "a time or a guest that's removed and put back has no answers" {
+  play(() => {
+    (ann, bo, noon, three) = (member("Ann"), member("Bo"), march(2, 12), march(2, 15))
+    id = ann.agreed_poll("Budget", [noon, three], [copy bo])
+    ann.client.send(Server.organizing.remove_time(id, noon))
+    ann.client.send(Server.organizing.add_time(id, noon))
+    expect [noon, three].map(it => ann.replies(id, it)) == ["waiting: yes, -", "agreed: yes, yes"]
+
+    ann.client.send(Server.organizing.remove_guest(id, bo.id))
+    expect bo.page(id) fails e and e.kind is :not_found
+    expect bo.answer(id, noon, :yes) fails e and e.kind is :not_found
+    required_bo = Invitee { id: bo.id, is_required: true }
+    expect ann.client.send(Server.organizing.set_required(id, required_bo)) fails e
+      and e.message == "That person is no longer invited."
+    ann.client.send(Server.organizing.invite(id, required_bo))
+    expect ann.replies(id, three) == "waiting: yes, -"
+  })
+}
+
+test "someone who refused can be made optional, and then isn't booked" {
+  play(() => {
+    (ann, bo, noon) = (member("Ann"), member("Bo"), march(2, 12))
+    id = ann.start_poll("Budget", [noon], required: [copy bo])
+    bo.answer(id, noon, :no)
+    ann.client.send(Server.organizing.set_required(id, Invitee { id: bo.id, is_required: false }))
+    ann.close(id, noon)
+    expect bo.page(id).booking?.attendees == some([ann.id])
+  })
+}
+
+test "a poll keeps its organizer, and at least one time" {
+  play(() => {
+    (ann, noon) = (member("Ann"), march(2, 12))
+    id = ann.start_poll("Budget", [noon], required: [member("Bo")])
+    expect ann.client.send(Server.organizing.remove_guest(id, ann.id)) fails e
+      and e.message == "The organizer can't be removed."
+    expect ann.client.send(Server.organizing.remove_time(id, noon)) fails e
+      and e.message.contains("at least one time")
+  })
+}
+
+test "only the organizer changes a poll, and its times and guests only while it's open" {
+  play(() => {
+    (ann, bo, cy, noon) = (member("Ann"), member("Bo"), member("Cy"), march(2, 12))
+    id = ann.agreed_poll("Budget", [noon, march(3, 12)], [copy bo])
+    changes = [
+      Server.organizing.add_time(id, march(4, 12)),
+      Server.organizing.remove_time(id, noon),
+      Server.organizing.invite(id, Invitee { id: cy.id, is_required: true }),
+      Server.organizing.set_required(id, Invitee { id: bo.id, is_required: false }),
+      Server.organizing.remove_guest(id, bo.id),
+    ]
+
+    for call in changes {
+      expect bo.client.send(call) fails e and e.kind is :forbidden
+      expect cy.client.send(call) fails e and e.kind is :not_found
+    }
+
+    ann.close(id, noon)
+    for call in changes {
+      expect ann.client.send(call) fails e and e.message.contains("has closed")
+    }
+
+    moved = Edit.of(Details { subject: "Budget" }, Details { subject: "Budget", place: "Room 4" })
+    moving = Server.organizing.update_details(id, moved)
+    expect bo.client.send(moving) fails e and e.kind is :forbidden
+    _ = ann.client.send(moving)
+    expect bo.page(id).details.place == "Room 4"
+  })
+}

@@ -6,6 +6,7 @@ import ./account_mail
 import ./answers
 import ./canceling
 import ./closing
+import ./directory
 import ./organizing
 import ./people
 import ./poll_page
@@ -26,6 +27,7 @@ pub fn add(edit router: backend.Router) {
   answers.add_routes(edit router)
   canceling.add_routes(edit router)
   closing.add_routes(edit router)
+  directory.add_routes(edit router)
   organizing.add_routes(edit router)
   people.add_routes(edit router)
   poll_page.add_routes(edit router)

@@ -1,0 +1,20 @@
+// Finding people to invite. Everyone who is signed in can see names, but not email addresses.
+import text_search
+import server/backend { User }
+import ./account
+import ./state { database }
+
+pub data Contact { key id: Text, name: Text }
+
+// This is more than a poll can have, so some are left once its guests have been taken out.
+const most_matches = 60
+
+export query search(user: User, typed: Text) -> List<Contact> {
+  others = database.members().list().items.filter(it => not it.disabled and it.id != user.id)
+  var found =
+    others.map(it => Contact { id: it.id, name: account.name_of(database.state(), it.id) })
+  found.retain(it => text_search.contains(it.name, typed.trim()))
+  found.sort_by(it => text_search.fold(it.name))
+  found.truncate(most_matches)
+  found
+}

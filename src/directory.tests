@@ -1,0 +1,36 @@
+import server/scenarios { anonymous, checkpoint }
+import ./account { mailed_code, signed_in }
+import ./helpers { march, member }
+import ./main { play }
+import ./people
+
+with scenarios
+
+test "people are found by part of their name, unless they've been disabled" {
+  play(() => {
+    (ann, joanna, _, admin) =
+      (member("Ann"), member("Joanna"), member("Hannah"), signed_in("admin"))
+    searching = Server.directory.search(" ANN")
+    expect ann.client.send(searching).map(it => it.name) == ["Hannah", "Joanna"]
+
+    admin.send(Server.people.set_disabled(joanna.id, true))
+    expect ann.client.send(searching).map(it => it.name) == ["Hannah"]
+    expect ann.start_poll("Budget", [march(2, 12)], required: [joanna]) fails e
+      and e.message.contains("doesn't have an account")
+  })
+}
+
+test "nobody can take someone else's name, even in capitals" {
+  play(() => {
+    (_, admin, since) = (member("Ann"), signed_in("admin"), checkpoint())
+    expect admin.send(Server.people.invite("ann", "bo@example.com", :member)) fails e
+      and e.message.contains("already has that name")
+
+    anonymous().send(Server.account.join("ANN ", "mal@example.com", "a-password", none))
+    code = mailed_code("mal", since)
+    expect anonymous()
+        .send(Server.account.join("ANN ", "mal@example.com", "a-password", code)) fails e
+      and e.message.contains("already has that name")
+    anonymous().send(Server.account.join("Ann M.", "mal@example.com", "a-password", code))
+  })
+}

@@ -11,6 +11,11 @@ pub fn State.poll_for(self, user_id: Str, id: Str) -> Poll {
   fail calls.not_found("There's no such poll, or you aren't part of it.")
 }
 
+// Each is paired with its id, and the newest is first.
+pub fn State.polls_of(self, user_id: Str) -> List<(Text, Poll)> {
+  @polls.all_with_key(it => it.guest, user_id).reversed().to_list()
+}
+
 pub fn State.organized_poll(self, user_id: Str, id: Str) -> Poll {
   found = @poll_for(user_id, id)
   if found.organizer_id != user_id {

@@ -46,6 +46,10 @@ pub fn Poll.awaits(self, person_id: Str, start: Moment, now: Moment) -> Bool {
   @starts.has(start) and now < start and @answer_of(person_id, start) is none
 }
 
+pub fn Poll.times_awaiting(self, person_id: Str, now: Moment) -> Int {
+  @starts.count(start => @awaits(person_id, start, now))
+}
+
 pub fn Poll.check_is_open(self) {
   match @status {
     :open => {}

@@ -8,6 +8,7 @@ import ./canceling
 import ./closing
 import ./directory
 import ./organizing
+import ./overview
 import ./people
 import ./poll_page
 import ./polls
@@ -29,6 +30,7 @@ pub fn add(edit router: backend.Router) {
   closing.add_routes(edit router)
   directory.add_routes(edit router)
   organizing.add_routes(edit router)
+  overview.add_routes(edit router)
   people.add_routes(edit router)
   poll_page.add_routes(edit router)
   polls.add_routes(edit router)

@@ -1,0 +1,80 @@
+// The lists of someone's polls.
+import server/backend { Now, User }
+import ../share/schedule { Span }
+import ./account
+import ./poll { Poll }
+import ./ranking
+import ./state { State }
+
+pub data BestTime { span: Span, is_agreed: Bool, has_warning: Bool }
+
+pub data OpenPoll {
+  key id: Text,
+  subject: Text,
+  organizer: Text,
+  is_mine: Bool,
+  people: Int,
+  people_done: Int,
+  times_to_answer: Int,
+  workable_times: Int,
+  best: BestTime?,
+}
+
+pub data UpcomingMeeting { key id: Text, subject: Text, place: Text, span: Span }
+
+pub data Overview { polls: List<OpenPoll> = [], meetings: List<UpcomingMeeting> = [] }
+
+// Gives the newest poll first, and the soonest meeting.
+export query current(user: User, db: State, now: Now) -> Overview {
+  var shown = Overview {}
+  for (id, saved) in db.polls_of(user.id) {
+    if not is_current(db, user, id, saved, now) { continue }
+    if db.meeting_for(user.id, id) is some(booked) {
+      about = db.topic_for(user.id, id)
+      shown.meetings.push(UpcomingMeeting {
+        id,
+        subject: about.subject,
+        place: about.place,
+        span: booked.span(),
+      })
+    } else {
+      shown.polls.push(summarize(db, user, id, saved, now))
+    }
+  }
+
+  shown.meetings.sort_by(it => it.span.start)
+  shown
+}
+
+// A poll whose times have all passed stays current for its organizer, who can add more.
+pub fn is_current(db: State, user: User, id: Str, saved: Poll, now: Moment) -> Bool {
+  match saved.status {
+    :open => saved.organizer_id == user.id or saved.starts.any(it => now < it)
+    :closed => db.meeting_for(user.id, id) is some(booked)
+      and booked.attendees.has(user.id)
+      and now < booked.span().end
+    :canceled => false
+  }
+}
+
+fn summarize(db: State, user: User, id: Str, saved: Poll, now: Moment) -> OpenPoll {
+  times = ranking.candidates(db, user.id, id, saved, now)
+  ranked = ranking.best_first(times)
+  OpenPoll {
+    id,
+    subject: db.topic_for(user.id, id).subject,
+    organizer: account.name_of(db, saved.organizer_id),
+    is_mine: saved.organizer_id == user.id,
+    people: saved.guests.size,
+    people_done: saved.guests.count((person_id, guest) => {
+      not guest.answers.is_empty() and saved.times_awaiting(person_id, now) == 0
+    }),
+    times_to_answer: saved.times_awaiting(user.id, now),
+    workable_times: ranked.size,
+    best: times.first_where(it => ranked.first() == it.plan.start).map(it => BestTime {
+      span: it.turnout.span,
+      is_agreed: it.verdict == :agreed,
+      has_warning: not it.plan.warnings.is_empty(),
+    }),
+  }
+}

@@ -1,0 +1,52 @@
+import test_tabs { BrowserTab, css }
+import server/scenarios { becomes_true, wait }
+import ./helpers { march, member }
+import ./main { play }
+import ./office { busy_week }
+
+with scenarios, test_tabs
+
+fn outline(tab: BrowserTab) -> List<Text> { tab.texts(css("section h2, section a, .badge")) }
+
+test "the first screen groups each person's polls by what they need" {
+  play(() => {
+    week = busy_week()
+    ann = week.ann.client.open_tab("/")
+    expect outline(ann) == [
+      "Waiting for your answer", "Offsite planning", "2 times to answer",
+      "Waiting for your decision", "Q2 budget", "Competes with another poll", "Ready to book",
+    ]
+    expect ann.texts(css("section small")) == [
+      "From Di · 1 of 3 answered · Best: Fri, Mar 5 at 1:00 PM",
+      "Yours · 2 of 4 answered · Best: Tue, Mar 2 at 2:00 PM",
+    ]
+    expect ann.is_visible("Nothing is booked yet.")
+
+    di = week.di.client.open_tab("/")
+    expect outline(di)[4..] == ["Waiting for others", "Offsite planning", "2 workable times"]
+  })
+}
+
+test "it follows a booking by itself, and lists meetings soonest first until they're over" {
+  play(() => {
+    week = busy_week()
+    (bo, cy) = (week.bo.client.open_tab("/"), week.cy.client.open_tab("/"))
+    week.ann.close(week.budget, march(2, 14))
+    expect becomes_true(
+      3s,
+      () => outline(cy) == ["Waiting for your decision", "Hiring panel", "No workable time"],
+    )
+    expect bo.texts(css("aside a, aside small"))
+      == ["Q2 budget", "2:00 PM – 3:00 PM", "Room 4", "Design review", "10:00 AM – 11:00 AM"]
+
+    for tab in [bo, cy] { tab.close() }
+    wait(30h)
+    expect week.bo.client.open_tab("/").texts(css("aside a")) == ["Design review"]
+  })
+}
+
+test "a newcomer is told that they have no polls" {
+  play(() => {
+    expect member("Ann").client.open_tab("/").is_visible("No open polls")
+  })
+}

@@ -11,6 +11,10 @@ pub fn Reply.cannot_come(self) -> Bool { @answer == :no or @is_suspended }
 
 pub data Turnout { span: Span, replies: List<Reply> }
 
+pub fn Turnout.reply_of(self, person_id: Str) -> Reply? {
+  @replies.first_where(it => it.person_id == person_id)
+}
+
 // The people whom closing on this time would book.
 pub fn Turnout.attendees(self) -> List<Text> {
   @replies.filter(it => it.can_come()).map(it => it.person_id)

@@ -6,7 +6,12 @@
 :root {
   --radius: 0.6rem;
   --tint: color-mix(in oklab, var(--primary) 12%, var(--card));
+  --hatching: repeating-linear-gradient(135deg, var(--muted) 0 5px, var(--card) 5px 10px);
 }
+
+.answer-yes { --answer-ink: light-dark(#14692f, #86e0a0); --answer-paper: light-dark(#dff5e3, #17301f) }
+.answer-if_necessary { --answer-ink: light-dark(#805000, #f2c46d); --answer-paper: light-dark(#fdf0d2, #372a10) }
+.answer-no { --answer-ink: light-dark(#ad2323, #fba5a0); --answer-paper: light-dark(#fde7e5, #3d1c1a) }
 
 h1, h2 { overflow-wrap: anywhere }
 .me { display: flex; align-items: center; gap: 0.5rem; color: inherit; text-decoration: none }

@@ -1,5 +1,6 @@
 // What the tests share. A scene starts on Monday, March 1, 2027, just after 09:00 UTC.
 import calls { Seen }
+import test_tabs { BrowserTab, open_blank_tab }
 import time
 import server/scenarios { TestClient }
 import ../share/schedule { Answer }
@@ -92,4 +93,14 @@ pub fn Member.close(self, id: Str, start: Moment) {
 
 pub fn Member.cancel(self, id: Str) {
   @client.send(Server.canceling.cancel(Seen.of(@page(id).stage)))
+}
+
+pub fn Member.open_poll(self, id: Str) -> BrowserTab { @client.open_tab("/polls/{id}") }
+
+pub fn Member.open_in_zone(self, address: Str, zone: Str) -> BrowserTab {
+  @client.open_tab("/", browser: zone).close()  // This signs that browser in.
+  tab = open_blank_tab(browser: zone)
+  tab.set_time_zone(zone)
+  tab.visit(address)
+  tab
 }

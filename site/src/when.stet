@@ -15,6 +15,21 @@ pub fn hours(span: Span) -> Text {
 // As in "Tue, Mar 2 at 2:00 PM".
 pub fn start(at: Moment) -> Text { "{day(at)} at {locale.moment_time(at)}" }
 
+// As in "1 hour 30 minutes".
+pub fn length(minutes: Int) -> Text {
+  var parts = List<Text>()
+  if minutes >= 60 { parts.push((minutes / 60).with_noun("hour", "hours")) }
+  if minutes % 60 > 0 { parts.push((minutes % 60).with_noun("minute", "minutes")) }
+  parts.join(" ")
+}
+
+expect [45, 60, 150].map(it => length(it)) == ["45 minutes", "1 hour", "2 hours 30 minutes"]
+
+pub fn zone_note() -> Text {
+  zone = locale.zone_name() else "UTC"
+  "Times are in your time zone, {zone.replace("_", " ")}."
+}
+
 // A leaf from a tear-off calendar.
 pub view DateTile(at: Moment) {
   <span class="date-tile" title={locale.moment_date(at, :full)}>

@@ -1,0 +1,11 @@
+.heading { display: grid; flex: 1 1 20rem; gap: 0.5rem; min-width: 0; overflow-wrap: anywhere }
+.facts {
+  display: flex;
+  flex-wrap: wrap;
+  gap: 0.25rem 1.25rem;
+  margin: 0;
+  padding: 0;
+  color: var(--muted-foreground);
+}
+.facts li { display: flex; align-items: center; gap: 0.35rem; margin: 0 }
+.note { max-width: 45rem; white-space: pre-line }

@@ -1,0 +1,31 @@
+// One poll.
+import icons { Icon }
+import ../../src/agenda
+import ../../src/poll_page { PollPage }
+import ./layout { Shell }
+import ./time_list { TimeList }
+import ./when
+import ./wording
+
+view PollScreen(id: Text) at "/polls/{id}" in Shell {
+  live poll = await Server.poll_page.get(id)
+  live commitments = await Server.agenda.mine()
+
+  <title>{@poll.details.subject}</title>
+  <header><Heading poll={@poll}/></header>
+  if @poll.stage.status == :open { <TimeList poll={@poll} commitments={@commitments}/> }
+}
+
+view Heading(poll: PollPage) {
+  <div class="heading">
+    <h1>{poll.details.subject}</h1>
+    <ul class="facts">
+      <li><Icon name={icons.user}/>"Organized by {wording.names(poll, [poll.organizer_id])}"</li>
+      <li><Icon name={icons.clock}/>{when.length(poll.minutes)}</li>
+      if not poll.details.place.is_blank() {
+        <li><Icon name={icons.map_pin}/>{poll.details.place}</li>
+      }
+    </ul>
+    if not poll.details.note.is_blank() { <p class="note">{poll.details.note}</p> }
+  </div>
+}

@@ -1,0 +1,73 @@
+// A poll's screen, for the week in office.tests.
+import test_tabs { BrowserTab, css }
+import server/scenarios { wait }
+import ./main { play }
+import ./office { busy_week }
+
+with scenarios, test_tabs
+
+fn pressed(tab: BrowserTab) -> List<Text> { tab.texts(css(".answers [aria-pressed=true]")) }
+
+test "a guest sees where each time stands, and what it clashes with in their other polls" {
+  play(() => {
+    week = busy_week()
+    bo = week.bo.open_poll(week.budget)
+    expect bo.texts(css(".facts li")) == ["Organized by Ann", "1 hour", "Room 4"]
+    expect bo.texts(css(".time .date-tile")) == ["Tue Mar 2", "Wed Mar 3", "Thu Mar 4", "Fri Mar 5"]
+    expect bo.texts(css(".standing")) == [
+      "4 of 4 can come, 1 only if necessary",
+      "Ruled out: you got booked elsewhere",
+      "3 of 4 can come, 1 only if necessary",
+      "Waiting for you",
+    ]
+    expect pressed(bo) == ["Yes", "Yes", "If necessary"]
+    expect bo.texts(css(".clash")) == [
+      "You've offered this time to “Hiring panel”",
+      "Your answer is suspended while you're booked for “Design review”",
+    ]
+  })
+}
+
+test "an answer reaches the organizer's screen, whatever the network does" {
+  play(() => {
+    week = busy_week()
+    (ann, bo) = (week.ann.open_poll(week.budget), week.bo.open_poll(week.budget))
+    bo.set_network(each(:ok, :lost_request(1), :lost_reply(1)))
+    bo.click("Yes: Fri, Mar 5 at 9:00 AM")
+    bo.click("No: Fri, Mar 5 at 9:00 AM")
+    wait(45s)
+    expect pressed(bo)[3] == "No" and ann.texts(css(".standing"))[3] == "Ruled out: Bo said no"
+  })
+}
+
+test "an answer that can't be saved goes back, and the guest is told" {
+  play(() => {
+    week = busy_week()
+    ann = week.ann.open_poll(week.offsite)
+    ann.set_network(:offline)
+    ann.click("Yes: Fri, Mar 5 at 1:00 PM")
+    expect pressed(ann) == ["Yes"]
+    wait(1m)
+    expect pressed(ann).is_empty() and ann.has_text(css("body"), "The server can't be reached")
+  })
+}
+
+test "a guest in another time zone reads their own hours, and declines them all at once" {
+  play(() => {
+    week = busy_week()
+    ann = week.ann.open_in_zone("/polls/{week.offsite}", "Pacific/Auckland")
+    expect ann.texts(css(".time .date-tile, .time strong"))
+      == ["Sat Mar 6", "2:00 AM – 3:00 AM", "Mon Mar 8", "11:00 PM – 12:00 AM"]
+    ann.click("Say no to the remaining 2")
+    expect pressed(ann) == ["No", "No"]
+  })
+}
+
+test "someone who follows a link to a poll that they aren't in learns nothing" {
+  play(() => {
+    week = busy_week()
+    ann = week.ann.open_poll(week.hiring)
+    expect ann.is_visible("There's no such poll, or you aren't part of it.")
+    expect not ann.received_text().contains("Hiring")
+  })
+}

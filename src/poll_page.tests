@@ -1,6 +1,7 @@
 // A poll's screen, for the week in office.tests.
 import test_tabs { BrowserTab, css }
 import server/scenarios { wait }
+import ./helpers { march }
 import ./main { play }
 import ./office { busy_week }
 
@@ -69,5 +70,65 @@ test "someone who follows a link to a poll that they aren't in learns nothing" {
     ann = week.ann.open_poll(week.hiring)
     expect ann.is_visible("There's no such poll, or you aren't part of it.")
     expect not ann.received_text().contains("Hiring")
+  })
+}
+
+// ## Ranking and booking
+
+test "the workable times are ranked, and a warning names a poll only to its own guests" {
+  play(() => {
+    week = busy_week()
+    (ann, bo) = (week.ann.open_poll(week.budget), week.bo.open_poll(week.budget))
+    expect ann.texts(css(".ranked strong"))
+      == ["Tue, Mar 2 at 2:00 PM", "Thu, Mar 4 at 3:00 PM", "Fri, Mar 5 at 9:00 AM"]
+    segments = [1, 2, 3].map(rank => {
+      bar = ".ranked:nth-child({rank}) .turnout"
+      ["span", ".answer-yes", ".answer-if_necessary"].map(kind => ann.count(css("{bar} {kind}")))
+    })
+
+    expect segments == [[4, 3, 1], [4, 2, 1], [4, 1, 1]]
+
+    expect bo.texts(css(".cost")) == ["This would take the last workable time from Hiring panel."]
+    expect ann.texts(css(".ranked:first-child .cost"))
+      == ["This would take the last workable time from a poll that you aren't part of."]
+    for secret in ["Hiring", "Design review", week.hiring[..], week.review[..]] {
+      expect not ann.received_text().contains(secret)
+    }
+
+    expect ann.count(css(".ranked button")) == 2 and bo.count(css(".ranked button")) == 0
+  })
+}
+
+test "the organizer is offered a time that spares the other poll, and books it" {
+  play(() => {
+    week = busy_week()
+    (ann, di) = (week.ann.open_poll(week.budget), week.di.open_poll(week.budget))
+    ann.click("Book Tue, Mar 2 at 2:00 PM")
+    expect ann.is_visible("Book it anyway")
+    ann.click("Switch to Thu, Mar 4 at 3:00 PM")
+    expect ann.has_text(css("dialog"), "books you, Bo, and Cy.")
+    expect ann.is_visible("It goes ahead without Di.")
+    ann.set_network(each(:ok, :lost_reply(1)))
+    ann.click("Book it")
+    wait(45s)
+
+    expect ann.is_visible("Thursday, March 4, 2027") and ann.has_text(css("main"), "You're booked.")
+    expect di.texts(css("h3, .guests b"))
+      == ["Coming (3)", "Ann", "Bo", "Cy", "Not coming (1)", "Di"]
+    expect di.has_text(css("main"), "This was booked without you")
+  })
+}
+
+test "an organizer whose time is taken while they decide is told why" {
+  play(() => {
+    week = busy_week()
+    ann = week.ann.open_poll(week.budget)
+    ann.click("Book Tue, Mar 2 at 2:00 PM")
+    ann.set_network(:late_request(2s))
+    ann.click("Book it anyway")
+    week.cy.close(week.hiring, march(2, 14, 30))
+    wait(10s)
+    expect ann.is_visible("This can't be booked any more. Ruled out: Bo got booked elsewhere.")
+    expect ann.is_disabled("Book it") and week.ann.page(week.budget).booking is none
   })
 }

@@ -2,7 +2,9 @@
 import icons { Icon }
 import ../../src/agenda
 import ../../src/poll_page { PollPage }
+import ./best_times { BestTimes }
 import ./layout { Shell }
+import ./outcome { BookedMeeting }
 import ./time_list { TimeList }
 import ./when
 import ./wording
@@ -13,7 +15,13 @@ view PollScreen(id: Text) at "/polls/{id}" in Shell {
 
   <title>{@poll.details.subject}</title>
   <header><Heading poll={@poll}/></header>
-  if @poll.stage.status == :open { <TimeList poll={@poll} commitments={@commitments}/> }
+  if @poll.stage.status == :open {
+    <div class="with-aside">
+      <TimeList poll={@poll} commitments={@commitments}/>
+      <BestTimes poll={@poll}/>
+    </div>
+  }
+  if @poll.booking is some(booking) { <BookedMeeting poll={@poll} booking={booking}/> }
 }
 
 view Heading(poll: PollPage) {

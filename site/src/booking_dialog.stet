@@ -1,0 +1,47 @@
+// The organizer's last look at a time, before closing the poll on it.
+import calls
+import widgets/dialog
+import ../../src/closing
+import ../../src/poll_page { PollPage }
+import ../../src/ranking { Candidate }
+import ./warnings { Warnings }
+import ./when
+import ./wording
+
+// `harmless` is the best time that costs other polls nothing. `on.choose` is given the start to show
+// next, or none to close the dialog.
+pub view BookingDialog(poll: PollPage, time: Candidate, harmless: Candidate?, on.choose: Moment?) {
+  live plan = time.plan
+  live decision = calls.deciding_on(@plan)
+  live left_out = poll.guests.map(it => it.id).filter(id => not @plan.attendees.has(id))
+
+  <dialog.Dialog aria-label="Book this time?" on.close={on.choose(none)}>
+    <form on.submit={await Server.closing.close(@decision.seen)}>
+      <h2>"Book {when.day(@plan.start)}, {when.hours(time.turnout.span)}?"</h2>
+      if wording.obstacle(poll, time) is some(obstacle) {
+        <p class="alert danger" role="alert">"This can't be booked any more. {obstacle}."</p>
+      } else {
+        <p>
+          "This closes the poll, and books {wording.names(poll, @plan.attendees)}. "
+          "Clashing answers in other polls are suspended, unless you cancel the meeting."
+        </p>
+        if not @left_out.is_empty() { <p>"It goes ahead without {wording.names(poll, @left_out)}."</p> }
+      }
+      <Warnings warnings={@plan.warnings}/>
+      if not @plan.warnings.is_empty() and harmless is some(other) {
+        <p>
+          <button type="button" class="link" on.click={on.choose(other.plan.start)}>
+            "Switch to {when.start(other.plan.start)}"
+          </button>
+          " to avoid that ({wording.tally(other)})."
+        </p>
+      }
+      <footer>
+        <button class="primary" disabled={time.verdict != :agreed}>
+          if @plan.warnings.is_empty() { "Book it" } else { "Book it anyway" }
+        </button>
+        <button type="button" autofocus on.click={on.choose(none)}>"Not yet"</button>
+      </footer>
+    </form>
+  </dialog.Dialog>
+}

@@ -15,6 +15,7 @@
 
 h1, h2 { overflow-wrap: anywhere }
 .me { display: flex; align-items: center; gap: 0.5rem; color: inherit; text-decoration: none }
+form > p { margin-block: 0 }
 .spacious { gap: 2rem }
 
 .with-aside { display: grid; grid-template-columns: minmax(0, 1fr); align-items: start; gap: 2rem }

@@ -29,6 +29,25 @@ test "a guest sees where each time stands, and what it clashes with in their oth
   })
 }
 
+test "the table has everyone's answers, and a canceled meeting restores those it suspended" {
+  play(() => {
+    week = busy_week()
+    cy = week.cy.open_poll(week.budget)
+    expect cy.texts(css("thead th"))[1..]
+      == ["Tue, Mar 2 2:00 PM", "Wed, Mar 3 10:00 AM", "Thu, Mar 4 3:00 PM", "Fri, Mar 5 9:00 AM"]
+    expect cy.texts(css("tbody td, tbody th")).chunks(5).map(it => it.join(" | ")) == [
+      "Ann Required | Yes | Yes | Yes | Yes",
+      "Bo Required | Yes | Yes, suspended | If necessary | No answer",
+      "Cy Optional | Yes | No | Yes | If necessary",
+      "Di Optional | If necessary | Yes, suspended | No answer | No answer",
+    ]
+
+    week.bo.cancel(week.review)
+    wait(3s)
+    expect cy.texts(css("tbody td:nth-child(3)")) == ["Yes", "Yes", "No", "Yes"]
+  })
+}
+
 test "an answer reaches the organizer's screen, whatever the network does" {
   play(() => {
     week = busy_week()

@@ -2,6 +2,7 @@
 import icons { Icon }
 import ../../src/agenda
 import ../../src/poll_page { PollPage }
+import ./answer_table { AnswerTable }
 import ./best_times { BestTimes }
 import ./layout { Shell }
 import ./outcome { BookedMeeting }
@@ -20,6 +21,7 @@ view PollScreen(id: Text) at "/polls/{id}" in Shell {
       <TimeList poll={@poll} commitments={@commitments}/>
       <BestTimes poll={@poll}/>
     </div>
+    <AnswerTable poll={@poll}/>
   }
   if @poll.booking is some(booking) { <BookedMeeting poll={@poll} booking={booking}/> }
 }

@@ -6,7 +6,8 @@
 .clash :global(svg) { flex: none; margin-top: 0.15em }
 
 .answers { display: flex; gap: 0.35rem }
-.answers button { color: var(--muted-foreground) }
+.answers button { border: 1px solid var(--border); background: none; color: var(--muted-foreground) }
+.answers button:hover { background: var(--muted) }
 .answers button[aria-pressed="true"] {
   border-color: var(--answer-ink);
   background: var(--answer-paper);

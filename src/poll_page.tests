@@ -151,3 +151,33 @@ test "an organizer whose time is taken while they decide is told why" {
     expect ann.is_disabled("Book it") and week.ann.page(week.budget).booking is none
   })
 }
+
+// ## Afterward
+
+test "a meeting downloads as a calendar file, and only its organizer is offered Cancel" {
+  play(() => {
+    week = busy_week()
+    di = week.di.open_poll(week.review)
+    di.click("Add to my calendar")
+    expect di.downloads()[0]
+      .text()
+      .contains("DTSTART:20270303T100000Z\r\nDTEND:20270303T110000Z\r\nSUMMARY:Design review\r\n")
+    expect not di.is_visible("Cancel meeting")
+  })
+}
+
+test "the organizer cancels a meeting, reopens its poll, and in the end deletes it" {
+  play(() => {
+    week = busy_week()
+    bo = week.bo.open_poll(week.review)
+    for label in ["Cancel meeting", "Keep it"] { bo.click(label) }
+    expect week.di.page(week.review).booking is not none
+    for label in ["Cancel meeting", "Yes, cancel it"] { bo.click(label) }
+    expect bo.is_visible("This has been canceled")
+
+    bo.click("Reopen poll")
+    expect bo.texts(css(".tally")) == ["2 of 2 can come"]
+    for label in ["Cancel poll", "Yes, cancel it", "Delete", "Yes, delete it"] { bo.click(label) }
+    expect bo.address() == "/" and bo.is_visible("The poll has been deleted.")
+  })
+}

@@ -1,7 +1,10 @@
 // What became of a poll that's no longer open.
 import avatar { Avatar }
+import browser
+import icons { Icon }
 import locale
 import ../../src/poll_page { Booking, PollPage, ShownGuest }
+import ./calendar_file
 import ./when { DateTile }
 
 pub view BookedMeeting(poll: PollPage, booking: Booking) {
@@ -12,6 +15,7 @@ pub view BookedMeeting(poll: PollPage, booking: Booking) {
         <h2>{locale.moment_date(booking.span.start, :full)}</h2>
         <p>"{when.hours(booking.span)}. {when.zone_note()}"</p>
       </hgroup>
+      <button class="end" on.click={download(poll, booking)}><Icon name={icons.download}/>"Add to my calendar"</button>
     </div>
     if booking.attendees.has(poll.my_id) {
       <p class="alert success">"You're booked. Any answers of yours that clash with this are suspended."</p>
@@ -20,6 +24,22 @@ pub view BookedMeeting(poll: PollPage, booking: Booking) {
     }
     <Guests heading="Coming" guests={poll.guests.filter(it => booking.attendees.has(it.id))}/>
     <Guests heading="Not coming" guests={poll.guests.filter(it => not booking.attendees.has(it.id))}/>
+  </section>
+}
+
+fn download(poll: PollPage, booking: Booking) {
+  details = poll.details
+  meeting = calendar_file.Event { id: poll.id, span: booking.span, subject: details.subject, place: details.place, note: details.note }
+  Files.download(File([calendar_file.write(meeting, Clock.now())], "meeting.ics"))
+}
+
+pub view Canceled() {
+  <section class="card">
+    <div class="empty">
+      <Icon name={icons.calendar_x}/>
+      <h2>"This has been canceled"</h2>
+      <p>"It books nobody, and suspends no answers. If it's reopened, everyone's answers will still be there."</p>
+    </div>
   </section>
 }
 

@@ -5,7 +5,8 @@ import ../../src/poll_page { PollPage }
 import ./answer_table { AnswerTable }
 import ./best_times { BestTimes }
 import ./layout { Shell }
-import ./outcome { BookedMeeting }
+import ./organizer_buttons { OrganizerButtons }
+import ./outcome { BookedMeeting, Canceled }
 import ./time_list { TimeList }
 import ./when
 import ./wording
@@ -15,7 +16,10 @@ view PollScreen(id: Text) at "/polls/{id}" in Shell {
   live commitments = await Server.agenda.mine()
 
   <title>{@poll.details.subject}</title>
-  <header><Heading poll={@poll}/></header>
+  <header>
+    <Heading poll={@poll}/>
+    if @poll.organizer_id == @poll.my_id { <div class="row"><OrganizerButtons stage={@poll.stage}/></div> }
+  </header>
   if @poll.stage.status == :open {
     <div class="with-aside">
       <TimeList poll={@poll} commitments={@commitments}/>
@@ -24,6 +28,7 @@ view PollScreen(id: Text) at "/polls/{id}" in Shell {
     <AnswerTable poll={@poll}/>
   }
   if @poll.booking is some(booking) { <BookedMeeting poll={@poll} booking={booking}/> }
+  if @poll.stage.status == :canceled { <Canceled/> }
 }
 
 view Heading(poll: PollPage) {

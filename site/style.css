@@ -9,8 +9,8 @@
   --hatching: repeating-linear-gradient(135deg, var(--muted) 0 5px, var(--card) 5px 10px);
 }
 
-.answer-yes { --answer-ink: light-dark(#14692f, #86e0a0); --answer-paper: light-dark(#dff5e3, #17301f) }
-.answer-if_necessary { --answer-ink: light-dark(#805000, #f2c46d); --answer-paper: light-dark(#fdf0d2, #372a10) }
+.answer-yes, .hold-yes { --answer-ink: light-dark(#14692f, #86e0a0); --answer-paper: light-dark(#dff5e3, #17301f) }
+.answer-if_necessary, .hold-if_necessary { --answer-ink: light-dark(#805000, #f2c46d); --answer-paper: light-dark(#fdf0d2, #372a10) }
 .answer-no { --answer-ink: light-dark(#ad2323, #fba5a0); --answer-paper: light-dark(#fde7e5, #3d1c1a) }
 
 h1, h2 { overflow-wrap: anywhere }
@@ -56,3 +56,26 @@ form > p { margin-block: 0 }
 .sign-in-again > .row { order: -1 }
 .sign-in-again::backdrop { background: var(--background) }
 fieldset[name=code] { display: contents }
+
+/* What's drawn on a calendar */
+.block {
+  display: flex;
+  flex-wrap: wrap;
+  align-content: start;
+  column-gap: 0.35rem;
+  height: 100%;
+  padding: 0.1rem 0.35rem;
+  overflow: hidden;
+  border-radius: 0.35rem;
+  font-size: 0.72rem;
+  line-height: 1.1rem;
+}
+.block > * { overflow: hidden; text-overflow: ellipsis; white-space: nowrap }
+.hold-booked { background: light-dark(#47445a, #cfcce0); color: var(--card) }
+.hold-yes, .hold-if_necessary { background: var(--answer-paper); color: var(--answer-ink) }
+.hold-suspended {
+  outline: 1px dashed var(--muted-foreground);
+  outline-offset: -1px;
+  background: var(--hatching);
+  color: var(--muted-foreground);
+}

@@ -4,6 +4,7 @@ import calls { CallError }
 import site
 import ./layout { Doorway }
 import ./account_screen
+import ./calendar_screen
 import ./home_screen
 import ./people_screen
 import ./poll_screen

@@ -18,9 +18,11 @@ h1, h2 { overflow-wrap: anywhere }
 form > p { margin-block: 0 }
 .spacious { gap: 2rem }
 
+.whole-page, .halves { display: grid; grid-template-columns: minmax(0, 1fr); gap: 1.25rem; max-width: none }
 .with-aside { display: grid; grid-template-columns: minmax(0, 1fr); align-items: start; gap: 2rem }
 @media (min-width: 60rem) {
   .with-aside { grid-template-columns: minmax(0, 1fr) 20rem }
+  .halves { grid-template-columns: repeat(2, minmax(0, 1fr)) }
 }
 
 /* A card whose rows have lines between them. */

@@ -104,3 +104,8 @@ pub fn Member.open_in_zone(self, address: Str, zone: Str) -> BrowserTab {
   tab.visit(address)
   tab
 }
+
+pub fn invite_by_name(tab: BrowserTab, typed: Str) {
+  tab.type("Invite someone", typed)
+  tab.press_in("Invite someone", "enter")
+}

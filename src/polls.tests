@@ -1,8 +1,10 @@
+import test_tabs { css }
 import server/scenarios
-import server/scenarios { anonymous }
+import server/scenarios { anonymous, wait }
 import ./account { signed_in }
-import ./helpers { Member, march, member }
+import ./helpers { Member, invite_by_name, march, member }
 import ./main { play }
+import ./overview
 import ./poll_page
 
 with scenarios
@@ -57,5 +59,56 @@ test "a poll is shown to its guests, and not to a stranger, an admin or a visito
     }
 
     expect anonymous().send(Server.poll_page.get(id)) fails e and e.kind is :signed_out
+  })
+}
+
+// ## Through the page
+
+test "a poll is saved once, as it was filled in, in the organizer's time zone" with test_tabs {
+  play(() => {
+    (ann, bo, _, _) = (member("Ann"), member("Bo"), member("Cy"), member("Di"))
+    tab = ann.open_in_zone("/", "America/New_York")
+    tab.click("New poll")
+    tab.type("Subject", "Budget")
+    tab.type("Length", "90")
+    for name in ["bo", "cy", "di"] { invite_by_name(tab, name) }
+    for label in ["Optional: Cy", "Optional: Ann", "Remove Di"] { tab.click(label) }
+    tab.click("Propose Tue, Mar 2 at 9:30 AM")
+    tab.click("Propose Wed, Mar 3 at 2:00 PM")
+    tab.click("Take back Wed, Mar 3 at 2:00 PM")
+
+    // New York's clocks have gone forward by then.
+    tab.type("Or type a time", "2027-03-15T09:10")
+    tab.press_in("Or type a time", "enter")
+    invite_by_name(tab, "nobody")
+    expect tab.address() == "/new"
+    tab.set_network(each(:ok, :lost_reply(1)))
+    tab.click("Send poll")
+    wait(45s)
+
+    [listed] = bo.client.send(Server.overview.current()).polls else panic("there should be one")
+    saved = bo.page(listed.id)
+    expect tab.address() == "/polls/{saved.id}"
+      and saved.details.subject == "Budget"
+      and saved.minutes == 90
+    expect saved.guests.map(it => "{it.name} {it.is_required}")
+      == ["Ann false", "Bo true", "Cy false"]
+    expect saved.times.map(it => it.plan.start) == [march(2, 14, 30), march(15, 13, 10)]
+  })
+}
+
+test "what's missing from a poll is explained, and what was chosen stays" with test_tabs {
+  play(() => {
+    (tab, _) = (member("Ann").client.open_tab("/new"), member("Bo"))
+    tab.type("Subject", "Budget")
+    tab.click("Send poll")
+    expect tab.is_visible("Invite at least one person.")
+    invite_by_name(tab, "bo")
+    tab.type("Or type a time", "2027-02-15T09:00")
+    tab.click("Add time")
+    expect tab.is_visible("That time has already passed.")
+    tab.click("Send poll")
+    expect tab.is_visible("Propose at least one time.")
+    expect tab.value("Subject") == "Budget" and tab.texts(css(".name")) == ["Ann (you)", "Bo"]
   })
 }

@@ -6,6 +6,7 @@ import ./layout { Doorway }
 import ./account_screen
 import ./calendar_screen
 import ./home_screen
+import ./new_poll_screen
 import ./people_screen
 import ./poll_screen
 import ./reset_screens

@@ -8,7 +8,8 @@ import ./wording
 
 pub view BestTimes(poll: PollPage) {
   var chosen: Moment? = none
-  live ranked = poll.best_first.filter_map(start => poll.times.first_where(it => it.plan.start == start))
+  live ranked =
+    poll.best_first.filter_map(start => poll.times.first_where(it => it.plan.start == start))
   live is_organizer = poll.organizer_id == poll.my_id
 
   <aside class="stack" aria-label="Best times">
@@ -16,7 +17,11 @@ pub view BestTimes(poll: PollPage) {
     if @ranked.is_empty() {
       <p class="alert danger">
         "No time is workable at the moment. "
-        if @is_organizer { "Edit the poll to propose more, or to make someone optional." } else { "The organizer can propose more." }
+        if @is_organizer {
+          "Edit the poll to propose more, or to make someone optional."
+        } else {
+          "The organizer can propose more."
+        }
       </p>
     } else {
       <ol class="panel">
@@ -69,7 +74,10 @@ view TurnoutBar(time: Candidate) {
 
   <div class="turnout" aria-hidden="true">
     for i in 0..time.turnout.replies.size {
-      <span class.answer-yes={i < @willing} class.answer-if_necessary={@willing <= i < @coming.size}></span>
+      <span
+        class.answer-yes={i < @willing}
+        class.answer-if_necessary={@willing <= i < @coming.size}
+      ></span>
     }
   </div>
 }

@@ -8,8 +8,8 @@ import ./warnings { Warnings }
 import ./when
 import ./wording
 
-// `harmless` is the best time that costs other polls nothing. `on.choose` is given the start to show
-// next, or none to close the dialog.
+// `harmless` is the best time that costs other polls nothing. `on.choose` is given the start to
+// show next, or none to close the dialog.
 pub view BookingDialog(poll: PollPage, time: Candidate, harmless: Candidate?, on.choose: Moment?) {
   live plan = time.plan
   live decision = calls.deciding_on(@plan)
@@ -25,7 +25,9 @@ pub view BookingDialog(poll: PollPage, time: Candidate, harmless: Candidate?, on
           "This closes the poll, and books {wording.names(poll, @plan.attendees)}. "
           "Clashing answers in other polls are suspended, unless you cancel the meeting."
         </p>
-        if not @left_out.is_empty() { <p>"It goes ahead without {wording.names(poll, @left_out)}."</p> }
+        if not @left_out.is_empty() {
+          <p>"It goes ahead without {wording.names(poll, @left_out)}."</p>
+        }
       }
       <Warnings warnings={@plan.warnings}/>
       if not @plan.warnings.is_empty() and harmless is some(other) {

@@ -21,6 +21,7 @@ view HomeScreen() at "/" in Shell {
 
   <header>
     <h1>"Your polls"</h1>
+    <a class="button primary" href="/new"><Icon name={icons.plus}/>"New poll"</a>
   </header>
   <div class="with-aside">
     <div class="stack spacious">

@@ -42,7 +42,9 @@ pub view Shell(children: view()) in Layout {
       <Brand/>
       <nav>
         <NavLink to="/" section=""><Icon name={icons.list_checks}/>"Polls"</NavLink>
-        <NavLink to="/calendar" section="calendar"><Icon name={icons.calendar_days}/>"Calendar"</NavLink>
+        <NavLink to="/calendar" section="calendar">
+          <Icon name={icons.calendar_days}/>"Calendar"
+        </NavLink>
       </nav>
       <div class="row">
         <a class="me" href="/account" aria-label="Your account">

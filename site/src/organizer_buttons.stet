@@ -9,19 +9,41 @@ pub view OrganizerButtons(stage: Stage) {
   live decision = calls.deciding_on(stage)
 
   fn cancel(noun: Str, detail: Str) {
-    is_sure = await dialog.confirm("Cancel this {noun}?", detail: detail, accept: "Yes, cancel it", decline: "Keep it", is_destructive: true)
+    is_sure = await dialog.confirm(
+      "Cancel this {noun}?",
+      detail: detail,
+      accept: "Yes, cancel it",
+      decline: "Keep it",
+      is_destructive: true,
+    )
     if is_sure { await Server.canceling.cancel(@decision.seen) }
   }
 
   match stage.status {
     :open => {
-      <button class="ghost" on.click={await cancel("poll", "Nobody can answer it unless you reopen it.")}>"Cancel poll"</button>
+      <button
+        class="ghost"
+        on.click={await cancel("poll", "Nobody can answer it unless you reopen it.")}
+      >
+        "Cancel poll"
+      </button>
     }
     :closed => {
-      <button on.click={await cancel("meeting", "This frees its time, and restores the answers that only it has suspended.")}>"Cancel meeting"</button>
+      <button
+        on.click={
+          await cancel(
+            "meeting",
+            "This frees its time, and restores the answers that only it has suspended.",
+          )
+        }
+      >
+        "Cancel meeting"
+      </button>
     }
     :canceled => {
-      <button class="primary" on.click={await Server.canceling.reopen(stage.poll_id)}>"Reopen poll"</button>
+      <button class="primary" on.click={await Server.canceling.reopen(stage.poll_id)}>
+        "Reopen poll"
+      </button>
       <button class="ghost" on.click={delete(stage.poll_id)}>"Delete"</button>
     }
   }
@@ -31,7 +53,13 @@ pub view OrganizerButtons(stage: Stage) {
 action delete(id: Text) {
   skip if running
 
-  is_sure = await dialog.confirm("Delete this poll?", detail: "It goes for everyone, and can't be brought back.", accept: "Yes, delete it", decline: "Keep it", is_destructive: true)
+  is_sure = await dialog.confirm(
+    "Delete this poll?",
+    detail: "It goes for everyone, and can't be brought back.",
+    accept: "Yes, delete it",
+    decline: "Keep it",
+    is_destructive: true,
+  )
   if not is_sure { return }
   await Server.canceling.delete(id)
   router.replace("/")

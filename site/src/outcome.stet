@@ -15,21 +15,35 @@ pub view BookedMeeting(poll: PollPage, booking: Booking) {
         <h2>{locale.moment_date(booking.span.start, :full)}</h2>
         <p>"{when.hours(booking.span)}. {when.zone_note()}"</p>
       </hgroup>
-      <button class="end" on.click={download(poll, booking)}><Icon name={icons.download}/>"Add to my calendar"</button>
+      <button class="end" on.click={download(poll, booking)}>
+        <Icon name={icons.download}/>"Add to my calendar"
+      </button>
     </div>
     if booking.attendees.has(poll.my_id) {
-      <p class="alert success">"You're booked. Any answers of yours that clash with this are suspended."</p>
+      <p class="alert success">
+        "You're booked. Any answers of yours that clash with this are suspended."
+      </p>
     } else {
       <p class="alert">"This was booked without you, so your other answers aren't affected."</p>
     }
     <Guests heading="Coming" guests={poll.guests.filter(it => booking.attendees.has(it.id))}/>
-    <Guests heading="Not coming" guests={poll.guests.filter(it => not booking.attendees.has(it.id))}/>
+    <Guests
+      heading="Not coming"
+      guests={poll.guests.filter(it => not booking.attendees.has(it.id))}
+    />
   </section>
 }
 
 fn download(poll: PollPage, booking: Booking) {
   details = poll.details
-  meeting = calendar_file.Event { id: poll.id, span: booking.span, subject: details.subject, place: details.place, note: details.note }
+  meeting = calendar_file.Event {
+    id: poll.id,
+    span: booking.span,
+    subject: details.subject,
+    place: details.place,
+    note: details.note,
+  }
+
   Files.download(File([calendar_file.write(meeting, Clock.now())], "meeting.ics"))
 }
 
@@ -38,7 +52,9 @@ pub view Canceled() {
     <div class="empty">
       <Icon name={icons.calendar_x}/>
       <h2>"This has been canceled"</h2>
-      <p>"It books nobody, and suspends no answers. If it's reopened, everyone's answers will still be there."</p>
+      <p>
+        "It books nobody, and suspends no answers. If it's reopened, everyone's answers will still be there."
+      </p>
     </div>
   </section>
 }
@@ -50,7 +66,12 @@ view Guests(heading: Str, guests: [ShownGuest]) {
     for guest in guests {
       <li>
         <Avatar name={guest.name}/>
-        <div><b>{guest.name}</b><small>if guest.is_required { "Required" } else { "Optional" }</small></div>
+        <div>
+          <b>{guest.name}</b>
+          <small>
+            if guest.is_required { "Required" } else { "Optional" }
+          </small>
+        </div>
       </li>
     }
   </ul>

@@ -18,7 +18,9 @@ view PollScreen(id: Text) at "/polls/{id}" in Shell {
   <title>{@poll.details.subject}</title>
   <header>
     <Heading poll={@poll}/>
-    if @poll.organizer_id == @poll.my_id { <div class="row"><OrganizerButtons stage={@poll.stage}/></div> }
+    if @poll.organizer_id == @poll.my_id {
+      <div class="row"><OrganizerButtons stage={@poll.stage}/></div>
+    }
   </header>
   if @poll.stage.status == :open {
     <div class="with-aside">

@@ -5,7 +5,11 @@ import ../../src/rivals { Warning }
 pub view Warnings(warnings: [Warning]) {
   for i, warning in warnings key i {
     <p class="cost alert warning">
-      if warning.loss == :last_workable_time { <Icon name={icons.triangle_alert}/> } else { <Icon name={icons.hourglass}/> }
+      if warning.loss == :last_workable_time {
+        <Icon name={icons.triangle_alert}/>
+      } else {
+        <Icon name={icons.hourglass}/>
+      }
       <span>
         match warning.loss {
           :last_workable_time => "This would take the last workable time from "

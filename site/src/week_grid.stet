@@ -15,7 +15,10 @@ data Hours { first: Int, end: Int }
 fn hours_for(blocks: [Block]) -> Hours {
   var hours = usual_hours
   for block in blocks {
-    hours = Hours { first: min(hours.first, block.from / 60), end: max(hours.end, block.to.ceil_div(60)) }
+    hours = Hours {
+      first: min(hours.first, block.from / 60),
+      end: max(hours.end, block.to.ceil_div(60)),
+    }
   }
 
   hours
@@ -25,17 +28,26 @@ fn hours_for(blocks: [Block]) -> Hours {
 pub view WeekGrid(spans: [Span], block: view(Size), slot: view(Moment)) {
   var today = locale.local_date(Clock.now()) else time.date(Clock.now())
   var weeks_ahead = 0
-  live days = List.filled_by(7, i => @today.monday().plus_days(7 * @weeks_ahead + i)).filter_map(it => it)
+  live days =
+    List.filled_by(7, i => @today.monday().plus_days(7 * @weeks_ahead + i)).filter_map(it => it)
   live hours = hours_for(@days.flat_map(day => day_layout.blocks_on(day, spans)))
 
   <div class="row">
-    <button type="button" class="icon" aria-label="Previous week" disabled={@weeks_ahead == 0} on.click={@weeks_ahead -= 1}>
+    <button
+      type="button"
+      class="icon"
+      aria-label="Previous week"
+      disabled={@weeks_ahead == 0}
+      on.click={@weeks_ahead -= 1}
+    >
       <Icon name={icons.chevron_left}/>
     </button>
     <button type="button" class="icon" aria-label="Next week" on.click={@weeks_ahead += 1}>
       <Icon name={icons.chevron_right}/>
     </button>
-    if @days.first() is some(monday) { <strong aria-live="polite">"Week of {locale.date(monday, :long)}"</strong> }
+    if @days.first() is some(monday) {
+      <strong aria-live="polite">"Week of {locale.date(monday, :long)}"</strong>
+    }
     <small class="muted end">{when.zone_note()}</small>
   </div>
   <div class="week">
@@ -43,7 +55,13 @@ pub view WeekGrid(spans: [Span], block: view(Size), slot: view(Moment)) {
       for hour in @hours.first..@hours.end { <span>{locale.time(clock(hour * 60))}</span> }
     </div>
     for day in @days key day.day_number() {
-      <div class="day" class.today={day == @today} class.past={day < @today} role="group" aria-label={locale.date(day, :full)}>
+      <div
+        class="day"
+        class.today={day == @today}
+        class.past={day < @today}
+        role="group"
+        aria-label={locale.date(day, :full)}
+      >
         <div class="day-name">"{locale.date(day, :short_weekday)} " <b>"{day.day}"</b></div>
         <div class="day-body">
           for half_hour in 2 * @hours.first..2 * @hours.end {
@@ -59,7 +77,9 @@ pub view WeekGrid(spans: [Span], block: view(Size), slot: view(Moment)) {
     }
   </div>
   <div class="row">
-    for hold in Hold.all { <small class="legend hold-{hold.name}">{describe(hold)}</small> }
+    for hold in Hold.all {
+      <small class="legend hold-{hold.name}">{describe(hold)}</small>
+    }
   </div>
 }
 
@@ -82,10 +102,10 @@ view Placed(block: Block, hours: Hours, children: view()) {
 fn percent(part: Int, whole: Int) -> F64 { 100.0 * F64(part) / F64(whole) }
 
 table describe(hold: Hold) -> Str {
-  :booked => "Booked"
-  :yes => "You said yes"
+  :booked       => "Booked"
+  :yes          => "You said yes"
   :if_necessary => "If necessary"
-  :suspended => "Suspended"
+  :suspended    => "Suspended"
 }
 
 pub view CommitmentBlock(commitment: Commitment) {

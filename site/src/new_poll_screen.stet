@@ -1,0 +1,91 @@
+// Starting a poll.
+import editing { Draft }
+import router
+import widgets/toasts
+import ../../share/schedule { Minutes }
+import ../../src/account
+import ../../src/agenda
+import ../../src/poll_page { ShownGuest }
+import ../../src/polls { Invitee, Proposal }
+import ../../src/topic { Details }
+import ./details_fields { DetailsFields }
+import ./guest_picker { GuestPicker }
+import ./layout { Shell }
+import ./time_picker { TimePicker }
+import ./when
+
+const lengths: List<Minutes> = [15, 30, 45, 60, 90, 120, 180, 240, 360, 480, 720]
+
+// The server knows who the organizer is, so until the poll is sent their row has this id.
+const my_row = "me"
+
+view NewPollScreen() at "/new" in Shell {
+  live my_name = await Server.account.my_name()
+  live commitments = await Server.agenda.mine()
+  var draft = Draft<Details>.blank()
+  var minutes: Minutes = 60
+  var guests: List<ShownGuest> = [ShownGuest { id: my_row, name: @my_name, is_required: true }]
+  var starts: List<Moment> = []
+
+  fn propose(start: Moment) {
+    if start <= Clock.now() {
+      return toasts.show("That time has already passed.", kind: :error)
+    }
+
+    if not @starts.has(start) { @starts.push(start) }
+  }
+
+  fn send(details: Details) {
+    invitees = @guests.filter(it => it.id != my_row)
+    proposal = Proposal {
+      details,
+      minutes: @minutes,
+      starts: @starts,
+      is_organizer_required: @guests.any(it => it.id == my_row and it.is_required),
+      invitees: invitees.map(it => Invitee { id: it.id, is_required: it.is_required }),
+    }
+
+    id = await Server.polls.create(proposal)
+    router.replace("/polls/{id}")
+  }
+
+  <title>"New poll"</title>
+  <header><h1>"New poll"</h1></header>
+  <form class="whole-page" edits={edit @draft} key={1} on.submit={await send(form)}>
+    <div class="halves">
+      <div class="card stack">
+        <DetailsFields details={edit @draft}/>
+        <label>
+          "Length"
+          <select value={edit @minutes}>
+            for length in lengths { <option value="{length}">{when.length(length)}</option> }
+          </select>
+        </label>
+      </div>
+      <div class="card stack">
+        <GuestPicker
+          guests={@guests}
+          organizer_id={my_row}
+          on.add={@guests.push(value)}
+          on.change={@guests = @guests.map(it => if it.id == value.id { value } else { it })}
+          on.remove={@guests.retain(it => it.id != value.id)}
+        />
+      </div>
+    </div>
+    <div class="card stack">
+      <TimePicker
+        starts={@starts}
+        minutes={@minutes}
+        commitments={@commitments}
+        on.add={propose(value)}
+        on.remove={@starts.retain(it => it != value)}
+      />
+    </div>
+    <div class="row">
+      <button class="primary">"Send poll"</button>
+      <span class="muted">
+        "If you're required, each time that you propose counts as your yes."
+      </span>
+    </div>
+  </form>
+}

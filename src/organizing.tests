@@ -1,6 +1,8 @@
+import test_tabs
 import server/scenarios
-import ./helpers { march, member }
+import ./helpers { invite_by_name, march, member }
 import ./main { play }
+import ./office { busy_week }
 
 with scenarios
 
@@ -72,5 +74,31 @@ test "only the organizer changes a poll, and its times and guests only while it'
     expect bo.client.send(moving) fails e and e.kind is :forbidden
     _ = ann.client.send(moving)
     expect bo.page(id).details.place == "Room 4"
+  })
+}
+
+test "the organizer edits a poll, and is asked before answers are thrown away" with test_tabs {
+  play(() => {
+    week = busy_week()
+    tab = week.cy.open_poll(week.hiring)
+    tab.click("Edit")
+    tab.type("Place or link", "Room 2")
+    tab.click("Save details")
+    for name in ["ann", "di"] { invite_by_name(tab, name) }
+    for label in ["Optional: Ann", "Remove Di", "Remove"] { tab.click(label) }
+    for label in ["Propose Fri, Mar 5 at 4:00 PM", "Propose Fri, Mar 5 at 5:00 PM"] {
+      tab.click(label)
+    }
+
+    tab.click("Remove Fri, Mar 5 at 5:00 PM")
+    for label in ["Remove Tue, Mar 2 at 2:30 PM", "Cancel"] { tab.click(label) }
+    for label in ["Remove Thu, Mar 4 at 11:00 AM", "Remove"] { tab.click(label) }
+
+    saved = week.ann.page(week.hiring)
+    expect saved.details == Details { subject: "Hiring panel", place: "Room 2" }
+    expect saved.guests.map(it => "{it.name} {it.is_required}")
+      == ["Cy true", "Bo true", "Ann false"]
+    expect saved.times.map(it => it.plan.start) == [march(2, 14, 30), march(5, 16)]
+    expect not week.bo.client.open_tab("/polls/{week.hiring}/edit").is_visible("Save details")
   })
 }

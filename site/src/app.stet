@@ -5,6 +5,7 @@ import site
 import ./layout { Doorway }
 import ./account_screen
 import ./calendar_screen
+import ./edit_poll_screen
 import ./home_screen
 import ./new_poll_screen
 import ./people_screen

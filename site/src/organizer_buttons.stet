@@ -1,5 +1,6 @@
 // What the organizer can do to a poll as a whole.
 import calls
+import icons { Icon }
 import router
 import widgets/dialog
 import widgets/toasts
@@ -19,6 +20,7 @@ pub view OrganizerButtons(stage: Stage) {
     if is_sure { await Server.canceling.cancel(@decision.seen) }
   }
 
+  <a class="button" href="/polls/{stage.poll_id}/edit"><Icon name={icons.pencil}/>"Edit"</a>
   match stage.status {
     :open => {
       <button

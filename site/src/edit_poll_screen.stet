@@ -1,0 +1,115 @@
+// Changing a poll's details, guests and times.
+import editing { Draft }
+import widgets/dialog
+import widgets/toasts
+import ../../src/agenda
+import ../../src/agenda { Commitment }
+import ../../src/organizing
+import ../../src/poll_page { PollPage, ShownGuest }
+import ../../src/polls { Invitee }
+import ./details_fields { DetailsFields }
+import ./guest_picker { GuestPicker }
+import ./layout { Shell }
+import ./time_picker { TimePicker }
+import ./when
+
+view EditPollScreen(id: Text) at "/polls/{id}/edit" in Shell {
+  live poll = await Server.poll_page.get(id)
+  live commitments = await Server.agenda.mine()
+  live is_open = @poll.stage.status == :open
+
+  <title>"Edit {@poll.details.subject}"</title>
+  <header>
+    <hgroup>
+      <h1>"Edit {@poll.details.subject}"</h1>
+      <p>
+        if @is_open {
+          "Guests and times are saved as you change them."
+        } else {
+          "Guests and times can only be changed while a poll is open."
+        }
+      </p>
+    </hgroup>
+    <a class="button" href="/polls/{id}">"Back to the poll"</a>
+  </header>
+  if @poll.organizer_id != @poll.my_id {
+    <p class="alert">"Only the poll's organizer can edit it."</p>
+    return
+  }
+  <div class="whole-page">
+    <div class="halves">
+      <DetailsEditor poll={@poll}/>
+      if @is_open { <GuestEditor poll={@poll}/> }
+    </div>
+    if @is_open {
+      <TimeEditor poll={@poll} commitments={@commitments.filter(it => it.poll_id != id)}/>
+    }
+  </div>
+}
+
+view DetailsEditor(poll: PollPage) {
+  var draft = Draft.of(poll.details)
+
+  <form
+    class="card stack"
+    edits={edit @draft}
+    key={poll.id}
+    on.submit={
+      await Server.organizing.update_details(poll.id, form)
+      toasts.show("The details have been saved.", kind: :success)
+    }
+  >
+    <DetailsFields details={edit @draft}/>
+    <div><button class="primary">"Save details"</button></div>
+  </form>
+}
+
+view GuestEditor(poll: PollPage) {
+  <div class="card stack">
+    <GuestPicker
+      guests={poll.guests}
+      organizer_id={poll.organizer_id}
+      on.add={Server.organizing.invite(poll.id, as_invitee(value))}
+      on.change={Server.organizing.set_required(poll.id, as_invitee(value))}
+      on.remove={
+        if await confirm_removal(
+          value.name,
+          "Their answers go too, and they'll no longer see the poll.",
+        ) {
+          await Server.organizing.remove_guest(poll.id, value.id)
+        }
+      }
+    />
+  </div>
+}
+
+view TimeEditor(poll: PollPage, commitments: [Commitment]) {
+  fn remove(start: Moment) {
+    replies = poll.times.filter(it => it.plan.start == start).flat_map(it => it.turnout.replies)
+    is_answered = replies.any(it => it.person_id != poll.my_id and it.answer is not none)
+    if is_answered
+        and not await confirm_removal(when.start(start), "People's answers for it go too.") {
+      return
+    }
+
+    await Server.organizing.remove_time(poll.id, start)
+  }
+
+  <div class="card stack">
+    <TimePicker
+      starts={poll.times.map(it => it.plan.start)}
+      minutes={poll.minutes}
+      commitments={commitments}
+      on.add={await Server.organizing.add_time(poll.id, value)}
+      on.remove={await remove(value)}
+    />
+  </div>
+}
+
+fn as_invitee(guest: ShownGuest) -> Invitee {
+  Invitee { id: guest.id, is_required: guest.is_required }
+}
+
+fn confirm_removal(name: Str, detail: Str) -> Bool {
+  await dialog.confirm("Remove {name}?", detail: detail, accept: "Remove", is_destructive: true)
+}

@@ -53,3 +53,5 @@ Meetings:
   time or a guest removes their answers. A poll keeps its organizer, and at least one time.
 - Nobody can join or be invited under a name that's taken, since guests are picked by name.
 - A disabled account can't be invited to a poll, but stays in those that it's already in.
+- A poll moves to someone's archive when it's canceled, its meeting is over or doesn't include them,
+  or all of its times have passed. In that last case its organizer still sees it, and can add more.

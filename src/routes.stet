@@ -5,6 +5,7 @@ import ./account
 import ./account_mail
 import ./agenda
 import ./answers
+import ./archive
 import ./canceling
 import ./closing
 import ./directory
@@ -28,6 +29,7 @@ pub fn add(edit router: backend.Router) {
   account.add_routes(edit router)
   agenda.add_routes(edit router)
   answers.add_routes(edit router)
+  archive.add_routes(edit router)
   canceling.add_routes(edit router)
   closing.add_routes(edit router)
   directory.add_routes(edit router)

@@ -4,6 +4,7 @@ import calls { CallError }
 import site
 import ./layout { Doorway }
 import ./account_screen
+import ./archive_screen
 import ./calendar_screen
 import ./edit_poll_screen
 import ./home_screen

@@ -45,6 +45,7 @@ pub view Shell(children: view()) in Layout {
         <NavLink to="/calendar" section="calendar">
           <Icon name={icons.calendar_days}/>"Calendar"
         </NavLink>
+        <NavLink to="/archive" section="archive"><Icon name={icons.archive}/>"Archive"</NavLink>
       </nav>
       <div class="row">
         <a class="me" href="/account" aria-label="Your account">

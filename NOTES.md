@@ -55,3 +55,5 @@ Meetings:
 - A disabled account can't be invited to a poll, but stays in those that it's already in.
 - A poll moves to someone's archive when it's canceled, its meeting is over or doesn't include them,
   or all of its times have passed. In that last case its organizer still sees it, and can add more.
+- Guests are mailed when they're invited, when a poll is booked, canceled or reopened, and when a time
+  is added after they'd answered all the rest. A mail links to the poll, and doesn't give its times.

@@ -10,20 +10,21 @@ import ./people { invited }
 import ./polls { Invitee }
 
 // This fails if a user can see or change what's another's, or use what's only for staff. It finds
-// each export by itself, so keep it when you replace the example. If the app is meant to share
-// something, list that here.
+// each export by itself.
 test "each route keeps users apart" with scenarios {
   set_time_limit(5m)
   access_test.run(play, set_up_users, [
     :shared("/_calls/account/join"),
     :shared("/_calls/reset/*"),
+
+    // Anyone may find anyone by name, and invite them.
     :shared_reply("/_calls/directory/search"),
+    :shared_input("/_calls/polls/create /_calls/organizing/invite", "user_id"),
   ])
 }
 
 // The test above lets a `:shared` route send anything. This one plays a scene twice, changing only
-// a secret, and fails if any route then sends an outsider something different. Copy it for each
-// thing that your app hides, such as a private title or a bid.
+// a secret, and fails if any route then sends an outsider something different.
 test "only staff can tell what a member's email address is" with scenarios {
   set_time_limit(5m)
   two_worlds.run(play, worlds => {
@@ -54,13 +55,13 @@ fn set_up_users(name: Str) -> Customer {
   id = user.start_poll("{name}'s budget", [march(2, 12), march(2, 14)], required: [copy colleague])
   user.answer(id, march(2, 12), :if_necessary)
   user.client.send(Server.answers.decline_rest(id, [march(2, 12), march(2, 14)]))
-  latecomer = Invitee { id: leaver_id, is_required: false }
+  latecomer = Invitee { user_id: leaver_id, is_required: false }
   user.client.send(Server.organizing.invite(id, latecomer))
   user.close(user.agreed_poll("{name}'s review", [march(3, 12)], [colleague]), march(3, 12))
   user.cancel(user.agreed_poll("{name}'s party", [march(4, 12)], [colleague]))
   Customer {
     people: [user.client, colleague.client],
-    staff: [copy admin, copy clerk],  // They may see every user's data.
+    staff: [copy admin, copy clerk],  // They manage accounts. polls.tests keeps them out of polls.
     staff_only: ["/_calls/people/*"],
     refused: [(signed_out, "/_calls/account/my_name"), (clerk, only_for_admins)],
     leavers: [(leaver, admin.new_call(Server.people.set_disabled(leaver_id, true)))],

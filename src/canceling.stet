@@ -1,6 +1,7 @@
 // Canceling a meeting or an open poll, and then reopening or deleting it.
 import calls { Seen }
 import server/backend { Tx, User }
+import ./notices
 import ./poll { Poll, Status }
 import ./state { State }
 
@@ -23,12 +24,14 @@ export mutation cancel(user: User, edit db: State, edit tx: Tx, seen: Seen<Stage
   }
 
   db.cancel(id)
+  notices.tell_guests(edit tx, id, saved, :canceled)
 }
 
 // The poll still has everyone's answers.
-export mutation reopen(user: User, edit db: State, id: Text) {
+export mutation reopen(user: User, edit db: State, edit tx: Tx, id: Text) {
   var reopened = canceled_poll(db, user, id)
   reopened.status = :open
+  notices.tell_guests(edit tx, id, reopened, :reopened)
   db.put_poll(id, reopened)
 }
 

@@ -4,6 +4,7 @@ import server/backend { Tx, User }
 import ../share/turnout { Turnout }
 import ./account
 import ./meeting { Meeting }
+import ./notices
 import ./rivals { Rival, Warning }
 import ./state { State }
 
@@ -35,6 +36,7 @@ export mutation close(user: User, edit db: State, edit tx: Tx, seen: Seen<Plan>)
   plan = plan_for(id, expected, db.rivals_for(user.id, id, closing, tx.now), tx.now)
   seen.check_unchanged(plan)
   db.book(id, Meeting { start, minutes: closing.minutes, attendees: plan.attendees })
+  notices.tell_guests(edit tx, id, closing, :booked)
 }
 
 fn check_required_can_come(db: State, expected: Turnout) {

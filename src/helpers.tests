@@ -34,8 +34,8 @@ pub fn proposal_for(
   required: [Member] = [],
   optional: [Member] = [],
 ) -> Proposal {
-  invitees = required.map(it => Invitee { id: it.id, is_required: true })
-    + optional.map(it => Invitee { id: it.id, is_required: false })
+  invitees = required.map(it => Invitee { user_id: it.id, is_required: true })
+    + optional.map(it => Invitee { user_id: it.id, is_required: false })
   Proposal {
     details: Details { subject },
     minutes: 60,

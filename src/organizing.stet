@@ -1,7 +1,8 @@
 // Changing a poll once it has begun. Each mutation makes one small change, so that a screen that's
 // out of date can't undo another.
 import calls { Edit }
-import server/backend { Now, Tx, User }
+import server/backend { Tx, User }
+import ./notices
 import ./poll { Poll }
 import ./polls { Invitee }
 import ./state { State }
@@ -19,8 +20,16 @@ export mutation update_details(
   details
 }
 
-export mutation add_time(user: User, edit db: State, now: Now, id: Text, start: Moment) {
-  change_poll(edit db, user, id, it => it.propose(start, now))
+export mutation add_time(user: User, edit db: State, edit tx: Tx, id: Text, start: Moment) {
+  change_poll(edit db, user, id, it => it.propose(start, tx.now))
+
+  // Anyone who already had a time to answer has been told.
+  changed = db.poll_for(user.id, id)
+  for person_id, _ in changed.guests {
+    if changed.times_awaiting(person_id, tx.now) == 1 {
+      notices.tell(edit tx, id, person_id, :more_times)
+    }
+  }
 }
 
 export mutation remove_time(user: User, edit db: State, id: Text, start: Moment) {
@@ -28,12 +37,13 @@ export mutation remove_time(user: User, edit db: State, id: Text, start: Moment)
 }
 
 export mutation invite(user: User, edit db: State, edit tx: Tx, id: Text, invitee: Invitee) {
-  change_poll(edit db, user, id, it => it.invite(invitee.id, invitee.is_required))
-  polls.check_can_be_invited(tx, invitee.id)
+  change_poll(edit db, user, id, it => it.invite(invitee.user_id, invitee.is_required))
+  polls.check_can_be_invited(tx, invitee.user_id)
+  notices.tell(edit tx, id, invitee.user_id, :invited)
 }
 
 export mutation set_required(user: User, edit db: State, id: Text, invitee: Invitee) {
-  change_poll(edit db, user, id, it => it.set_required(invitee.id, invitee.is_required))
+  change_poll(edit db, user, id, it => it.set_required(invitee.user_id, invitee.is_required))
 }
 
 export mutation remove_guest(user: User, edit db: State, id: Text, person_id: Text) {

@@ -17,7 +17,7 @@ test "a time or a guest that's removed and put back has no answers" {
     ann.client.send(Server.organizing.remove_guest(id, bo.id))
     expect bo.page(id) fails e and e.kind is :not_found
     expect bo.answer(id, noon, :yes) fails e and e.kind is :not_found
-    required_bo = Invitee { id: bo.id, is_required: true }
+    required_bo = Invitee { user_id: bo.id, is_required: true }
     expect ann.client.send(Server.organizing.set_required(id, required_bo)) fails e
       and e.message == "That person is no longer invited."
     ann.client.send(Server.organizing.invite(id, required_bo))
@@ -30,7 +30,11 @@ test "someone who refused can be made optional, and then isn't booked" {
     (ann, bo, noon) = (member("Ann"), member("Bo"), march(2, 12))
     id = ann.start_poll("Budget", [noon], required: [copy bo])
     bo.answer(id, noon, :no)
-    ann.client.send(Server.organizing.set_required(id, Invitee { id: bo.id, is_required: false }))
+    ann.client.send(Server.organizing.set_required(id, Invitee {
+      user_id: bo.id,
+      is_required: false,
+    }))
+
     ann.close(id, noon)
     expect bo.page(id).booking?.attendees == some([ann.id])
   })
@@ -54,8 +58,8 @@ test "only the organizer changes a poll, and its times and guests only while it'
     changes = [
       Server.organizing.add_time(id, march(4, 12)),
       Server.organizing.remove_time(id, noon),
-      Server.organizing.invite(id, Invitee { id: cy.id, is_required: true }),
-      Server.organizing.set_required(id, Invitee { id: bo.id, is_required: false }),
+      Server.organizing.invite(id, Invitee { user_id: cy.id, is_required: true }),
+      Server.organizing.set_required(id, Invitee { user_id: bo.id, is_required: false }),
       Server.organizing.remove_guest(id, bo.id),
     ]
 

@@ -2,11 +2,12 @@
 import calls
 import server/backend { Tx, User }
 import ../share/schedule { Minutes }
+import ./notices
 import ./poll { Poll }
 import ./state { State }
 import ./topic { Details }
 
-pub data Invitee { key id: Text, is_required: Bool }
+pub data Invitee { user_id: Text, is_required: Bool }
 
 pub data Proposal {
   details: Details,
@@ -26,8 +27,8 @@ export mutation create(user: User, edit db: State, edit tx: Tx, proposal: Propos
   for invitee in proposal.invitees {
     invariant new_poll.is_new_from(user.id)
 
-    check_can_be_invited(tx, invitee.id)
-    new_poll.invite(invitee.id, invitee.is_required)
+    check_can_be_invited(tx, invitee.user_id)
+    new_poll.invite(invitee.user_id, invitee.is_required)
   }
 
   for start in proposal.starts {
@@ -37,6 +38,7 @@ export mutation create(user: User, edit db: State, edit tx: Tx, proposal: Propos
   }
 
   id = tx.new_id()
+  notices.tell_guests(edit tx, id, new_poll, :invited)
   db.add_poll(id, new_poll)
   db.put_topic(id, proposal.details.topic())
   id

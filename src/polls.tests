@@ -9,8 +9,8 @@ import ./poll_page
 
 with scenarios
 
-fn proposal(starts: [Moment], invitee_ids: [Text]) -> Proposal {
-  invitees = invitee_ids.map(id => Invitee { id, is_required: true })
+fn proposal(starts: [Moment], user_ids: [Text]) -> Proposal {
+  invitees = user_ids.map(id => Invitee { user_id: id, is_required: true })
   Proposal {
     details: Details { subject: "Budget" },
     minutes: 60,
@@ -20,8 +20,8 @@ fn proposal(starts: [Moment], invitee_ids: [Text]) -> Proposal {
   }
 }
 
-fn refusal(organizer: Member, starts: [Moment], invitee_ids: [Text]) -> Text {
-  _ = organizer.client.send(Server.polls.create(proposal(starts, invitee_ids))) catch e {
+fn refusal(organizer: Member, starts: [Moment], user_ids: [Text]) -> Text {
+  _ = organizer.client.send(Server.polls.create(proposal(starts, user_ids))) catch e {
     return e.message
   }
 

@@ -9,6 +9,7 @@ import ./archive
 import ./canceling
 import ./closing
 import ./directory
+import ./notices
 import ./organizing
 import ./overview
 import ./people
@@ -42,6 +43,7 @@ pub fn add(edit router: backend.Router) {
   backend.add_sign_out(edit router, database)
   router.background(() => account_mail.send_codes(database))
   router.background(() => account_mail.send_links(database))
+  router.background(() => notices.send_all())
 }
 
 // Says who sent each request.

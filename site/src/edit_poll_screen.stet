@@ -107,7 +107,7 @@ view TimeEditor(poll: PollPage, commitments: [Commitment]) {
 }
 
 fn as_invitee(guest: ShownGuest) -> Invitee {
-  Invitee { id: guest.id, is_required: guest.is_required }
+  Invitee { user_id: guest.id, is_required: guest.is_required }
 }
 
 fn confirm_removal(name: Str, detail: Str) -> Bool {

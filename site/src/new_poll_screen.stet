@@ -42,7 +42,7 @@ view NewPollScreen() at "/new" in Shell {
       minutes: @minutes,
       starts: @starts,
       is_organizer_required: @guests.any(it => it.id == my_row and it.is_required),
-      invitees: invitees.map(it => Invitee { id: it.id, is_required: it.is_required }),
+      invitees: invitees.map(it => Invitee { user_id: it.id, is_required: it.is_required }),
     }
 
     id = await Server.polls.create(proposal)

@@ -1,0 +1,46 @@
+import server/scenarios { Checkpoint, checkpoint, last_as_reply, wait }
+import ./canceling
+import ./helpers { march, member }
+import ./main { play }
+import ./organizing
+import ./poll { Guest }
+import ./state { empty_state }
+import ./topic { Topic }
+
+fn mail_to(name: Str, since: Checkpoint) -> List<Text> {
+  wait(10s)
+  since.outgoing_calls("MAIL {name}@example.com")
+    .map(call => Text(last_as_reply([call]).body.lines()[0]))
+}
+
+test "guests are mailed at each turn, and once for several new times" with scenarios {
+  play(() => {
+    (ann, bo, noon, since) = (member("ann"), member("bo"), march(2, 12), checkpoint())
+    id = ann.agreed_poll("Budget\nreview", [noon], [bo])
+    expect mail_to("bo", since) == ["ann is looking for a time for “Budget review”."]
+    expect last_as_reply(since.outgoing_calls("MAIL")).contains("https://app.example/polls/{id}")
+
+    for day in [3, 4] {
+      ann.client.send(Server.organizing.add_time(id, march(day, 12)))
+    }
+
+    expect mail_to("bo", since)[1..] == ["ann has proposed more times for “Budget review”."]
+    ann.close(id, noon)
+    expect mail_to("bo", since)[2..] == ["ann has booked a time for “Budget review”."]
+    ann.cancel(id)
+    expect mail_to("bo", since)[3..] == ["ann has canceled “Budget review”."]
+    ann.client.send(Server.canceling.reopen(id))
+    expect mail_to("bo", since)[4..] == ["ann has reopened the poll for “Budget review”."]
+    expect mail_to("ann", since).is_empty()
+  })
+}
+
+test "a late notice isn't sent if it's no longer true, or its guest has been removed" {
+  var db = empty_state(), saved = Poll { organizer_id: "ann", minutes: 60 }
+  saved.guests["bo"] = Guest { is_required: true }
+  db.add_poll("1", saved)
+  db.put_topic("1", Topic { subject: "Budget" })
+  expect words_for(db, Notice { poll_id: "1", person_id: "bo", news: :invited }) is not none
+  expect words_for(db, Notice { poll_id: "1", person_id: "bo", news: :booked }) is none
+  expect words_for(db, Notice { poll_id: "1", person_id: "cy", news: :invited }) fails _
+}

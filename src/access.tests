@@ -3,9 +3,10 @@ import server/scenarios { anonymous }
 import server/two_worlds
 import ./account { joined, signed_in }
 import ./answers
-import ./helpers { march, member }
+import ./helpers { march, member, proposal_for }
 import ./main { play }
 import ./organizing
+import ./overview
 import ./people { invited }
 import ./polls { Invitee }
 
@@ -28,13 +29,46 @@ test "each route keeps users apart" with scenarios {
 test "only staff can tell what a member's email address is" with scenarios {
   set_time_limit(5m)
   two_worlds.run(play, worlds => {
-    (admin, (bo, _)) = (signed_in("admin"), invited("bo"))
+    (admin, bo, cy) = (signed_in("admin"), member("bo"), member("cy"))
     _ = worlds.secretly_either(
       owner: admin,
-      outsiders: [bo, anonymous()],
+      outsiders: [copy bo.client, anonymous()],
       () => admin.post_call(Server.people.invite("Ann", "ann@example.com", :member)),
       () => admin.post_call(Server.people.invite("Ann", "amy@example.com", :member)),
     )
+    _ = bo.start_poll("Budget", [march(2, 12)], required: [cy])
+  })
+}
+
+// Bo is in Ann's poll and in Cy's secret one, which competes with hers and then books him. Di is in
+// Ann's poll too, and may or may not be in Cy's.
+test "a clash gives away neither the other poll's subject nor its guest list" with scenarios {
+  set_time_limit(5m)
+  is_subject_secret = each(true, false)
+  two_worlds.run(play, worlds => {
+    (ann, bo, cy, di, tuesday) =
+      (member("ann"), member("bo"), member("cy"), member("di"), march(2, 12))
+    budget = ann.agreed_poll("Budget", [tuesday, march(3, 12)], [copy bo, copy di])
+    first = proposal_for("Layoffs", [tuesday], [copy bo])
+    second = if is_subject_secret {
+      proposal_for("Bonuses", [tuesday], [copy bo])
+    } else {
+      proposal_for("Layoffs", [tuesday], [copy bo], [di])
+    }
+
+    _ = worlds.secretly_either(
+      owner: cy.client,
+      outsiders: [copy ann.client, signed_in("admin"), anonymous()],
+      () => cy.client.post_call(Server.polls.create(first)),
+      () => cy.client.post_call(Server.polls.create(second)),
+    )
+
+    secret = copy cy.client.send(Server.overview.current()).polls[0].id
+    expect ann.time(budget, tuesday).plan.warnings.size == 1
+    bo.answer(secret, tuesday, :yes)
+    cy.close(secret, tuesday)
+    expect ann.close(budget, tuesday) fails e and e.message.contains("is now booked")
+    _ = ann.start_poll("Review", [tuesday], required: [bo])
   })
 }
 

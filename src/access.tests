@@ -3,7 +3,8 @@ import server/scenarios { anonymous }
 import server/two_worlds
 import ./account { joined, signed_in }
 import ./answers
-import ./helpers { march, member, proposal_for }
+import ./canceling
+import ./helpers { Member, march, member, proposal_for }
 import ./main { play }
 import ./organizing
 import ./overview
@@ -29,14 +30,14 @@ test "each route keeps users apart" with scenarios {
 test "only staff can tell what a member's email address is" with scenarios {
   set_time_limit(5m)
   two_worlds.run(play, worlds => {
-    (admin, bo, cy) = (signed_in("admin"), member("bo"), member("cy"))
+    (admin, bo, cy, di) = (signed_in("admin"), member("bo"), member("cy"), member("di"))
     _ = worlds.secretly_either(
       owner: admin,
       outsiders: [copy bo.client, anonymous()],
       () => admin.post_call(Server.people.invite("Ann", "ann@example.com", :member)),
       () => admin.post_call(Server.people.invite("Ann", "amy@example.com", :member)),
     )
-    _ = bo.start_poll("Budget", [march(2, 12)], required: [cy])
+    organize(bo, cy, di)
   })
 }
 
@@ -44,18 +45,12 @@ test "only staff can tell what a member's email address is" with scenarios {
 // Ann's poll too, and may or may not be in Cy's.
 test "a clash gives away neither the other poll's subject nor its guest list" with scenarios {
   set_time_limit(5m)
-  is_subject_secret = each(true, false)
   two_worlds.run(play, worlds => {
     (ann, bo, cy, di, tuesday) =
       (member("ann"), member("bo"), member("cy"), member("di"), march(2, 12))
     budget = ann.agreed_poll("Budget", [tuesday, march(3, 12)], [copy bo, copy di])
     first = proposal_for("Layoffs", [tuesday], [copy bo])
-    second = if is_subject_secret {
-      proposal_for("Bonuses", [tuesday], [copy bo])
-    } else {
-      proposal_for("Layoffs", [tuesday], [copy bo], [di])
-    }
-
+    second = proposal_for("Bonuses", [tuesday], [copy bo], [copy di])
     _ = worlds.secretly_either(
       owner: cy.client,
       outsiders: [copy ann.client, signed_in("admin"), anonymous()],
@@ -68,8 +63,23 @@ test "a clash gives away neither the other poll's subject nor its guest list" wi
     bo.answer(secret, tuesday, :yes)
     cy.close(secret, tuesday)
     expect ann.close(budget, tuesday) fails e and e.message.contains("is now booked")
-    _ = ann.start_poll("Review", [tuesday], required: [bo])
+    organize(ann, bo, di)
   })
+}
+
+// Makes the calls for which two_worlds can't find arguments by itself.
+fn organize(outsider: Member, guest: Member, latecomer: Member) {
+  id = outsider.start_poll("Review", [march(2, 12)], required: [guest])
+  outsider.client.send(Server.organizing.add_time(id, march(2, 12, 30)))
+  outsider.client.send(Server.organizing.invite(id, Invitee {
+    user_id: latecomer.id,
+    is_required: true,
+  }))
+
+  for call in [Server.canceling.reopen(id), Server.canceling.delete(id)] {
+    outsider.cancel(id)
+    outsider.client.send(call)
+  }
 }
 
 // List what a lower role may use after `except`, so that a route that's added later is refused too.

@@ -50,6 +50,8 @@ form > p { margin-block: 0 }
   font-weight: 700;
   text-decoration: none;
 }
+.doorway h1 { font-size: 1.35rem }
+.sign-in button { width: 100% }
 .tagline { margin-bottom: 1rem; color: var(--muted-foreground); text-align: center; text-wrap: balance }
 .sign-in { width: 100%; max-width: 24rem; margin-inline: auto }
 .signed-out { visibility: hidden }

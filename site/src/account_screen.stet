@@ -7,11 +7,10 @@ view AccountScreen() at "/account" in Shell {
   var is_changed = false
 
   <title>"Your account"</title>
-  <nav class="row">
-    <a href="/">"Back"</a>
-    if @is_staff { <a href="/people">"People"</a> }
-  </nav>
-  <h1>"Your account"</h1>
+  <header>
+    <h1>"Your account"</h1>
+    if @is_staff { <a class="button" href="/people">"People"</a> }
+  </header>
   <form
     class="card"
     on.submit={

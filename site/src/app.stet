@@ -2,7 +2,7 @@
 // import that file here.
 import calls { CallError }
 import site
-import ./layout { Doorway }
+import ./layout { Doorway, Layout }
 import ./account_screen
 import ./archive_screen
 import ./calendar_screen
@@ -19,15 +19,17 @@ const config = site.Config {}
 
 // This takes a screen's place if there's no such address, or if a query that the screen awaits is
 // refused.
-view ErrorPage(error: CallError) at else in Doorway {
-  // If a session has just ended, the layout is already offering a sign-in.
-  if error.kind is :signed_out and not Server.session_ended {
-    <p class="tagline">
-      "Meeting polls that know about each other, so that nobody is booked twice."
-    </p>
-    <SignInForm/>
-  } else {
-    <h1>{error.message}</h1>
-    <a href="/">"Go to your polls"</a>
-  }
+view ErrorPage(error: CallError) at else in Layout {
+  <Doorway>
+    // If a session has just ended, the layout is already offering a sign-in.
+    if error.kind is :signed_out and not Server.session_ended {
+      <p class="tagline">"Meeting polls that know about each other, so nobody is booked twice."</p>
+      <SignInForm/>
+    } else {
+      <div class="card stack">
+        <h1>{error.message}</h1>
+        <a href="/">"Go to your polls"</a>
+      </div>
+    }
+  </Doorway>
 }

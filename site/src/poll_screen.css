@@ -1,4 +1,5 @@
 .heading { display: grid; flex: 1 1 20rem; gap: 0.5rem; min-width: 0; overflow-wrap: anywhere }
+.heading h1 { margin: 0 }
 .facts {
   display: flex;
   flex-wrap: wrap;

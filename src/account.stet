@@ -26,6 +26,10 @@ pub fn set_name(edit db: State, user_id: Str, name: UserName) {
 
 export query my_name(user: User, db: State) -> Text { name_of(db, user.id) }
 
+export mutation rename(user: User, edit db: State, name: UserName) {
+  set_name(edit db, user.id, name)
+}
+
 export query is_staff(user: User) -> Bool { user.role >= Role.staff.rank() }
 export query is_admin(user: User) -> Bool { user.role >= Role.admin.rank() }
 

@@ -1,3 +1,4 @@
+import test_tabs { css }
 import server/scenarios { anonymous, checkpoint }
 import ./account { mailed_code, signed_in }
 import ./helpers { march, member }
@@ -32,5 +33,18 @@ test "nobody can take someone else's name, even in capitals" {
         .send(Server.account.join("ANN ", "mal@example.com", "a-password", code)) fails e
       and e.message.contains("already has that name")
     anonymous().send(Server.account.join("Ann M.", "mal@example.com", "a-password", code))
+  })
+}
+
+test "someone changes their name, but not to one that's taken" with test_tabs {
+  play(() => {
+    (ann, tab) = (member("Ann"), signed_in("admin").open_tab("/account"))
+    for name in ["Zoe", "Ann"] {
+      tab.type("The name that others find you by", name)
+      tab.click("Change name")
+    }
+
+    expect tab.has_text(css("main"), "already has that name")
+    expect ann.client.send(Server.directory.search("")).map(it => it.name) == ["Zoe"]
   })
 }

@@ -1,8 +1,10 @@
 // A user's own account.
+import widgets/toasts
 import ../../src/account
 import ./layout { Field, Shell }
 
 view AccountScreen() at "/account" in Shell {
+  live name = await Server.account.my_name()
   live is_staff = await Server.account.is_staff()
   var is_changed = false
 
@@ -11,6 +13,16 @@ view AccountScreen() at "/account" in Shell {
     <h1>"Your account"</h1>
     if @is_staff { <a class="button" href="/people">"People"</a> }
   </header>
+  <form
+    class="card"
+    on.submit={
+      await Server.account.rename(form)
+      toasts.show("Your name has been changed.", kind: :success)
+    }
+  >
+    <Field label="The name that others find you by" name="name" value={@name} required/>
+    <button>"Change name"</button>
+  </form>
   <form
     class="card"
     on.submit={

@@ -6,6 +6,8 @@ pub data Meeting { start: Moment, minutes: Minutes, attendees: List<Text> }
 
 pub fn Meeting.span(self) -> Span { Span(@start, @minutes) }
 
+pub fn Meeting.is_over(self, now: Moment) -> Bool { @span().end <= now }
+
 pub data MeetingIndexes { start: store.Index<Moment> }
 
 pub MeetingIndexes is store.Indexes<Text, Meeting> {

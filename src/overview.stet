@@ -52,7 +52,7 @@ pub fn is_current(db: State, user: User, id: Str, saved: Poll, now: Moment) -> B
     :open => saved.organizer_id == user.id or saved.starts.any(it => now < it)
     :closed => db.meeting_for(user.id, id) is some(booked)
       and booked.attendees.has(user.id)
-      and now < booked.span().end
+      and not booked.is_over(now)
     :canceled => false
   }
 }

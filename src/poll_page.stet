@@ -9,7 +9,7 @@ import ./topic { Details }
 
 pub data ShownGuest { key id: Text, name: Text, is_required: Bool }
 
-pub data Booking { span: Span, attendees: List<Text> }
+pub data Booking { span: Span, attendees: List<Text>, is_over: Bool }
 
 pub data PollPage {
   id: Text,
@@ -46,6 +46,6 @@ export query get(user: User, db: State, now: Now, id: Text) -> PollPage {
     times,
     best_first: ranking.best_first(times),
     booking: db.meeting_for(user.id, id)
-      .map(it => Booking { span: it.span(), attendees: it.attendees }),
+      .map(it => Booking { span: it.span(), attendees: it.attendees, is_over: it.is_over(now) }),
   }
 }

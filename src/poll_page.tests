@@ -166,6 +166,15 @@ test "a meeting downloads as a calendar file, and only its organizer is offered 
   })
 }
 
+test "a meeting that's over says so, and isn't offered for canceling" {
+  play(() => {
+    week = busy_week()
+    wait(50h)
+    bo = week.bo.open_poll(week.review)
+    expect bo.is_visible("This meeting has taken place.") and not bo.is_visible("Cancel meeting")
+  })
+}
+
 test "the organizer cancels a meeting, reopens its poll, and in the end deletes it" {
   play(() => {
     week = busy_week()

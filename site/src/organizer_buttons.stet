@@ -6,7 +6,7 @@ import widgets/dialog
 import widgets/toasts
 import ../../src/canceling { Stage }
 
-pub view OrganizerButtons(stage: Stage) {
+pub view OrganizerButtons(stage: Stage, is_over: Bool) {
   live decision = calls.deciding_on(stage)
 
   fn cancel(noun: Str, detail: Str) {
@@ -21,6 +21,7 @@ pub view OrganizerButtons(stage: Stage) {
   }
 
   <a class="button" href="/polls/{stage.poll_id}/edit"><Icon name={icons.pencil}/>"Edit"</a>
+  if is_over { return }
   match stage.status {
     :open => {
       <button

@@ -19,7 +19,9 @@ pub view BookedMeeting(poll: PollPage, booking: Booking) {
         <Icon name={icons.download}/>"Add to my calendar"
       </button>
     </div>
-    if booking.attendees.has(poll.my_id) {
+    if booking.is_over {
+      <p class="alert">"This meeting has taken place."</p>
+    } else if booking.attendees.has(poll.my_id) {
       <p class="alert success">
         "You're booked. Any answers of yours that clash with this are suspended."
       </p>

@@ -19,7 +19,9 @@ view PollScreen(id: Text) at "/polls/{id}" in Shell {
   <header>
     <Heading poll={@poll}/>
     if @poll.organizer_id == @poll.my_id {
-      <div class="row"><OrganizerButtons stage={@poll.stage}/></div>
+      <div class="row">
+        <OrganizerButtons stage={@poll.stage} is_over={@poll.booking?.is_over == true}/>
+      </div>
     }
   </header>
   if @poll.stage.status == :open {

@@ -27,6 +27,13 @@ view NewPollScreen() at "/new" in Shell {
   var guests: List<ShownGuest> = [ShownGuest { id: my_row, name: @my_name, is_required: true }]
   var starts: List<Moment> = []
 
+  // A reload brings back what was typed, but not what was picked.
+  task guard_choices {
+    run while @guests.size > 1 or not @starts.is_empty()
+
+    await router.ask_before_leaving("Leave without sending this poll?")
+  }
+
   fn propose(start: Moment) {
     if start <= Clock.now() {
       return toasts.show("That time has already passed.", kind: :error)

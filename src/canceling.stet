@@ -3,6 +3,7 @@ import calls { Seen }
 import server/backend { Tx, User }
 import ./notices
 import ./poll { Poll, Status }
+import ./polls
 import ./state { State }
 
 // How far a poll has got. Someone who meant to call off a poll mustn't cancel a meeting that has
@@ -30,6 +31,7 @@ export mutation cancel(user: User, edit db: State, edit tx: Tx, seen: Seen<Stage
 // The poll still has everyone's answers.
 export mutation reopen(user: User, edit db: State, edit tx: Tx, id: Text) {
   var reopened = canceled_poll(db, user, id)
+  polls.check_can_open_another(db, user)
   reopened.status = :open
   notices.tell_guests(edit tx, id, reopened, :reopened)
   db.put_poll(id, reopened)

@@ -22,6 +22,8 @@ export mutation create(user: User, edit db: State, edit tx: Tx, proposal: Propos
   if proposal.invitees.is_empty() { fail calls.invalid("Invite at least one person.") }
   if proposal.starts.is_empty() { fail calls.invalid("Propose at least one time.") }
 
+  check_can_open_another(db, user)
+
   var new_poll = Poll { organizer_id: user.id, minutes: proposal.minutes }
   new_poll.invite(user.id, proposal.is_organizer_required)
   for invitee in proposal.invitees {
@@ -47,5 +49,16 @@ export mutation create(user: User, edit db: State, edit tx: Tx, proposal: Propos
 pub fn check_can_be_invited(tx: Tx, person_id: Str) {
   if tx.members.get(person_id)?.disabled != false {
     fail calls.invalid("Someone you've chosen doesn't have an account here any more.")
+  }
+}
+
+// Each of someone's open polls is compared with the rest, so without a limit one organizer could
+// make their guests' screens unusably slow.
+const max_open_polls = 50
+
+pub fn check_can_open_another(db: State, user: User) {
+  open = db.polls_of(user.id).count(((_, it)) => it.organizer_id == user.id and it.status == :open)
+  if open >= max_open_polls {
+    fail calls.invalid("You have {max_open_polls} open polls. Close or cancel one first.")
   }
 }

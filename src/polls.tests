@@ -2,6 +2,7 @@ import test_tabs { css }
 import server/scenarios
 import server/scenarios { anonymous, wait }
 import ./account { signed_in }
+import ./canceling
 import ./helpers { Member, invite_by_name, march, member }
 import ./main { play }
 import ./overview
@@ -60,6 +61,25 @@ test "a poll is shown to its guests, and not to a stranger, an admin or a visito
 
     expect anonymous().send(Server.poll_page.get(id)) fails e and e.kind is :signed_out
   })
+}
+
+test "an organizer can have 50 polls open, however many they've been invited to" {
+  play(() => {
+    (ann, bo, noon) = (member("Ann"), member("Bo"), march(2, 12))
+    canceled = ann.start_poll("Budget", [noon], required: [copy bo])
+    ann.cancel(canceled)
+    for _ in 0..50 { expect refusal(ann, [noon], [bo.id]) == "accepted" }
+    expect refusal(ann, [noon], [bo.id]) == "You have 50 open polls. Close or cancel one first."
+    expect ann.client.send(Server.canceling.reopen(canceled)) fails e
+      and e.message.contains("50 open")
+    expect refusal(bo, [noon], [ann.id]) == "accepted"
+  })
+}
+
+test "a poll has room for 50 people" {
+  var crowded = Poll { organizer_id: "0", minutes: 60 }
+  for i in 0..50 { crowded.invite("{i}", false) }
+  expect crowded.invite("50", false) fails e and e.message == "A poll can have up to 50 people."
 }
 
 // ## Through the page

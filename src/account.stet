@@ -1,5 +1,5 @@
 // Joining, signing in, and a user's own account.
-import calls
+import calls { Edit }
 import error
 import unicode
 import server/backend { Password, Session, User }
@@ -24,10 +24,14 @@ pub fn set_name(edit db: State, user_id: Str, name: UserName) {
   db.names.put(user_id, name)
 }
 
-export query my_name(user: User, db: State) -> Text { name_of(db, user.id) }
+export query my_name(user: User, db: State) -> UserName {
+  db.names.get(user.id) else panic("an account is saved with its name")
+}
 
-export mutation rename(user: User, edit db: State, name: UserName) {
+export mutation rename(user: User, edit db: State, change: Edit<UserName>) -> UserName {
+  name = change.over(my_name(user, db))
   set_name(edit db, user.id, name)
+  name
 }
 
 export query is_staff(user: User) -> Bool { user.role >= Role.staff.rank() }

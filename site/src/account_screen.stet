@@ -1,4 +1,5 @@
 // A user's own account.
+import editing { Draft }
 import widgets/toasts
 import ../../src/account
 import ./layout { Field, Shell }
@@ -6,6 +7,7 @@ import ./layout { Field, Shell }
 view AccountScreen() at "/account" in Shell {
   live name = await Server.account.my_name()
   live is_staff = await Server.account.is_staff()
+  var draft = Draft.of(@name)
   var is_changed = false
 
   <title>"Your account"</title>
@@ -15,12 +17,14 @@ view AccountScreen() at "/account" in Shell {
   </header>
   <form
     class="card"
+    edits={edit @draft}
+    key={1}
     on.submit={
       await Server.account.rename(form)
       toasts.show("Your name has been changed.", kind: :success)
     }
   >
-    <Field label="The name that others find you by" name="name" value={@name} required/>
+    <Field label="The name that others find you by" value={edit @draft} required/>
     <button>"Change name"</button>
   </form>
   <form

@@ -28,6 +28,13 @@ pub table Verdict | is_workable: Bool {
 }
 
 pub fn Turnout.verdict(self, now: Moment) -> Verdict {
+  // Nobody is offered a time to book that would leave out someone required.
+  claim every reply in @replies {
+    if result == :agreed and reply.is_required {
+      reply.answer is some(:yes | :if_necessary) and not reply.is_suspended
+    }
+  }
+
   if @span.start <= now { return :passed }
   if @replies.any(it => it.is_required and it.cannot_come()) { return :ruled_out }
   if @replies.any(it => it.is_required and it.answer is none) { return :waiting }

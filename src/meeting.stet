@@ -4,7 +4,11 @@ import ../share/schedule { Minutes, Span }
 
 pub data Meeting { start: Moment, minutes: Minutes, attendees: List<Text> }
 
-pub fn Meeting.span(self) -> Span { Span(@start, @minutes) }
+pub fn Meeting.span(self) -> Span {
+  claim result.start == @start and result.end == @start + @minutes * 60s
+
+  Span(@start, @minutes)
+}
 
 pub fn Meeting.is_over(self, now: Moment) -> Bool { @span().end <= now }
 

@@ -31,7 +31,11 @@ pub PollIndexes is store.Indexes<Text, Poll> {
 
 pub fn Poll.required_people(self) -> List<Text> { @guests.filter((_, it) => it.is_required).keys() }
 
-pub fn Poll.span(self, start: Moment) -> Span { Span(start, @minutes) }
+pub fn Poll.span(self, start: Moment) -> Span {
+  claim result.start == start and result.end == start + @minutes * 60s
+
+  Span(start, @minutes)
+}
 
 pub fn Poll.shares_hours_with(self, other: Poll) -> Bool {
   @starts.any(mine => other.starts.any(theirs => @span(mine).overlaps(other.span(theirs))))

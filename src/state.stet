@@ -84,7 +84,7 @@ pub State is saved_state.Stored {
     proved require kept_answers
 
     kept_closing = tx.keeps_rule(
-      "a poll closes on a time that's still to come, with everyone required, and only those who accepted",
+      "a meeting is one that its people accepted, with everyone who is required",
       meetings_are_agreed(before, after, tx.now),
     )
     proved require kept_closing

@@ -1,0 +1,76 @@
+#!/usr/bin/env python3
+"""Gives the built server the most that one organizer may ask of it, and reads every screen's data.
+
+That's 50 open polls, each with 50 people and the same 30 times, so that all of them compete.
+"""
+import http.client
+import json
+import os
+import subprocess
+import time
+import uuid
+from datetime import datetime, timedelta, timezone
+
+LOGIN = {"email": "admin@example.com", "password": "a-password"}
+cookie = ""
+
+
+def call(export, **arguments):
+    global cookie
+    headers = {"content-type": "application/json", "cookie": cookie, "idempotency-key": uuid.uuid4().hex}
+    connection = http.client.HTTPConnection("127.0.0.1", int(os.environ["PORT"]), timeout=30)
+    connection.request("POST", f"/_calls/{export}", json.dumps(arguments), headers)
+    reply = connection.getresponse()
+    body = reply.read()
+    assert reply.status == 200, (export, reply.status, body)
+    cookie = reply.getheader("set-cookie", cookie).split(";")[0]
+    return json.loads(body)
+
+
+def sign_in_once_started():
+    for _ in range(300):
+        try:
+            return call("account/sign_in", **LOGIN)
+        except ConnectionRefusedError:
+            time.sleep(0.1)
+    raise SystemExit("The server didn't start.")
+
+
+def largest_proposal():
+    for i in range(49):
+        call("people/invite", name=f"Guest {i}", email=f"guest{i}@example.com", role="member")
+
+    tomorrow = datetime.now(timezone.utc).replace(second=0, microsecond=0) + timedelta(days=1)
+    guests = call("directory/search", typed="")
+    return {
+        "details": {"subject": "é" * 120, "place": "é" * 200, "note": "é" * 2000},
+        "minutes": 720,
+        "starts": [(tomorrow + timedelta(minutes=i)).isoformat() for i in range(30)],
+        "is_organizer_required": True,
+        "invitees": [{"user_id": guest["id"], "is_required": False} for guest in guests],
+    }
+
+
+def check():
+    sign_in_once_started()
+    proposal = largest_proposal()
+    ids = [call("polls/create", proposal=proposal) for _ in range(50)]
+
+    page = call("poll_page/get", id=ids[0])
+    assert len(page["guests"]) == 50
+    assert [len(it["plan"]["warnings"]) for it in page["times"]] == [49] * 30
+    assert len(call("agenda/mine")) == 50 * 30
+    assert [it["workable_times"] for it in call("overview/current")["polls"]] == [30] * 50
+
+    call("closing/close", seen=page["times"][0]["plan"])
+    assert [it["workable_times"] for it in call("overview/current")["polls"]] == [0] * 49
+
+
+settings = {"SMTP": "log", "ADMIN_EMAIL": LOGIN["email"], "ADMIN_PASSWORD": LOGIN["password"]}
+with open("server.log", "w") as log:
+    server = subprocess.Popen([os.environ["PROGRAM"]], env=os.environ | settings, stdout=log, stderr=log)
+    try:
+        check()
+    finally:
+        server.terminate()
+        server.wait()

@@ -8,3 +8,5 @@
 .summary.beside { flex-basis: 0 }
 .summary small { color: var(--muted-foreground) }
 .badges { display: flex; flex-wrap: wrap; gap: 0.35rem }
+.best { white-space: nowrap }
+.empty { padding-block: 3rem }

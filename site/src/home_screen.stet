@@ -26,7 +26,7 @@ view HomeScreen() at "/" in Shell {
   <div class="with-aside">
     <div class="stack spacious">
       if @current.polls.is_empty() {
-        <div class="empty">
+        <div class="empty card">
           <Icon name={icons.calendar_plus}/>
           <h2>"No open polls"</h2>
           <p>"Start one to find a time. Polls that you're invited to will show up here too."</p>
@@ -63,7 +63,9 @@ view PollRow(poll: OpenPoll) {
       <small>
         if poll.is_mine { "Yours" } else { "From {poll.organizer}" }
         " · {poll.people_done} of {poll.people} answered"
-        if poll.best is some(best) { " · Best: {when.start(best.span.start)}" }
+        if poll.best is some(best) {
+          " · " <span class="best">"Best: {when.start(best.span.start)}"</span>
+        }
       </small>
     </div>
     <div class="badges"><PollBadges poll={poll}/></div>

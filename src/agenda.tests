@@ -52,3 +52,12 @@ test "a time that runs past the reader's midnight is drawn on both days" {
       == ["Call, 11:30 PM – 12:30 AM: You said yes at 0 for 1, 1.0 wide"]
   })
 }
+
+test "a meeting that's booked without someone isn't on their calendar, and nor are its old times" {
+  play(() => {
+    week = busy_week()
+    week.ann.close(week.budget, march(4, 15))
+    expect week.di.client.open_tab("/calendar").texts(css(".block b"))
+      == ["Design review", "Offsite planning"]
+  })
+}

@@ -1,7 +1,7 @@
 // A poll's screen, for the week in office.tests.
 import test_tabs { BrowserTab, css }
 import server/scenarios { wait }
-import ./helpers { march }
+import ./helpers { march, member }
 import ./main { play }
 import ./office { busy_week }
 
@@ -115,6 +115,37 @@ test "the workable times are ranked, and a warning names a poll only to its own 
     }
 
     expect ann.count(css(".ranked button")) == 2 and bo.count(css(".ranked button")) == 0
+  })
+}
+
+test "a later time moves to the top when more people can come to it" {
+  play(() => {
+    week = busy_week()
+    for guest in [copy week.cy, copy week.di] { guest.answer(week.budget, march(2, 14), :no) }
+    ann = week.ann.open_poll(week.budget)
+    expect ann.texts(css(".ranked strong"))
+      == ["Thu, Mar 4 at 3:00 PM", "Tue, Mar 2 at 2:00 PM", "Fri, Mar 5 at 9:00 AM"]
+    ann.visit("/")
+    expect ann.is_visible("Best: Thu, Mar 4 at 3:00 PM")
+      and not ann.is_visible("Competes with another poll")
+  })
+}
+
+test "the warning is milder if the other poll has times that still wait for answers" {
+  play(() => {
+    (ann, bo, noon) = (member("Ann"), member("Bo"), march(2, 12))
+    bo.answer(ann.start_poll("Hiring", [noon, march(3, 12)], required: [copy bo]), noon, :yes)
+    expect ann.open_poll(ann.agreed_poll("Budget", [noon], [bo])).texts(css(".cost"))
+      == ["This would take the only time agreed so far from Hiring."]
+  })
+}
+
+test "a long list of names is cut short" {
+  play(() => {
+    (ann, guests) = (member("Ann"), ["Bo", "Cy", "Di", "Ed", "Flo"].map(name => member(name)))
+    id = ann.start_poll("Budget", [march(2, 12)], required: guests)
+    expect guests[4].open_poll(id).texts(css(".standing"))
+      == ["Waiting for you, Bo, Cy, and 2 others"]
   })
 }
 

@@ -4,8 +4,9 @@ import ../share/schedule { Answer }
 import ./closing
 import ./helpers { Member, march, member }
 import ./main { play }
-import ./poll { Guest, Poll }
 import ./meeting { Meeting }
+import ./office { busy_week }
+import ./poll { Guest, Poll }
 import ./state { empty_state }
 
 fn warned(reader: Member, id: Str, start: Moment) -> List<Text> {
@@ -59,6 +60,15 @@ test "a time doesn't save a poll if a required person is booked then, though the
     expect warned(bo, budget, noon).is_empty()
     ann.close(ann.agreed_poll("Review", [three], [copy bo]), three)
     expect warned(bo, budget, noon) == ["Hiring: last_workable_time"]
+  })
+}
+
+test "a canceled poll has nothing to lose" with scenarios {
+  play(() => {
+    week = busy_week()
+    expect warned(week.bo, week.budget, march(2, 14)) == ["Hiring panel: last_workable_time"]
+    week.cy.cancel(week.hiring)
+    expect warned(week.bo, week.budget, march(2, 14)).is_empty()
   })
 }
 

@@ -13,7 +13,7 @@ fn drawn(tab: BrowserTab, weekday: Str) -> List<Text> {
   var found = List<Text>()
   for i, box in tab.bounding_boxes(css("{day} .placed")) {
     label =
-      tab.attribute(css("{day} .placed:nth-child({slots.size + i + 1}) .block"), "title") else ""
+      tab.attribute(css("{day} .placed:nth-child({slots.size + i + 1}) .block"), "data-tip") else ""
     (top, height) = ((box.y - slots[0].y) / slots[0].height, box.height / slots[0].height)
     width = box.width / slots[0].width
     found.push("{label} at {top.to_fixed(0)} for {height.to_fixed(0)}, {width.to_fixed(1)} wide")

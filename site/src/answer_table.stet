@@ -59,7 +59,7 @@ fn columns_for(poll: PollPage) -> List<data_table.Column> {
 view Mark(reply: Reply?) {
   if reply is some(Reply { answer: some(answer), is_suspended, .. }) {
     if is_suspended {
-      <span class="mark suspended" title="They're booked elsewhere at this time.">
+      <span class="mark suspended" data-tip="They're booked elsewhere at this time.">
         <Icon name={icons.circle_pause}/>"{answer_look.label(answer)}, suspended"
       </span>
     } else {

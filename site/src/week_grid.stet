@@ -111,7 +111,7 @@ table describe(hold: Hold) -> Str {
 pub view CommitmentBlock(commitment: Commitment) {
   live label = "{commitment.subject}, {when.hours(commitment.span)}: {describe(commitment.hold)}"
 
-  <div class="block hold-{commitment.hold.name}" role="img" title={@label} aria-label={@label}>
+  <div class="block hold-{commitment.hold.name}" role="img" data-tip={@label} aria-label={@label}>
     <b>{commitment.subject}</b>
     <span>{locale.moment_time(commitment.span.start)}</span>
   </div>

@@ -32,7 +32,7 @@ pub fn zone_note() -> Text {
 
 // A leaf from a tear-off calendar.
 pub view DateTile(at: Moment) {
-  <span class="date-tile" title={locale.moment_date(at, :full)}>
+  <span class="date-tile" data-tip={locale.moment_date(at, :full)}>
     <span>"{locale.moment_date(at, :short_weekday)} "</span>
     <b>{locale.moment_date(at, :month_and_day)}</b>
   </span>

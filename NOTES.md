@@ -18,7 +18,8 @@
 Who may see and do what:
 - A visitor can only join, sign in or reset a password.
 - Anyone who is signed in can look people up by name, and start a poll. They're then its organizer.
-- A poll's guests, who include its organizer, see its subject, guest list, times and answers.
+- A poll's guests, who include its organizer, see its subject and guest list, and while it's open, its
+  times and everyone's answers.
 - Nobody sees the subject or guest list of a poll they aren't part of. That goes for staff and admins
   too, who only manage accounts.
 - Only the organizer changes a poll's details, guests or times, or closes, cancels or reopens it.

@@ -11,8 +11,10 @@
   taking a poll's last time that all of its required people have accepted.
 - **How much may a clash give away?** A suspended answer tells a poll that this person is booked then,
   and a warning tells it that some other poll needs one of its people. Neither says which poll or who
-  else is in it, but in a small group people may guess. Warnings go by real bookings, so someone who
-  sets up polls for the purpose can also work out when a person is busy.
+  else is in it, but in a small group people may guess. The brief asks for both, so we allow them,
+  but only about someone who has accepted that time. Inviting a person tells you nothing about them.
+  The price is that a warning can be missing or needless, when the other poll waits for someone who
+  is in a meeting that's hidden from the reader.
 
 ## Rules that always hold
 Who may see and do what:
@@ -42,7 +44,8 @@ Meetings:
 - Back-to-back meetings don't clash.
 - A yes that's given while its owner is booked is kept, and is suspended from the start.
 - A poll only shows others that someone is booked at times that they've accepted in it. Until they
-  answer, the time shows as waiting for them, though warnings already count it as lost.
+  answer, the time shows as waiting for them. Warnings already count them as booked, but only for a
+  reader who is part of that meeting's poll, so two guests may see different warnings.
 - An open poll can be canceled too. A meeting can be canceled until it's over.
 - A canceled poll can be reopened with its answers, or deleted for everyone.
 - A warning never stops an organizer, but closing is refused once if the warnings or the people who

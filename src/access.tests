@@ -67,10 +67,36 @@ test "a clash gives away neither the other poll's subject nor its guest list" wi
   })
 }
 
+// Cy books either Bo or Di. Ed asks each person for that time in a poll of its own, and then starts
+// one more, whose warnings would leave out the polls that wait for someone who is booked.
+test "an outsider's own polls can't tell them who is in a hidden meeting" with scenarios {
+  set_time_limit(5m)
+  two_worlds.run(play, worlds => {
+    (ann, bo, cy, di, ed) = (member("ann"), member("bo"), member("cy"), member("di"), member("ed"))
+    noon = march(2, 12)
+    secret = cy.agreed_poll("Layoffs", [noon], [copy bo, copy di])
+    _ = worlds.secretly_either(
+      owner: cy.client,
+      outsiders: [copy ed.client],
+      () => cy.client.post_call(Server.organizing.remove_guest(secret, di.id)),
+      () => cy.client.post_call(Server.organizing.remove_guest(secret, bo.id)),
+    )
+    cy.close(secret, noon)
+
+    for i, suspect in [copy ann, copy bo, copy cy, copy di] {
+      _ = ed.start_poll("Probe {i}", [noon], required: [suspect])
+    }
+
+    _ = ed.page(ed.start_poll("Last probe", [noon], optional: [ann]))
+    organize(ed, bo, di)
+  })
+}
+
 // Makes the calls for which two_worlds can't find arguments by itself.
 fn organize(outsider: Member, guest: Member, latecomer: Member) {
   id = outsider.start_poll("Review", [march(2, 12)], required: [guest])
   outsider.client.send(Server.organizing.add_time(id, march(2, 12, 30)))
+  outsider.client.send(Server.answers.decline_rest(id, [march(2, 12)]))
   outsider.client.send(Server.organizing.invite(id, Invitee {
     user_id: latecomer.id,
     is_required: true,

@@ -18,10 +18,6 @@ fn State.meetings_during(self, span: Span) -> List<(Text, Meeting)> {
   nearby.to_list().filter(it => it.1.span().overlaps(span))
 }
 
-fn State.are_free(self, people: [Text], span: Span) -> Bool {
-  @meetings_during(span).all(((_, booked)) => not booked.attendees.any(it => people.has(it)))
-}
-
 // All that this tells a poll about other meetings is which of its own answers they suspend. If it
 // showed who is booked without their answering, anyone could invite the whole office and read off
 // who is in a meeting.

@@ -63,6 +63,21 @@ test "a time doesn't save a poll if a required person is booked then, though the
   })
 }
 
+test "a hidden meeting only counts against a time once the person who is booked has accepted it"
+    with scenarios {
+  play(() => {
+    (bo, cy, ed, noon) = (member("Bo"), member("Cy"), member("Ed"), march(2, 12))
+    cy.close(cy.agreed_poll("Layoffs", [noon], [copy bo]), noon)
+    hiring = ed.start_poll("Hiring", [noon], required: [copy bo])
+    budget = ed.start_poll("Budget", [noon], optional: [copy bo])
+    expect warned(ed, budget, noon) == ["Hiring: last_workable_time"]
+    expect warned(bo, budget, noon).is_empty()  // He knows that Hiring has nothing left to lose.
+
+    bo.answer(hiring, noon, :yes)
+    expect warned(ed, budget, noon).is_empty()
+  })
+}
+
 test "a canceled poll has nothing to lose" with scenarios {
   play(() => {
     week = busy_week()
@@ -99,11 +114,15 @@ fn Sketch.poll(self) -> Poll {
   made
 }
 
+// `is_known` says whether the reader is part of the meeting's poll.
+data Booking { meeting: Meeting, is_known: Bool }
+
 // Whether the poll has a time that suits everyone required, if those who haven't answered say
-// `blank`.
-fn could_close(asking: Poll, meetings: [Meeting], blank: Answer) -> Bool {
+// `blank`. A hidden meeting only shows through an answer that it suspends.
+fn could_close(asking: Poll, bookings: [Booking], blank: Answer) -> Bool {
   asking.starts.any(start => asking.guests.all((id, guest) => {
-    is_booked = meetings.any(it => {
+    shown = bookings.filter(it => it.is_known or guest.answers.has(start)).map(it => it.meeting)
+    is_booked = shown.any(it => {
       it.attendees.has(id) and it.start - asking.minutes * 1m < start < it.start + it.minutes * 1m
     })
 
@@ -111,8 +130,8 @@ fn could_close(asking: Poll, meetings: [Meeting], blank: Answer) -> Bool {
   }))
 }
 
-fn real_losses(other: Poll, before: [Meeting], booked: Meeting) -> List<Loss> {
-  after = before + [booked]
+fn real_losses(other: Poll, before: [Booking], booked: Meeting) -> List<Loss> {
+  after = before + [Booking { meeting: booked, is_known: true }]
   if could_close(other, before, :yes) and not could_close(other, after, :yes) {
     return [:last_workable_time]
   }
@@ -124,30 +143,30 @@ fn real_losses(other: Poll, before: [Meeting], booked: Meeting) -> List<Loss> {
   []
 }
 
-test "a warning says just what booking would do" (
+test "a warning says just what booking would do, as far as its reader may know" (
   mine: Sketch,
   other: Sketch,
-  busy: (HalfHour, Person)?,
+  busy: List<(HalfHour, Person, Bool)>,
 ) {
   (my_poll, other_poll) = (mine.poll(), other.poll())
-  var db = empty_state(), meetings = List<Meeting>()
+  var db = empty_state(), bookings = List<Booking>()
   db.add_poll("mine", my_poll)
   db.add_poll("other", other_poll)
-  if busy is some((half_hour, person)) {
-    meetings.push(Meeting {
-      start: march(2, 9, half_hour * 30),
-      minutes: 30,
-      attendees: [person.name],
-    })
-
-    db.book("third", meetings[0])
+  for i, (half_hour, person, is_known) in busy[..min(2, busy.size)] {
+    var closed = Poll { organizer_id: person.name, minutes: 30 }
+    closed.invite(person.name, is_required: true)
+    if is_known { closed.invite("reader", is_required: false) }
+    booked = Meeting { start: march(2, 9, half_hour * 30), minutes: 30, attendees: [person.name] }
+    db.add_poll("closed {i}", closed)
+    db.book("closed {i}", booked)
+    bookings.push(Booking { meeting: booked, is_known })
   }
 
-  others = db.rivals_for("outsider", "mine", my_poll, march(1, 9))
+  others = db.rivals_for("reader", "mine", my_poll, march(1, 9))
   for start in my_poll.starts {
     expected = db.turnout(my_poll, start)
     booked = Meeting { start, minutes: my_poll.minutes, attendees: expected.attendees() }
     expect warnings(others, expected).map(it => it.loss)
-      == real_losses(other_poll, meetings, booked)
+      == real_losses(other_poll, bookings, booked)
   }
 }

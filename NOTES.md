@@ -7,8 +7,8 @@
 - **Who are "those people" whom closing books?** We book everyone, required or optional, whose yes or
   "if necessary" for that time still stands. They can't drop out while the meeting stands.
 - **Is a time "workable" before everyone has answered?** We say that it is until it passes, or a
-  required person refuses it or is booked then. There's a second, milder warning for
-  taking a poll's last time that all of its required people have accepted.
+  required person refuses it or is booked then, or nobody is left who could come. There's a second,
+  milder warning for taking a poll's last time that it could already close on.
 - **How much may a clash give away?** A suspended answer tells a poll that this person is booked then,
   and a warning tells it that some other poll needs one of its people. Neither says which poll or who
   else is in it, but in a small group people may guess. The brief asks for both, so we allow them,

@@ -54,26 +54,26 @@ pub fn State.rivals_for(self, user_id: Str, id: Str, asking: Poll, now: Moment) 
     other = @polls.get(other_id) else panic("the index has just given its id")
     if other_id == id or not other.shares_hours_with(asking) { continue }
 
-    // A time is lost once the user knows that a required person is booked then, even if they
-    // haven't answered for it.
-    required = other.required_people()
-    free_starts = other.starts.filter(start => {
-      not @booked_people_for(user_id, other.span(start)).any(it => required.has(it))
-    })
-
-    times = free_starts.map(start => @turnout(other, start))
-    found.push(Rival(@link_for(user_id, other_id), required, times, now))
+    found.push(@rival_for(user_id, other_id, other, now))
   }
 
   found
 }
 
-// Who is booked during `span`, going only by the user's own polls. If a warning went by the others
-// too, anyone could start a poll for each colleague, and read off who is in a hidden meeting.
-fn State.booked_people_for(self, user_id: Str, span: Span) -> List<Text> {
-  @meetings_during(span)
-    .filter(((id, _)) => @polls.read(id, it => it.guests.has(user_id)) == true)
-    .flat_map(((_, booked)) => booked.attendees)
+fn State.rival_for(self, user_id: Str, id: Str, other: Poll, now: Moment) -> Rival {
+  upcoming = other.starts.filter(start => now < start)
+  times = upcoming.map(start => RivalTime { start, busy: @busy_people_for(user_id, other, start) })
+  Rival(@link_for(user_id, id), other, times)
+}
+
+// Who is booked at one of a poll's times. A meeting that's hidden from the user only counts for
+// those whose answer it suspends. Otherwise anyone could start a poll for each colleague, and read
+// off from the warnings who is in that meeting.
+fn State.busy_people_for(self, user_id: Str, asking: Poll, start: Moment) -> List<Text> {
+  @meetings_during(asking.span(start)).flat_map(((id, booked)) => {
+    is_known = @polls.read(id, it => it.guests.has(user_id)) == true
+    booked.attendees.filter(it => is_known or accepts(asking.answer_of(it, start)))
+  })
 }
 
 fn State.link_for(self, user_id: Str, id: Str) -> PollLink? {

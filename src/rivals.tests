@@ -2,12 +2,13 @@ import calls { Seen }
 import server/scenarios { wait }
 import ../share/schedule { Answer }
 import ./closing
-import ./helpers { Member, march, member }
+import ./helpers { Member, march, member, proposal_for }
 import ./main { play }
 import ./meeting { Meeting }
 import ./office { busy_week }
 import ./poll { Guest, Poll }
-import ./state { empty_state }
+import ./polls { Proposal }
+import ./state { State, empty_state }
 
 fn warned(reader: Member, id: Str, start: Moment) -> List<Text> {
   reader.time(id, start).plan.warnings.map(it => "{it.poll?.subject else "hidden"}: {it.loss.name}")
@@ -78,6 +79,28 @@ test "a hidden meeting only counts against a time once the person who is booked 
   })
 }
 
+test "a poll that requires nobody loses a time when all who could come are booked" with scenarios {
+  play(() => {
+    (ann, bo, cy, noon) = (member("Ann"), member("Bo"), member("Cy"), march(2, 12))
+    asked = proposal_for("Lunch", [noon], optional: [copy bo])
+    lunch = cy.client.send(Server.polls.create(Proposal { ..asked, is_organizer_required: false }))
+    cy.answer(lunch, noon, :yes)
+    budget = ann.start_poll("Budget", [noon], optional: [copy bo, copy cy])
+    cy.answer(budget, noon, :yes)
+    expect warned(cy, budget, noon) == ["Lunch: last_agreed_time"]  // Bo may yet accept.
+
+    bo.answer(lunch, noon, :yes)
+    expect warned(cy, budget, noon).is_empty()
+
+    bo.answer(budget, noon, :yes)
+    expect warned(cy, budget, noon) == ["Lunch: last_workable_time"]
+    expect warned(ann, budget, noon) == ["hidden: last_workable_time"]
+    expect cy.replies(lunch, noon) == "agreed: yes, yes"
+    ann.close(budget, noon)
+    expect cy.replies(lunch, noon) == "ruled_out: (yes), (yes)"
+  })
+}
+
 test "a canceled poll has nothing to lose" with scenarios {
   play(() => {
     week = busy_week()
@@ -92,13 +115,18 @@ test "a canceled poll has nothing to lose" with scenarios {
 
 type Person = ann | bo | cy
 type HalfHour = Int where 0 <= it < 6
-type Sketch { is_long: Bool, optional: Person?, times: List<(HalfHour, List<(Person, Answer?)>)> }
+
+type Sketch {
+  is_long: Bool,
+  required: List<Person>,
+  times: List<(HalfHour, List<(Person, Answer?)>)>,
+}
 
 // Everyone says yes to each time, unless the sketch has another answer for them.
 fn Sketch.poll(self) -> Poll {
   var made = Poll { organizer_id: "ann", minutes: if @is_long { 90 } else { 30 } }
   for person in Person.all {
-    made.guests[person.name] = Guest { is_required: @optional != person }
+    made.guests[person.name] = Guest { is_required: @required.has(person) }
   }
 
   for (half_hour, exceptions) in @times[..min(3, @times.size)] {
@@ -117,17 +145,21 @@ fn Sketch.poll(self) -> Poll {
 // `is_known` says whether the reader is part of the meeting's poll.
 data Booking { meeting: Meeting, is_known: Bool }
 
-// Whether the poll has a time that suits everyone required, if those who haven't answered say
-// `blank`. A hidden meeting only shows through an answer that it suspends.
+// Whether the poll has a time that suits someone, and everyone required, if those who haven't
+// answered say `blank`. A hidden meeting only shows through an answer that it suspends.
 fn could_close(asking: Poll, bookings: [Booking], blank: Answer) -> Bool {
-  asking.starts.any(start => asking.guests.all((id, guest) => {
-    shown = bookings.filter(it => it.is_known or guest.answers.has(start)).map(it => it.meeting)
-    is_booked = shown.any(it => {
-      it.attendees.has(id) and it.start - asking.minutes * 1m < start < it.start + it.minutes * 1m
+  asking.starts.any(start => {
+    coming = asking.guests.filter((id, guest) => {
+      shown = bookings.filter(it => it.is_known or guest.answers.has(start)).map(it => it.meeting)
+      is_booked = shown.any(it => {
+        it.attendees.has(id) and it.start - asking.minutes * 1m < start < it.start + it.minutes * 1m
+      })
+
+      not is_booked and (guest.answers.get(start) else blank) != :no
     })
 
-    not guest.is_required or (not is_booked and (guest.answers.get(start) else blank) != :no)
-  }))
+    coming.size > 0 and asking.guests.all((id, guest) => coming.has(id) or not guest.is_required)
+  })
 }
 
 fn real_losses(other: Poll, before: [Booking], booked: Meeting) -> List<Loss> {
@@ -168,5 +200,39 @@ test "a warning says just what booking would do, as far as its reader may know" 
     booked = Meeting { start, minutes: my_poll.minutes, attendees: expected.attendees() }
     expect warnings(others, expected).map(it => it.loss)
       == real_losses(other_poll, bookings, booked)
+  }
+}
+
+// A verdict waits for someone who is booked until they answer, though their yes would be suspended.
+fn once_the_rest_accept(take asking: Poll) -> Poll {
+  for id in asking.guests.keys() {
+    for start in copy asking.starts { _ = asking.guests[id].answers.get_or_insert(start, :yes) }
+  }
+
+  asking
+}
+
+fn has_agreed_time(db: State, asking: Poll) -> Bool {
+  asking.starts.any(start => db.turnout(asking, start).verdict(march(1, 9)) == :agreed)
+}
+
+// This has no model to share a mistake with. It books the time, and looks at the other poll.
+test "no booking takes another poll's last time without a warning" (mine: Sketch, other: Sketch) {
+  (my_poll, other_poll) = (mine.poll(), other.poll())
+  var before = empty_state()
+  before.add_poll("mine", my_poll)
+  before.add_poll("other", other_poll)
+  others = before.rivals_for("reader", "mine", my_poll, march(1, 9))
+  at_best = once_the_rest_accept(other_poll)
+  for start in my_poll.starts {
+    expected = before.turnout(my_poll, start)
+    var after = copy before
+    after.book("mine", Meeting { start, minutes: my_poll.minutes, attendees: expected.attendees() })
+
+    is_stranded = has_agreed_time(before, at_best) and not has_agreed_time(after, at_best)
+    is_delayed = has_agreed_time(before, other_poll) and not has_agreed_time(after, other_poll)
+    losses = warnings(others, expected).map(it => it.loss)
+    expect losses.has(:last_workable_time) == is_stranded
+    expect losses.has(:last_agreed_time) == (is_delayed and not is_stranded)
   }
 }

@@ -13,7 +13,7 @@ import ../share/schedule { Span, max_minutes }
 import ../share/turnout { Reply, Turnout, accepts }
 import ./meeting { Meeting, MeetingIndexes }
 import ./poll { Guest, Poll, PollIndexes }
-import ./rivals { PollLink, Rival }
+import ./rivals { PollLink, Rival, RivalTime }
 import ./roles { Role }
 import ./topic { Topic }
 

@@ -30,7 +30,9 @@ Who may see and do what:
 Meetings:
 - A poll never closes on a time that a required person refused, hasn't answered or has since booked.
 - A poll only closes on one of its own times, and never on one that has already begun.
-- Nobody is booked for a time that they didn't accept.
+- Nobody is booked for a time that they didn't accept. While a meeting stands, everyone in it is still
+  a guest who accepts its time, and everyone who is required is in it.
+- A poll's length never changes, and its times, guests and answers only change while it's open.
 - Nobody is ever booked for two meetings at once.
 - A yes or an "if necessary" is suspended exactly while its owner has a meeting that overlaps it.
 - Canceling a meeting restores exactly the answers that it alone had suspended.

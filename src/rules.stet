@@ -42,21 +42,47 @@ fn keeps_answers(old_guest: Guest?, guest: Guest, starts: [Moment]) -> Bool {
     and was.answers.all((start, _) => guest.answers.has(start) or not starts.has(start))
 }
 
+// A longer meeting would stretch each yes over hours that nobody had accepted.
+fn lengths_are_fixed(before: State, after: State) -> Bool {
+  after.polls.all_changes(before.polls, (_, old_poll, new_poll) => {
+    (some(was), some(changed)) = (old_poll, new_poll) else return true
+    was.minutes == changed.minutes
+  })
+}
+
+fn only_open_polls_change(before: State, after: State) -> Bool {
+  after.polls.all_changes(before.polls, (_, old_poll, new_poll) => {
+    (some(was), some(changed)) = (old_poll, new_poll) else return true
+    changed.status == :open or (was.starts == changed.starts and was.guests == changed.guests)
+  })
+}
+
 fn meetings_are_agreed(before: State, after: State, now: Moment) -> Bool {
   after.meetings.all_changes(before.meetings, (id, _, new_meeting) => {
     booked = new_meeting else return true
     asked = before.polls.get(id) else return false
-    asked.status == :open
-      and asked.starts.has(booked.start)
-      and asked.minutes == booked.minutes
-      and now < booked.start
-      and asked.guests.all(
-        (person_id, guest) => not guest.is_required or booked.attendees.has(person_id)
-      )
-      and booked.attendees.all(
-        it => asked.answer_of(it, booked.start) is some(:yes | :if_necessary)
-      )
+    asked.status == :open and now < booked.start and is_agreed(asked, booked)
   })
+}
+
+fn is_agreed(asked: Poll, booked: Meeting) -> Bool {
+  asked.starts.has(booked.start)
+    and asked.minutes == booked.minutes
+    and not booked.attendees.is_empty()
+    and asked.guests.all((id, guest) => not guest.is_required or booked.attendees.has(id))
+    and booked.attendees.all(it => asked.answer_of(it, booked.start) is some(:yes | :if_necessary))
+}
+
+// This can be broken from either side, so it looks at the changes to both tables.
+fn meetings_stay_agreed(before: State, after: State) -> Bool {
+  after.polls.all_changes(before.polls, (id, _, new_poll) => {
+    new_poll?.status != :closed or after.meeting_is_agreed(id)
+  }) and after.meetings.all_changes(before.meetings, (id, _, _) => after.meeting_is_agreed(id))
+}
+
+fn State.meeting_is_agreed(self, id: Str) -> Bool {
+  booked = @meetings.get(id) else return true
+  @polls.get(id) is some(asked) and is_agreed(asked, booked)
 }
 
 fn meetings_match_polls(before: State, after: State) -> Bool {
@@ -76,15 +102,48 @@ fn new_meetings_are_clear(before: State, after: State) -> Bool {
 }
 
 fn State.is_clear(self, id: Str, booked: Meeting) -> Bool {
-  claim result == every other_id: Text {
+  claim result == @clashes_with_none(id, booked)
+
+  @meetings_during(booked.span()).all(((other_id, other)) => {
+    other_id == id or not booked.attendees.any(it => other.attendees.has(it))
+  })
+}
+
+// ## For proofs
+
+// What's true of all the rows in a new store, and stays true through every change.
+spec fn State.is_valid(self) -> Bool {
+  @all_meetings_match_polls() and @all_meetings_are_agreed() and @nobody_is_booked_twice()
+}
+
+pub proof fn new_state_is_valid() { claim State {}.is_valid() }
+
+spec fn State.all_meetings_match_polls(self) -> Bool {
+  every id: Text {
+    (@meetings.row(id) is not none) == (@polls.row(id)?.status == :closed)
+  }
+}
+
+spec fn State.all_meetings_are_agreed(self) -> Bool {
+  every id: Text {
+    if @meetings.row(id) is some(booked) {
+      @polls.row(id) is some(asked) and is_agreed(asked, booked)
+    }
+  }
+}
+
+spec fn State.nobody_is_booked_twice(self) -> Bool {
+  every id: Text {
+    if @meetings.row(id) is some(booked) { @clashes_with_none(id, booked) }
+  }
+}
+
+spec fn State.clashes_with_none(self, id: Str, booked: Meeting) -> Bool {
+  every other_id: Text {
     if other_id != id
         and @meetings.row(other_id) is some(other)
         and other.span().overlaps(booked.span()) {
       every person_id in booked.attendees { not other.attendees.has(person_id) }
     }
   }
-
-  @meetings_during(booked.span()).all(((other_id, other)) => {
-    other_id == id or not booked.attendees.any(it => other.attendees.has(it))
-  })
 }

@@ -83,11 +83,25 @@ pub State is saved_state.Stored {
     )
     proved require kept_answers
 
+    kept_lengths = tx.keeps_rule("a poll's length never changes", lengths_are_fixed(before, after))
+    proved require kept_lengths
+
+    kept_settled = tx.keeps_rule(
+      "times, guests and answers only change in an open poll",
+      only_open_polls_change(before, after),
+    )
+    proved require kept_settled
+
     kept_closing = tx.keeps_rule(
       "a meeting is one that its people accepted, with everyone who is required",
       meetings_are_agreed(before, after, tx.now),
     )
     proved require kept_closing
+
+    // A rule only looks at the rows that changed, so this would notice one that overlooks a row.
+    if not tx.skips_proof {
+      proved require if before.is_valid() { after.is_valid() }
+    }
   }
 
   // These are proved too, and a release tests them on the rows that it starts with.
@@ -99,6 +113,12 @@ pub State is saved_state.Stored {
     kept_apart =
       checks.keeps_rule("nobody is booked twice at once", new_meetings_are_clear(before, after))
     proved require kept_apart
+
+    kept_agreed = checks.keeps_rule(
+      "a meeting stays one that its people accept, with everyone who is required",
+      meetings_stay_agreed(before, after),
+    )
+    proved require kept_agreed
   }
 }
 

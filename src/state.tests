@@ -3,15 +3,31 @@
 
 pub fn empty_state() -> State { State {} }
 
-// Returns whether the rules let `user_id` make this edit, starting from a State in which Ann has
-// one poll.
-fn is_allowed(user_id: Str, role: Int = 0, make_edit: fn(edit State)) -> Bool {
-  var before = State {}
-  before.polls.insert("1", anns_poll())
+// Returns the name of the rule that stops `user_id` from making this edit, if one does.
+fn broken_rule(
+  before: State,
+  user_id: Str,
+  role: Int = 0,
+  make_edit: fn(edit State) fails calls.CallError,
+) -> Text? {
   var after = copy before, tx = saved_state.fake_tx(user_id, Moment.epoch(), role)
   make_edit(edit after)
   saved_state.run_rules(before, after, edit tx)
-  tx.broken_rule is none  // It's an Error, whose text() is the rule's message, or else its name.
+  tx.broken_rule.map(it => "{it.text()}")
+}
+
+fn is_allowed(
+  user_id: Str,
+  role: Int = 0,
+  make_edit: fn(edit State) fails calls.CallError,
+) -> Bool {
+  broken_rule(with_anns_poll(), user_id, role, make_edit) is none
+}
+
+fn with_anns_poll() -> State {
+  var db = State {}
+  db.add_poll("1", anns_poll())
+  db
 }
 
 test "only staff can set someone else's name" {
@@ -78,6 +94,87 @@ test "a meeting is at one of its poll's times, with everyone required, and only 
   expect not may_book(noon, ["ann"])
   expect not may_book(noon, ["ann", "bo", "cy"])
   expect not may_book(noon + 1h, ["ann", "bo"])
+}
+
+test "a meeting has its poll's length, and somebody in it" {
+  longer = Meeting { start: noon, minutes: 90, attendees: ["ann", "bo"] }
+  expect not is_allowed("ann", db => db.book("1", longer))
+
+  var before = State {}, relaxed = anns_poll()
+  for id in ["ann", "bo"] { relaxed.set_required(id, false) }
+  before.add_poll("1", relaxed)
+  alone = Meeting { start: noon, minutes: 60, attendees: ["bo"] }
+  expect broken_rule(before, "ann", db => db.book("1", alone)) is none
+  expect broken_rule(before, "ann", db => db.book("1", Meeting { ..alone, attendees: [] }))
+    is not none
+}
+
+test "a poll's length never changes" { expect not may_edit_poll("ann", it => it.minutes = 90) }
+
+// Each of these leaves Ann's poll at odds with a meeting of Ann and Bo at noon.
+table Upset       | user_id: Str {
+  bo_refuses      | "bo"
+  bo_is_removed   | "ann"
+  cy_is_required  | "ann"
+  noon_is_removed | "ann"
+}
+
+fn Upset.apply(self, edit db: State) {
+  _ = db.polls.update("1", it => match self {
+    :bo_refuses => it.guests["bo"].answers[noon] = :no
+    :bo_is_removed => it.remove_guest("bo")
+    :cy_is_required => it.set_required("cy", true)
+    :noon_is_removed => it.starts = [noon + 1h]
+  })
+}
+
+fn book_noon(edit db: State) {
+  db.book("1", Meeting { start: noon, minutes: 60, attendees: ["ann", "bo"] })
+}
+
+test "a poll can't be set at odds with its meeting, as it closes or afterward" {
+  for upset in Upset.all {
+    expect is_allowed(upset.user_id, db => upset.apply(edit db))
+    expect not is_allowed("ann", db => {
+      book_noon(edit db)
+      upset.apply(edit db)
+    })
+
+    var closed = with_anns_poll()
+    book_noon(edit closed)
+    expect broken_rule(closed, upset.user_id, db => upset.apply(edit db)) is not none
+
+    // Two rules refuse that, but only this one is tested on the rows that a server starts with.
+    var after = copy closed
+    upset.apply(edit after)
+    expect not meetings_stay_agreed(closed, after)
+  }
+}
+
+test "nobody answers a poll that's closed or canceled, even if they weren't booked" {
+  var before = with_anns_poll()
+  book_noon(edit before)
+  if each(false, true) { before.cancel("1") }
+  broken = broken_rule(before, "cy", db => {
+    _ = db.polls.update("1", it => it.guests["cy"].answers[noon] = :no)
+  })
+
+  expect broken == "times, guests and answers only change in an open poll"
+}
+
+test "a meeting can't be edited, and only its organizer cancels it" {
+  var closed = with_anns_poll()
+  _ = closed.polls.update("1", it => it.guests["cy"].answers[noon] = :yes)
+  book_noon(edit closed)
+  expect broken_rule(closed, "ann", db => db.cancel("1")) is none
+  expect broken_rule(closed, "bo", db => db.cancel("1")) is not none
+  expect broken_rule(closed, "ann", db => db.meetings.remove("1")) is not none
+  expect broken_rule(closed, "ann", db => db.remove_poll("1")) is not none
+  expect broken_rule(
+    closed,
+    "ann",
+    db => _ = db.meetings.update("1", it => it.attendees.push("cy")),
+  ) is not none
 }
 
 test "just the closed polls have meetings" {

@@ -17,6 +17,10 @@ pub fn Turnout.reply_of(self, person_id: Str) -> Reply? {
 
 // The people whom closing on this time would book.
 pub fn Turnout.attendees(self) -> List<Text> {
+  claim every id: Text {
+    result.has(id) == any reply in @replies { reply.person_id == id and reply.stands() }
+  }
+
   @replies.filter(it => it.can_come()).map(it => it.person_id)
 }
 
@@ -35,6 +39,22 @@ pub fn Turnout.verdict(self, now: Moment) -> Verdict {
     }
   }
 
+  claim (result == :passed) == (@span.start <= now)
+  claim (result == :agreed)
+    == (now < @span.start
+      and (any reply in @replies { reply.stands() })
+      and every reply in @replies { reply.stands() or not reply.is_required })
+
+  // The condition holds of every real turnout, since only an answer can be suspended.
+  claim if every reply in @replies { reply.answer is not none or not reply.is_suspended } {
+    result.is_workable
+      == (now < @span.start
+        and (any reply in @replies { reply.stands() or reply.answer is none })
+        and every reply in @replies {
+          reply.stands() or reply.answer is none or not reply.is_required
+        })
+  }
+
   if @span.start <= now { return :passed }
   if @replies.any(it => it.is_required and it.cannot_come()) { return :ruled_out }
   if @replies.any(it => it.is_required and it.answer is none) { return :waiting }
@@ -43,3 +63,7 @@ pub fn Turnout.verdict(self, now: Moment) -> Verdict {
   // Nobody is required, but a meeting still needs someone.
   if @replies.any(it => it.answer is none) { :waiting } else { :ruled_out }
 }
+
+// ## For proofs
+
+spec fn Reply.stands(self) -> Bool { @answer is some(:yes | :if_necessary) and not @is_suspended }

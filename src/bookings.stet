@@ -22,9 +22,12 @@ fn State.meetings_during(self, span: Span) -> List<(Text, Meeting)> {
 // showed who is booked without their answering, anyone could invite the whole office and read off
 // who is in a meeting.
 pub fn State.turnout(self, asking: Poll, start: Moment) -> Turnout {
+  claim result.span.start == start and result.span.end == start + asking.minutes * 60s
   claim result.replies.map(it => it.person_id) == asking.guests.keys()
   claim every reply in result.replies {
-    reply.answer == asking.answer_of(reply.person_id, start)
+    asking.guests.get(reply.person_id) is some(guest)
+      and reply.is_required == guest.is_required
+      and reply.answer == guest.answers.get(start)
       and reply.is_suspended == @is_suspended(asking, reply.person_id, start)
   }
 
@@ -77,4 +80,38 @@ spec fn State.suspends(self, id: Str, asking: Poll, person_id: Str, start: Momen
 
 spec fn State.is_suspended(self, asking: Poll, person_id: Str, start: Moment) -> Bool {
   any id: Text { @suspends(id, asking, person_id, start) }
+}
+
+// Whether this person could come, if `blank` stands in for an answer that hasn't been given.
+pub spec fn State.could_come(
+  self,
+  asking: Poll,
+  person_id: Str,
+  start: Moment,
+  blank: Answer,
+) -> Bool {
+  asking.guests.get(person_id) is some(guest)
+    and (guest.answers.get(start) else blank) != :no
+    and not @is_suspended(asking, person_id, start)
+}
+
+pub spec fn State.could_close(self, asking: Poll, start: Moment, blank: Answer) -> Bool {
+  (any id, _ in asking.guests { @could_come(asking, id, start, blank) })
+    and every id, guest in asking.guests {
+      @could_come(asking, id, start, blank) or not guest.is_required
+    }
+}
+
+pub spec fn State.has_booked_all_who_could_come(
+  self,
+  before: State,
+  id: Str,
+  start: Moment,
+) -> Bool {
+  before.polls.row(id) is some(asked)
+    and @meetings.row(id) is some(booked)
+    and booked.start == start
+    and every person_id: Text {
+      booked.attendees.has(person_id) == before.could_come(asked, person_id, start, blank: :no)
+    }
 }

@@ -7,6 +7,7 @@ import ./meeting { Meeting }
 import ./notices
 import ./rivals { Rival, Warning }
 import ./state { State }
+import ./poll
 
 // What closing on one time would do. The organizer sends back the one that they saw, so they can't
 // miss a new warning, or that someone has dropped out.
@@ -26,17 +27,30 @@ pub fn plan_for(poll_id: Str, expected: Turnout, others: [Rival], now: Moment) -
 }
 
 export mutation close(user: User, edit db: State, edit tx: Tx, seen: Seen<Plan>) {
+  claim if succeeds {
+    db.has_booked_all_who_could_come(old db, seen.value.poll_id, seen.value.start)
+  }
+
   Plan { poll_id: id, start, .. } = seen.value
   closing = db.organized_poll(user.id, id)
-  closing.check_offers(start, tx.now)
+  expected = turnout_to_book(db, closing, start, tx.now)
+  plan = plan_for(id, expected, db.rivals_for(user.id, id, closing, tx.now), tx.now)
+  seen.check_unchanged(plan)
+  prove every person_id in plan.attendees { db.could_come(closing, person_id, start, blank: :no) }
+  db.book(id, Meeting { start, minutes: closing.minutes, attendees: plan.attendees })
+  notices.tell_guests(edit tx, id, closing, :booked)
+}
+
+// Fails, and says why, if the poll can't close on this time.
+fn turnout_to_book(db: State, closing: poll.Poll, start: Moment, now: Moment) -> Turnout {
+  spec is_offered = closing.status == :open and closing.starts.has(start) and now < start
+  claim succeeds == (is_offered and db.could_close(closing, start, blank: :no))
+
+  closing.check_offers(start, now)
   expected = db.turnout(closing, start)
   check_required_can_come(db, expected)
   if expected.attendees().is_empty() { fail calls.invalid("Nobody can come at that time.") }
-
-  plan = plan_for(id, expected, db.rivals_for(user.id, id, closing, tx.now), tx.now)
-  seen.check_unchanged(plan)
-  db.book(id, Meeting { start, minutes: closing.minutes, attendees: plan.attendees })
-  notices.tell_guests(edit tx, id, closing, :booked)
+  expected
 }
 
 fn check_required_can_come(db: State, expected: Turnout) {

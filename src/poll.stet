@@ -42,6 +42,9 @@ pub fn Poll.shares_hours_with(self, other: Poll) -> Bool {
 }
 
 pub fn Poll.answer_of(self, person_id: Str, start: Moment) -> Answer? {
+  claim result
+    == if @guests.get(person_id) is some(guest) { guest.answers.get(start) } else { none }
+
   (try @guests.get(person_id)).answers.get(start)
 }
 

@@ -2,6 +2,7 @@
 import ../share/turnout { Turnout, Verdict }
 import ./closing { Plan }
 import ./poll { Poll }
+import ./rivals { Rival }
 import ./state { State }
 
 // One of an open poll's times, as things stand.
@@ -10,12 +11,28 @@ pub data Candidate { turnout: Turnout, verdict: Verdict, plan: Plan }
 // Returns them earliest first.
 pub fn candidates(db: State, user_id: Str, id: Str, asking: Poll, now: Moment) -> List<Candidate> {
   if asking.status != :open { return [] }
-  rivals = db.rivals_for(user_id, id, asking, now)
-  asking.starts.sorted().map(start => {
-    expected = db.turnout(asking, start)
-    plan = closing.plan_for(id, expected, rivals, now)
-    Candidate { turnout: expected, verdict: expected.verdict(now), plan }
-  })
+  others = db.rivals_for(user_id, id, asking, now)
+  asking.starts.sorted().map(start => candidate_at(db, id, asking, start, others, now))
+}
+
+fn candidate_at(
+  db: State,
+  id: Str,
+  asking: Poll,
+  start: Moment,
+  others: [Rival],
+  now: Moment,
+) -> Candidate {
+  claim result.plan.poll_id == id and result.plan.start == start
+  claim (result.verdict == :agreed) == (now < start and db.could_close(asking, start, blank: :no))
+  claim result.verdict.is_workable == (now < start and db.could_close(asking, start, blank: :yes))
+  claim every person_id: Text {
+    result.plan.attendees.has(person_id) == db.could_come(asking, person_id, start, blank: :no)
+  }
+
+  expected = db.turnout(asking, start)
+  plan = closing.plan_for(id, expected, others, now)
+  Candidate { turnout: expected, verdict: expected.verdict(now), plan }
 }
 
 // Returns the starts of the workable times.

@@ -9,7 +9,7 @@ import server/members
 import server/private_rows { Private }
 import server/saved_state
 import server/store
-import ../share/schedule { Span, max_minutes }
+import ../share/schedule { Answer, Span, max_minutes }
 import ../share/turnout { Reply, Turnout, accepts }
 import ./meeting { Meeting, MeetingIndexes }
 import ./poll { Guest, Poll, PollIndexes }

@@ -13,6 +13,11 @@ pub fn State.poll_for(self, user_id: Str, id: Str) -> Poll {
 
 // Each is paired with its id, and the newest is first.
 pub fn State.polls_of(self, user_id: Str) -> List<(Text, Poll)> {
+  claim every (id, found) in result { @shows(user_id, id, found) }
+  claim every id: Text {
+    if @is_part_of(user_id, id) { result.any(it => it.0 == id) }
+  }
+
   @polls.all_with_key(it => it.guest, user_id).reversed().to_list()
 }
 
@@ -26,7 +31,8 @@ pub fn State.organized_poll(self, user_id: Str, id: Str) -> Poll {
 }
 
 pub fn State.meeting_for(self, user_id: Str, id: Str) -> Meeting? {
-  claim if succeeds { @is_part_of(user_id, id) }
+  claim succeeds == @is_part_of(user_id, id)
+  claim if succeeds { identical(result, @meetings.row(id)) }
 
   _ = @poll_for(user_id, id)
   @meetings.get(id)
@@ -39,6 +45,14 @@ pub fn State.topic_for(self, user_id: Str, id: Str) -> Topic {
   _ = @poll_for(user_id, id)
   stored = @topics.get(id) else panic("a poll is saved with its topic")
   stored.read(private_rows.read_as(id)) else panic("a topic's owner is its poll")
+}
+
+// A turnout says who is booked. So a caller has to prove that the poll is one of the user's, just
+// as it's saved, and not one in which it has answered for somebody.
+pub fn State.turnout_for(self, user_id: Str, id: Str, asking: Poll, start: Moment) -> Turnout {
+  proved require @shows(user_id, id, asking)
+
+  @turnout(asking, start)
 }
 
 // The other open polls that have any of this one's people. Only those that the user is part of are
@@ -83,6 +97,13 @@ fn State.link_for(self, user_id: Str, id: Str) -> PollLink? {
   PollLink { id, subject: about.subject }
 }
 
-spec fn State.is_part_of(self, user_id: Str, id: Str) -> Bool {
+// ## For proofs
+
+pub spec fn State.is_part_of(self, user_id: Str, id: Str) -> Bool {
   @polls.row(id) is some(saved) and saved.guests.has(user_id)
+}
+
+// Whether `found` is the poll that's saved under `id`, and the user is one of its guests.
+pub spec fn State.shows(self, user_id: Str, id: Str, found: Poll) -> Bool {
+  identical(@polls.row(id), some(found)) and found.guests.has(user_id)
 }

@@ -14,6 +14,8 @@ const looks_back = 8 * 24h
 
 // Gives the earliest first.
 export query mine(user: User, db: State, now: Now) -> List<Commitment> {
+  claim succeeds and every listed in result { db.is_part_of(user.id, listed.poll_id) }
+
   var found = List<Commitment>()
   for (poll_id, saved) in db.polls_of(user.id) {
     for (span, hold) in holds(db, user, poll_id, saved, now) {
@@ -30,9 +32,11 @@ export query mine(user: User, db: State, now: Now) -> List<Commitment> {
 }
 
 fn holds(db: State, user: User, id: Str, saved: Poll, now: Moment) -> List<(Span, Hold)> {
+  proved require db.shows(user.id, id, saved)
+
   if saved.status == :open {
     return saved.starts.filter(start => now < start).filter_map(start => {
-      reply = try db.turnout(saved, start).reply_of(user.id)
+      reply = try db.turnout_for(user.id, id, saved, start).reply_of(user.id)
       (saved.span(start), try hold_of(reply))
     })
   }

@@ -14,6 +14,8 @@ pub data ArchivedPoll { id: Text, subject: Text, organizer: Text, outcome: Outco
 pub ArchivedPoll is fields.Fields
 
 export query list(user: User, db: State, now: Now) -> List<ArchivedPoll> {
+  claim succeeds and every listed in result { db.is_part_of(user.id, listed.id) }
+
   db.polls_of(user.id).filter_map(((id, saved)) => {
     if overview.is_current(db, user, id, saved, now) { return none }
     booked = db.meeting_for(user.id, id)

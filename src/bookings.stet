@@ -21,7 +21,7 @@ fn State.meetings_during(self, span: Span) -> List<(Text, Meeting)> {
 // All that this tells a poll about other meetings is which of its own answers they suspend. If it
 // showed who is booked without their answering, anyone could invite the whole office and read off
 // who is in a meeting.
-pub fn State.turnout(self, asking: Poll, start: Moment) -> Turnout {
+fn State.turnout(self, asking: Poll, start: Moment) -> Turnout {
   claim result.span.start == start and result.span.end == start + asking.minutes * 60s
   claim result.replies.map(it => it.person_id) == asking.guests.keys()
   claim every reply in result.replies {

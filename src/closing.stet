@@ -5,9 +5,9 @@ import ../share/turnout { Turnout }
 import ./account
 import ./meeting { Meeting }
 import ./notices
+import ./poll { Poll }
 import ./rivals { Rival, Warning }
 import ./state { State }
-import ./poll
 
 // What closing on one time would do. The organizer sends back the one that they saw, so they can't
 // miss a new warning, or that someone has dropped out.
@@ -33,7 +33,7 @@ export mutation close(user: User, edit db: State, edit tx: Tx, seen: Seen<Plan>)
 
   Plan { poll_id: id, start, .. } = seen.value
   closing = db.organized_poll(user.id, id)
-  expected = turnout_to_book(db, closing, start, tx.now)
+  expected = turnout_to_book(db, user.id, id, closing, start, tx.now)
   plan = plan_for(id, expected, db.rivals_for(user.id, id, closing, tx.now), tx.now)
   seen.check_unchanged(plan)
   prove every person_id in plan.attendees { db.could_come(closing, person_id, start, blank: :no) }
@@ -42,12 +42,20 @@ export mutation close(user: User, edit db: State, edit tx: Tx, seen: Seen<Plan>)
 }
 
 // Fails, and says why, if the poll can't close on this time.
-fn turnout_to_book(db: State, closing: poll.Poll, start: Moment, now: Moment) -> Turnout {
+fn turnout_to_book(
+  db: State,
+  user_id: Str,
+  id: Str,
+  closing: Poll,
+  start: Moment,
+  now: Moment,
+) -> Turnout {
+  proved require db.shows(user_id, id, closing)
   spec is_offered = closing.status == :open and closing.starts.has(start) and now < start
   claim succeeds == (is_offered and db.could_close(closing, start, blank: :no))
 
   closing.check_offers(start, now)
-  expected = db.turnout(closing, start)
+  expected = db.turnout_for(user_id, id, closing, start)
   check_required_can_come(db, expected)
   if expected.attendees().is_empty() { fail calls.invalid("Nobody can come at that time.") }
   expected

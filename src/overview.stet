@@ -26,6 +26,9 @@ pub data Overview { polls: List<OpenPoll> = [], meetings: List<UpcomingMeeting> 
 
 // Gives the newest poll first, and the soonest meeting.
 export query current(user: User, db: State, now: Now) -> Overview {
+  claim succeeds and every listed in result.polls { db.is_part_of(user.id, listed.id) }
+  claim succeeds and every listed in result.meetings { db.is_part_of(user.id, listed.id) }
+
   var shown = Overview {}
   for (id, saved) in db.polls_of(user.id) {
     if not is_current(db, user, id, saved, now) { continue }
@@ -58,6 +61,8 @@ pub fn is_current(db: State, user: User, id: Str, saved: Poll, now: Moment) -> B
 }
 
 fn summarize(db: State, user: User, id: Str, saved: Poll, now: Moment) -> OpenPoll {
+  proved require db.shows(user.id, id, saved)
+
   times = ranking.candidates(db, user.id, id, saved, now)
   ranked = ranking.best_first(times)
   OpenPoll {

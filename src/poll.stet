@@ -22,6 +22,15 @@ pub data PollIndexes { guest: store.Index<Text>, guest_while_open: store.Index<T
 
 pub PollIndexes is store.Indexes<Text, Poll> {
   fn add_keys(edit self, _id: Text, poll: Poll) {
+    claim every id: Text {
+      @guest.has(id) == (old @guest.has(id) or poll.guests.has(id))
+    }
+
+    claim every id: Text {
+      @guest_while_open.has(id)
+        == (old @guest_while_open.has(id) or (poll.status == :open and poll.guests.has(id)))
+    }
+
     for person_id, _ in poll.guests {
       @guest.add(person_id)
       if poll.status == :open { @guest_while_open.add(person_id) }

@@ -25,6 +25,13 @@ pub data PollPage {
 }
 
 export query get(user: User, db: State, now: Now, id: Text) -> PollPage {
+  claim succeeds == db.is_part_of(user.id, id)
+  claim if succeeds {
+    every person_id: Text {
+      result.guests.any(it => it.id == person_id) == db.is_part_of(person_id, id)
+    }
+  }
+
   saved = db.poll_for(user.id, id)
   guests = saved.guests.map((person_id, guest) => {
     ShownGuest {

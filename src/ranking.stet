@@ -10,19 +10,23 @@ pub data Candidate { turnout: Turnout, verdict: Verdict, plan: Plan }
 
 // Returns them earliest first.
 pub fn candidates(db: State, user_id: Str, id: Str, asking: Poll, now: Moment) -> List<Candidate> {
+  proved require db.shows(user_id, id, asking)
+
   if asking.status != :open { return [] }
   others = db.rivals_for(user_id, id, asking, now)
-  asking.starts.sorted().map(start => candidate_at(db, id, asking, start, others, now))
+  asking.starts.sorted().map(start => candidate_at(db, user_id, id, asking, start, others, now))
 }
 
 fn candidate_at(
   db: State,
+  user_id: Str,
   id: Str,
   asking: Poll,
   start: Moment,
   others: [Rival],
   now: Moment,
 ) -> Candidate {
+  proved require db.shows(user_id, id, asking)
   claim result.plan.poll_id == id and result.plan.start == start
   claim (result.verdict == :agreed) == (now < start and db.could_close(asking, start, blank: :no))
   claim result.verdict.is_workable == (now < start and db.could_close(asking, start, blank: :yes))
@@ -30,7 +34,7 @@ fn candidate_at(
     result.plan.attendees.has(person_id) == db.could_come(asking, person_id, start, blank: :no)
   }
 
-  expected = db.turnout(asking, start)
+  expected = db.turnout_for(user_id, id, asking, start)
   plan = closing.plan_for(id, expected, others, now)
   Candidate { turnout: expected, verdict: expected.verdict(now), plan }
 }

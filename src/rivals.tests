@@ -8,7 +8,7 @@ import ./meeting { Meeting }
 import ./office { busy_week }
 import ./poll { Guest, Poll }
 import ./polls { Proposal }
-import ./state { State, empty_state }
+import ./state { State, empty_state, turnout_of }
 
 fn warned(reader: Member, id: Str, start: Moment) -> List<Text> {
   reader.time(id, start).plan.warnings.map(it => "{it.poll?.subject else "hidden"}: {it.loss.name}")
@@ -196,7 +196,7 @@ test "a warning says just what booking would do, as far as its reader may know" 
 
   others = db.rivals_for("reader", "mine", my_poll, march(1, 9))
   for start in my_poll.starts {
-    expected = db.turnout(my_poll, start)
+    expected = turnout_of(db, my_poll, start)
     booked = Meeting { start, minutes: my_poll.minutes, attendees: expected.attendees() }
     expect warnings(others, expected).map(it => it.loss)
       == real_losses(other_poll, bookings, booked)
@@ -213,7 +213,7 @@ fn once_the_rest_accept(take asking: Poll) -> Poll {
 }
 
 fn has_agreed_time(db: State, asking: Poll) -> Bool {
-  asking.starts.any(start => db.turnout(asking, start).verdict(march(1, 9)) == :agreed)
+  asking.starts.any(start => turnout_of(db, asking, start).verdict(march(1, 9)) == :agreed)
 }
 
 // This has no model to share a mistake with. It books the time, and looks at the other poll.
@@ -225,7 +225,7 @@ test "no booking takes another poll's last time without a warning" (mine: Sketch
   others = before.rivals_for("reader", "mine", my_poll, march(1, 9))
   at_best = once_the_rest_accept(other_poll)
   for start in my_poll.starts {
-    expected = before.turnout(my_poll, start)
+    expected = turnout_of(before, my_poll, start)
     var after = copy before
     after.book("mine", Meeting { start, minutes: my_poll.minutes, attendees: expected.attendees() })
 

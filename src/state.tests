@@ -3,6 +3,9 @@
 
 pub fn empty_state() -> State { State {} }
 
+// Unlike a query, a test may ask about any poll.
+pub fn turnout_of(db: State, asking: Poll, start: Moment) -> Turnout { db.turnout(asking, start) }
+
 // Returns the name of the rule that stops `user_id` from making this edit, if one does.
 fn broken_rule(
   before: State,

@@ -58,32 +58,47 @@ pub fn State.turnout_for(self, user_id: Str, id: Str, asking: Poll, start: Momen
 // The other open polls that have any of this one's people. Only those that the user is part of are
 // named.
 pub fn State.rivals_for(self, user_id: Str, id: Str, asking: Poll, now: Moment) -> List<Rival> {
+  claim rivals.are_rivals_of(result, @seen_by(user_id, now), id, asking)
+
+  @open_polls_sharing_guests(asking).filter_map(other_id => {
+    other = @polls.get(other_id) else panic("the index has just given its id")
+    if other_id == id or not other.shares_hours_with(asking) { return none }
+    @rival_for(user_id, other_id, other, now)
+  })
+}
+
+fn State.open_polls_sharing_guests(self, asking: Poll) -> List<Text> {
+  claim every id: Text {
+    result.has(id) == any person_id, _ in asking.guests { @is_open_to(person_id, id) }
+  }
+
   var ids = Set<Text>()
   for person_id, _ in asking.guests {
-    for row in @polls.all_with_key(it => it.guest_while_open, person_id) { ids.add(row.key()) }
+    for id in @polls.all_with_key(it => it.guest_while_open, person_id).keys() { ids.add(id) }
   }
 
-  var found = List<Rival>()
-  for other_id in ids {
-    other = @polls.get(other_id) else panic("the index has just given its id")
-    if other_id == id or not other.shares_hours_with(asking) { continue }
-
-    found.push(@rival_for(user_id, other_id, other, now))
-  }
-
-  found
+  ids.into_list()
 }
 
 fn State.rival_for(self, user_id: Str, id: Str, other: Poll, now: Moment) -> Rival {
+  proved require identical(@polls.row(id), some(other)) and other.status == :open
+  claim result.stands_for(@seen_by(user_id, now), id)
+
   upcoming = other.starts.filter(start => now < start)
   times = upcoming.map(start => RivalTime { start, busy: @busy_people_for(user_id, other, start) })
-  Rival(@link_for(user_id, id), other, times)
+  made = Rival(@link_for(user_id, id), other, times)
+  proof made.keeps_enough(@seen_by(user_id, now), id, other, times)
+  made
 }
 
 // Who is booked at one of a poll's times. A meeting that's hidden from the user only counts for
 // those whose answer it suspends. Otherwise anyone could start a poll for each colleague, and read
 // off from the warnings who is in that meeting.
 fn State.busy_people_for(self, user_id: Str, asking: Poll, start: Moment) -> List<Text> {
+  claim every person_id: Text {
+    result.has(person_id) == @seems_busy(user_id, asking, person_id, start)
+  }
+
   @meetings_during(asking.span(start)).flat_map(((id, booked)) => {
     is_known = @polls.read(id, it => it.guests.has(user_id)) == true
     booked.attendees.filter(it => is_known or accepts(asking.answer_of(it, start)))
@@ -92,6 +107,7 @@ fn State.busy_people_for(self, user_id: Str, asking: Poll, start: Moment) -> Lis
 
 fn State.link_for(self, user_id: Str, id: Str) -> PollLink? {
   claim (result is not none) == @is_part_of(user_id, id)
+  claim if result is some(link) { link.id == id }
 
   about = @topic_for(user_id, id) catch _ { return none }
   PollLink { id, subject: about.subject }
@@ -106,4 +122,33 @@ pub spec fn State.is_part_of(self, user_id: Str, id: Str) -> Bool {
 // Whether `found` is the poll that's saved under `id`, and the user is one of its guests.
 pub spec fn State.shows(self, user_id: Str, id: Str, found: Poll) -> Bool {
   identical(@polls.row(id), some(found)) and found.guests.has(user_id)
+}
+
+pub spec fn State.saved_poll(self, id: Str) -> Poll? { @polls.row(id) }
+
+pub spec fn State.seen_by(self, reader_id: Text, now: Moment) -> Viewpoint {
+  Viewpoint { db: self, reader_id, now }
+}
+
+// A meeting that's hidden from the user only shows through an answer that it suspends.
+pub spec fn State.seems_busy(
+  self,
+  user_id: Str,
+  other: Poll,
+  person_id: Str,
+  start: Moment,
+) -> Bool {
+  @is_suspended(other, person_id, start) or any id: Text {
+    @is_part_of(user_id, id) and @books(id, person_id, other.span(start))
+  }
+}
+
+pub spec fn State.competes(self, asking: Poll, id: Str) -> Bool {
+  @polls.row(id) is some(other)
+    and other.shares_hours_with(asking)
+    and any person_id, _ in asking.guests { @is_open_to(person_id, id) }
+}
+
+spec fn State.is_open_to(self, person_id: Str, id: Str) -> Bool {
+  @polls.row(id) is some(saved) and saved.status == :open and saved.guests.has(person_id)
 }

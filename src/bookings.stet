@@ -22,14 +22,7 @@ fn State.meetings_during(self, span: Span) -> List<(Text, Meeting)> {
 // showed who is booked without their answering, anyone could invite the whole office and read off
 // who is in a meeting.
 fn State.turnout(self, asking: Poll, start: Moment) -> Turnout {
-  claim result.span.start == start and result.span.end == start + asking.minutes * 60s
-  claim result.replies.map(it => it.person_id) == asking.guests.keys()
-  claim every reply in result.replies {
-    asking.guests.get(reply.person_id) is some(guest)
-      and reply.is_required == guest.is_required
-      and reply.answer == guest.answers.get(start)
-      and reply.is_suspended == @is_suspended(asking, reply.person_id, start)
-  }
+  claim @is_turnout_of(result, asking, start)
 
   span = asking.span(start)
   overlapping = @meetings_during(span)
@@ -73,13 +66,35 @@ pub fn State.cancel(edit self, id: Str) {
 // Whether the meeting `id` suspends this person's answer for one of a poll's times.
 spec fn State.suspends(self, id: Str, asking: Poll, person_id: Str, start: Moment) -> Bool {
   asking.answer_of(person_id, start) is some(:yes | :if_necessary)
-    and @meetings.row(id) is some(booked)
+    and @books(id, person_id, asking.span(start))
+}
+
+spec fn State.books(self, id: Str, person_id: Str, span: Span) -> Bool {
+  @meetings.row(id) is some(booked)
     and booked.attendees.has(person_id)
-    and booked.span().overlaps(asking.span(start))
+    and booked.span().overlaps(span)
+}
+
+pub spec fn State.are_free(self, people: [Text], span: Span) -> Bool {
+  every person_id in people {
+    every id: Text { not @books(id, person_id, span) }
+  }
 }
 
 spec fn State.is_suspended(self, asking: Poll, person_id: Str, start: Moment) -> Bool {
   any id: Text { @suspends(id, asking, person_id, start) }
+}
+
+pub spec fn State.is_turnout_of(self, shown: Turnout, asking: Poll, start: Moment) -> Bool {
+  shown.span.start == start
+    and shown.span.end == start + asking.minutes * 60s
+    and shown.replies.map(it => it.person_id) == asking.guests.keys()
+    and every reply in shown.replies {
+      asking.guests.get(reply.person_id) is some(guest)
+        and reply.is_required == guest.is_required
+        and reply.answer == guest.answers.get(start)
+        and reply.is_suspended == @is_suspended(asking, reply.person_id, start)
+    }
 }
 
 // Whether this person could come, if `blank` stands in for an answer that hasn't been given.

@@ -33,32 +33,37 @@ export mutation close(user: User, edit db: State, edit tx: Tx, seen: Seen<Plan>)
 
   Plan { poll_id: id, start, .. } = seen.value
   closing = db.organized_poll(user.id, id)
-  expected = turnout_to_book(db, user.id, id, closing, start, tx.now)
-  plan = plan_for(id, expected, db.rivals_for(user.id, id, closing, tx.now), tx.now)
+  plan = plan_to_book(db, user.id, id, closing, start, tx.now)
   seen.check_unchanged(plan)
-  prove every person_id in plan.attendees { db.could_come(closing, person_id, start, blank: :no) }
   db.book(id, Meeting { start, minutes: closing.minutes, attendees: plan.attendees })
   notices.tell_guests(edit tx, id, closing, :booked)
 }
 
 // Fails, and says why, if the poll can't close on this time.
-fn turnout_to_book(
+fn plan_to_book(
   db: State,
   user_id: Str,
   id: Str,
   closing: Poll,
   start: Moment,
   now: Moment,
-) -> Turnout {
+) -> Plan {
   proved require db.shows(user_id, id, closing)
   spec is_offered = closing.status == :open and closing.starts.has(start) and now < start
   claim succeeds == (is_offered and db.could_close(closing, start, blank: :no))
+  claim if succeeds {
+    every person_id: Text {
+      result.attendees.has(person_id) == db.could_come(closing, person_id, start, blank: :no)
+    }
+  }
+
+  claim if succeeds { db.are_free(result.attendees, closing.span(start)) }
 
   closing.check_offers(start, now)
   expected = db.turnout_for(user_id, id, closing, start)
   check_required_can_come(db, expected)
   if expected.attendees().is_empty() { fail calls.invalid("Nobody can come at that time.") }
-  expected
+  plan_for(id, expected, db.rivals_for(user_id, id, closing, now), now)
 }
 
 fn check_required_can_come(db: State, expected: Turnout) {

@@ -32,6 +32,10 @@ export query get(user: User, db: State, now: Now, id: Text) -> PollPage {
     }
   }
 
+  claim if succeeds and db.saved_poll(id) is some(asking) {
+    every time in result.times { time.is_true_of(db.seen_by(user.id, now), id, asking) }
+  }
+
   saved = db.poll_for(user.id, id)
   guests = saved.guests.map((person_id, guest) => {
     ShownGuest {

@@ -1,8 +1,9 @@
 // Putting a poll's times in order, from best to worst.
 import ../share/turnout { Turnout, Verdict }
 import ./closing { Plan }
+import ./losses { Viewpoint }
 import ./poll { Poll }
-import ./rivals { Rival }
+import ./rivals { Loss, Rival, has_loser, has_warning }
 import ./state { State }
 
 // One of an open poll's times, as things stand.
@@ -11,6 +12,9 @@ pub data Candidate { turnout: Turnout, verdict: Verdict, plan: Plan }
 // Returns them earliest first.
 pub fn candidates(db: State, user_id: Str, id: Str, asking: Poll, now: Moment) -> List<Candidate> {
   proved require db.shows(user_id, id, asking)
+  claim every time in result { time.is_true_of(db.seen_by(user_id, now), id, asking) }
+  claim result.map(it => it.plan.start)
+    == if asking.status == :open { asking.starts.sorted() } else { [] }
 
   if asking.status != :open { return [] }
   others = db.rivals_for(user_id, id, asking, now)
@@ -27,16 +31,29 @@ fn candidate_at(
   now: Moment,
 ) -> Candidate {
   proved require db.shows(user_id, id, asking)
-  claim result.plan.poll_id == id and result.plan.start == start
-  claim (result.verdict == :agreed) == (now < start and db.could_close(asking, start, blank: :no))
-  claim result.verdict.is_workable == (now < start and db.could_close(asking, start, blank: :yes))
-  claim every person_id: Text {
-    result.plan.attendees.has(person_id) == db.could_come(asking, person_id, start, blank: :no)
-  }
+  proved require asking.starts.has(start)
+  proved require rivals.are_rivals_of(others, db.seen_by(user_id, now), id, asking)
+  claim result.plan.start == start and result.is_true_of(db.seen_by(user_id, now), id, asking)
 
   expected = db.turnout_for(user_id, id, asking, start)
+  verdict = expected.verdict(now)
+  prove (verdict == :agreed) == (now < start and db.could_close(asking, start, blank: :no))
+  prove verdict.is_workable == (now < start and db.could_close(asking, start, blank: :yes))
+  prove every person_id: Text {
+    expected.attendees().has(person_id) == db.could_come(asking, person_id, start, blank: :no)
+  }
+
   plan = closing.plan_for(id, expected, others, now)
-  Candidate { turnout: expected, verdict: expected.verdict(now), plan }
+  spec taken = rivals.reservation_for(expected)
+  prove every loss: Loss {
+    every named: Text? {
+      has_warning(plan.warnings, loss, named)
+        == (verdict.is_workable and has_loser(others, taken, loss, named))
+    }
+  }
+
+  proof rivals.rivals_are_enough(others, db.seen_by(user_id, now), id, asking, start, taken)
+  Candidate { turnout: expected, verdict, plan }
 }
 
 // Returns the starts of the workable times.
@@ -69,4 +86,33 @@ fn drawbacks(candidate: Candidate) -> Drawbacks {
     delays_another_poll: warnings.any(it => it.loss == :last_agreed_time),
     start: candidate.plan.start,
   }
+}
+
+// ## For proofs
+
+// Whether all that this says follows from what's saved, as bookings.stet and losses.stet define it.
+pub spec fn Candidate.is_true_of(self, seen: Viewpoint, id: Str, asking: Poll) -> Bool {
+  (db, start) = (seen.db, @plan.start)
+  has_right_verdict = (@verdict == :agreed)
+      == (seen.now < start and db.could_close(asking, start, blank: :no))
+    and @verdict.is_workable == (seen.now < start and db.could_close(asking, start, blank: :yes))
+    and (@verdict == :passed) == (start <= seen.now)
+
+  has_right_attendees = every person_id: Text {
+    @plan.attendees.has(person_id) == db.could_come(asking, person_id, start, blank: :no)
+  }
+
+  has_right_warnings = every loss: Loss {
+    every named: Text? {
+      has_warning(@plan.warnings, loss, named)
+        == (@verdict.is_workable
+          and seen.should_warn(id, rivals.reservation_for(@turnout), loss, named))
+    }
+  }
+
+  @plan.poll_id == id
+    and db.is_turnout_of(@turnout, asking, start)
+    and has_right_verdict
+    and has_right_attendees
+    and has_right_warnings
 }

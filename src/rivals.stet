@@ -1,6 +1,9 @@
 // Open polls that compete for the same people, and what booking a time would cost them.
+part proofs/rivals
+
 import ../share/schedule { Answer, Span }
 import ../share/turnout { Turnout }
+import ./losses { Reservation, Viewpoint }
 import ./poll { Poll }
 
 pub type Loss =
@@ -20,50 +23,62 @@ fn RivalTime.suits(self, other: Poll, person_id: Str, blank: Answer) -> Bool {
   (other.answer_of(person_id, @start) else blank) != :no and not @busy.has(person_id)
 }
 
-// The times that a rival could close on, and everyone who could come to any of them.
-data Options { spans: List<Span>, people: List<Text> }
+fn RivalTime.is_option(self, other: Poll, blank: Answer) -> Bool {
+  other.guests.all((id, guest) => not guest.is_required or @suits(other, id, blank))
+    and other.guests.any((id, _) => @suits(other, id, blank))
+}
+
+// The times that a rival could close on, whom it needs, and everyone who could come to any of them.
+data Options { spans: List<Span>, required: List<Text>, people: List<Text> }
 
 fn Options.new(other: Poll, times: [RivalTime], blank: Answer) -> Options {
-  guests = other.guests.keys()
-  left = times.filter(time => {
-    other.guests.all((id, guest) => not guest.is_required or time.suits(other, id, blank))
-      and guests.any(id => time.suits(other, id, blank))
-  })
+  claim result.sums_up(other, times, blank)
 
+  left = times.filter(time => time.is_option(other, blank))
   Options {
     spans: left.map(time => other.span(time.start)),
-    people: guests.filter(id => left.any(time => time.suits(other, id, blank))),
+    required: other.required_people(),
+    people: other.guests.keys().filter(id => left.any(time => time.suits(other, id, blank))),
   }
 }
 
+// A time is lost with anyone who is required, or with all who could come. A long meeting can take
+// several at once. A poll that has none left has nothing to lose.
+fn Options.are_lost(self, booked: Span, attendees: Set<Text>) -> Bool {
+  not @spans.is_empty()
+    and @spans.all(it => it.overlaps(booked))
+    and (@required.any(id => attendees.has(id)) or @people.all(id => attendees.has(id)))
+}
+
 // The fields are private, since the reader may not be allowed to know who a rival needs, or when.
-pub type Rival { link: PollLink?, required: List<Text>, workable: Options, agreed: Options }
+pub type Rival { link: PollLink?, workable: Options, agreed: Options }
 
 pub fn Rival.new(take link: PollLink?, other: Poll, times: [RivalTime]) -> Rival {
   Rival {
     link,
-    required: other.required_people(),
     workable: Options(other, times, blank: :yes),
     agreed: Options(other, times, blank: :no),
   }
 }
 
 fn Rival.loss(self, booked: Span, attendees: Set<Text>) -> Loss? {
-  if @loses_all(@workable, booked, attendees) { return :last_workable_time }
-  if @loses_all(@agreed, booked, attendees) { return :last_agreed_time }
+  if @workable.are_lost(booked, attendees) { return :last_workable_time }
+  if @agreed.are_lost(booked, attendees) { return :last_agreed_time }
   none
-}
-
-// A time is lost with anyone who is required, or with all who could come. A long meeting can take
-// several at once. A poll that has none left has nothing to lose.
-fn Rival.loses_all(self, options: Options, booked: Span, attendees: Set<Text>) -> Bool {
-  not options.spans.is_empty()
-    and options.spans.all(it => it.overlaps(booked))
-    and (@required.any(id => attendees.has(id)) or options.people.all(id => attendees.has(id)))
 }
 
 // The worst come first. Hidden polls share one warning for each loss, so they can't be counted.
 pub fn warnings(rivals: [Rival], booking: Turnout) -> List<Warning> {
+  claim every loss: Loss {
+    every named: Text? {
+      has_warning(result, loss, named) == has_loser(rivals, reservation_for(booking), loss, named)
+    }
+  }
+
+  claim every i in 0..result.size {
+    every j in 0..i { result[i] != result[j] }
+  }
+
   attendees = Set.of(booking.attendees())
   var found = List<Warning>()
   for rival in rivals {
@@ -72,4 +87,42 @@ pub fn warnings(rivals: [Rival], booking: Turnout) -> List<Warning> {
   }
 
   found.sorted_by(it => (Int(it.loss), it.poll is none))
+}
+
+// ## For proofs
+
+pub spec fn reservation_for(booking: Turnout) -> Reservation {
+  Reservation { span: booking.span, people: booking.attendees() }
+}
+
+pub spec fn has_warning(given: [Warning], loss: Loss, named: Text?) -> Bool {
+  any warning in given { warning.loss == loss and warning.poll?.id == named }
+}
+
+pub spec fn has_loser(rivals: [Rival], taken: Reservation, loss: Loss, named: Text?) -> Bool {
+  any rival in rivals { rival.loss_from(taken) == loss and rival.link?.id == named }
+}
+
+// Whether this is named, and would lose, just as losses.stet says of the poll `id`.
+pub spec fn Rival.stands_for(self, seen: Viewpoint, id: Text) -> Bool {
+  opaque
+
+  @link?.id == seen.name_for(id)
+    and every taken: Reservation { @loss_from(taken) == seen.loss_to(id, taken) }
+}
+
+pub spec fn are_rivals_of(rivals: [Rival], seen: Viewpoint, id: Str, asking: Poll) -> Bool {
+  all_compete = every rival in rivals {
+    any other_id: Text {
+      other_id != id and seen.db.competes(asking, other_id) and rival.stands_for(seen, other_id)
+    }
+  }
+
+  none_is_missing = every other_id: Text {
+    if other_id != id and seen.db.competes(asking, other_id) {
+      any rival in rivals { rival.stands_for(seen, other_id) }
+    }
+  }
+
+  all_compete and none_is_missing
 }

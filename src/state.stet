@@ -11,6 +11,7 @@ import server/saved_state
 import server/store
 import ../share/schedule { Answer, Span, max_minutes }
 import ../share/turnout { Reply, Turnout, accepts }
+import ./losses { Viewpoint }
 import ./meeting { Meeting, MeetingIndexes }
 import ./poll { Guest, Poll, PollIndexes }
 import ./rivals { PollLink, Rival, RivalTime }

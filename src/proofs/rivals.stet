@@ -1,0 +1,145 @@
+// Why the warnings that rivals.stet works out are the ones that losses.stet asks for.
+part of rivals
+
+// ## A Rival keeps enough of its poll
+
+// These two are `Rival.loss` and `Options.are_lost` with a list, since a proof can't build a Set.
+spec fn Rival.loss_from(self, taken: Reservation) -> Loss? {
+  if @workable.are_lost_to(taken) { return :last_workable_time }
+  if @agreed.are_lost_to(taken) { return :last_agreed_time }
+  none
+}
+
+spec fn Options.are_lost_to(self, taken: Reservation) -> Bool {
+  not @spans.is_empty()
+    and @spans.all(it => it.overlaps(taken.span))
+    and (@required.any(id => taken.people.has(id)) or @people.all(id => taken.people.has(id)))
+}
+
+spec fn Options.sums_up(self, other: Poll, times: [RivalTime], blank: Answer) -> Bool {
+  has_only_options = every span in @spans {
+    any time in times {
+      time.is_option(other, blank) and other.span(time.start) == span
+    }
+  }
+
+  has_all_options = every time in times {
+    if time.is_option(other, blank) { @spans.has(other.span(time.start)) }
+  }
+
+  has_their_people = every id: Text {
+    @required.has(id) == (other.guests.get(id)?.is_required == true)
+      and @people.has(id)
+        == (other.guests.has(id) and any time in times {
+          time.is_option(other, blank) and time.suits(other, id, blank)
+        })
+  }
+
+  has_only_options and has_all_options and has_their_people
+}
+
+spec fn RivalTime.survives(self, other: Poll, blank: Answer, taken: Reservation) -> Bool {
+  @is_option(other, blank)
+    and if other.span(@start).overlaps(taken.span) {
+      (every id, guest in other.guests { not (guest.is_required and taken.people.has(id)) })
+        and any id, _ in other.guests { @suits(other, id, blank) and not taken.people.has(id) }
+    }
+}
+
+spec fn loses_all(other: Poll, times: [RivalTime], blank: Answer, taken: Reservation) -> Bool {
+  (any time in times { time.is_option(other, blank) })
+    and not any time in times { time.survives(other, blank, taken) }
+}
+
+proof fn summary_is_enough(
+  made: Options,
+  other: Poll,
+  times: [RivalTime],
+  blank: Answer,
+  taken: Reservation,
+) {
+  require made.sums_up(other, times, blank)
+  claim made.are_lost_to(taken) == loses_all(other, times, blank, taken)
+}
+
+spec fn are_times_of(times: [RivalTime], seen: Viewpoint, other: Poll) -> Bool {
+  times.map(it => it.start) == other.starts.filter(start => seen.now < start)
+    and every time in times {
+      every id: Text {
+        time.busy.has(id) == seen.db.seems_busy(seen.reader_id, other, id, time.start)
+      }
+    }
+}
+
+proof fn times_are_enough(
+  seen: Viewpoint,
+  other: Poll,
+  times: [RivalTime],
+  blank: Answer,
+  taken: Reservation,
+) {
+  require are_times_of(times, seen, other)
+  claim loses_all(other, times, blank, taken) == seen.loses_last_time(other, blank, taken)
+
+  prove every time in times { other.starts.has(time.start) and seen.now < time.start }
+  prove every start in other.starts {
+    start <= seen.now or any time in times { time.start == start }
+  }
+
+  prove every time in times {
+    time.is_option(other, blank) == seen.is_closable(other, time.start, blank)
+  }
+
+  prove every time in times {
+    time.survives(other, blank, taken) == seen.stays_closable(other, time.start, blank, taken)
+  }
+}
+
+pub proof fn Rival.keeps_enough(self, seen: Viewpoint, id: Str, other: Poll, times: [RivalTime]) {
+  require identical(seen.db.saved_poll(id), some(other)) and other.status == :open
+  require are_times_of(times, seen, other)
+  require @workable.sums_up(other, times, :yes) and @agreed.sums_up(other, times, :no)
+  claim every taken: Reservation { @loss_from(taken) == seen.loss_to(id, taken) }
+
+  prove every taken: Reservation { @loss_from(taken) == seen.loss_to(id, taken) } by {
+    summary_is_enough(@workable, other, times, :yes, taken)
+    summary_is_enough(@agreed, other, times, :no, taken)
+    times_are_enough(seen, other, times, :yes, taken)
+    times_are_enough(seen, other, times, :no, taken)
+  }
+}
+
+// ## A poll that shares no guest or no hour has nothing to lose
+
+proof fn only_competitors_lose(
+  seen: Viewpoint,
+  asking: Poll,
+  start: Moment,
+  taken: Reservation,
+  id: Str,
+) {
+  require taken.is_from(asking, start)
+  claim seen.loss_to(id, taken) is none or seen.db.competes(asking, id)
+}
+
+pub proof fn rivals_are_enough(
+  rivals: [Rival],
+  seen: Viewpoint,
+  id: Str,
+  asking: Poll,
+  start: Moment,
+  taken: Reservation,
+) {
+  require are_rivals_of(rivals, seen, id, asking) and taken.is_from(asking, start)
+  claim every loss: Loss {
+    every named: Text? {
+      has_loser(rivals, taken, loss, named) == seen.should_warn(id, taken, loss, named)
+    }
+  }
+
+  prove every other_id: Text {
+    seen.loss_to(other_id, taken) is none or seen.db.competes(asking, other_id)
+  } by {
+    only_competitors_lose(seen, asking, start, taken, other_id)
+  }
+}

@@ -58,6 +58,7 @@ pub fn State.turnout_for(self, user_id: Str, id: Str, asking: Poll, start: Momen
 // The other open polls that have any of this one's people. Only those that the user is part of are
 // named.
 pub fn State.rivals_for(self, user_id: Str, id: Str, asking: Poll, now: Moment) -> List<Rival> {
+  proved require @shows(user_id, id, asking)
   claim rivals.are_rivals_of(result, @seen_by(user_id, now), id, asking)
 
   @open_polls_sharing_guests(asking).filter_map(other_id => {
@@ -140,6 +141,23 @@ pub spec fn State.seems_busy(
 ) -> Bool {
   @is_suspended(other, person_id, start) or any id: Text {
     @is_part_of(user_id, id) and @books(id, person_id, other.span(start))
+  }
+}
+
+// Whether the user's polls and their meetings are the same in `other`, with the same answers
+// suspended. This says nothing of any other poll.
+pub spec fn State.has_same_polls_for(self, user_id: Str, other: State) -> Bool {
+  every id: Text {
+    @is_part_of(user_id, id) == other.is_part_of(user_id, id)
+      and if @polls.row(id) is some(own) and own.guests.has(user_id) {
+        identical(other.polls.row(id), some(own))
+          and identical(other.meetings.row(id), @meetings.row(id))
+          and every start in own.starts {
+            every person_id: Text {
+              @is_suspended(own, person_id, start) == other.is_suspended(own, person_id, start)
+            }
+          }
+      }
   }
 }
 

@@ -14,6 +14,7 @@ import server/private_rows
 import server/saved_state
 import ./people
 import ./routes
+import ./secrecy
 import ./state { database }
 
 // Only `topic_for` can read a saved subject, and it claims to do so only for the poll's own guests.

@@ -26,14 +26,11 @@ pub data PollPage {
 
 export query get(user: User, db: State, now: Now, id: Text) -> PollPage {
   claim succeeds == db.is_part_of(user.id, id)
-  claim if succeeds {
-    every person_id: Text {
-      result.guests.any(it => it.id == person_id) == db.is_part_of(person_id, id)
-    }
-  }
-
   claim if succeeds and db.saved_poll(id) is some(asking) {
-    every time in result.times { time.is_true_of(db.seen_by(user.id, now), id, asking) }
+    result.guests.map(it => it.id) == asking.guests.keys()
+      and result.times.map(it => it.plan.start)
+        == (if asking.status == :open { asking.starts.sorted() } else { [] })
+      and every time in result.times { time.is_true_of(db.seen_by(user.id, now), id, asking) }
   }
 
   saved = db.poll_for(user.id, id)

@@ -142,6 +142,12 @@ fn Sketch.poll(self) -> Poll {
   made
 }
 
+fn Sketch.readers_poll(self) -> Poll {
+  var made = @poll()
+  made.invite("reader", is_required: false)
+  made
+}
+
 // `is_known` says whether the reader is part of the meeting's poll.
 data Booking { meeting: Meeting, is_known: Bool }
 
@@ -180,7 +186,7 @@ test "a warning says just what booking would do, as far as its reader may know" 
   other: Sketch,
   busy: List<(HalfHour, Person, Bool)>,
 ) {
-  (my_poll, other_poll) = (mine.poll(), other.poll())
+  (my_poll, other_poll) = (mine.readers_poll(), other.poll())
   var db = empty_state(), bookings = List<Booking>()
   db.add_poll("mine", my_poll)
   db.add_poll("other", other_poll)
@@ -218,7 +224,7 @@ fn has_agreed_time(db: State, asking: Poll) -> Bool {
 
 // This has no model to share a mistake with. It books the time, and looks at the other poll.
 test "no booking takes another poll's last time without a warning" (mine: Sketch, other: Sketch) {
-  (my_poll, other_poll) = (mine.poll(), other.poll())
+  (my_poll, other_poll) = (mine.readers_poll(), other.poll())
   var before = empty_state()
   before.add_poll("mine", my_poll)
   before.add_poll("other", other_poll)

@@ -1,0 +1,148 @@
+// Proves how little a poll's page can tell its reader about the polls that they aren't part of.
+// Nothing calls this code.
+import calls
+import error
+import server/backend { User }
+import ./losses { Reservation, Viewpoint }
+import ./poll { Poll }
+import ./poll_page { PollPage }
+import ./ranking { Candidate }
+import ./rivals { Loss, has_warning, reservation_for }
+import ./state { State }
+
+// Take two stores in which the user's own polls are the same, and have the same answers suspended.
+// Whoever is in their other polls and meetings, a page agrees in both, or gets the same refusal.
+pub fn hidden_guests_change_no_page(
+  a: State,
+  b: State,
+  user: User,
+  now: Moment,
+  id: Text,
+) -> ProofOnly<Bool> fails nothing {
+  proved require a.has_same_polls_for(user.id, b)
+  claim result
+
+  (from_a, from_b) = (page_from(a, user, now, id), page_from(b, user, now, id))
+  :shown(first) = from_a else return proof_only(identical(from_a, from_b))
+  :shown(second) = from_b else return proof_only(false)
+  asking = a.poll_for(user.id, id) catch _ { return proof_only(false) }
+  prove first.times.map(it => it.plan.start) == second.times.map(it => it.plan.start)
+  prove every i, time in first.times { agree(time, second.times[i]) } by {
+    times_agree(a, b, user.id, now, id, asking, time, second.times[i])
+  }
+
+  proof_only(
+    first.guests.map(it => it.id) == second.guests.map(it => it.id)
+      and first.booking == second.booking
+      and first.times.size == second.times.size
+      and every i, time in first.times { agree(time, second.times[i]) },
+  )
+}
+
+// This leaves out the warnings that name no poll, which are the next lemma's.
+spec fn agree(first: Candidate, second: Candidate) -> Bool {
+  first.turnout == second.turnout
+    and first.verdict == second.verdict
+    and (every id: Text {
+      first.plan.attendees.has(id) == second.plan.attendees.has(id)
+    })
+    and every loss: Loss {
+      every id: Text {
+        has_warning(first.plan.warnings, loss, id) == has_warning(second.plan.warnings, loss, id)
+      }
+    }
+}
+
+// A hidden poll only causes a warning if one of its guests has accepted that time in the reader's
+// poll. So inviting someone reveals nothing about them.
+pub proof fn unnamed_warning_needs_an_acceptance(
+  seen: Viewpoint,
+  id: Text,
+  asking: Poll,
+  time: Candidate,
+  loss: Loss,
+) {
+  require time.is_true_of(seen, id, asking) and has_warning(time.plan.warnings, loss, none)
+  claim any hidden_id: Text {
+    not seen.db.is_part_of(seen.reader_id, hidden_id) and any person_id: Text {
+      seen.db.is_part_of(person_id, hidden_id)
+        and asking.answer_of(person_id, time.plan.start) is some(:yes | :if_necessary)
+    }
+  }
+
+  taken = reservation_for(time.turnout)
+  prove every person_id in taken.people {
+    asking.answer_of(person_id, time.plan.start) is some(:yes | :if_necessary)
+  }
+
+  prove every other_id: Text {
+    seen.loss_to(other_id, taken) is none
+      or any person_id in taken.people { seen.db.is_part_of(person_id, other_id) }
+  }
+}
+
+type Outcome = shown(PollPage) | refused(calls.CallError) | failed(error.Error)
+
+fn page_from(db: State, user: User, now: Moment, id: Text) -> Outcome {
+  :shown(poll_page.get(user, db, now, id) catch failure {
+    match failure {
+      calls.CallError(refusal) => return :refused(refusal)
+      error.Error(cause) => return :failed(cause)
+    }
+  })
+}
+
+proof fn times_agree(
+  a: State,
+  b: State,
+  user_id: Text,
+  now: Moment,
+  id: Text,
+  asking: Poll,
+  first: Candidate,
+  second: Candidate,
+) {
+  require a.has_same_polls_for(user_id, b) and a.shows(user_id, id, asking)
+  require first.plan.start == second.plan.start and asking.starts.has(first.plan.start)
+  require first.is_true_of(a.seen_by(user_id, now), id, asking)
+  require second.is_true_of(b.seen_by(user_id, now), id, asking)
+  claim agree(first, second)
+
+  prove first.turnout.replies.size == second.turnout.replies.size
+  prove every i, reply in first.turnout.replies {
+    reply.person_id == second.turnout.replies[i].person_id
+  }
+
+  prove every i, reply in first.turnout.replies { reply == second.turnout.replies[i] }
+  prove identical(first.turnout, second.turnout)
+
+  taken = reservation_for(first.turnout)
+  prove every other_id: Text {
+    if a.is_part_of(user_id, other_id) {
+      a.seen_by(user_id, now).loss_to(other_id, taken)
+        == b.seen_by(user_id, now).loss_to(other_id, taken)
+    }
+  } by {
+    own_polls_lose_alike(a, b, user_id, now, other_id, taken)
+  }
+}
+
+proof fn own_polls_lose_alike(
+  a: State,
+  b: State,
+  user_id: Text,
+  now: Moment,
+  id: Text,
+  taken: Reservation,
+) {
+  require a.has_same_polls_for(user_id, b) and a.is_part_of(user_id, id)
+  claim a.seen_by(user_id, now).loss_to(id, taken) == b.seen_by(user_id, now).loss_to(id, taken)
+
+  other = a.saved_poll(id) else return
+  prove every start in other.starts {
+    every person_id: Text {
+      a.seems_busy(user_id, other, person_id, start)
+        == b.seems_busy(user_id, other, person_id, start)
+    }
+  }
+}

@@ -41,6 +41,7 @@ pub fn State.meeting_for(self, user_id: Str, id: Str) -> Meeting? {
 // This is the only way to read a subject.
 pub fn State.topic_for(self, user_id: Str, id: Str) -> Topic {
   claim succeeds == @is_part_of(user_id, id)
+  claim before private_rows.read_as(owner) { owner == id }
 
   _ = @poll_for(user_id, id)
   stored = @topics.get(id) else panic("a poll is saved with its topic")

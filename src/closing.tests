@@ -1,5 +1,6 @@
 import tasks
 import server/scenarios { kill, start, wait }
+import ./answers { TimeId }
 import ./helpers { march, member, proposal_for }
 import ./main { play }
 import ./polls { Proposal }
@@ -89,6 +90,26 @@ test "of three organizers who race for the same person, exactly one books them" 
       )
       expect replies.count(it => it.contains("Bo is required, and is now booked")) == 2
       expect plans.count(it => bo.page(it.poll_id).stage.status == :closed) == 1
+    })
+  })
+}
+
+test "when a refusal races with closing, just one of them is saved" {
+  play(() => {
+    (ann, bo, noon) = (member("Ann"), member("Bo"), march(2, 12))
+    id = ann.agreed_poll("Budget", [noon], [copy bo])
+    closing = Server.closing.close(Seen.of(ann.time(id, noon).plan))
+    refusing = Server.answers.set(TimeId { poll_id: id, start: noon }, :no)
+    simulate(only: [], () => {
+      replies = tasks.map_index(2, i => {
+        if i == 0 { ann.client.post_call(closing) } else { bo.client.post_call(refusing) }
+      })
+
+      if bo.page(id).booking is none {
+        expect replies[0].contains("Bo is required, and said no") and replies[1].status() == 200
+      } else {
+        expect replies[0].status() == 200 and replies[1].contains("This poll has closed")
+      }
     })
   })
 }

@@ -58,6 +58,17 @@ fn candidate_at(
 
 // Returns the starts of the workable times.
 pub fn best_first(times: [Candidate]) -> List<Moment> {
+  claim every start: Moment {
+    result.has(start) == any time in times { time.plan.start == start and time.verdict.is_workable }
+  }
+
+  // If the poll could close at all, it could close on the time that's ranked first.
+  claim if times.any(it => it.verdict == :agreed) {
+    any time in times {
+      result.first() == time.plan.start and time.verdict == :agreed
+    }
+  }
+
   times.filter(it => it.verdict.is_workable).map(drawbacks).sorted().map(it => it.start)
 }
 

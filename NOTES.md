@@ -9,12 +9,13 @@
 - **Is a time "workable" before everyone has answered?** We say that it is until it passes, or a
   required person refuses it or is booked then, or nobody is left who could come. There's a second,
   milder warning for taking a poll's last time that it could already close on.
-- **How much may a clash give away?** A suspended answer tells a poll that this person is booked then,
-  and a warning tells it that some other poll needs one of its people. Neither says which poll or who
-  else is in it, but in a small group people may guess. The brief asks for both, so we allow them,
-  but only about someone who has accepted that time. Inviting a person tells you nothing about them.
-  The price is that a warning can be missing or needless, when the other poll waits for someone who
-  is in a meeting that's hidden from the reader.
+- **How much may a clash give away?** The brief asks for suspended answers and for warnings, and both
+  depend on hidden polls. A suspended answer tells a poll that this person is booked then, and a
+  warning tells it that some other poll needs one of the people who accepted that time. Neither says
+  which poll, but if several people accept your time, you may guess from these who is in a meeting or
+  a poll together. We draw the line at accepting, so just inviting someone tells you nothing about
+  them. The price is that a warning can be missing or needless, when the other poll waits for someone
+  whose meeting is hidden from the reader.
 
 ## Rules that always hold
 Who may see and do what:
@@ -24,6 +25,7 @@ Who may see and do what:
   times and everyone's answers.
 - Nobody sees the subject or guest list of a poll they aren't part of. That goes for staff and admins
   too, who only manage accounts.
+- A meeting only shows to outsiders through the answers that it suspends, even in their warnings.
 - Only the organizer changes a poll's details, guests or times, or closes, cancels or reopens it.
 - Nobody answers for anyone else.
 

@@ -10,28 +10,47 @@ Meeting polls that know about each other. An organizer proposes times and marks 
 Anyone can join, unless share/joining.stet says otherwise, and members can see each other's names and invite each other to polls. Staff invite and disable members. Admins give roles, and can demote or disable each other. NOTES.md has the rules, and the questions that the brief left open.
 
 ## What's proved
-Of every mutation, including any that's added later (src/rules.stet):
+The proofs take the word of Stet's store for what it saves and finds, and of its sign-in for who is calling. They say nothing of a call that panics.
+
+**Of every mutation,** including any that's added later (src/rules.stet):
 - A poll only closes on one of its own times that's still to come, and that every required person has accepted. All of them are booked, and nobody is booked for a time that they didn't accept.
-- Nobody is booked for a meeting that overlaps one that they already have.
+- While a meeting stands, everyone in it is still a guest who accepts its time, and everyone who is required is in it.
+- Nobody is booked for two meetings that overlap.
+- A poll's length never changes, and its times, guests and answers only change if it's left open.
 - Only its organizer changes a poll's details, guests or times, or closes or cancels it.
 - Nobody answers for anyone else. Someone else's answer is only removed along with its time, its guest or its poll.
 
-Of the functions that queries and mutations rely on (src/bookings.stet and src/access.stet):
-- An answer counts as suspended exactly when it's a yes or an "if necessary", and its owner has a meeting that overlaps it.
+**Of closing and canceling** (src/closing.stet and src/bookings.stet):
+- Closing books exactly the guests, required or optional, who accepted that time and are still free. Its check of the time passes exactly when an open poll offers it, it's still to come, and those guests include somebody, and everyone required.
 - After a meeting is canceled, an answer is still suspended exactly if another meeting was suspending it, and nothing that anyone said has changed.
-- A saved subject can only be read on behalf of one of that poll's guests.
 
-That those functions are given the right poll and the real caller is only tested. The proofs take the word of Stet's store for what it saves and finds.
+**Of the reply that a poll's page is drawn from** (src/poll_page.stet, src/ranking.stet and src/losses.stet):
+- Each time has its saved hours, answers and required people. An answer is suspended exactly when it's a yes or an "if necessary", and its owner has a meeting that overlaps it. Whether the time is agreed, waiting, ruled out or past follows from those.
+- A workable time has a warning exactly when booking it would take another open poll's last workable or last agreed time, even if that poll requires nobody. That's as far as the reader may know: a meeting that's hidden from them only counts where it suspends an answer.
+- The function that ranks times gives just the workable ones, and puts an agreed one first if there is any.
+
+**Of what's hidden** (src/access.stet and src/secrecy.stet):
+- The functions that give an export a poll, its guest list, its meeting or its subject only do so for one of its guests. A poll's page is refused to anyone else, in the same words as if it didn't exist.
+- The first screen, the calendar and the archive only list the caller's own polls, and a warning on a poll's page only links to one of those.
+- Whoever is in other people's polls and meetings, as long as the same answers are suspended in the reader's own, a poll's page has the same guests, answers, verdicts, booking and linked warnings.
+- A warning about a hidden poll only comes if one of its guests has accepted that time in the reader's poll.
+
+So a suspended answer and an unnamed warning do depend on hidden polls, as the brief requires. NOTES.md says what they give away.
+
+## What's checked at run time
+- Only staff set someone else's name.
+- The proofs about mutations don't cover rows that another release saved. When a new release starts, it checks that just the closed polls have meetings, that each meeting agrees with its poll, and that nobody is booked twice.
 
 ## What's only tested
-- That no reply gives away the subject or guest list of someone else's poll. A scene is played twice with different secrets, and outsiders' replies are compared.
-- That a poll can be closed when it should be, and that optional people who accepted are booked too.
-- The ranking and the warnings. The warnings are also compared with a plain model, on generated polls.
+- That nothing else in a reply gives away the subject or guest list of someone else's poll, such as the order of the warnings, a count on the first screen or a mutation's refusal. Scenes are played twice, with different subjects, guests or people booked, and outsiders' replies are compared. Nothing checks how long a reply takes.
+- That the other exports, and any that are added later, read the store as their real caller.
+- That a valid request to close or cancel goes through from end to end, and that closing is refused if its warnings have changed.
+- The rest of the ranking's order.
 - Races, crashes, lost replies, screens that are out of date, mail, and the largest polls (test/largest.py).
 - What the page shows.
 
 ## Reading the code
-Start with src/poll.stet and share/turnout.stet, and then src/state.stet and its parts: rules, bookings and access. The other files in src/ mostly export what the screens in site/src/ call. After changing a saved type, run `stet accept`.
+Start with src/poll.stet and share/turnout.stet, and then src/state.stet and its parts: rules, bookings and access. src/losses.stet, src/secrecy.stet and src/proofs/ are only for proofs. The other files in src/ mostly export what the screens in site/src/ call. After changing a saved type, run `stet accept`.
 
 The page uses Stet's look, data table, combobox, dialog, toasts, tooltips, avatars and icons. It leaves out these parts:
 - MultiSelect, since Backspace there removes the last chip, and each guest needs a row with room for Required and Optional.

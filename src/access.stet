@@ -22,6 +22,10 @@ pub fn State.polls_of(self, user_id: Str) -> List<(Text, Poll)> {
 }
 
 pub fn State.organized_poll(self, user_id: Str, id: Str) -> Poll {
+  claim if succeeds {
+    @shows(user_id, id, result) and result.organizer_id == user_id
+  }
+
   found = @poll_for(user_id, id)
   if found.organizer_id != user_id {
     fail calls.forbidden("Only the poll's organizer can do that.")

@@ -1,5 +1,7 @@
+import calls { Edit }
 import test_tabs { css }
 import server/scenarios { anonymous, checkpoint }
+import ./account
 import ./account { mailed_code, signed_in }
 import ./helpers { march, member }
 import ./main { play }
@@ -33,6 +35,15 @@ test "nobody can take someone else's name, even in capitals" {
         .send(Server.account.join("ANN ", "mal@example.com", "a-password", code)) fails e
       and e.message.contains("already has that name")
     anonymous().send(Server.account.join("Ann M.", "mal@example.com", "a-password", code))
+  })
+}
+
+test "nobody can take someone else's name by adding a space that doesn't show" {
+  play(() => {
+    (ann, mal) = (member("Ann"), member("Mal"))
+    _ = ann.client.send(Server.account.rename(Edit.of("Ann", "Ann Lee")))
+    expect mal.client.send(Server.account.rename(Edit.of("Mal", "Ann  Lee"))) fails e
+      and e.message.contains("already has that name")
   })
 }
 

@@ -60,7 +60,8 @@ Meetings:
   earliest. The organizer may close on any time that everyone required has accepted.
 - Times and guests can only be changed while a poll is open, and its details at any time. Removing a
   time or a guest removes their answers. A poll keeps its organizer, and at least one time.
-- Nobody can take a name that someone else has, since guests are picked by name.
+- Nobody can take a name that someone else has, even with other capitals or spacing, since guests are
+  picked by name. A name can't have a character that doesn't show, which rules out some emoji.
 - A disabled account can't be invited to a poll, but stays in those that it's already in.
 - A poll moves to someone's archive when it's canceled, its meeting is over or doesn't include them,
   or all of its times have passed. In that last case its organizer still sees it, and can add more.

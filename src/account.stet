@@ -2,6 +2,7 @@
 import calls { Edit }
 import error
 import unicode
+import server/account as logins
 import server/backend { Password, Session, User }
 import ../share/joining { anyone_may_join }
 import ./account_mail
@@ -12,11 +13,22 @@ pub type UserName = state.UserName
 
 pub fn name_of(db: State, user_id: Str) -> Text { db.names.get(user_id) else "" }
 
+// Names read the same if they differ only in capitals, spacing, width or characters that don't
+// show. Letters that just look alike, such as a Latin and a Cyrillic A, still count as different.
+pub fn reading_of(name: Str) -> Text {
+  shown = unicode.split_where(name, unicode.is_default_ignorable).join("")
+  unicode.name_key(unicode.words(unicode.nfkc(shown)).join(" "))
+}
+
 // Guests are picked by name, so if two people shared one, a poll could go to the wrong person.
 pub fn set_name(edit db: State, user_id: Str, name: UserName) {
-  wanted = unicode.name_key(name)
+  if not unicode.words(name).all(logins.is_visible_name) {
+    fail error.bad_request("That name has a character that doesn't show. Type it without that.")
+  }
+
+  wanted = reading_of(name)
   for row in db.names.all() {
-    if row.key() != user_id and unicode.name_key(row.value()) == wanted {
+    if row.key() != user_id and reading_of(row.value()) == wanted {
       fail error.bad_request("Someone here already has that name. Add an initial or a team.")
     }
   }

@@ -6,6 +6,7 @@ import server/account as logins
 import server/backend { Password, Session, User }
 import ../share/joining { anyone_may_join }
 import ./account_mail
+import ./names { is_someone_elses }
 import ./roles { Role }
 import ./state { database, State }
 
@@ -13,24 +14,13 @@ pub type UserName = state.UserName
 
 pub fn name_of(db: State, user_id: Str) -> Text { db.names.get(user_id) else "" }
 
-// Names read the same if they differ only in capitals, spacing, width or characters that don't
-// show. Letters that just look alike, such as a Latin and a Cyrillic A, still count as different.
-pub fn reading_of(name: Str) -> Text {
-  shown = unicode.split_where(name, unicode.is_default_ignorable).join("")
-  unicode.name_key(unicode.words(unicode.nfkc(shown)).join(" "))
-}
-
-// Guests are picked by name, so if two people shared one, a poll could go to the wrong person.
 pub fn set_name(edit db: State, user_id: Str, name: UserName) {
   if not unicode.words(name).all(logins.is_visible_name) {
     fail error.bad_request("That name has a character that doesn't show. Type it without that.")
   }
 
-  wanted = reading_of(name)
-  for row in db.names.all() {
-    if row.key() != user_id and reading_of(row.value()) == wanted {
-      fail error.bad_request("Someone here already has that name. Add an initial or a team.")
-    }
+  if is_someone_elses(db, user_id, name) {
+    fail error.bad_request("Someone here already has that name. Add an initial or a team.")
   }
 
   db.names.put(user_id, name)

@@ -13,6 +13,7 @@ import ../share/schedule { Answer, Span, max_minutes }
 import ../share/turnout { Reply, Turnout, accepts }
 import ./losses { Viewpoint }
 import ./meeting { Meeting, MeetingIndexes }
+import ./names { is_someone_elses }
 import ./poll { Guest, Poll, PollIndexes }
 import ./rivals { PollLink, Rival, RivalTime }
 import ./roles { Role }
@@ -64,6 +65,12 @@ pub State is saved_state.Stored {
       "only staff can set someone else's name",
       only_own_name or tx.role >= Role.staff.rank(),
     )
+
+    are_distinct = names.all_changes(before.names, (member_id, _, name) => {
+      not is_someone_elses(after, member_id, name else return true)
+    })
+
+    tx.guard_rule("nobody gets a name that someone else has", are_distinct)
 
     // rules.stet has the rest. Each is tested as a change is saved, and proved of every mutation.
     kept_organizers = tx.keeps_rule(

@@ -39,6 +39,14 @@ test "only staff can set someone else's name" {
   expect is_allowed("bo", Role.staff.rank(), current => current.names.put("ann", "Ann"))
 }
 
+test "nobody gets a name that someone else has" {
+  var before = State {}
+  before.names.put("ann", "Ann")
+  expect broken_rule(before, "ann", db => db.names.put("ann", "ANN")) is none
+  expect broken_rule(before, "bo", db => db.names.put("bo", "ANN"))
+    == "nobody gets a name that someone else has"
+}
+
 const noon = Moment.epoch() + 12h
 
 // Ann and Bo are required, and have said yes to noon. Cy is optional, and hasn't answered.

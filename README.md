@@ -38,7 +38,7 @@ The proofs take the word of Stet's store for what it saves and finds, and of its
 So a suspended answer and an unnamed warning do depend on hidden polls, as the brief requires. NOTES.md says what they give away.
 
 ## What's checked at run time
-- Only staff set someone else's name.
+- Only staff set someone else's name, and nobody gets a name that someone else has.
 - The proofs about mutations don't cover rows that another release saved. When a new release starts, it checks that just the closed polls have meetings, that each meeting agrees with its poll, and that nobody is booked twice.
 
 ## What's only tested

@@ -3,7 +3,7 @@ import test_tabs { css }
 import server/scenarios { anonymous, checkpoint }
 import ./account
 import ./account { mailed_code, signed_in }
-import ./helpers { march, member }
+import ./helpers { invite_by_name, march, member }
 import ./main { play }
 import ./people
 
@@ -20,6 +20,15 @@ test "people are found by part of their name, unless they've been disabled" {
     expect ann.client.send(searching).map(it => it.name) == ["Hannah"]
     expect ann.start_poll("Budget", [march(2, 12)], required: [joanna]) fails e
       and e.message.contains("doesn't have an account")
+  })
+}
+
+test "typing someone's whole name and Enter invites that person" with test_tabs {
+  play(() => {
+    (ann, cy, _, _) = (member("Ann"), member("Cy"), member("Abbott"), member("Bo"))
+    id = ann.start_poll("Layoffs", [march(2, 12)], required: [cy])
+    invite_by_name(ann.client.open_tab("/polls/{id}/edit"), "Bo")
+    expect ann.page(id).guests.map(it => it.name) == ["Ann", "Cy", "Bo"]
   })
 }
 

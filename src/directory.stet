@@ -11,9 +11,12 @@ const most_matches = 60
 
 export query search(user: User, typed: Text) -> List<Contact> {
   others = database.members().list().items.filter(it => not it.disabled and it.id != user.id)
-  var found =
-    others.map(it => Contact { id: it.id, name: account.name_of(database.state(), it.id) })
-  found.retain(it => text_search.contains(it.name, typed.trim()))
+  contacts = others.map(it => Contact { id: it.id, name: account.name_of(database.state(), it.id) })
+  matches(contacts, typed)
+}
+
+fn matches(contacts: [Contact], typed: Str) -> List<Contact> {
+  var found = contacts.filter(it => text_search.contains(it.name, typed.trim()))
   found.sort_by(it => text_search.fold(it.name))
   found.truncate(most_matches)
   found

@@ -32,6 +32,22 @@ test "typing someone's whole name and Enter invites that person" with test_tabs 
   })
 }
 
+// That's every name of up to four of these letters, so a short one is part of too many to list.
+test "everyone is the first match for their own name" {
+  var names: List<Text> = [""], contacts = List<Contact>()
+  for _ in 0..4 {
+    names = names.flat_map(name => ["a", "á", "B"].map(letter => name + letter))
+    contacts.append(names.map(name => Contact { id: name, name }))
+  }
+
+  for contact in contacts {
+    expect matches(contacts, " {contact.name.lower_ascii()}").first() == contact
+  }
+
+  spaced = Contact { id: "1", name: "Ann\u{a0}Lee" }
+  expect matches([spaced], "Ann Lee") == [spaced]
+}
+
 test "nobody can take someone else's name, even in capitals" {
   play(() => {
     (_, admin, since) = (member("Ann"), signed_in("admin"), checkpoint())

@@ -2,6 +2,7 @@
 import text_search
 import server/backend { User }
 import ./account
+import ./names { reading_of }
 import ./state { database }
 
 pub data Contact { key id: Text, name: Text }
@@ -15,9 +16,11 @@ export query search(user: User, typed: Text) -> List<Contact> {
   matches(contacts, typed)
 }
 
+// Enter picks the first, so that's whoever has just this name.
 fn matches(contacts: [Contact], typed: Str) -> List<Contact> {
-  var found = contacts.filter(it => text_search.contains(it.name, typed.trim()))
-  found.sort_by(it => text_search.fold(it.name))
+  wanted = reading_of(typed)
+  var found = contacts.filter(it => text_search.contains(reading_of(it.name), wanted))
+  found.sort_by(it => (reading_of(it.name) != wanted, text_search.fold(it.name)))
   found.truncate(most_matches)
   found
 }

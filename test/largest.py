@@ -2,6 +2,7 @@
 """Gives the built server the most that one organizer may ask of it, and reads every screen's data.
 
 That's 50 open polls, each with 50 people and the same 30 times, so that all of them compete.
+Then it sends the longest search that fits in a request to an office of 2,000.
 """
 import http.client
 import json
@@ -14,15 +15,21 @@ from datetime import datetime, timedelta, timezone
 LOGIN = {"email": "admin@example.com", "password": "a-password"}
 cookie = ""
 
+# A call holds up the others on its core. The slowest here needs a small part of this.
+MOST_SECONDS = 5
+
 
 def call(export, **arguments):
     global cookie
     headers = {"content-type": "application/json", "cookie": cookie, "idempotency-key": uuid.uuid4().hex}
     connection = http.client.HTTPConnection("127.0.0.1", int(os.environ["PORT"]), timeout=30)
+    began = time.monotonic()
     connection.request("POST", f"/_calls/{export}", json.dumps(arguments), headers)
     reply = connection.getresponse()
     body = reply.read()
     assert reply.status == 200, (export, reply.status, body)
+    took = time.monotonic() - began
+    assert took < MOST_SECONDS, (export, took)
     cookie = reply.getheader("set-cookie", cookie).split(";")[0]
     return json.loads(body)
 
@@ -51,8 +58,7 @@ def largest_proposal():
     }
 
 
-def check():
-    sign_in_once_started()
+def check_polls():
     proposal = largest_proposal()
     ids = [call("polls/create", proposal=proposal) for _ in range(50)]
 
@@ -66,11 +72,21 @@ def check():
     assert [it["workable_times"] for it in call("overview/current")["polls"]] == [0] * 49
 
 
+def check_search():
+    for i in range(2000):
+        call("people/invite", name=f"Member {i}", email=f"member{i}@example.com", role="member")
+
+    assert call("directory/search", typed="member 1")[0]["name"] == "Member 1"
+    assert call("directory/search", typed="É" * 330_000) == []
+
+
 settings = {"SMTP": "log", "ADMIN_EMAIL": LOGIN["email"], "ADMIN_PASSWORD": LOGIN["password"]}
 with open("server.log", "w") as log:
     server = subprocess.Popen([os.environ["PROGRAM"]], env=os.environ | settings, stdout=log, stderr=log)
     try:
-        check()
+        sign_in_once_started()
+        check_polls()
+        check_search()
     finally:
         server.terminate()
         server.wait()

@@ -16,8 +16,11 @@ export query search(user: User, typed: Text) -> List<Contact> {
   matches(contacts, typed)
 }
 
+// It's compared with every member's name, so it has to be short. No UserName is longer.
+type PartOfName = Text where it.char_count() <= 100
+
 // Enter picks the first, so that's whoever has just this name.
-fn matches(contacts: [Contact], typed: Str) -> List<Contact> {
+fn matches(contacts: [Contact], typed: PartOfName) -> List<Contact> {
   wanted = reading_of(typed)
   var found = contacts.filter(it => text_search.contains(reading_of(it.name), wanted))
   found.sort_by(it => (reading_of(it.name) != wanted, text_search.fold(it.name)))

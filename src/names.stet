@@ -1,5 +1,5 @@
-// Telling people's names apart. Guests are picked by name, so if two people shared one, a poll could
-// go to the wrong person.
+// Telling people's names apart. Guests are picked by name, so if two people shared one, a poll
+// could go to the wrong person.
 import unicode
 import ./state { State }
 

@@ -11,9 +11,10 @@ pub data Contact { key id: Text, name: Text }
 const most_matches = 60
 
 export query search(user: User, typed: Text) -> List<Contact> {
+  short = PartOfName.of(typed) else return []
   others = database.members().list().items.filter(it => not it.disabled and it.id != user.id)
   contacts = others.map(it => Contact { id: it.id, name: account.name_of(database.state(), it.id) })
-  matches(contacts, typed)
+  matches(contacts, short)
 }
 
 // It's compared with every member's name, so it has to be short. No UserName is longer.

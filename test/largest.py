@@ -2,7 +2,8 @@
 """Gives the built server the most that one organizer may ask of it, and reads every screen's data.
 
 That's 50 open polls, each with 50 people and the same 30 times, so that all of them compete.
-Then it sends the longest search that fits in a request to an office of 2,000.
+They're tried again on a day that's full of the shortest meetings. Last, an office of 2,000 gets the
+longest search that fits in a request.
 """
 import http.client
 import json
@@ -72,6 +73,22 @@ def check_polls():
     assert [it["workable_times"] for it in call("overview/current")["polls"]] == [0] * 49
 
 
+def check_polls_on_a_full_day():
+    proposal = largest_proposal()
+    first = datetime.fromisoformat(proposal["starts"][0]) - timedelta(hours=12)
+    for i in range(288):
+        start = (first + timedelta(minutes=5 * i)).isoformat()
+        brief = {"minutes": 5, "starts": [start], "invitees": [proposal["invitees"][i % 49]]}
+        page = call("poll_page/get", id=call("polls/create", proposal=proposal | brief))
+        call("closing/close", seen=page["times"][0]["plan"])
+
+    ids = [call("polls/create", proposal=proposal) for _ in range(50)]
+    assert [it["workable_times"] for it in call("overview/current")["polls"]] == [0] * 50
+    assert len(call("poll_page/get", id=ids[0])["times"]) == 30
+    assert len(call("agenda/mine")) == 50 * 30 + 288
+    assert call("archive/list") == []
+
+
 def check_search():
     for i in range(2000):
         call("people/invite", name=f"Member {i}", email=f"member{i}@example.com", role="member")
@@ -80,13 +97,22 @@ def check_search():
     assert call("directory/search", typed="É" * 330_000) == []
 
 
-settings = {"SMTP": "log", "ADMIN_EMAIL": LOGIN["email"], "ADMIN_PASSWORD": LOGIN["password"]}
-with open("server.log", "w") as log:
-    server = subprocess.Popen([os.environ["PROGRAM"]], env=os.environ | settings, stdout=log, stderr=log)
-    try:
-        sign_in_once_started()
-        check_polls()
-        check_search()
-    finally:
-        server.terminate()
-        server.wait()
+def run_on_new_server(check):
+    settings = {
+        "DATA": os.path.abspath(check.__name__),
+        "SMTP": "log",
+        "ADMIN_EMAIL": LOGIN["email"],
+        "ADMIN_PASSWORD": LOGIN["password"],
+    }
+    with open("server.log", "a") as log:
+        server = subprocess.Popen([os.environ["PROGRAM"]], env=os.environ | settings, stdout=log, stderr=log)
+        try:
+            sign_in_once_started()
+            check()
+        finally:
+            server.terminate()
+            server.wait()
+
+
+for check in [check_polls, check_polls_on_a_full_day, check_search]:
+    run_on_new_server(check)

@@ -29,6 +29,9 @@ export query current(user: User, db: State, now: Now) -> Overview {
   claim succeeds and every listed in result.polls { db.is_part_of(user.id, listed.id) }
   claim succeeds and every listed in result.meetings { db.is_part_of(user.id, listed.id) }
 
+  // Rivals are costly to work out, and each poll is a rival of the others.
+  claim State.rivals_for.calls.size <= 1
+
   var shown = Overview {}
   for (id, saved) in db.polls_of(user.id) {
     if not is_current(db, user, id, saved, now) { continue }

@@ -60,27 +60,53 @@ pub fn State.turnout_for(self, user_id: Str, id: Str, asking: Poll, start: Momen
   @turnout(asking, start)
 }
 
-// The other open polls that have any of this one's people. Only those that the user is part of are
-// named.
-pub fn State.rivals_for(self, user_id: Str, id: Str, asking: Poll, now: Moment) -> List<Rival> {
-  proved require @shows(user_id, id, asking)
-  claim rivals.are_rivals_of(result, @seen_by(user_id, now), id, asking)
+// The open polls that share people and hours with any of `own`, which may include those themselves.
+// Only the ones that the user is part of are named.
+pub fn State.rivals_for(self, user_id: Str, own: [(Text, Poll)], now: Moment) -> List<Rival> {
+  proved require every (id, asking) in own { @shows(user_id, id, asking) }
+  claim every (_, asking) in own { rivals.are_rivals_of(result, @seen_by(user_id, now), asking) }
 
-  @open_polls_sharing_guests(asking).filter_map(other_id => {
-    other = @polls.get(other_id) else panic("the index has just given its id")
-    if other_id == id or not other.shares_hours_with(asking) { return none }
-    @rival_for(user_id, other_id, other, now)
+  @polls_competing_with(own).map(id => {
+    other = @polls.get(id) else panic("the index has just given its id")
+    @rival_for(user_id, id, other, now)
   })
 }
 
-fn State.open_polls_sharing_guests(self, asking: Poll) -> List<Text> {
+fn State.polls_competing_with(self, own: [(Text, Poll)]) -> List<Text> {
+  claim every id in result { @polls.row(id)?.status == :open }
+  claim every (_, asking) in own {
+    every id: Text {
+      if @competes(asking, id) { result.has(id) }
+    }
+  }
+
+  @open_polls_of(guests_of(own)).filter(id => {
+    @polls.read(id, other => own.any(((_, asking)) => other.shares_hours_with(asking))) == true
+  })
+}
+
+fn guests_of(own: [(Text, Poll)]) -> List<Text> {
+  claim every (_, asking) in own {
+    every person_id, _ in asking.guests { result.has(person_id) }
+  }
+
+  Set.of(own.flat_map(((_, asking)) => asking.guests.keys())).into_list()
+}
+
+fn State.open_polls_of(self, people: [Text]) -> List<Text> {
   claim every id: Text {
-    result.has(id) == any person_id, _ in asking.guests { @is_open_to(person_id, id) }
+    result.has(id) == any person_id in people { @is_open_to(person_id, id) }
   }
 
   var ids = Set<Text>()
-  for person_id, _ in asking.guests {
-    for id in @polls.all_with_key(it => it.guest_while_open, person_id).keys() { ids.add(id) }
+  for at, person_id in people {
+    invariant every id: Text {
+      ids.has(id) == any done in people[..at] { @is_open_to(done, id) }
+    }
+
+    theirs = @polls.all_with_key(it => it.guest_while_open, person_id).keys()
+    prove every id: Text { theirs.has(id) == @is_open_to(person_id, id) }
+    for id in theirs { ids.add(id) }
   }
 
   ids.into_list()
@@ -92,7 +118,7 @@ fn State.rival_for(self, user_id: Str, id: Str, other: Poll, now: Moment) -> Riv
 
   upcoming = other.starts.filter(start => now < start)
   times = upcoming.map(start => RivalTime { start, busy: @busy_people_for(user_id, other, start) })
-  made = Rival(@link_for(user_id, id), other, times)
+  made = Rival(id, @link_for(user_id, id), other, times)
   proof made.keeps_enough(@seen_by(user_id, now), id, other, times)
   made
 }

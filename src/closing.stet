@@ -19,7 +19,7 @@ pub fn plan_for(poll_id: Str, expected: Turnout, others: [Rival], now: Moment) -
     start: expected.span.start,
     attendees: expected.attendees(),
     warnings: if expected.verdict(now).is_workable {
-      rivals.warnings(others, expected)
+      rivals.warnings(others, poll_id, expected)
     } else {
       []
     },
@@ -63,7 +63,7 @@ fn plan_to_book(
   expected = db.turnout_for(user_id, id, closing, start)
   check_required_can_come(db, expected)
   if expected.attendees().is_empty() { fail calls.invalid("Nobody can come at that time.") }
-  plan_for(id, expected, db.rivals_for(user_id, id, closing, now), now)
+  plan_for(id, expected, db.rivals_for(user_id, [(id, closing)], now), now)
 }
 
 fn check_required_can_come(db: State, expected: Turnout) {

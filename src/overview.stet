@@ -4,6 +4,7 @@ import ../share/schedule { Span }
 import ./account
 import ./poll { Poll }
 import ./ranking
+import ./rivals { Rival }
 import ./state { State }
 
 pub data BestTime { span: Span, is_agreed: Bool, has_warning: Bool }
@@ -32,8 +33,10 @@ export query current(user: User, db: State, now: Now) -> Overview {
   // Rivals are costly to work out, and each poll is a rival of the others.
   claim State.rivals_for.calls.size <= 1
 
+  own = db.polls_of(user.id)
+  others = db.rivals_for(user.id, own.filter(((_, it)) => it.status == :open), now)
   var shown = Overview {}
-  for (id, saved) in db.polls_of(user.id) {
+  for (id, saved) in own {
     if not is_current(db, user, id, saved, now) { continue }
     if db.meeting_for(user.id, id) is some(booked) {
       about = db.topic_for(user.id, id)
@@ -44,7 +47,7 @@ export query current(user: User, db: State, now: Now) -> Overview {
         span: booked.span(),
       })
     } else {
-      shown.polls.push(summarize(db, user, id, saved, now))
+      shown.polls.push(summarize(db, user, id, saved, others, now))
     }
   }
 
@@ -63,10 +66,18 @@ pub fn is_current(db: State, user: User, id: Str, saved: Poll, now: Moment) -> B
   }
 }
 
-fn summarize(db: State, user: User, id: Str, saved: Poll, now: Moment) -> OpenPoll {
+fn summarize(
+  db: State,
+  user: User,
+  id: Str,
+  saved: Poll,
+  others: [Rival],
+  now: Moment,
+) -> OpenPoll {
   proved require db.shows(user.id, id, saved)
+  proved require rivals.are_rivals_of(others, db.seen_by(user.id, now), saved)
 
-  times = ranking.candidates(db, user.id, id, saved, now)
+  times = ranking.candidates(db, user.id, id, saved, others, now)
   ranked = ranking.best_first(times)
   OpenPoll {
     id,

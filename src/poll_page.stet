@@ -42,7 +42,12 @@ export query get(user: User, db: State, now: Now, id: Text) -> PollPage {
     }
   })
 
-  times = ranking.candidates(db, user.id, id, saved, now)
+  times: List<Candidate> = if saved.status == :open {
+    ranking.candidates(db, user.id, id, saved, db.rivals_for(user.id, [(id, saved)], now), now)
+  } else {
+    []
+  }
+
   PollPage {
     id,
     details: db.topic_for(user.id, id).details(),

@@ -10,14 +10,19 @@ import ./state { State }
 pub data Candidate { turnout: Turnout, verdict: Verdict, plan: Plan }
 
 // Returns them earliest first.
-pub fn candidates(db: State, user_id: Str, id: Str, asking: Poll, now: Moment) -> List<Candidate> {
+pub fn candidates(
+  db: State,
+  user_id: Str,
+  id: Str,
+  asking: Poll,
+  others: [Rival],
+  now: Moment,
+) -> List<Candidate> {
   proved require db.shows(user_id, id, asking)
+  proved require rivals.are_rivals_of(others, db.seen_by(user_id, now), asking)
   claim every time in result { time.is_true_of(db.seen_by(user_id, now), id, asking) }
-  claim result.map(it => it.plan.start)
-    == if asking.status == :open { asking.starts.sorted() } else { [] }
+  claim result.map(it => it.plan.start) == asking.starts.sorted()
 
-  if asking.status != :open { return [] }
-  others = db.rivals_for(user_id, id, asking, now)
   asking.starts.sorted().map(start => candidate_at(db, user_id, id, asking, start, others, now))
 }
 
@@ -32,7 +37,7 @@ fn candidate_at(
 ) -> Candidate {
   proved require db.shows(user_id, id, asking)
   proved require asking.starts.has(start)
-  proved require rivals.are_rivals_of(others, db.seen_by(user_id, now), id, asking)
+  proved require rivals.are_rivals_of(others, db.seen_by(user_id, now), asking)
   claim result.plan.start == start and result.is_true_of(db.seen_by(user_id, now), id, asking)
 
   expected = db.turnout_for(user_id, id, asking, start)
@@ -48,7 +53,7 @@ fn candidate_at(
   prove every loss: Loss {
     every named: Text? {
       has_warning(plan.warnings, loss, named)
-        == (verdict.is_workable and has_loser(others, taken, loss, named))
+        == (verdict.is_workable and has_loser(others, id, taken, loss, named))
     }
   }
 

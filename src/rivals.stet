@@ -51,10 +51,11 @@ fn Options.are_lost(self, booked: Span, attendees: Set<Text>) -> Bool {
 }
 
 // The fields are private, since the reader may not be allowed to know who a rival needs, or when.
-pub type Rival { link: PollLink?, workable: Options, agreed: Options }
+pub type Rival { id: Text, link: PollLink?, workable: Options, agreed: Options }
 
-pub fn Rival.new(take link: PollLink?, other: Poll, times: [RivalTime]) -> Rival {
+pub fn Rival.new(id: Str, take link: PollLink?, other: Poll, times: [RivalTime]) -> Rival {
   Rival {
+    id,
     link,
     workable: Options(other, times, blank: :yes),
     agreed: Options(other, times, blank: :no),
@@ -67,11 +68,13 @@ fn Rival.loss(self, booked: Span, attendees: Set<Text>) -> Loss? {
   none
 }
 
-// The worst come first. Hidden polls share one warning for each loss, so they can't be counted.
-pub fn warnings(rivals: [Rival], booking: Turnout) -> List<Warning> {
+// What booking a time of the poll `id` would cost the others. The worst come first. Hidden polls
+// share one warning for each loss, so they can't be counted.
+pub fn warnings(rivals: [Rival], id: Str, booking: Turnout) -> List<Warning> {
   claim every loss: Loss {
     every named: Text? {
-      has_warning(result, loss, named) == has_loser(rivals, reservation_for(booking), loss, named)
+      has_warning(result, loss, named)
+        == has_loser(rivals, id, reservation_for(booking), loss, named)
     }
   }
 
@@ -82,6 +85,7 @@ pub fn warnings(rivals: [Rival], booking: Turnout) -> List<Warning> {
   attendees = Set.of(booking.attendees())
   var found = List<Warning>()
   for rival in rivals {
+    if rival.id == id { continue }
     warning = Warning { loss: rival.loss(booking.span, attendees) else continue, poll: rival.link }
     if not found.has(warning) { found.push(warning) }
   }
@@ -99,30 +103,37 @@ pub spec fn has_warning(given: [Warning], loss: Loss, named: Text?) -> Bool {
   any warning in given { warning.loss == loss and warning.poll?.id == named }
 }
 
-pub spec fn has_loser(rivals: [Rival], taken: Reservation, loss: Loss, named: Text?) -> Bool {
-  any rival in rivals { rival.loss_from(taken) == loss and rival.link?.id == named }
+pub spec fn has_loser(
+  rivals: [Rival],
+  id: Str,
+  taken: Reservation,
+  loss: Loss,
+  named: Text?,
+) -> Bool {
+  any rival in rivals {
+    rival.id != id and rival.loss_from(taken) == loss and rival.link?.id == named
+  }
 }
 
 // Whether this is named, and would lose, just as losses.stet says of the poll `id`.
 pub spec fn Rival.stands_for(self, seen: Viewpoint, id: Text) -> Bool {
   opaque
 
-  @link?.id == seen.name_for(id)
+  @id == id
+    and @link?.id == seen.name_for(id)
     and every taken: Reservation { @loss_from(taken) == seen.loss_to(id, taken) }
 }
 
-pub spec fn are_rivals_of(rivals: [Rival], seen: Viewpoint, id: Str, asking: Poll) -> Bool {
-  all_compete = every rival in rivals {
-    any other_id: Text {
-      other_id != id and seen.db.competes(asking, other_id) and rival.stands_for(seen, other_id)
+pub spec fn are_rivals_of(rivals: [Rival], seen: Viewpoint, asking: Poll) -> Bool {
+  all_are_real = every rival in rivals {
+    any id: Text { rival.stands_for(seen, id) }
+  }
+
+  none_is_missing = every id: Text {
+    if seen.db.competes(asking, id) {
+      any rival in rivals { rival.stands_for(seen, id) }
     }
   }
 
-  none_is_missing = every other_id: Text {
-    if other_id != id and seen.db.competes(asking, other_id) {
-      any rival in rivals { rival.stands_for(seen, other_id) }
-    }
-  }
-
-  all_compete and none_is_missing
+  all_are_real and none_is_missing
 }

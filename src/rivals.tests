@@ -9,6 +9,7 @@ import ./office { busy_week }
 import ./poll { Guest, Poll }
 import ./polls { Proposal }
 import ./state { State, empty_state, turnout_of }
+import ./topic { Topic }
 
 fn warned(reader: Member, id: Str, start: Moment) -> List<Text> {
   reader.time(id, start).plan.warnings.map(it => "{it.poll?.subject else "hidden"}: {it.loss.name}")
@@ -189,6 +190,7 @@ test "a warning says just what booking would do, as far as its reader may know" 
   (my_poll, other_poll) = (mine.readers_poll(), other.poll())
   var db = empty_state(), bookings = List<Booking>()
   db.add_poll("mine", my_poll)
+  db.put_topic("mine", Topic { subject: "Mine" })
   db.add_poll("other", other_poll)
   for i, (half_hour, person, is_known) in busy[..min(2, busy.size)] {
     var closed = Poll { organizer_id: person.name, minutes: 30 }
@@ -200,11 +202,11 @@ test "a warning says just what booking would do, as far as its reader may know" 
     bookings.push(Booking { meeting: booked, is_known })
   }
 
-  others = db.rivals_for("reader", "mine", my_poll, march(1, 9))
+  others = db.rivals_for("reader", [("mine", my_poll)], march(1, 9))
   for start in my_poll.starts {
     expected = turnout_of(db, my_poll, start)
     booked = Meeting { start, minutes: my_poll.minutes, attendees: expected.attendees() }
-    expect warnings(others, expected).map(it => it.loss)
+    expect warnings(others, "mine", expected).map(it => it.loss)
       == real_losses(other_poll, bookings, booked)
   }
 }
@@ -227,8 +229,9 @@ test "no booking takes another poll's last time without a warning" (mine: Sketch
   (my_poll, other_poll) = (mine.readers_poll(), other.poll())
   var before = empty_state()
   before.add_poll("mine", my_poll)
+  before.put_topic("mine", Topic { subject: "Mine" })
   before.add_poll("other", other_poll)
-  others = before.rivals_for("reader", "mine", my_poll, march(1, 9))
+  others = before.rivals_for("reader", [("mine", my_poll)], march(1, 9))
   at_best = once_the_rest_accept(other_poll)
   for start in my_poll.starts {
     expected = turnout_of(before, my_poll, start)
@@ -237,7 +240,7 @@ test "no booking takes another poll's last time without a warning" (mine: Sketch
 
     is_stranded = has_agreed_time(before, at_best) and not has_agreed_time(after, at_best)
     is_delayed = has_agreed_time(before, other_poll) and not has_agreed_time(after, other_poll)
-    losses = warnings(others, expected).map(it => it.loss)
+    losses = warnings(others, "mine", expected).map(it => it.loss)
     expect losses.has(:last_workable_time) == is_stranded
     expect losses.has(:last_agreed_time) == (is_delayed and not is_stranded)
   }

@@ -130,10 +130,10 @@ pub proof fn rivals_are_enough(
   start: Moment,
   taken: Reservation,
 ) {
-  require are_rivals_of(rivals, seen, id, asking) and taken.is_from(asking, start)
+  require are_rivals_of(rivals, seen, asking) and taken.is_from(asking, start)
   claim every loss: Loss {
     every named: Text? {
-      has_loser(rivals, taken, loss, named) == seen.should_warn(id, taken, loss, named)
+      has_loser(rivals, id, taken, loss, named) == seen.should_warn(id, taken, loss, named)
     }
   }
 

@@ -3,9 +3,10 @@ import test_tabs { css }
 import server/scenarios { anonymous, checkpoint }
 import ./account
 import ./account { mailed_code, signed_in }
-import ./helpers { invite_by_name, march, member }
+import ./helpers { Member, invite_by_name, march, member }
 import ./main { play }
 import ./people
+import ./people { id_of }
 
 with scenarios
 
@@ -20,6 +21,21 @@ test "people are found by part of their name, unless they've been disabled" {
     expect ann.client.send(searching).map(it => it.name) == ["Hannah"]
     expect ann.start_poll("Budget", [march(2, 12)], required: [joanna]) fails e
       and e.message.contains("doesn't have an account")
+  })
+}
+
+test "a guest whose invitation to the site is withdrawn isn't left without a name" with test_tabs {
+  play(() => {
+    (ann, admin) = (member("Ann"), signed_in("admin"))
+    admin.send(Server.people.invite("Bo", "bo@example.com", :member))
+    bo = Member { id: id_of(admin, "bo"), client: anonymous() }
+    id = ann.start_poll("Budget", [march(2, 12)], required: [copy bo])
+    admin.send(Server.people.withdraw(bo.id))
+
+    tab = ann.open_poll(id)
+    expect tab.texts(css(".standing")) == ["Waiting for (deleted account)"]
+    for label in ["Edit", "Remove (deleted account)", "Remove"] { tab.click(label) }
+    expect ann.page(id).guests.map(it => it.name) == ["Ann"]
   })
 }
 

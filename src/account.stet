@@ -12,7 +12,11 @@ import ./state { database, State }
 
 pub type UserName = state.UserName
 
-pub fn name_of(db: State, user_id: Str) -> Text { db.names.get(user_id) else "" }
+pub fn name_of(db: State, user_id: Str) -> Text {
+  claim not result.is_blank()
+
+  db.names.get(user_id) else ""
+}
 
 pub fn set_name(edit db: State, user_id: Str, name: UserName) {
   if not unicode.words(name).all(logins.is_visible_name) {

@@ -63,7 +63,8 @@ Meetings:
 - Nobody can take a name that someone else has, even with other capitals or spacing, since guests are
   picked by name. A name can't have a character that doesn't show, which rules out some emoji.
 - Looking someone up gives up to 60 people. Whoever has just the name that was typed is first.
-- A disabled account can't be invited to a poll, but stays in those that it's already in.
+- A disabled account can't be invited to a poll, but stays in those that it's already in. So does one
+  whose invitation is withdrawn, as "(deleted account)".
 - A poll moves to someone's archive when it's canceled, its meeting is over or doesn't include them,
   or all of its times have passed. In that last case its organizer still sees it, and can add more.
 - Guests are mailed when they're invited, when a poll is booked, canceled or reopened, and when a time

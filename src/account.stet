@@ -12,10 +12,11 @@ import ./state { database, State }
 
 pub type UserName = state.UserName
 
+// An account whose invitation has been withdrawn may still be in polls.
 pub fn name_of(db: State, user_id: Str) -> Text {
   claim not result.is_blank()
 
-  db.names.get(user_id) else ""
+  db.names.get(user_id) else "(deleted account)"
 }
 
 pub fn set_name(edit db: State, user_id: Str, name: UserName) {

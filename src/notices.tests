@@ -1,4 +1,4 @@
-import server/scenarios { Checkpoint, checkpoint, last_as_reply, wait }
+import server/scenarios { Checkpoint, checkpoint, last_as_reply, set_peer, wait }
 import ./canceling
 import ./helpers { march, member }
 import ./main { play }
@@ -43,4 +43,23 @@ test "a late notice isn't sent if it's no longer true, or its guest has been rem
   expect words_for(db, Notice { poll_id: "1", person_id: "bo", news: :invited }) is not none
   expect words_for(db, Notice { poll_id: "1", person_id: "bo", news: :booked }) is none
   expect words_for(db, Notice { poll_id: "1", person_id: "cy", news: :invited }) fails _
+}
+
+test "someone who was booked hears of the canceling, even if the poll is deleted first"
+    with scenarios {
+  play(() => {
+    (ann, bo, noon) = (member("ann"), member("bo"), march(2, 12))
+    id = ann.agreed_poll("Budget", [noon], [bo])
+    ann.close(id, noon)
+    wait(10s)
+
+    set_peer("smtp", :down)
+    ann.cancel(id)
+    ann.client.send(Server.canceling.delete(id))
+    wait(2s)
+    since = checkpoint()
+    set_peer("smtp", :ok)
+    wait(1m)
+    expect mail_to("bo", since) == ["Your meeting on 2027-03-02 at 12:00 UTC has been canceled."]
+  })
 }

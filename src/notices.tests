@@ -1,9 +1,15 @@
+import calls { Seen }
 import server/scenarios { Checkpoint, checkpoint, last_as_reply, set_peer, wait }
+import ./archive
 import ./canceling
-import ./helpers { march, member }
+import ./closing
+import ./helpers { Member, march, member }
 import ./main { play }
 import ./organizing
+import ./overview
+import ./overview { Overview }
 import ./poll { Guest }
+import ./polls { Invitee }
 import ./state { empty_state }
 import ./topic { Topic }
 
@@ -45,21 +51,61 @@ test "a late notice isn't sent if it's no longer true, or its guest has been rem
   expect words_for(db, Notice { poll_id: "1", person_id: "cy", news: :invited }) fails _
 }
 
+// ## While the relay is down
+
+type Step = reopen | remove_bo | invite_bo | close | cancel | delete
+type Steps = List<Step> where it.size <= 5
+
+// A step that the poll isn't ready for is refused, and so does nothing.
+fn Step.attempt(self, ann: Member, bo: Member, id: Text) {
+  page = ann.page(id) catch _ { return }
+  _ = ann.client.post_call(match self {
+    :reopen => Server.canceling.reopen(id)
+    :remove_bo => Server.organizing.remove_guest(id, bo.id)
+    :invite_bo => Server.organizing.invite(id, Invitee { user_id: bo.id, is_required: false })
+    :close => Server.closing.close(Seen.of((page.times.first() else return).plan))
+    :cancel => Server.canceling.cancel(Seen.of(page.stage))
+    :delete => Server.canceling.delete(id)
+  })
+}
+
+// Ann cancels her meeting with Bo, and takes these steps before any mail can go. Returns a
+// checkpoint from just before it does.
+fn cancel_in_an_outage(bo: Member, steps: [Step]) -> Checkpoint {
+  (ann, noon) = (member("ann"), march(2, 12))
+  id = ann.agreed_poll("Budget", [noon], [copy bo])
+  ann.close(id, noon)
+  wait(10s)
+
+  set_peer("smtp", :down)
+  ann.cancel(id)
+  for step in steps { step.attempt(ann, bo, id) }
+  wait(2s)
+  since = checkpoint()
+  set_peer("smtp", :ok)
+  wait(1m)
+  since
+}
+
 test "someone who was booked hears of the canceling, even if the poll is deleted first"
     with scenarios {
   play(() => {
-    (ann, bo, noon) = (member("ann"), member("bo"), march(2, 12))
-    id = ann.agreed_poll("Budget", [noon], [bo])
-    ann.close(id, noon)
-    wait(10s)
+    expect mail_to("bo", cancel_in_an_outage(member("bo"), [:delete]))
+      == ["Your meeting on 2027-03-02 at 12:00 UTC has been canceled."]
+  })
+}
 
-    set_peer("smtp", :down)
-    ann.cancel(id)
-    ann.client.send(Server.canceling.delete(id))
-    wait(2s)
-    since = checkpoint()
-    set_peer("smtp", :ok)
-    wait(1m)
-    expect mail_to("bo", since) == ["Your meeting on 2027-03-02 at 12:00 UTC has been canceled."]
+test "they hear of it exactly if they're no longer booked, and the subject only as a guest" (
+  steps: Steps,
+) with scenarios {
+  play(() => {
+    bo = member("bo")
+    since = cancel_in_an_outage(bo, [Step.reopen] + steps)
+    current = bo.client.send(Server.overview.current())
+    expect mail_to("bo", since).any(it => it.contains("canceled")) == current.meetings.is_empty()
+
+    if current == Overview {} and bo.client.send(Server.archive.list()).is_empty() {
+      expect since.places_reached("Budget").is_empty()
+    }
   })
 }

@@ -69,3 +69,6 @@ Meetings:
   or all of its times have passed. In that last case its organizer still sees it, and can add more.
 - Guests are mailed when they're invited, when a poll is booked, canceled or reopened, and when a time
   is added after they'd answered all the rest. A mail links to the poll, and doesn't give its times.
+- A mail that's out of date before it can be sent is dropped, except that someone who was booked hears
+  that their meeting was canceled, unless it has been booked again. If by then the poll has been
+  reopened or deleted, or they've been removed, that mail gives only the meeting's time, in UTC.

@@ -20,12 +20,11 @@ export mutation cancel(user: User, edit db: State, edit tx: Tx, seen: Seen<Stage
   saved = db.organized_poll(user.id, id)
   if saved.status == :canceled { fail calls.invalid("This has already been canceled.") }
   seen.check_unchanged(stage_of(db, user.id, id))
-  if db.meeting_for(user.id, id) is some(booked) and booked.is_over(tx.now) {
-    fail calls.invalid("This meeting has already taken place.")
-  }
+  booked = db.meeting_for(user.id, id)
+  if booked?.is_over(tx.now) == true { fail calls.invalid("This meeting has already taken place.") }
 
   db.cancel(id)
-  notices.tell_guests(edit tx, id, saved, :canceled)
+  notices.tell_of_canceling(edit tx, id, saved, booked)
 }
 
 // The poll still has everyone's answers.

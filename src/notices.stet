@@ -2,15 +2,17 @@
 // its words are written as it's sent, so nobody is mailed a subject that they may no longer see.
 import json { Json }
 import smtp
+import time
 import server/backend { Tx }
 import server/jobs
 import server/mail
 import ./account
 import ./account_mail
+import ./meeting { Meeting }
 import ./poll { Poll, Status }
 import ./state { database, State }
 
-// A notice is dropped if its poll no longer has this status.
+// These words are only used while the poll still has this status.
 pub table News | status: Status | label: Str  | action: Str {
   invited      | :open          | "New poll"  | "is looking for a time for"
   more_times   | :open          | "New times" | "has proposed more times for"
@@ -21,7 +23,8 @@ pub table News | status: Status | label: Str  | action: Str {
 
 News is Json
 
-data Notice { poll_id: Text, person_id: Text, news: News }
+// `freed_start` is that of a canceled meeting which this person was booked for.
+data Notice { poll_id: Text, person_id: Text, news: News, freed_start: Moment? = none }
 
 Notice is Json { is_saved = true }
 
@@ -32,14 +35,21 @@ Notices is jobs.Queue {
   Value = Notice
 }
 
-pub fn tell(edit tx: Tx, poll_id: Str, person_id: Str, news: News) {
+pub fn tell(edit tx: Tx, poll_id: Str, person_id: Str, news: News, freed_start: Moment? = none) {
   if person_id != tx.user_id {
-    Notices {}.add(edit tx, poll_id, Notice { poll_id, person_id, news })
+    Notices {}.add(edit tx, poll_id, Notice { poll_id, person_id, news, freed_start })
   }
 }
 
 pub fn tell_guests(edit tx: Tx, poll_id: Str, about: Poll, news: News) {
   for person_id, _ in about.guests { tell(edit tx, poll_id, person_id, news) }
+}
+
+pub fn tell_of_canceling(edit tx: Tx, poll_id: Str, about: Poll, booked: Meeting?) {
+  for person_id, _ in about.guests {
+    freed_start = if booked?.attendees.has(person_id) == true { booked?.start } else { none }
+    tell(edit tx, poll_id, person_id, :canceled, freed_start)
+  }
 }
 
 // Sends notices until the server stops. account_mail.stet logs what's wrong with the settings.
@@ -55,14 +65,31 @@ pub fn send_all() {
 fn write_mail(notice: Notice, sender: smtp.Address, site_url: Href) -> smtp.Mail? {
   member = try database.members().get(notice.person_id)
   if member.disabled { return none }
-  (subject, sentence) = try (words_for(database.state(), notice) catch _ { return none })
-  link: Href = "{site_url}/polls/{notice.poll_id}"
+  (subject, text) = try subject_and_text(database.state(), notice, site_url)
   smtp.Mail {
     sender: smtp.Mailbox { name: "Accord", address: sender },
     to: [smtp.Mailbox { name: "", address: try smtp.Address.parse_international(member.name) }],
     subject,
-    text: "{sentence}\n\n{link}\n",
+    text,
   }
+}
+
+fn subject_and_text(db: State, notice: Notice, site_url: Href) -> (Text, Text)? {
+  if (words_for(db, notice) catch _ { none }) is some((subject, sentence)) {
+    link: Href = "{site_url}/polls/{notice.poll_id}"
+    return (subject, "{sentence}\n\n{link}\n")
+  }
+
+  // The poll has moved on, or is no longer theirs to see, but they still mustn't turn up.
+  start = try notice.freed_start
+  rebooked = db.meeting_for(notice.person_id, notice.poll_id) catch _ { none }
+  if rebooked is some(booked) and booked.start == start and booked.attendees.has(notice.person_id) {
+    return none
+  }
+
+  clock = time.time_of_day(start)
+  when = "{time.date(start)} at {clock.hour.zero_pad(2)}:{clock.minute.zero_pad(2)} UTC"
+  ("Canceled: your meeting on {when}", "Your meeting on {when} has been canceled.\n\n{site_url}\n")
 }
 
 // Fails if the person is no longer part of the poll.

@@ -51,6 +51,20 @@ test "a late notice isn't sent if it's no longer true, or its guest has been rem
   expect words_for(db, Notice { poll_id: "1", person_id: "cy", news: :invited }) fails _
 }
 
+test "an organizer can't flood someone's mailbox by inviting them again and again" with scenarios {
+  play(() => {
+    (ann, bo) = (member("ann"), member("bo"))
+    since = checkpoint()
+    id = ann.start_poll("Budget", [march(2, 12)], optional: [copy bo])
+    for _ in 0..110 {
+      for step in [Step.remove_bo, :invite_bo] { step.attempt(ann, bo, id) }
+      wait(2s)
+    }
+
+    expect mail_to("bo", since).size == 100
+  })
+}
+
 // ## While the relay is down
 
 type Step = reopen | remove_bo | invite_bo | close | cancel | delete

@@ -51,23 +51,7 @@ test "a late notice isn't sent if it's no longer true, or its guest has been rem
   expect words_for(db, Notice { poll_id: "1", person_id: "cy", news: :invited }) fails _
 }
 
-test "an organizer can't flood someone's mailbox by inviting them again and again" with scenarios {
-  play(() => {
-    (ann, bo) = (member("ann"), member("bo"))
-    since = checkpoint()
-    id = ann.start_poll("Budget", [march(2, 12)], optional: [copy bo])
-    for _ in 0..110 {
-      for step in [Step.remove_bo, :invite_bo] { step.attempt(ann, bo, id) }
-      wait(2s)
-    }
-
-    expect mail_to("bo", since).size == 100
-  })
-}
-
-// ## While the relay is down
-
-type Step = reopen | remove_bo | invite_bo | close | cancel | delete
+type Step = reopen | remove_bo | invite_bo | add_time | remove_time | close | cancel | delete
 type Steps = List<Step> where it.size <= 5
 
 // A step that the poll isn't ready for is refused, and so does nothing.
@@ -77,11 +61,15 @@ fn Step.attempt(self, ann: Member, bo: Member, id: Text) {
     :reopen => Server.canceling.reopen(id)
     :remove_bo => Server.organizing.remove_guest(id, bo.id)
     :invite_bo => Server.organizing.invite(id, Invitee { user_id: bo.id, is_required: false })
+    :add_time => Server.organizing.add_time(id, march(3, 12))
+    :remove_time => Server.organizing.remove_time(id, march(3, 12))
     :close => Server.closing.close(Seen.of((page.times.first() else return).plan))
     :cancel => Server.canceling.cancel(Seen.of(page.stage))
     :delete => Server.canceling.delete(id)
   })
 }
+
+// ## While the relay is down
 
 // Ann cancels her meeting with Bo, and takes these steps before any mail can go. Returns a
 // checkpoint from just before it does.
@@ -121,5 +109,39 @@ test "they hear of it exactly if they're no longer booked, and the subject only 
     if current == Overview {} and bo.client.send(Server.archive.list()).is_empty() {
       expect since.places_reached("Budget").is_empty()
     }
+  })
+}
+
+// ## Floods
+
+const rounds: List<List<Step>> = [
+  [:remove_bo, :invite_bo],
+  [:add_time, :remove_time],
+  [:cancel, :reopen],
+  [:close, :cancel, :reopen],
+  [:close],
+]
+
+test "whatever an organizer repeats, a guest is asked at most 100 times a day" with scenarios {
+  set_time_limit(3m)
+  round = rounds[each(0..5)]
+  play(() => {
+    (ann, bo, noon) = (member("ann"), member("bo"), march(2, 12))
+    since = checkpoint()
+    var id = ann.agreed_poll("Budget", [noon], [copy bo])
+    for i in 1..=110 {
+      for step in round {
+        wait(1s)
+        step.attempt(ann, bo, id)
+      }
+
+      if ann.page(id).stage.status != :open {
+        id = ann.agreed_poll("Budget", [noon + i * 1h], [copy bo]) catch _ { break }
+      }
+    }
+
+    expect mail_to("bo", since)
+        .count(it => not it.contains("booked") and not it.contains("canceled"))
+      == 100
   })
 }

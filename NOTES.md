@@ -43,6 +43,8 @@ Meetings:
 - A poll has up to 30 times and 50 people. Its meeting lasts from 5 minutes to 12 hours, and that
   can't be changed later. Times start on a whole minute, within the next five years.
 - Someone can organize up to 50 open polls at once.
+- In one day (UTC), an organizer can send 100 invitations to one person, and 5,000 in all. A mail about
+  new times or a reopened poll counts as one. Closing and canceling are never refused for that.
 - Proposing a time is the organizer's own yes to it, unless they've made themselves optional.
 - An answer can be changed until the poll closes or that time begins, but it can't be left blank again.
 - Back-to-back meetings don't clash.

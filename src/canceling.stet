@@ -24,7 +24,7 @@ export mutation cancel(user: User, edit db: State, edit tx: Tx, seen: Seen<Stage
   if booked?.is_over(tx.now) == true { fail calls.invalid("This meeting has already taken place.") }
 
   db.cancel(id)
-  notices.tell_of_canceling(edit tx, id, saved, booked)
+  notices.tell_of_canceling(edit db, edit tx, id, saved, booked)
 }
 
 // The poll still has everyone's answers.
@@ -32,7 +32,7 @@ export mutation reopen(user: User, edit db: State, edit tx: Tx, id: Text) {
   var reopened = canceled_poll(db, user, id)
   polls.check_can_open_another(db, user)
   reopened.status = :open
-  notices.tell_guests(edit tx, id, reopened, :reopened)
+  notices.tell_guests(edit db, edit tx, id, reopened, :reopened)
   db.put_poll(id, reopened)
 }
 

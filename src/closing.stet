@@ -36,7 +36,7 @@ export mutation close(user: User, edit db: State, edit tx: Tx, seen: Seen<Plan>)
   plan = plan_to_book(db, user.id, id, closing, start, tx.now)
   seen.check_unchanged(plan)
   db.book(id, Meeting { start, minutes: closing.minutes, attendees: plan.attendees })
-  notices.tell_guests(edit tx, id, closing, :booked)
+  notices.tell_guests(edit db, edit tx, id, closing, :booked)
 }
 
 // Fails, and says why, if the poll can't close on this time.

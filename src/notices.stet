@@ -8,6 +8,7 @@ import server/jobs
 import server/mail
 import ./account
 import ./account_mail
+import ./allowance { Allowance }
 import ./meeting { Meeting }
 import ./poll { Poll, Status }
 import ./state { database, State }
@@ -35,20 +36,34 @@ Notices is jobs.Queue {
   Value = Notice
 }
 
-pub fn tell(edit tx: Tx, poll_id: Str, person_id: Str, news: News, freed_start: Moment? = none) {
-  if person_id != tx.user_id {
-    Notices {}.add(edit tx, poll_id, Notice { poll_id, person_id, news, freed_start })
+pub fn tell(
+  edit db: State,
+  edit tx: Tx,
+  poll_id: Str,
+  person_id: Str,
+  news: News,
+  freed_start: Moment? = none,
+) {
+  if person_id == tx.user_id { return }
+
+  // Closing and canceling are never refused. Each can only follow a request, and only once.
+  if news.status == :open {
+    var left = db.allowances.get(tx.user_id) else Allowance(tx.now)
+    left.spend_on(person_id, tx.now)
+    db.allowances.put(tx.user_id, left)
   }
+
+  Notices {}.add(edit tx, poll_id, Notice { poll_id, person_id, news, freed_start })
 }
 
-pub fn tell_guests(edit tx: Tx, poll_id: Str, about: Poll, news: News) {
-  for person_id, _ in about.guests { tell(edit tx, poll_id, person_id, news) }
+pub fn tell_guests(edit db: State, edit tx: Tx, poll_id: Str, about: Poll, news: News) {
+  for person_id, _ in about.guests { tell(edit db, edit tx, poll_id, person_id, news) }
 }
 
-pub fn tell_of_canceling(edit tx: Tx, poll_id: Str, about: Poll, booked: Meeting?) {
+pub fn tell_of_canceling(edit db: State, edit tx: Tx, poll_id: Str, about: Poll, booked: Meeting?) {
   for person_id, _ in about.guests {
     freed_start = if booked?.attendees.has(person_id) == true { booked?.start } else { none }
-    tell(edit tx, poll_id, person_id, :canceled, freed_start)
+    tell(edit db, edit tx, poll_id, person_id, :canceled, freed_start)
   }
 }
 

@@ -114,6 +114,23 @@ test "they hear of it exactly if they're no longer booked, and the subject only 
 
 // ## Floods
 
+test "an organizer who has asked all that they may can still close and cancel" with scenarios {
+  play(() => {
+    (ann, bo, noon) = (member("ann"), member("bo"), march(2, 12))
+    id = ann.agreed_poll("Budget", [noon], [copy bo])
+    for _ in 0..99 {
+      for step in [Step.cancel, :reopen] { step.attempt(ann, bo, id) }
+    }
+
+    ann.close(id, noon)
+    ann.cancel(id)
+    expect ann.client.send(Server.canceling.reopen(id)) fails e and e.message.contains("tomorrow")
+    _ = member("cy").start_poll("Hiring", [noon], required: [bo])
+    wait(15h)
+    ann.client.send(Server.canceling.reopen(id))
+  })
+}
+
 const rounds: List<List<Step>> = [
   [:remove_bo, :invite_bo],
   [:add_time, :remove_time],

@@ -27,7 +27,7 @@ export mutation add_time(user: User, edit db: State, edit tx: Tx, id: Text, star
   changed = db.poll_for(user.id, id)
   for person_id, _ in changed.guests {
     if changed.times_awaiting(person_id, tx.now) == 1 {
-      notices.tell(edit tx, id, person_id, :more_times)
+      notices.tell(edit db, edit tx, id, person_id, :more_times)
     }
   }
 }
@@ -39,7 +39,7 @@ export mutation remove_time(user: User, edit db: State, id: Text, start: Moment)
 export mutation invite(user: User, edit db: State, edit tx: Tx, id: Text, invitee: Invitee) {
   change_poll(edit db, user, id, it => it.invite(invitee.user_id, invitee.is_required))
   polls.check_can_be_invited(tx, invitee.user_id)
-  notices.tell(edit tx, id, invitee.user_id, :invited)
+  notices.tell(edit db, edit tx, id, invitee.user_id, :invited)
 }
 
 export mutation set_required(user: User, edit db: State, id: Text, invitee: Invitee) {

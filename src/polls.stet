@@ -40,7 +40,7 @@ export mutation create(user: User, edit db: State, edit tx: Tx, proposal: Propos
   }
 
   id = tx.new_id()
-  notices.tell_guests(edit tx, id, new_poll, :invited)
+  notices.tell_guests(edit db, edit tx, id, new_poll, :invited)
   db.add_poll(id, new_poll)
   db.put_topic(id, proposal.details.topic())
   id

@@ -11,6 +11,7 @@ import server/saved_state
 import server/store
 import ../share/schedule { Answer, Span, max_minutes }
 import ../share/turnout { Reply, Turnout, accepts }
+import ./allowance { Allowance }
 import ./losses { Viewpoint }
 import ./meeting { Meeting, MeetingIndexes }
 import ./names { is_someone_elses }
@@ -32,6 +33,7 @@ pub type State {
   topics: store.Table<Text, Private<Topic>> = store.Table(),
   // By the poll's id.
   meetings: store.Table<Text, Meeting, store.InMemory, MeetingIndexes> = store.Table(),
+  pub allowances: store.Table<Text, Allowance> = store.Table(),  // by the organizer's id
 }
 
 pub State is store.Tables
@@ -58,7 +60,7 @@ pub State is saved_state.Stored {
   // nothing is saved.
   fn rules(before: State, after: State, edit tx: saved_state.Tx) {
     // A new table won't compile until it's listed here. Give it a rule, or write `name: _`.
-    State { names, polls: _, topics: _, meetings: _ } = after
+    State { names, polls: _, topics: _, meetings: _, allowances: _ } = after
 
     only_own_name = names.all_changes(before.names, (member_id, _, _) => member_id == tx.user_id)
     tx.guard_rule(

@@ -83,6 +83,14 @@ test "a guest in another time zone reads their own hours, and declines them all 
   })
 }
 
+test "a guest is shown the year of a time that isn't in this one" {
+  play(() => {
+    (ann, bo) = (member("Ann"), member("Bo"))
+    id = ann.start_poll("Budget", [march(2, 12), march(2 + 366, 12)], required: [copy bo])
+    expect bo.open_poll(id).texts(css(".time .date-tile")) == ["Tue Mar 2", "Thu Mar 2 2028"]
+  })
+}
+
 test "someone who follows a link to a poll that they aren't in learns nothing" {
   play(() => {
     week = busy_week()

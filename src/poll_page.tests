@@ -91,6 +91,22 @@ test "a guest is shown the year of a time that isn't in this one" {
   })
 }
 
+test "every screen gives that year with the day, by the reader's own calendar" {
+  play(() => {
+    (ann, bo, new_years_eve) = (member("Ann"), member("Bo"), march(306, 20))
+    id = ann.agreed_poll("Budget", [new_years_eve], [copy bo])
+    ann.close(ann.agreed_poll("Review", [new_years_eve + 1h], [bo]), new_years_eve + 1h)
+    tab = ann.open_in_zone(each("/", "/polls/{id}", "/polls/{id}/edit"), "Pacific/Auckland")
+    if tab.count(css(".ranked button")) > 0 and each(false, true) {
+      tab.click(css(".ranked button"))
+    }
+
+    screen = tab.screen()
+    after_days = screen.split_text("Jan 1").list()[1..]
+    expect not after_days.is_empty() and after_days.all(it => it.first_bytes(8).contains("2028"))
+  })
+}
+
 test "someone who follows a link to a poll that they aren't in learns nothing" {
   play(() => {
     week = busy_week()

@@ -42,6 +42,7 @@ Meetings:
 ## Other rules
 - A poll has up to 30 times and 50 people. Its meeting lasts from 5 minutes to 12 hours, and that
   can't be changed later. Times start on a whole minute, within the next five years.
+- A day is shown with its year unless that's the current one.
 - Someone can organize up to 50 open polls at once.
 - In one day (UTC), an organizer can send 100 invitations to one person, and 5,000 in all. A mail about
   new times or a reopened poll counts as one. Closing and canceling are never refused for that.

@@ -1,10 +1,16 @@
 // Days and times, in the reader's own language and time zone.
 import locale
+import time
 import ../../share/schedule { Span }
 
-// As in "Tue, Mar 2".
+var this_year = year_of(Clock.now())
+
+fn year_of(at: Moment) -> Int { (locale.local_date(at) else time.date(at)).year }
+
+// As in "Tue, Mar 2", or in another year "Thu, Mar 2, 2028".
 pub fn day(at: Moment) -> Text {
-  "{locale.moment_date(at, :short_weekday)}, {locale.moment_date(at, :month_and_day)}"
+  date = locale.moment_date(at, if year_of(at) == @this_year { :month_and_day } else { :medium })
+  "{locale.moment_date(at, :short_weekday)}, {date}"
 }
 
 // As in "2:00 PM – 3:00 PM".
@@ -35,5 +41,6 @@ pub view DateTile(at: Moment) {
   <span class="date-tile" data-tip={locale.moment_date(at, :full)}>
     <span>"{locale.moment_date(at, :short_weekday)} "</span>
     <b>{locale.moment_date(at, :month_and_day)}</b>
+    if year_of(at) != @this_year { <span>" {year_of(at)}"</span> }
   </span>
 }

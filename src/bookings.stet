@@ -41,21 +41,7 @@ pub fn State.book(edit self, id: Str, take booked: Meeting) {
 }
 
 pub fn State.cancel(edit self, id: Str) {
-  // An answer stays suspended exactly if some other meeting was suspending it.
-  claim every asking: Poll {
-    every person_id: Text {
-      every start: Moment {
-        @is_suspended(asking, person_id, start) == any other_id: Text {
-          other_id != id and (old self).suspends(other_id, asking, person_id, start)
-        }
-      }
-    }
-  }
-
-  // What people said is untouched, in every poll.
-  claim every poll_id: Text {
-    identical(@polls.row(poll_id)?.guests, (old @polls).row(poll_id)?.guests)
-  }
+  claim @has_canceled_just(old self, id)
 
   _ = @polls.update(id, it => it.status = :canceled)
   @meetings.remove(id)
@@ -129,4 +115,23 @@ pub spec fn State.has_booked_all_who_could_come(
     and every person_id: Text {
       booked.attendees.has(person_id) == before.could_come(asked, person_id, start, blank: :no)
     }
+}
+
+pub spec fn State.has_canceled_just(self, before: State, id: Str) -> Bool {
+  // An answer stays suspended exactly if some other meeting was suspending it.
+  restores_the_right_ones = every asking: Poll {
+    every person_id: Text {
+      every start: Moment {
+        @is_suspended(asking, person_id, start) == any other_id: Text {
+          other_id != id and before.suspends(other_id, asking, person_id, start)
+        }
+      }
+    }
+  }
+
+  keeps_what_was_said = every poll_id: Text {
+    identical(@polls.row(poll_id)?.guests, before.polls.row(poll_id)?.guests)
+  }
+
+  restores_the_right_ones and keeps_what_was_said
 }

@@ -16,6 +16,8 @@ pub fn stage_of(db: State, user_id: Str, poll_id: Str) -> Stage {
 }
 
 export mutation cancel(user: User, edit db: State, edit tx: Tx, seen: Seen<Stage>) {
+  claim if succeeds { db.has_canceled_just(old db, seen.value.poll_id) }
+
   id = seen.value.poll_id
   saved = db.organized_poll(user.id, id)
   if saved.status == :canceled { fail calls.invalid("This has already been canceled.") }

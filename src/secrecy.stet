@@ -3,6 +3,7 @@
 import calls
 import error
 import server/backend { User }
+import ../share/schedule { Answer }
 import ./losses { Reservation, Viewpoint }
 import ./poll { Poll }
 import ./poll_page { PollPage }
@@ -143,6 +144,15 @@ proof fn own_polls_lose_alike(
     every person_id: Text {
       a.seems_busy(user_id, other, person_id, start)
         == b.seems_busy(user_id, other, person_id, start)
+    }
+  }
+
+  (first, second) = (a.seen_by(user_id, now), b.seen_by(user_id, now))
+  prove every start in other.starts {
+    every blank: Answer {
+      first.is_closable(other, start, blank) == second.is_closable(other, start, blank)
+        and first.stays_closable(other, start, blank, taken)
+          == second.stays_closable(other, start, blank, taken)
     }
   }
 }

@@ -1,5 +1,5 @@
 import test_tabs
-import server/scenarios
+import server/scenarios { wait }
 import ./helpers { invite_by_name, march, member }
 import ./main { play }
 import ./office { busy_week }
@@ -104,5 +104,21 @@ test "the organizer edits a poll, and is asked before answers are thrown away" w
       == ["Cy true", "Bo true", "Ann false"]
     expect saved.times.map(it => it.plan.start) == [march(2, 14, 30), march(5, 16)]
     expect not week.bo.client.open_tab("/polls/{week.hiring}/edit").is_visible("Save details")
+  })
+}
+
+test "a time that's typed while the last one is being saved can be added too" with test_tabs {
+  play(() => {
+    ann = member("Ann")
+    id = ann.start_poll("Budget", [march(2, 12)], required: [member("Bo")])
+    tab = ann.client.open_tab("/polls/{id}/edit")
+    tab.type("Or type a time", "2027-03-03T12:00")
+    tab.set_network(:late_request(3s))
+    tab.press_in("Or type a time", "enter")
+    tab.type("Or type a time", "2027-03-04T12:00")
+    wait(45s)
+    tab.click("Add time")
+    wait(45s)
+    expect ann.page(id).times.map(it => it.plan.start) == [2, 3, 4].map(day => march(day, 12))
   })
 }

@@ -132,3 +132,17 @@ test "what's missing from a poll is explained, and what was chosen stays" with t
     expect tab.value("Subject") == "Budget" and tab.texts(css(".name")) == ["Ann (you)", "Bo"]
   })
 }
+
+test "a poll isn't sent without a time that has been typed but not added" with test_tabs {
+  play(() => {
+    (tab, _) = (member("Ann").client.open_tab("/new"), member("Bo"))
+    tab.type("Subject", "Budget")
+    invite_by_name(tab, "bo")
+    tab.click("Propose Tue, Mar 2 at 9:30 AM")
+    tab.type("Or type a time", "2027-03-10T14:00")
+    tab.click("Send poll")
+    expect tab.is_visible("Add the time that you've typed, or clear it.")
+    for label in ["Add time", "Send poll"] { tab.click(label) }
+    expect tab.texts(css(".time .date-tile")) == ["Tue Mar 2", "Wed Mar 10"]
+  })
+}

@@ -113,8 +113,8 @@ test "a time that's typed while the last one is being saved can be added too" wi
     id = ann.start_poll("Budget", [march(2, 12)], required: [member("Bo")])
     tab = ann.client.open_tab("/polls/{id}/edit")
     tab.type("Or type a time", "2027-03-03T12:00")
-    tab.set_network(:late_request(3s))
-    tab.press_in("Or type a time", "enter")
+    tab.set_network(each(:ok, :late_request(3s), :lost_request(1), :lost_reply(1)))
+    if each(false, true) { tab.click("Add time") } else { tab.press_in("Or type a time", "enter") }
     tab.type("Or type a time", "2027-03-04T12:00")
     wait(45s)
     tab.click("Add time")

@@ -84,6 +84,8 @@ view GuestEditor(poll: PollPage) {
 }
 
 view TimeEditor(poll: PollPage, commitments: [Commitment]) {
+  var typed: Moment? = none
+
   fn remove(start: Moment) {
     replies = poll.times.filter(it => it.plan.start == start).flat_map(it => it.turnout.replies)
     is_answered = replies.any(it => it.person_id != poll.my_id and it.answer is not none)
@@ -100,6 +102,7 @@ view TimeEditor(poll: PollPage, commitments: [Commitment]) {
       starts={poll.times.map(it => it.plan.start)}
       minutes={poll.minutes}
       commitments={commitments}
+      typed={edit @typed}
       on.add={await Server.organizing.add_time(poll.id, value)}
       on.remove={await remove(value)}
     />

@@ -1,4 +1,5 @@
 // Starting a poll.
+import calls
 import editing { Draft }
 import router
 import widgets/toasts
@@ -26,6 +27,7 @@ view NewPollScreen() at "/new" in Shell {
   var minutes: Minutes = 60
   var guests: List<ShownGuest> = [ShownGuest { id: my_row, name: @my_name, is_required: true }]
   var starts: List<Moment> = []
+  var typed_time: Moment? = none
 
   // A reload brings back what was typed, but not what was picked.
   task guard_choices {
@@ -43,6 +45,10 @@ view NewPollScreen() at "/new" in Shell {
   }
 
   fn send(details: Details) {
+    if @typed_time is not none {
+      fail calls.invalid("Add the time that you've typed, or clear it.")
+    }
+
     invitees = @guests.filter(it => it.id != my_row)
     proposal = Proposal {
       details,
@@ -84,6 +90,7 @@ view NewPollScreen() at "/new" in Shell {
         starts={@starts}
         minutes={@minutes}
         commitments={@commitments}
+        typed={edit @typed_time}
         on.add={propose(value)}
         on.remove={@starts.retain(it => it != value)}
       />

@@ -11,6 +11,7 @@ pub view TimePicker(
   starts: [Moment],
   minutes: Minutes,
   commitments: [Commitment],
+  edit typed: Moment?,  // what's in the field, and hasn't been added yet
   on.add: Moment,
   on.remove: Moment,
 ) {
@@ -49,7 +50,7 @@ pub view TimePicker(
       }
     }
   </WeekGrid>
-  <ExactTime on.add={await on.add(value)}/>
+  <ExactTime typed={edit @typed} on.add={await on.add(value)}/>
   <ul class="chosen" aria-label="Proposed times">
     for start in starts.sorted() {
       <li>
@@ -67,12 +68,11 @@ pub view TimePicker(
   </ul>
 }
 
-view ExactTime(on.add: Moment) {
-  var typed: Moment? = none
-
+view ExactTime(edit typed: Moment?, on.add: Moment) {
   fn add() {
-    await on.add(@typed else return)
-    @typed = none
+    start = @typed else return
+    await on.add(start)
+    if @typed == start { @typed = none }
   }
 
   <div class="exact">

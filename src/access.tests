@@ -1,7 +1,7 @@
 import server/access_test { Customer }
-import server/scenarios { anonymous }
+import server/scenarios { anonymous, checkpoint }
 import server/two_worlds
-import ./account { joined, signed_in }
+import ./account { joined, mailed_code, signed_in }
 import ./answers
 import ./canceling
 import ./helpers { Member, march, member, proposal_for }
@@ -10,6 +10,7 @@ import ./organizing
 import ./overview
 import ./people { invited }
 import ./polls { Invitee }
+import ./reset
 
 // This fails if a user can see or change what's another's, or use what's only for staff. It finds
 // each export by itself.
@@ -106,6 +107,10 @@ fn organize(outsider: Member, guest: Member, latecomer: Member) {
     outsider.cancel(id)
     outsider.client.send(call)
   }
+
+  since = checkpoint()
+  outsider.client.send(Server.reset.send_link("di@example.com"))
+  outsider.client.send(Server.reset.set_password(mailed_code("di", since), "a-password"))
 }
 
 // List what a lower role may use after `except`, so that a route that's added later is refused too.

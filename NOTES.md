@@ -1,6 +1,18 @@
 # Notes
 
 ## Open questions
+The first two are places where the brief's promises conflict, so settle them before a release.
+- **How much may a clash give away?** The brief asks for suspended answers and for warnings, and both
+  depend on hidden polls. If your colleagues accept a time of yours, you can see which of them a hidden
+  meeting books then. With a poll for each, you can see which of them a hidden poll needs for its last
+  time. That can be its whole guest list, though never its subject. It would leak less to warn only of
+  the reader's own polls, and show a suspended answer as a no. Just inviting someone changes no reply,
+  but a reply is slightly slower if they have a hidden poll at those hours, which thousands of timed
+  requests can detect.
+- **May a warning be missing, to keep a meeting hidden?** Say that another poll needs Bo at noon or at
+  three, he hasn't answered, and a meeting that you can't see has him at three. You get no warning as
+  you book him at noon, though he sees one. A warning can be needless for the same reason. The
+  alternative is exact warnings, from which anyone could work out who is in any meeting.
 - **May a poll close while a required person hasn't answered?** The brief only rules out a time that
   they refused or have booked. We wait for their answer too, since otherwise anyone could fill a
   stranger's calendar. An organizer who can't wait can make that person optional.
@@ -9,13 +21,15 @@
 - **Is a time "workable" before everyone has answered?** We say that it is until it passes, or a
   required person refuses it or is booked then, or nobody is left who could come. There's a second,
   milder warning for taking a poll's last time that it could already close on.
-- **How much may a clash give away?** The brief asks for suspended answers and for warnings, and both
-  depend on hidden polls. A suspended answer tells a poll that this person is booked then, and a
-  warning tells it that some other poll needs one of the people who accepted that time. Neither says
-  which poll, but if several people accept your time, you may guess from these who is in a meeting or
-  a poll together. We draw the line at accepting, so just inviting someone tells you nothing about
-  them. The price is that a warning can be missing or needless, when the other poll waits for someone
-  whose meeting is hidden from the reader.
+- **What should disabling an account undo?** Nothing, today. Their yes still counts, so a poll can
+  close on a required person who has left. Nobody can cancel a meeting that they organized, so its
+  people stay booked. Disabling could instead cancel their polls and blank their answers.
+- **Should anyone be able to join, and invite anyone?** They can, and a guest can't leave a poll. A
+  stranger can pose as a colleague by a similar name, such as one with a Cyrillic A, or add 100 polls
+  a day to someone's archive, where they stay. Many accounts together can make a guest's screens
+  slow. For a public address, turn off joining in share/joining.stet, or ask for a way to block people.
+- **Should guests hear of changes?** An organizer can change a booked meeting's subject or place, or
+  make someone who refused optional and close without them. Neither change is mailed.
 
 ## Rules that always hold
 Who may see and do what:

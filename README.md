@@ -20,7 +20,7 @@ The proofs take the word of Stet's store for what it saves and finds, and of its
 - Only its organizer changes a poll's details, guests or times, or closes or cancels it.
 - Nobody answers for anyone else. Someone else's answer is only removed along with its time, its guest or its poll.
 
-**Of closing and canceling** (src/closing.stet and src/bookings.stet):
+**Of closing and canceling** (src/closing.stet, src/canceling.stet and src/bookings.stet):
 - Closing books exactly the guests, required or optional, who accepted that time and are still free. Its check of the time passes exactly when an open poll offers it, it's still to come, and those guests include somebody, and everyone required.
 - After a meeting is canceled, an answer is still suspended exactly if another meeting was suspending it, and nothing that anyone said has changed.
 
@@ -42,11 +42,15 @@ So a suspended answer and an unnamed warning do depend on hidden polls, as the b
 - The proofs about mutations don't cover rows that another release saved. When a new release starts, it checks that just the closed polls have meetings, that each meeting agrees with its poll, and that nobody is booked twice.
 
 ## What's only tested
-- That nothing else in a reply gives away the subject or guest list of someone else's poll, such as the order of the warnings, a count on the first screen or a mutation's refusal. Scenes are played twice, with different subjects, guests or people booked, and outsiders' replies are compared. Nothing checks how long a reply takes.
+- That nothing else in a reply gives away the subject or guest list of someone else's poll, such as the order of the warnings, a count on the first screen or a mutation's refusal. Scenes are played twice, with different subjects, guests or people booked, and outsiders' replies are compared. How long a reply takes does depend on hidden polls.
 - That the other exports, and any that are added later, read the store as their real caller.
 - That a valid request to close or cancel goes through from end to end, and that closing is refused if its warnings have changed.
-- The rest of the ranking's order.
-- Races, crashes, lost replies, screens that are out of date, mail, and the largest polls (test/largest.py).
+- The rest of the ranking's order, and that a poll's page and the first screen get the ranked times.
+- That the first screen, the calendar and the archive leave nothing out.
+- That a poll keeps its organizer, its subject and at least one time.
+- Which names count as the same, and finding people by name.
+- Races, crashes, lost replies, screens that are out of date, and mail and its daily limit.
+- That the largest polls and the longest search are answered in time (test/largest.py).
 - What the page shows.
 
 ## Reading the code

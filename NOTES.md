@@ -1,40 +1,10 @@
 # Notes
 
-## Open questions
-The first two are places where the brief's promises conflict, so settle them before a release.
-- **How much may a clash give away?** The brief asks for suspended answers and for warnings, and both
-  depend on hidden polls. If your colleagues accept a time of yours, you can see which of them a hidden
-  meeting books then. With a poll for each, you can see which of them a hidden poll needs for its last
-  time. That can be its whole guest list, though never its subject. It would leak less to warn only of
-  the reader's own polls, and show a suspended answer as a no. Just inviting someone changes no reply,
-  but a reply is slightly slower if they have a hidden poll at those hours, which thousands of timed
-  requests can detect.
-- **May a warning be missing, to keep a meeting hidden?** Say that another poll needs Bo at noon or at
-  three, he hasn't answered, and a meeting that you can't see has him at three. You get no warning as
-  you book him at noon, though he sees one. A warning can be needless for the same reason. The
-  alternative is exact warnings, from which anyone could work out who is in any meeting.
-- **May a poll close while a required person hasn't answered?** The brief only rules out a time that
-  they refused or have booked. We wait for their answer too, since otherwise anyone could fill a
-  stranger's calendar. An organizer who can't wait can make that person optional.
-- **Who are "those people" whom closing books?** We book everyone, required or optional, whose yes or
-  "if necessary" for that time still stands. They can't drop out while the meeting stands.
-- **Is a time "workable" before everyone has answered?** We say that it is until it passes, or a
-  required person refuses it or is booked then, or nobody is left who could come. There's a second,
-  milder warning for taking a poll's last time that it could already close on.
-- **What should disabling an account undo?** Nothing, today. Their yes still counts, so a poll can
-  close on a required person who has left. Nobody can cancel a meeting that they organized, so its
-  people stay booked. Disabling could instead cancel their polls and blank their answers.
-- **Should anyone be able to join, and invite anyone?** They can, and a guest can't leave a poll. A
-  stranger can pose as a colleague by a similar name, such as one with a Cyrillic A, or add 100 polls
-  a day to someone's archive, where they stay. Many accounts together can make a guest's screens
-  slow. For a public address, turn off joining in share/joining.stet, or ask for a way to block people.
-- **Should guests hear of changes?** An organizer can change a booked meeting's subject or place, or
-  make someone who refused optional and close without them. Neither change is mailed.
-
 ## Rules that always hold
 Who may see and do what:
 - A visitor can only join, sign in or reset a password.
-- Anyone who is signed in can look people up by name, and start a poll. They're then its organizer.
+- Anyone who is signed in can look people up by name, start a poll, and invite anyone to it. They're
+  then its organizer.
 - A poll's guests, who include its organizer, see its subject and guest list, and while it's open, its
   times and everyone's answers.
 - Nobody sees the subject or guest list of a poll they aren't part of. That goes for staff and admins
@@ -62,11 +32,20 @@ Meetings:
   new times or a reopened poll counts as one. Closing and canceling are never refused for that.
 - Proposing a time is the organizer's own yes to it, unless they've made themselves optional.
 - An answer can be changed until the poll closes or that time begins, but it can't be left blank again.
+- A poll waits for every required person's answer. An organizer who can't wait can make them optional.
+- Closing books everyone, required or optional, whose yes or "if necessary" for that time still stands.
+  They can't drop out while the meeting stands, and a guest can't leave a poll.
+- A time is workable before everyone has answered: until it passes, or a required person refuses it or
+  is booked then, or nobody is left who could come. There's a second, milder warning for taking a
+  poll's last time that it could already close on.
 - Back-to-back meetings don't clash.
 - A yes that's given while its owner is booked is kept, and is suspended from the start.
 - A poll only shows others that someone is booked at times that they've accepted in it. Until they
   answer, the time shows as waiting for them. Warnings already count them as booked, but only for a
   reader who is part of that meeting's poll, so two guests may see different warnings.
+- Accepting a time tells that poll's guests whether you're booked or needed elsewhere then, as a shared
+  calendar would. A reply may also be slightly slower if an invitee has a hidden poll at those hours.
+- A warning may be missing or needless, where an exact one would give away a hidden meeting.
 - An open poll can be canceled too. A meeting can be canceled until it's over.
 - A canceled poll can be reopened with its answers, or deleted for everyone.
 - A warning never stops an organizer, but closing is refused once if the warnings or the people who
@@ -80,12 +59,14 @@ Meetings:
 - Nobody can take a name that someone else has, even with other capitals or spacing, since guests are
   picked by name. A name can't have a character that doesn't show, which rules out some emoji.
 - Looking someone up gives up to 60 people. Whoever has just the name that was typed is first.
+- Disabling an account cancels nothing and erases nothing.
 - A disabled account can't be invited to a poll, but stays in those that it's already in. So does one
   whose invitation is withdrawn, as "(deleted account)".
 - A poll moves to someone's archive when it's canceled, its meeting is over or doesn't include them,
   or all of its times have passed. In that last case its organizer still sees it, and can add more.
 - Guests are mailed when they're invited, when a poll is booked, canceled or reopened, and when a time
   is added after they'd answered all the rest. A mail links to the poll, and doesn't give its times.
+- Being made required or optional isn't mailed.
 - A mail that's out of date before it can be sent is dropped, except that someone who was booked hears
   that their meeting was canceled, unless it has been booked again. If by then the poll has been
   reopened or deleted, or they've been removed, that mail gives only the meeting's time, in UTC.

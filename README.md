@@ -7,7 +7,12 @@ Meeting polls that know about each other. An organizer proposes times and marks 
     stet prove
     stet release        # writes the server, with the page in it, to out/
 
-Anyone can join, unless share/joining.stet says otherwise, and members can see each other's names and invite each other to polls. Staff invite and disable members. Admins give roles, and can demote or disable each other. NOTES.md has the rules, and the questions that the brief left open.
+Anyone can join, unless share/joining.stet says otherwise, and members can see each other's names and invite each other to polls. Staff invite and disable members. Admins give roles, and can demote or disable each other. NOTES.md has the rules.
+
+## Two limits
+Nobody is shown the subject, place or guest list of a poll they aren't part of. But polls affect each other, so:
+- **Accepting a time tells that poll's guests whether you're booked or needed elsewhere then,** as a shared calendar would. Someone whose colleagues all accept a time can work out which of them are in a hidden meeting, though never what it's about. The server also answers slightly more slowly if someone you've invited has a hidden poll at those hours, which thousands of timed requests can detect.
+- **A warning may be missing or needless, to keep a meeting hidden.** Say that another poll needs Bo at noon or at three, he hasn't answered it, and a meeting that you can't see has him at three. You get no warning as you book him at noon, though that takes the other poll's last time.
 
 ## What's proved
 The proofs take the word of Stet's store for what it saves and finds, and of its sign-in for who is calling. They say nothing of a call that panics.
@@ -35,7 +40,7 @@ The proofs take the word of Stet's store for what it saves and finds, and of its
 - Whoever is in other people's polls and meetings, as long as the same answers are suspended in the reader's own, a poll's page has the same guests, answers, verdicts, booking and linked warnings.
 - A warning about a hidden poll only comes if one of its guests has accepted that time in the reader's poll.
 
-So a suspended answer and an unnamed warning do depend on hidden polls, as the brief requires. NOTES.md says what they give away.
+So a suspended answer and an unnamed warning do depend on hidden polls, as the brief requires. "Two limits", above, says what they give away.
 
 ## What's checked at run time
 - Only staff set someone else's name, and nobody gets a name that someone else has.
@@ -63,6 +68,8 @@ The page uses Stet's look, data table, combobox, dialog, toasts, tooltips, avata
 
 ## Putting it online
 Stet's pages are experimental, and `stet doc KNOWN.pages` lists their known bugs.
+
+**At a public address, turn joining off:** set `anyone_may_join` to false in share/joining.stet, and have staff invite people. Otherwise any stranger can join, read every member's name, and invite them to polls, which mails them and which they can't leave. A stranger can also pose as a colleague by a similar name, such as one with a Cyrillic A, and be invited in their place. The daily limit on mail is for each account, so many accounts together can flood someone's mailbox and archive, and make their screens slow.
 
 For a hosting service, run `stet release --verify --target x86_64-linux-gnu` and then `stet deploy docker`, which adds a Dockerfile and out/backup. Ship everything in out/, and give it these settings. `stet doc DEPLOY BACKUPS` has the rest.
 - HOST=0.0.0.0 serves other machines, and PORT is 8080 by default. HOSTS lists the names that people call it by, separated by commas, such as notes.example.com or a router's nas.lan or nas.fritz.box. The server refuses any other, apart from an address or a local name such as localhost.

@@ -143,3 +143,23 @@ test "a poll in which nobody is required still needs someone to come" {
     expect ann.page(id).booking?.attendees == some([bo.id])
   })
 }
+
+// ## Guests who have left
+
+const remove_bo = "Bo's account is disabled. Remove them from the poll to book this time."
+
+test "a poll doesn't close on someone who is disabled, until they're enabled again" {
+  play(() => {
+    (ann, bo, monday) = (member("Ann"), member("Bo"), march(8, 10))
+    id = ann.agreed_poll("Budget", [monday], [copy bo])
+    as_loaded_before = Server.closing.close(Seen.of(ann.time(id, monday).plan))
+    bo.set_disabled(true)
+    expect ann.close(id, monday) fails e and e.message == remove_bo
+    expect ann.client.send(as_loaded_before) fails e and e.message == remove_bo
+    expect ann.replies(id, monday) == "agreed: yes, yes"
+
+    bo.set_disabled(false)
+    ann.client.send(as_loaded_before)
+    expect ann.page(id).booking?.attendees == some([ann.id, bo.id])
+  })
+}

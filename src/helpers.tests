@@ -27,6 +27,10 @@ pub fn member(name: Str) -> Member {
   Member { id: id_of(signed_in("admin"), name), client }
 }
 
+pub fn Member.set_disabled(self, is_disabled: Bool) {
+  signed_in("admin").send(Server.people.set_disabled(@id, is_disabled))
+}
+
 // A poll for an hour's meeting, which the organizer has to attend.
 pub fn proposal_for(
   subject: Str,

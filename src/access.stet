@@ -21,6 +21,10 @@ pub fn State.polls_of(self, user_id: Str) -> List<(Text, Poll)> {
   @polls.all_with_key(it => it.guest, user_id).reversed().to_list()
 }
 
+pub fn is_disabled(accounts: Members, person_id: Str) -> Bool {
+  accounts.get(person_id)?.disabled == true
+}
+
 pub fn State.organized_poll(self, user_id: Str, id: Str) -> Poll {
   claim if succeeds {
     @shows(user_id, id, result) and result.organizer_id == user_id

@@ -73,6 +73,14 @@ fn is_agreed(asked: Poll, booked: Meeting) -> Bool {
     and booked.attendees.all(it => asked.answer_of(it, booked.start) is some(:yes | :if_necessary))
 }
 
+// A meeting that's already booked stays as it is when one of its people is disabled.
+fn no_disabled_account_is_booked(before: State, after: State, accounts: Members) -> Bool {
+  after.meetings.all_changes(before.meetings, (_, _, new_meeting) => {
+    booked = new_meeting else return true
+    booked.attendees.all(it => not is_disabled(accounts, it))
+  })
+}
+
 // This can be broken from either side, so it looks at the changes to both tables.
 fn meetings_stay_agreed(before: State, after: State) -> Bool {
   after.polls.all_changes(before.polls, (id, _, new_poll) => {

@@ -5,7 +5,7 @@ part bookings
 part rules
 
 import calls
-import server/members
+import server/members { Members }
 import server/private_rows { Private }
 import server/saved_state
 import server/store
@@ -107,6 +107,12 @@ pub State is saved_state.Stored {
       meetings_are_agreed(before, after, tx.now),
     )
     proved require kept_closing
+
+    kept_leavers_out = tx.keeps_rule(
+      "nobody gets booked while their account is disabled",
+      no_disabled_account_is_booked(before, after, tx.members),
+    )
+    proved require kept_leavers_out
 
     // A rule only looks at the rows that changed, so this would notice one that overlooks a row.
     if not tx.skips_proof {

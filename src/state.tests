@@ -206,3 +206,30 @@ test "nobody is booked twice at once, or for a time that has begun" {
   saved_state.run_rules(before, after, edit tx)
   expect (tx.broken_rule is none) == (other_start == noon + 60m and now < noon)
 }
+
+// ## Disabled accounts
+
+// Returns the new account's id.
+fn add_account(edit tx: saved_state.Tx, has_left: Bool) -> Text {
+  added = members.add_account(edit tx, "di@example.com", members.no_password(), database)
+  if has_left {
+    members.disable(edit tx, added.id, members.allowed_by_app(), database)
+  }
+
+  added.id
+}
+
+test "nobody gets booked while their account is disabled, even if they're optional" {
+  (has_left, is_booked) = (each(false, true), each(false, true))
+  var tx = saved_state.fake_tx("ann", Moment.epoch()), before = State {}, asked = anns_poll()
+  di = add_account(edit tx, has_left)
+  asked.invite(di, is_required: false)
+  asked.answer(di, noon, :yes, tx.now)
+  before.add_poll("1", asked)
+
+  var after = copy before, attendees: List<Text> = ["ann", "bo"]
+  if is_booked { attendees.push(di) }
+  after.book("1", Meeting { start: noon, minutes: 60, attendees })
+  saved_state.run_rules(before, after, edit tx)
+  expect (tx.broken_rule is not none) == (has_left and is_booked)
+}

@@ -15,6 +15,7 @@ Who may see and do what:
 
 Meetings:
 - A poll never closes on a time that a required person refused, hasn't answered or has since booked.
+- Closing never books someone whose account is disabled.
 - A poll only closes on one of its own times, and never on one that has already begun.
 - Nobody is booked for a time that they didn't accept. While a meeting stands, everyone in it is still
   a guest who accepts its time, and everyone who is required is in it.
@@ -59,7 +60,10 @@ Meetings:
 - Nobody can take a name that someone else has, even with other capitals or spacing, since guests are
   picked by name. A name can't have a character that doesn't show, which rules out some emoji.
 - Looking someone up gives up to 60 people. Whoever has just the name that was typed is first.
-- Disabling an account cancels nothing and erases nothing.
+- Disabling an account cancels nothing and erases nothing. Answers, verdicts, ranking, warnings and
+  booked meetings stay as they are.
+- Closing is refused if it would book a disabled guest, required or optional. The refusal names the
+  first, and says to remove them. A time that couldn't be booked anyway is refused for that reason.
 - A disabled account can't be invited to a poll, but stays in those that it's already in. So does one
   whose invitation is withdrawn, as "(deleted account)".
 - A poll moves to someone's archive when it's canceled, its meeting is over or doesn't include them,

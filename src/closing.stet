@@ -1,13 +1,15 @@
 // Closing a poll, which books its meeting.
 import calls { Seen }
 import server/backend { Tx, User }
+import server/members { Members }
+import ../share/refusals
 import ../share/turnout { Turnout }
 import ./account
 import ./meeting { Meeting }
 import ./notices
 import ./poll { Poll }
 import ./rivals { Rival, Warning }
-import ./state { State }
+import ./state { State, is_disabled }
 
 // What closing on one time would do. The organizer sends back the one that they saw, so they can't
 // miss a new warning, or that someone has dropped out.
@@ -33,7 +35,7 @@ export mutation close(user: User, edit db: State, edit tx: Tx, seen: Seen<Plan>)
 
   Plan { poll_id: id, start, .. } = seen.value
   closing = db.organized_poll(user.id, id)
-  plan = plan_to_book(db, user.id, id, closing, start, tx.now)
+  plan = plan_to_book(db, tx.members, user.id, id, closing, start, tx.now)
   seen.check_unchanged(plan)
   db.book(id, Meeting { start, minutes: closing.minutes, attendees: plan.attendees })
   notices.tell_guests(edit db, edit tx, id, closing, :booked)
@@ -42,6 +44,7 @@ export mutation close(user: User, edit db: State, edit tx: Tx, seen: Seen<Plan>)
 // Fails, and says why, if the poll can't close on this time.
 fn plan_to_book(
   db: State,
+  accounts: Members,
   user_id: Str,
   id: Str,
   closing: Poll,
@@ -50,7 +53,13 @@ fn plan_to_book(
 ) -> Plan {
   proved require db.shows(user_id, id, closing)
   spec is_offered = closing.status == :open and closing.starts.has(start) and now < start
-  claim succeeds == (is_offered and db.could_close(closing, start, blank: :no))
+  spec are_all_enabled = every person_id: Text {
+    if db.could_come(closing, person_id, start, blank: :no) {
+      accounts.get(person_id)?.disabled != true
+    }
+  }
+
+  claim succeeds == (is_offered and db.could_close(closing, start, blank: :no) and are_all_enabled)
   claim if succeeds {
     every person_id: Text {
       result.attendees.has(person_id) == db.could_come(closing, person_id, start, blank: :no)
@@ -61,8 +70,13 @@ fn plan_to_book(
 
   closing.check_offers(start, now)
   expected = db.turnout_for(user_id, id, closing, start)
+  prove every person_id: Text {
+    expected.attendees().has(person_id) == db.could_come(closing, person_id, start, blank: :no)
+  }
+
   check_required_can_come(db, expected)
   if expected.attendees().is_empty() { fail calls.invalid("Nobody can come at that time.") }
+  check_none_is_disabled(db, accounts, expected.attendees())
   plan_for(id, expected, db.rivals_for(user_id, [(id, closing)], now), now)
 }
 
@@ -75,4 +89,11 @@ fn check_required_can_come(db: State, expected: Turnout) {
   }
 
   fail calls.invalid("{account.name_of(db, missing.person_id)} is required, and {reason}.")
+}
+
+fn check_none_is_disabled(db: State, accounts: Members, attendees: [Text]) {
+  claim succeeds == every id in attendees { not is_disabled(accounts, id) }
+
+  leaver_id = attendees.first_where(it => is_disabled(accounts, it)) else return
+  fail calls.invalid(refusals.would_book_disabled(account.name_of(db, leaver_id)))
 }

@@ -3,6 +3,7 @@ import server/scenarios { kill, start, wait }
 import ./answers { TimeId }
 import ./helpers { march, member, proposal_for }
 import ./main { play }
+import ./organizing
 import ./polls { Proposal }
 
 with scenarios
@@ -161,5 +162,30 @@ test "a poll doesn't close on someone who is disabled, until they're enabled aga
     bo.set_disabled(false)
     ann.client.send(as_loaded_before)
     expect ann.page(id).booking?.attendees == some([ann.id, bo.id])
+  })
+}
+
+test "an optional guest who is disabled only holds up the times that would book them" {
+  play(() => {
+    (ann, bo, cy) = (member("Ann"), member("Bo"), member("Cy"))
+    (monday, tuesday, wednesday, thursday) =
+      (march(8, 10), march(9, 10), march(10, 10), march(11, 10))
+    times = [monday, tuesday, wednesday, thursday]
+    id = ann.start_poll("Budget", times, required: [copy cy], optional: [copy bo])
+    for time in times { cy.answer(id, time, :yes) }
+    bo.answer(id, monday, :if_necessary)
+    bo.answer(id, tuesday, :no)
+    bo.answer(id, wednesday, :yes)
+    bo.close(bo.start_poll("Dentist", [wednesday], optional: [copy cy]), wednesday)
+
+    before = ann.page(id)
+    bo.set_disabled(true)
+    expect ann.page(id).times == before.times and ann.page(id).best_first == before.best_first
+    expect ann.close(id, monday) fails e and e.message == remove_bo
+
+    chosen = each(monday, tuesday, wednesday, thursday)
+    if chosen == monday { ann.client.send(Server.organizing.remove_guest(id, bo.id)) }
+    ann.close(id, chosen)
+    expect ann.page(id).booking?.attendees == some([ann.id, cy.id])
   })
 }

@@ -62,6 +62,8 @@ Meetings:
 - Looking someone up gives up to 60 people. Whoever has just the name that was typed is first.
 - Disabling an account cancels nothing and erases nothing. Answers, verdicts, ranking, warnings and
   booked meetings stay as they are.
+- A poll's page and its editor mark each guest whose account is disabled. A canceled poll's page names
+  only its organizer, so it marks nobody else.
 - Closing is refused if it would book a disabled guest, required or optional. The refusal names the
   first, and says to remove them. A time that couldn't be booked anyway is refused for that reason.
 - A disabled account can't be invited to a poll, but stays in those that it's already in. So does one

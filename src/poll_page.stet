@@ -1,13 +1,16 @@
 // One poll, as one of its guests sees it.
+import calls
 import server/backend { Now, User }
+import server/members { Members }
+import server/saved_state
 import ../share/schedule { Minutes, Span }
 import ./account
 import ./canceling { Stage }
 import ./ranking { Candidate }
-import ./state { State }
+import ./state { database, State, is_disabled }
 import ./topic { Details }
 
-pub data ShownGuest { key id: Text, name: Text, is_required: Bool }
+pub data ShownGuest { key id: Text, name: Text, is_required: Bool, is_disabled: Bool = false }
 
 pub data Booking { span: Span, attendees: List<Text>, is_over: Bool }
 
@@ -24,7 +27,29 @@ pub data PollPage {
   booking: Booking?,
 }
 
-export query get(user: User, db: State, now: Now, id: Text) -> PollPage {
+// A query that took `db` couldn't read the accounts. The claims here carry those of `page_for`
+// through to the reply.
+export query get(user: User, now: Now, id: Text) -> PollPage {
+  claim before page_for(reader, db, accounts, at, poll_id) {
+    reader.id == user.id
+      and at == now
+      and poll_id == id
+      and (any saved_state.Database<State>.state returned saved { identical(saved.value, db) })
+      and any saved_state.Database<State>.members returned saved {
+        identical(saved.value, accounts)
+      }
+  }
+
+  claim if succeeds {
+    any page_for returned page { identical(result, page) }
+  } else {
+    fails calls.CallError(sent) and any page_for failed refusal { identical(sent, refusal) }
+  }
+
+  page_for(user, database.state(), database.members(), now, id)
+}
+
+pub fn page_for(user: User, db: State, accounts: Members, now: Moment, id: Text) -> PollPage {
   claim succeeds == db.is_part_of(user.id, id)
   claim if succeeds and db.saved_poll(id) is some(asking) {
     result.guests.map(it => it.id) == asking.guests.keys()
@@ -33,12 +58,19 @@ export query get(user: User, db: State, now: Now, id: Text) -> PollPage {
       and every time in result.times { time.is_true_of(db.seen_by(user.id, now), id, asking) }
   }
 
+  claim if succeeds {
+    every guest in result.guests {
+      guest.is_disabled == (accounts.get(guest.id)?.disabled == true)
+    }
+  }
+
   saved = db.poll_for(user.id, id)
   guests = saved.guests.map((person_id, guest) => {
     ShownGuest {
       id: person_id,
       name: account.name_of(db, person_id),
       is_required: guest.is_required,
+      is_disabled: is_disabled(accounts, person_id),
     }
   })
 

@@ -245,3 +245,25 @@ test "the organizer cancels a meeting, reopens its poll, and in the end deletes 
     expect bo.address() == "/" and bo.is_visible("The poll has been deleted.")
   })
 }
+
+// ## People who have left
+
+test "a disabled guest is marked wherever the guests are listed, until they're enabled again" {
+  play(() => {
+    week = busy_week()
+    (table, meeting) = (week.cy.open_poll(week.budget), week.di.open_poll(week.review))
+    editor = week.ann.client.open_tab("/polls/{week.budget}/edit")
+    for is_disabled in [true, false] {
+      week.bo.set_disabled(is_disabled)
+      wait(3s)
+      mark = if is_disabled { " Account disabled" } else { "" }
+      expect table.texts(css("tbody tr > :first-child"))
+        == ["Ann Required", "Bo Required{mark}", "Cy Optional", "Di Optional"]
+      expect table.texts(css("tbody td:nth-child(2)")) == ["Yes", "Yes", "Yes", "If necessary"]
+      expect editor.texts(css(".guests .name")) == ["Ann (you)", "Bo{mark}", "Cy", "Di"]
+      expect meeting.texts(css("h3, .guests li > div"))
+        == ["Coming (2)", "Bo Required{mark}", "Di Required"]
+      expect meeting.texts(css(".facts li"))[0] == "Organized by Bo{mark}"
+    }
+  })
+}

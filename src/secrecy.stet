@@ -1,8 +1,8 @@
 // Proves how little a poll's page can tell its reader about the polls that they aren't part of.
 // Nothing calls this code.
 import calls
-import error
 import server/backend { User }
+import server/members { Members }
 import ../share/schedule { Answer }
 import ./losses { Reservation, Viewpoint }
 import ./poll { Poll }
@@ -16,6 +16,7 @@ import ./state { State }
 pub fn hidden_guests_change_no_page(
   a: State,
   b: State,
+  accounts: Members,
   user: User,
   now: Moment,
   id: Text,
@@ -23,7 +24,7 @@ pub fn hidden_guests_change_no_page(
   proved require a.has_same_polls_for(user.id, b)
   claim result
 
-  (from_a, from_b) = (page_from(a, user, now, id), page_from(b, user, now, id))
+  (from_a, from_b) = (page_from(a, accounts, user, now, id), page_from(b, accounts, user, now, id))
   :shown(first) = from_a else return proof_only(identical(from_a, from_b))
   :shown(second) = from_b else return proof_only(false)
   asking = a.poll_for(user.id, id) catch _ { return proof_only(false) }
@@ -34,6 +35,7 @@ pub fn hidden_guests_change_no_page(
 
   proof_only(
     first.guests.map(it => it.id) == second.guests.map(it => it.id)
+      and (every i, guest in first.guests { guest.is_disabled == second.guests[i].is_disabled })
       and first.booking == second.booking
       and first.times.size == second.times.size
       and every i, time in first.times { agree(time, second.times[i]) },
@@ -82,15 +84,10 @@ pub proof fn unnamed_warning_needs_an_acceptance(
   }
 }
 
-type Outcome = shown(PollPage) | refused(calls.CallError) | failed(error.Error)
+type Outcome = shown(PollPage) | refused(calls.CallError)
 
-fn page_from(db: State, user: User, now: Moment, id: Text) -> Outcome {
-  :shown(poll_page.get(user, db, now, id) catch failure {
-    match failure {
-      calls.CallError(refusal) => return :refused(refusal)
-      error.Error(cause) => return :failed(cause)
-    }
-  })
+fn page_from(db: State, accounts: Members, user: User, now: Moment, id: Text) -> Outcome {
+  :shown(poll_page.page_for(user, db, accounts, now, id) catch refusal { return :refused(refusal) })
 }
 
 proof fn times_agree(

@@ -7,15 +7,21 @@ import ../../share/schedule { max_guests }
 import ../../share/turnout { Reply }
 import ../../src/poll_page { PollPage }
 import ./answer_look { AnswerIcon }
+import ./disabled_mark { DisabledMark }
 import ./when
 
-data Row { id: Text, name: Text, need: Text }
+data Row { id: Text, name: Text, need: Text, is_disabled: Bool }
 
 Row is fields.Fields
 
 pub view AnswerTable(poll: PollPage) {
   live rows = poll.guests.sorted_by(it => not it.is_required).map(it => {
-    Row { id: it.id, name: it.name, need: if it.is_required { "Required" } else { "Optional" } }
+    Row {
+      id: it.id,
+      name: it.name,
+      need: if it.is_required { "Required" } else { "Optional" },
+      is_disabled: it.is_disabled,
+    }
   })
 
   live columns = columns_for(poll)
@@ -35,6 +41,7 @@ pub view AnswerTable(poll: PollPage) {
           <Mark reply={time.turnout.reply_of(row.id)}/>
         } else {
           "{row.name} " <small class="need">{row.need}</small>
+          <DisabledMark is_disabled={row.is_disabled}/>
         }
       }
     </data_table.Table>

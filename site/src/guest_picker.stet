@@ -4,6 +4,7 @@ import icons { Icon }
 import widgets/combobox
 import ../../src/directory
 import ../../src/poll_page { ShownGuest }
+import ./disabled_mark { DisabledMark }
 
 pub view GuestPicker(
   guests: [ShownGuest],
@@ -47,6 +48,7 @@ pub view GuestPicker(
         <Avatar name={guest.name} class="wide-only"/>
         <span class="name">
           {guest.name} if guest.id == organizer_id { <span class="muted">" (you)"</span> }
+          <DisabledMark is_disabled={guest.is_disabled}/>
         </span>
         <div class="segmented" role="group" aria-label="Is {guest.name} needed?">
           for is_required in [true, false] {

@@ -5,6 +5,7 @@ import icons { Icon }
 import locale
 import ../../src/poll_page { Booking, PollPage, ShownGuest }
 import ./calendar_file
+import ./disabled_mark { DisabledMark }
 import ./when { DateTile }
 
 pub view BookedMeeting(poll: PollPage, booking: Booking) {
@@ -73,6 +74,7 @@ view Guests(heading: Str, guests: [ShownGuest]) {
           <small>
             if guest.is_required { "Required" } else { "Optional" }
           </small>
+          <DisabledMark is_disabled={guest.is_disabled}/>
         </div>
       </li>
     }

@@ -4,6 +4,7 @@ import ../../src/agenda
 import ../../src/poll_page { PollPage }
 import ./answer_table { AnswerTable }
 import ./best_times { BestTimes }
+import ./disabled_mark { DisabledMark }
 import ./layout { Shell }
 import ./organizer_buttons { OrganizerButtons }
 import ./outcome { BookedMeeting, Canceled }
@@ -39,7 +40,12 @@ view Heading(poll: PollPage) {
   <div class="heading">
     <h1>{poll.details.subject}</h1>
     <ul class="facts">
-      <li><Icon name={icons.user}/>"Organized by {wording.names(poll, [poll.organizer_id])}"</li>
+      <li>
+        <Icon name={icons.user}/>"Organized by {wording.names(poll, [poll.organizer_id])}"
+        <DisabledMark
+          is_disabled={poll.guests.any(it => it.id == poll.organizer_id and it.is_disabled)}
+        />
+      </li>
       <li><Icon name={icons.clock}/>{when.length(poll.minutes)}</li>
       if not poll.details.place.is_blank() {
         <li><Icon name={icons.map_pin}/>{poll.details.place}</li>

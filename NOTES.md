@@ -65,7 +65,8 @@ Meetings:
 - A poll's page and its editor mark each guest whose account is disabled. A canceled poll's page names
   only its organizer, so it marks nobody else.
 - Closing is refused if it would book a disabled guest, required or optional. The refusal names the
-  first, and says to remove them. A time that couldn't be booked anyway is refused for that reason.
+  first and says to remove them, as the organizer's page does in place of its Book button. A time that
+  couldn't be booked anyway is refused for that other reason.
 - A disabled account can't be invited to a poll, but stays in those that it's already in. So does one
   whose invitation is withdrawn, as "(deleted account)".
 - A poll moves to someone's archive when it's canceled, its meeting is over or doesn't include them,

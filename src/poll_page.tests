@@ -267,3 +267,50 @@ test "a disabled guest is marked wherever the guests are listed, until they're e
     }
   })
 }
+
+const remove_di = "Di's account is disabled. Remove them from the poll to book this time."
+
+test "the organizer is told whom to remove, at just the times that would book them" {
+  play(() => {
+    week = busy_week()
+    week.di.set_disabled(true)
+    ann = week.ann.open_poll(week.budget)
+    expect ann.texts(css(".ranked:first-child .refusal")) == [remove_di]
+    expect ann.count(css(".refusal")) == 1 and not ann.is_visible("Book Tue, Mar 2 at 2:00 PM")
+    expect ann.attribute(css(".ranked .primary"), "aria-label") == "Book Thu, Mar 4 at 3:00 PM"
+    expect week.bo.open_poll(week.budget).count(css(".refusal")) == 0
+
+    for label in ["Edit", "Remove Di", "Remove", "Back to the poll"] { ann.click(label) }
+    for label in ["Book Tue, Mar 2 at 2:00 PM", "Book it anyway"] { ann.click(label) }
+    expect ann.texts(css("h3, .guests b")) == ["Coming (3)", "Ann", "Bo", "Cy"]
+  })
+}
+
+test "an organizer whose guest is disabled while they decide is told whom to remove" {
+  play(() => {
+    week = busy_week()
+    ann = week.ann.open_poll(week.budget)
+    ann.click("Book Tue, Mar 2 at 2:00 PM")
+    if each(false, true) {
+      ann.set_network(:late_request(2s))
+      ann.click("Book it anyway")
+    }
+
+    week.di.set_disabled(true)
+    wait(10s)
+    expect ann.has_text(css("dialog"), remove_di) and ann.is_disabled("Book it anyway")
+    expect week.ann.page(week.budget).booking is none
+  })
+}
+
+test "the organizer isn't steered to a time that would book a disabled guest" {
+  play(() => {
+    week = busy_week()
+    week.cy.answer(week.budget, march(2, 14), :no)
+    has_left = each(false, true)
+    week.cy.set_disabled(has_left)
+    ann = week.ann.open_poll(week.budget)
+    ann.click("Book Tue, Mar 2 at 2:00 PM")
+    expect ann.is_visible("Switch to Thu, Mar 4 at 3:00 PM") == not has_left
+  })
+}

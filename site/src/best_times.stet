@@ -10,6 +10,7 @@ pub view BestTimes(poll: PollPage) {
   var chosen: Moment? = none
   live ranked =
     poll.best_first.filter_map(start => poll.times.first_where(it => it.plan.start == start))
+  live bookable = @ranked.filter(it => it.verdict == :agreed and wording.refusal(poll, it) is none)
   live is_organizer = poll.organizer_id == poll.my_id
 
   <aside class="stack" aria-label="Best times">
@@ -27,10 +28,10 @@ pub view BestTimes(poll: PollPage) {
       <ol class="panel">
         for i, time in @ranked key time.plan.start {
           <RankedTime poll={poll} time={time} rank={i + 1}>
-            if @is_organizer and time.verdict == :agreed {
+            if @is_organizer and @bookable.find_where(it => it.plan.start == time.plan.start) is some(place) {
               <button
                 class="small"
-                class.primary={i == 0}
+                class.primary={place == 0}
                 aria-label="Book {when.start(time.plan.start)}"
                 on.click={@chosen = time.plan.start}
               >
@@ -46,7 +47,7 @@ pub view BestTimes(poll: PollPage) {
         key={time.plan.start}
         poll={poll}
         time={time}
-        harmless={@ranked.first_where(it => it.verdict == :agreed and it.plan.warnings.is_empty())}
+        harmless={@bookable.first_where(it => it.plan.warnings.is_empty())}
         on.choose={@chosen = value}
       />
     }
@@ -63,6 +64,9 @@ view RankedTime(poll: PollPage, time: Candidate, rank: Int, children: view()) {
     <TurnoutBar time={time}/>
     <small class="tally">{wording.tally(time)}</small>
     if wording.obstacle(poll, time) is some(obstacle) { <small class="tally">{obstacle}</small> }
+    if poll.organizer_id == poll.my_id and wording.refusal(poll, time) is some(refusal) {
+      <p class="refusal alert danger">{refusal}</p>
+    }
     <Warnings warnings={time.plan.warnings}/>
   </li>
 }

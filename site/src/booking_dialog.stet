@@ -13,6 +13,7 @@ import ./wording
 pub view BookingDialog(poll: PollPage, time: Candidate, harmless: Candidate?, on.choose: Moment?) {
   live plan = time.plan
   live decision = calls.deciding_on(@plan)
+  live refusal = wording.refusal(poll, time)
   live left_out = poll.guests.map(it => it.id).filter(id => not @plan.attendees.has(id))
 
   <dialog.Dialog aria-label="Book this time?" on.close={on.choose(none)}>
@@ -20,6 +21,8 @@ pub view BookingDialog(poll: PollPage, time: Candidate, harmless: Candidate?, on
       <h2>"Book {when.day(@plan.start)}, {when.hours(time.turnout.span)}?"</h2>
       if wording.obstacle(poll, time) is some(obstacle) {
         <p class="alert danger" role="alert">"This can't be booked any more. {obstacle}."</p>
+      } else if @refusal is some(refusal) {
+        <p class="alert danger" role="alert">{refusal}</p>
       } else {
         <p>
           "This closes the poll, and books {wording.names(poll, @plan.attendees)}. "
@@ -39,7 +42,7 @@ pub view BookingDialog(poll: PollPage, time: Candidate, harmless: Candidate?, on
         </p>
       }
       <footer>
-        <button class="primary" disabled={time.verdict != :agreed}>
+        <button class="primary" disabled={time.verdict != :agreed or @refusal is not none}>
           if @plan.warnings.is_empty() { "Book it" } else { "Book it anyway" }
         </button>
         <button type="button" autofocus on.click={on.choose(none)}>"Not yet"</button>

@@ -1,5 +1,6 @@
 // Sentences about a poll's people and times.
 import locale
+import ../../share/refusals
 import ../../share/turnout { Reply }
 import ../../src/poll_page { PollPage }
 import ../../src/ranking { Candidate }
@@ -37,6 +38,13 @@ pub fn obstacle(poll: PollPage, time: Candidate) -> Text? {
       "Waiting for {required_names(poll, time, it => it.answer is none) else "someone to accept"}"
     :ruled_out => "Ruled out: {reason_ruled_out(poll, time)}"
   }
+}
+
+// Why the organizer would be refused this time even though it's agreed, if they would.
+pub fn refusal(poll: PollPage, time: Candidate) -> Text? {
+  if time.verdict != :agreed { return none }
+  leaver = try poll.guests.first_where(it => it.is_disabled and time.plan.attendees.has(it.id))
+  refusals.would_book_disabled(leaver.name)
 }
 
 fn reason_ruled_out(poll: PollPage, time: Candidate) -> Text {

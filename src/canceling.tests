@@ -1,4 +1,5 @@
 import server/scenarios { wait }
+import ./account { signed_in }
 import ./helpers { march, member }
 import ./main { play }
 
@@ -71,5 +72,33 @@ test "a meeting isn't canceled from a screen that's behind, or once it's over" {
       and e.code == "changed_elsewhere"
     wait(2h)
     expect ann.cancel(id) fails e and e.message == "This meeting has already taken place."
+  })
+}
+
+// ## While the organizer is disabled
+
+test "someone who is booked can cancel the meeting, and gains nothing else" {
+  play(() => {
+    (ann, bo, cy, di) = (member("Ann"), member("Bo"), member("Cy"), member("Di"))
+    noon = march(2, 12)
+    budget = ann.agreed_poll("Budget", [noon], [copy bo])
+    id = di.start_poll("Review", [noon], required: [copy bo], optional: [copy cy])
+    bo.answer(id, noon, :yes)
+    cy.answer(id, noon, :no)
+    di.close(id, noon)
+    expect bo.cancel(id) fails e and e.kind is :forbidden
+
+    di.set_disabled(true)
+    expect cy.cancel(id) fails e and e.kind is :forbidden
+    canceling = Server.canceling.cancel(Seen.of(bo.page(id).stage))
+    expect signed_in("admin").send(canceling) fails e
+      and e.message == "There's no such poll, or you aren't part of it."
+    expect ann.replies(budget, noon) == "ruled_out: yes, (yes)"
+
+    bo.client.send(canceling)
+    expect ann.replies(budget, noon) == "agreed: yes, yes"
+    for call in [Server.canceling.reopen(id), Server.canceling.delete(id)] {
+      expect bo.client.send(call) fails e and e.kind is :forbidden
+    }
   })
 }

@@ -38,6 +38,18 @@ pub fn State.organized_poll(self, user_id: Str, id: Str) -> Poll {
   found
 }
 
+// While its organizer is disabled, a poll can be canceled by those whom it still holds: any guest
+// while it's open, and then whoever is booked.
+pub fn State.may_cancel(self, accounts: Members, user_id: Str, id: Str, now: Moment) -> Bool {
+  found = @polls.get(id) else return false
+  booked = @meetings.get(id)
+  is_held = booked?.attendees.has(user_id) != false
+  found.guests.has(user_id)
+    and found.status != :canceled
+    and booked?.is_over(now) != true
+    and (found.organizer_id == user_id or (is_held and is_disabled(accounts, found.organizer_id)))
+}
+
 pub fn State.meeting_for(self, user_id: Str, id: Str) -> Meeting? {
   claim succeeds == @is_part_of(user_id, id)
   claim if succeeds { identical(result, @meetings.row(id)) }

@@ -16,6 +16,15 @@ pub fn stage_of(db: State, user_id: Str, poll_id: Str) -> Stage {
 }
 
 export mutation cancel(user: User, edit db: State, edit tx: Tx, seen: Seen<Stage>) {
+  claim if succeeds {
+    (old db).may_cancel(old tx.members, user.id, seen.value.poll_id, tx.now)
+  }
+
+  // Nobody who may cancel is refused, unless their screen is behind.
+  claim if fails and (old db).may_cancel(old tx.members, user.id, seen.value.poll_id, tx.now) {
+    Seen.check_unchanged failed
+  }
+
   claim if succeeds { db.has_canceled_just(old db, seen.value.poll_id) }
 
   id = seen.value.poll_id

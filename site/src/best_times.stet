@@ -28,7 +28,8 @@ pub view BestTimes(poll: PollPage) {
       <ol class="panel">
         for i, time in @ranked key time.plan.start {
           <RankedTime poll={poll} time={time} rank={i + 1}>
-            if @is_organizer and @bookable.find_where(it => it.plan.start == time.plan.start) is some(place) {
+            if @is_organizer
+                and @bookable.find_where(it => it.plan.start == time.plan.start) is some(place) {
               <button
                 class="small"
                 class.primary={place == 0}

@@ -7,10 +7,12 @@ Who may see and do what:
   then its organizer.
 - A poll's guests, who include its organizer, see its subject and guest list, and while it's open, its
   times and everyone's answers.
-- Nobody sees the subject or guest list of a poll they aren't part of. That goes for staff and admins
-  too, who only manage accounts.
+- Nobody learns the subject, place or guest list of a poll they aren't part of, from a page, a mail or a
+  refusal. That goes for staff and admins too, even one who disabled its organizer.
 - A meeting only shows to outsiders through the answers that it suspends, even in their warnings.
-- Only the organizer changes a poll's details, guests or times, or closes, cancels or reopens it.
+- Only its organizer changes a poll, other than by answering, with one exception. While the organizer is
+  disabled, anyone who is booked for its meeting may cancel that until it's over, and any guest may
+  cancel the poll if it's still open. Being staff or an admin adds nothing to that.
 - Nobody answers for anyone else.
 
 Meetings:
@@ -73,6 +75,8 @@ Meetings:
   or all of its times have passed. In that last case its organizer still sees it, and can add more.
 - Guests are mailed when they're invited, when a poll is booked, canceled or reopened, and when a time
   is added after they'd answered all the rest. A mail links to the poll, and doesn't give its times.
+- A mail names whoever did what it tells of, and they aren't mailed themselves. Mail to a disabled
+  account is dropped, so an organizer who comes back finds a canceled poll only in their archive.
 - Being made required or optional isn't mailed.
 - A mail that's out of date before it can be sent is dropped, except that someone who was booked hears
   that their meeting was canceled, unless it has been booked again. If by then the poll has been

@@ -50,6 +50,20 @@ pub fn State.may_cancel(self, accounts: Members, user_id: Str, id: Str, now: Mom
     and (found.organizer_id == user_id or (is_held and is_disabled(accounts, found.organizer_id)))
 }
 
+// Fails, and says why, if this poll isn't for the user to cancel.
+pub fn State.poll_to_cancel(self, accounts: Members, user_id: Str, id: Str) -> Poll {
+  found = @poll_for(user_id, id)
+  if not is_disabled(accounts, found.organizer_id) or found.organizer_id == user_id {
+    return @organized_poll(user_id, id)
+  }
+
+  if @meetings.get(id) is some(booked) and not booked.attendees.has(user_id) {
+    fail calls.forbidden("Only someone who is booked for this meeting can cancel it.")
+  }
+
+  found
+}
+
 pub fn State.meeting_for(self, user_id: Str, id: Str) -> Meeting? {
   claim succeeds == @is_part_of(user_id, id)
   claim if succeeds { identical(result, @meetings.row(id)) }

@@ -28,7 +28,7 @@ export mutation cancel(user: User, edit db: State, edit tx: Tx, seen: Seen<Stage
   claim if succeeds { db.has_canceled_just(old db, seen.value.poll_id) }
 
   id = seen.value.poll_id
-  saved = db.organized_poll(user.id, id)
+  saved = db.poll_to_cancel(tx.members, user.id, id)
   if saved.status == :canceled { fail calls.invalid("This has already been canceled.") }
   seen.check_unchanged(stage_of(db, user.id, id))
   booked = db.meeting_for(user.id, id)

@@ -1,7 +1,12 @@
+import calls { Edit }
+import tasks
 import server/scenarios { wait }
 import ./account { signed_in }
 import ./helpers { march, member }
 import ./main { play }
+import ./organizing
+import ./polls { Invitee }
+import ./topic { Details }
 
 with scenarios
 
@@ -100,5 +105,62 @@ test "someone who is booked can cancel the meeting, and gains nothing else" {
     for call in [Server.canceling.reopen(id), Server.canceling.delete(id)] {
       expect bo.client.send(call) fails e and e.kind is :forbidden
     }
+  })
+}
+
+test "any guest can cancel an open poll but not change it, and its organizer can reopen it" {
+  play(() => {
+    (bo, cy, di, noon) = (member("Bo"), member("Cy"), member("Di"), march(2, 12))
+    id = di.start_poll("Review", [noon, march(3, 12)], optional: [copy cy])
+    cy.answer(id, noon, :if_necessary)
+    expect cy.cancel(id) fails e and e.kind is :forbidden
+
+    di.set_disabled(true)
+    changes = [
+      Server.organizing.add_time(id, march(4, 12)),
+      Server.organizing.remove_time(id, noon),
+      Server.organizing.invite(id, Invitee { user_id: bo.id, is_required: true }),
+      Server.organizing.set_required(id, Invitee { user_id: di.id, is_required: false }),
+      Server.organizing.remove_guest(id, cy.id),
+    ]
+
+    for call in changes { expect cy.client.send(call) fails e and e.kind is :forbidden }
+    renamed = Edit.of(Details { subject: "Review" }, Details { subject: "Party" })
+    expect cy.client.send(Server.organizing.update_details(id, renamed)) fails e
+      and e.kind is :forbidden
+    expect cy.close(id, noon) fails e and e.kind is :forbidden
+    cy.cancel(id)
+
+    di.set_disabled(false)
+    signed_in("Di").send(Server.canceling.reopen(id))
+    expect cy.replies(id, noon) == "agreed: yes, if_necessary"
+  })
+}
+
+test "someone who is booked can cancel the meeting until it's over" {
+  play(() => {
+    (bo, di, ten) = (member("Bo"), member("Di"), march(1, 10))
+    id = di.agreed_poll("Review", [ten], [copy bo])
+    di.close(id, ten)
+    di.set_disabled(true)
+    wait(110m)
+    if each(false, true) { return bo.cancel(id) }
+    wait(10m)
+    expect bo.cancel(id) fails e and e.message == "This meeting has already taken place."
+  })
+}
+
+test "of two people who cancel the meeting at once, one is told that it's done" {
+  play(() => {
+    (di, guests, noon) = (member("Di"), [member("Bo"), member("Cy")], march(2, 12))
+    id = di.agreed_poll("Review", [noon], guests)
+    di.close(id, noon)
+    canceling = Server.canceling.cancel(Seen.of(di.page(id).stage))
+    di.set_disabled(true)
+    simulate(only: [], () => {
+      replies = tasks.map_index(2, i => guests[i].client.post_call(canceling))
+      expect replies.count(it => it.status() == 200) == 1
+      expect replies.count(it => it.contains("This has already been canceled.")) == 1
+    })
   })
 }

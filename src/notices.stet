@@ -24,8 +24,13 @@ pub table News | status: Status | label: Str  | action: Str {
 
 News is Json
 
-// `freed_start` is that of a canceled meeting which this person was booked for.
-data Notice { poll_id: Text, person_id: Text, news: News, freed_start: Moment? = none }
+data Notice {
+  poll_id: Text,
+  person_id: Text,
+  news: News,
+  freed_start: Moment? = none,  // that of a canceled meeting which this person was booked for
+  actor_id: Text? = none,       // who did it. In a notice that doesn't say, that's the organizer.
+}
 
 Notice is Json { is_saved = true }
 
@@ -53,7 +58,13 @@ pub fn tell(
     db.allowances.put(tx.user_id, left)
   }
 
-  Notices {}.add(edit tx, poll_id, Notice { poll_id, person_id, news, freed_start })
+  Notices {}.add(edit tx, poll_id, Notice {
+    poll_id,
+    person_id,
+    news,
+    freed_start,
+    actor_id: tx.user_id,
+  })
 }
 
 pub fn tell_guests(edit db: State, edit tx: Tx, poll_id: Str, about: Poll, news: News) {
@@ -112,6 +123,6 @@ fn words_for(db: State, notice: Notice) -> (Text, Text)? {
   saved = db.poll_for(notice.person_id, notice.poll_id)
   if saved.status != notice.news.status { return none }
   subject = db.topic_for(notice.person_id, notice.poll_id).subject.words().list().join(" ")
-  organizer = account.name_of(db, saved.organizer_id)
-  ("{notice.news.label}: {subject}", "{organizer} {notice.news.action} “{subject}”.")
+  actor = account.name_of(db, notice.actor_id else saved.organizer_id)
+  ("{notice.news.label}: {subject}", "{actor} {notice.news.action} “{subject}”.")
 }

@@ -51,6 +51,28 @@ test "a late notice isn't sent if it's no longer true, or its guest has been rem
   expect words_for(db, Notice { poll_id: "1", person_id: "cy", news: :invited }) fails _
 }
 
+test "the mail names whoever canceled, even if the organizer is back before it goes"
+    with scenarios {
+  play(() => {
+    (bo, cy, di, noon) = (member("bo"), member("cy"), member("di"), march(2, 12))
+    id = di.start_poll("Review", [noon], required: [copy bo], optional: [copy cy])
+    bo.answer(id, noon, :yes)
+    cy.answer(id, noon, :no)
+    if each(false, true) { di.close(id, noon) }
+    di.set_disabled(true)
+    wait(10s)
+
+    is_back = each(false, true)
+    since = in_an_outage(() => {
+      bo.cancel(id)
+      di.set_disabled(not is_back)
+    })
+
+    expect mail_to("cy", since) == ["bo has canceled “Review”."]
+    expect since.outgoing_calls("MAIL").size == 1
+  })
+}
+
 type Step = reopen | remove_bo | invite_bo | add_time | remove_time | close | cancel | delete
 type Steps = List<Step> where it.size <= 5
 
@@ -71,22 +93,28 @@ fn Step.attempt(self, ann: Member, bo: Member, id: Text) {
 
 // ## While the relay is down
 
-// Ann cancels her meeting with Bo, and takes these steps before any mail can go. Returns a
-// checkpoint from just before it does.
+// Runs `act` before any mail can go. Returns a checkpoint from just before it does.
+fn in_an_outage(act: fn()) -> Checkpoint {
+  set_peer("smtp", :down)
+  act()
+  wait(2s)
+  since = checkpoint()
+  set_peer("smtp", :ok)
+  wait(1m)
+  since
+}
+
+// Ann cancels her meeting with Bo, and then takes these steps.
 fn cancel_in_an_outage(bo: Member, steps: [Step]) -> Checkpoint {
   (ann, noon) = (member("ann"), march(2, 12))
   id = ann.agreed_poll("Budget", [noon], [copy bo])
   ann.close(id, noon)
   wait(10s)
 
-  set_peer("smtp", :down)
-  ann.cancel(id)
-  for step in steps { step.attempt(ann, bo, id) }
-  wait(2s)
-  since = checkpoint()
-  set_peer("smtp", :ok)
-  wait(1m)
-  since
+  in_an_outage(() => {
+    ann.cancel(id)
+    for step in steps { step.attempt(ann, bo, id) }
+  })
 }
 
 test "someone who was booked hears of the canceling, even if the poll is deleted first"

@@ -1,19 +1,28 @@
 // The rules that `State.rules` holds every change to.
 part of state
 
-// All that anyone else can change is an answer.
-fn only_organizers_change_polls(before: State, after: State, user_id: Str) -> Bool {
+// All that anyone else can do is answer, or cancel where `may_cancel` lets them.
+fn only_organizers_change_polls(
+  before: State,
+  after: State,
+  accounts: Members,
+  user_id: Str,
+  now: Moment,
+) -> Bool {
   after.polls.all_new_values(before.polls, it => it.organizer_id, id => id == user_id)
-    and after.polls.all_changes(before.polls, (_, old_poll, new_poll) => {
+    and after.polls.all_changes(before.polls, (id, old_poll, new_poll) => {
       was = old_poll else return true
-      was.organizer_id == user_id or (new_poll is some(changed) and asks_the_same(was, changed))
+      if was.organizer_id == user_id { return true }
+      changed = new_poll else return false
+      asks_the_same(was, changed)
+        and (changed.status == was.status
+          or (changed.status == :canceled and before.may_cancel(accounts, user_id, id, now)))
     })
 }
 
 fn asks_the_same(was: Poll, changed: Poll) -> Bool {
   was.organizer_id == changed.organizer_id
     and was.minutes == changed.minutes
-    and was.status == changed.status
     and was.starts == changed.starts
     and was.guests.all((id, _) => changed.guests.has(id))
     and changed.guests.all((id, guest) => was.guests.get(id)?.is_required == guest.is_required)

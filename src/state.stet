@@ -76,8 +76,8 @@ pub State is saved_state.Stored {
 
     // rules.stet has the rest. Each is tested as a change is saved, and proved of every mutation.
     kept_organizers = tx.keeps_rule(
-      "only its organizer starts or changes a poll",
-      only_organizers_change_polls(before, after, tx.user_id),
+      "only its organizer starts or changes a poll, unless they've left and it's being canceled",
+      only_organizers_change_polls(before, after, tx.members, tx.user_id, tx.now),
     )
     proved require kept_organizers
 

@@ -1,5 +1,6 @@
 // These tests break each rule in `State.rules` on purpose. The mutations never do, so nothing else
 // would notice if a rule were weakened or removed.
+import ./poll { Status }
 
 pub fn empty_state() -> State { State {} }
 
@@ -232,4 +233,53 @@ test "nobody gets booked while their account is disabled, even if they're option
   after.book("1", Meeting { start: noon, minutes: 60, attendees })
   saved_state.run_rules(before, after, edit tx)
   expect (tx.broken_rule is not none) == (has_left and is_booked)
+}
+
+// Whether `user_id` may make this edit to a poll like Ann's, whose organizer has been disabled.
+fn is_allowed_after_leaving(
+  user_id: Str,
+  status: Status,
+  now: Moment,
+  make_edit: fn(edit State),
+) -> Bool {
+  var tx = saved_state.fake_tx(user_id, now, Role.admin.rank()), before = State {}
+  before.add_poll("1", Poll { ..anns_poll(), organizer_id: add_account(edit tx, has_left: true) })
+  if status == :closed { book_noon(edit before) }
+  if status == :canceled { before.cancel("1") }
+
+  var after = copy before
+  make_edit(edit after)
+  saved_state.run_rules(before, after, edit tx)
+  tx.broken_rule is none
+}
+
+test "a leaver's poll is canceled by its guests, and their meeting by its people until it's over" {
+  user_id = each("bo", "cy", "admin")
+  expect is_allowed_after_leaving(user_id, :open, noon + 60m, db => db.cancel("1"))
+    == (user_id != "admin")
+  expect is_allowed_after_leaving(user_id, :closed, noon + 59m, db => db.cancel("1"))
+    == (user_id == "bo")
+  expect not is_allowed_after_leaving(user_id, :closed, noon + 60m, db => db.cancel("1"))
+}
+
+test "a leaver's guests can do nothing else to the poll, even as they cancel it" {
+  now = Moment.epoch()
+  expect not is_allowed_after_leaving("bo", :open, now, book_noon)
+  expect not is_allowed_after_leaving(
+    "bo",
+    :canceled,
+    now,
+    db => _ = db.polls.update("1", it => it.status = :open),
+  )
+  for status in Status.all {
+    expect not is_allowed_after_leaving("bo", status, now, db => db.remove_poll("1"))
+    expect not is_allowed_after_leaving("bo", status, now, db => db.put_topic("1", Topic {
+      subject: "Party",
+    }))
+
+    expect not is_allowed_after_leaving("bo", status, now, db => {
+      db.cancel("1")
+      _ = db.polls.update("1", it => it.organizer_id = "bo")
+    })
+  }
 }

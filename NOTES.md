@@ -50,6 +50,7 @@ Meetings:
   calendar would. A reply may also be slightly slower if an invitee has a hidden poll at those hours.
 - A warning may be missing or needless, where an exact one would give away a hidden meeting.
 - An open poll can be canceled too. A meeting can be canceled until it's over.
+- While its organizer is disabled, a poll's page offers Cancel to just those who may, and says why.
 - A canceled poll can be reopened with its answers, or deleted for everyone.
 - A warning never stops an organizer, but closing is refused once if the warnings or the people who
   would be booked have changed since they were shown.

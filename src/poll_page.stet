@@ -21,6 +21,7 @@ pub data PollPage {
   stage: Stage,
   my_id: Text,
   organizer_id: Text,
+  may_cancel: Bool,
   guests: List<ShownGuest>,
   times: List<Candidate>,    // earliest first, and only while the poll is open
   best_first: List<Moment>,  // the starts of the workable times
@@ -87,6 +88,7 @@ pub fn page_for(user: User, db: State, accounts: Members, now: Moment, id: Text)
     stage: canceling.stage_of(db, user.id, id),
     my_id: user.id,
     organizer_id: saved.organizer_id,
+    may_cancel: db.may_cancel(accounts, user.id, id, now),
     guests,
     times,
     best_first: ranking.best_first(times),

@@ -314,3 +314,67 @@ test "the organizer isn't steered to a time that would book a disabled guest" {
     expect ann.is_visible("Switch to Thu, Mar 4 at 3:00 PM") == not has_left
   })
 }
+
+test "a disabled organizer's meeting offers Cancel to just those who are booked, until it's over" {
+  play(() => {
+    week = busy_week()
+    week.ann.close(week.budget, march(4, 15))
+    (cy, di) = (week.cy.open_poll(week.budget), week.di.open_poll(week.budget))
+    expect cy.count(css(".offer")) == 0
+    week.ann.set_disabled(true)
+    wait(3s)
+    expect cy.texts(css(".offer p")) == [
+      "Ann organized this, and their account is disabled. So anyone who is booked can cancel the meeting.",
+    ]
+    expect cy.texts(css("main button, main a")) == ["Cancel meeting", "Add to my calendar"]
+    expect di.texts(css("main button, main a, .offer")) == ["Add to my calendar"]
+
+    if each(false, true) {
+      for label in ["Cancel meeting", "Yes, cancel it"] { cy.click(label) }
+      expect cy.is_visible("This has been canceled")
+        and cy.count(css("main button, main a, .offer")) == 0
+    } else {
+      for tab in [cy, di] { tab.close() }
+      wait(80h)
+      expect week.cy.open_poll(week.budget).texts(css("main button, .offer"))
+        == ["Add to my calendar"]
+    }
+  })
+}
+
+test "a disabled organizer's open poll offers Cancel to any guest" {
+  play(() => {
+    week = busy_week()
+    week.ann.set_disabled(true)
+    cy = week.cy.open_poll(week.budget)
+    expect cy.texts(css(".offer p"))
+      == ["Ann organized this, and their account is disabled. So any guest can cancel the poll."]
+    expect not cy.is_visible("Edit") and cy.count(css(".ranked button")) == 0
+    cy.click("Cancel poll")
+    expect cy.is_visible("Nobody can answer it unless its organizer comes back and reopens it.")
+    cy.click("Yes, cancel it")
+    expect cy.is_visible("This has been canceled")
+  })
+}
+
+test "a guest's canceling is refused if the organizer is enabled before they confirm it" {
+  play(() => {
+    week = busy_week()
+    week.bo.set_disabled(true)
+    di = week.di.open_poll(week.review)
+    di.click("Cancel meeting")
+    week.bo.set_disabled(false)
+    has_page_heard = each(false, true)
+    if has_page_heard {
+      wait(3s)
+      expect di.has_text(css("body"), "This page changed before you could answer")
+      expect not di.is_visible("Yes, cancel it")
+    } else {
+      di.click("Yes, cancel it")
+      expect di.has_text(css("body"), "Only the poll's organizer can do that.")
+    }
+
+    wait(3s)
+    expect di.has_text(css("main"), "You're booked.") and not di.is_visible("Cancel meeting")
+  })
+}

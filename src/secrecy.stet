@@ -36,6 +36,7 @@ pub fn hidden_guests_change_no_page(
   proof_only(
     first.guests.map(it => it.id) == second.guests.map(it => it.id)
       and (every i, guest in first.guests { guest.is_disabled == second.guests[i].is_disabled })
+      and first.may_cancel == second.may_cancel
       and first.booking == second.booking
       and first.times.size == second.times.size
       and every i, time in first.times { agree(time, second.times[i]) },

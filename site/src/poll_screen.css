@@ -10,3 +10,5 @@
 }
 .facts li { display: flex; align-items: center; gap: 0.35rem; margin: 0 }
 .note { max-width: 45rem; white-space: pre-line }
+.offer { max-width: none }
+.offer p { flex: 1 1 20rem; margin: 0; overflow-wrap: anywhere }

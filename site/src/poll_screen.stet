@@ -4,6 +4,7 @@ import ../../src/agenda
 import ../../src/poll_page { PollPage }
 import ./answer_table { AnswerTable }
 import ./best_times { BestTimes }
+import ./cancel_button { CancelButton }
 import ./disabled_mark { DisabledMark }
 import ./layout { Shell }
 import ./organizer_buttons { OrganizerButtons }
@@ -21,10 +22,11 @@ view PollScreen(id: Text) at "/polls/{id}" in Shell {
     <Heading poll={@poll}/>
     if @poll.organizer_id == @poll.my_id {
       <div class="row">
-        <OrganizerButtons stage={@poll.stage} is_over={@poll.booking?.is_over == true}/>
+        <OrganizerButtons poll={@poll}/>
       </div>
     }
   </header>
+  if @poll.may_cancel and @poll.organizer_id != @poll.my_id { <OfferToCancel poll={@poll}/> }
   if @poll.stage.status == :open {
     <div class="with-aside">
       <TimeList poll={@poll} commitments={@commitments}/>
@@ -52,5 +54,19 @@ view Heading(poll: PollPage) {
       }
     </ul>
     if not poll.details.note.is_blank() { <p class="note">{poll.details.note}</p> }
+  </div>
+}
+
+view OfferToCancel(poll: PollPage) {
+  <div class="offer row alert warning">
+    <p>
+      "{wording.names(poll, [poll.organizer_id])} organized this, and their account is disabled. "
+      if poll.stage.status == :open {
+        "So any guest can cancel the poll."
+      } else {
+        "So anyone who is booked can cancel the meeting."
+      }
+    </p>
+    <CancelButton poll={poll}/>
   </div>
 }

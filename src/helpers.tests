@@ -1,5 +1,5 @@
 // What the tests share. A scene starts on Monday, March 1, 2027, just after 09:00 UTC.
-import calls { Seen }
+import calls { Edit, Seen }
 import test_tabs { BrowserTab, open_blank_tab }
 import time
 import server/scenarios { TestClient }
@@ -13,6 +13,7 @@ import ./poll_page { PollPage }
 import ./polls { Invitee, Proposal }
 import ./ranking { Candidate }
 import ./topic { Details }
+import ./organizing
 
 // A time in March 2027, in UTC.
 pub fn march(day: Int, hour: Int, minute: Int = 0) -> Moment {
@@ -97,6 +98,10 @@ pub fn Member.close(self, id: Str, start: Moment) {
 
 pub fn Member.cancel(self, id: Str) {
   @client.send(Server.canceling.cancel(Seen.of(@page(id).stage)))
+}
+
+pub fn Member.save_details(self, id: Str, details: Details) {
+  _ = @client.send(Server.organizing.update_details(id, Edit.of(@page(id).details, details)))
 }
 
 pub fn Member.open_poll(self, id: Str) -> BrowserTab { @client.open_tab("/polls/{id}") }

@@ -11,7 +11,7 @@ import ./overview { Overview }
 import ./poll { Guest }
 import ./polls { Invitee }
 import ./state { empty_state }
-import ./topic { Topic }
+import ./topic { Details, Topic }
 
 fn mail_to(name: Str, since: Checkpoint) -> List<Text> {
   wait(10s)
@@ -137,6 +137,33 @@ test "they hear of it exactly if they're no longer booked, and the subject only 
     if current == Overview {} and bo.client.send(Server.archive.list()).is_empty() {
       expect since.places_reached("Budget").is_empty()
     }
+  })
+}
+
+// ## Changed details
+
+test "a new place is mailed once to those who are booked, until the meeting is over"
+    with scenarios {
+  play(() => {
+    (ann, bo, cy, ten) = (member("ann"), member("bo"), member("cy"), march(1, 10))
+    id = ann.agreed_poll("Budget", [ten], [copy bo])
+    ann.client.send(Server.organizing.invite(id, Invitee { user_id: cy.id, is_required: false }))
+    cy.answer(id, ten, :no)
+    ann.save_details(id, Details { subject: "Budget", place: "Room 1" })
+    ann.close(id, ten)
+    wait(10s)
+
+    since = checkpoint()
+    for _ in 0..2 {
+      ann.save_details(id, Details { subject: "Budget", place: "Room 9" })
+    }
+
+    wait(2h)
+    ann.save_details(id, Details { subject: "Budget", place: "Room 3" })
+    expect mail_to("bo", since) == ["ann has changed the details of “Budget”."]
+    expect since.outgoing_calls("MAIL").size == 1
+    expect last_as_reply(since.outgoing_calls("MAIL")).body.lines()[1..]
+      == ["", "Place: Room 9", "", "https://app.example/polls/{id}"]
   })
 }
 

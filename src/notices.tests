@@ -167,6 +167,44 @@ test "a new place is mailed once to those who are booked, until the meeting is o
   })
 }
 
+type Revision = subject | place | note | nothing
+
+fn Revision.apply(self, was: Details) -> Details {
+  match self {
+    :subject => Details { ..was, subject: "{was.subject}!" }
+    :place => Details { ..was, place: if was.place.is_empty() { "Room 9" } else { "" } }
+    :note => Details { ..was, note: "{was.note}!" }
+    :nothing => was
+  }
+}
+
+// These are the details of the meeting that someone's first screen tells them to go to.
+fn expected_at(guest: Member) -> Details? {
+  guest.client.send(Server.overview.current()).meetings.first().map(it => guest.page(it.id).details)
+}
+
+test "an edit mails someone exactly if it changes a meeting that they're expected at" (
+  steps: Steps,
+  minutes_later: u8,
+) with scenarios {
+  play(() => {
+    (ann, bo, cy, ten) = (member("ann"), member("bo"), member("cy"), march(1, 10))
+    id = ann.start_poll("Budget", [ten], optional: [copy bo, cy])
+    bo.answer(id, ten, :if_necessary)
+    for step in [Step.close] + steps {
+      step.attempt(ann, bo, id)
+      wait(10s + minutes_later * 1m)
+      for revision in Revision.all {
+        (before, since) = (expected_at(bo), checkpoint())
+        page = ann.page(id) catch _ { return }
+        ann.save_details(id, revision.apply(page.details))
+        due = if expected_at(bo) == before { 0 } else { 1 }
+        expect mail_to("bo", since).size == due and since.outgoing_calls("MAIL").size == due
+      }
+    }
+  })
+}
+
 // ## Floods
 
 test "an organizer who has asked all that they may can still close and cancel" with scenarios {

@@ -32,7 +32,8 @@ Meetings:
 - A day is shown with its year unless that's the current one.
 - Someone can organize up to 50 open polls at once.
 - In one day (UTC), an organizer can send 100 invitations to one person, and 5,000 in all. A mail about
-  new times or a reopened poll counts as one. Closing and canceling are never refused for that.
+  new times, a reopened poll or changed details counts as one, even if it's then dropped, and a change
+  that would pass the limit is refused. Closing and canceling are never refused for that.
 - Proposing a time is the organizer's own yes to it, unless they've made themselves optional.
 - An answer can be changed until the poll closes or that time begins, but it can't be left blank again.
 - A poll waits for every required person's answer. An organizer who can't wait can make them optional.
@@ -76,6 +77,10 @@ Meetings:
   or all of its times have passed. In that last case its organizer still sees it, and can add more.
 - Guests are mailed when they're invited, when a poll is booked, canceled or reopened, and when a time
   is added after they'd answered all the rest. A mail links to the poll, and doesn't give its times.
+- When the subject, place or note of a meeting that isn't over changes, everyone who is booked for it is
+  mailed, except the organizer. The mail gives the subject and any place as they stand when it's sent,
+  and only goes if they're still booked then. Saving without a change mails nobody, and nor does
+  editing an open or canceled poll.
 - A mail names whoever did what it tells of, and they aren't mailed themselves. Mail to a disabled
   account is dropped, so an organizer who comes back finds a canceled poll only in their archive.
 - Being made required or optional isn't mailed.

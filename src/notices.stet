@@ -13,13 +13,15 @@ import ./meeting { Meeting }
 import ./poll { Poll, Status }
 import ./state { database, State }
 
-// These words are only used while the poll still has this status.
-pub table News | status: Status | label: Str  | action: Str {
-  invited      | :open          | "New poll"  | "is looking for a time for"
-  more_times   | :open          | "New times" | "has proposed more times for"
-  reopened     | :open          | "Reopened"  | "has reopened the poll for"
-  booked       | :closed        | "Booked"    | "has booked a time for"
-  canceled     | :canceled      | "Canceled"  | "has canceled"
+// These words are only used while the poll still has this status. Closing and canceling aren't
+// limited, since each can only follow a request, and only once.
+pub table News | status: Status | is_limited: Bool | label: Str  | action: Str {
+  invited      | :open          | true             | "New poll"  | "is looking for a time for"
+  more_times   | :open          | true             | "New times" | "has proposed more times for"
+  reopened     | :open          | true             | "Reopened"  | "has reopened the poll for"
+  booked       | :closed        | false            | "Booked"    | "has booked a time for"
+  canceled     | :canceled      | false            | "Canceled"  | "has canceled"
+  new_details  | :closed        | true             | "Changed"   | "has changed the details of"
 }
 
 News is Json
@@ -51,8 +53,7 @@ pub fn tell(
 ) {
   if person_id == tx.user_id { return }
 
-  // Closing and canceling are never refused. Each can only follow a request, and only once.
-  if news.status == :open {
+  if news.is_limited {
     var left = db.allowances.get(tx.user_id) else Allowance(tx.now)
     left.spend_on(person_id, tx.now)
     db.allowances.put(tx.user_id, left)
@@ -101,9 +102,9 @@ fn write_mail(notice: Notice, sender: smtp.Address, site_url: Href) -> smtp.Mail
 }
 
 fn subject_and_text(db: State, notice: Notice, site_url: Href) -> (Text, Text)? {
-  if (words_for(db, notice) catch _ { none }) is some((subject, sentence)) {
+  if (words_for(db, notice) catch _ { none }) is some((subject, text)) {
     link: Href = "{site_url}/polls/{notice.poll_id}"
-    return (subject, "{sentence}\n\n{link}\n")
+    return (subject, "{text}\n\n{link}\n")
   }
 
   // The poll has moved on, or is no longer theirs to see, but they still mustn't turn up.
@@ -122,7 +123,16 @@ fn subject_and_text(db: State, notice: Notice, site_url: Href) -> (Text, Text)? 
 fn words_for(db: State, notice: Notice) -> (Text, Text)? {
   saved = db.poll_for(notice.person_id, notice.poll_id)
   if saved.status != notice.news.status { return none }
-  subject = db.topic_for(notice.person_id, notice.poll_id).subject.words().list().join(" ")
+  is_booked =
+    db.meeting_for(notice.person_id, notice.poll_id)?.attendees.has(notice.person_id) == true
+  if notice.news == :new_details and not is_booked { return none }
+
+  about = db.topic_for(notice.person_id, notice.poll_id)
+  (subject, place) = (on_one_line(about.subject), on_one_line(about.place))
   actor = account.name_of(db, notice.actor_id else saved.organizer_id)
-  ("{notice.news.label}: {subject}", "{actor} {notice.news.action} “{subject}”.")
+  var text = "{actor} {notice.news.action} “{subject}”."
+  if notice.news == :new_details and not place.is_empty() { text += "\n\nPlace: {place}" }
+  ("{notice.news.label}: {subject}", text)
 }
+
+fn on_one_line(text: Str) -> Text { text.words().list().join(" ") }

@@ -1,4 +1,5 @@
 import calls { Seen }
+import test_tabs { css }
 import server/scenarios { Checkpoint, checkpoint, last_as_reply, set_peer, wait }
 import ./archive
 import ./canceling
@@ -167,6 +168,47 @@ test "a new place is mailed once to those who are booked, until the meeting is o
   })
 }
 
+test "a late mail has the details as they stand when it's sent" with scenarios {
+  play(() => {
+    (ann, bo, noon) = (member("ann"), member("bo"), march(2, 12))
+    id = ann.agreed_poll("Budget", [noon], [bo])
+    ann.close(id, noon)
+    wait(10s)
+
+    (place, shown) = each(("Room\n9", "Place: Room 9"), (" ", ""))
+    since = in_an_outage(() => {
+      ann.save_details(id, Details { subject: "Budget", place: "Room 5" })
+      ann.save_details(id, Details { subject: "Forecast", place })
+    })
+
+    lines = ["ann has changed the details of “Forecast”.", shown, "https://app.example/polls/{id}"]
+    expect since.outgoing_calls("MAIL").size == 2
+    for sent in since.outgoing_calls("MAIL") {
+      expect last_as_reply([sent]).body.lines().filter(it => it != "")
+        == lines.filter(it => it != "")
+    }
+  })
+}
+
+test "a late mail about the details only reaches someone who is still booked" with scenarios {
+  play(() => {
+    (ann, bo, noon) = (member("ann"), member("bo"), march(2, 12))
+    id = ann.agreed_poll("Budget", [noon], [copy bo])
+    ann.close(id, noon)
+    wait(10s)
+
+    steps = [Step.cancel, :reopen, :remove_bo, :close, :cancel, :reopen, :invite_bo, :close]
+    taken = each(0..=8)
+    since = in_an_outage(() => {
+      ann.save_details(id, Details { subject: "Budget", place: "Room 9" })
+      for step in steps[..taken] { step.attempt(ann, bo, id) }
+    })
+
+    expect mail_to("bo", since).any(it => it.contains("details")) == (taken == 0)
+    expect since.places_reached("Room 9").is_empty() == (taken > 0)
+  })
+}
+
 type Revision = subject | place | note | nothing
 
 fn Revision.apply(self, was: Details) -> Details {
@@ -221,6 +263,35 @@ test "an organizer who has asked all that they may can still close and cancel" w
     _ = member("cy").start_poll("Hiring", [noon], required: [bo])
     wait(15h)
     ann.client.send(Server.canceling.reopen(id))
+  })
+}
+
+test "a change that would pass the limit is refused whole, and goes through the next day"
+    with scenarios, test_tabs {
+  play(() => {
+    (ann, bo, cy, monday) = (member("ann"), member("bo"), member("cy"), march(8, 10))
+    id = ann.agreed_poll("Budget", [monday], [cy, copy bo])
+    ann.close(id, monday)
+    other_id = ann.agreed_poll("Review", [monday + 1h], [copy bo])
+    ann.close(other_id, monday + 1h)
+    for i in 0..98 {
+      ann.save_details(other_id, Details { subject: "Review {i}" })
+    }
+
+    wait(1m)
+
+    (tab, since) = (ann.client.open_tab("/polls/{id}/edit"), checkpoint())
+    tab.type("Place or link", "Room 9")
+    tab.click("Save details")
+    expect tab.has_text(css("main"), "as many invitations and updates as one day allows")
+    expect bo.page(id).details == Details { subject: "Budget" }
+    expect ann.save_details(id, Details { subject: "Budget" }) succeeds
+    tab.close()
+    wait(15h)
+    expect since.outgoing_calls("MAIL").is_empty()
+
+    ann.save_details(id, Details { subject: "Budget", place: "Room 9" })
+    expect mail_to("bo", since).size == 1 and mail_to("cy", since).size == 1
   })
 }
 

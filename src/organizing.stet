@@ -11,12 +11,20 @@ import ./topic { Details }
 export mutation update_details(
   user: User,
   edit db: State,
+  edit tx: Tx,
   id: Text,
   change: Edit<Details>,
 ) -> Details {
   _ = db.organized_poll(user.id, id)
-  details = change.over(db.topic_for(user.id, id).details())
+  was = db.topic_for(user.id, id).details()
+  details = change.over(was)
   db.put_topic(id, details.topic())
+  if details != was and db.meeting_for(user.id, id) is some(booked) and not booked.is_over(tx.now) {
+    for person_id in booked.attendees {
+      notices.tell(edit db, edit tx, id, person_id, :new_details)
+    }
+  }
+
   details
 }
 

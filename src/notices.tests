@@ -141,6 +141,25 @@ test "they hear of it exactly if they're no longer booked, and the subject only 
   })
 }
 
+// ## Being left out
+
+const with_you = "ann has booked a time for “Budget”."
+const without_you = "ann has booked a time for “Budget”. It was booked without you."
+
+test "a guest who said no is told that it was booked without them" with scenarios {
+  play(() => {
+    (ann, bo, cy, noon) = (member("ann"), member("bo"), member("cy"), march(2, 12))
+    id = ann.start_poll("Budget", [noon], required: [copy bo], optional: [copy cy])
+    bo.answer(id, noon, :yes)
+    cy.answer(id, noon, :no)
+    wait(10s)
+
+    since = checkpoint()
+    ann.close(id, noon)
+    expect mail_to("bo", since) == [with_you] and mail_to("cy", since) == [without_you]
+  })
+}
+
 // ## Changed details
 
 test "a new place is mailed once to those who are booked, until the meeting is over"

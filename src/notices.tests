@@ -160,6 +160,30 @@ test "a guest who said no is told that it was booked without them" with scenario
   })
 }
 
+// The poll is closed, canceled and reopened before any mail goes, so that one notice is stale.
+test "a mail about booking agrees with the guest's page, however they came to be in or out"
+    with scenarios {
+  play(() => {
+    (ann, bo, noon) = (member("ann"), member("bo"), march(2, 12))
+    id = ann.start_poll("Budget", [noon], optional: [copy bo])
+    if each(false, true) {
+      bo.close(bo.start_poll("Dentist", [noon], optional: [copy ann]), noon)
+    }
+
+    if each(false, true) { bo.answer(id, noon, :yes) }
+    wait(10s)
+
+    since = in_an_outage(() => {
+      for step in [Step.close, :cancel, :reopen] { step.attempt(ann, bo, id) }
+      if each(false, true) { bo.answer(id, noon, each(:if_necessary, :no)) }
+      ann.close(id, noon)
+    })
+
+    due = if bo.page(id).booking?.attendees.has(bo.id) == true { with_you } else { without_you }
+    expect mail_to("bo", since).filter(it => it.contains("booked")) == [due, due]
+  })
+}
+
 // ## Changed details
 
 test "a new place is mailed once to those who are booked, until the meeting is over"

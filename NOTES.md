@@ -77,6 +77,7 @@ Meetings:
   or all of its times have passed. In that last case its organizer still sees it, and can add more.
 - Guests are mailed when they're invited, when a poll is booked, canceled or reopened, and when a time
   is added after they'd answered all the rest. A mail links to the poll, and doesn't give its times.
+- The mail that a poll is booked tells a guest who isn't in the meeting that it was booked without them.
 - When the subject, place or note of a meeting that isn't over changes, everyone who is booked for it is
   mailed, except the organizer. The mail gives the subject and any place as they stand when it's sent,
   and only goes if they're still booked then. Saving without a change mails nobody, and nor does

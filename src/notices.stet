@@ -130,9 +130,13 @@ fn words_for(db: State, notice: Notice) -> (Text, Text)? {
   about = db.topic_for(notice.person_id, notice.poll_id)
   (subject, place) = (on_one_line(about.subject), on_one_line(about.place))
   actor = account.name_of(db, notice.actor_id else saved.organizer_id)
-  var text = "{actor} {notice.news.action} “{subject}”."
-  if notice.news == :new_details and not place.is_empty() { text += "\n\nPlace: {place}" }
-  ("{notice.news.label}: {subject}", text)
+  (label, more) = match notice.news {
+    :booked if not is_booked => ("Booked without you", " It was booked without you.")
+    :new_details if not place.is_empty() => (notice.news.label, "\n\nPlace: {place}")
+    else => (notice.news.label, "")
+  }
+
+  ("{label}: {subject}", "{actor} {notice.news.action} “{subject}”.{more}")
 }
 
 fn on_one_line(text: Str) -> Text { text.words().list().join(" ") }

@@ -157,6 +157,8 @@ test "a guest who said no is told that it was booked without them" with scenario
     since = checkpoint()
     ann.close(id, noon)
     expect mail_to("bo", since) == [with_you] and mail_to("cy", since) == [without_you]
+    expect ["bo", "cy"].map(name => since.outgoing_calls("MAIL {name}@")[0].header("subject"))
+      == ["Booked: Budget", "Booked without you: Budget"]
   })
 }
 

@@ -1,16 +1,20 @@
+import calls { Edit, Seen }
 import server/access_test { Customer }
-import server/scenarios { anonymous, checkpoint }
+import server/scenarios { anonymous, checkpoint, wait }
 import server/two_worlds
 import ./account { joined, mailed_code, signed_in }
 import ./answers
-import ./canceling
+import ./canceling { Stage }
+import ./closing { Plan }
 import ./helpers { Member, march, member, proposal_for }
 import ./main { play }
 import ./organizing
 import ./overview
 import ./people { invited }
+import ./poll_page
 import ./polls { Invitee }
 import ./reset
+import ./topic { Details }
 
 // This fails if a user can see or change what's another's, or use what's only for staff. It finds
 // each export by itself.
@@ -90,6 +94,34 @@ test "an outsider's own polls can't tell them who is in a hidden meeting" with s
 
     _ = ed.page(ed.start_poll("Last probe", [noon], optional: [ann]))
     organize(ed, bo, di)
+  })
+}
+
+test "the admin who disables an organizer learns nothing of their poll" with scenarios {
+  play(() => {
+    (admin, bo, cy, tuesday) = (signed_in("admin"), member("bo"), member("cy"), march(2, 12))
+    since = checkpoint()
+    id = cy.agreed_poll("Layoffs", [tuesday], [copy bo])
+    plan = cy.time(id, tuesday).plan
+    if each(false, true) { cy.close(id, tuesday) }
+    details = Details { subject: "Layoffs", place: "Room 9" }
+    cy.save_details(id, details)
+    cy.set_disabled(true)
+    if each(false, true) { bo.cancel(id) }
+
+    stage = bo.page(id).stage
+    replies = [id, "no-such-poll"].map(
+      poll_id => [
+        admin.post_call(Server.poll_page.get(poll_id)),
+        admin.post_call(Server.canceling.cancel(Seen.of(Stage { ..stage, poll_id }))),
+        admin.post_call(Server.closing.close(Seen.of(Plan { ..plan, poll_id }))),
+        admin.post_call(Server.organizing.update_details(poll_id, Edit.of(details, details))),
+      ].map(it => "{it.status()} {it.body}")
+    )
+
+    expect replies[0] == replies[1] and replies[0].all(it => it.starts_with("404"))
+    wait(10s)
+    expect since.outgoing_calls("MAIL").size == since.outgoing_calls("MAIL bo@example.com").size
   })
 }
 

@@ -1,5 +1,5 @@
-// How often an organizer may ask people for answers, or tell them of changed details. Each time is a
-// mail, and nobody can leave a poll, so without a limit anyone could flood a mailbox, or fill the
+// How often an organizer may ask people for answers, or tell them of changed details. Each time is
+// a mail, and nobody can leave a poll, so without a limit anyone could flood a mailbox, or fill the
 // store with polls.
 import calls
 import time
@@ -16,7 +16,9 @@ pub fn Allowance.new(now: Moment) -> Allowance { Allowance { day: time.date(now)
 pub fn Allowance.spend_on(edit self, person_id: Str, now: Moment) {
   if @day != time.date(now) { self = Allowance(now) }
   if (@asked.get(person_id) else 0) >= most_for_each or @asked.values().sum() >= most_in_all {
-    fail calls.invalid("You've sent as many invitations and updates as one day allows. Try again tomorrow.")
+    fail calls.invalid(
+      "You've sent as many invitations and updates as one day allows. Try again tomorrow."
+    )
   }
 
   @asked.get_or_insert(person_id, 0) += 1

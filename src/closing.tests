@@ -1,10 +1,12 @@
 import tasks
 import server/scenarios { kill, start, wait }
+import ./account { signed_in }
 import ./answers { TimeId }
 import ./helpers { march, member, proposal_for }
 import ./main { play }
 import ./organizing
 import ./polls { Proposal }
+import ./people
 
 with scenarios
 
@@ -162,6 +164,27 @@ test "a poll doesn't close on someone who is disabled, until they're enabled aga
     bo.set_disabled(false)
     ann.client.send(as_loaded_before)
     expect ann.page(id).booking?.attendees == some([ann.id, bo.id])
+  })
+}
+
+test "when disabling races with closing, the poll either closes first or is refused" {
+  play(() => {
+    (admin, ann, bo, noon) = (signed_in("admin"), member("Ann"), member("Bo"), march(2, 12))
+    id = ann.agreed_poll("Budget", [noon], [copy bo])
+    closing = Server.closing.close(Seen.of(ann.time(id, noon).plan))
+    disabling = Server.people.set_disabled(bo.id, true)
+    simulate(only: [], () => {
+      replies = tasks.map_index(2, i => {
+        if i == 0 { ann.client.post_call(closing) } else { admin.post_call(disabling) }
+      })
+
+      expect replies[1].status() == 200
+      expect if ann.page(id).booking is none {
+        replies[0].contains(remove_bo)
+      } else {
+        replies[0].status() == 200
+      }
+    })
   })
 }
 

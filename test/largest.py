@@ -2,12 +2,13 @@
 """Gives the built server the most that one organizer may ask of it, and reads every screen's data.
 
 That's 50 open polls, each with 50 people and the same 30 times, so that all of them compete.
-They're tried again on a day that's full of the shortest meetings. Last, an office of 2,000 gets the
-longest search that fits in a request.
+They're tried again on a day that's full of the shortest meetings. A meeting of 50 is changed, and
+then canceled by a guest. Last, an office of 2,000 gets the longest search that fits in a request.
 """
 import http.client
 import json
 import os
+import re
 import subprocess
 import time
 import uuid
@@ -89,6 +90,44 @@ def check_polls_on_a_full_day():
     assert call("archive/list") == []
 
 
+def mailed(pattern, count):
+    """Waits until the mail in the server's log has this many matches, and returns them."""
+    for _ in range(600):
+        with open("server.log", encoding="utf-8", errors="replace") as log:
+            found = re.findall(pattern, log.read())
+        if len(found) >= count:
+            break
+        time.sleep(0.1)
+    assert len(found) == count, (pattern, len(found))
+    return found
+
+
+def check_meeting():
+    proposal = largest_proposal()
+    id = call("polls/create", proposal=proposal)
+    for code in mailed(r"/reset#(\w+)", 49):
+        call("reset/set_password", code=code, password=LOGIN["password"])
+
+    guest_logins = [LOGIN | {"email": f"guest{i}@example.com"} for i in range(49)]
+    for login in guest_logins:
+        call("account/sign_in", **login)
+        call("answers/set", time={"poll_id": id, "start": proposal["starts"][0]}, answer="yes")
+
+    last_guest_id = call("poll_page/get", id=id)["my_id"]
+    call("account/sign_in", **LOGIN)
+    call("closing/close", seen=call("poll_page/get", id=id)["times"][0]["plan"])
+    moved = proposal["details"] | {"place": "ü" * 200}
+    call("organizing/update_details", id=id, change={"was": proposal["details"], "now": moved})
+    mailed("Place: ü{200}", 49)
+
+    call("people/set_role", id=last_guest_id, role="admin")
+    call("account/sign_in", **guest_logins[-1])
+    page = call("poll_page/get", id=id)
+    call("people/set_disabled", id=page["organizer_id"], is_disabled=True)
+    call("canceling/cancel", seen=page["stage"])
+    mailed("Guest 48 has canceled", 48)
+
+
 def check_search():
     for i in range(2000):
         call("people/invite", name=f"Member {i}", email=f"member{i}@example.com", role="member")
@@ -104,7 +143,7 @@ def run_on_new_server(check):
         "ADMIN_EMAIL": LOGIN["email"],
         "ADMIN_PASSWORD": LOGIN["password"],
     }
-    with open("server.log", "a") as log:
+    with open("server.log", "w") as log:
         server = subprocess.Popen([os.environ["PROGRAM"]], env=os.environ | settings, stdout=log, stderr=log)
         try:
             sign_in_once_started()
@@ -114,5 +153,5 @@ def run_on_new_server(check):
             server.wait()
 
 
-for check in [check_polls, check_polls_on_a_full_day, check_search]:
+for check in [check_polls, check_polls_on_a_full_day, check_meeting, check_search]:
     run_on_new_server(check)

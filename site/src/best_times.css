@@ -2,7 +2,7 @@
 .title { display: flex; align-items: center; gap: 0.5rem }
 .title strong { flex: 1 }
 .tally { color: var(--muted-foreground); line-height: 1.2 }
-.refusal { padding: 0.5rem 0.6rem; font-size: 0.82rem; overflow-wrap: anywhere }
+.refusal { margin: 0; padding: 0.5rem 0.6rem; font-size: 0.82rem; overflow-wrap: anywhere }
 
 .rank {
   display: grid;

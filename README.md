@@ -1,13 +1,13 @@
 # Accord
 
-Meeting polls that know about each other. An organizer proposes times and marks people as required or optional, and they answer yes, if necessary or no. Accord ranks the times, and warns when one would take away another poll's last workable option. Closing a poll books its meeting and suspends those people's clashing answers elsewhere, until that meeting is canceled. Each person also gets a calendar of what they've promised, in their own time zone, and mail when a poll needs them.
+Meeting polls that know about each other. An organizer proposes times and marks people as required or optional, and they answer yes, if necessary or no. Accord ranks the times, and warns when one would take away another poll's last workable option. Closing a poll books its meeting and suspends those people's clashing answers elsewhere, until that meeting is canceled. Each person also gets a calendar of what they've promised, in their own time zone, and mail when a poll needs them or their meeting changes.
 
     stet run --watch    # serves it at http://127.0.0.1:8081, and prints its mail, such as your code to join
     stet test           # needs Node 22.15 or later, and Chromium
     stet prove
     stet release        # writes the server, with the page in it, to out/
 
-Anyone can join, unless share/joining.stet says otherwise, and members can see each other's names and invite each other to polls. Staff invite and disable members. Admins give roles, and can demote or disable each other. NOTES.md has the rules.
+Anyone can join, unless share/joining.stet says otherwise, and members can see each other's names and invite each other to polls. Staff invite and disable members. Admins give roles, and can demote or disable each other. A poll won't book someone who is disabled, and if its organizer is, its people can cancel it. NOTES.md has the rules.
 
 ## Two limits
 Nobody is shown the subject, place or guest list of a poll they aren't part of. But polls affect each other, so:
@@ -15,21 +15,25 @@ Nobody is shown the subject, place or guest list of a poll they aren't part of. 
 - **A warning may be missing or needless, to keep a meeting hidden.** Say that another poll needs Bo at noon or at three, he hasn't answered it, and a meeting that you can't see has him at three. You get no warning as you book him at noon, though that takes the other poll's last time.
 
 ## What's proved
-The proofs take the word of Stet's store for what it saves and finds, and of its sign-in for who is calling. They say nothing of a call that panics.
+The proofs take the word of Stet's store for what it saves and finds, and of its sign-in for who is calling and who is disabled. They say nothing of a call that panics.
 
 **Of every mutation,** including any that's added later (src/rules.stet):
 - A poll only closes on one of its own times that's still to come, and that every required person has accepted. All of them are booked, and nobody is booked for a time that they didn't accept.
+- Nobody gets booked while their account is disabled.
 - While a meeting stands, everyone in it is still a guest who accepts its time, and everyone who is required is in it.
 - Nobody is booked for two meetings that overlap.
 - A poll's length never changes, and its times, guests and answers only change if it's left open.
-- Only its organizer changes a poll's details, guests or times, or closes or cancels it.
+- Only its organizer changes a poll's details, guests or times, or closes, reopens or deletes it.
+- Nobody else cancels it either, unless its organizer is disabled. Even then, only a guest cancels an open poll, and only someone who is booked cancels a meeting, before it's over.
 - Nobody answers for anyone else. Someone else's answer is only removed along with its time, its guest or its poll.
 
 **Of closing and canceling** (src/closing.stet, src/canceling.stet and src/bookings.stet):
-- Closing books exactly the guests, required or optional, who accepted that time and are still free. Its check of the time passes exactly when an open poll offers it, it's still to come, and those guests include somebody, and everyone required.
+- Closing books exactly the guests, required or optional, who accepted that time and are still free. Its check of the time passes exactly when an open poll offers it, it's still to come, and those guests include somebody, everyone required, and nobody who is disabled.
+- Whoever may cancel is only ever refused by the check that their screen is up to date. That check is only tested.
 - After a meeting is canceled, an answer is still suspended exactly if another meeting was suspending it, and nothing that anyone said has changed.
 
 **Of the reply that a poll's page is drawn from** (src/poll_page.stet, src/ranking.stet and src/losses.stet):
+- It lists every guest, and says exactly which of them are disabled.
 - Each time has its saved hours, answers and required people. An answer is suspended exactly when it's a yes or an "if necessary", and its owner has a meeting that overlaps it. Whether the time is agreed, waiting, ruled out or past follows from those.
 - A workable time has a warning exactly when booking it would take another open poll's last workable or last agreed time, even if that poll requires nobody. That's as far as the reader may know: a meeting that's hidden from them only counts where it suspends an answer.
 - The function that ranks times gives just the workable ones, and puts an agreed one first if there is any.
@@ -37,7 +41,7 @@ The proofs take the word of Stet's store for what it saves and finds, and of its
 **Of what's hidden** (src/access.stet and src/secrecy.stet):
 - The functions that give an export a poll, its guest list, its meeting or its subject only do so for one of its guests. A poll's page is refused to anyone else, in the same words as if it didn't exist.
 - The first screen, the calendar and the archive only list the caller's own polls, and a warning on a poll's page only links to one of those.
-- Whoever is in other people's polls and meetings, as long as the same answers are suspended in the reader's own, a poll's page has the same guests, answers, verdicts, booking and linked warnings.
+- Whoever is in other people's polls and meetings, as long as the same answers are suspended in the reader's own, a poll's page has the same guests, marks, answers, verdicts, booking, offer to cancel and linked warnings.
 - A warning about a hidden poll only comes if one of its guests has accepted that time in the reader's poll.
 
 So a suspended answer and an unnamed warning do depend on hidden polls, as the brief requires. "Two limits", above, says what they give away.
@@ -47,15 +51,17 @@ So a suspended answer and an unnamed warning do depend on hidden polls, as the b
 - The proofs about mutations don't cover rows that another release saved. When a new release starts, it checks that just the closed polls have meetings, that each meeting agrees with its poll, and that nobody is booked twice.
 
 ## What's only tested
-- That nothing else in a reply gives away the subject or guest list of someone else's poll, such as the order of the warnings, a count on the first screen or a mutation's refusal. Scenes are played twice, with different subjects, guests or people booked, and outsiders' replies are compared. How long a reply takes does depend on hidden polls.
+- That nothing else in a reply gives away the subject, place or guest list of someone else's poll, such as the order of the warnings, a count on the first screen or a mutation's refusal. Scenes are played twice, with different subjects, guests or people booked, and outsiders' replies are compared. How long a reply takes does depend on hidden polls.
 - That the other exports, and any that are added later, read the store as their real caller.
 - That a valid request to close or cancel goes through from end to end, and that closing is refused if its warnings have changed.
 - The rest of the ranking's order, and that a poll's page and the first screen get the ranked times.
 - That the first screen, the calendar and the archive leave nothing out.
 - That a poll keeps its organizer, its subject and at least one time.
 - Which names count as the same, and finding people by name.
-- Races, crashes, lost replies, screens that are out of date, and mail and its daily limit.
-- That the largest polls and the longest search are answered in time (test/largest.py).
+- Who is mailed, what a mail says, that it tells nobody of a poll they aren't part of, and the daily limit.
+- Races, crashes, lost replies, and screens that are out of date.
+- That the largest polls and meetings and the longest search are answered in time (test/largest.py).
+- Whom a refusal to close names, and that the page offers Cancel to just those who may.
 - What the page shows.
 
 ## Reading the code

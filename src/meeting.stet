@@ -10,7 +10,12 @@ pub fn Meeting.span(self) -> Span {
   Span(@start, @minutes)
 }
 
-pub fn Meeting.is_over(self, now: Moment) -> Bool { @span().end <= now }
+pub fn Meeting.is_over(self, now: Moment) -> Bool {
+  // The rules and the code both call this, so only this claim would notice a mistake in it.
+  claim result == (now >= @start + @minutes * 60s)
+
+  @span().end <= now
+}
 
 pub data MeetingIndexes { start: store.Index<Moment> }
 

@@ -65,7 +65,7 @@ Meetings:
   picked by name. A name can't have a character that doesn't show, which rules out some emoji.
 - Looking someone up gives up to 60 people. Whoever has just the name that was typed is first.
 - Disabling an account cancels nothing and erases nothing. Answers, verdicts, ranking, warnings and
-  booked meetings stay as they are.
+  booked meetings stay as they are, so the first screen may still say "Ready to book".
 - A poll's page and its editor mark each guest whose account is disabled. A canceled poll's page names
   only its organizer, so it marks nobody else.
 - Closing is refused if it would book a disabled guest, required or optional. The refusal names the

@@ -39,7 +39,8 @@ pub fn State.organized_poll(self, user_id: Str, id: Str) -> Poll {
 }
 
 // While its organizer is disabled, a poll can be canceled by those whom it still holds: any guest
-// while it's open, and then whoever is booked.
+// while it's open, and then whoever is booked. The mutation is proved against this, so it mustn't
+// call it.
 pub fn State.may_cancel(self, accounts: Members, user_id: Str, id: Str, now: Moment) -> Bool {
   found = @polls.get(id) else return false
   booked = @meetings.get(id)

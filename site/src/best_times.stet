@@ -29,10 +29,10 @@ pub view BestTimes(poll: PollPage) {
         for i, time in @ranked key time.plan.start {
           <RankedTime poll={poll} time={time} rank={i + 1}>
             if @is_organizer
-                and @bookable.find_where(it => it.plan.start == time.plan.start) is some(place) {
+                and @bookable.find_where(it => it.plan.start == time.plan.start) is some(index) {
               <button
                 class="small"
-                class.primary={place == 0}
+                class.primary={index == 0}
                 aria-label="Book {when.start(time.plan.start)}"
                 on.click={@chosen = time.plan.start}
               >

@@ -73,6 +73,13 @@ pub fn State.meeting_for(self, user_id: Str, id: Str) -> Meeting? {
   @meetings.get(id)
 }
 
+// Fails, and says why, unless the poll has a meeting that's still to come.
+pub fn State.meeting_to_change(self, user_id: Str, id: Str, now: Moment) -> Meeting {
+  booked = @meeting_for(user_id, id) else fail calls.invalid("This poll has no booked meeting.")
+  if booked.has_begun(now) { fail calls.invalid("This meeting has already begun.") }
+  booked
+}
+
 // This is the only way to read a subject.
 pub fn State.topic_for(self, user_id: Str, id: Str) -> Topic {
   claim succeeds == @is_part_of(user_id, id)

@@ -140,9 +140,16 @@ fn organize(outsider: Member, guest: Member, latecomer: Member) {
     outsider.client.send(call)
   }
 
+  change_plans(outsider, guest, "Workshop")
   since = checkpoint()
   outsider.client.send(Server.reset.send_link("di@example.com"))
   outsider.client.send(Server.reset.set_password(mailed_code("di", since), "a-password"))
+}
+
+// Has `user` make each call that changes a booked meeting.
+fn change_plans(user: Member, colleague: Member, subject: Str) {
+  id = colleague.book(subject, march(9, 12), optional: [copy user])
+  user.drop_out(id)
 }
 
 // List what a lower role may use after `except`, so that a route that's added later is refused too.
@@ -166,6 +173,7 @@ fn set_up_users(name: Str) -> Customer {
   user.client.send(Server.organizing.invite(id, latecomer))
   user.close(user.agreed_poll("{name}'s review", [march(3, 12)], [colleague]), march(3, 12))
   user.cancel(user.agreed_poll("{name}'s party", [march(4, 12)], [colleague]))
+  change_plans(user, colleague, "{name}'s workshop")
   Customer {
     people: [user.client, colleague.client],
     staff: [copy admin, copy clerk],  // They manage accounts. polls.tests keeps them out of polls.

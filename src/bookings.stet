@@ -40,6 +40,8 @@ pub fn State.book(edit self, id: Str, take booked: Meeting) {
   @meetings.put(id, booked)
 }
 
+pub fn State.put_meeting(edit self, id: Str, take changed: Meeting) { @meetings.put(id, changed) }
+
 pub fn State.cancel(edit self, id: Str) {
   claim @has_canceled_just(old self, id)
 

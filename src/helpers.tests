@@ -2,10 +2,11 @@
 import calls { Edit, Seen }
 import test_tabs { BrowserTab, open_blank_tab }
 import time
-import server/scenarios { TestClient }
+import server/scenarios { Checkpoint, TestClient, checkpoint, last_as_reply, set_peer, wait }
 import ../share/schedule { Answer }
 import ./account { joined, signed_in }
 import ./answers { TimeId }
+import ./attending
 import ./canceling
 import ./closing
 import ./people { id_of }
@@ -100,6 +101,30 @@ pub fn Member.cancel(self, id: Str) {
   @client.send(Server.canceling.cancel(Seen.of(@page(id).stage)))
 }
 
+// Books an hour's meeting, for which everyone has said yes.
+pub fn Member.book(
+  self,
+  subject: Str,
+  start: Moment,
+  required: [Member] = [],
+  optional: [Member] = [],
+) -> Text {
+  id = @start_poll(subject, [start], required, optional)
+  for guest in required + optional { guest.answer(id, start, :yes) }
+  @close(id, start)
+  id
+}
+
+// The names of those who are booked for a poll's meeting, as in "Ann, Bo".
+pub fn Member.coming(self, id: Str) -> Text {
+  page = @page(id)
+  page.guests.filter(it => page.booking?.attendees.has(it.id) == true).map(it => it.name).join(", ")
+}
+
+pub fn Member.drop_out(self, id: Str) {
+  @client.send(Server.attending.drop_out(Seen.of(@page(id).stage)))
+}
+
 pub fn Member.save_details(self, id: Str, details: Details) {
   _ = @client.send(Server.organizing.update_details(id, Edit.of(@page(id).details, details)))
 }
@@ -117,4 +142,30 @@ pub fn Member.open_in_zone(self, address: Str, zone: Str) -> BrowserTab {
 pub fn invite_by_name(tab: BrowserTab, typed: Str) {
   tab.type("Invite someone", typed)
   tab.press_in("Invite someone", "enter")
+}
+
+// ## Mail
+
+// The first line of each.
+pub fn mail_to(name: Str, since: Checkpoint) -> List<Text> {
+  wait(10s)
+  since.outgoing_calls("MAIL {name}@example.com")
+    .map(call => Text(last_as_reply([call]).body.lines()[0]))
+}
+
+// Lets the mail so far go, so that what comes after the checkpoint is news.
+pub fn once_mail_has_gone() -> Checkpoint {
+  wait(10s)
+  checkpoint()
+}
+
+// Runs `act` before any mail can go. Returns a checkpoint from just before it does.
+pub fn in_an_outage(act: fn()) -> Checkpoint {
+  set_peer("smtp", :down)
+  act()
+  wait(2s)
+  since = checkpoint()
+  set_peer("smtp", :ok)
+  wait(1m)
+  since
 }

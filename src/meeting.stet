@@ -1,4 +1,5 @@
 // The meeting that a closed poll has booked.
+import calls
 import server/store
 import ../share/schedule { Minutes, Span }
 
@@ -10,11 +11,20 @@ pub fn Meeting.span(self) -> Span {
   Span(@start, @minutes)
 }
 
+pub fn Meeting.has_begun(self, now: Moment) -> Bool { @start <= now }
+
 pub fn Meeting.is_over(self, now: Moment) -> Bool {
   // The rules and the code both call this, so only this claim would notice a mistake in it.
   claim result == (now >= @start + @minutes * 60s)
 
   @span().end <= now
+}
+
+pub fn Meeting.free(edit self, person_id: Str) {
+  @attendees.retain(it => it != person_id)
+  if @attendees.is_empty() {
+    fail calls.invalid("That would leave nobody in the meeting.")
+  }
 }
 
 pub data MeetingIndexes { start: store.Index<Moment> }

@@ -10,18 +10,18 @@ import ./account
 import ./account_mail
 import ./allowance { Allowance }
 import ./meeting { Meeting }
-import ./poll { Poll, Status }
+import ./poll { Poll }
 import ./state { database, State }
 
-// These words are only used while the poll still has this status. Closing and canceling aren't
-// limited, since each can only follow a request, and only once.
-pub table News | status: Status | is_limited: Bool | label: Str  | action: Str {
-  invited      | :open          | true             | "New poll"  | "is looking for a time for"
-  more_times   | :open          | true             | "New times" | "has proposed more times for"
-  reopened     | :open          | true             | "Reopened"  | "has reopened the poll for"
-  booked       | :closed        | false            | "Booked"    | "has booked a time for"
-  canceled     | :canceled      | false            | "Canceled"  | "has canceled"
-  new_details  | :closed        | true             | "Changed"   | "has changed the details of"
+// News that isn't limited can only follow a request, and only once.
+pub table News | is_limited: Bool | label: Str    | action: Str {
+  invited      | true             | "New poll"    | "is looking for a time for"
+  more_times   | true             | "New times"   | "has proposed more times for"
+  reopened     | true             | "Reopened"    | "has reopened the poll for"
+  booked       | false            | "Booked"      | "has booked a time for"
+  canceled     | false            | "Canceled"    | "has canceled"
+  new_details  | true             | "Changed"     | "has changed the details of"
+  dropped_out  | false            | "Dropped out" | "has dropped out of"
 }
 
 News is Json
@@ -122,14 +122,22 @@ fn subject_and_text(db: State, notice: Notice, site_url: Href) -> (Text, Text)? 
 // Fails if the person is no longer part of the poll.
 fn words_for(db: State, notice: Notice) -> (Text, Text)? {
   saved = db.poll_for(notice.person_id, notice.poll_id)
-  if saved.status != notice.news.status { return none }
-  is_booked =
-    db.meeting_for(notice.person_id, notice.poll_id)?.attendees.has(notice.person_id) == true
-  if notice.news == :new_details and not is_booked { return none }
+  booked = db.meeting_for(notice.person_id, notice.poll_id)
+  is_booked = booked?.attendees.has(notice.person_id) == true
+  actor_id = notice.actor_id else saved.organizer_id
+  is_still_true = match notice.news {
+    :invited | :more_times | :reopened => saved.status == :open
+    :booked => saved.status == :closed
+    :canceled => saved.status == :canceled
+    :new_details => is_booked
+    :dropped_out => booked?.attendees.has(actor_id) == false
+  }
+
+  if not is_still_true { return none }
 
   about = db.topic_for(notice.person_id, notice.poll_id)
   (subject, place) = (on_one_line(about.subject), on_one_line(about.place))
-  actor = account.name_of(db, notice.actor_id else saved.organizer_id)
+  actor = account.name_of(db, actor_id)
   (label, more) = match notice.news {
     :booked if not is_booked => ("Booked without you", " It was booked without you.")
     :new_details if not place.is_empty() => (notice.news.label, "\n\nPlace: {place}")

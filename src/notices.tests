@@ -1,10 +1,10 @@
 import calls { Seen }
 import test_tabs { css }
-import server/scenarios { Checkpoint, checkpoint, last_as_reply, set_peer, wait }
+import server/scenarios { Checkpoint, checkpoint, last_as_reply, wait }
 import ./archive
 import ./canceling
 import ./closing
-import ./helpers { Member, march, member }
+import ./helpers { Member, in_an_outage, mail_to, march, member }
 import ./main { play }
 import ./organizing
 import ./overview
@@ -13,12 +13,6 @@ import ./poll { Guest }
 import ./polls { Invitee }
 import ./state { empty_state }
 import ./topic { Details, Topic }
-
-fn mail_to(name: Str, since: Checkpoint) -> List<Text> {
-  wait(10s)
-  since.outgoing_calls("MAIL {name}@example.com")
-    .map(call => Text(last_as_reply([call]).body.lines()[0]))
-}
 
 test "guests are mailed at each turn, and once for several new times" with scenarios {
   play(() => {
@@ -93,17 +87,6 @@ fn Step.attempt(self, ann: Member, bo: Member, id: Text) {
 }
 
 // ## While the relay is down
-
-// Runs `act` before any mail can go. Returns a checkpoint from just before it does.
-fn in_an_outage(act: fn()) -> Checkpoint {
-  set_peer("smtp", :down)
-  act()
-  wait(2s)
-  since = checkpoint()
-  set_peer("smtp", :ok)
-  wait(1m)
-  since
-}
 
 // Ann cancels her meeting with Bo, and then takes these steps.
 fn cancel_in_an_outage(bo: Member, steps: [Step]) -> Checkpoint {

@@ -12,7 +12,7 @@ import ./topic { Details }
 
 pub data ShownGuest { key id: Text, name: Text, is_required: Bool, is_disabled: Bool = false }
 
-pub data Booking { span: Span, attendees: List<Text>, is_over: Bool }
+pub data Booking { span: Span, attendees: List<Text>, has_begun: Bool, is_over: Bool }
 
 pub data PollPage {
   id: Text,
@@ -92,7 +92,11 @@ pub fn page_for(user: User, db: State, accounts: Members, now: Moment, id: Text)
     guests,
     times,
     best_first: ranking.best_first(times),
-    booking: db.meeting_for(user.id, id)
-      .map(it => Booking { span: it.span(), attendees: it.attendees, is_over: it.is_over(now) }),
+    booking: db.meeting_for(user.id, id).map(it => Booking {
+      span: it.span(),
+      attendees: it.attendees,
+      has_begun: it.has_begun(now),
+      is_over: it.is_over(now),
+    }),
   }
 }

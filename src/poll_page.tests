@@ -326,7 +326,8 @@ test "a disabled organizer's meeting offers Cancel to just those who are booked,
     expect cy.texts(css(".offer p")) == [
       "Ann organized this, and their account is disabled. So anyone who is booked can cancel the meeting.",
     ]
-    expect cy.texts(css("main button, main a")) == ["Cancel meeting", "Add to my calendar"]
+    expect cy.texts(css("main button, main a"))
+      == ["Cancel meeting", "Add to my calendar", "Drop out"]
     expect di.texts(css("main button, main a, .offer")) == ["Add to my calendar"]
 
     if each(false, true) {

@@ -6,6 +6,7 @@ import ./account_mail
 import ./agenda
 import ./answers
 import ./archive
+import ./attending
 import ./canceling
 import ./closing
 import ./directory
@@ -31,6 +32,7 @@ pub fn add(edit router: backend.Router) {
   agenda.add_routes(edit router)
   answers.add_routes(edit router)
   archive.add_routes(edit router)
+  attending.add_routes(edit router)
   canceling.add_routes(edit router)
   closing.add_routes(edit router)
   directory.add_routes(edit router)

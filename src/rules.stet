@@ -59,16 +59,38 @@ fn lengths_are_fixed(before: State, after: State) -> Bool {
   })
 }
 
-fn only_open_polls_change(before: State, after: State) -> Bool {
-  after.polls.all_changes(before.polls, (_, old_poll, new_poll) => {
+fn settled_polls_stay_settled(before: State, after: State, now: Moment) -> Bool {
+  after.polls.all_changes(before.polls, (id, old_poll, new_poll) => {
     (some(was), some(changed)) = (old_poll, new_poll) else return true
-    changed.status == :open or (was.starts == changed.starts and was.guests == changed.guests)
+    if changed.status == :open or (was.starts == changed.starts and was.guests == changed.guests) {
+      return true
+    }
+
+    booked = before.meetings.get(id) else return false
+    changed.status == :closed and now < booked.start and keeps_other_times(was, changed, booked)
   })
 }
 
+fn keeps_other_times(was: Poll, changed: Poll, booked: Meeting) -> Bool {
+  was.starts == changed.starts and changed.guests.all((id, guest) => {
+    was.starts.all(at => at == booked.start or guest.answers.get(at) == was.answer_of(id, at))
+  })
+}
+
+fn people_come_and_go_by_choice(before: State, after: State, user_id: Str, now: Moment) -> Bool {
+  after.meetings.all_changes(before.meetings, (_, old_meeting, new_meeting) => {
+    (some(was), some(changed)) = (old_meeting, new_meeting) else return true
+    now < was.start
+      and changed.attendees.all(it => it == user_id or was.attendees.has(it))
+      and was.attendees.all(it => it == user_id or changed.attendees.has(it))
+  })
+}
+
+// `meetings_stay_agreed` covers a meeting that keeps its time.
 fn meetings_are_agreed(before: State, after: State, now: Moment) -> Bool {
-  after.meetings.all_changes(before.meetings, (id, _, new_meeting) => {
+  after.meetings.all_changes(before.meetings, (id, old_meeting, new_meeting) => {
     booked = new_meeting else return true
+    if old_meeting?.start == booked.start { return true }
     asked = before.polls.get(id) else return false
     asked.status == :open and now < booked.start and is_agreed(asked, booked)
   })
@@ -84,9 +106,12 @@ fn is_agreed(asked: Poll, booked: Meeting) -> Bool {
 
 // A meeting that's already booked stays as it is when one of its people is disabled.
 fn no_disabled_account_is_booked(before: State, after: State, accounts: Members) -> Bool {
-  after.meetings.all_changes(before.meetings, (_, _, new_meeting) => {
+  after.meetings.all_changes(before.meetings, (_, old_meeting, new_meeting) => {
     booked = new_meeting else return true
-    booked.attendees.all(it => not is_disabled(accounts, it))
+    booked.attendees.all(it => {
+      not is_disabled(accounts, it)
+        or (old_meeting is some(was) and was.start == booked.start and was.attendees.has(it))
+    })
   })
 }
 

@@ -97,10 +97,16 @@ pub State is saved_state.Stored {
     proved require kept_lengths
 
     kept_settled = tx.keeps_rule(
-      "times, guests and answers only change in an open poll",
-      only_open_polls_change(before, after),
+      "a poll that isn't open only changes in who comes to a meeting that hasn't begun",
+      settled_polls_stay_settled(before, after, tx.now),
     )
     proved require kept_settled
+
+    kept_people = tx.keeps_rule(
+      "people only join or leave a meeting by their own choice, and before it begins",
+      people_come_and_go_by_choice(before, after, tx.user_id, tx.now),
+    )
+    proved require kept_people
 
     kept_closing = tx.keeps_rule(
       "a meeting is one that its people accepted, with everyone who is required",

@@ -12,9 +12,10 @@ fn broken_rule(
   before: State,
   user_id: Str,
   role: Int = 0,
+  now: Moment = Moment.epoch(),
   make_edit: fn(edit State) fails calls.CallError,
 ) -> Text? {
-  var after = copy before, tx = saved_state.fake_tx(user_id, Moment.epoch(), role)
+  var after = copy before, tx = saved_state.fake_tx(user_id, now, role)
   make_edit(edit after)
   saved_state.run_rules(before, after, edit tx)
   tx.broken_rule.map(it => "{it.text()}")
@@ -163,18 +164,38 @@ test "a poll can't be set at odds with its meeting, as it closes or afterward" {
   }
 }
 
-test "nobody answers a poll that's closed or canceled, even if they weren't booked" {
+test "a poll that isn't open only takes an answer for its meeting's time, until that begins" {
+  (is_canceled, start, now) = (each(false, true), each(noon, noon + 1h), each(noon - 1s, noon))
   var before = with_anns_poll()
+  _ = before.polls.update("1", it => it.starts.push(noon + 1h))
   book_noon(edit before)
-  if each(false, true) { before.cancel("1") }
-  broken = broken_rule(before, "cy", db => {
-    _ = db.polls.update("1", it => it.guests["cy"].answers[noon] = :no)
+  if is_canceled { before.cancel("1") }
+  broken = broken_rule(before, "cy", now: now, db => {
+    _ = db.polls.update("1", it => it.guests["cy"].answers[start] = :no)
   })
 
-  expect broken == "times, guests and answers only change in an open poll"
+  if not is_canceled and start == noon and now < noon {
+    expect broken is none
+  } else {
+    expect broken
+      == "a poll that isn't open only changes in who comes to a meeting that hasn't begun"
+  }
 }
 
-test "a meeting can't be edited, and only its organizer cancels it" {
+const without_cy = Meeting { start: noon, minutes: 60, attendees: ["ann", "bo"] }
+const with_cy = Meeting { ..without_cy, attendees: ["ann", "bo", "cy"] }
+
+test "people only join or leave a meeting by their own choice, and before it begins" {
+  (user_id, now) = (each("ann", "bo", "cy"), each(noon - 1s, noon))
+  (was, changed) = each((without_cy, with_cy), (with_cy, without_cy))
+  var before = with_anns_poll()
+  _ = before.polls.update("1", it => it.guests["cy"].answers[noon] = :yes)
+  before.book("1", was)
+  broken = broken_rule(before, user_id, now: now, db => db.put_meeting("1", changed))
+  expect (broken is none) == (user_id == "cy" and now < noon)
+}
+
+test "the organizer can't put someone in a meeting, and only they cancel it" {
   var closed = with_anns_poll()
   _ = closed.polls.update("1", it => it.guests["cy"].answers[noon] = :yes)
   book_noon(edit closed)

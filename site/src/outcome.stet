@@ -4,6 +4,7 @@ import browser
 import icons { Icon }
 import locale
 import ../../src/poll_page { Booking, PollPage, ShownGuest }
+import ./attendance { Attendance }
 import ./calendar_file
 import ./disabled_mark { DisabledMark }
 import ./when { DateTile }
@@ -22,12 +23,8 @@ pub view BookedMeeting(poll: PollPage, booking: Booking) {
     </div>
     if booking.is_over {
       <p class="alert">"This meeting has taken place."</p>
-    } else if booking.attendees.has(poll.my_id) {
-      <p class="alert success">
-        "You're booked. Any answers of yours that clash with this are suspended."
-      </p>
     } else {
-      <p class="alert">"This was booked without you, so your other answers aren't affected."</p>
+      <Attendance poll={poll} booking={booking}/>
     }
     <Guests heading="Coming" guests={poll.guests.filter(it => booking.attendees.has(it.id))}/>
     <Guests

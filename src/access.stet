@@ -98,6 +98,13 @@ pub fn State.turnout_for(self, user_id: Str, id: Str, asking: Poll, start: Momen
   @turnout(asking, start)
 }
 
+// Only the user's own meetings count, so this tells them nothing new.
+pub fn State.is_booked_during(self, user_id: Str, span: Span) -> Bool {
+  claim result == not @are_free([user_id], span)
+
+  @meetings_during(span).any(it => it.1.attendees.has(user_id))
+}
+
 // The open polls that share people and hours with any of `own`, which may include those themselves.
 // Only the ones that the user is part of are named.
 pub fn State.rivals_for(self, user_id: Str, own: [(Text, Poll)], now: Moment) -> List<Rival> {

@@ -150,6 +150,8 @@ fn organize(outsider: Member, guest: Member, latecomer: Member) {
 fn change_plans(user: Member, colleague: Member, subject: Str) {
   id = colleague.book(subject, march(9, 12), optional: [copy user])
   user.drop_out(id)
+  user.decline(id)
+  user.join(id)
 }
 
 // List what a lower role may use after `except`, so that a route that's added later is refused too.

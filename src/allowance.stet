@@ -1,6 +1,6 @@
-// How often an organizer may ask people for answers, or tell them of changed details. Each time is
-// a mail, and nobody can leave a poll, so without a limit anyone could flood a mailbox, or fill the
-// store with polls.
+// How often someone may ask people for answers, or tell them of changed details or of joining. Each
+// time is a mail, and nobody can leave a poll, so without a limit anyone could flood a mailbox, or
+// fill the store with polls.
 import calls
 import time
 
@@ -8,7 +8,7 @@ import time
 const most_for_each = 100
 const most_in_all = 5_000
 
-// Whom one organizer has asked on a day in UTC, and how often.
+// Whom one person has asked on a day in UTC, and how often.
 pub data Allowance { day: time.Date, asked: Map<Text, Int> = Map() }
 
 pub fn Allowance.new(now: Moment) -> Allowance { Allowance { day: time.date(now) } }

@@ -1,10 +1,62 @@
 // A guest's own say in whether they're in a meeting, until it begins.
 import calls { Seen }
-import server/backend { Tx, User }
+import server/backend { Now, Tx, User }
 import ../share/refusals
+import ../share/turnout { Reply, Turnout }
 import ./canceling { Stage }
+import ./closing { Plan }
+import ./meeting { Meeting }
 import ./notices
+import ./rivals { Rival }
 import ./state { State }
+
+// What booking just this person for the meeting would do.
+pub fn plan_to_join(
+  id: Str,
+  booked: Meeting,
+  person_id: Str,
+  others: [Rival],
+  now: Moment,
+) -> Plan {
+  alone = Reply { person_id, is_required: false, answer: :yes, is_suspended: false }
+  closing.plan_for(id, Turnout { span: booked.span(), replies: [alone] }, others, now)
+}
+
+export mutation join(user: User, edit db: State, edit tx: Tx, seen: Seen<Plan>) {
+  id = seen.value.poll_id
+  var changed = db.poll_for(user.id, id), booked = db.meeting_to_change(user.id, id, tx.now)
+  if booked.attendees.has(user.id) {
+    fail calls.invalid("You're already booked for this meeting.")
+  }
+
+  if db.is_booked_during(user.id, booked.span()) {
+    fail calls.invalid("You can't join, since you have another meeting at that time.")
+  }
+
+  closing.check_none_is_disabled(db, tx.members, [user.id])
+  others = db.rivals_for(user.id, [(id, changed)], tx.now)
+  seen.check_unchanged(plan_to_join(id, booked, user.id, others, tx.now))
+
+  booked.attendees.push(user.id)
+  changed.answer_for(booked, user.id, :yes)
+  notices.tell(edit db, edit tx, id, changed.organizer_id, :joined)
+  db.put_poll(id, changed)
+  db.put_meeting(id, booked)
+}
+
+// This is apart from dropping out, so that a screen that's behind can't undo someone's joining.
+export mutation decline(user: User, edit db: State, now: Now, seen: Seen<Stage>) {
+  id = seen.value.poll_id
+  var changed = db.poll_for(user.id, id)
+  booked = db.meeting_to_change(user.id, id, now)
+  seen.check_unchanged(canceling.stage_of(db, user.id, id))
+  if booked.attendees.has(user.id) {
+    fail calls.invalid("You're already booked for this meeting.")
+  }
+
+  changed.answer_for(booked, user.id, :no)
+  db.put_poll(id, changed)
+}
 
 // Someone who can't make one time mustn't drop out of another that the meeting has by now.
 export mutation drop_out(user: User, edit db: State, edit tx: Tx, seen: Seen<Stage>) {
@@ -17,7 +69,7 @@ export mutation drop_out(user: User, edit db: State, edit tx: Tx, seen: Seen<Sta
   }
 
   booked.free(user.id)
-  changed.guests[user.id].answers[booked.start] = :no
+  changed.answer_for(booked, user.id, :no)
   notices.tell(edit db, edit tx, id, changed.organizer_id, :dropped_out)
   db.put_poll(id, changed)
   db.put_meeting(id, booked)

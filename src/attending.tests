@@ -1,7 +1,9 @@
 import test_tabs { css }
 import server/scenarios { wait }
 import ./account { signed_in }
-import ./helpers { Member, mail_to, march, member, once_mail_has_gone, proposal_for }
+import ./helpers {
+  Member, in_an_outage, mail_to, march, member, once_mail_has_gone, proposal_for, warnings_in,
+}
 import ./main { play }
 import ./polls { Proposal }
 
@@ -76,5 +78,142 @@ test "the page lets an optional guest drop out, and tells a required one whom to
     for label in ["Drop out", "Yes, drop out"] { optional.click(label) }
     expect optional.texts(css("h3, .guests b"))
       == ["Coming (2)", "Ann", "Cy", "Not coming (1)", "Bo"]
+  })
+}
+
+// ## Joining
+
+const clash = "You can't join, since you have another meeting at that time."
+
+test "joining is warned of, refused while they're booked elsewhere, and never automatic" {
+  play(() => {
+    (ann, bo, cy) = (member("ann"), member("bo"), member("cy"))
+    talk = ann.book("Talk", monday, optional: [copy bo])
+    panel = cy.agreed_poll("Panel", [monday + 30m], [copy bo])
+    bo.drop_out(talk)
+    as_warned = bo.plan_to_join(talk)
+    expect warnings_in(as_warned) == ["Panel: last_workable_time"]
+
+    cy.close(panel, monday + 30m)
+    expect bo.client.send(Server.attending.join(Seen.of(as_warned))) fails e and e.message == clash
+    expect bo.join(talk) fails e and e.message == clash
+    cy.cancel(panel)
+    expect ann.coming(talk) == "ann"
+
+    since = once_mail_has_gone()
+    joining = Server.attending.join(Seen.of(bo.plan_to_join(talk)))
+    bo.client.send(joining)
+    expect bo.client.send(joining) fails e
+      and e.message == "You're already booked for this meeting."
+    expect ann.coming(talk) == "ann, bo" and mail_to("ann", since) == ["bo has joined “Talk”."]
+    ann.cancel(talk)
+    ann.client.send(Server.canceling.reopen(talk))
+    expect ann.replies(talk, monday) == "agreed: yes, yes"
+  })
+}
+
+test "joining is warned of just what booking that person costs, and refused once if that changes" {
+  play(() => {
+    (ann, bo, cy, di) = (member("Ann"), member("Bo"), member("Cy"), member("Di"))
+    talk = ann.start_poll("Talk", [monday], optional: [copy bo, copy cy])
+    ann.close(talk, monday)
+    _ = di.agreed_poll("Hiring", [monday], [copy cy])
+    unwarned = bo.plan_to_join(talk)
+    expect unwarned.warnings.is_empty() and unwarned.attendees == [bo.id]
+
+    panel = di.agreed_poll("Panel", [monday + 59m], [copy bo])
+    expect bo.client.send(Server.attending.join(Seen.of(unwarned))) fails e
+      and e.code == "changed_elsewhere"
+    bo.join(talk)
+    expect di.replies(panel, monday + 59m) == "ruled_out: yes, (yes)"
+  })
+}
+
+test "a guest whose yes was suspended isn't booked when it's restored, and can join back to back" {
+  play(() => {
+    (ann, bo, cy) = (member("Ann"), member("Bo"), member("Cy"))
+    dentist = cy.book("Dentist", monday, required: [copy bo])
+    _ = cy.book("Lunch", monday + 1h, required: [copy bo])
+    talk = ann.book("Talk", monday, optional: [copy bo])
+    cy.cancel(dentist)
+    expect ann.coming(talk) == "Ann"
+    bo.join(talk)
+    expect ann.coming(talk) == "Ann, Bo"
+  })
+}
+
+test "declining mails nobody, and doesn't undo joining" {
+  play(() => {
+    (ann, bo) = (member("ann"), member("bo"))
+    id = ann.start_poll("Talk", [monday], optional: [copy bo])
+    ann.close(id, monday)
+    since = once_mail_has_gone()
+    expect bo.page(id).booking?.awaits_me == true
+    bo.decline(id)
+    expect bo.page(id).booking?.awaits_me == false and mail_to("ann", since).is_empty()
+
+    bo.join(id)
+    expect bo.decline(id) fails e and e.message == "You're already booked for this meeting."
+    expect ann.coming(id) == "ann, bo"
+  })
+}
+
+test "a late mail only tells the organizer of where a guest has ended up" {
+  play(() => {
+    (ann, bo) = (member("ann"), member("bo"))
+    id = ann.book("Talk", monday, optional: [copy bo])
+    wait(10s)
+    since = in_an_outage(() => {
+      bo.drop_out(id)
+      bo.join(id)
+    })
+
+    expect mail_to("ann", since) == ["bo has joined “Talk”."]
+  })
+}
+
+test "joining counts toward the guest's daily limit, and dropping out is never refused for it" {
+  play(() => {
+    (ann, bo) = (member("ann"), member("bo"))
+    id = ann.book("Talk", monday, optional: [copy bo])
+    for _ in 0..100 {
+      bo.drop_out(id)
+      bo.join(id)
+    }
+
+    bo.drop_out(id)
+    expect bo.join(id) fails e and e.message.contains("tomorrow")
+    expect ann.coming(id) == "ann"
+    wait(15h)
+    bo.join(id)
+  })
+}
+
+test "the page warns before joining, and says why if another meeting gets in first" with test_tabs {
+  play(() => {
+    (ann, bo, cy) = (member("Ann"), member("Bo"), member("Cy"))
+    talk = ann.start_poll("Talk", [monday], optional: [copy bo])
+    ann.close(talk, monday)
+    panel = cy.agreed_poll("Panel", [monday + 30m], [copy bo])
+    tab = bo.open_poll(talk)
+    tab.click("Decline")
+    expect tab.texts(css(".attendance button")) == ["Join"]
+    tab.click("Join")
+    expect tab.texts(css(".cost")) == ["This would take the last workable time from Panel."]
+
+    tab.set_network(:late_request(2s))
+    tab.click("Join it anyway")
+    cy.close(panel, monday + 30m)
+    wait(10s)
+    tab.set_network(:ok)
+    expect tab.has_text(css("dialog"), "You can't join while you're booked for “Panel”.")
+    expect tab.is_disabled("Join it")
+    tab.click("Not yet")
+    expect tab.count(css(".attendance button")) == 0
+
+    cy.cancel(panel)
+    wait(3s)
+    for label in ["Join", "Join it"] { tab.click(label) }
+    expect tab.has_text(css(".attendance"), "You're booked.") and ann.coming(talk) == "Ann, Bo"
   })
 }

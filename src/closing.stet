@@ -91,7 +91,7 @@ fn check_required_can_come(db: State, expected: Turnout) {
   fail calls.invalid("{account.name_of(db, missing.person_id)} is required, and {reason}.")
 }
 
-fn check_none_is_disabled(db: State, accounts: Members, attendees: [Text]) {
+pub fn check_none_is_disabled(db: State, accounts: Members, attendees: [Text]) {
   claim succeeds == every id in attendees { not is_disabled(accounts, id) }
 
   leaver_id = attendees.first_where(it => is_disabled(accounts, it)) else return

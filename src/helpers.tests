@@ -8,7 +8,7 @@ import ./account { joined, signed_in }
 import ./answers { TimeId }
 import ./attending
 import ./canceling
-import ./closing
+import ./closing { Plan }
 import ./people { id_of }
 import ./poll_page { PollPage }
 import ./polls { Invitee, Proposal }
@@ -83,6 +83,11 @@ pub fn Member.replies(self, id: Str, start: Moment) -> Text {
   "{shown.verdict.name}: {words.join(", ")}"
 }
 
+// As in "Hiring: last_workable_time", where a poll that isn't named is "hidden".
+pub fn warnings_in(plan: Plan) -> List<Text> {
+  plan.warnings.map(it => "{it.poll?.subject else "hidden"}: {it.loss.name}")
+}
+
 // A poll in which everyone is required, and has said yes to every time.
 pub fn Member.agreed_poll(self, subject: Str, starts: [Moment], guests: [Member]) -> Text {
   id = @start_poll(subject, starts, required: guests)
@@ -119,6 +124,18 @@ pub fn Member.book(
 pub fn Member.coming(self, id: Str) -> Text {
   page = @page(id)
   page.guests.filter(it => page.booking?.attendees.has(it.id) == true).map(it => it.name).join(", ")
+}
+
+pub fn Member.plan_to_join(self, id: Str) -> Plan {
+  @page(id).joining else panic("they aren't offered a way to join")
+}
+
+pub fn Member.join(self, id: Str) {
+  @client.send(Server.attending.join(Seen.of(@plan_to_join(id))))
+}
+
+pub fn Member.decline(self, id: Str) {
+  @client.send(Server.attending.decline(Seen.of(@page(id).stage)))
 }
 
 pub fn Member.drop_out(self, id: Str) {

@@ -21,6 +21,7 @@ pub table News | is_limited: Bool | label: Str    | action: Str {
   booked       | false            | "Booked"      | "has booked a time for"
   canceled     | false            | "Canceled"    | "has canceled"
   new_details  | true             | "Changed"     | "has changed the details of"
+  joined       | true             | "Joined"      | "has joined"
   dropped_out  | false            | "Dropped out" | "has dropped out of"
 }
 
@@ -130,6 +131,7 @@ fn words_for(db: State, notice: Notice) -> (Text, Text)? {
     :booked => saved.status == :closed
     :canceled => saved.status == :canceled
     :new_details => is_booked
+    :joined => booked?.attendees.has(actor_id) == true
     :dropped_out => booked?.attendees.has(actor_id) == false
   }
 

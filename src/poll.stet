@@ -3,6 +3,7 @@
 import calls
 import server/store
 import ../share/schedule { Answer, Minutes, Span, max_guests, max_times }
+import ./meeting { Meeting }
 
 pub type Status = open | closed | canceled
 
@@ -85,6 +86,13 @@ pub fn Poll.answer(edit self, person_id: Str, start: Moment, answer: Answer, now
 
   @check_offers(start, now)
   @guests[person_id].answers[start] = answer
+}
+
+// The booked time is only answered by joining, declining or dropping out.
+pub fn Poll.answer_for(edit self, booked: Meeting, person_id: Str, answer: Answer) {
+  require @guests.has(person_id)
+
+  @guests[person_id].answers[booked.start] = answer
 }
 
 // This catches a slip in a typed year.

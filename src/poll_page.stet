@@ -5,14 +5,23 @@ import server/members { Members }
 import server/saved_state
 import ../share/schedule { Minutes, Span }
 import ./account
+import ./attending
 import ./canceling { Stage }
+import ./closing { Plan }
 import ./ranking { Candidate }
+import ./rivals { Rival }
 import ./state { database, State, is_disabled }
 import ./topic { Details }
 
 pub data ShownGuest { key id: Text, name: Text, is_required: Bool, is_disabled: Bool = false }
 
-pub data Booking { span: Span, attendees: List<Text>, has_begun: Bool, is_over: Bool }
+pub data Booking {
+  span: Span,
+  attendees: List<Text>,
+  awaits_me: Bool,  // whether the reader could still answer for its time, and hasn't
+  has_begun: Bool,
+  is_over: Bool,
+}
 
 pub data PollPage {
   id: Text,
@@ -26,6 +35,7 @@ pub data PollPage {
   times: List<Candidate>,    // earliest first, and only while the poll is open
   best_first: List<Moment>,  // the starts of the workable times
   booking: Booking?,
+  joining: Plan?,  // for a reader who isn't in a meeting that's still to come
 }
 
 // A query that took `db` couldn't read the accounts. The claims here carry those of `page_for`
@@ -75,8 +85,17 @@ pub fn page_for(user: User, db: State, accounts: Members, now: Moment, id: Text)
     }
   })
 
+  booked = db.meeting_for(user.id, id)
+  could_join =
+    booked is some(meeting) and not meeting.has_begun(now) and not meeting.attendees.has(user.id)
+  others: List<Rival> = if saved.status == :open or could_join {
+    db.rivals_for(user.id, [(id, saved)], now)
+  } else {
+    []
+  }
+
   times: List<Candidate> = if saved.status == :open {
-    ranking.candidates(db, user.id, id, saved, db.rivals_for(user.id, [(id, saved)], now), now)
+    ranking.candidates(db, user.id, id, saved, others, now)
   } else {
     []
   }
@@ -92,11 +111,17 @@ pub fn page_for(user: User, db: State, accounts: Members, now: Moment, id: Text)
     guests,
     times,
     best_first: ranking.best_first(times),
-    booking: db.meeting_for(user.id, id).map(it => Booking {
+    booking: booked.map(it => Booking {
       span: it.span(),
       attendees: it.attendees,
+      awaits_me: saved.awaits(user.id, it.start, now),
       has_begun: it.has_begun(now),
       is_over: it.is_over(now),
     }),
+    joining: if could_join and booked is some(meeting) {
+      attending.plan_to_join(id, meeting, user.id, others, now)
+    } else {
+      none
+    },
   }
 }

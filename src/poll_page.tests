@@ -328,7 +328,7 @@ test "a disabled organizer's meeting offers Cancel to just those who are booked,
     ]
     expect cy.texts(css("main button, main a"))
       == ["Cancel meeting", "Add to my calendar", "Drop out"]
-    expect di.texts(css("main button, main a, .offer")) == ["Add to my calendar"]
+    expect di.texts(css("main button, main a, .offer")) == ["Add to my calendar", "Join", "Decline"]
 
     if each(false, true) {
       for label in ["Cancel meeting", "Yes, cancel it"] { cy.click(label) }

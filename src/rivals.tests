@@ -2,7 +2,7 @@ import calls { Seen }
 import server/scenarios { wait }
 import ../share/schedule { Answer }
 import ./closing
-import ./helpers { Member, march, member, proposal_for }
+import ./helpers { Member, march, member, proposal_for, warnings_in }
 import ./main { play }
 import ./meeting { Meeting }
 import ./office { busy_week }
@@ -12,7 +12,7 @@ import ./state { State, empty_state, turnout_of }
 import ./topic { Topic }
 
 fn warned(reader: Member, id: Str, start: Moment) -> List<Text> {
-  reader.time(id, start).plan.warnings.map(it => "{it.poll?.subject else "hidden"}: {it.loss.name}")
+  warnings_in(reader.time(id, start).plan)
 }
 
 test "a warning comes, and gets worse, as another poll runs out of times" with scenarios {

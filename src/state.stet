@@ -33,7 +33,7 @@ pub type State {
   topics: store.Table<Text, Private<Topic>> = store.Table(),
   // By the poll's id.
   meetings: store.Table<Text, Meeting, store.InMemory, MeetingIndexes> = store.Table(),
-  pub allowances: store.Table<Text, Allowance> = store.Table(),  // by the organizer's id
+  pub allowances: store.Table<Text, Allowance> = store.Table(),  // by the sender's id
 }
 
 pub State is store.Tables

@@ -3,13 +3,14 @@ import avatar { Avatar }
 import browser
 import icons { Icon }
 import locale
+import ../../src/agenda { Commitment }
 import ../../src/poll_page { Booking, PollPage, ShownGuest }
 import ./attendance { Attendance }
 import ./calendar_file
 import ./disabled_mark { DisabledMark }
 import ./when { DateTile }
 
-pub view BookedMeeting(poll: PollPage, booking: Booking) {
+pub view BookedMeeting(poll: PollPage, booking: Booking, commitments: [Commitment]) {
   <section class="card stack" aria-label="The meeting">
     <div class="row">
       <DateTile at={booking.span.start}/>
@@ -24,7 +25,7 @@ pub view BookedMeeting(poll: PollPage, booking: Booking) {
     if booking.is_over {
       <p class="alert">"This meeting has taken place."</p>
     } else {
-      <Attendance poll={poll} booking={booking}/>
+      <Attendance poll={poll} booking={booking} commitments={commitments}/>
     }
     <Guests heading="Coming" guests={poll.guests.filter(it => booking.attendees.has(it.id))}/>
     <Guests

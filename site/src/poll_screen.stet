@@ -34,7 +34,9 @@ view PollScreen(id: Text) at "/polls/{id}" in Shell {
     </div>
     <AnswerTable poll={@poll}/>
   }
-  if @poll.booking is some(booking) { <BookedMeeting poll={@poll} booking={booking}/> }
+  if @poll.booking is some(booking) {
+    <BookedMeeting poll={@poll} booking={booking} commitments={@commitments}/>
+  }
   if @poll.stage.status == :canceled { <Canceled/> }
 }
 

@@ -1,7 +1,6 @@
 // An open poll's times, where a guest answers. They stay in date order, so that no row moves while
 // someone works down the list.
 import icons { Icon }
-import locale
 import ../../share/schedule { Answer }
 import ../../src/agenda { Commitment }
 import ../../src/answers { TimeId }
@@ -70,8 +69,8 @@ view TimeRow(poll: PollPage, time: Candidate, commitments: [Commitment]) {
 
 // What the reader has at the same time in their other polls. Nobody else sees this.
 view OwnClashes(clashing: [Commitment], is_suspended: Bool) {
-  live booked = subjects(clashing.filter(it => it.hold == :booked))
-  live accepted = subjects(clashing.filter(it => it.hold is :yes | :if_necessary))
+  live booked = wording.subjects(clashing.filter(it => it.hold == :booked))
+  live accepted = wording.subjects(clashing.filter(it => it.hold is :yes | :if_necessary))
 
   if @booked is some(meetings) {
     <small class="clash">
@@ -85,11 +84,6 @@ view OwnClashes(clashing: [Commitment], is_suspended: Bool) {
   } else if @accepted is some(polls) {
     <small class="clash"><Icon name={icons.layers}/>"You've offered this time to {polls}"</small>
   }
-}
-
-fn subjects(commitments: [Commitment]) -> Text? {
-  if commitments.is_empty() { return none }
-  locale.list(Map.of(commitments, it => (it.poll_id, "“{it.subject}”")).values())
 }
 
 view AnswerButtons(time: TimeId, saved: Answer?, is_suspended: Bool) {

@@ -2,6 +2,7 @@
 import locale
 import ../../share/refusals
 import ../../share/turnout { Reply }
+import ../../src/agenda { Commitment }
 import ../../src/poll_page { PollPage }
 import ../../src/ranking { Candidate }
 
@@ -19,6 +20,12 @@ pub fn names(poll: PollPage, ids: [Text]) -> Text {
   }
 
   locale.list(found)
+}
+
+// As in “Budget” and “Hiring”, or none if there aren't any.
+pub fn subjects(commitments: [Commitment]) -> Text? {
+  if commitments.is_empty() { return none }
+  locale.list(Map.of(commitments, it => (it.poll_id, "“{it.subject}”")).values())
 }
 
 // As in "3 of 4 can come, 1 only if necessary".

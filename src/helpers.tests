@@ -126,6 +126,18 @@ pub fn Member.coming(self, id: Str) -> Text {
   page.guests.filter(it => page.booking?.attendees.has(it.id) == true).map(it => it.name).join(", ")
 }
 
+pub fn Member.invite(self, id: Str, guest: Member, is_required: Bool = false) {
+  @client.send(Server.organizing.invite(id, Invitee { user_id: guest.id, is_required }))
+}
+
+pub fn Member.set_required(self, id: Str, guest: Member, is_required: Bool) {
+  @client.send(Server.organizing.set_required(id, Invitee { user_id: guest.id, is_required }))
+}
+
+pub fn Member.remove(self, id: Str, guest: Member) {
+  @client.send(Server.organizing.remove_guest(id, guest.id))
+}
+
 pub fn Member.plan_to_join(self, id: Str) -> Plan {
   @page(id).joining else panic("they aren't offered a way to join")
 }

@@ -14,15 +14,17 @@ import ./poll { Poll }
 import ./state { database, State }
 
 // News that isn't limited can only follow a request, and only once.
-pub table News | is_limited: Bool | label: Str    | action: Str {
-  invited      | true             | "New poll"    | "is looking for a time for"
-  more_times   | true             | "New times"   | "has proposed more times for"
-  reopened     | true             | "Reopened"    | "has reopened the poll for"
-  booked       | false            | "Booked"      | "has booked a time for"
-  canceled     | false            | "Canceled"    | "has canceled"
-  new_details  | true             | "Changed"     | "has changed the details of"
-  joined       | true             | "Joined"      | "has joined"
-  dropped_out  | false            | "Dropped out" | "has dropped out of"
+pub table News | is_limited: Bool | label: Str           | action: Str {
+  invited      | true             | "New poll"           | "is looking for a time for"
+  more_times   | true             | "New times"          | "has proposed more times for"
+  reopened     | true             | "Reopened"           | "has reopened the poll for"
+  booked       | false            | "Booked"             | "has booked a time for"
+  canceled     | false            | "Canceled"           | "has canceled"
+  new_details  | true             | "Changed"            | "has changed the details of"
+  invited_late | true             | "Invitation"         | "has invited you to"
+  joined       | true             | "Joined"             | "has joined"
+  dropped_out  | false            | "Dropped out"        | "has dropped out of"
+  removed      | false            | "No longer expected" | ""
 }
 
 News is Json
@@ -31,7 +33,7 @@ data Notice {
   poll_id: Text,
   person_id: Text,
   news: News,
-  freed_start: Moment? = none,  // that of a canceled meeting which this person was booked for
+  freed_start: Moment? = none,  // that of a booking which this person has just lost
   actor_id: Text? = none,       // who did it. In a notice that doesn't say, that's the organizer.
 }
 
@@ -41,6 +43,14 @@ data Notices {}
 
 Notices is jobs.Queue {
   name = "notices"
+  Value = Notice
+}
+
+// A notice is given up if the relay is down for three days, but these never are.
+data LostBookings {}
+
+LostBookings is jobs.Queue {
+  name = "lost_bookings"
   Value = Notice
 }
 
@@ -60,13 +70,12 @@ pub fn tell(
     db.allowances.put(tx.user_id, left)
   }
 
-  Notices {}.add(edit tx, poll_id, Notice {
-    poll_id,
-    person_id,
-    news,
-    freed_start,
-    actor_id: tx.user_id,
-  })
+  notice = Notice { poll_id, person_id, news, freed_start, actor_id: tx.user_id }
+  if news == :removed {
+    LostBookings {}.add(edit tx, poll_id, notice)
+  } else {
+    Notices {}.add(edit tx, poll_id, notice)
+  }
 }
 
 pub fn tell_guests(edit db: State, edit tx: Tx, poll_id: Str, about: Poll, news: News) {
@@ -80,10 +89,16 @@ pub fn tell_of_canceling(edit db: State, edit tx: Tx, poll_id: Str, about: Poll,
   }
 }
 
-// Sends notices until the server stops. account_mail.stet logs what's wrong with the settings.
-pub fn send_all() {
+// These send notices until the server stops. account_mail.stet logs what's wrong with the settings.
+pub fn send_all() { send_from(Notices {}, jobs.Options {}) }
+
+pub fn send_lost_bookings() {
+  send_from(LostBookings {}, jobs.Options { give_up: :not_ever })
+}
+
+fn send_from<Q: jobs.Queue of Notice>(queue: Q, options: jobs.Options) {
   (mailer, site_url) = account_mail.read_settings() catch _ { return }
-  Notices {}.run_calls(database, :one_peer, job => {
+  queue.run_calls(database, :one_peer, options: options, job => {
     message = write_mail(job.value, mailer.sender, site_url) else return
     jobs.require_sent(mail.try_send_smtp(mailer.relay, job.idempotency_key, message))
   })
@@ -93,7 +108,7 @@ pub fn send_all() {
 fn write_mail(notice: Notice, sender: smtp.Address, site_url: Href) -> smtp.Mail? {
   member = try database.members().get(notice.person_id)
   if member.disabled { return none }
-  (subject, text) = try subject_and_text(database.state(), notice, site_url)
+  (subject, text) = try subject_and_text(database.state(), notice, site_url, Clock.now())
   smtp.Mail {
     sender: smtp.Mailbox { name: "Accord", address: sender },
     to: [smtp.Mailbox { name: "", address: try smtp.Address.parse_international(member.name) }],
@@ -102,8 +117,8 @@ fn write_mail(notice: Notice, sender: smtp.Address, site_url: Href) -> smtp.Mail
   }
 }
 
-fn subject_and_text(db: State, notice: Notice, site_url: Href) -> (Text, Text)? {
-  if (words_for(db, notice) catch _ { none }) is some((subject, text)) {
+fn subject_and_text(db: State, notice: Notice, site_url: Href, now: Moment) -> (Text, Text)? {
+  if (words_for(db, notice, now) catch _ { none }) is some((subject, text)) {
     link: Href = "{site_url}/polls/{notice.poll_id}"
     return (subject, "{text}\n\n{link}\n")
   }
@@ -117,11 +132,16 @@ fn subject_and_text(db: State, notice: Notice, site_url: Href) -> (Text, Text)? 
 
   clock = time.time_of_day(start)
   when = "{time.date(start)} at {clock.hour.zero_pad(2)}:{clock.minute.zero_pad(2)} UTC"
-  ("Canceled: your meeting on {when}", "Your meeting on {when} has been canceled.\n\n{site_url}\n")
+  text = match notice.news {
+    :removed => "You're no longer expected at your meeting on {when}."
+    else => "Your meeting on {when} has been canceled."
+  }
+
+  ("{notice.news.label}: your meeting on {when}", "{text}\n\n{site_url}\n")
 }
 
 // Fails if the person is no longer part of the poll.
-fn words_for(db: State, notice: Notice) -> (Text, Text)? {
+fn words_for(db: State, notice: Notice, now: Moment) -> (Text, Text)? {
   saved = db.poll_for(notice.person_id, notice.poll_id)
   booked = db.meeting_for(notice.person_id, notice.poll_id)
   is_booked = booked?.attendees.has(notice.person_id) == true
@@ -131,8 +151,10 @@ fn words_for(db: State, notice: Notice) -> (Text, Text)? {
     :booked => saved.status == :closed
     :canceled => saved.status == :canceled
     :new_details => is_booked
+    :invited_late => booked?.has_begun(now) == false
     :joined => booked?.attendees.has(actor_id) == true
     :dropped_out => booked?.attendees.has(actor_id) == false
+    :removed => false  // That only ever gives the time, even if they've been invited again.
   }
 
   if not is_still_true { return none }
@@ -143,6 +165,7 @@ fn words_for(db: State, notice: Notice) -> (Text, Text)? {
   (label, more) = match notice.news {
     :booked if not is_booked => ("Booked without you", " It was booked without you.")
     :new_details if not place.is_empty() => (notice.news.label, "\n\nPlace: {place}")
+    :invited_late => (notice.news.label, " Its time is already booked.")
     else => (notice.news.label, "")
   }
 

@@ -41,9 +41,10 @@ test "a late notice isn't sent if it's no longer true, or its guest has been rem
   saved.guests["bo"] = Guest { is_required: true }
   db.add_poll("1", saved)
   db.put_topic("1", Topic { subject: "Budget" })
-  expect words_for(db, Notice { poll_id: "1", person_id: "bo", news: :invited }) is not none
-  expect words_for(db, Notice { poll_id: "1", person_id: "bo", news: :booked }) is none
-  expect words_for(db, Notice { poll_id: "1", person_id: "cy", news: :invited }) fails _
+  now = march(1, 9)
+  expect words_for(db, Notice { poll_id: "1", person_id: "bo", news: :invited }, now) is not none
+  expect words_for(db, Notice { poll_id: "1", person_id: "bo", news: :booked }, now) is none
+  expect words_for(db, Notice { poll_id: "1", person_id: "cy", news: :invited }, now) fails _
 }
 
 test "the mail names whoever canceled, even if the organizer is back before it goes"
@@ -352,5 +353,65 @@ test "whatever an organizer repeats, a guest is asked at most 100 times a day" w
     expect mail_to("bo", since)
         .count(it => not it.contains("booked") and not it.contains("canceled"))
       == 100
+  })
+}
+
+// ## Guests of a booked meeting
+
+test "a late invitation says that the time is booked, and is dropped once the meeting has begun"
+    with scenarios {
+  play(() => {
+    (ann, bo, cy, ten) = (member("ann"), member("bo"), member("cy"), march(1, 10))
+    id = ann.book("Budget", ten, required: [bo])
+    wait(10s)
+    has_begun = each(false, true)
+    since = in_an_outage(() => {
+      ann.invite(id, cy)
+      if has_begun { wait(1h) }
+    })
+
+    wait(10m)
+    due = "ann has invited you to “Budget”. Its time is already booked."
+    expect mail_to("cy", since) == if has_begun { [] } else { [due] }
+  })
+}
+
+const not_expected = "You're no longer expected at your meeting on 2027-03-08 at 10:00 UTC."
+
+test "someone who is removed while booked gets only the time, unless they have it back"
+    with scenarios {
+  play(() => {
+    (ann, bo, cy, monday) = (member("ann"), member("bo"), member("cy"), march(8, 10))
+    id = ann.book("Budget", monday, required: [copy bo], optional: [copy cy])
+    ann.save_details(id, Details { subject: "Budget", place: "Room 9" })
+    cy.drop_out(id)
+    wait(10s)
+
+    (is_invited, has_joined) = each((false, false), (true, false), (true, true))
+    since = in_an_outage(() => {
+      for guest in [copy bo, copy cy] { ann.remove(id, guest) }
+      if is_invited { ann.invite(id, bo) }
+      if has_joined { bo.join(id) }
+    })
+
+    expect mail_to("bo", since).filter(it => not it.contains("invited"))
+      == if has_joined { [] } else { [not_expected] }
+    expect mail_to("cy", since).is_empty() and since.places_reached("Room 9").is_empty()
+    if not is_invited { expect since.places_reached("Budget").is_empty() }
+  })
+}
+
+test "they hear of it even if the relay is down for four days" with scenarios {
+  play(() => {
+    (ann, bo) = (member("ann"), member("bo"))
+    id = ann.book("Budget", march(8, 10), required: [copy bo])
+    wait(10s)
+    since = in_an_outage(() => {
+      ann.remove(id, bo)
+      wait(96h)
+    })
+
+    wait(10m)
+    expect mail_to("bo", since) == [not_expected]
   })
 }

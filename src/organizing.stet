@@ -1,7 +1,8 @@
 // Changing a poll once it has begun. Each mutation makes one small change, so that a screen that's
 // out of date can't undo another.
 import calls { Edit }
-import server/backend { Tx, User }
+import server/backend { Now, Tx, User }
+import ./meeting { Meeting }
 import ./notices
 import ./poll { Poll }
 import ./polls { Invitee }
@@ -45,17 +46,54 @@ export mutation remove_time(user: User, edit db: State, id: Text, start: Moment)
 }
 
 export mutation invite(user: User, edit db: State, edit tx: Tx, id: Text, invitee: Invitee) {
-  change_poll(edit db, user, id, it => it.invite(invitee.user_id, invitee.is_required))
-  polls.check_can_be_invited(tx, invitee.user_id)
-  notices.tell(edit db, edit tx, id, invitee.user_id, :invited)
+  Invitee { user_id: person_id, is_required } = invitee
+  booked = change_guests(edit db, user, id, tx.now, it => it.invite(person_id, is_required))
+  if is_required and booked is not none {
+    fail calls.invalid("The meeting is already booked, so a new guest has to be optional.")
+  }
+
+  polls.check_can_be_invited(tx, person_id)
+  notices.tell(
+    edit db,
+    edit tx,
+    id,
+    person_id,
+    if booked is none { :invited } else { :invited_late },
+  )
 }
 
-export mutation set_required(user: User, edit db: State, id: Text, invitee: Invitee) {
-  change_poll(edit db, user, id, it => it.set_required(invitee.user_id, invitee.is_required))
+export mutation set_required(user: User, edit db: State, now: Now, id: Text, invitee: Invitee) {
+  Invitee { user_id: person_id, is_required } = invitee
+  booked = change_guests(edit db, user, id, now, it => it.set_required(person_id, is_required))
+  if is_required and booked?.attendees.has(person_id) == false {
+    fail calls.invalid("Only someone who is booked for the meeting can be made required.")
+  }
 }
 
-export mutation remove_guest(user: User, edit db: State, id: Text, person_id: Text) {
-  change_poll(edit db, user, id, it => it.remove_guest(person_id))
+export mutation remove_guest(user: User, edit db: State, edit tx: Tx, id: Text, person_id: Text) {
+  var booked =
+    change_guests(edit db, user, id, tx.now, it => it.remove_guest(person_id)) else return
+  if not booked.attendees.has(person_id) { return }
+
+  booked.free(person_id)
+  notices.tell(edit db, edit tx, id, person_id, :removed, freed_start: booked.start)
+  db.put_meeting(id, booked)
+}
+
+// Returns the poll's meeting, if it has one.
+fn change_guests(
+  edit db: State,
+  user: User,
+  id: Str,
+  now: Moment,
+  change: fn(edit Poll) fails calls.CallError,
+) -> Meeting? {
+  var changed = db.organized_poll(user.id, id)
+  if changed.status != :closed { changed.check_is_open() }
+  booked = if changed.status == :closed { db.meeting_to_change(user.id, id, now) } else { none }
+  change(edit changed)
+  db.put_poll(id, changed)
+  booked
 }
 
 fn change_poll(edit db: State, user: User, id: Str, change: fn(edit Poll) fails calls.CallError) {

@@ -1,6 +1,6 @@
-import test_tabs
+import test_tabs { css }
 import server/scenarios { wait }
-import ./helpers { invite_by_name, march, member }
+import ./helpers { invite_by_name, mail_to, march, member, once_mail_has_gone }
 import ./main { play }
 import ./office { busy_week }
 
@@ -51,7 +51,7 @@ test "a poll keeps its organizer, and at least one time" {
   })
 }
 
-test "only the organizer changes a poll, and its times and guests only while it's open" {
+test "only the organizer changes a poll, and not its times or guests once it's canceled or begun" {
   play(() => {
     (ann, bo, cy, noon) = (member("Ann"), member("Bo"), member("Cy"), march(2, 12))
     id = ann.agreed_poll("Budget", [noon, march(3, 12)], [copy bo])
@@ -69,8 +69,20 @@ test "only the organizer changes a poll, and its times and guests only while it'
     }
 
     ann.close(id, noon)
-    for call in changes {
+    for call in changes { expect bo.client.send(call) fails e and e.kind is :forbidden }
+
+    for call in changes[..2] {
       expect ann.client.send(call) fails e and e.message.contains("has closed")
+    }
+
+    wait(27h)
+    for call in changes[2..] {
+      expect ann.client.send(call) fails e and e.message == "This meeting has already begun."
+    }
+
+    ann.cancel(id)
+    for call in changes {
+      expect ann.client.send(call) fails e and e.message == "This poll has been canceled."
     }
 
     moved = Edit.of(Details { subject: "Budget" }, Details { subject: "Budget", place: "Room 4" })
@@ -120,5 +132,71 @@ test "a time that's typed while the last one is being saved can be added too" wi
     tab.click("Add time")
     wait(45s)
     expect ann.page(id).times.map(it => it.plan.start) == [2, 3, 4].map(day => march(day, 12))
+  })
+}
+
+// ## Once it's booked
+
+test "the organizer changes who comes to a meeting, and a disabled guest holds up none of it" {
+  play(() => {
+    (ann, bo, di, ed) = (member("ann"), member("bo"), member("di"), member("ed"))
+    monday = march(8, 10)
+    id = ann.book("Budget", monday, required: [copy bo], optional: [copy di])
+    di.set_disabled(true)
+    expect bo.drop_out(id) fails e and e.message.contains("ask the organizer")
+    ann.set_required(id, bo, false)
+    bo.drop_out(id)
+    expect ann.set_required(id, bo, true) fails e
+      and e.message == "Only someone who is booked for the meeting can be made required."
+
+    expect ann.invite(id, ed, is_required: true) fails e
+      and e.message.contains("has to be optional")
+    ann.invite(id, ed)
+    expect ann.coming(id) == "ann, di"
+    ed.join(id)
+    ann.set_required(id, ed, true)
+    expect ann.coming(id) == "ann, di, ed"
+
+    other_id = bo.agreed_poll("Hiring", [monday], [copy ed])
+    since = once_mail_has_gone()
+    ann.remove(id, ed)
+    expect bo.replies(other_id, monday) == "agreed: yes, yes"
+    expect mail_to("ed", since)
+      == ["You're no longer expected at your meeting on 2027-03-08 at 10:00 UTC."]
+
+    ann.remove(id, di)
+    ann.set_required(id, ann, false)
+    expect ann.drop_out(id) fails e and e.message == "That would leave nobody in the meeting."
+    expect ann.coming(id) == "ann"
+  })
+}
+
+test "the last one in a meeting can't be removed" {
+  play(() => {
+    (ann, bo) = (member("Ann"), member("Bo"))
+    id = ann.book("Budget", march(8, 10), required: [copy bo])
+    ann.set_required(id, ann, false)
+    ann.drop_out(id)
+    expect ann.remove(id, bo) fails e and e.message == "That would leave nobody in the meeting."
+    expect bo.coming(id) == "Bo"
+  })
+}
+
+test "the organizer edits a meeting's guests until it begins" with test_tabs {
+  play(() => {
+    week = busy_week()
+    tab = week.bo.client.open_tab("/polls/{week.review}/edit")
+    invite_by_name(tab, "cy")
+    tab.click("Required: Cy")
+    expect tab.has_text(css("body"), "Only someone who is booked for the meeting can be made")
+    tab.click("Remove Di")
+    expect tab.has_text(css("dialog"), "They'll no longer be booked")
+    tab.click("Remove")
+    expect week.cy.page(week.review).guests.map(it => "{it.name} {it.is_required}")
+      == ["Bo true", "Cy false"]
+
+    tab.close()
+    wait(49h)
+    expect not week.bo.client.open_tab("/polls/{week.review}/edit").is_visible("Invite someone")
   })
 }

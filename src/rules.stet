@@ -77,12 +77,15 @@ fn keeps_other_times(was: Poll, changed: Poll, booked: Meeting) -> Bool {
   })
 }
 
+// The exception is someone whom the organizer removes from the poll.
 fn people_come_and_go_by_choice(before: State, after: State, user_id: Str, now: Moment) -> Bool {
-  after.meetings.all_changes(before.meetings, (_, old_meeting, new_meeting) => {
+  after.meetings.all_changes(before.meetings, (id, old_meeting, new_meeting) => {
     (some(was), some(changed)) = (old_meeting, new_meeting) else return true
     now < was.start
       and changed.attendees.all(it => it == user_id or was.attendees.has(it))
-      and was.attendees.all(it => it == user_id or changed.attendees.has(it))
+      and was.attendees.all(it => {
+        it == user_id or changed.attendees.has(it) or after.polls.get(id)?.guests.has(it) == false
+      })
   })
 }
 

@@ -17,6 +17,7 @@ view EditPollScreen(id: Text) at "/polls/{id}/edit" in Shell {
   live poll = await Server.poll_page.get(id)
   live commitments = await Server.agenda.mine()
   live is_open = @poll.stage.status == :open
+  live is_upcoming = @poll.booking?.has_begun == false
 
   <title>"Edit {@poll.details.subject}"</title>
   <header>
@@ -25,8 +26,10 @@ view EditPollScreen(id: Text) at "/polls/{id}/edit" in Shell {
       <p>
         if @is_open {
           "Guests and times are saved as you change them."
+        } else if @is_upcoming {
+          "Guests are saved as you change them."
         } else {
-          "Guests and times can only be changed while a poll is open."
+          "Guests and times can't be changed once a poll is canceled or its meeting has begun."
         }
       </p>
     </hgroup>
@@ -39,7 +42,7 @@ view EditPollScreen(id: Text) at "/polls/{id}/edit" in Shell {
   <div class="whole-page">
     <div class="halves">
       <DetailsEditor poll={@poll}/>
-      if @is_open { <GuestEditor poll={@poll}/> }
+      if @is_open or @is_upcoming { <GuestEditor poll={@poll}/> }
     </div>
     if @is_open {
       <TimeEditor poll={@poll} commitments={@commitments.filter(it => it.poll_id != id)}/>
@@ -69,13 +72,16 @@ view GuestEditor(poll: PollPage) {
     <GuestPicker
       guests={poll.guests}
       organizer_id={poll.organizer_id}
+      is_booked={poll.booking is not none}
       on.add={Server.organizing.invite(poll.id, as_invitee(value))}
       on.change={Server.organizing.set_required(poll.id, as_invitee(value))}
       on.remove={
-        if await confirm_removal(
-          value.name,
-          "Their answers go too, and they'll no longer see the poll.",
-        ) {
+        detail = if poll.booking?.attendees.has(value.id) == true {
+          "They'll no longer be booked or see the poll, and their answers go too."
+        } else {
+          "Their answers go too, and they'll no longer see the poll."
+        }
+        if await confirm_removal(value.name, detail) {
           await Server.organizing.remove_guest(poll.id, value.id)
         }
       }

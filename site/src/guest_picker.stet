@@ -9,6 +9,7 @@ import ./disabled_mark { DisabledMark }
 pub view GuestPicker(
   guests: [ShownGuest],
   organizer_id: Str,
+  is_booked: Bool = false,  // whether the poll has a meeting
   on.add: ShownGuest,
   on.change: ShownGuest,
   on.remove: ShownGuest,
@@ -19,7 +20,11 @@ pub view GuestPicker(
 
   <hgroup>
     <h2>"Who"</h2>
-    <p>"A time can be booked once everyone who is required has accepted it."</p>
+    if is_booked {
+      <p>"New guests are optional, and can join. Only someone who is booked can be required."</p>
+    } else {
+      <p>"A time can be booked once everyone who is required has accepted it."</p>
+    }
   </hgroup>
 
   // Enter mustn't send the whole poll when a name has no match.
@@ -36,7 +41,7 @@ pub view GuestPicker(
       on.input={@typed = value}
       on.pick={
         @typed = ""
-        on.add(ShownGuest { id: value.id, name: value.name, is_required: true })
+        on.add(ShownGuest { id: value.id, name: value.name, is_required: not is_booked })
       }
     >
       view row(contact) { {contact.name} }

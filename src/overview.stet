@@ -23,12 +23,17 @@ pub data OpenPoll {
 
 pub data UpcomingMeeting { key id: Text, subject: Text, place: Text, span: Span }
 
-pub data Overview { polls: List<OpenPoll> = [], meetings: List<UpcomingMeeting> = [] }
+pub data Overview {
+  polls: List<OpenPoll> = [],
+  meetings: List<UpcomingMeeting> = [],
+  invitations: List<UpcomingMeeting> = [],  // the meetings that they have yet to join or decline
+}
 
 // Gives the newest poll first, and the soonest meeting.
 export query current(user: User, db: State, now: Now) -> Overview {
   claim succeeds and every listed in result.polls { db.is_part_of(user.id, listed.id) }
   claim succeeds and every listed in result.meetings { db.is_part_of(user.id, listed.id) }
+  claim succeeds and every listed in result.invitations { db.is_part_of(user.id, listed.id) }
 
   // Rivals are costly to work out, and each poll is a rival of the others.
   claim State.rivals_for.calls.size <= 1
@@ -40,18 +45,25 @@ export query current(user: User, db: State, now: Now) -> Overview {
     if not is_current(db, user, id, saved, now) { continue }
     if db.meeting_for(user.id, id) is some(booked) {
       about = db.topic_for(user.id, id)
-      shown.meetings.push(UpcomingMeeting {
+      listed = UpcomingMeeting {
         id,
         subject: about.subject,
         place: about.place,
         span: booked.span(),
-      })
+      }
+
+      if booked.attendees.has(user.id) {
+        shown.meetings.push(listed)
+      } else {
+        shown.invitations.push(listed)
+      }
     } else {
       shown.polls.push(summarize(db, user, id, saved, others, now))
     }
   }
 
   shown.meetings.sort_by(it => it.span.start)
+  shown.invitations.sort_by(it => it.span.start)
   shown
 }
 
@@ -60,8 +72,8 @@ pub fn is_current(db: State, user: User, id: Str, saved: Poll, now: Moment) -> B
   match saved.status {
     :open => saved.organizer_id == user.id or saved.starts.any(it => now < it)
     :closed => db.meeting_for(user.id, id) is some(booked)
-      and booked.attendees.has(user.id)
       and not booked.is_over(now)
+      and (booked.attendees.has(user.id) or saved.awaits(user.id, booked.start, now))
     :canceled => false
   }
 }

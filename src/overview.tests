@@ -1,5 +1,6 @@
 import test_tabs { BrowserTab, css }
 import server/scenarios { becomes_true, wait }
+import ./archive
 import ./helpers { march, member }
 import ./main { play }
 import ./office { busy_week }
@@ -48,5 +49,37 @@ test "it follows a booking by itself, and lists meetings soonest first until the
 test "a newcomer is told that they have no polls" {
   play(() => {
     expect member("Ann").client.open_tab("/").is_visible("No open polls")
+  })
+}
+
+test "a meeting is on the first screen of a guest who never answered, until they do or it begins" {
+  play(() => {
+    (ann, bo, cy, di) = (member("Ann"), member("Bo"), member("Cy"), member("Di"))
+    (ten, noon) = (march(1, 10), march(1, 12))
+    id = ann.start_poll("Talk", [ten, noon], optional: [copy bo, copy cy])
+    bo.answer(id, noon, :yes)
+    cy.answer(id, ten, :no)
+    ann.close(id, ten)
+    ann.invite(id, di)
+    expect outline(cy.client.open_tab("/")) == []
+    for guest in [copy bo, copy di] {
+      tab = guest.client.open_tab("/")
+      expect outline(tab) == ["Meetings to join or decline", "Talk"]
+      expect tab.texts(css("section small")) == ["10:00 AM – 11:00 AM"]
+      expect tab.is_visible("Nothing is booked yet.")
+      expect guest.client.send(Server.archive.list()).is_empty()
+      tab.close()
+    }
+
+    ending = each("join", "decline", "begin")
+    match ending {
+      "join" => di.join(id)
+      "decline" => di.decline(id)
+      else => wait(1h)
+    }
+
+    tab = di.client.open_tab("/")
+    expect outline(tab) == [] and tab.is_visible("Talk") == (ending == "join")
+    expect di.client.send(Server.archive.list()).is_empty() == (ending == "join")
   })
 }

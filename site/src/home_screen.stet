@@ -25,7 +25,14 @@ view HomeScreen() at "/" in Shell {
   </header>
   <div class="with-aside">
     <div class="stack spacious">
-      if @current.polls.is_empty() {
+      if not @current.invitations.is_empty() {
+        <section class="stack" aria-label="Meetings to join or decline">
+          <h2>"Meetings to join or decline"</h2>
+          <ul class="panel">
+            for meeting in @current.invitations { <MeetingRow meeting={meeting}/> }
+          </ul>
+        </section>
+      } else if @current.polls.is_empty() {
         <div class="empty card">
           <Icon name={icons.calendar_plus}/>
           <h2>"No open polls"</h2>

@@ -95,12 +95,12 @@ pub fn State.topic_for(self, user_id: Str, id: Str) -> Topic {
 pub fn State.turnout_for(self, user_id: Str, id: Str, asking: Poll, start: Moment) -> Turnout {
   proved require @shows(user_id, id, asking)
 
-  @turnout(asking, start)
+  @turnout(id, asking, start)
 }
 
 // Only the user's own meetings count, so this tells them nothing new.
 pub fn State.is_booked_during(self, user_id: Str, span: Span) -> Bool {
-  claim result == not @are_free([user_id], span)
+  claim result == not @are_free([user_id], span, apart_from: none)
 
   @meetings_during(span).any(it => it.1.attendees.has(user_id))
 }
@@ -215,8 +215,9 @@ pub spec fn State.seems_busy(
   person_id: Str,
   start: Moment,
 ) -> Bool {
-  @is_suspended(other, person_id, start) or any id: Text {
-    @is_part_of(user_id, id) and @books(id, person_id, other.span(start))
+  any id: Text {
+    @suspends(id, other, person_id, start)
+      or (@is_part_of(user_id, id) and @books(id, person_id, other.span(start)))
   }
 }
 
@@ -230,7 +231,8 @@ pub spec fn State.has_same_polls_for(self, user_id: Str, other: State) -> Bool {
           and identical(other.meetings.row(id), @meetings.row(id))
           and every start in own.starts {
             every person_id: Text {
-              @is_suspended(own, person_id, start) == other.is_suspended(own, person_id, start)
+              @is_suspended(id, own, person_id, start)
+                == other.is_suspended(id, own, person_id, start)
             }
           }
       }

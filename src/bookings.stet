@@ -20,15 +20,17 @@ fn State.meetings_during(self, span: Span) -> List<(Text, Meeting)> {
 
 // All that this tells a poll about other meetings is which of its own answers they suspend. If it
 // showed who is booked without their answering, anyone could invite the whole office and read off
-// who is in a meeting.
-fn State.turnout(self, asking: Poll, start: Moment) -> Turnout {
-  claim @is_turnout_of(result, asking, start)
+// who is in a meeting. The poll's own meeting suspends nothing, so that it can move by half an
+// hour.
+fn State.turnout(self, id: Str, asking: Poll, start: Moment) -> Turnout {
+  claim @is_turnout_of(result, id, asking, start)
 
   span = asking.span(start)
   overlapping = @meetings_during(span)
   replies = asking.guests.map((person_id, guest) => {
     answer = guest.answers.get(start)
-    is_suspended = accepts(answer) and overlapping.any(it => it.1.attendees.has(person_id))
+    is_suspended =
+      accepts(answer) and overlapping.any(it => it.1.attendees.has(person_id) and it.0 != id)
     Reply { person_id, is_required: guest.is_required, answer, is_suspended }
   })
 
@@ -63,17 +65,26 @@ spec fn State.books(self, id: Str, person_id: Str, span: Span) -> Bool {
     and booked.span().overlaps(span)
 }
 
-pub spec fn State.are_free(self, people: [Text], span: Span) -> Bool {
+pub spec fn State.are_free(self, people: [Text], span: Span, apart_from: Text?) -> Bool {
   every person_id in people {
-    every id: Text { not @books(id, person_id, span) }
+    every id: Text { id == apart_from or not @books(id, person_id, span) }
   }
 }
 
-spec fn State.is_suspended(self, asking: Poll, person_id: Str, start: Moment) -> Bool {
-  any id: Text { @suspends(id, asking, person_id, start) }
+// Here and below, `id` is that of the poll `asking`.
+spec fn State.is_suspended(self, id: Str, asking: Poll, person_id: Str, start: Moment) -> Bool {
+  any other_id: Text {
+    other_id != id and @suspends(other_id, asking, person_id, start)
+  }
 }
 
-pub spec fn State.is_turnout_of(self, shown: Turnout, asking: Poll, start: Moment) -> Bool {
+pub spec fn State.is_turnout_of(
+  self,
+  shown: Turnout,
+  id: Str,
+  asking: Poll,
+  start: Moment,
+) -> Bool {
   shown.span.start == start
     and shown.span.end == start + asking.minutes * 60s
     and shown.replies.map(it => it.person_id) == asking.guests.keys()
@@ -81,13 +92,14 @@ pub spec fn State.is_turnout_of(self, shown: Turnout, asking: Poll, start: Momen
       asking.guests.get(reply.person_id) is some(guest)
         and reply.is_required == guest.is_required
         and reply.answer == guest.answers.get(start)
-        and reply.is_suspended == @is_suspended(asking, reply.person_id, start)
+        and reply.is_suspended == @is_suspended(id, asking, reply.person_id, start)
     }
 }
 
 // Whether this person could come, if `blank` stands in for an answer that hasn't been given.
 pub spec fn State.could_come(
   self,
+  id: Str,
   asking: Poll,
   person_id: Str,
   start: Moment,
@@ -95,13 +107,13 @@ pub spec fn State.could_come(
 ) -> Bool {
   asking.guests.get(person_id) is some(guest)
     and (guest.answers.get(start) else blank) != :no
-    and not @is_suspended(asking, person_id, start)
+    and not @is_suspended(id, asking, person_id, start)
 }
 
-pub spec fn State.could_close(self, asking: Poll, start: Moment, blank: Answer) -> Bool {
-  (any id, _ in asking.guests { @could_come(asking, id, start, blank) })
-    and every id, guest in asking.guests {
-      @could_come(asking, id, start, blank) or not guest.is_required
+pub spec fn State.could_close(self, id: Str, asking: Poll, start: Moment, blank: Answer) -> Bool {
+  (any person_id, _ in asking.guests { @could_come(id, asking, person_id, start, blank) })
+    and every person_id, guest in asking.guests {
+      @could_come(id, asking, person_id, start, blank) or not guest.is_required
     }
 }
 
@@ -115,17 +127,21 @@ pub spec fn State.has_booked_all_who_could_come(
     and @meetings.row(id) is some(booked)
     and booked.start == start
     and every person_id: Text {
-      booked.attendees.has(person_id) == before.could_come(asked, person_id, start, blank: :no)
+      booked.attendees.has(person_id) == before.could_come(id, asked, person_id, start, blank: :no)
     }
 }
 
 pub spec fn State.has_canceled_just(self, before: State, id: Str) -> Bool {
   // An answer stays suspended exactly if some other meeting was suspending it.
-  restores_the_right_ones = every asking: Poll {
-    every person_id: Text {
-      every start: Moment {
-        @is_suspended(asking, person_id, start) == any other_id: Text {
-          other_id != id and before.suspends(other_id, asking, person_id, start)
+  restores_the_right_ones = every asking_id: Text {
+    every asking: Poll {
+      every person_id: Text {
+        every start: Moment {
+          @is_suspended(asking_id, asking, person_id, start) == any other_id: Text {
+            other_id != id
+              and other_id != asking_id
+              and before.suspends(other_id, asking, person_id, start)
+          }
         }
       }
     }

@@ -54,24 +54,27 @@ fn plan_to_book(
   proved require db.shows(user_id, id, closing)
   spec is_offered = closing.status == :open and closing.starts.has(start) and now < start
   spec are_all_enabled = every person_id: Text {
-    if db.could_come(closing, person_id, start, blank: :no) {
+    if db.could_come(id, closing, person_id, start, blank: :no) {
       accounts.get(person_id)?.disabled != true
     }
   }
 
-  claim succeeds == (is_offered and db.could_close(closing, start, blank: :no) and are_all_enabled)
+  claim succeeds
+    == (is_offered and db.could_close(id, closing, start, blank: :no) and are_all_enabled)
   claim if succeeds {
     every person_id: Text {
-      result.attendees.has(person_id) == db.could_come(closing, person_id, start, blank: :no)
+      result.attendees.has(person_id) == db.could_come(id, closing, person_id, start, blank: :no)
     }
   }
 
-  claim if succeeds { db.are_free(result.attendees, closing.span(start)) }
+  claim if succeeds {
+    db.are_free(result.attendees, closing.span(start), apart_from: id)
+  }
 
   closing.check_offers(start, now)
   expected = db.turnout_for(user_id, id, closing, start)
   prove every person_id: Text {
-    expected.attendees().has(person_id) == db.could_come(closing, person_id, start, blank: :no)
+    expected.attendees().has(person_id) == db.could_come(id, closing, person_id, start, blank: :no)
   }
 
   check_required_can_come(db, expected)

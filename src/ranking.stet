@@ -42,10 +42,10 @@ fn candidate_at(
 
   expected = db.turnout_for(user_id, id, asking, start)
   verdict = expected.verdict(now)
-  prove (verdict == :agreed) == (now < start and db.could_close(asking, start, blank: :no))
-  prove verdict.is_workable == (now < start and db.could_close(asking, start, blank: :yes))
+  prove (verdict == :agreed) == (now < start and db.could_close(id, asking, start, blank: :no))
+  prove verdict.is_workable == (now < start and db.could_close(id, asking, start, blank: :yes))
   prove every person_id: Text {
-    expected.attendees().has(person_id) == db.could_come(asking, person_id, start, blank: :no)
+    expected.attendees().has(person_id) == db.could_come(id, asking, person_id, start, blank: :no)
   }
 
   plan = closing.plan_for(id, expected, others, now)
@@ -110,12 +110,13 @@ fn drawbacks(candidate: Candidate) -> Drawbacks {
 pub spec fn Candidate.is_true_of(self, seen: Viewpoint, id: Str, asking: Poll) -> Bool {
   (db, start) = (seen.db, @plan.start)
   has_right_verdict = (@verdict == :agreed)
-      == (seen.now < start and db.could_close(asking, start, blank: :no))
-    and @verdict.is_workable == (seen.now < start and db.could_close(asking, start, blank: :yes))
+      == (seen.now < start and db.could_close(id, asking, start, blank: :no))
+    and @verdict.is_workable
+      == (seen.now < start and db.could_close(id, asking, start, blank: :yes))
     and (@verdict == :passed) == (start <= seen.now)
 
   has_right_attendees = every person_id: Text {
-    @plan.attendees.has(person_id) == db.could_come(asking, person_id, start, blank: :no)
+    @plan.attendees.has(person_id) == db.could_come(id, asking, person_id, start, blank: :no)
   }
 
   has_right_warnings = every loss: Loss {
@@ -127,7 +128,7 @@ pub spec fn Candidate.is_true_of(self, seen: Viewpoint, id: Str, asking: Poll) -
   }
 
   @plan.poll_id == id
-    and db.is_turnout_of(@turnout, asking, start)
+    and db.is_turnout_of(@turnout, id, asking, start)
     and has_right_verdict
     and has_right_attendees
     and has_right_warnings

@@ -204,7 +204,7 @@ test "a warning says just what booking would do, as far as its reader may know" 
 
   others = db.rivals_for("reader", [("mine", my_poll)], march(1, 9))
   for start in my_poll.starts {
-    expected = turnout_of(db, my_poll, start)
+    expected = turnout_of(db, "mine", my_poll, start)
     booked = Meeting { start, minutes: my_poll.minutes, attendees: expected.attendees() }
     expect warnings(others, "mine", expected).map(it => it.loss)
       == real_losses(other_poll, bookings, booked)
@@ -221,7 +221,7 @@ fn once_the_rest_accept(take asking: Poll) -> Poll {
 }
 
 fn has_agreed_time(db: State, asking: Poll) -> Bool {
-  asking.starts.any(start => turnout_of(db, asking, start).verdict(march(1, 9)) == :agreed)
+  asking.starts.any(start => turnout_of(db, "other", asking, start).verdict(march(1, 9)) == :agreed)
 }
 
 // This has no model to share a mistake with. It books the time, and looks at the other poll.
@@ -234,7 +234,7 @@ test "no booking takes another poll's last time without a warning" (mine: Sketch
   others = before.rivals_for("reader", [("mine", my_poll)], march(1, 9))
   at_best = once_the_rest_accept(other_poll)
   for start in my_poll.starts {
-    expected = turnout_of(before, my_poll, start)
+    expected = turnout_of(before, "mine", my_poll, start)
     var after = copy before
     after.book("mine", Meeting { start, minutes: my_poll.minutes, attendees: expected.attendees() })
 

@@ -5,7 +5,9 @@ import ./poll { Status }
 pub fn empty_state() -> State { State {} }
 
 // Unlike a query, a test may ask about any poll.
-pub fn turnout_of(db: State, asking: Poll, start: Moment) -> Turnout { db.turnout(asking, start) }
+pub fn turnout_of(db: State, id: Str, asking: Poll, start: Moment) -> Turnout {
+  db.turnout(id, asking, start)
+}
 
 // Returns the name of the rule that stops `user_id` from making this edit, if one does.
 fn broken_rule(
@@ -227,6 +229,14 @@ test "nobody is booked twice at once, or for a time that has begun" {
   after.book("1", Meeting { start: noon, minutes: 60, attendees: ["ann", "bo"] })
   saved_state.run_rules(before, after, edit tx)
   expect (tx.broken_rule is none) == (other_start == noon + 60m and now < noon)
+}
+
+test "a meeting suspends an answer in any poll but its own" {
+  var db = with_anns_poll(), asking = anns_poll()
+  book_noon(edit db)
+  asking.propose(noon + 30m, Moment.epoch())
+  expect db.turnout("1", asking, noon + 30m).attendees() == ["ann"]
+  expect db.turnout("2", asking, noon + 30m).attendees().is_empty()
 }
 
 // ## Disabled accounts

@@ -202,6 +202,7 @@ pub spec fn State.shows(self, user_id: Str, id: Str, found: Poll) -> Bool {
 }
 
 pub spec fn State.saved_poll(self, id: Str) -> Poll? { @polls.row(id) }
+pub spec fn State.saved_meeting(self, id: Str) -> Meeting? { @meetings.row(id) }
 
 pub spec fn State.seen_by(self, reader_id: Text, now: Moment) -> Viewpoint {
   Viewpoint { db: self, reader_id, now }

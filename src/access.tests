@@ -152,6 +152,10 @@ fn change_plans(user: Member, colleague: Member, subject: Str) {
   user.drop_out(id)
   user.decline(id)
   user.join(id)
+
+  own_id = user.book(subject, march(10, 12), required: [copy colleague])
+  user.search(own_id, [march(11, 12)])
+  user.keep_time(own_id)
 }
 
 // List what a lower role may use after `except`, so that a route that's added later is refused too.

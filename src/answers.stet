@@ -7,7 +7,7 @@ pub data TimeId { poll_id: Text, start: Moment }
 
 export mutation set(user: User, edit db: State, now: Now, time: TimeId, answer: Answer) {
   var answered = db.poll_for(user.id, time.poll_id)
-  answered.answer(user.id, time.start, answer, now)
+  answered.answer(user.id, time.start, answer, db.meeting_for(user.id, time.poll_id), now)
   db.put_poll(time.poll_id, answered)
 }
 
@@ -15,12 +15,15 @@ export mutation set(user: User, edit db: State, now: Now, time: TimeId, answer: 
 // so one that has been added since isn't refused unseen.
 export mutation decline_rest(user: User, edit db: State, now: Now, id: Text, starts: List<Moment>) {
   var answered = db.poll_for(user.id, id)
-  answered.check_is_open()
+  booked = db.meeting_for(user.id, id)
+  answered.check_is_asking(booked, now)
   spec saved = answered
   for start in starts {
     invariant answered.differs_only_in_answers_of(user.id, saved)
 
-    if answered.awaits(user.id, start, now) { answered.answer(user.id, start, :no, now) }
+    if start != booked?.start and answered.awaits(user.id, start, now) {
+      answered.answer(user.id, start, :no, booked, now)
+    }
   }
 
   db.put_poll(id, answered)

@@ -41,7 +41,7 @@ export mutation cancel(user: User, edit db: State, edit tx: Tx, seen: Seen<Stage
 // The poll still has everyone's answers.
 export mutation reopen(user: User, edit db: State, edit tx: Tx, id: Text) {
   var reopened = canceled_poll(db, user, id)
-  polls.check_can_open_another(db, user)
+  polls.check_can_open_another(db, user, tx.now)
   reopened.status = :open
   notices.tell_guests(edit db, edit tx, id, reopened, :reopened)
   db.put_poll(id, reopened)

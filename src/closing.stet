@@ -71,7 +71,7 @@ fn plan_to_book(
     db.are_free(result.attendees, closing.span(start), apart_from: id)
   }
 
-  closing.check_offers(start, now)
+  closing.check_offers(start, booked: none, now)
   expected = db.turnout_for(user_id, id, closing, start)
   prove every person_id: Text {
     expected.attendees().has(person_id) == db.could_come(id, closing, person_id, start, blank: :no)

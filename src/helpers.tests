@@ -9,6 +9,7 @@ import ./answers { TimeId }
 import ./attending
 import ./canceling
 import ./closing { Plan }
+import ./moving
 import ./people { id_of }
 import ./poll_page { PollPage }
 import ./polls { Invitee, Proposal }
@@ -152,6 +153,16 @@ pub fn Member.decline(self, id: Str) {
 
 pub fn Member.drop_out(self, id: Str) {
   @client.send(Server.attending.drop_out(Seen.of(@page(id).stage)))
+}
+
+// Starts a search for a new time for a meeting, and adds these times to it.
+pub fn Member.search(self, id: Str, starts: [Moment] = []) {
+  @client.send(Server.moving.start_search(id))
+  for start in starts { @client.send(Server.organizing.add_time(id, start)) }
+}
+
+pub fn Member.keep_time(self, id: Str) {
+  @client.send(Server.moving.keep_time(Seen.of(@page(id).stage)))
 }
 
 pub fn Member.save_details(self, id: Str, details: Details) {

@@ -3,7 +3,13 @@ import calls
 import server/store
 import ../share/schedule { Minutes, Span }
 
-pub data Meeting { start: Moment, minutes: Minutes, attendees: List<Text> }
+// A search for a new time is saved here, so that it goes with the meeting if that's canceled.
+pub data Meeting {
+  start: Moment,
+  minutes: Minutes,
+  attendees: List<Text>,
+  has_search: Bool = false,  // This stays set if the search ends by the meeting's beginning.
+}
 
 pub fn Meeting.span(self) -> Span {
   claim result.start == @start and result.end == @start + @minutes * 60s
@@ -13,11 +19,19 @@ pub fn Meeting.span(self) -> Span {
 
 pub fn Meeting.has_begun(self, now: Moment) -> Bool { @start <= now }
 
+pub fn Meeting.is_searching(self, now: Moment) -> Bool { @has_search and not @has_begun(now) }
+
 pub fn Meeting.is_over(self, now: Moment) -> Bool {
   // The rules and the code both call this, so only this claim would notice a mistake in it.
   claim result == (now >= @start + @minutes * 60s)
 
   @span().end <= now
+}
+
+pub fn Meeting.check_has_search(self) {
+  if not @has_search {
+    fail calls.invalid("This meeting isn't looking for a new time.")
+  }
 }
 
 pub fn Meeting.free(edit self, person_id: Str) {

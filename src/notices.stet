@@ -25,6 +25,7 @@ pub table News | is_limited: Bool | label: Str           | action: Str {
   joined       | true             | "Joined"             | "has joined"
   dropped_out  | false            | "Dropped out"        | "has dropped out of"
   removed      | false            | "No longer expected" | ""
+  searching    | true             | "May move"           | "is looking for a new time for"
 }
 
 News is Json
@@ -147,13 +148,15 @@ fn words_for(db: State, notice: Notice, now: Moment) -> (Text, Text)? {
   is_booked = booked?.attendees.has(notice.person_id) == true
   actor_id = notice.actor_id else saved.organizer_id
   is_still_true = match notice.news {
-    :invited | :more_times | :reopened => saved.status == :open
+    :invited | :reopened => saved.status == :open
+    :more_times => saved.is_asking(booked, now)
     :booked => saved.status == :closed
     :canceled => saved.status == :canceled
     :new_details => is_booked
     :invited_late => booked?.has_begun(now) == false
     :joined => booked?.attendees.has(actor_id) == true
     :dropped_out => booked?.attendees.has(actor_id) == false
+    :searching => booked?.is_searching(now) == true
     :removed => false  // That only ever gives the time, even if they've been invited again.
   }
 
@@ -166,6 +169,8 @@ fn words_for(db: State, notice: Notice, now: Moment) -> (Text, Text)? {
     :booked if not is_booked => ("Booked without you", " It was booked without you.")
     :new_details if not place.is_empty() => (notice.news.label, "\n\nPlace: {place}")
     :invited_late => (notice.news.label, " Its time is already booked.")
+    :searching =>
+      (notice.news.label, " The meeting still stands, unless you hear that it has moved.")
     else => (notice.news.label, "")
   }
 

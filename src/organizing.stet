@@ -30,19 +30,20 @@ export mutation update_details(
 }
 
 export mutation add_time(user: User, edit db: State, edit tx: Tx, id: Text, start: Moment) {
-  change_poll(edit db, user, id, it => it.propose(start, tx.now))
+  change_times(edit db, user, id, tx.now, it => it.propose(start, tx.now))
 
   // Anyone who already had a time to answer has been told.
-  changed = db.poll_for(user.id, id)
+  (changed, booked) = (db.poll_for(user.id, id), db.meeting_for(user.id, id))
   for person_id, _ in changed.guests {
-    if changed.times_awaiting(person_id, tx.now) == 1 {
+    if changed.times_awaiting(person_id, booked, tx.now) == 1 {
       notices.tell(edit db, edit tx, id, person_id, :more_times)
     }
   }
 }
 
-export mutation remove_time(user: User, edit db: State, id: Text, start: Moment) {
-  change_poll(edit db, user, id, it => it.withdraw(start))
+export mutation remove_time(user: User, edit db: State, now: Now, id: Text, start: Moment) {
+  booked = db.meeting_for(user.id, id)
+  change_times(edit db, user, id, now, it => it.withdraw(start, booked))
 }
 
 export mutation invite(user: User, edit db: State, edit tx: Tx, id: Text, invitee: Invitee) {
@@ -96,9 +97,15 @@ fn change_guests(
   booked
 }
 
-fn change_poll(edit db: State, user: User, id: Str, change: fn(edit Poll) fails calls.CallError) {
+fn change_times(
+  edit db: State,
+  user: User,
+  id: Str,
+  now: Moment,
+  change: fn(edit Poll) fails calls.CallError,
+) {
   var changed = db.organized_poll(user.id, id)
-  changed.check_is_open()
+  changed.check_is_asking(db.meeting_for(user.id, id), now)
   change(edit changed)
   db.put_poll(id, changed)
 }

@@ -89,7 +89,8 @@ fn summarize(
   proved require db.shows(user.id, id, saved)
   proved require rivals.are_rivals_of(others, db.seen_by(user.id, now), saved)
 
-  times = ranking.candidates(db, user.id, id, saved, others, now)
+  booked = db.meeting_for(user.id, id)
+  times = ranking.candidates(db, user.id, id, saved, booked, others, now)
   ranked = ranking.best_first(times)
   OpenPoll {
     id,
@@ -98,9 +99,9 @@ fn summarize(
     is_mine: saved.organizer_id == user.id,
     people: saved.guests.size,
     people_done: saved.guests.count((person_id, guest) => {
-      not guest.answers.is_empty() and saved.times_awaiting(person_id, now) == 0
+      not guest.answers.is_empty() and saved.times_awaiting(person_id, booked, now) == 0
     }),
-    times_to_answer: saved.times_awaiting(user.id, now),
+    times_to_answer: saved.times_awaiting(user.id, booked, now),
     workable_times: ranked.size,
     best: times.first_where(it => ranked.first() == it.plan.start).map(it => BestTime {
       span: it.turnout.span,

@@ -1,5 +1,5 @@
 // A poll as it's saved, and the changes that can be made to one. These functions refuse what would
-// be wrong whoever asked. access.stet says who may ask.
+// be wrong whoever asked. access.stet says who may ask. `booked` is always the poll's own meeting.
 import calls
 import server/store
 import ../share/schedule { Answer, Minutes, Span, max_guests, max_times }
@@ -63,8 +63,18 @@ pub fn Poll.awaits(self, person_id: Str, start: Moment, now: Moment) -> Bool {
   @starts.has(start) and now < start and @answer_of(person_id, start) is none
 }
 
-pub fn Poll.times_awaiting(self, person_id: Str, now: Moment) -> Int {
-  @starts.count(start => @awaits(person_id, start, now))
+pub fn Poll.times_awaiting(self, person_id: Str, booked: Meeting?, now: Moment) -> Int {
+  @choices(booked).count(start => @awaits(person_id, start, now))
+}
+
+// Whether it's open, or its meeting is searching for a new time.
+pub fn Poll.is_asking(self, booked: Meeting?, now: Moment) -> Bool {
+  @status == :open or (@status == :closed and booked?.is_searching(now) == true)
+}
+
+// Its times, other than the one that's booked.
+pub fn Poll.choices(self, booked: Meeting?) -> List<Moment> {
+  @starts.filter(start => start != booked?.start)
 }
 
 pub fn Poll.check_is_open(self) {
@@ -75,16 +85,31 @@ pub fn Poll.check_is_open(self) {
   }
 }
 
-pub fn Poll.check_offers(self, start: Moment, now: Moment) {
-  @check_is_open()
+pub fn Poll.check_is_asking(self, booked: Meeting?, now: Moment) {
+  if not @is_asking(booked, now) { @check_is_open() }
+}
+
+pub fn Poll.check_offers(self, start: Moment, booked: Meeting?, now: Moment) {
+  @check_is_asking(booked, now)
+  if start == booked?.start {
+    fail calls.invalid("The meeting is already booked for that time.")
+  }
+
   if not @starts.has(start) { fail calls.invalid("That time is no longer in the poll.") }
   if start <= now { fail calls.invalid("That time has already passed.") }
 }
 
-pub fn Poll.answer(edit self, person_id: Str, start: Moment, answer: Answer, now: Moment) {
+pub fn Poll.answer(
+  edit self,
+  person_id: Str,
+  start: Moment,
+  answer: Answer,
+  booked: Meeting?,
+  now: Moment,
+) {
   require @guests.has(person_id)
 
-  @check_offers(start, now)
+  @check_offers(start, booked, now)
   @guests[person_id].answers[start] = answer
 }
 
@@ -136,7 +161,8 @@ pub fn Poll.propose(edit self, start: Moment, now: Moment) {
   }
 }
 
-pub fn Poll.withdraw(edit self, start: Moment) {
+pub fn Poll.withdraw(edit self, start: Moment, booked: Meeting?) {
+  if start == booked?.start { fail calls.invalid("The booked time can't be removed.") }
   if @starts == [start] {
     fail calls.invalid("A poll needs at least one time, so add another first.")
   }

@@ -19,6 +19,7 @@ pub data Booking {
   span: Span,
   attendees: List<Text>,
   awaits_me: Bool,  // whether the reader could still answer for its time, and hasn't
+  is_searching: Bool,
   has_begun: Bool,
   is_over: Bool,
 }
@@ -32,7 +33,7 @@ pub data PollPage {
   organizer_id: Text,
   may_cancel: Bool,
   guests: List<ShownGuest>,
-  times: List<Candidate>,    // earliest first, and only while the poll is open
+  times: List<Candidate>,    // earliest first, while it's open or searching, and not the booked one
   best_first: List<Moment>,  // the starts of the workable times
   booking: Booking?,
   joining: Plan?,  // for a reader who isn't in a meeting that's still to come
@@ -65,7 +66,11 @@ pub fn page_for(user: User, db: State, accounts: Members, now: Moment, id: Text)
   claim if succeeds and db.saved_poll(id) is some(asking) {
     result.guests.map(it => it.id) == asking.guests.keys()
       and result.times.map(it => it.plan.start)
-        == (if asking.status == :open { asking.starts.sorted() } else { [] })
+        == (if asking.is_asking(db.saved_meeting(id), now) {
+          asking.choices(db.saved_meeting(id)).sorted()
+        } else {
+          []
+        })
       and every time in result.times { time.is_true_of(db.seen_by(user.id, now), id, asking) }
   }
 
@@ -86,16 +91,17 @@ pub fn page_for(user: User, db: State, accounts: Members, now: Moment, id: Text)
   })
 
   booked = db.meeting_for(user.id, id)
+  is_asking = saved.is_asking(booked, now)
   could_join =
     booked is some(meeting) and not meeting.has_begun(now) and not meeting.attendees.has(user.id)
-  others: List<Rival> = if saved.status == :open or could_join {
+  others: List<Rival> = if is_asking or could_join {
     db.rivals_for(user.id, [(id, saved)], now)
   } else {
     []
   }
 
-  times: List<Candidate> = if saved.status == :open {
-    ranking.candidates(db, user.id, id, saved, others, now)
+  times: List<Candidate> = if is_asking {
+    ranking.candidates(db, user.id, id, saved, booked, others, now)
   } else {
     []
   }
@@ -115,6 +121,7 @@ pub fn page_for(user: User, db: State, accounts: Members, now: Moment, id: Text)
       span: it.span(),
       attendees: it.attendees,
       awaits_me: saved.awaits(user.id, it.start, now),
+      is_searching: it.is_searching(now),
       has_begun: it.has_begun(now),
       is_over: it.is_over(now),
     }),

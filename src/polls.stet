@@ -22,7 +22,7 @@ export mutation create(user: User, edit db: State, edit tx: Tx, proposal: Propos
   if proposal.invitees.is_empty() { fail calls.invalid("Invite at least one person.") }
   if proposal.starts.is_empty() { fail calls.invalid("Propose at least one time.") }
 
-  check_can_open_another(db, user)
+  check_can_open_another(db, user, tx.now)
 
   var new_poll = Poll { organizer_id: user.id, minutes: proposal.minutes }
   new_poll.invite(user.id, proposal.is_organizer_required)
@@ -53,11 +53,14 @@ pub fn check_can_be_invited(tx: Tx, person_id: Str) {
 }
 
 // Each of someone's open polls is compared with the rest, so without a limit one organizer could
-// make their guests' screens unusably slow.
+// make their guests' screens unusably slow. A search for a new time counts as one.
 const max_open_polls = 50
 
-pub fn check_can_open_another(db: State, user: User) {
-  open = db.polls_of(user.id).count(((_, it)) => it.organizer_id == user.id and it.status == :open)
+pub fn check_can_open_another(db: State, user: User, now: Moment) {
+  open = db.polls_of(user.id).count(((id, it)) => {
+    it.organizer_id == user.id and it.is_asking(db.meeting_for(user.id, id), now)
+  })
+
   if open >= max_open_polls {
     fail calls.invalid("You have {max_open_polls} open polls. Close or cancel one first.")
   }

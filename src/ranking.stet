@@ -2,11 +2,12 @@
 import ../share/turnout { Turnout, Verdict }
 import ./closing { Plan }
 import ./losses { Viewpoint }
+import ./meeting { Meeting }
 import ./poll { Poll }
 import ./rivals { Loss, Rival, has_loser, has_warning }
 import ./state { State }
 
-// One of an open poll's times, as things stand.
+// One of the times that a poll is asking about, as things stand.
 pub data Candidate { turnout: Turnout, verdict: Verdict, plan: Plan }
 
 // Returns them earliest first.
@@ -15,15 +16,18 @@ pub fn candidates(
   user_id: Str,
   id: Str,
   asking: Poll,
+  booked: Meeting?,
   others: [Rival],
   now: Moment,
 ) -> List<Candidate> {
   proved require db.shows(user_id, id, asking)
   proved require rivals.are_rivals_of(others, db.seen_by(user_id, now), asking)
   claim every time in result { time.is_true_of(db.seen_by(user_id, now), id, asking) }
-  claim result.map(it => it.plan.start) == asking.starts.sorted()
+  claim result.map(it => it.plan.start) == asking.choices(booked).sorted()
 
-  asking.starts.sorted().map(start => candidate_at(db, user_id, id, asking, start, others, now))
+  asking.choices(booked)
+    .sorted()
+    .map(start => candidate_at(db, user_id, id, asking, start, others, now))
 }
 
 fn candidate_at(

@@ -10,6 +10,7 @@ import ./attending
 import ./canceling
 import ./closing
 import ./directory
+import ./moving
 import ./notices
 import ./organizing
 import ./overview
@@ -36,6 +37,7 @@ pub fn add(edit router: backend.Router) {
   canceling.add_routes(edit router)
   closing.add_routes(edit router)
   directory.add_routes(edit router)
+  moving.add_routes(edit router)
   organizing.add_routes(edit router)
   overview.add_routes(edit router)
   people.add_routes(edit router)

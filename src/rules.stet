@@ -67,7 +67,9 @@ fn settled_polls_stay_settled(before: State, after: State, now: Moment) -> Bool 
     }
 
     booked = before.meetings.get(id) else return false
-    changed.status == :closed and now < booked.start and keeps_other_times(was, changed, booked)
+    changed.status == :closed
+      and now < booked.start
+      and (booked.has_search or keeps_other_times(was, changed, booked))
   })
 }
 
@@ -86,6 +88,18 @@ fn people_come_and_go_by_choice(before: State, after: State, user_id: Str, now: 
       and was.attendees.all(it => {
         it == user_id or changed.attendees.has(it) or after.polls.get(id)?.guests.has(it) == false
       })
+  })
+}
+
+// Starting or ending a search changes nothing else about a meeting.
+fn meetings_keep_their_times(before: State, after: State, user_id: Str) -> Bool {
+  after.meetings.all_changes(before.meetings, (id, old_meeting, new_meeting) => {
+    was = old_meeting else return true
+    changed = new_meeting else return after.polls.get(id)?.status == :canceled
+    is_organizer = before.polls.get(id)?.organizer_id == user_id
+    changed.start == was.start
+      and (changed.has_search == was.has_search
+        or (is_organizer and changed.attendees == was.attendees))
   })
 }
 

@@ -97,7 +97,7 @@ pub State is saved_state.Stored {
     proved require kept_lengths
 
     kept_settled = tx.keeps_rule(
-      "a poll that isn't open only changes in who comes to a meeting that hasn't begun",
+      "a poll that isn't open or searching only changes in who comes, until its meeting begins",
       settled_polls_stay_settled(before, after, tx.now),
     )
     proved require kept_settled
@@ -107,6 +107,12 @@ pub State is saved_state.Stored {
       people_come_and_go_by_choice(before, after, tx.user_id, tx.now),
     )
     proved require kept_people
+
+    kept_times = tx.keeps_rule(
+      "only its organizer searches for a meeting's new time, which never costs it the old one",
+      meetings_keep_their_times(before, after, tx.user_id),
+    )
+    proved require kept_times
 
     kept_closing = tx.keeps_rule(
       "a meeting is one that its people accepted, with everyone who is required",

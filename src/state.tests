@@ -180,7 +180,7 @@ test "a poll that isn't open only takes an answer for its meeting's time, until 
     expect broken is none
   } else {
     expect broken
-      == "a poll that isn't open only changes in who comes to a meeting that hasn't begun"
+      == "a poll that isn't open or searching only changes in who comes, until its meeting begins"
   }
 }
 
@@ -239,6 +239,51 @@ test "a meeting suspends an answer in any poll but its own" {
   expect db.turnout("2", asking, noon + 30m).attendees().is_empty()
 }
 
+// ## Searches
+
+const later = noon + 3h
+
+// Everyone has accepted a later time too, and Ann is searching.
+fn with_anns_search() -> State {
+  var db = State {}, asking = anns_poll()
+  asking.starts.push(later)
+  for id in ["ann", "bo", "cy"] {
+    for start in [noon, later] { asking.guests[id].answers[start] = :yes }
+  }
+
+  db.add_poll("1", asking)
+  db.book("1", Meeting { ..with_cy, has_search: true })
+  db
+}
+
+test "a search takes answers and times until the meeting begins" {
+  now = each(noon - 1s, noon)
+  answering = broken_rule(with_anns_search(), "bo", now: now, db => {
+    _ = db.polls.update("1", it => it.guests["bo"].answers[later] = :no)
+  })
+
+  adding = broken_rule(with_anns_search(), "ann", now: now, db => {
+    _ = db.polls.update("1", it => it.starts.push(later + 1h))
+  })
+
+  expect (answering is none) == (now < noon) and (adding is none) == (now < noon)
+}
+
+test "only its organizer ends a search, and the meeting loses nothing by that" {
+  before = with_anns_search()
+  expect broken_rule(before, "ann", db => db.put_meeting("1", with_cy)) is none
+  expect broken_rule(before, "bo", db => db.put_meeting("1", with_cy)) is not none
+  expect broken_rule(before, "ann", db => {
+    _ = db.polls.update("1", it => it.remove_guest("cy"))
+    db.put_meeting("1", without_cy)
+  }) is not none
+
+  expect broken_rule(before, "ann", db => {
+    _ = db.polls.update("1", it => it.status = :open)
+    db.meetings.remove("1")
+  }) is not none
+}
+
 // ## Disabled accounts
 
 // Returns the new account's id.
@@ -256,7 +301,7 @@ test "nobody gets booked while their account is disabled, even if they're option
   var tx = saved_state.fake_tx("ann", Moment.epoch()), before = State {}, asked = anns_poll()
   di = add_account(edit tx, has_left)
   asked.invite(di, is_required: false)
-  asked.answer(di, noon, :yes, tx.now)
+  asked.answer(di, noon, :yes, booked: none, tx.now)
   before.add_poll("1", asked)
 
   var after = copy before, attendees: List<Text> = ["ann", "bo"]

@@ -155,6 +155,9 @@ fn change_plans(user: Member, colleague: Member, subject: Str) {
 
   own_id = user.book(subject, march(10, 12), required: [copy colleague])
   user.search(own_id, [march(11, 12)])
+  colleague.answer(own_id, march(11, 12), :yes)
+  user.move(own_id, march(11, 12))
+  user.search(own_id)
   user.keep_time(own_id)
 }
 

@@ -35,7 +35,7 @@ export mutation cancel(user: User, edit db: State, edit tx: Tx, seen: Seen<Stage
   if booked?.is_over(tx.now) == true { fail calls.invalid("This meeting has already taken place.") }
 
   db.cancel(id)
-  notices.tell_of_canceling(edit db, edit tx, id, saved, booked)
+  notices.tell_guests(edit db, edit tx, id, saved, :canceled, freed: booked)
 }
 
 // The poll still has everyone's answers.

@@ -11,8 +11,8 @@ import ./poll { Poll }
 import ./rivals { Rival, Warning }
 import ./state { State, is_disabled }
 
-// What closing on one time would do. The organizer sends back the one that they saw, so they can't
-// miss a new warning, or that someone has dropped out.
+// What closing on one time would do, or moving to it, or joining. Whoever decides sends back the one
+// that they saw, so they can't miss a new warning, or that someone has dropped out.
 pub data Plan { poll_id: Text, start: Moment, attendees: List<Text>, warnings: List<Warning> }
 
 pub fn plan_for(poll_id: Str, expected: Turnout, others: [Rival], now: Moment) -> Plan {
@@ -35,24 +35,28 @@ export mutation close(user: User, edit db: State, edit tx: Tx, seen: Seen<Plan>)
 
   Plan { poll_id: id, start, .. } = seen.value
   closing = db.organized_poll(user.id, id)
-  plan = plan_to_book(db, tx.members, user.id, id, closing, start, tx.now)
+  plan = plan_to_book(db, tx.members, user.id, id, closing, booked: none, start, tx.now)
   seen.check_unchanged(plan)
   db.book(id, Meeting { start, minutes: closing.minutes, attendees: plan.attendees })
   notices.tell_guests(edit db, edit tx, id, closing, :booked)
 }
 
-// Fails, and says why, if the poll can't close on this time.
-fn plan_to_book(
+// Fails, and says why, if the poll can't close on this time, or if `booked`, its meeting, can't move
+// there.
+pub fn plan_to_book(
   db: State,
   accounts: Members,
   user_id: Str,
   id: Str,
   closing: Poll,
+  booked: Meeting?,
   start: Moment,
   now: Moment,
 ) -> Plan {
   proved require db.shows(user_id, id, closing)
-  spec is_offered = closing.status == :open and closing.starts.has(start) and now < start
+  spec is_asking = closing.status == :open
+    or (closing.status == :closed and booked is some(was) and was.has_search and now < was.start)
+  spec is_offered = is_asking and closing.starts.has(start) and start != booked?.start and now < start
   spec are_all_enabled = every person_id: Text {
     if db.could_come(id, closing, person_id, start, blank: :no) {
       accounts.get(person_id)?.disabled != true
@@ -71,7 +75,7 @@ fn plan_to_book(
     db.are_free(result.attendees, closing.span(start), apart_from: id)
   }
 
-  closing.check_offers(start, booked: none, now)
+  closing.check_offers(start, booked, now)
   expected = db.turnout_for(user_id, id, closing, start)
   prove every person_id: Text {
     expected.attendees().has(person_id) == db.could_come(id, closing, person_id, start, blank: :no)

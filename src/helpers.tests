@@ -161,6 +161,10 @@ pub fn Member.search(self, id: Str, starts: [Moment] = []) {
   for start in starts { @client.send(Server.organizing.add_time(id, start)) }
 }
 
+pub fn Member.move(self, id: Str, start: Moment) {
+  @client.send(Server.moving.move(Seen.of(@time(id, start).plan)))
+}
+
 pub fn Member.keep_time(self, id: Str) {
   @client.send(Server.moving.keep_time(Seen.of(@page(id).stage)))
 }

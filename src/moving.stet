@@ -1,7 +1,9 @@
-// Searching for a new time for a meeting, which stands meanwhile.
+// Searching for a new time for a meeting, which stands meanwhile, and moving it there.
 import calls { Seen }
 import server/backend { Now, Tx, User }
 import ./canceling { Stage }
+import ./closing { Plan }
+import ./meeting { Meeting }
 import ./notices
 import ./polls
 import ./state { State }
@@ -27,4 +29,19 @@ export mutation keep_time(user: User, edit db: State, now: Now, seen: Seen<Stage
 
   booked.has_search = false
   db.put_meeting(id, booked)
+}
+
+export mutation move(user: User, edit db: State, edit tx: Tx, seen: Seen<Plan>) {
+  claim if succeeds {
+    db.has_booked_all_who_could_come(old db, seen.value.poll_id, seen.value.start)
+  }
+
+  Plan { poll_id: id, start, .. } = seen.value
+  saved = db.organized_poll(user.id, id)
+  was = db.meeting_to_change(user.id, id, tx.now)
+  was.check_has_search()
+  plan = closing.plan_to_book(db, tx.members, user.id, id, saved, was, start, tx.now)
+  seen.check_unchanged(plan)
+  db.book(id, Meeting { start, minutes: saved.minutes, attendees: plan.attendees })
+  notices.tell_guests(edit db, edit tx, id, saved, :moved, freed: was)
 }

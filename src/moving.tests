@@ -1,6 +1,8 @@
 import server/scenarios { wait }
+import ./account { signed_in }
 import ./answers
-import ./helpers { in_an_outage, mail_to, march, member, once_mail_has_gone }
+import ./attending
+import ./helpers { Member, in_an_outage, mail_to, march, member, once_mail_has_gone }
 import ./main { play }
 import ./organizing
 
@@ -88,6 +90,117 @@ test "a search no longer counts toward them once its meeting has begun" {
   })
 }
 
+// ## Moving
+
+test "a move that someone required can no longer make is refused, and the meeting stands" {
+  play(() => {
+    (ann, bo, di) = (member("ann"), member("bo"), member("di"))
+    id = ann.book("Budget", monday, required: [copy bo])
+    ann.search(id, [tuesday])
+    bo.answer(id, tuesday, :yes)
+    moving = Server.moving.move(Seen.of(ann.time(id, tuesday).plan))
+    _ = di.book("Review", tuesday, required: [copy bo])
+    expect ann.client.send(moving) fails e
+      and e.message == "bo is required, and is now booked at that time."
+    expect ann.coming(id) == "ann, bo" and ann.page(id).stage.booked_start == monday
+    expect ann.page(id).booking?.is_searching == true
+
+    since = once_mail_has_gone()
+    ann.keep_time(id)
+    expect mail_to("bo", since).is_empty() and bo.answer(id, tuesday, :no) fails _
+    expect ann.client.send(moving) fails e and e.message.contains("isn't looking for a new time")
+  })
+}
+
+const with_you = "ann has moved “Budget”. You're booked for its new time."
+const without_you = "ann has moved “Budget”. It has moved without you."
+
+test "a move books whomever closing would, and frees the old time" {
+  play(() => {
+    (ann, bo, cy, di, ed) = (member("ann"), member("bo"), member("cy"), member("di"), member("ed"))
+    id = ann.start_poll("Budget", [monday], required: [copy bo], optional: [copy cy, copy di])
+    for guest in [copy bo, copy cy] { guest.answer(id, monday, :yes) }
+    di.answer(id, monday, :no)
+    ann.close(id, monday)
+    eds_poll = ed.agreed_poll("Hiring", [monday], [copy cy])
+    ann.search(id, [tuesday])
+    di.answer(id, tuesday, :yes)
+    cy.answer(id, tuesday, :no)
+    expect ann.move(id, tuesday) fails e and e.message.contains("bo is required, and hasn't")
+    bo.answer(id, tuesday, :yes)
+    di.set_disabled(true)
+    expect ann.move(id, tuesday) fails e and e.message.contains("di's account is disabled")
+    expect ed.replies(eds_poll, monday) == "ruled_out: yes, (yes)"
+
+    di.set_disabled(false)
+    since = once_mail_has_gone()
+    ann.move(id, tuesday)
+    expect ann.coming(id) == "ann, bo, di" and ann.page(id).stage.booked_start == tuesday
+    expect ann.page(id).booking?.is_searching == false
+    expect ed.replies(eds_poll, monday) == "agreed: yes, yes"
+    expect ["bo", "cy", "di"].map(it => mail_to(it, since))
+      == [[with_you], [without_you], [with_you]]
+  })
+}
+
+test "a move is refused once if its people have changed, and so is a choice about the old time" {
+  play(() => {
+    (ann, bo, cy) = (member("Ann"), member("Bo"), member("Cy"))
+    id = ann.book("Budget", monday, optional: [copy bo, copy cy])
+    cy.drop_out(id)
+    ann.search(id, [tuesday])
+    (plan, stage, joining) = (ann.time(id, tuesday).plan, ann.page(id).stage, cy.plan_to_join(id))
+    bo.answer(id, tuesday, :yes)
+    expect ann.client.send(Server.moving.move(Seen.of(plan))) fails e
+      and e.code == "changed_elsewhere"
+
+    ann.move(id, tuesday)
+    ann.search(id)
+    for (who, call) in [
+      (copy ann, Server.moving.keep_time(Seen.of(stage))),
+      (copy bo, Server.attending.drop_out(Seen.of(stage))),
+      (copy cy, Server.attending.decline(Seen.of(stage))),
+      (copy cy, Server.attending.join(Seen.of(joining))),
+    ] {
+      expect who.client.send(call) fails e and e.code == "changed_elsewhere"
+    }
+  })
+}
+
+test "only the organizer searches or moves, and nothing but canceling works once it has begun" {
+  play(() => {
+    (ann, bo, cy, mal) = (member("Ann"), member("Bo"), member("Cy"), member("Mal"))
+    id = ann.book("Budget", march(1, 10), optional: [copy bo, copy cy])
+    cy.drop_out(id)
+    expect bo.search(id) fails e and e.kind is :forbidden
+    ann.search(id, [tuesday])
+    stage = Seen.of(ann.page(id).stage)
+    for_organizer = [
+      Server.moving.start_search(id),
+      Server.moving.keep_time(stage),
+      Server.moving.move(Seen.of(ann.time(id, tuesday).plan)),
+    ]
+    for_cy = [Server.attending.join(Seen.of(cy.plan_to_join(id))), Server.attending.decline(stage)]
+    dropping_out = Server.attending.drop_out(stage)
+    for call in for_organizer { expect bo.client.send(call) fails e and e.kind is :forbidden }
+    for call in for_organizer[..] + for_cy + [copy dropping_out] {
+      for outsider in [copy mal.client, signed_in("admin")] {
+        expect outsider.send(call) fails e
+          and e.message == "There's no such poll, or you aren't part of it."
+      }
+    }
+
+    wait(1h)
+    begun = "This meeting has already begun."
+    for call in for_organizer { expect ann.client.send(call) fails e and e.message == begun }
+    for call in for_cy { expect cy.client.send(call) fails e and e.message == begun }
+    expect bo.client.send(dropping_out) fails e and e.message == begun
+    expect bo.answer(id, tuesday, :yes) fails e and e.message.contains("has closed")
+    expect ann.page(id).times.is_empty() and cy.page(id).joining is none
+    ann.client.send(Server.canceling.cancel(stage))
+  })
+}
+
 // ## Mail
 
 const still_stands = "ann is looking for a new time for “Budget”. The meeting still stands, unless you hear that it has moved."
@@ -116,5 +229,66 @@ test "guests are mailed as a search starts, and once for its new times, but not 
     })
 
     expect too_late.outgoing_calls("MAIL").is_empty()
+  })
+}
+
+type Sequel = nothing | cancel | delete | remove_cy | move_back | move_back_without_cy
+
+// Ann's meeting has just moved from Monday to Tuesday, without Cy.
+fn Sequel.apply(self, ann: Member, cy: Member, id: Text) {
+  if self is :cancel | :delete { ann.cancel(id) }
+  if self == :delete { ann.client.send(Server.canceling.delete(id)) }
+  if self == :remove_cy { ann.remove(id, cy) }
+  if self is :move_back | :move_back_without_cy {
+    ann.search(id)
+    if self == :move_back_without_cy { cy.answer(id, monday, :no) }
+    ann.move(id, monday)
+  }
+}
+
+test "whoever a move leaves out hears of it, however late, unless they have that time back" {
+  play(() => {
+    (ann, cy) = (member("ann"), member("cy"))
+    id = ann.book("Budget", monday, optional: [copy cy])
+    ann.search(id, [tuesday])
+    wait(10s)
+    sequel = Sequel.all[each(0..6)]
+    since = in_an_outage(() => {
+      ann.move(id, tuesday)
+      sequel.apply(ann, cy, id)
+      if sequel == :nothing { wait(96h) }
+    })
+
+    wait(10m)
+    only_the_time =
+      "Your meeting on 2027-03-08 at 10:00 UTC has moved, so you're no longer expected then."
+    expect mail_to("cy", since).filter(it => it.contains("moved")) == match sequel {
+      :nothing => [without_you]
+      :cancel | :delete | :remove_cy => [only_the_time]
+      :move_back => [with_you]  // This is for the second move.
+      :move_back_without_cy => [without_you, without_you]
+    }
+
+    if sequel is :delete | :remove_cy { expect since.places_reached("Budget").is_empty() }
+  })
+}
+
+test "a search and an invitation count toward the daily limit, which stops no move or removal" {
+  play(() => {
+    (ann, bo) = (member("ann"), member("bo"))
+    id = ann.start_poll("Budget", [monday, tuesday], optional: [copy bo])
+    bo.answer(id, tuesday, :yes)
+    ann.close(id, monday)
+    for _ in 0..98 {
+      ann.search(id)
+      ann.keep_time(id)
+    }
+
+    ann.search(id)
+    ann.move(id, tuesday)
+    expect ann.search(id) fails e and e.message.contains("tomorrow")
+    expect ann.page(id).booking?.is_searching == false
+    ann.remove(id, bo)
+    expect ann.invite(id, bo) fails e and e.message.contains("tomorrow")
   })
 }

@@ -26,6 +26,7 @@ pub table News | is_limited: Bool | label: Str           | action: Str {
   dropped_out  | false            | "Dropped out"        | "has dropped out of"
   removed      | false            | "No longer expected" | ""
   searching    | true             | "May move"           | "is looking for a new time for"
+  moved        | false            | "Moved"              | "has moved"
 }
 
 News is Json
@@ -72,21 +73,25 @@ pub fn tell(
   }
 
   notice = Notice { poll_id, person_id, news, freed_start, actor_id: tx.user_id }
-  if news == :removed {
+  if freed_start is not none and news is :moved | :removed {
     LostBookings {}.add(edit tx, poll_id, notice)
   } else {
     Notices {}.add(edit tx, poll_id, notice)
   }
 }
 
-pub fn tell_guests(edit db: State, edit tx: Tx, poll_id: Str, about: Poll, news: News) {
-  for person_id, _ in about.guests { tell(edit db, edit tx, poll_id, person_id, news) }
-}
-
-pub fn tell_of_canceling(edit db: State, edit tx: Tx, poll_id: Str, about: Poll, booked: Meeting?) {
+// `freed` is the meeting as it was, if it has just lost its time.
+pub fn tell_guests(
+  edit db: State,
+  edit tx: Tx,
+  poll_id: Str,
+  about: Poll,
+  news: News,
+  freed: Meeting? = none,
+) {
   for person_id, _ in about.guests {
-    freed_start = if booked?.attendees.has(person_id) == true { booked?.start } else { none }
-    tell(edit db, edit tx, poll_id, person_id, :canceled, freed_start)
+    freed_start = if freed?.attendees.has(person_id) == true { freed?.start } else { none }
+    tell(edit db, edit tx, poll_id, person_id, news, freed_start)
   }
 }
 
@@ -119,6 +124,11 @@ fn write_mail(notice: Notice, sender: smtp.Address, site_url: Href) -> smtp.Mail
 }
 
 fn subject_and_text(db: State, notice: Notice, site_url: Href, now: Moment) -> (Text, Text)? {
+  booked = db.meeting_for(notice.person_id, notice.poll_id) catch _ { none }
+  has_time_back =
+    booked is some(it) and it.start == notice.freed_start and it.attendees.has(notice.person_id)
+  if has_time_back { return none }
+
   if (words_for(db, notice, now) catch _ { none }) is some((subject, text)) {
     link: Href = "{site_url}/polls/{notice.poll_id}"
     return (subject, "{text}\n\n{link}\n")
@@ -126,15 +136,11 @@ fn subject_and_text(db: State, notice: Notice, site_url: Href, now: Moment) -> (
 
   // The poll has moved on, or is no longer theirs to see, but they still mustn't turn up.
   start = try notice.freed_start
-  rebooked = db.meeting_for(notice.person_id, notice.poll_id) catch _ { none }
-  if rebooked is some(booked) and booked.start == start and booked.attendees.has(notice.person_id) {
-    return none
-  }
-
   clock = time.time_of_day(start)
   when = "{time.date(start)} at {clock.hour.zero_pad(2)}:{clock.minute.zero_pad(2)} UTC"
   text = match notice.news {
     :removed => "You're no longer expected at your meeting on {when}."
+    :moved => "Your meeting on {when} has moved, so you're no longer expected then."
     else => "Your meeting on {when} has been canceled."
   }
 
@@ -150,7 +156,7 @@ fn words_for(db: State, notice: Notice, now: Moment) -> (Text, Text)? {
   is_still_true = match notice.news {
     :invited | :reopened => saved.status == :open
     :more_times => saved.is_asking(booked, now)
-    :booked => saved.status == :closed
+    :booked | :moved => saved.status == :closed
     :canceled => saved.status == :canceled
     :new_details => is_booked
     :invited_late => booked?.has_begun(now) == false
@@ -167,6 +173,8 @@ fn words_for(db: State, notice: Notice, now: Moment) -> (Text, Text)? {
   actor = account.name_of(db, actor_id)
   (label, more) = match notice.news {
     :booked if not is_booked => ("Booked without you", " It was booked without you.")
+    :moved if is_booked => (notice.news.label, " You're booked for its new time.")
+    :moved => ("Moved without you", " It has moved without you.")
     :new_details if not place.is_empty() => (notice.news.label, "\n\nPlace: {place}")
     :invited_late => (notice.news.label, " Its time is already booked.")
     :searching =>

@@ -79,27 +79,31 @@ fn keeps_other_times(was: Poll, changed: Poll, booked: Meeting) -> Bool {
   })
 }
 
-// The exception is someone whom the organizer removes from the poll.
+// The exceptions are a move, and someone whom the organizer removes from the poll.
 fn people_come_and_go_by_choice(before: State, after: State, user_id: Str, now: Moment) -> Bool {
   after.meetings.all_changes(before.meetings, (id, old_meeting, new_meeting) => {
     (some(was), some(changed)) = (old_meeting, new_meeting) else return true
-    now < was.start
-      and changed.attendees.all(it => it == user_id or was.attendees.has(it))
+    if now >= was.start { return false }
+    if changed.start != was.start { return true }
+    changed.attendees.all(it => it == user_id or was.attendees.has(it))
       and was.attendees.all(it => {
         it == user_id or changed.attendees.has(it) or after.polls.get(id)?.guests.has(it) == false
       })
   })
 }
 
-// Starting or ending a search changes nothing else about a meeting.
+// A meeting only loses its time by being canceled, or by a move, which ends its search. Starting a
+// search or keeping the time changes nothing else about it.
 fn meetings_keep_their_times(before: State, after: State, user_id: Str) -> Bool {
   after.meetings.all_changes(before.meetings, (id, old_meeting, new_meeting) => {
     was = old_meeting else return true
     changed = new_meeting else return after.polls.get(id)?.status == :canceled
     is_organizer = before.polls.get(id)?.organizer_id == user_id
-    changed.start == was.start
-      and (changed.has_search == was.has_search
-        or (is_organizer and changed.attendees == was.attendees))
+    if changed.start != was.start {
+      return is_organizer and was.has_search and not changed.has_search
+    }
+
+    changed.has_search == was.has_search or (is_organizer and changed.attendees == was.attendees)
   })
 }
 
@@ -109,7 +113,9 @@ fn meetings_are_agreed(before: State, after: State, now: Moment) -> Bool {
     booked = new_meeting else return true
     if old_meeting?.start == booked.start { return true }
     asked = before.polls.get(id) else return false
-    asked.status == :open and now < booked.start and is_agreed(asked, booked)
+    (asked.status == :open or old_meeting is not none)
+      and now < booked.start
+      and is_agreed(asked, booked)
   })
 }
 

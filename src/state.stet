@@ -109,7 +109,7 @@ pub State is saved_state.Stored {
     proved require kept_people
 
     kept_times = tx.keeps_rule(
-      "only its organizer searches for a meeting's new time, which never costs it the old one",
+      "only its organizer searches or moves a meeting, and a search never costs it its time",
       meetings_keep_their_times(before, after, tx.user_id),
     )
     proved require kept_times

@@ -284,6 +284,27 @@ test "only its organizer ends a search, and the meeting loses nothing by that" {
   }) is not none
 }
 
+test "a meeting is only moved by its organizer, in a search, before it begins" {
+  (user_id, has_search, now) = (each("ann", "bo"), each(false, true), each(noon - 1s, noon))
+  var before = with_anns_search()
+  before.put_meeting("1", Meeting { ..with_cy, has_search })
+  broken =
+    broken_rule(before, user_id, now: now, db => db.book("1", Meeting { ..with_cy, start: later }))
+  expect (broken is none) == (user_id == "ann" and has_search and now < noon)
+}
+
+test "a move is to a time that its people accepted, with everyone required, and ends the search" {
+  moved = Meeting { ..without_cy, start: later }
+  expect broken_rule(with_anns_search(), "ann", db => db.book("1", moved)) is none
+  for wrong in [
+    Meeting { ..moved, start: later + 1h },
+    Meeting { ..moved, attendees: ["ann", "cy"] },
+    Meeting { ..moved, has_search: true },
+  ] {
+    expect broken_rule(with_anns_search(), "ann", db => db.book("1", wrong)) is not none
+  }
+}
+
 // ## Disabled accounts
 
 // Returns the new account's id.
@@ -309,6 +330,18 @@ test "nobody gets booked while their account is disabled, even if they're option
   after.book("1", Meeting { start: noon, minutes: 60, attendees })
   saved_state.run_rules(before, after, edit tx)
   expect (tx.broken_rule is not none) == (has_left and is_booked)
+}
+
+test "someone who is disabled may stay in a meeting, but not join it or move with it" {
+  (was_booked, start) = (each(false, true), each(noon, later))
+  var tx = saved_state.fake_tx("ann", Moment.epoch()), before = with_anns_search()
+  di = add_account(edit tx, has_left: true)
+  with_di = Meeting { ..without_cy, attendees: ["ann", "bo", di] }
+  if was_booked { before.put_meeting("1", with_di) }
+
+  var after = copy before
+  after.put_meeting("1", Meeting { ..with_di, start, has_search: true })
+  expect no_disabled_account_is_booked(before, after, tx.members) == (was_booked and start == noon)
 }
 
 // Whether `user_id` may make this edit to a poll like Ann's, whose organizer has been disabled.

@@ -109,11 +109,15 @@ pub fn State.is_booked_during(self, user_id: Str, span: Span) -> Bool {
 // Only the ones that the user is part of are named.
 pub fn State.rivals_for(self, user_id: Str, own: [(Text, Poll)], now: Moment) -> List<Rival> {
   proved require every (id, asking) in own { @shows(user_id, id, asking) }
-  claim every (_, asking) in own { rivals.are_rivals_of(result, @seen_by(user_id, now), asking) }
+  claim every (id, asking) in own {
+    rivals.are_rivals_of(result, @seen_by(user_id, now), asking, freed: none)
+      and rivals.are_rivals_of(result, @seen_by(user_id, now), asking, asking.freed_by_booking(id))
+  }
 
+  movable = own.filter_map(((id, asking)) => asking.freed_by_booking(id))
   @polls_competing_with(own).map(id => {
     other = @polls.get(id) else panic("the index has just given its id")
-    @rival_for(user_id, id, other, now)
+    @rival_for(user_id, id, other, movable, now)
   })
 }
 
@@ -157,29 +161,39 @@ fn State.open_polls_of(self, people: [Text]) -> List<Text> {
   ids.into_list()
 }
 
-fn State.rival_for(self, user_id: Str, id: Str, other: Poll, now: Moment) -> Rival {
+fn State.rival_for(self, user_id: Str, id: Str, other: Poll, movable: [Text], now: Moment) -> Rival {
   proved require identical(@polls.row(id), some(other)) and other.status == :open
-  claim result.stands_for(@seen_by(user_id, now), id)
+  claim result.stands_for(@seen_by(user_id, now), id, freed: none)
+  claim every freed in movable { result.stands_for(@seen_by(user_id, now), id, freed) }
 
   upcoming = other.starts.filter(start => now < start)
   times = upcoming.map(start => RivalTime { start, busy: @busy_people_for(user_id, other, start) })
-  made = Rival(id, @link_for(user_id, id), other, times)
-  proof made.keeps_enough(@seen_by(user_id, now), id, other, times)
+  made = Rival(id, @link_for(user_id, id), other, times, movable)
+  proof made.keeps_enough(@seen_by(user_id, now), id, other, times, freed: none)
   made
 }
 
 // Who is booked at one of a poll's times. A meeting that's hidden from the user only counts for
 // those whose answer it suspends. Otherwise anyone could start a poll for each colleague, and read
 // off from the warnings who is in that meeting.
-fn State.busy_people_for(self, user_id: Str, asking: Poll, start: Moment) -> List<Text> {
+fn State.busy_people_for(self, user_id: Str, asking: Poll, start: Moment) -> Map<Text, List<Text>> {
   claim every person_id: Text {
-    result.has(person_id) == @seems_busy(user_id, asking, person_id, start)
+    every id: Text {
+      (result.get(person_id)?.has(id) == true) == @seems_to_book(user_id, id, asking, person_id, start)
+    }
   }
 
-  @meetings_during(asking.span(start)).flat_map(((id, booked)) => {
+  var busy = Map<Text, List<Text>>()
+  for (id, booked) in @meetings_during(asking.span(start)) {
     is_known = @polls.read(id, it => it.guests.has(user_id)) == true
-    booked.attendees.filter(it => is_known or accepts(asking.answer_of(it, start)))
-  })
+    for person_id in booked.attendees {
+      if is_known or accepts(asking.answer_of(person_id, start)) {
+        busy.get_or_insert(person_id, []).push(id)
+      }
+    }
+  }
+
+  busy
 }
 
 fn State.link_for(self, user_id: Str, id: Str) -> PollLink? {
@@ -209,17 +223,13 @@ pub spec fn State.seen_by(self, reader_id: Text, now: Moment) -> Viewpoint {
 }
 
 // A meeting that's hidden from the user only shows through an answer that it suspends.
-pub spec fn State.seems_busy(
-  self,
-  user_id: Str,
-  other: Poll,
-  person_id: Str,
-  start: Moment,
-) -> Bool {
-  any id: Text {
-    @suspends(id, other, person_id, start)
-      or (@is_part_of(user_id, id) and @books(id, person_id, other.span(start)))
-  }
+spec fn State.seems_to_book(self, user_id: Str, id: Str, other: Poll, person_id: Str, start: Moment) -> Bool {
+  @suspends(id, other, person_id, start)
+    or (@is_part_of(user_id, id) and @books(id, person_id, other.span(start)))
+}
+
+pub spec fn State.seems_busy(self, user_id: Str, other: Poll, person_id: Str, start: Moment, freed: Text?) -> Bool {
+  any id: Text { id != freed and @seems_to_book(user_id, id, other, person_id, start) }
 }
 
 // Whether the user's polls and their meetings are the same in `other`, with the same answers

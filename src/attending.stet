@@ -19,7 +19,7 @@ pub fn plan_to_join(
   now: Moment,
 ) -> Plan {
   alone = Reply { person_id, is_required: false, answer: :yes, is_suspended: false }
-  closing.plan_for(id, Turnout { span: booked.span(), replies: [alone] }, others, now)
+  closing.plan_for(id, Turnout { span: booked.span(), replies: [alone] }, freed: none, others, now)
 }
 
 export mutation join(user: User, edit db: State, edit tx: Tx, seen: Seen<Plan>) {

@@ -15,13 +15,13 @@ import ./state { State, is_disabled }
 // that they saw, so they can't miss a new warning, or that someone has dropped out.
 pub data Plan { poll_id: Text, start: Moment, attendees: List<Text>, warnings: List<Warning> }
 
-pub fn plan_for(poll_id: Str, expected: Turnout, others: [Rival], now: Moment) -> Plan {
+pub fn plan_for(poll_id: Str, expected: Turnout, freed: Text?, others: [Rival], now: Moment) -> Plan {
   Plan {
     poll_id,
     start: expected.span.start,
     attendees: expected.attendees(),
     warnings: if expected.verdict(now).is_workable {
-      rivals.warnings(others, poll_id, expected)
+      rivals.warnings(others, poll_id, expected, freed)
     } else {
       []
     },
@@ -84,7 +84,7 @@ pub fn plan_to_book(
   check_required_can_come(db, expected)
   if expected.attendees().is_empty() { fail calls.invalid("Nobody can come at that time.") }
   check_none_is_disabled(db, accounts, expected.attendees())
-  plan_for(id, expected, db.rivals_for(user_id, [(id, closing)], now), now)
+  plan_for(id, expected, closing.freed_by_booking(id), db.rivals_for(user_id, [(id, closing)], now), now)
 }
 
 fn check_required_can_come(db: State, expected: Turnout) {

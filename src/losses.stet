@@ -5,8 +5,8 @@ import ./poll { Poll }
 import ./rivals { Loss }
 import ./state { State }
 
-// The hours and the people that closing a poll would take.
-pub spec data Reservation { span: Span, people: List<Text> }
+// The hours and the people that closing, joining or moving would take. A move also frees a meeting.
+pub spec data Reservation { span: Span, people: List<Text>, freed: Text? }
 
 pub spec fn Reservation.is_from(self, asking: Poll, start: Moment) -> Bool {
   asking.starts.has(start)
@@ -57,7 +57,7 @@ pub spec fn Viewpoint.loses_last_time(
 }
 
 pub spec fn Viewpoint.is_closable(self, other: Poll, start: Moment, blank: Answer) -> Bool {
-  are_enough(other, id => @seems_able(other, id, start, blank))
+  are_enough(other, id => @seems_able(other, id, start, blank, freed: none))
 }
 
 pub spec fn Viewpoint.stays_closable(
@@ -68,7 +68,7 @@ pub spec fn Viewpoint.stays_closable(
   taken: Reservation,
 ) -> Bool {
   are_enough(other, id => {
-    @seems_able(other, id, start, blank)
+    @seems_able(other, id, start, blank, taken.freed)
       and not (taken.people.has(id) and other.span(start).overlaps(taken.span))
   })
 }
@@ -78,7 +78,7 @@ spec fn are_enough(other: Poll, comes: fn(Text) -> Bool) -> Bool {
     and every id, guest in other.guests { comes(id) or not guest.is_required }
 }
 
-spec fn Viewpoint.seems_able(self, other: Poll, id: Str, start: Moment, blank: Answer) -> Bool {
+spec fn Viewpoint.seems_able(self, other: Poll, id: Str, start: Moment, blank: Answer, freed: Text?) -> Bool {
   (other.answer_of(id, start) else blank) != :no
-    and not @db.seems_busy(@reader_id, other, id, start)
+    and not @db.seems_busy(@reader_id, other, id, start, freed)
 }

@@ -87,7 +87,7 @@ fn summarize(
   now: Moment,
 ) -> OpenPoll {
   proved require db.shows(user.id, id, saved)
-  proved require rivals.are_rivals_of(others, db.seen_by(user.id, now), saved)
+  proved require rivals.are_rivals_of(others, db.seen_by(user.id, now), saved, saved.freed_by_booking(id))
 
   booked = db.meeting_for(user.id, id)
   times = ranking.candidates(db, user.id, id, saved, booked, others, now)

@@ -77,6 +77,9 @@ pub fn Poll.choices(self, booked: Meeting?) -> List<Moment> {
   @starts.filter(start => start != booked?.start)
 }
 
+// Booking one of a closed poll's other times is a move, which frees its meeting.
+pub fn Poll.freed_by_booking(self, id: Str) -> Text? { if @status == :closed { id } else { none } }
+
 pub fn Poll.check_is_open(self) {
   match @status {
     :open => {}

@@ -21,7 +21,7 @@ pub fn candidates(
   now: Moment,
 ) -> List<Candidate> {
   proved require db.shows(user_id, id, asking)
-  proved require rivals.are_rivals_of(others, db.seen_by(user_id, now), asking)
+  proved require rivals.are_rivals_of(others, db.seen_by(user_id, now), asking, asking.freed_by_booking(id))
   claim every time in result { time.is_true_of(db.seen_by(user_id, now), id, asking) }
   claim result.map(it => it.plan.start) == asking.choices(booked).sorted()
 
@@ -41,7 +41,7 @@ fn candidate_at(
 ) -> Candidate {
   proved require db.shows(user_id, id, asking)
   proved require asking.starts.has(start)
-  proved require rivals.are_rivals_of(others, db.seen_by(user_id, now), asking)
+  proved require rivals.are_rivals_of(others, db.seen_by(user_id, now), asking, asking.freed_by_booking(id))
   claim result.plan.start == start and result.is_true_of(db.seen_by(user_id, now), id, asking)
 
   expected = db.turnout_for(user_id, id, asking, start)
@@ -52,8 +52,8 @@ fn candidate_at(
     expected.attendees().has(person_id) == db.could_come(id, asking, person_id, start, blank: :no)
   }
 
-  plan = closing.plan_for(id, expected, others, now)
-  spec taken = rivals.reservation_for(expected)
+  plan = closing.plan_for(id, expected, asking.freed_by_booking(id), others, now)
+  spec taken = rivals.reservation_for(expected, asking.freed_by_booking(id))
   prove every loss: Loss {
     every named: Text? {
       has_warning(plan.warnings, loss, named)
@@ -127,7 +127,7 @@ pub spec fn Candidate.is_true_of(self, seen: Viewpoint, id: Str, asking: Poll) -
     every named: Text? {
       has_warning(@plan.warnings, loss, named)
         == (@verdict.is_workable
-          and seen.should_warn(id, rivals.reservation_for(@turnout), loss, named))
+          and seen.should_warn(id, rivals.reservation_for(@turnout, asking.freed_by_booking(id)), loss, named))
     }
   }
 

@@ -2,9 +2,10 @@ import calls { Seen }
 import server/scenarios { wait }
 import ../share/schedule { Answer }
 import ./closing
-import ./helpers { Member, march, member, proposal_for, warnings_in }
+import ./helpers { Member, mail_to, march, member, once_mail_has_gone, proposal_for, warnings_in }
 import ./main { play }
 import ./meeting { Meeting }
+import ./moving
 import ./office { busy_week }
 import ./poll { Guest, Poll }
 import ./polls { Proposal }
@@ -111,6 +112,75 @@ test "a canceled poll has nothing to lose" with scenarios {
   })
 }
 
+// ## Moves
+
+const monday = march(8, 10)
+
+test "a move by half an hour has no warning if the time that it frees saves the other poll"
+    with scenarios {
+  play(() => {
+    (ann, bo, cy) = (member("ann"), member("bo"), member("cy"))
+    id = ann.book("Budget", monday, required: [copy bo])
+    (early, late) = (monday - 30m, monday + 1h)
+    hiring = cy.agreed_poll("Hiring", [early, late], [copy bo])
+    ann.search(id, [monday + 30m])
+    bo.answer(id, monday + 30m, :yes)
+    expect ann.replies(id, monday + 30m) == "agreed: yes, yes"
+    expect cy.close(hiring, early) fails e and e.message.contains("is now booked")
+    expect warned(ann, id, monday + 30m).is_empty() and warned(bo, id, monday + 30m).is_empty()
+
+    since = once_mail_has_gone()
+    ann.move(id, monday + 30m)
+    expect [early, late].map(it => cy.replies(hiring, it))
+      == ["agreed: yes, yes", "ruled_out: yes, (yes)"]
+    expect mail_to("bo", since) == ["ann has moved “Budget”. You're booked for its new time."]
+  })
+}
+
+test "a move is warned of another poll's last time, and that poll isn't warned of the search"
+    with scenarios {
+  play(() => {
+    (ann, bo, cy) = (member("Ann"), member("Bo"), member("Cy"))
+    id = ann.book("Budget", monday, required: [copy bo])
+    ann.search(id, [monday + 30m])
+    bo.answer(id, monday + 30m, :yes)
+    unwarned = Seen.of(ann.time(id, monday + 30m).plan)
+    hiring = cy.agreed_poll("Hiring", [monday + 1h], [copy bo])
+    expect ann.time(id, monday + 30m).plan.warnings
+      == [Warning { loss: :last_workable_time, poll: none }]
+    expect warned(bo, id, monday + 30m) == ["Hiring: last_workable_time"]
+    expect warned(cy, hiring, monday + 1h).is_empty() and warned(bo, hiring, monday + 1h).is_empty()
+
+    expect ann.client.send(Server.moving.move(unwarned)) fails e and e.code == "changed_elsewhere"
+    ann.move(id, monday + 30m)
+  })
+}
+
+test "a freed time doesn't save a poll if another meeting still takes it" with scenarios {
+  play(() => {
+    (ann, bo, cy) = (member("Ann"), member("Bo"), member("Cy"))
+    id = ann.book("Budget", monday, required: [copy bo])
+    _ = cy.agreed_poll("Hiring", [monday - 30m, monday + 1h], [copy bo])
+    _ = member("Di").book("Dentist", monday - 1h, required: [copy bo])
+    ann.search(id, [monday + 30m])
+    bo.answer(id, monday + 30m, :yes)
+    expect warned(ann, id, monday + 30m) == ["hidden: last_workable_time"]
+  })
+}
+
+test "joining frees nobody, so the meeting's own hours don't save another poll" with scenarios {
+  play(() => {
+    (ann, bo, cy) = (member("Ann"), member("Bo"), member("Cy"))
+    id = ann.book("Budget", monday, required: [copy cy])
+    ann.invite(id, bo)
+    asked = proposal_for("Lunch", [monday], optional: [copy bo])
+    lunch = cy.client.send(Server.polls.create(Proposal { ..asked, is_organizer_required: false }))
+    for guest in [copy bo, copy cy] { guest.answer(lunch, monday, :yes) }
+    ann.search(id)
+    expect warnings_in(bo.plan_to_join(id)) == ["Lunch: last_workable_time"]
+  })
+}
+
 // ## Against what really happens
 // There are only three people and six half hours, so that polls often compete.
 
@@ -149,6 +219,24 @@ fn Sketch.readers_poll(self) -> Poll {
   made
 }
 
+// When the reader's poll has a meeting already, and for whom.
+type Held { half_hour: HalfHour, left_out: List<Person> }
+
+// Books that meeting, if there is one, and returns the poll as it's then saved.
+fn hold(edit db: State, my_poll: Poll, held: Held?) -> (Poll, Meeting?) {
+  Held { half_hour, left_out } = held else return (my_poll, none)
+  attendees = Person.all.filter(it => not left_out.has(it)).map(it => Text(it.name))
+  booked = Meeting {
+    start: march(2, 9, half_hour * 30),
+    minutes: my_poll.minutes,
+    attendees,
+    has_search: true,
+  }
+
+  db.book("mine", booked)
+  (Poll { ..my_poll, status: :closed }, booked)
+}
+
 // `is_known` says whether the reader is part of the meeting's poll.
 data Booking { meeting: Meeting, is_known: Bool }
 
@@ -169,8 +257,12 @@ fn could_close(asking: Poll, bookings: [Booking], blank: Answer) -> Bool {
   })
 }
 
-fn real_losses(other: Poll, before: [Booking], booked: Meeting) -> List<Loss> {
-  after = before + [Booking { meeting: booked, is_known: true }]
+// `left` is the meeting as it was, if this is a move.
+fn real_losses(other: Poll, rest: [Booking], left: Meeting?, booked: Meeting) -> List<Loss> {
+  var before = List<Booking>()
+  before.extend(rest)
+  if left is some(meeting) { before.push(Booking { meeting, is_known: true }) }
+  after = rest + [Booking { meeting: booked, is_known: true }]
   if could_close(other, before, :yes) and not could_close(other, after, :yes) {
     return [:last_workable_time]
   }
@@ -182,8 +274,9 @@ fn real_losses(other: Poll, before: [Booking], booked: Meeting) -> List<Loss> {
   []
 }
 
-test "a warning says just what booking would do, as far as its reader may know" (
+test "a warning says just what booking or moving would do, as far as its reader may know" (
   mine: Sketch,
+  held: Held?,
   other: Sketch,
   busy: List<(HalfHour, Person, Bool)>,
 ) {
@@ -202,12 +295,13 @@ test "a warning says just what booking would do, as far as its reader may know" 
     bookings.push(Booking { meeting: booked, is_known })
   }
 
-  others = db.rivals_for("reader", [("mine", my_poll)], march(1, 9))
+  (saved, left) = hold(edit db, my_poll, held)
+  others = db.rivals_for("reader", [("mine", saved)], march(1, 9))
   for start in my_poll.starts {
     expected = turnout_of(db, "mine", my_poll, start)
     booked = Meeting { start, minutes: my_poll.minutes, attendees: expected.attendees() }
-    expect warnings(others, "mine", expected).map(it => it.loss)
-      == real_losses(other_poll, bookings, booked)
+    expect warnings(others, "mine", expected, saved.freed_by_booking("mine")).map(it => it.loss)
+      == real_losses(other_poll, bookings, left, booked)
   }
 }
 
@@ -225,13 +319,18 @@ fn has_agreed_time(db: State, asking: Poll) -> Bool {
 }
 
 // This has no model to share a mistake with. It books the time, and looks at the other poll.
-test "no booking takes another poll's last time without a warning" (mine: Sketch, other: Sketch) {
+test "no booking or move takes another poll's last time without a warning" (
+  mine: Sketch,
+  held: Held?,
+  other: Sketch,
+) {
   (my_poll, other_poll) = (mine.readers_poll(), other.poll())
   var before = empty_state()
   before.add_poll("mine", my_poll)
   before.put_topic("mine", Topic { subject: "Mine" })
   before.add_poll("other", other_poll)
-  others = before.rivals_for("reader", [("mine", my_poll)], march(1, 9))
+  (saved, _) = hold(edit before, my_poll, held)
+  others = before.rivals_for("reader", [("mine", saved)], march(1, 9))
   at_best = once_the_rest_accept(other_poll)
   for start in my_poll.starts {
     expected = turnout_of(before, "mine", my_poll, start)
@@ -240,7 +339,7 @@ test "no booking takes another poll's last time without a warning" (mine: Sketch
 
     is_stranded = has_agreed_time(before, at_best) and not has_agreed_time(after, at_best)
     is_delayed = has_agreed_time(before, other_poll) and not has_agreed_time(after, other_poll)
-    losses = warnings(others, "mine", expected).map(it => it.loss)
+    losses = warnings(others, "mine", expected, saved.freed_by_booking("mine")).map(it => it.loss)
     expect losses.has(:last_workable_time) == is_stranded
     expect losses.has(:last_agreed_time) == (is_delayed and not is_stranded)
   }

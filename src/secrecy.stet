@@ -74,7 +74,7 @@ pub proof fn unnamed_warning_needs_an_acceptance(
     }
   }
 
-  taken = reservation_for(time.turnout)
+  taken = reservation_for(time.turnout, asking.freed_by_booking(id))
   prove every person_id in taken.people {
     asking.answer_of(person_id, time.plan.start) is some(:yes | :if_necessary)
   }
@@ -115,7 +115,7 @@ proof fn times_agree(
   prove every i, reply in first.turnout.replies { reply == second.turnout.replies[i] }
   prove identical(first.turnout, second.turnout)
 
-  taken = reservation_for(first.turnout)
+  taken = reservation_for(first.turnout, asking.freed_by_booking(id))
   prove every other_id: Text {
     if a.is_part_of(user_id, other_id) {
       a.seen_by(user_id, now).loss_to(other_id, taken)
@@ -140,8 +140,8 @@ proof fn own_polls_lose_alike(
   other = a.saved_poll(id) else return
   prove every start in other.starts {
     every person_id: Text {
-      a.seems_busy(user_id, other, person_id, start)
-        == b.seems_busy(user_id, other, person_id, start)
+      a.seems_busy(user_id, other, person_id, start, taken.freed)
+        == b.seems_busy(user_id, other, person_id, start, taken.freed)
     }
   }
 

@@ -5,33 +5,55 @@ part of rivals
 
 // These two are `Rival.loss` and `Options.are_lost` with a list, since a proof can't build a Set.
 spec fn Rival.loss_from(self, taken: Reservation) -> Loss? {
-  if @workable.are_lost_to(taken) { return :last_workable_time }
-  if @agreed.are_lost_to(taken) { return :last_agreed_time }
+  left = try @prospects(taken.freed)
+  if not @as_is.workable.spans.is_empty() and left.workable.are_lost_to(taken) {
+    return :last_workable_time
+  }
+
+  if not @as_is.agreed.spans.is_empty() and left.agreed.are_lost_to(taken) {
+    return :last_agreed_time
+  }
+
   none
 }
 
 spec fn Options.are_lost_to(self, taken: Reservation) -> Bool {
-  not @spans.is_empty()
-    and @spans.all(it => it.overlaps(taken.span))
+  @spans.all(it => it.overlaps(taken.span))
     and (@required.any(id => taken.people.has(id)) or @people.all(id => taken.people.has(id)))
 }
 
-spec fn Options.sums_up(self, other: Poll, times: [RivalTime], blank: Answer) -> Bool {
+spec fn Rival.prospects(self, freed: Text?) -> Prospects? {
+  if freed is some(id) { @without.get(id) } else { @as_is }
+}
+
+spec fn Rival.sums_up(self, other: Poll, times: [RivalTime], freed: Text?) -> Bool {
+  @prospects(freed) is some(left)
+    and left.workable.sums_up(other, times, :yes, freed)
+    and left.agreed.sums_up(other, times, :no, freed)
+}
+
+spec fn Options.sums_up(
+  self,
+  other: Poll,
+  times: [RivalTime],
+  blank: Answer,
+  freed: Text?,
+) -> Bool {
   has_only_options = every span in @spans {
     any time in times {
-      time.is_option(other, blank) and other.span(time.start) == span
+      time.is_option(other, blank, freed) and other.span(time.start) == span
     }
   }
 
   has_all_options = every time in times {
-    if time.is_option(other, blank) { @spans.has(other.span(time.start)) }
+    if time.is_option(other, blank, freed) { @spans.has(other.span(time.start)) }
   }
 
   has_their_people = every id: Text {
     @required.has(id) == (other.guests.get(id)?.is_required == true)
       and @people.has(id)
         == (other.guests.has(id) and any time in times {
-          time.is_option(other, blank) and time.suits(other, id, blank)
+          time.is_option(other, blank, freed) and time.suits(other, id, blank, freed)
         })
   }
 
@@ -39,34 +61,42 @@ spec fn Options.sums_up(self, other: Poll, times: [RivalTime], blank: Answer) ->
 }
 
 spec fn RivalTime.survives(self, other: Poll, blank: Answer, taken: Reservation) -> Bool {
-  @is_option(other, blank)
+  @is_option(other, blank, taken.freed)
     and if other.span(@start).overlaps(taken.span) {
       (every id, guest in other.guests { not (guest.is_required and taken.people.has(id)) })
-        and any id, _ in other.guests { @suits(other, id, blank) and not taken.people.has(id) }
+        and any id, _ in other.guests {
+          @suits(other, id, blank, taken.freed) and not taken.people.has(id)
+        }
     }
 }
 
 spec fn loses_all(other: Poll, times: [RivalTime], blank: Answer, taken: Reservation) -> Bool {
-  (any time in times { time.is_option(other, blank) })
+  (any time in times { time.is_option(other, blank, freed: none) })
     and not any time in times { time.survives(other, blank, taken) }
 }
 
 proof fn summary_is_enough(
-  made: Options,
+  as_is: Options,
+  left: Options,
   other: Poll,
   times: [RivalTime],
   blank: Answer,
   taken: Reservation,
 ) {
-  require made.sums_up(other, times, blank)
-  claim made.are_lost_to(taken) == loses_all(other, times, blank, taken)
+  require as_is.sums_up(other, times, blank, freed: none)
+  require left.sums_up(other, times, blank, taken.freed)
+  claim (not as_is.spans.is_empty() and left.are_lost_to(taken))
+    == loses_all(other, times, blank, taken)
 }
 
 spec fn are_times_of(times: [RivalTime], seen: Viewpoint, other: Poll) -> Bool {
   times.map(it => it.start) == other.starts.filter(start => seen.now < start)
     and every time in times {
       every id: Text {
-        time.busy.has(id) == seen.db.seems_busy(seen.reader_id, other, id, time.start)
+        every freed: Text? {
+          time.is_busy(id, freed)
+            == seen.db.seems_busy(seen.reader_id, other, id, time.start, freed)
+        }
       }
     }
 }
@@ -87,7 +117,7 @@ proof fn times_are_enough(
   }
 
   prove every time in times {
-    time.is_option(other, blank) == seen.is_closable(other, time.start, blank)
+    time.is_option(other, blank, freed: none) == seen.is_closable(other, time.start, blank)
   }
 
   prove every time in times {
@@ -95,15 +125,27 @@ proof fn times_are_enough(
   }
 }
 
-pub proof fn Rival.keeps_enough(self, seen: Viewpoint, id: Str, other: Poll, times: [RivalTime]) {
+pub proof fn Rival.keeps_enough(
+  self,
+  seen: Viewpoint,
+  id: Str,
+  other: Poll,
+  times: [RivalTime],
+  freed: Text?,
+) {
   require identical(seen.db.saved_poll(id), some(other)) and other.status == :open
   require are_times_of(times, seen, other)
-  require @workable.sums_up(other, times, :yes) and @agreed.sums_up(other, times, :no)
-  claim every taken: Reservation { @loss_from(taken) == seen.loss_to(id, taken) }
+  require @sums_up(other, times, freed: none) and @sums_up(other, times, freed)
+  claim every taken: Reservation {
+    if taken.freed == freed { @loss_from(taken) == seen.loss_to(id, taken) }
+  }
 
-  prove every taken: Reservation { @loss_from(taken) == seen.loss_to(id, taken) } by {
-    summary_is_enough(@workable, other, times, :yes, taken)
-    summary_is_enough(@agreed, other, times, :no, taken)
+  left = @prospects(freed) else return
+  prove every taken: Reservation {
+    if taken.freed == freed { @loss_from(taken) == seen.loss_to(id, taken) }
+  } by {
+    summary_is_enough(@as_is.workable, left.workable, other, times, :yes, taken)
+    summary_is_enough(@as_is.agreed, left.agreed, other, times, :no, taken)
     times_are_enough(seen, other, times, :yes, taken)
     times_are_enough(seen, other, times, :no, taken)
   }
@@ -130,7 +172,7 @@ pub proof fn rivals_are_enough(
   start: Moment,
   taken: Reservation,
 ) {
-  require are_rivals_of(rivals, seen, asking) and taken.is_from(asking, start)
+  require are_rivals_of(rivals, seen, asking, taken.freed) and taken.is_from(asking, start)
   claim every loss: Loss {
     every named: Text? {
       has_loser(rivals, id, taken, loss, named) == seen.should_warn(id, taken, loss, named)

@@ -379,3 +379,78 @@ test "a guest's canceling is refused if the organizer is enabled before they con
     expect di.has_text(css("main"), "You're booked.") and not di.is_visible("Cancel meeting")
   })
 }
+
+// ## Moving
+
+test "the organizer searches, is warned, and moves the meeting, which is said to stand meanwhile" {
+  play(() => {
+    week = busy_week()
+    week.ann.close(week.budget, march(4, 15))
+    (ann, cy) = (week.ann.open_poll(week.budget), week.cy.open_poll(week.budget))
+    expect not cy.is_visible("Find a new time") and cy.count(css(".search, .time")) == 0
+    for label in ["Find a new time", "Start looking"] { ann.click(label) }
+    wait(3s)
+    expect cy.has_text(css(".search"), "This meeting still stands.")
+    expect cy.is_visible("Thursday, March 4, 2027") and cy.has_text(css("main"), "You're booked.")
+    expect cy.texts(css(".time .date-tile")) == ["Tue Mar 2", "Wed Mar 3", "Fri Mar 5"]
+    expect cy.count(css(".ranked button")) == 0 and not cy.is_visible("Keep the booked time")
+
+    cy.click("No: Tue, Mar 2 at 2:00 PM")
+    wait(3s)
+    ann.click("Move to Tue, Mar 2 at 2:00 PM")
+    expect ann.has_text(
+      css("dialog"),
+      "This frees Thu, Mar 4 at 3:00 PM, and books you, Bo, and Di.",
+    )
+    expect ann.is_visible("It goes ahead without Cy.")
+    expect ann.texts(css("dialog .cost"))
+      == ["This would take the last workable time from a poll that you aren't part of."]
+    ann.set_network(each(:ok, :lost_reply(1)))
+    ann.click("Move it anyway")
+    wait(45s)
+
+    expect cy.is_visible("Tuesday, March 2, 2027") and cy.count(css(".search, .time")) == 0
+    expect ann.texts(css("h3, .guests b"))
+      == ["Coming (3)", "Ann", "Bo", "Di", "Not coming (1)", "Cy"]
+  })
+}
+
+test "the organizer proposes a time over the booked one, and in the end keeps that" {
+  play(() => {
+    week = busy_week()
+    bo = week.bo.open_poll(week.review)
+    for label in ["Find a new time", "Start looking"] { bo.click(label) }
+    expect bo.is_visible("No other time has been proposed yet")
+    bo.click("Propose times")
+    expect bo.texts(css(".block.hold-booked b")) == ["Design review"]
+    for label in ["Propose Wed, Mar 3 at 10:30 AM", "Back to the poll"] { bo.click(label) }
+    expect bo.texts(css(".standing")) == ["Waiting for Di"] and bo.count(css(".clash")) == 0
+
+    bo.click("Keep the booked time")
+    expect bo.count(css(".search, .time")) == 0 and bo.is_visible("Find a new time")
+  })
+}
+
+test "a meeting that begins during a search refuses what was on its way, and only offers canceling" {
+  play(() => {
+    (ann, bo) = (member("Ann"), member("Bo"))
+    id = ann.book("Budget", march(1, 10), optional: [copy bo])
+    ann.search(id, [march(2, 10)])
+    wait(march(1, 10) - Clock.now() - 1m)
+    (organizer, guest) = (ann.open_poll(id), bo.open_poll(id))
+    organizer.click("Move to Tue, Mar 2 at 10:00 AM")
+    guest.click("Drop out")
+    wait(march(1, 10) - Clock.now() - 1s)
+    for (tab, label) in [(organizer, "Move it"), (guest, "Yes, drop out")] {
+      tab.set_network(:late_request(2s))
+      tab.click(label)
+    }
+
+    wait(5s)
+    expect guest.has_text(css("body"), "This meeting has already begun.")
+    wait(45s)
+    expect bo.coming(id) == "Ann, Bo" and bo.page(id).stage.booked_start == march(1, 10)
+    expect organizer.texts(css("main button, .search")) == ["Cancel meeting", "Add to my calendar"]
+    expect guest.texts(css("main button, .search")) == ["Add to my calendar"]
+  })
+}

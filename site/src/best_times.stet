@@ -1,4 +1,4 @@
-// An open poll's workable times from best to worst, where the organizer picks one.
+// The workable times of an open poll or a search, from best to worst, where the organizer picks one.
 import ../../src/poll_page { PollPage }
 import ../../src/ranking { Candidate }
 import ./booking_dialog { BookingDialog }
@@ -12,6 +12,7 @@ pub view BestTimes(poll: PollPage) {
     poll.best_first.filter_map(start => poll.times.first_where(it => it.plan.start == start))
   live bookable = @ranked.filter(it => it.verdict == :agreed and wording.refusal(poll, it) is none)
   live is_organizer = poll.organizer_id == poll.my_id
+  live is_move = poll.booking is not none
 
   <aside class="stack" aria-label="Best times">
     <hgroup><h2>"Best times"</h2><p>"Ranked by who can come."</p></hgroup>
@@ -33,10 +34,10 @@ pub view BestTimes(poll: PollPage) {
               <button
                 class="small"
                 class.primary={index == 0}
-                aria-label="Book {when.start(time.plan.start)}"
+                aria-label="{if @is_move { "Move to" } else { "Book" }} {when.start(time.plan.start)}"
                 on.click={@chosen = time.plan.start}
               >
-                "Book"
+                if @is_move { "Move" } else { "Book" }
               </button>
             }
           </RankedTime>

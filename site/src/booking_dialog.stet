@@ -1,7 +1,8 @@
-// The organizer's last look at a time, before closing the poll on it.
+// The organizer's last look at a time, before closing the poll on it or moving its meeting there.
 import calls
 import widgets/dialog
 import ../../src/closing
+import ../../src/moving
 import ../../src/poll_page { PollPage }
 import ../../src/ranking { Candidate }
 import ./warnings { Warnings }
@@ -15,17 +16,29 @@ pub view BookingDialog(poll: PollPage, time: Candidate, harmless: Candidate?, on
   live decision = calls.deciding_on(@plan)
   live refusal = wording.refusal(poll, time)
   live left_out = poll.guests.map(it => it.id).filter(id => not @plan.attendees.has(id))
+  live is_move = poll.booking is not none
+  live verb = if @is_move { "Move" } else { "Book" }
+  live question = if @is_move { "Move to" } else { "Book" }
 
-  <dialog.Dialog aria-label="Book this time?" on.close={on.choose(none)}>
-    <form on.submit={await Server.closing.close(@decision.seen)}>
-      <h2>"Book {when.day(@plan.start)}, {when.hours(time.turnout.span)}?"</h2>
+  fn confirm() {
+    if @is_move { await Server.moving.move(@decision.seen) } else { await Server.closing.close(@decision.seen) }
+  }
+
+  <dialog.Dialog aria-label="{@question} this time?" on.close={on.choose(none)}>
+    <form on.submit={await confirm()}>
+      <h2>"{@question} {when.day(@plan.start)}, {when.hours(time.turnout.span)}?"</h2>
       if wording.obstacle(poll, time) is some(obstacle) {
         <p class="alert danger" role="alert">"This can't be booked any more. {obstacle}."</p>
       } else if @refusal is some(refusal) {
         <p class="alert danger" role="alert">{refusal}</p>
       } else {
         <p>
-          "This closes the poll, and books {wording.names(poll, @plan.attendees)}. "
+          if poll.booking is some(booking) {
+            "This frees {when.start(booking.span.start)}, "
+          } else {
+            "This closes the poll, "
+          }
+          "and books {wording.names(poll, @plan.attendees)}. "
           "Clashing answers in other polls are suspended, unless you cancel the meeting."
         </p>
         if not @left_out.is_empty() {
@@ -43,7 +56,7 @@ pub view BookingDialog(poll: PollPage, time: Candidate, harmless: Candidate?, on
       }
       <footer>
         <button class="primary" disabled={time.verdict != :agreed or @refusal is not none}>
-          if @plan.warnings.is_empty() { "Book it" } else { "Book it anyway" }
+          if @plan.warnings.is_empty() { "{@verb} it" } else { "{@verb} it anyway" }
         </button>
         <button type="button" autofocus on.click={on.choose(none)}>"Not yet"</button>
       </footer>

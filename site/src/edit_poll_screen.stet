@@ -16,7 +16,7 @@ import ./when
 view EditPollScreen(id: Text) at "/polls/{id}/edit" in Shell {
   live poll = await Server.poll_page.get(id)
   live commitments = await Server.agenda.mine()
-  live is_open = @poll.stage.status == :open
+  live is_asking = @poll.stage.status == :open or @poll.booking?.is_searching == true
   live is_upcoming = @poll.booking?.has_begun == false
 
   <title>"Edit {@poll.details.subject}"</title>
@@ -24,10 +24,10 @@ view EditPollScreen(id: Text) at "/polls/{id}/edit" in Shell {
     <hgroup>
       <h1>"Edit {@poll.details.subject}"</h1>
       <p>
-        if @is_open {
+        if @is_asking {
           "Guests and times are saved as you change them."
         } else if @is_upcoming {
-          "Guests are saved as you change them."
+          "Guests are saved as you change them. To add times, choose “Find a new time” on the poll."
         } else {
           "Guests and times can't be changed once a poll is canceled or its meeting has begun."
         }
@@ -42,10 +42,10 @@ view EditPollScreen(id: Text) at "/polls/{id}/edit" in Shell {
   <div class="whole-page">
     <div class="halves">
       <DetailsEditor poll={@poll}/>
-      if @is_open or @is_upcoming { <GuestEditor poll={@poll}/> }
+      if @is_asking or @is_upcoming { <GuestEditor poll={@poll}/> }
     </div>
-    if @is_open {
-      <TimeEditor poll={@poll} commitments={@commitments.filter(it => it.poll_id != id)}/>
+    if @is_asking {
+      <TimeEditor poll={@poll} commitments={@commitments.filter(it => it.poll_id != id or it.hold == :booked)}/>
     }
   </div>
 }

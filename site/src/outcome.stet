@@ -22,6 +22,12 @@ pub view BookedMeeting(poll: PollPage, booking: Booking, commitments: [Commitmen
         <Icon name={icons.download}/>"Add to my calendar"
       </button>
     </div>
+    if booking.is_searching {
+      <p class="search alert warning">
+        <strong>"This meeting still stands. "</strong>
+        "The organizer is looking for a new time, but it keeps this one unless they move it."
+      </p>
+    }
     if booking.is_over {
       <p class="alert">"This meeting has taken place."</p>
     } else {

@@ -27,15 +27,17 @@ view PollScreen(id: Text) at "/polls/{id}" in Shell {
     }
   </header>
   if @poll.may_cancel and @poll.organizer_id != @poll.my_id { <OfferToCancel poll={@poll}/> }
-  if @poll.stage.status == :open {
-    <div class="with-aside">
-      <TimeList poll={@poll} commitments={@commitments}/>
-      <BestTimes poll={@poll}/>
-    </div>
-    <AnswerTable poll={@poll}/>
-  }
   if @poll.booking is some(booking) {
     <BookedMeeting poll={@poll} booking={booking} commitments={@commitments}/>
+  }
+  if @poll.booking?.is_searching == true and @poll.times.is_empty() {
+    <NoOtherTimes poll={@poll}/>
+  } else if not @poll.times.is_empty() {
+    <div class="with-aside">
+      <TimeList poll={@poll} commitments={@commitments}/>
+      <BestTimes key={@poll.stage.status} poll={@poll}/>
+    </div>
+    <AnswerTable poll={@poll}/>
   }
   if @poll.stage.status == :canceled { <Canceled/> }
 }
@@ -70,5 +72,15 @@ view OfferToCancel(poll: PollPage) {
       }
     </p>
     <CancelButton poll={poll}/>
+  </div>
+}
+
+view NoOtherTimes(poll: PollPage) {
+  <div class="empty card">
+    <Icon name={icons.calendar_plus}/>
+    <h2>"No other time has been proposed yet"</h2>
+    if poll.organizer_id == poll.my_id {
+      <a class="button primary" href="/polls/{poll.id}/edit">"Propose times"</a>
+    }
   </div>
 }

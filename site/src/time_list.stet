@@ -1,5 +1,5 @@
-// An open poll's times, where a guest answers. They stay in date order, so that no row moves while
-// someone works down the list.
+// The times of an open poll or a search, where a guest answers. They stay in date order, so that no
+// row moves while someone works down the list.
 import icons { Icon }
 import ../../share/schedule { Answer }
 import ../../src/agenda { Commitment }
@@ -18,7 +18,7 @@ pub view TimeList(poll: PollPage, commitments: [Commitment]) {
 
   <section class="stack" aria-label="Your answers">
     <hgroup>
-      <h2>"When can you come?"</h2>
+      <h2>if poll.booking is none { "When can you come?" } else { "When could you come instead?" }</h2>
       <p>
         if @is_required {
           "You're required, so your no rules a time out. "

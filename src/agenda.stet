@@ -34,16 +34,19 @@ export query mine(user: User, db: State, now: Now) -> List<Commitment> {
 fn holds(db: State, user: User, id: Str, saved: Poll, now: Moment) -> List<(Span, Hold)> {
   proved require db.shows(user.id, id, saved)
 
-  if saved.status == :open {
-    return saved.starts.filter(start => now < start).filter_map(start => {
-      reply = try db.turnout_for(user.id, id, saved, start).reply_of(user.id)
-      (saved.span(start), try hold_of(reply))
-    })
+  booked = db.meeting_for(user.id, id)
+  var found = List<(Span, Hold)>()
+  if booked is some(meeting)
+      and meeting.attendees.has(user.id)
+      and now - looks_back < meeting.start {
+    found.push((meeting.span(), :booked))
   }
 
-  booked = db.meeting_for(user.id, id) else return []
-  is_shown = booked.attendees.has(user.id) and now - looks_back < booked.start
-  if is_shown { [(booked.span(), :booked)] } else { [] }
+  if not saved.is_asking(booked, now) { return found }
+  found + saved.choices(booked).filter(start => now < start).filter_map(start => {
+    reply = try db.turnout_for(user.id, id, saved, start).reply_of(user.id)
+    (saved.span(start), try hold_of(reply))
+  })
 }
 
 fn hold_of(reply: Reply) -> Hold? {

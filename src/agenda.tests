@@ -61,3 +61,24 @@ test "a meeting that's booked without someone isn't on their calendar, and nor a
       == ["Design review", "Offsite planning"]
   })
 }
+
+test "the calendar has both a meeting and the times offered to its search, until that ends" {
+  play(() => {
+    week = busy_week()
+    week.ann.close(week.budget, march(4, 15))
+    week.ann.search(week.budget, [march(4, 15, 30)])
+    week.bo.answer(week.budget, march(4, 15, 30), :yes)
+    bo = week.bo.client.open_tab("/calendar")
+    expect drawn(bo, "Thursday") == [
+      "Q2 budget, 3:00 PM – 4:00 PM: Booked at 14 for 2, 0.5 wide",
+      "Q2 budget, 3:30 PM – 4:30 PM: You said yes at 15 for 2, 0.5 wide",
+    ]
+    expect bo.texts(css(".hold-suspended b")) == ["Q2 budget"]
+
+    week.ann.keep_time(week.budget)
+    expect week.bo.client.send(Server.agenda.mine())
+        .filter(it => it.poll_id == week.budget)
+        .map(it => it.hold)
+      == [:booked]
+  })
+}

@@ -2,6 +2,7 @@
 import server/backend { Now, User }
 import ../share/schedule { Span }
 import ./account
+import ./meeting { Meeting }
 import ./poll { Poll }
 import ./ranking
 import ./rivals { Rival }
@@ -19,6 +20,7 @@ pub data OpenPoll {
   times_to_answer: Int,
   workable_times: Int,
   best: BestTime?,
+  booked_start: Moment?,  // its meeting's, if this is a search for a new time
 }
 
 pub data UpcomingMeeting { key id: Text, subject: Text, place: Text, span: Span }
@@ -39,26 +41,24 @@ export query current(user: User, db: State, now: Now) -> Overview {
   claim State.rivals_for.calls.size <= 1
 
   own = db.polls_of(user.id)
-  others = db.rivals_for(user.id, own.filter(((_, it)) => it.status == :open), now)
+  asking = own.filter(((id, saved)) => saved.is_asking(db.meeting_for(user.id, id), now))
+  others = db.rivals_for(user.id, asking, now)
   var shown = Overview {}
-  for (id, saved) in own {
-    if not is_current(db, user, id, saved, now) { continue }
-    if db.meeting_for(user.id, id) is some(booked) {
-      about = db.topic_for(user.id, id)
-      listed = UpcomingMeeting {
-        id,
-        subject: about.subject,
-        place: about.place,
-        span: booked.span(),
-      }
-
-      if booked.attendees.has(user.id) {
-        shown.meetings.push(listed)
-      } else {
-        shown.invitations.push(listed)
-      }
-    } else {
+  for (id, saved) in asking {
+    if is_current(db, user, id, saved, now) {
       shown.polls.push(summarize(db, user, id, saved, others, now))
+    }
+  }
+
+  for (id, saved) in own {
+    booked = db.meeting_for(user.id, id) else continue
+    if not concerns(user, saved, booked, now) { continue }
+    about = db.topic_for(user.id, id)
+    listed = UpcomingMeeting { id, subject: about.subject, place: about.place, span: booked.span() }
+    if booked.attendees.has(user.id) {
+      shown.meetings.push(listed)
+    } else {
+      shown.invitations.push(listed)
     }
   }
 
@@ -72,10 +72,15 @@ pub fn is_current(db: State, user: User, id: Str, saved: Poll, now: Moment) -> B
   match saved.status {
     :open => saved.organizer_id == user.id or saved.starts.any(it => now < it)
     :closed => db.meeting_for(user.id, id) is some(booked)
-      and not booked.is_over(now)
-      and (booked.attendees.has(user.id) or saved.awaits(user.id, booked.start, now))
+      and (booked.is_searching(now) or concerns(user, saved, booked, now))
     :canceled => false
   }
+}
+
+// Whether they're still to go to this meeting, or to say if they will.
+fn concerns(user: User, saved: Poll, booked: Meeting, now: Moment) -> Bool {
+  not booked.is_over(now)
+    and (booked.attendees.has(user.id) or saved.awaits(user.id, booked.start, now))
 }
 
 fn summarize(
@@ -87,7 +92,12 @@ fn summarize(
   now: Moment,
 ) -> OpenPoll {
   proved require db.shows(user.id, id, saved)
-  proved require rivals.are_rivals_of(others, db.seen_by(user.id, now), saved, saved.freed_by_booking(id))
+  proved require rivals.are_rivals_of(
+    others,
+    db.seen_by(user.id, now),
+    saved,
+    saved.freed_by_booking(id),
+  )
 
   booked = db.meeting_for(user.id, id)
   times = ranking.candidates(db, user.id, id, saved, booked, others, now)
@@ -108,5 +118,6 @@ fn summarize(
       is_agreed: it.verdict == :agreed,
       has_warning: not it.plan.warnings.is_empty(),
     }),
+    booked_start: booked?.start,
   }
 }

@@ -4,6 +4,7 @@ import ./archive
 import ./helpers { march, member }
 import ./main { play }
 import ./office { busy_week }
+import ./organizing
 
 with scenarios, test_tabs
 
@@ -81,5 +82,38 @@ test "a meeting is on the first screen of a guest who never answered, until they
     tab = di.client.open_tab("/")
     expect outline(tab) == [] and tab.is_visible("Talk") == (ending == "join")
     expect di.client.send(Server.archive.list()).is_empty() == (ending == "join")
+  })
+}
+
+test "the first screen has both a meeting and its search, even for a guest who isn't booked" {
+  play(() => {
+    (ann, bo, cy) = (member("Ann"), member("Bo"), member("Cy"))
+    (ten, tuesday) = (march(1, 10), march(2, 10))
+    id = ann.book("Talk", ten, required: [copy bo], optional: [copy cy])
+    cy.drop_out(id)
+    ann.search(id)
+    tabs = [copy ann, copy bo, copy cy].map(it => it.client.open_tab("/"))
+    expect outline(tabs[0]) == ["Waiting for your decision", "Talk", "No new time yet"]
+
+    ann.client.send(Server.organizing.add_time(id, tuesday))
+    bo.answer(id, tuesday, :yes)
+    wait(3s)
+    expect tabs.map(outline) == [
+      ["Waiting for your decision", "Talk", "Ready to move"],
+      ["Waiting for others", "Talk", "Ready to move"],
+      ["Waiting for your answer", "Talk", "1 time to answer"],
+    ]
+    expect tabs[1].texts(css("section small")) == [
+      "From Ann · 2 of 3 answered · Best: Tue, Mar 2 at 10:00 AM",
+      "Looking for a new time. The meeting still stands on Mon, Mar 1 at 10:00 AM.",
+    ]
+    expect tabs.map(it => it.count(css("aside a"))) == [1, 1, 0]
+    expect cy.client.send(Server.archive.list()).is_empty()
+
+    for tab in tabs { tab.close() }
+    wait(1h)
+    begun = bo.client.send(Server.overview.current())
+    expect begun.polls.is_empty() and begun.meetings.size == 1
+    expect cy.client.send(Server.archive.list()).size == 1
   })
 }

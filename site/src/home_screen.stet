@@ -74,6 +74,9 @@ view PollRow(poll: OpenPoll) {
           " · " <span class="best">"Best: {when.start(best.span.start)}"</span>
         }
       </small>
+      if poll.booked_start is some(start) {
+        <small>"Looking for a new time. The meeting still stands on {when.start(start)}."</small>
+      }
     </div>
     <div class="badges"><PollBadges poll={poll}/></div>
   </li>
@@ -84,11 +87,15 @@ view PollBadges(poll: OpenPoll) {
     <span class="badge warning">"Competes with another poll"</span>
   }
   if poll.workable_times == 0 {
-    <span class="badge danger">"No workable time"</span>
+    if poll.booked_start is none {
+      <span class="badge danger">"No workable time"</span>
+    } else {
+      <span class="badge">"No new time yet"</span>
+    }
   } else if poll.times_to_answer > 0 {
     <span class="badge primary">"{poll.times_to_answer.with_noun("time", "times")} to answer"</span>
   } else if poll.best?.is_agreed == true {
-    <span class="badge success">"Ready to book"</span>
+    <span class="badge success">if poll.booked_start is none { "Ready to book" } else { "Ready to move" }</span>
   } else {
     <span class="badge">{poll.workable_times.with_noun("workable time", "workable times")}</span>
   }

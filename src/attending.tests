@@ -1,3 +1,4 @@
+import tasks
 import test_tabs { css }
 import server/scenarios { wait }
 import ./account { signed_in }
@@ -215,5 +216,35 @@ test "the page warns before joining, and says why if another meeting gets in fir
     wait(3s)
     for label in ["Join", "Join it"] { tab.click(label) }
     expect tab.has_text(css(".attendance"), "You're booked.") and ann.coming(talk) == "Ann, Bo"
+  })
+}
+
+// ## Races
+
+test "of the last two who drop out at once, one stays" {
+  play(() => {
+    guests = [member("Ann"), member("Bo")]
+    id = guests[0].book("Talk", monday, optional: [copy guests[1]])
+    guests[0].set_required(id, guests[0], false)
+    leaving = Server.attending.drop_out(Seen.of(guests[0].page(id).stage))
+    simulate(only: [], () => {
+      replies = tasks.map_index(2, i => guests[i].client.post_call(leaving))
+      expect replies.count(it => it.contains("That would leave nobody in the meeting.")) == 1
+      expect guests[0].coming(id) == if replies[0].status() == 200 { "Bo" } else { "Ann" }
+    })
+  })
+}
+
+test "someone who joins two meetings at once gets into one" {
+  play(() => {
+    (bo, organizers) = (member("Bo"), [member("Ann"), member("Cy")])
+    ids = organizers.map(it => it.book("Talk", monday, optional: [copy bo]))
+    bo.drop_out(ids[0])
+    joinings = ids.map(id => Server.attending.join(Seen.of(bo.plan_to_join(id))))
+    simulate(only: [], () => {
+      replies = tasks.map_index(2, i => bo.client.post_call(joinings[i]))
+      expect replies.count(it => it.contains(clash)) == 1
+      expect ids.count(id => bo.coming(id).contains("Bo")) == 1
+    })
   })
 }

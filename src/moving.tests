@@ -1,4 +1,5 @@
-import server/scenarios { wait }
+import tasks
+import server/scenarios { kill, start, wait }
 import ./account { signed_in }
 import ./answers
 import ./attending
@@ -214,7 +215,7 @@ test "guests are mailed as a search starts, and once for its new times, but not 
     ann.search(id)
     expect mail_to("bo", since) == [still_stands] and mail_to("cy", since) == [still_stands]
 
-    for start in [tuesday, tuesday + 1h] { ann.client.send(Server.organizing.add_time(id, start)) }
+    for time in [tuesday, tuesday + 1h] { ann.client.send(Server.organizing.add_time(id, time)) }
     for name in ["bo", "cy"] {
       expect mail_to(name, since)[1..] == ["ann has proposed more times for “Budget”."]
     }
@@ -290,5 +291,47 @@ test "a search and an invitation count toward the daily limit, which stops no mo
     expect ann.page(id).booking?.is_searching == false
     ann.remove(id, bo)
     expect ann.invite(id, bo) fails e and e.message.contains("tomorrow")
+  })
+}
+
+// ## Races and crashes
+
+test "when a move races with a booking for the same person, the loser keeps what it had" {
+  play(() => {
+    (ann, bo, di) = (member("Ann"), member("Bo"), member("Di"))
+    id = ann.book("Budget", monday, required: [copy bo])
+    ann.search(id, [tuesday])
+    bo.answer(id, tuesday, :yes)
+    review = di.agreed_poll("Review", [tuesday], [copy bo])
+    moving = Server.moving.move(Seen.of(ann.time(id, tuesday).plan))
+    closing = Server.closing.close(Seen.of(di.time(review, tuesday).plan))
+    simulate(only: [], () => {
+      replies = tasks.map_index(2, i => {
+        if i == 0 { ann.client.post_call(moving) } else { di.client.post_call(closing) }
+      })
+
+      expect replies.count(it => it.contains("Bo is required, and is now booked")) == 1
+      has_moved = replies[0].status() == 200
+      expect bo.page(id).stage.booked_start == if has_moved { tuesday } else { monday }
+      expect bo.coming(id) == "Ann, Bo" and (bo.page(review).booking is none) == has_moved
+    })
+  })
+}
+
+test "a meeting moves whole or not at all, even if the server crashes or its disk fails" {
+  play(() => {
+    (ann, bo, cy) = (member("Ann"), member("Bo"), member("Cy"))
+    id = ann.book("Budget", monday, optional: [copy bo])
+    ann.invite(id, cy)
+    ann.search(id, [tuesday])
+    cy.answer(id, tuesday, :yes)
+    moving = Server.moving.move(Seen.of(ann.time(id, tuesday).plan))
+    _ = simulate(() => ann.client.post_call(moving))
+    kill()
+    start([])
+    page = ann.page(id)
+    found = (page.stage.booked_start, ann.coming(id), page.booking?.is_searching)
+    expect found == (some(monday), "Ann, Bo", some(true))
+      or found == (some(tuesday), "Ann, Cy", some(false))
   })
 }

@@ -1,0 +1,239 @@
+// Plays long runs of changes to two polls that compete for three people, against the server and
+// against a plain model of the rules in NOTES.md. The model shares no code with the server.
+import calls { Seen }
+import random
+import server/scenarios
+import ../share/schedule { Answer }
+import ./attending
+import ./canceling
+import ./closing { Plan }
+import ./helpers { Member, march, member }
+import ./main { play }
+import ./moving
+import ./organizing
+import ./poll_page { PollPage }
+
+// The weights let meetings get booked, changed and moved between cancelings.
+table Action    | weight: Size {
+  accept        | 10
+  refuse        | 1
+  add_time      | 4
+  remove_time   | 1
+  close         | 4
+  cancel        | 1
+  reopen        | 3
+  join          | 2
+  decline       | 1
+  drop_out      | 2
+  invite        | 3
+  make_required | 1
+  make_optional | 2
+  remove        | 1
+  search        | 4
+  keep          | 1
+  move          | 4
+}
+
+// People, polls and half hours are numbered. Each poll has its organizer's number. Meetings last an
+// hour, so neighboring times overlap.
+data Step { action: Action, poll: Int, person: Int, time: Int }
+
+fn start_of(time: Int) -> Moment { march(8, 9, 30 * time) }
+
+data Model {
+  times: List<Int>,
+  guests: List<Int> = [0, 1, 2],
+  required: List<Int>,
+  accepts: Map<(Int, Int), Bool> = Map(),  // by person and time
+  is_canceled: Bool = false,
+  booked: Int? = none,
+  coming: List<Int> = [],
+  is_searching: Bool = false,
+}
+
+fn Model.is_open(self) -> Bool { not @is_canceled and @booked is none }
+
+fn Model.asks_about(self, time: Int) -> Bool {
+  (@is_open() or @is_searching) and @times.has(time) and @booked != time
+}
+
+fn Model.holds(self, person: Int, time: Int) -> Bool {
+  @booked is some(booked) and (booked - time).abs() < 2 and @coming.has(person)
+}
+
+fn Model.is_suspended(self, other: Model, person: Int, time: Int) -> Bool {
+  @accepts.get((person, time)) == true and other.holds(person, time)
+}
+
+// Returns none if the step is to be refused.
+fn Model.after(self, other: Model, step: Step) -> Model? {
+  var changed = copy self
+  if changed.apply(other, step) { changed } else { none }
+}
+
+// Returns false for a step that's to be refused, which may then have been half applied.
+fn Model.apply(edit self, other: Model, step: Step) -> Bool {
+  Step { action, poll: organizer, person, time } = step
+  (is_guest, is_coming) = (@guests.has(person), @coming.has(person))
+  match action {
+    :accept | :refuse => {
+      @accepts[(person, time)] = action == :accept
+      is_guest and @asks_about(time)
+    }
+    :add_time => {
+      if @times.has(time) { return false }
+      @times.push(time)
+      if @required.has(organizer) { @accepts[(organizer, time)] = true }
+      @asks_about(time)
+    }
+    :remove_time => {
+      if not (@is_open() or @is_searching) or @booked == time { return false }
+      @times.retain(it => it != time)
+      @accepts.retain((key, _) => key.1 != time)
+      not @times.is_empty()
+    }
+    :close | :move => {
+      if not @asks_about(time) or @is_searching != (action == :move) { return false }
+      free = @guests.filter(it => @accepts.get((it, time)) == true and not other.holds(it, time))
+      self = Model { ..self, booked: time, coming: free, is_searching: false }
+      not @coming.is_empty() and @required.all(it => @coming.has(it))
+    }
+    :cancel => {
+      if @is_canceled { return false }
+      self = Model { ..self, is_canceled: true, booked: none, coming: [], is_searching: false }
+      true
+    }
+    :reopen => replace(edit @is_canceled, false)
+    :join => {
+      booked = @booked else return false
+      @accepts[(person, booked)] = true
+      @coming.push(person)
+      is_guest and not is_coming and not other.holds(person, booked)
+    }
+    :decline | :drop_out => {
+      booked = @booked else return false
+      @accepts[(person, booked)] = false
+      @coming.retain(it => it != person)
+      is_guest
+        and is_coming == (action == :drop_out)
+        and not @required.has(person)
+        and not @coming.is_empty()
+    }
+    :invite => {
+      @guests.push(person)
+      not is_guest and not @is_canceled
+    }
+    :make_required | :make_optional => {
+      @required.retain(it => it != person)
+      if action == :make_required { @required.push(person) }
+      is_guest and not @is_canceled and (action == :make_optional or @is_open() or is_coming)
+    }
+    :remove => {
+      @guests.retain(it => it != person)
+      @required.retain(it => it != person)
+      @coming.retain(it => it != person)
+      @accepts.retain((key, _) => key.0 != person)
+      person != organizer and not @is_canceled and (@is_open() or not @coming.is_empty())
+    }
+    :search => @booked is not none and not replace(edit @is_searching, true)
+    :keep => replace(edit @is_searching, false)
+  }
+}
+
+// This makes the call even where no page would offer it.
+fn Step.send(self, people: [Member], id: Text) {
+  (organizer, person, start) = (people[@poll], people[@person], start_of(@time))
+  page = organizer.page(id)
+  unoffered = Plan { poll_id: id, start, attendees: [], warnings: [] }
+  plan = Seen.of(page.times.first_where(it => it.plan.start == start)?.plan else unoffered)
+  match @action {
+    :accept => person.answer(id, start, :yes)
+    :refuse => person.answer(id, start, :no)
+    :add_time => organizer.client.send(Server.organizing.add_time(id, start))
+    :remove_time => organizer.client.send(Server.organizing.remove_time(id, start))
+    :close => organizer.client.send(Server.closing.close(plan))
+    :cancel => organizer.cancel(id)
+    :reopen => organizer.client.send(Server.canceling.reopen(id))
+    :join =>
+      person.client.send(Server.attending.join(Seen.of(person.page(id).joining else unoffered)))
+    :decline => person.decline(id)
+    :drop_out => person.drop_out(id)
+    :invite => organizer.invite(id, person)
+    :make_required => organizer.set_required(id, person, true)
+    :make_optional => organizer.set_required(id, person, false)
+    :remove => organizer.remove(id, person)
+    :search => organizer.search(id)
+    :keep => organizer.keep_time(id)
+    :move => organizer.client.send(Server.moving.move(plan))
+  }
+}
+
+fn Model.expect_on(self, page: PollPage, other: Model, people: [Member]) {
+  expect page.guests.map(it => (it.id, it.is_required))
+    == @guests.map(it => (people[it].id, @required.has(it)))
+  expect page.stage.booked_start == @booked.map(start_of)
+  expect (page.booking?.attendees else []).sorted() == @coming.map(it => people[it].id).sorted()
+  expect (page.booking?.is_searching == true) == @is_searching
+
+  asked = @times.filter(it => @asks_about(it)).sorted()
+  expect page.times.map(it => it.plan.start) == asked.map(start_of)
+  for i, time in asked {
+    expect page.times[i].turnout.replies.map(
+      it => (it.answer.map(answer => answer != :no), it.is_suspended)
+    ) == @guests.map(it => (@accepts.get((it, time)), @is_suspended(other, it, time)))
+  }
+
+  booked = @booked else return
+  expect @required.all(it => @coming.has(it))
+  expect @coming.all(it => @accepts.get((it, booked)) == true and not other.holds(it, booked))
+}
+
+// Most steps would be refused, so this favors those that aren't.
+fn draw(edit rng: random.Rng, models: [Model]) -> Step {
+  actions = Action.all.flat_map(it => List.filled(it.weight, it))
+  action = actions[rng.below(actions.size)]
+  tries = List.filled_by(if rng.chance(0.7) { 20 } else { 1 }, _ => {
+    Step { action, poll: rng.below(2), person: rng.below(3), time: rng.below(4) }
+  })
+
+  tries.first_where(step => models[step.poll].after(models[1 - step.poll], step) is not none)
+    else tries[0]
+}
+
+test "the server takes just the changes that the rules allow, and shows what they leave"
+    with scenarios {
+  set_time_limit(3m)
+  var rng = random.new(each(1..=4))
+  play(() => {
+    people = ["Ann", "Bo", "Cy"].map(name => member(name))
+    ids = [0, 1].map(i => people[i].start_poll("Budget", [start_of(1)], optional: [
+      copy people[1 - i],
+      copy people[2],
+    ]))
+    var models = [0, 1].map(i => {
+      var model = Model { times: [1], guests: [i, 1 - i, 2], required: [i] }
+      model.accepts[(i, 1)] = true
+      model
+    })
+
+    var taken = Set<Action>()
+    for _ in 0..500 {
+      step = draw(edit rng, models)
+      poll = step.poll
+      if models[poll].after(models[1 - poll], step) is some(changed) {
+        expect step.send(people, ids[poll]) succeeds
+        models[poll] = changed
+        taken.add(step.action)
+      } else {
+        // A broken rule would fail in another way, though it too saves nothing.
+        expect step.send(people, ids[poll]) fails e and e.kind is :invalid | :not_found
+      }
+
+      for i, model in models {
+        model.expect_on(people[i].page(ids[i]), models[1 - i], people)
+      }
+    }
+
+    expect Action.all.filter(it => not taken.has(it)).is_empty()
+  })
+}

@@ -161,7 +161,14 @@ fn State.open_polls_of(self, people: [Text]) -> List<Text> {
   ids.into_list()
 }
 
-fn State.rival_for(self, user_id: Str, id: Str, other: Poll, movable: [Text], now: Moment) -> Rival {
+fn State.rival_for(
+  self,
+  user_id: Str,
+  id: Str,
+  other: Poll,
+  movable: [Text],
+  now: Moment,
+) -> Rival {
   proved require identical(@polls.row(id), some(other)) and other.status == :open
   claim result.stands_for(@seen_by(user_id, now), id, freed: none)
   claim every freed in movable { result.stands_for(@seen_by(user_id, now), id, freed) }
@@ -179,7 +186,8 @@ fn State.rival_for(self, user_id: Str, id: Str, other: Poll, movable: [Text], no
 fn State.busy_people_for(self, user_id: Str, asking: Poll, start: Moment) -> Map<Text, List<Text>> {
   claim every person_id: Text {
     every id: Text {
-      (result.get(person_id)?.has(id) == true) == @seems_to_book(user_id, id, asking, person_id, start)
+      (result.get(person_id)?.has(id) == true)
+        == @seems_to_book(user_id, id, asking, person_id, start)
     }
   }
 
@@ -223,13 +231,29 @@ pub spec fn State.seen_by(self, reader_id: Text, now: Moment) -> Viewpoint {
 }
 
 // A meeting that's hidden from the user only shows through an answer that it suspends.
-spec fn State.seems_to_book(self, user_id: Str, id: Str, other: Poll, person_id: Str, start: Moment) -> Bool {
+spec fn State.seems_to_book(
+  self,
+  user_id: Str,
+  id: Str,
+  other: Poll,
+  person_id: Str,
+  start: Moment,
+) -> Bool {
   @suspends(id, other, person_id, start)
     or (@is_part_of(user_id, id) and @books(id, person_id, other.span(start)))
 }
 
-pub spec fn State.seems_busy(self, user_id: Str, other: Poll, person_id: Str, start: Moment, freed: Text?) -> Bool {
-  any id: Text { id != freed and @seems_to_book(user_id, id, other, person_id, start) }
+pub spec fn State.seems_busy(
+  self,
+  user_id: Str,
+  other: Poll,
+  person_id: Str,
+  start: Moment,
+  freed: Text?,
+) -> Bool {
+  any id: Text {
+    id != freed and @seems_to_book(user_id, id, other, person_id, start)
+  }
 }
 
 // Whether the user's polls and their meetings are the same in `other`, with the same answers

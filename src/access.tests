@@ -47,13 +47,16 @@ test "only staff can tell what a member's email address is" with scenarios {
 }
 
 // Bo is in Ann's poll and in Cy's secret one, which competes with hers and then books him. Di is in
-// Ann's poll too, and may or may not be in Cy's.
+// Ann's poll too, and may or may not be in Cy's. Ann also wants to move a meeting to that time.
 test "a clash gives away neither the other poll's subject nor its guest list" with scenarios {
   set_time_limit(5m)
   two_worlds.run(play, worlds => {
     (ann, bo, cy, di, tuesday) =
       (member("ann"), member("bo"), member("cy"), member("di"), march(2, 12))
     budget = ann.agreed_poll("Budget", [tuesday, march(3, 12)], [copy bo, copy di])
+    retro = ann.book("Retro", march(4, 12), required: [copy bo, copy di])
+    ann.search(retro, [tuesday])
+    for guest in [copy bo, copy di] { guest.answer(retro, tuesday, :yes) }
     first = proposal_for("Layoffs", [tuesday], [copy bo])
     second = proposal_for("Bonuses", [tuesday], [copy bo], [copy di])
     _ = worlds.secretly_either(
@@ -65,9 +68,11 @@ test "a clash gives away neither the other poll's subject nor its guest list" wi
 
     secret = copy cy.client.send(Server.overview.current()).polls[0].id
     expect ann.time(budget, tuesday).plan.warnings.size == 1
+    expect ann.time(retro, tuesday).plan.warnings.size == 1
     bo.answer(secret, tuesday, :yes)
     cy.close(secret, tuesday)
     expect ann.close(budget, tuesday) fails e and e.message.contains("is now booked")
+    expect ann.move(retro, tuesday) fails e and e.message.contains("is now booked")
     organize(ann, bo, di)
   })
 }
@@ -93,6 +98,10 @@ test "an outsider's own polls can't tell them who is in a hidden meeting" with s
     }
 
     _ = ed.page(ed.start_poll("Last probe", [noon], optional: [ann]))
+    moving = ed.start_poll("Moving probe", [march(4, 12), noon], optional: [copy bo, copy di])
+    ed.close(moving, march(4, 12))
+    ed.search(moving)
+    _ = ed.page(moving)
     organize(ed, bo, di)
   })
 }

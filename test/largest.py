@@ -3,7 +3,8 @@
 
 That's 50 open polls, each with 50 people and the same 30 times, so that all of them compete.
 They're tried again on a day that's full of the shortest meetings. A meeting of 50 is changed, and
-then canceled by a guest. Last, an office of 2,000 gets the longest search that fits in a request.
+then canceled by a guest. Another is left, joined and moved. Then 50 searches for a new time compete
+with 50 open polls. Last, an office of 2,000 gets the longest search for a name that fits in a request.
 """
 import http.client
 import json
@@ -102,13 +103,17 @@ def mailed(pattern, count):
     return found
 
 
-def check_meeting():
-    proposal = largest_proposal()
-    id = call("polls/create", proposal=proposal)
+def logins_of_guests():
     for code in mailed(r"/reset#(\w+)", 49):
         call("reset/set_password", code=code, password=LOGIN["password"])
 
-    guest_logins = [LOGIN | {"email": f"guest{i}@example.com"} for i in range(49)]
+    return [LOGIN | {"email": f"guest{i}@example.com"} for i in range(49)]
+
+
+def check_meeting():
+    proposal = largest_proposal()
+    id = call("polls/create", proposal=proposal)
+    guest_logins = logins_of_guests()
     for login in guest_logins:
         call("account/sign_in", **login)
         call("answers/set", time={"poll_id": id, "start": proposal["starts"][0]}, answer="yes")
@@ -126,6 +131,61 @@ def check_meeting():
     call("people/set_disabled", id=page["organizer_id"], is_disabled=True)
     call("canceling/cancel", seen=page["stage"])
     mailed("Guest 48 has canceled", 48)
+
+
+def check_changed_plans():
+    proposal = largest_proposal()
+    id = call("polls/create", proposal=proposal)
+    guest_logins = logins_of_guests()
+    for login in guest_logins:
+        call("account/sign_in", **login)
+        for start in proposal["starts"][:2]:
+            call("answers/set", time={"poll_id": id, "start": start}, answer="yes")
+
+    call("account/sign_in", **LOGIN)
+    call("closing/close", seen=call("poll_page/get", id=id)["times"][0]["plan"])
+    call("moving/start_search", id=id)
+    mailed("still stands", 49)
+
+    call("account/sign_in", **guest_logins[0])
+    stage = call("poll_page/get", id=id)["stage"]
+    call("attending/drop_out", seen=stage)
+    call("attending/decline", seen=stage)
+    call("attending/join", seen=call("poll_page/get", id=id)["joining"])
+
+    call("account/sign_in", **LOGIN)
+    call("moving/move", seen=call("poll_page/get", id=id)["times"][0]["plan"])
+    mailed("booked for its new time", 49)
+    invitee = proposal["invitees"][0]
+    call("organizing/set_required", id=id, invitee=invitee | {"is_required": True})
+    call("organizing/remove_guest", id=id, person_id=invitee["user_id"])
+    call("organizing/invite", id=id, invitee=invitee)
+    assert len(call("poll_page/get", id=id)["booking"]["attendees"]) == 49
+
+
+def check_searches_for_a_time():
+    proposal = largest_proposal()
+    guest_login = logins_of_guests()[0]
+    first = datetime.fromisoformat(proposal["starts"][0])
+    for i in range(50):
+        starts = proposal["starts"][:29] + [(first + timedelta(days=i + 1)).isoformat()]
+        id = call("polls/create", proposal=proposal | {"starts": starts})
+        call("closing/close", seen=call("poll_page/get", id=id)["times"][-1]["plan"])
+        call("moving/start_search", id=id)
+
+    call("account/sign_in", **guest_login)
+    everyone = [{"user_id": it["id"], "is_required": True} for it in call("directory/search", typed="")]
+    for _ in range(50):
+        call("polls/create", proposal=proposal | {"invitees": everyone})
+
+    call("attending/join", seen=call("poll_page/get", id=id)["joining"])
+    call("account/sign_in", **LOGIN)
+    current = call("overview/current")
+    assert (len(current["polls"]), len(current["meetings"])) == (100, 50)
+    assert len(call("agenda/mine")) == 50 * 30
+    page = call("poll_page/get", id=id)
+    assert [len(it["plan"]["warnings"]) for it in page["times"]] == [50] * 29
+    call("moving/move", seen=page["times"][0]["plan"])
 
 
 def check_search():
@@ -153,5 +213,12 @@ def run_on_new_server(check):
             server.wait()
 
 
-for check in [check_polls, check_polls_on_a_full_day, check_meeting, check_search]:
+for check in [
+    check_polls,
+    check_polls_on_a_full_day,
+    check_meeting,
+    check_changed_plans,
+    check_searches_for_a_time,
+    check_search,
+]:
     run_on_new_server(check)

@@ -8,8 +8,10 @@ pub fn State.poll_for(self, user_id: Str, id: Str) -> Poll {
   claim if succeeds { identical(@polls.row(id), some(result)) }
 
   if @polls.get(id) is some(found) and found.guests.has(user_id) { return found }
-  fail calls.not_found("There's no such poll, or you aren't part of it.")
+  fail no_such_poll()
 }
+
+fn no_such_poll() -> calls.CallError { calls.not_found("There's no such poll, or you aren't part of it.") }
 
 // Each is paired with its id, and the newest is first.
 pub fn State.polls_of(self, user_id: Str) -> List<(Text, Poll)> {
@@ -69,7 +71,8 @@ pub fn State.meeting_for(self, user_id: Str, id: Str) -> Meeting? {
   claim succeeds == @is_part_of(user_id, id)
   claim if succeeds { identical(result, @meetings.row(id)) }
 
-  _ = @poll_for(user_id, id)
+  // Each list asks this of every poll, so it doesn't copy the poll as `poll_for` would.
+  if @polls.read(id, it => it.guests.has(user_id)) != true { fail no_such_poll() }
   @meetings.get(id)
 }
 

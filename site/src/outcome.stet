@@ -24,8 +24,10 @@ pub view BookedMeeting(poll: PollPage, booking: Booking, commitments: [Commitmen
     </div>
     if booking.is_searching {
       <p class="search alert warning">
-        <strong>"This meeting still stands. "</strong>
-        "The organizer is looking for a new time, but it keeps this one unless they move it."
+        <span>
+          <strong>"This meeting still stands. "</strong>
+          "The organizer is looking for a new time, but it keeps this one unless they move it."
+        </span>
       </p>
     }
     if booking.is_over {

@@ -12,3 +12,4 @@
 .note { max-width: 45rem; white-space: pre-line }
 .offer { max-width: none }
 .offer p { flex: 1 1 20rem; margin: 0; overflow-wrap: anywhere }
+:global(section) + .with-aside { margin-top: 2rem }

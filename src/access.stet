@@ -11,7 +11,9 @@ pub fn State.poll_for(self, user_id: Str, id: Str) -> Poll {
   fail no_such_poll()
 }
 
-fn no_such_poll() -> calls.CallError { calls.not_found("There's no such poll, or you aren't part of it.") }
+fn no_such_poll() -> calls.CallError {
+  calls.not_found("There's no such poll, or you aren't part of it.")
+}
 
 // Each is paired with its id, and the newest is first.
 pub fn State.polls_of(self, user_id: Str) -> List<(Text, Poll)> {
@@ -78,7 +80,11 @@ pub fn State.meeting_for(self, user_id: Str, id: Str) -> Meeting? {
 
 // Fails, and says why, unless the poll has a meeting that's still to come.
 pub fn State.meeting_to_change(self, user_id: Str, id: Str, now: Moment) -> Meeting {
-  booked = @meeting_for(user_id, id) else fail calls.invalid("This poll has no booked meeting.")
+  if @poll_for(user_id, id).status != :closed {
+    fail calls.invalid("This poll has no booked meeting.")
+  }
+
+  booked = @meetings.get(id) else panic("a closed poll has a meeting")
   if booked.has_begun(now) { fail calls.invalid("This meeting has already begun.") }
   booked
 }
@@ -103,7 +109,7 @@ pub fn State.turnout_for(self, user_id: Str, id: Str, asking: Poll, start: Momen
 
 // Only the user's own meetings count, so this tells them nothing new.
 pub fn State.is_booked_during(self, user_id: Str, span: Span) -> Bool {
-  claim result == not @are_free([user_id], span, apart_from: none)
+  claim result == not @is_free(user_id, span)
 
   @meetings_during(span).any(it => it.1.attendees.has(user_id))
 }
@@ -180,6 +186,10 @@ fn State.rival_for(
   times = upcoming.map(start => RivalTime { start, busy: @busy_people_for(user_id, other, start) })
   made = Rival(id, @link_for(user_id, id), other, times, movable)
   proof made.keeps_enough(@seen_by(user_id, now), id, other, times, freed: none)
+  prove every freed in movable { made.stands_for(@seen_by(user_id, now), id, freed) } by {
+    made.keeps_enough(@seen_by(user_id, now), id, other, times, freed)
+  }
+
   made
 }
 
@@ -194,17 +204,10 @@ fn State.busy_people_for(self, user_id: Str, asking: Poll, start: Moment) -> Map
     }
   }
 
-  var busy = Map<Text, List<Text>>()
-  for (id, booked) in @meetings_during(asking.span(start)) {
+  rivals.meetings_by_person(@meetings_during(asking.span(start)).map(((id, booked)) => {
     is_known = @polls.read(id, it => it.guests.has(user_id)) == true
-    for person_id in booked.attendees {
-      if is_known or accepts(asking.answer_of(person_id, start)) {
-        busy.get_or_insert(person_id, []).push(id)
-      }
-    }
-  }
-
-  busy
+    (id, booked.attendees.filter(it => is_known or accepts(asking.answer_of(it, start))))
+  }))
 }
 
 fn State.link_for(self, user_id: Str, id: Str) -> PollLink? {
@@ -234,7 +237,7 @@ pub spec fn State.seen_by(self, reader_id: Text, now: Moment) -> Viewpoint {
 }
 
 // A meeting that's hidden from the user only shows through an answer that it suspends.
-spec fn State.seems_to_book(
+pub spec fn State.seems_to_book(
   self,
   user_id: Str,
   id: Str,
@@ -274,6 +277,24 @@ pub spec fn State.has_same_polls_for(self, user_id: Str, other: State) -> Bool {
             }
           }
       }
+  }
+}
+
+// Whether the user's polls would also have the same answers suspended without the meeting `freed`.
+pub spec fn State.would_suspend_alike(self, user_id: Str, other: State, freed: Text) -> Bool {
+  every id: Text {
+    if @polls.row(id) is some(own) and own.guests.has(user_id) {
+      every start in own.starts {
+        every person_id: Text {
+          (any it: Text {
+            it != id and it != freed and @suspends(it, own, person_id, start)
+          })
+            == any it: Text {
+              it != id and it != freed and other.suspends(it, own, person_id, start)
+            }
+        }
+      }
+    }
   }
 }
 

@@ -20,6 +20,9 @@ export mutation decline_rest(user: User, edit db: State, now: Now, id: Text, sta
   spec saved = answered
   for start in starts {
     invariant answered.differs_only_in_answers_of(user.id, saved)
+    invariant if booked is some(meeting) {
+      answered.answer_of(user.id, meeting.start) == saved.answer_of(user.id, meeting.start)
+    }
 
     if start != booked?.start and answered.awaits(user.id, start, now) {
       answered.answer(user.id, start, :no, booked, now)

@@ -1,6 +1,7 @@
 // A guest's own say in whether they're in a meeting, until it begins.
 import calls { Seen }
 import server/backend { Now, Tx, User }
+import server/members { Members }
 import ../share/refusals
 import ../share/turnout { Reply, Turnout }
 import ./canceling { Stage }
@@ -25,23 +26,32 @@ pub fn plan_to_join(
 export mutation join(user: User, edit db: State, edit tx: Tx, seen: Seen<Plan>) {
   id = seen.value.poll_id
   var changed = db.poll_for(user.id, id), booked = db.meeting_to_change(user.id, id, tx.now)
-  if booked.attendees.has(user.id) {
-    fail calls.invalid("You're already booked for this meeting.")
-  }
-
-  if db.is_booked_during(user.id, booked.span()) {
-    fail calls.invalid("You can't join, since you have another meeting at that time.")
-  }
-
-  closing.check_none_is_disabled(db, tx.members, [user.id])
+  check_can_join(db, tx.members, user.id, booked)
   others = db.rivals_for(user.id, [(id, changed)], tx.now)
   seen.check_unchanged(plan_to_join(id, booked, user.id, others, tx.now))
 
-  booked.attendees.push(user.id)
+  booked.add(user.id)
   changed.answer_for(booked, user.id, :yes)
   notices.tell(edit db, edit tx, id, changed.organizer_id, :joined)
   db.put_poll(id, changed)
   db.put_meeting(id, booked)
+}
+
+fn check_can_join(db: State, accounts: Members, user_id: Str, booked: Meeting) {
+  claim succeeds
+    == (not booked.attendees.has(user_id)
+      and db.is_free(user_id, booked.span())
+      and accounts.get(user_id)?.disabled != true)
+
+  if booked.attendees.has(user_id) {
+    fail calls.invalid("You're already booked for this meeting.")
+  }
+
+  if db.is_booked_during(user_id, booked.span()) {
+    fail calls.invalid("You can't join, since you have another meeting at that time.")
+  }
+
+  closing.check_none_is_disabled(db, accounts, [user_id])
 }
 
 // This is apart from dropping out, so that a screen that's behind can't undo someone's joining.

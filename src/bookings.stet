@@ -39,7 +39,7 @@ fn State.turnout(self, id: Str, asking: Poll, start: Moment) -> Turnout {
 
 pub fn State.book(edit self, id: Str, take booked: Meeting) {
   _ = @polls.update(id, it => it.status = :closed)
-  @meetings.put(id, booked)
+  @meetings.insert(id, booked)
 }
 
 pub fn State.put_meeting(edit self, id: Str, take changed: Meeting) { @meetings.put(id, changed) }
@@ -65,7 +65,11 @@ spec fn State.books(self, id: Str, person_id: Str, span: Span) -> Bool {
     and booked.span().overlaps(span)
 }
 
-pub spec fn State.are_free(self, people: [Text], span: Span, apart_from: Text?) -> Bool {
+pub spec fn State.is_free(self, person_id: Str, span: Span) -> Bool {
+  every id: Text { not @books(id, person_id, span) }
+}
+
+pub spec fn State.are_free(self, people: [Text], span: Span, apart_from: Str) -> Bool {
   every person_id in people {
     every id: Text { id == apart_from or not @books(id, person_id, span) }
   }

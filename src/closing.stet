@@ -11,11 +11,17 @@ import ./poll { Poll }
 import ./rivals { Rival, Warning }
 import ./state { State, is_disabled }
 
-// What closing on one time would do, or moving to it, or joining. Whoever decides sends back the one
-// that they saw, so they can't miss a new warning, or that someone has dropped out.
+// What closing on one time would do, or moving to it, or joining. Whoever decides sends back the
+// one that they saw, so they can't miss a new warning, or that someone has dropped out.
 pub data Plan { poll_id: Text, start: Moment, attendees: List<Text>, warnings: List<Warning> }
 
-pub fn plan_for(poll_id: Str, expected: Turnout, freed: Text?, others: [Rival], now: Moment) -> Plan {
+pub fn plan_for(
+  poll_id: Str,
+  expected: Turnout,
+  freed: Text?,
+  others: [Rival],
+  now: Moment,
+) -> Plan {
   Plan {
     poll_id,
     start: expected.span.start,
@@ -41,8 +47,8 @@ export mutation close(user: User, edit db: State, edit tx: Tx, seen: Seen<Plan>)
   notices.tell_guests(edit db, edit tx, id, closing, :booked)
 }
 
-// Fails, and says why, if the poll can't close on this time, or if `booked`, its meeting, can't move
-// there.
+// Fails, and says why, if the poll can't close on this time, or if `booked`, its meeting, can't
+// move there.
 pub fn plan_to_book(
   db: State,
   accounts: Members,
@@ -56,7 +62,8 @@ pub fn plan_to_book(
   proved require db.shows(user_id, id, closing)
   spec is_asking = closing.status == :open
     or (closing.status == :closed and booked is some(was) and was.has_search and now < was.start)
-  spec is_offered = is_asking and closing.starts.has(start) and start != booked?.start and now < start
+  spec is_offered =
+    is_asking and closing.starts.has(start) and start != booked?.start and now < start
   spec are_all_enabled = every person_id: Text {
     if db.could_come(id, closing, person_id, start, blank: :no) {
       accounts.get(person_id)?.disabled != true
@@ -84,7 +91,13 @@ pub fn plan_to_book(
   check_required_can_come(db, expected)
   if expected.attendees().is_empty() { fail calls.invalid("Nobody can come at that time.") }
   check_none_is_disabled(db, accounts, expected.attendees())
-  plan_for(id, expected, closing.freed_by_booking(id), db.rivals_for(user_id, [(id, closing)], now), now)
+  plan_for(
+    id,
+    expected,
+    closing.freed_by_booking(id),
+    db.rivals_for(user_id, [(id, closing)], now),
+    now,
+  )
 }
 
 fn check_required_can_come(db: State, expected: Turnout) {

@@ -6,7 +6,7 @@ import ./rivals { Loss }
 import ./state { State }
 
 // The hours and the people that closing, joining or moving would take. A move also frees a meeting.
-pub spec data Reservation { span: Span, people: List<Text>, freed: Text? }
+pub data Reservation { span: Span, people: List<Text>, freed: Text? }
 
 pub spec fn Reservation.is_from(self, asking: Poll, start: Moment) -> Bool {
   asking.starts.has(start)
@@ -78,7 +78,14 @@ spec fn are_enough(other: Poll, comes: fn(Text) -> Bool) -> Bool {
     and every id, guest in other.guests { comes(id) or not guest.is_required }
 }
 
-spec fn Viewpoint.seems_able(self, other: Poll, id: Str, start: Moment, blank: Answer, freed: Text?) -> Bool {
+spec fn Viewpoint.seems_able(
+  self,
+  other: Poll,
+  id: Str,
+  start: Moment,
+  blank: Answer,
+  freed: Text?,
+) -> Bool {
   (other.answer_of(id, start) else blank) != :no
     and not @db.seems_busy(@reader_id, other, id, start, freed)
 }

@@ -34,7 +34,23 @@ pub fn Meeting.check_has_search(self) {
   }
 }
 
+pub fn Meeting.add(edit self, person_id: Str) {
+  claim identical(self, Meeting { ..old self, attendees: @attendees })
+  claim every id: Text {
+    @attendees.has(id) == (id == person_id or (old @attendees).has(id))
+  }
+
+  @attendees.push(person_id)
+}
+
 pub fn Meeting.free(edit self, person_id: Str) {
+  claim identical(self, Meeting { ..old self, attendees: @attendees })
+  claim every id: Text {
+    @attendees.has(id) == (id != person_id and (old @attendees).has(id))
+  }
+
+  claim fails == @attendees.is_empty()
+
   @attendees.retain(it => it != person_id)
   if @attendees.is_empty() {
     fail calls.invalid("That would leave nobody in the meeting.")

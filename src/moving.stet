@@ -42,6 +42,6 @@ export mutation move(user: User, edit db: State, edit tx: Tx, seen: Seen<Plan>) 
   was.check_has_search()
   plan = closing.plan_to_book(db, tx.members, user.id, id, saved, was, start, tx.now)
   seen.check_unchanged(plan)
-  db.book(id, Meeting { start, minutes: saved.minutes, attendees: plan.attendees })
+  db.put_meeting(id, Meeting { start, minutes: saved.minutes, attendees: plan.attendees })
   notices.tell_guests(edit db, edit tx, id, saved, :moved, freed: was)
 }

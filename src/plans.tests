@@ -3,7 +3,6 @@
 import calls { Seen }
 import random
 import server/scenarios
-import ../share/schedule { Answer }
 import ./attending
 import ./canceling
 import ./closing { Plan }

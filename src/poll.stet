@@ -78,7 +78,9 @@ pub fn Poll.choices(self, booked: Meeting?) -> List<Moment> {
 }
 
 // Booking one of a closed poll's other times is a move, which frees its meeting.
-pub fn Poll.freed_by_booking(self, id: Str) -> Text? { if @status == :closed { id } else { none } }
+pub fn Poll.freed_by_booking(self, id: Str) -> Text? {
+  if @status == :closed { id } else { none }
+}
 
 pub fn Poll.check_is_open(self) {
   match @status {
@@ -119,6 +121,11 @@ pub fn Poll.answer(
 // The booked time is only answered by joining, declining or dropping out.
 pub fn Poll.answer_for(edit self, booked: Meeting, person_id: Str, answer: Answer) {
   require @guests.has(person_id)
+  claim @differs_only_in_answers_of(person_id, old self)
+  claim every at: Moment {
+    @answer_of(person_id, at)
+      == if at == booked.start { some(answer) } else { (old self).answer_of(person_id, at) }
+  }
 
   @guests[person_id].answers[booked.start] = answer
 }
@@ -141,6 +148,13 @@ pub fn Poll.set_required(edit self, person_id: Str, is_required: Bool) {
 }
 
 pub fn Poll.remove_guest(edit self, person_id: Str) {
+  claim identical(self, Poll { ..old self, guests: @guests })
+  claim if succeeds {
+    not @guests.has(person_id) and every id: Text {
+      id == person_id or identical(@guests.get(id), (old @guests).get(id))
+    }
+  }
+
   if person_id == @organizer_id { fail calls.invalid("The organizer can't be removed.") }
   @guests.retain((id, _) => id != person_id)
 }
@@ -175,6 +189,8 @@ pub fn Poll.withdraw(edit self, start: Moment, booked: Meeting?) {
     invariant every id, guest in @guests {
       (old @guests).get(id) is some(was) and guest.lacks_at_most(start, was)
     }
+
+    invariant every id, was in old @guests { @guests.get(id)?.is_required == was.is_required }
 
     @guests[person_id].answers.swap_remove(start)
   }

@@ -21,7 +21,12 @@ pub fn candidates(
   now: Moment,
 ) -> List<Candidate> {
   proved require db.shows(user_id, id, asking)
-  proved require rivals.are_rivals_of(others, db.seen_by(user_id, now), asking, asking.freed_by_booking(id))
+  proved require rivals.are_rivals_of(
+    others,
+    db.seen_by(user_id, now),
+    asking,
+    asking.freed_by_booking(id),
+  )
   claim every time in result { time.is_true_of(db.seen_by(user_id, now), id, asking) }
   claim result.map(it => it.plan.start) == asking.choices(booked).sorted()
 
@@ -41,7 +46,12 @@ fn candidate_at(
 ) -> Candidate {
   proved require db.shows(user_id, id, asking)
   proved require asking.starts.has(start)
-  proved require rivals.are_rivals_of(others, db.seen_by(user_id, now), asking, asking.freed_by_booking(id))
+  proved require rivals.are_rivals_of(
+    others,
+    db.seen_by(user_id, now),
+    asking,
+    asking.freed_by_booking(id),
+  )
   claim result.plan.start == start and result.is_true_of(db.seen_by(user_id, now), id, asking)
 
   expected = db.turnout_for(user_id, id, asking, start)
@@ -127,7 +137,12 @@ pub spec fn Candidate.is_true_of(self, seen: Viewpoint, id: Str, asking: Poll) -
     every named: Text? {
       has_warning(@plan.warnings, loss, named)
         == (@verdict.is_workable
-          and seen.should_warn(id, rivals.reservation_for(@turnout, asking.freed_by_booking(id)), loss, named))
+          and seen.should_warn(
+            id,
+            rivals.reservation_for(@turnout, asking.freed_by_booking(id)),
+            loss,
+            named,
+          ))
     }
   }
 

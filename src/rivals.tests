@@ -335,6 +335,7 @@ test "no booking or move takes another poll's last time without a warning" (
   for start in my_poll.starts {
     expected = turnout_of(before, "mine", my_poll, start)
     var after = copy before
+    after.cancel("mine")
     after.book("mine", Meeting { start, minutes: my_poll.minutes, attendees: expected.attendees() })
 
     is_stranded = has_agreed_time(before, at_best) and not has_agreed_time(after, at_best)

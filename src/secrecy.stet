@@ -13,6 +13,7 @@ import ./state { State }
 
 // Take two stores in which the user's own polls are the same, and have the same answers suspended.
 // Whoever is in their other polls and meetings, a page agrees in both, or gets the same refusal.
+// A search's warnings look ahead, so there the same answers must also stay suspended once it moves.
 pub fn hidden_guests_change_no_page(
   a: State,
   b: State,
@@ -22,6 +23,12 @@ pub fn hidden_guests_change_no_page(
   id: Text,
 ) -> ProofOnly<Bool> fails nothing {
   proved require a.has_same_polls_for(user.id, b)
+  proved require if a.saved_meeting(id) is some(booked)
+      and booked.has_search
+      and now < booked.start {
+    a.would_suspend_alike(user.id, b, freed: id)
+  }
+
   claim result
 
   (from_a, from_b) = (page_from(a, accounts, user, now, id), page_from(b, accounts, user, now, id))
@@ -102,6 +109,7 @@ proof fn times_agree(
   second: Candidate,
 ) {
   require a.has_same_polls_for(user_id, b) and a.shows(user_id, id, asking)
+  require if asking.status == :closed { a.would_suspend_alike(user_id, b, freed: id) }
   require first.plan.start == second.plan.start and asking.starts.has(first.plan.start)
   require first.is_true_of(a.seen_by(user_id, now), id, asking)
   require second.is_true_of(b.seen_by(user_id, now), id, asking)
@@ -135,9 +143,17 @@ proof fn own_polls_lose_alike(
   taken: Reservation,
 ) {
   require a.has_same_polls_for(user_id, b) and a.is_part_of(user_id, id)
+  require if taken.freed is some(freed) { a.would_suspend_alike(user_id, b, freed) }
   claim a.seen_by(user_id, now).loss_to(id, taken) == b.seen_by(user_id, now).loss_to(id, taken)
 
   other = a.saved_poll(id) else return
+  prove every start in other.starts {
+    every person_id: Text {
+      a.seems_busy(user_id, other, person_id, start, freed: none)
+        == b.seems_busy(user_id, other, person_id, start, freed: none)
+    }
+  }
+
   prove every start in other.starts {
     every person_id: Text {
       a.seems_busy(user_id, other, person_id, start, taken.freed)

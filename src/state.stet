@@ -126,7 +126,7 @@ pub State is saved_state.Stored {
     )
     proved require kept_leavers_out
 
-    // A rule only looks at the rows that changed, so this would notice one that overlooks a row.
+    // A rule only looks at the rows that changed, but this is about all of them.
     if not tx.skips_proof {
       proved require if before.is_valid() { after.is_valid() }
     }
@@ -138,15 +138,13 @@ pub State is saved_state.Stored {
       checks.keeps_rule("just the closed polls have meetings", meetings_match_polls(before, after))
     proved require kept_in_step
 
-    kept_apart =
-      checks.keeps_rule("nobody is booked twice at once", new_meetings_are_clear(before, after))
-    proved require kept_apart
-
-    kept_agreed = checks.keeps_rule(
+    // A change to a meeting only keeps these two if they held before it, so they're proved as part
+    // of `is_valid`, at the end of `rules`.
+    checks.guard_rule("nobody is booked twice at once", new_meetings_are_clear(before, after))
+    checks.guard_rule(
       "a meeting stays one that its people accept, with everyone who is required",
       meetings_stay_agreed(before, after),
     )
-    proved require kept_agreed
   }
 }
 

@@ -288,20 +288,23 @@ test "a meeting is only moved by its organizer, in a search, before it begins" {
   (user_id, has_search, now) = (each("ann", "bo"), each(false, true), each(noon - 1s, noon))
   var before = with_anns_search()
   before.put_meeting("1", Meeting { ..with_cy, has_search })
-  broken =
-    broken_rule(before, user_id, now: now, db => db.book("1", Meeting { ..with_cy, start: later }))
+  broken = broken_rule(before, user_id, now: now, db => db.put_meeting("1", Meeting {
+    ..with_cy,
+    start: later,
+  }))
+
   expect (broken is none) == (user_id == "ann" and has_search and now < noon)
 }
 
 test "a move is to a time that its people accepted, with everyone required, and ends the search" {
   moved = Meeting { ..without_cy, start: later }
-  expect broken_rule(with_anns_search(), "ann", db => db.book("1", moved)) is none
+  expect broken_rule(with_anns_search(), "ann", db => db.put_meeting("1", moved)) is none
   for wrong in [
     Meeting { ..moved, start: later + 1h },
     Meeting { ..moved, attendees: ["ann", "cy"] },
     Meeting { ..moved, has_search: true },
   ] {
-    expect broken_rule(with_anns_search(), "ann", db => db.book("1", wrong)) is not none
+    expect broken_rule(with_anns_search(), "ann", db => db.put_meeting("1", wrong)) is not none
   }
 }
 

@@ -1,4 +1,5 @@
-// The workable times of an open poll or a search, from best to worst, where the organizer picks one.
+// The workable times of an open poll or a search, from best to worst, where the organizer picks
+// one.
 import ../../src/poll_page { PollPage }
 import ../../src/ranking { Candidate }
 import ./booking_dialog { BookingDialog }

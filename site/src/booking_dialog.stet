@@ -21,7 +21,11 @@ pub view BookingDialog(poll: PollPage, time: Candidate, harmless: Candidate?, on
   live question = if @is_move { "Move to" } else { "Book" }
 
   fn confirm() {
-    if @is_move { await Server.moving.move(@decision.seen) } else { await Server.closing.close(@decision.seen) }
+    if @is_move {
+      await Server.moving.move(@decision.seen)
+    } else {
+      await Server.closing.close(@decision.seen)
+    }
   }
 
   <dialog.Dialog aria-label="{@question} this time?" on.close={on.choose(none)}>

@@ -45,7 +45,10 @@ view EditPollScreen(id: Text) at "/polls/{id}/edit" in Shell {
       if @is_asking or @is_upcoming { <GuestEditor poll={@poll}/> }
     </div>
     if @is_asking {
-      <TimeEditor poll={@poll} commitments={@commitments.filter(it => it.poll_id != id or it.hold == :booked)}/>
+      <TimeEditor
+        poll={@poll}
+        commitments={@commitments.filter(it => it.poll_id != id or it.hold == :booked)}
+      />
     }
   </div>
 }

@@ -95,7 +95,9 @@ view PollBadges(poll: OpenPoll) {
   } else if poll.times_to_answer > 0 {
     <span class="badge primary">"{poll.times_to_answer.with_noun("time", "times")} to answer"</span>
   } else if poll.best?.is_agreed == true {
-    <span class="badge success">if poll.booked_start is none { "Ready to book" } else { "Ready to move" }</span>
+    <span class="badge success">
+      if poll.booked_start is none { "Ready to book" } else { "Ready to move" }
+    </span>
   } else {
     <span class="badge">{poll.workable_times.with_noun("workable time", "workable times")}</span>
   }

@@ -18,7 +18,9 @@ pub view TimeList(poll: PollPage, commitments: [Commitment]) {
 
   <section class="stack" aria-label="Your answers">
     <hgroup>
-      <h2>if poll.booking is none { "When can you come?" } else { "When could you come instead?" }</h2>
+      <h2>
+        if poll.booking is none { "When can you come?" } else { "When could you come instead?" }
+      </h2>
       <p>
         if @is_required {
           "You're required, so your no rules a time out. "

@@ -75,30 +75,49 @@ spec fn loses_all(other: Poll, times: [RivalTime], blank: Answer, taken: Reserva
     and not any time in times { time.survives(other, blank, taken) }
 }
 
+proof fn summary_has_times(made: Options, other: Poll, times: [RivalTime], blank: Answer) {
+  require made.sums_up(other, times, blank, freed: none)
+  claim made.spans.is_empty() == not any time in times { time.is_option(other, blank, freed: none) }
+
+  if not made.spans.is_empty() { prove made.spans.has(made.spans[0]) }
+}
+
 proof fn summary_is_enough(
-  as_is: Options,
-  left: Options,
+  made: Options,
   other: Poll,
   times: [RivalTime],
   blank: Answer,
   taken: Reservation,
 ) {
-  require as_is.sums_up(other, times, blank, freed: none)
-  require left.sums_up(other, times, blank, taken.freed)
-  claim (not as_is.spans.is_empty() and left.are_lost_to(taken))
-    == loses_all(other, times, blank, taken)
+  require made.sums_up(other, times, blank, taken.freed)
+  claim made.are_lost_to(taken) == not any time in times { time.survives(other, blank, taken) }
+
+  prove every time in times {
+    if made.are_lost_to(taken) and time.is_option(other, blank, taken.freed) {
+      other.span(time.start).overlaps(taken.span) and not time.survives(other, blank, taken)
+    }
+  }
 }
 
 spec fn are_times_of(times: [RivalTime], seen: Viewpoint, other: Poll) -> Bool {
   times.map(it => it.start) == other.starts.filter(start => seen.now < start)
     and every time in times {
-      every id: Text {
-        every freed: Text? {
-          time.is_busy(id, freed)
-            == seen.db.seems_busy(seen.reader_id, other, id, time.start, freed)
+      every person_id: Text {
+        every id: Text {
+          (time.busy.get(person_id)?.has(id) == true)
+            == seen.db.seems_to_book(seen.reader_id, id, other, person_id, time.start)
         }
       }
     }
+}
+
+proof fn busy_people_agree(seen: Viewpoint, other: Poll, times: [RivalTime], freed: Text?) {
+  require are_times_of(times, seen, other)
+  claim every time in times {
+    every id: Text {
+      time.is_busy(id, freed) == seen.db.seems_busy(seen.reader_id, other, id, time.start, freed)
+    }
+  }
 }
 
 proof fn times_are_enough(
@@ -111,6 +130,8 @@ proof fn times_are_enough(
   require are_times_of(times, seen, other)
   claim loses_all(other, times, blank, taken) == seen.loses_last_time(other, blank, taken)
 
+  proof busy_people_agree(seen, other, times, none)
+  proof busy_people_agree(seen, other, times, taken.freed)
   prove every time in times { other.starts.has(time.start) and seen.now < time.start }
   prove every start in other.starts {
     start <= seen.now or any time in times { time.start == start }
@@ -141,11 +162,13 @@ pub proof fn Rival.keeps_enough(
   }
 
   left = @prospects(freed) else return
+  proof summary_has_times(@as_is.workable, other, times, :yes)
+  proof summary_has_times(@as_is.agreed, other, times, :no)
   prove every taken: Reservation {
     if taken.freed == freed { @loss_from(taken) == seen.loss_to(id, taken) }
   } by {
-    summary_is_enough(@as_is.workable, left.workable, other, times, :yes, taken)
-    summary_is_enough(@as_is.agreed, left.agreed, other, times, :no, taken)
+    summary_is_enough(left.workable, other, times, :yes, taken)
+    summary_is_enough(left.agreed, other, times, :no, taken)
     times_are_enough(seen, other, times, :yes, taken)
     times_are_enough(seen, other, times, :no, taken)
   }

@@ -6,35 +6,61 @@ import ../share/refusals
 import ../share/turnout { Reply, Turnout }
 import ./canceling { Stage }
 import ./closing { Plan }
+import ./losses { Reservation, Viewpoint }
 import ./meeting { Meeting }
 import ./notices
-import ./rivals { Rival }
+import ./poll { Poll }
+import ./rivals { Loss, Rival, has_warning }
 import ./state { State }
 
 // What booking just this person for the meeting would do.
 pub fn plan_to_join(
+  db: State,
+  user_id: Str,
   id: Str,
+  asking: Poll,
   booked: Meeting,
-  person_id: Str,
   others: [Rival],
   now: Moment,
 ) -> Plan {
-  alone = Reply { person_id, is_required: false, answer: :yes, is_suspended: false }
-  closing.plan_for(id, Turnout { span: booked.span(), replies: [alone] }, freed: none, others, now)
+  proved require db.shows(user_id, id, asking) and now < booked.start
+  proved require rivals.are_rivals_of(others, db.seen_by(user_id, now), asking, freed: none)
+  claim is_true_plan(result, db.seen_by(user_id, now), id, asking, booked)
+
+  reply = Reply { person_id: user_id, is_required: false, answer: :yes, is_suspended: false }
+  alone = Turnout { span: booked.span(), replies: [reply] }
+  spec taken = rivals.reservation_for(alone, freed: none)
+  prove identical(taken, Reservation { span: booked.span(), people: [user_id], freed: none })
+  if asking.starts.has(booked.start) and asking.minutes == booked.minutes {
+    proof rivals.rivals_are_enough(
+      others,
+      db.seen_by(user_id, now),
+      id,
+      asking,
+      booked.start,
+      taken,
+    )
+  }
+
+  closing.plan_for(id, alone, freed: none, others, now)
 }
 
 export mutation join(user: User, edit db: State, edit tx: Tx, seen: Seen<Plan>) {
+  claim if succeeds { db.has_settled(seen.value.poll_id, user.id, :yes) }
+
   id = seen.value.poll_id
   var changed = db.poll_for(user.id, id), booked = db.meeting_to_change(user.id, id, tx.now)
   check_can_join(db, tx.members, user.id, booked)
   others = db.rivals_for(user.id, [(id, changed)], tx.now)
-  seen.check_unchanged(plan_to_join(id, booked, user.id, others, tx.now))
+  seen.check_unchanged(plan_to_join(db, user.id, id, changed, booked, others, tx.now))
 
   booked.add(user.id)
   changed.answer_for(booked, user.id, :yes)
   notices.tell(edit db, edit tx, id, changed.organizer_id, :joined)
+  spec before = db
   db.put_poll(id, changed)
   db.put_meeting(id, booked)
+  proof state.joining_keeps_valid(before, db, id, user.id)
 }
 
 fn check_can_join(db: State, accounts: Members, user_id: Str, booked: Meeting) {
@@ -56,6 +82,8 @@ fn check_can_join(db: State, accounts: Members, user_id: Str, booked: Meeting) {
 
 // This is apart from dropping out, so that a screen that's behind can't undo someone's joining.
 export mutation decline(user: User, edit db: State, now: Now, seen: Seen<Stage>) {
+  claim if succeeds { db.has_settled(seen.value.poll_id, user.id, :no) }
+
   id = seen.value.poll_id
   var changed = db.poll_for(user.id, id)
   booked = db.meeting_to_change(user.id, id, now)
@@ -70,6 +98,8 @@ export mutation decline(user: User, edit db: State, now: Now, seen: Seen<Stage>)
 
 // Someone who can't make one time mustn't drop out of another that the meeting has by now.
 export mutation drop_out(user: User, edit db: State, edit tx: Tx, seen: Seen<Stage>) {
+  claim if succeeds { db.has_settled(seen.value.poll_id, user.id, :no) }
+
   id = seen.value.poll_id
   var changed = db.poll_for(user.id, id), booked = db.meeting_to_change(user.id, id, tx.now)
   seen.check_unchanged(canceling.stage_of(db, user.id, id))
@@ -83,4 +113,28 @@ export mutation drop_out(user: User, edit db: State, edit tx: Tx, seen: Seen<Sta
   notices.tell(edit db, edit tx, id, changed.organizer_id, :dropped_out)
   db.put_poll(id, changed)
   db.put_meeting(id, booked)
+}
+
+// ## For proofs
+
+// Whether this warns of just what booking the reader alone would cost, as losses.stet defines it.
+pub spec fn is_true_plan(
+  plan: Plan,
+  seen: Viewpoint,
+  id: Str,
+  asking: Poll,
+  booked: Meeting,
+) -> Bool {
+  taken = Reservation { span: booked.span(), people: [seen.reader_id], freed: none }
+  has_right_warnings = every loss: Loss {
+    every named: Text? {
+      has_warning(plan.warnings, loss, named) == seen.should_warn(id, taken, loss, named)
+    }
+  }
+
+  // The condition holds of every saved meeting.
+  plan.start == booked.start
+    and if asking.starts.has(booked.start) and asking.minutes == booked.minutes {
+      has_right_warnings
+    }
 }

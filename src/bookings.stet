@@ -135,6 +135,14 @@ pub spec fn State.has_booked_all_who_could_come(
     }
 }
 
+// Whether this is the person's answer for the meeting's time, and they're in it just if it's a yes.
+pub spec fn State.has_settled(self, id: Str, person_id: Str, answer: Answer) -> Bool {
+  @meetings.row(id) is some(booked)
+    and @polls.row(id) is some(asked)
+    and asked.answer_of(person_id, booked.start) == answer
+    and booked.attendees.has(person_id) == (answer == :yes)
+}
+
 pub spec fn State.has_canceled_just(self, before: State, id: Str) -> Bool {
   // An answer stays suspended exactly if some other meeting was suspending it.
   restores_the_right_ones = every asking_id: Text {

@@ -79,6 +79,9 @@ pub fn Poll.choices(self, booked: Meeting?) -> List<Moment> {
 
 // Booking one of a closed poll's other times is a move, which frees its meeting.
 pub fn Poll.freed_by_booking(self, id: Str) -> Text? {
+  // The warnings and their claims both call this, so only this claim would notice a mistake in it.
+  claim (result == id) == (@status == :closed) and (result is none) == (@status != :closed)
+
   if @status == :closed { id } else { none }
 }
 

@@ -8,6 +8,8 @@ import ./account
 import ./attending
 import ./canceling { Stage }
 import ./closing { Plan }
+import ./meeting { Meeting }
+import ./poll { Poll }
 import ./ranking { Candidate }
 import ./rivals { Rival }
 import ./state { database, State, is_disabled }
@@ -66,11 +68,7 @@ pub fn page_for(user: User, db: State, accounts: Members, now: Moment, id: Text)
   claim if succeeds and db.saved_poll(id) is some(asking) {
     result.guests.map(it => it.id) == asking.guests.keys()
       and result.times.map(it => it.plan.start)
-        == (if asking.is_asking(db.saved_meeting(id), now) {
-          asking.choices(db.saved_meeting(id)).sorted()
-        } else {
-          []
-        })
+        == asked_starts(asking, db.saved_meeting(id), now).sorted()
       and every time in result.times { time.is_true_of(db.seen_by(user.id, now), id, asking) }
   }
 
@@ -78,6 +76,20 @@ pub fn page_for(user: User, db: State, accounts: Members, now: Moment, id: Text)
     every guest in result.guests {
       guest.is_disabled == (accounts.get(guest.id)?.disabled == true)
     }
+  }
+
+  claim if succeeds {
+    (result.joining is not none)
+      == (db.saved_meeting(id) is some(booked)
+        and now < booked.start
+        and not booked.attendees.has(user.id))
+  }
+
+  claim if succeeds
+      and result.joining is some(plan)
+      and db.saved_meeting(id) is some(booked)
+      and db.saved_poll(id) is some(asking) {
+    attending.is_true_plan(plan, db.seen_by(user.id, now), id, asking, booked)
   }
 
   saved = db.poll_for(user.id, id)
@@ -126,9 +138,22 @@ pub fn page_for(user: User, db: State, accounts: Members, now: Moment, id: Text)
       is_over: it.is_over(now),
     }),
     joining: if could_join and booked is some(meeting) {
-      attending.plan_to_join(id, meeting, user.id, others, now)
+      attending.plan_to_join(db, user.id, id, saved, meeting, others, now)
     } else {
       none
     },
+  }
+}
+
+// ## For proofs
+
+// All of an open poll's times, or a search's apart from the booked one.
+spec fn asked_starts(asking: Poll, booked: Meeting?, now: Moment) -> [Moment] {
+  is_searching =
+    asking.status == :closed and booked is some(it) and it.has_search and now < it.start
+  if asking.status == :open or is_searching {
+    asking.starts.filter(start => start != booked?.start)
+  } else {
+    []
   }
 }

@@ -183,6 +183,22 @@ spec fn State.is_valid(self) -> Bool {
 
 pub proof fn new_state_is_valid() { claim State {}.is_valid() }
 
+pub proof fn joining_keeps_valid(before: State, after: State, id: Text, person_id: Text) {
+  require after.polls.differs_only_at(before.polls, id)
+  require after.meetings.differs_only_at(before.meetings, id)
+  require after.has_settled(id, person_id, :yes)
+  require (before.polls.row(id), after.polls.row(id)) is (some(was), some(changed))
+    and changed.differs_only_in_answers_of(person_id, was)
+  require (before.meetings.row(id), after.meetings.row(id)) is (some(was), some(changed))
+    and before.is_free(person_id, was.span())
+    and identical(changed, Meeting { ..was, attendees: changed.attendees })
+    and every it: Text {
+      changed.attendees.has(it) == (it == person_id or was.attendees.has(it))
+    }
+
+  claim if before.is_valid() { after.is_valid() }
+}
+
 spec fn State.all_meetings_match_polls(self) -> Bool {
   every id: Text {
     (@meetings.row(id) is not none) == (@polls.row(id)?.status == :closed)

@@ -4,6 +4,8 @@ import calls
 import server/backend { User }
 import server/members { Members }
 import ../share/schedule { Answer }
+import ./attending { is_true_plan }
+import ./closing { Plan }
 import ./losses { Reservation, Viewpoint }
 import ./poll { Poll }
 import ./poll_page { PollPage }
@@ -40,11 +42,16 @@ pub fn hidden_guests_change_no_page(
     times_agree(a, b, user.id, now, id, asking, time, second.times[i])
   }
 
+  prove offer_joining_alike(a, id, first.joining, second.joining) by {
+    joinings_agree(a, b, user.id, now, id, asking, first.joining, second.joining)
+  }
+
   proof_only(
     first.guests.map(it => it.id) == second.guests.map(it => it.id)
       and (every i, guest in first.guests { guest.is_disabled == second.guests[i].is_disabled })
       and first.may_cancel == second.may_cancel
       and first.booking == second.booking
+      and offer_joining_alike(a, id, first.joining, second.joining)
       and first.times.size == second.times.size
       and every i, time in first.times { agree(time, second.times[i]) },
   )
@@ -62,6 +69,23 @@ spec fn agree(first: Candidate, second: Candidate) -> Bool {
         has_warning(first.plan.warnings, loss, id) == has_warning(second.plan.warnings, loss, id)
       }
     }
+}
+
+// Only a poll that the reader is part of can lose by their joining, so this has all the warnings.
+spec fn offer_joining_alike(db: State, id: Text, first: Plan?, second: Plan?) -> Bool {
+  (some(one), some(other)) = (first, second) else return first is none and second is none
+  (some(asking), some(booked)) = (db.saved_poll(id), db.saved_meeting(id)) else return false
+
+  // The condition holds of every saved meeting.
+  if asking.starts.has(booked.start) and asking.minutes == booked.minutes {
+    every loss: Loss {
+      every named: Text? {
+        has_warning(one.warnings, loss, named) == has_warning(other.warnings, loss, named)
+      }
+    }
+  } else {
+    true
+  }
 }
 
 // A hidden poll only causes a warning if one of its guests has accepted that time in the reader's
@@ -132,6 +156,53 @@ proof fn times_agree(
   } by {
     own_polls_lose_alike(a, b, user_id, now, other_id, taken)
   }
+
+  prove every loss: Loss {
+    every named: Text {
+      a.seen_by(user_id, now).should_warn(id, taken, loss, named)
+        == b.seen_by(user_id, now).should_warn(id, taken, loss, named)
+    }
+  }
+}
+
+proof fn joinings_agree(
+  a: State,
+  b: State,
+  user_id: Text,
+  now: Moment,
+  id: Text,
+  asking: Poll,
+  first: Plan?,
+  second: Plan?,
+) {
+  require a.has_same_polls_for(user_id, b) and a.shows(user_id, id, asking)
+  require (first is none) == (second is none)
+  require if first is some(one) and second is some(other) {
+    a.saved_meeting(id) is some(booked)
+      and is_true_plan(one, a.seen_by(user_id, now), id, asking, booked)
+      and is_true_plan(other, b.seen_by(user_id, now), id, asking, booked)
+  }
+
+  claim offer_joining_alike(a, id, first, second)
+
+  booked = a.saved_meeting(id) else return
+  taken = Reservation { span: booked.span(), people: [user_id], freed: none }
+  prove every other_id: Text {
+    a.seen_by(user_id, now).loss_to(other_id, taken)
+      == b.seen_by(user_id, now).loss_to(other_id, taken)
+  } by {
+    if a.is_part_of(user_id, other_id) {
+      own_polls_lose_alike(a, b, user_id, now, other_id, taken)
+    } else {
+      only_own_polls_lose(a.seen_by(user_id, now), other_id, taken)
+      only_own_polls_lose(b.seen_by(user_id, now), other_id, taken)
+    }
+  }
+}
+
+proof fn only_own_polls_lose(seen: Viewpoint, id: Text, taken: Reservation) {
+  require every person_id in taken.people { not seen.db.is_part_of(person_id, id) }
+  claim seen.loss_to(id, taken) is none
 }
 
 proof fn own_polls_lose_alike(

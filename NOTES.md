@@ -111,6 +111,7 @@ Who comes:
 - The organizer can invite optional guests, make anyone optional, make someone who is booked required,
   and remove a guest, which frees them.
 - A change that would leave the meeting empty is refused. Someone who is disabled still counts as in it.
+- Guests can join and drop out while the organizer is disabled. Whoever joins can then cancel.
 
 Moving:
 - The organizer can start a search for a new time. It ends when the meeting moves, begins or is

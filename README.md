@@ -1,6 +1,6 @@
 # Accord
 
-Meeting polls that know about each other. An organizer proposes times and marks people as required or optional, and they answer yes, if necessary or no. Accord ranks the times, and warns when one would take away another poll's last workable option. Closing a poll books its meeting and suspends those people's clashing answers elsewhere, until that meeting is canceled. Each person also gets a calendar of what they've promised, in their own time zone, and mail when a poll needs them or their meeting changes.
+Meeting polls that know about each other. An organizer proposes times and marks people as required or optional, and they answer yes, if necessary or no. Accord ranks the times, and warns when one would take away another poll's last workable option. Closing a poll books its meeting and suspends those people's clashing answers elsewhere, until that meeting is canceled. Until it begins, guests can join or drop out, and its organizer can change the guests, or search for a new time and move it there. Each person also gets a calendar of what they've promised, in their own time zone, and mail when a poll needs them or their meeting changes.
 
     stet run --watch    # serves it at http://127.0.0.1:8081, and prints its mail, such as your code to join
     stet test           # needs Node 22.15 or later, and Chromium
@@ -11,37 +11,42 @@ Anyone can join, unless share/joining.stet says otherwise, and members can see e
 
 ## Two limits
 Nobody is shown the subject, place or guest list of a poll they aren't part of. But polls affect each other, so:
-- **Accepting a time tells that poll's guests whether you're booked or needed elsewhere then,** as a shared calendar would. Someone whose colleagues all accept a time can work out which of them are in a hidden meeting, though never what it's about. The server also answers slightly more slowly if someone you've invited has a hidden poll at those hours, which thousands of timed requests can detect.
+- **Accepting a time tells that poll's guests whether you're booked or needed elsewhere then,** as a shared calendar would. Someone whose colleagues all accept a time can work out which of them are in a hidden meeting, though never what it's about. A move's warnings also tell whether you'd still be booked at such a time once the meeting has left it. The server also answers slightly more slowly if someone you've invited has a hidden poll at those hours, which thousands of timed requests can detect.
 - **A warning may be missing or needless, to keep a meeting hidden.** Say that another poll needs Bo at noon or at three, he hasn't answered it, and a meeting that you can't see has him at three. You get no warning as you book him at noon, though that takes the other poll's last time.
 
 ## What's proved
 The proofs take the word of Stet's store for what it saves and finds, and of its sign-in for who is calling and who is disabled. They say nothing of a call that panics.
 
 **Of every mutation,** including any that's added later (src/rules.stet):
-- A poll only closes on one of its own times that's still to come, and that every required person has accepted. All of them are booked, and nobody is booked for a time that they didn't accept.
-- Nobody gets booked while their account is disabled.
-- While a meeting stands, everyone in it is still a guest who accepts its time, and everyone who is required is in it.
-- Nobody is booked for two meetings that overlap.
-- A poll's length never changes, and its times, guests and answers only change if it's left open.
-- Only its organizer changes a poll's details, guests or times, or closes, reopens or deletes it.
+- A poll only closes on one of its own times that's still to come, and that every required person has accepted, and a meeting only moves to one. All of them are booked, and nobody is booked for a time that they didn't accept.
+- Nobody gets booked for a time while their account is disabled, whether by closing, joining or moving.
+- While a meeting stands, everyone in it is still a guest who accepts its time, everyone who is required is in it, and it isn't empty. Nobody is booked for two meetings that overlap. Both are proved to stay true, from an empty store or from rows of which they're true.
+- A meeting only loses its time by being canceled, or by a move in a search, which that ends. Starting a search or keeping the time changes nobody's booking.
+- While a meeting keeps its time, people only join it by their own call, and only leave it by their own call or by being removed from the poll.
+- Once a meeting has begun, its time and its people don't change unless it's canceled.
+- A poll's length never changes. Its times, guests and answers only change if it's left open, or its meeting is still to come. In that case its other times, and a guest's answers for them, only change in a search.
+- Only its organizer changes a poll's details, guests or times, closes, reopens or deletes it, or searches or moves its meeting.
 - Nobody else cancels it either, unless its organizer is disabled. Even then, only a guest cancels an open poll, and only someone who is booked cancels a meeting, before it's over.
 - Nobody answers for anyone else. Someone else's answer is only removed along with its time, its guest or its poll.
 
-**Of closing and canceling** (src/closing.stet, src/canceling.stet and src/bookings.stet):
+**Of closing, moving, joining and canceling** (src/closing.stet, src/moving.stet, src/attending.stet, src/canceling.stet and src/bookings.stet):
 - Closing books exactly the guests, required or optional, who accepted that time and are still free. Its check of the time passes exactly when an open poll offers it, it's still to come, and those guests include somebody, everyone required, and nobody who is disabled.
+- A move books the same people and passes the same check, for a search's times other than the booked one. The meeting's own hours count as free.
+- Joining leaves someone booked with a yes, and declining or dropping out leaves them out with a no. Joining's check of the person passes exactly when they aren't in the meeting, have none that overlaps it, and aren't disabled.
 - Whoever may cancel is only ever refused by the check that their screen is up to date. That check is only tested.
 - After a meeting is canceled, an answer is still suspended exactly if another meeting was suspending it, and nothing that anyone said has changed.
 
 **Of the reply that a poll's page is drawn from** (src/poll_page.stet, src/ranking.stet and src/losses.stet):
 - It lists every guest, and says exactly which of them are disabled.
-- Each time has its saved hours, answers and required people. An answer is suspended exactly when it's a yes or an "if necessary", and its owner has a meeting that overlaps it. Whether the time is agreed, waiting, ruled out or past follows from those.
-- A workable time has a warning exactly when booking it would take another open poll's last workable or last agreed time, even if that poll requires nobody. That's as far as the reader may know: a meeting that's hidden from them only counts where it suspends an answer.
+- It has all the times of an open poll, and in a search all but the booked one. Each has its saved hours, answers and required people. An answer is suspended exactly when it's a yes or an "if necessary", and another poll's meeting books its owner at an overlapping time. Whether the time is agreed, waiting, ruled out or past follows from those.
+- A workable time has a warning exactly when booking it would take another open poll's last workable or last agreed time, even if that poll requires nobody. For a move, that counts the time that it frees. That's as far as the reader may know: a meeting that's hidden from them only counts where it suspends an answer.
+- It offers joining to just those who aren't in a meeting that's still to come, with exactly the warnings for booking them alone.
 - The function that ranks times gives just the workable ones, and puts an agreed one first if there is any.
 
 **Of what's hidden** (src/access.stet and src/secrecy.stet):
 - The functions that give an export a poll, its guest list, its meeting or its subject only do so for one of its guests. A poll's page is refused to anyone else, in the same words as if it didn't exist.
 - The first screen, the calendar and the archive only list the caller's own polls, and a warning on a poll's page only links to one of those.
-- Whoever is in other people's polls and meetings, as long as the same answers are suspended in the reader's own, a poll's page has the same guests, marks, answers, verdicts, booking, offer to cancel and linked warnings.
+- Whoever is in other people's polls and meetings, as long as the same answers are suspended in the reader's own, a poll's page has the same guests, marks, answers, verdicts, booking, offer to cancel, warnings about joining and linked warnings. For a search's page, the same answers must also stay suspended without its meeting.
 - A warning about a hidden poll only comes if one of its guests has accepted that time in the reader's poll.
 
 So a suspended answer and an unnamed warning do depend on hidden polls, as the brief requires. "Two limits", above, says what they give away.
@@ -53,14 +58,15 @@ So a suspended answer and an unnamed warning do depend on hidden polls, as the b
 ## What's only tested
 - That nothing else in a reply gives away the subject, place or guest list of someone else's poll, such as the order of the warnings, a count on the first screen or a mutation's refusal. Scenes are played twice, with different subjects, guests or people booked, and outsiders' replies are compared. How long a reply takes does depend on hidden polls.
 - That the other exports, and any that are added later, read the store as their real caller.
-- That a valid request to close or cancel goes through from end to end, and that closing is refused if its warnings have changed.
+- That a valid request to close, cancel, join, drop out, change guests, search or move goes through from end to end, and that closing, joining and moving are refused if their warnings have changed. Long runs of changes are compared with a plain model (src/plans.tests).
+- That a search counts toward the 50 open polls, and that a move which is cut short by a crash saves all or nothing.
 - The rest of the ranking's order, and that a poll's page and the first screen get the ranked times.
-- That the first screen, the calendar and the archive leave nothing out.
+- That the first screen, the calendar and the archive leave nothing out, such as a search or a meeting that someone has yet to answer for.
 - That a poll keeps its organizer, its subject and at least one time.
 - Which names count as the same, and finding people by name.
 - Who is mailed, what a mail says, that it tells nobody of a poll they aren't part of, and the daily limit.
 - Races, crashes, lost replies, and screens that are out of date.
-- That the largest polls and meetings and the longest search are answered in time (test/largest.py).
+- That the largest polls, meetings and searches are answered in time (test/largest.py).
 - Whom a refusal to close names, and that the page offers Cancel to just those who may.
 - What the page shows.
 
@@ -70,7 +76,7 @@ Start with src/poll.stet and share/turnout.stet, and then src/state.stet and its
 The page uses Stet's look, data table, combobox, dialog, toasts, tooltips, avatars and icons. It leaves out these parts:
 - MultiSelect, since Backspace there removes the last chip, and each guest needs a row with room for Required and Optional.
 - The data table for the weekly calendar, whose blocks are placed by the minute and not in cells.
-- Tabs and menus, since each view has an address of its own, and a poll has at most three actions.
+- Tabs and menus, since each view has an address of its own, and a poll's heading has at most three actions.
 
 ## Putting it online
 Stet's pages are experimental, and `stet doc KNOWN.pages` lists their known bugs.

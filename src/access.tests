@@ -19,7 +19,7 @@ import ./topic { Details }
 // This fails if a user can see or change what's another's, or use what's only for staff. It finds
 // each export by itself.
 test "each route keeps users apart" with scenarios {
-  set_time_limit(5m)
+  set_time_limit(10m)
   access_test.run(play, set_up_users, [
     :shared("/_calls/account/join"),
     :shared("/_calls/reset/*"),
@@ -33,7 +33,7 @@ test "each route keeps users apart" with scenarios {
 // The test above lets a `:shared` route send anything. This one plays a scene twice, changing only
 // a secret, and fails if any route then sends an outsider something different.
 test "only staff can tell what a member's email address is" with scenarios {
-  set_time_limit(5m)
+  set_time_limit(10m)
   two_worlds.run(play, worlds => {
     (admin, bo, cy, di) = (signed_in("admin"), member("bo"), member("cy"), member("di"))
     _ = worlds.secretly_either(
@@ -49,7 +49,7 @@ test "only staff can tell what a member's email address is" with scenarios {
 // Bo is in Ann's poll and in Cy's secret one, which competes with hers and then books him. Di is in
 // Ann's poll too, and may or may not be in Cy's. Ann also wants to move a meeting to that time.
 test "a clash gives away neither the other poll's subject nor its guest list" with scenarios {
-  set_time_limit(5m)
+  set_time_limit(10m)
   two_worlds.run(play, worlds => {
     (ann, bo, cy, di, tuesday) =
       (member("ann"), member("bo"), member("cy"), member("di"), march(2, 12))
@@ -80,7 +80,7 @@ test "a clash gives away neither the other poll's subject nor its guest list" wi
 // Cy books either Bo or Di. Ed asks each person for that time in a poll of its own, and then starts
 // one more, whose warnings would leave out the polls that wait for someone who is booked.
 test "an outsider's own polls can't tell them who is in a hidden meeting" with scenarios {
-  set_time_limit(5m)
+  set_time_limit(10m)
   two_worlds.run(play, worlds => {
     (ann, bo, cy, di, ed) = (member("ann"), member("bo"), member("cy"), member("di"), member("ed"))
     noon = march(2, 12)

@@ -1,12 +1,19 @@
 # Notes
 
+## Open question
+- **May the mail about a poll's last time name a meeting that its reader isn't part of?** The ticket asks
+  it to say which meeting took the time and who organizes that. But SPEC.md says that nobody sees the
+  subject or guest list of a poll they aren't part of, and an organizer is on the guest list. That rule
+  wins, so such a reader is only told that another meeting took the time.
+
 ## Rules that always hold
 Who may see and do what:
 - A visitor can only join, sign in or reset a password.
 - Anyone who is signed in can look people up by name, start a poll, and invite anyone to it. They're
   then its organizer.
 - A poll's guests, who include its organizer, see its subject and guest list, and while it's open or
-  its meeting has a search for a new time, its times and everyone's answers.
+  its meeting has a search for a new time, its times and everyone's answers. Until a meeting begins,
+  they also see who has yet to answer for its time.
 - Nobody learns the subject, place or guest list of a poll they aren't part of, from a page, a mail or a
   refusal. That goes for staff and admins too, even one who disabled its organizer.
 - A meeting only shows to outsiders through the answers that it suspends, even in their warnings.
@@ -33,6 +40,11 @@ Meetings:
 - A yes or an "if necessary" is suspended exactly while another poll's meeting books its owner at an
   overlapping time.
 - Canceling a meeting restores exactly the answers that it alone had suspended.
+
+Mail:
+- An organizer is mailed once each time that someone else's booking takes their open poll's last
+  workable time, unless the mail is out of date or they're disabled.
+- That mail never stops or changes a booking.
 
 ## Other rules
 - A poll has up to 30 times and 50 people. Its meeting lasts from 5 minutes to 12 hours, and that
@@ -98,8 +110,22 @@ Meetings:
   account is dropped, so an organizer who comes back finds a canceled poll only in their archive.
 - Being made required or optional isn't mailed.
 - A mail that's out of date before it can be sent is dropped, except that someone who was booked hears
-  that their meeting was canceled, unless it has been booked again. If by then the poll has been
-  reopened or deleted, or they've been removed, that mail gives only the meeting's time, in UTC.
+  that their meeting was canceled however late the mail goes, unless they're booked for that time again
+  or are disabled. If by then the poll has been reopened or deleted, or they've been removed, that mail
+  gives only the meeting's time, in UTC.
+- Mail is given up after three days of outage, unless it tells of a lost booking or a poll's last time.
+
+## When a booking takes a poll's last time
+- Closing, joining and moving count as booking, and the times count as that poll's own page shows them.
+  So one that waits for an answer is still workable, whatever the warning said.
+- Only that poll's organizer is mailed, and not if they did it themselves. Nothing is sent for a search,
+  or when an answer, an edit or the clock ends the last time.
+- The mail links to the poll. It names the meeting, its organizer and whoever booked, joined or moved
+  it, but only if the reader is part of that meeting's poll when it's sent. Otherwise it names nobody,
+  and doesn't say which of those three happened.
+- It's dropped once the poll has a workable time again or is no longer open, even if that doesn't last.
+  So however often the time is lost during an outage, there's at most one mail, about the latest loss.
+- It doesn't count toward the daily limit.
 
 ## Changing a meeting, until it begins
 Who comes:
@@ -108,6 +134,8 @@ Who comes:
 - A guest who isn't booked can join, which makes their answer yes, unless they have a meeting that
   overlaps. They first see the warnings for booking just themselves. Nobody joins automatically.
 - A guest who isn't booked can decline, which makes their answer no, and mails nobody.
+- A meeting's page lists a guest who hasn't answered for its time under "Not answered yet". Once it has
+  begun, they're under "Not coming".
 - The organizer can invite optional guests, make anyone optional, make someone who is booked required,
   and remove a guest, which frees them.
 - A change that would leave the meeting empty is refused. Someone who is disabled still counts as in it.

@@ -159,6 +159,38 @@ test "declining mails nobody, and doesn't undo joining" {
   })
 }
 
+test "a guest is listed as not having answered until they do, or the meeting begins"
+    with test_tabs {
+  play(() => {
+    (ann, bo, cy, di, ten) = (member("Ann"), member("Bo"), member("Cy"), member("Di"), march(1, 10))
+    id = ann.start_poll("Talk", [ten], optional: [copy bo, copy cy])
+    bo.answer(id, ten, :yes)
+    cy.answer(id, ten, :no)
+    ann.close(id, ten)
+    ann.invite(id, di)
+    tab = bo.open_poll(id)
+    expect tab.texts(css("h3, .guests b"))
+      == ["Coming (2)", "Ann", "Bo", "Not coming (1)", "Cy", "Not answered yet (1)", "Di"]
+
+    if each(false, true) { di.decline(id) } else { wait(1h) }
+    tab.reload()
+    expect tab.texts(css("h3, .guests b"))
+      == ["Coming (2)", "Ann", "Bo", "Not coming (2)", "Cy", "Di"]
+  })
+}
+
+test "a guest whose yes was suspended has answered, and one who only answered other times hasn't" {
+  play(() => {
+    (ann, bo, cy) = (member("Ann"), member("Bo"), member("Cy"))
+    _ = member("Di").book("Dentist", monday, required: [copy bo])
+    id = ann.start_poll("Talk", [monday, monday + 24h], optional: [copy bo, copy cy])
+    bo.answer(id, monday, :yes)
+    cy.answer(id, monday + 24h, :no)
+    ann.close(id, monday)
+    expect ann.coming(id) == "Ann" and ann.page(id).booking?.awaited == [cy.id]
+  })
+}
+
 test "a late mail only tells the organizer of where a guest has ended up" {
   play(() => {
     (ann, bo) = (member("ann"), member("bo"))

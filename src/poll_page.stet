@@ -20,7 +20,8 @@ pub data ShownGuest { key id: Text, name: Text, is_required: Bool, is_disabled: 
 pub data Booking {
   span: Span,
   attendees: List<Text>,
-  awaits_me: Bool,  // whether the reader could still answer for its time, and hasn't
+  awaited: List<Text>,  // the guests who could still answer for its time, and haven't
+  awaits_me: Bool,      // whether the reader is one of those
   is_searching: Bool,
   has_begun: Bool,
   is_over: Bool,
@@ -132,6 +133,7 @@ pub fn page_for(user: User, db: State, accounts: Members, now: Moment, id: Text)
     booking: booked.map(it => Booking {
       span: it.span(),
       attendees: it.attendees,
+      awaited: saved.guests.keys().filter(person_id => saved.awaits(person_id, it.start, now)),
       awaits_me: saved.awaits(user.id, it.start, now),
       is_searching: it.is_searching(now),
       has_begun: it.has_begun(now),

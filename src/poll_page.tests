@@ -188,7 +188,7 @@ test "the organizer is offered a time that spares the other poll, and books it" 
 
     expect ann.is_visible("Thursday, March 4, 2027") and ann.has_text(css("main"), "You're booked.")
     expect di.texts(css("h3, .guests b"))
-      == ["Coming (3)", "Ann", "Bo", "Cy", "Not coming (1)", "Di"]
+      == ["Coming (3)", "Ann", "Bo", "Cy", "Not answered yet (1)", "Di"]
     expect di.has_text(css("main"), "This was booked without you")
   })
 }

@@ -36,10 +36,9 @@ pub view BookedMeeting(poll: PollPage, booking: Booking, commitments: [Commitmen
       <Attendance poll={poll} booking={booking} commitments={commitments}/>
     }
     <Guests heading="Coming" guests={poll.guests.filter(it => booking.attendees.has(it.id))}/>
-    <Guests
-      heading="Not coming"
-      guests={poll.guests.filter(it => not booking.attendees.has(it.id))}
-    />
+    others = poll.guests.filter(it => not booking.attendees.has(it.id))
+    <Guests heading="Not coming" guests={others.filter(it => not booking.awaited.has(it.id))}/>
+    <Guests heading="Not answered yet" guests={others.filter(it => booking.awaited.has(it.id))}/>
   </section>
 }
 

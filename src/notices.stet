@@ -73,7 +73,7 @@ pub fn tell(
   }
 
   notice = Notice { poll_id, person_id, news, freed_start, actor_id: tx.user_id }
-  if freed_start is not none and news is :moved | :removed {
+  if freed_start is not none {
     LostBookings {}.add(edit tx, poll_id, notice)
   } else {
     Notices {}.add(edit tx, poll_id, notice)

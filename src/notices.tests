@@ -110,6 +110,24 @@ test "someone who was booked hears of the canceling, even if the poll is deleted
   })
 }
 
+test "after four days of outage they still hear of it, unlike a guest who wasn't booked"
+    with scenarios {
+  play(() => {
+    (ann, bo, cy, noon) = (member("ann"), member("bo"), member("cy"), march(15, 12))
+    id = ann.start_poll("Talk", [noon], optional: [copy bo, cy])
+    bo.answer(id, noon, :yes)
+    ann.close(id, noon)
+    wait(10s)
+    since = in_an_outage(() => {
+      ann.cancel(id)
+      wait(96h)
+    })
+
+    wait(10m)
+    expect mail_to("bo", since) == ["ann has canceled “Talk”."] and mail_to("cy", since).is_empty()
+  })
+}
+
 test "they hear of it exactly if they're no longer booked, and the subject only as a guest" (
   steps: Steps,
 ) with scenarios {

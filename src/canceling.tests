@@ -108,6 +108,18 @@ test "someone who is booked can cancel the meeting, and gains nothing else" {
   })
 }
 
+test "a guest can join the meeting, and then cancel it" {
+  play(() => {
+    (cy, di) = (member("Cy"), member("Di"))
+    id = di.start_poll("Review", [march(2, 12)], optional: [copy cy])
+    di.close(id, march(2, 12))
+    di.set_disabled(true)
+    cy.join(id)
+    cy.cancel(id)
+    expect cy.page(id).stage.status == :canceled
+  })
+}
+
 test "any guest can cancel an open poll but not change it, and its organizer can reopen it" {
   play(() => {
     (bo, cy, di, noon) = (member("Bo"), member("Cy"), member("Di"), march(2, 12))

@@ -8,7 +8,7 @@ import ./canceling { Stage }
 import ./closing { Plan }
 import ./losses { Reservation, Viewpoint }
 import ./meeting { Meeting }
-import ./notices
+import ./notices { Cause }
 import ./poll { Poll }
 import ./rivals { Loss, Rival, has_warning }
 import ./state { State }
@@ -57,10 +57,11 @@ export mutation join(user: User, edit db: State, edit tx: Tx, seen: Seen<Plan>) 
   booked.add(user.id)
   changed.answer_for(booked, user.id, :yes)
   notices.tell(edit db, edit tx, id, changed.organizer_id, :joined)
-  spec before = db
+  before = copy db
   db.put_poll(id, changed)
   db.put_meeting(id, booked)
   proof state.joining_keeps_valid(before, db, id, user.id)
+  db.tell_stranded(before, edit tx, Cause { poll_id: id, news: :joined })
 }
 
 fn check_can_join(db: State, accounts: Members, user_id: Str, booked: Meeting) {

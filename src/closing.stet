@@ -6,7 +6,7 @@ import ../share/refusals
 import ../share/turnout { Turnout }
 import ./account
 import ./meeting { Meeting }
-import ./notices
+import ./notices { Cause }
 import ./poll { Poll }
 import ./rivals { Rival, Warning }
 import ./state { State, is_disabled }
@@ -43,8 +43,10 @@ export mutation close(user: User, edit db: State, edit tx: Tx, seen: Seen<Plan>)
   closing = db.organized_poll(user.id, id)
   plan = plan_to_book(db, tx.members, user.id, id, closing, booked: none, start, tx.now)
   seen.check_unchanged(plan)
+  before = copy db
   db.book(id, Meeting { start, minutes: closing.minutes, attendees: plan.attendees })
   notices.tell_guests(edit db, edit tx, id, closing, :booked)
+  db.tell_stranded(before, edit tx, Cause { poll_id: id, news: :booked })
 }
 
 // Fails, and says why, if the poll can't close on this time, or if `booked`, its meeting, can't

@@ -4,7 +4,7 @@ import server/backend { Now, Tx, User }
 import ./canceling { Stage }
 import ./closing { Plan }
 import ./meeting { Meeting }
-import ./notices
+import ./notices { Cause }
 import ./polls
 import ./state { State }
 
@@ -42,6 +42,8 @@ export mutation move(user: User, edit db: State, edit tx: Tx, seen: Seen<Plan>) 
   was.check_has_search()
   plan = closing.plan_to_book(db, tx.members, user.id, id, saved, was, start, tx.now)
   seen.check_unchanged(plan)
+  before = copy db
   db.put_meeting(id, Meeting { start, minutes: saved.minutes, attendees: plan.attendees })
   notices.tell_guests(edit db, edit tx, id, saved, :moved, freed: was)
+  db.tell_stranded(before, edit tx, Cause { poll_id: id, news: :moved })
 }

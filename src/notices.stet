@@ -27,9 +27,15 @@ pub table News | is_limited: Bool | label: Str           | action: Str {
   removed      | false            | "No longer expected" | ""
   searching    | true             | "May move"           | "is looking for a new time for"
   moved        | false            | "Moved"              | "has moved"
+  stranded     | false            | "No workable time"   | ""
 }
 
 News is Json
+
+// What took a poll's last workable time: the meeting of `poll_id` was booked, joined or moved.
+pub data Cause { poll_id: Text, news: News }
+
+Cause is Json
 
 data Notice {
   poll_id: Text,
@@ -37,6 +43,7 @@ data Notice {
   news: News,
   freed_start: Moment? = none,  // that of a booking which this person has just lost
   actor_id: Text? = none,       // who did it. In a notice that doesn't say, that's the organizer.
+  cause: Cause? = none,
 }
 
 Notice is Json { is_saved = true }
@@ -53,6 +60,14 @@ data LostBookings {}
 
 LostBookings is jobs.Queue {
   name = "lost_bookings"
+  Value = Notice
+}
+
+// Nor are these. They have a queue of their own so that a poll's can be dropped without its others.
+data Strandings {}
+
+Strandings is jobs.Queue {
+  name = "strandings"
   Value = Notice
 }
 
@@ -95,11 +110,22 @@ pub fn tell_guests(
   }
 }
 
+pub fn tell_stranded(edit tx: Tx, poll_id: Str, organizer_id: Str, cause: Cause) {
+  if organizer_id == tx.user_id { return }
+
+  notice = Notice { poll_id, person_id: organizer_id, news: :stranded, actor_id: tx.user_id, cause }
+  Strandings {}.add(edit tx, poll_id, notice)
+}
+
 // These send notices until the server stops. account_mail.stet logs what's wrong with the settings.
 pub fn send_all() { send_from(Notices {}, jobs.Options {}) }
 
 pub fn send_lost_bookings() {
   send_from(LostBookings {}, jobs.Options { give_up: :not_ever })
+}
+
+pub fn send_strandings() {
+  send_from(Strandings {}, jobs.Options { give_up: :not_ever })
 }
 
 fn send_from<Q: jobs.Queue of Notice>(queue: Q, options: jobs.Options) {
@@ -164,6 +190,7 @@ fn words_for(db: State, notice: Notice, now: Moment) -> (Text, Text)? {
     :dropped_out => booked?.attendees.has(actor_id) == false
     :searching => booked?.is_searching(now) == true
     :removed => false  // That only ever gives the time, even if they've been invited again.
+    :stranded => db.is_stranded(notice.poll_id, now)
   }
 
   if not is_still_true { return none }
@@ -171,6 +198,11 @@ fn words_for(db: State, notice: Notice, now: Moment) -> (Text, Text)? {
   about = db.topic_for(notice.person_id, notice.poll_id)
   (subject, place) = (on_one_line(about.subject), on_one_line(about.place))
   actor = account.name_of(db, actor_id)
+  if notice.cause is some(cause) {
+    why = explain(db, notice.person_id, actor, cause) catch _ { hidden_cause }
+    return ("{notice.news.label}: {subject}", "“{subject}” has no workable time left. {why}")
+  }
+
   (label, more) = match notice.news {
     :booked if not is_booked => ("Booked without you", " It was booked without you.")
     :moved if is_booked => (notice.news.label, " You're booked for its new time.")
@@ -183,6 +215,18 @@ fn words_for(db: State, notice: Notice, now: Moment) -> (Text, Text)? {
   }
 
   ("{label}: {subject}", "{actor} {notice.news.action} “{subject}”.{more}")
+}
+
+// This names nobody, since whoever booked, joined or moved the meeting is on its guest list.
+const hidden_cause =
+  "Another meeting took its last one. The poll shows whose answers are suspended, so you can ask them."
+
+// Fails if the reader isn't part of the meeting's poll.
+fn explain(db: State, reader_id: Str, actor: Str, cause: Cause) -> Text {
+  subject = on_one_line(db.topic_for(reader_id, cause.poll_id).subject)
+  organizer_id = db.poll_for(reader_id, cause.poll_id).organizer_id
+  organizer = if organizer_id == reader_id { "you" } else { account.name_of(db, organizer_id) }
+  "{actor} {cause.news.action} “{subject}”, which took its last one. That meeting is organized by {organizer}."
 }
 
 fn on_one_line(text: Str) -> Text { text.words().list().join(" ") }

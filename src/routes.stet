@@ -49,6 +49,7 @@ pub fn add(edit router: backend.Router) {
   router.background(() => account_mail.send_links(database))
   router.background(() => notices.send_all())
   router.background(() => notices.send_lost_bookings())
+  router.background(() => notices.send_strandings())
 }
 
 // Says who sent each request.

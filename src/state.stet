@@ -3,8 +3,10 @@
 part access
 part bookings
 part rules
+part stranding
 
 import calls
+import server/backend { Tx }
 import server/members { Members }
 import server/private_rows { Private }
 import server/saved_state
@@ -15,6 +17,7 @@ import ./allowance { Allowance }
 import ./losses { Viewpoint }
 import ./meeting { Meeting, MeetingIndexes }
 import ./names { is_someone_elses }
+import ./notices { Cause }
 import ./poll { Guest, Poll, PollIndexes }
 import ./rivals { PollLink, Rival, RivalTime }
 import ./roles { Role }

@@ -1,14 +1,15 @@
 // Answering a poll.
-import server/backend { Now, User }
+import server/backend { Now, Tx, User }
 import ../share/schedule { Answer }
 import ./state { State }
 
 pub data TimeId { poll_id: Text, start: Moment }
 
-export mutation set(user: User, edit db: State, now: Now, time: TimeId, answer: Answer) {
+export mutation set(user: User, edit db: State, edit tx: Tx, time: TimeId, answer: Answer) {
   var answered = db.poll_for(user.id, time.poll_id)
-  answered.answer(user.id, time.start, answer, db.meeting_for(user.id, time.poll_id), now)
+  answered.answer(user.id, time.start, answer, db.meeting_for(user.id, time.poll_id), tx.now)
   db.put_poll(time.poll_id, answered)
+  db.drop_outdated_mail(edit tx, time.poll_id)
 }
 
 // Says no to those of `starts` that still need an answer. The page names the times that it showed,

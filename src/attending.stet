@@ -114,6 +114,7 @@ export mutation drop_out(user: User, edit db: State, edit tx: Tx, seen: Seen<Sta
   notices.tell(edit db, edit tx, id, changed.organizer_id, :dropped_out)
   db.put_poll(id, changed)
   db.put_meeting(id, booked)
+  db.drop_mail_outdated_by_freeing(edit tx, [user.id])
 }
 
 // ## For proofs

@@ -117,6 +117,9 @@ pub fn tell_stranded(edit tx: Tx, poll_id: Str, organizer_id: Str, cause: Cause)
   Strandings {}.add(edit tx, poll_id, notice)
 }
 
+pub fn has_stranding(tx: Tx, poll_id: Str) -> Bool { Strandings {}.count_for(tx, poll_id) > 0 }
+pub fn drop_stranding(edit tx: Tx, poll_id: Str) { Strandings {}.remove_for(edit tx, poll_id) }
+
 // These send notices until the server stops. account_mail.stet logs what's wrong with the settings.
 pub fn send_all() { send_from(Notices {}, jobs.Options {}) }
 

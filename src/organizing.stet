@@ -31,6 +31,7 @@ export mutation update_details(
 
 export mutation add_time(user: User, edit db: State, edit tx: Tx, id: Text, start: Moment) {
   change_times(edit db, user, id, tx.now, it => it.propose(start, tx.now))
+  db.drop_outdated_mail(edit tx, id)
 
   // Anyone who already had a time to answer has been told.
   (changed, booked) = (db.poll_for(user.id, id), db.meeting_for(user.id, id))
@@ -48,7 +49,7 @@ export mutation remove_time(user: User, edit db: State, now: Now, id: Text, star
 
 export mutation invite(user: User, edit db: State, edit tx: Tx, id: Text, invitee: Invitee) {
   Invitee { user_id: person_id, is_required } = invitee
-  booked = change_guests(edit db, user, id, tx.now, it => it.invite(person_id, is_required))
+  booked = change_guests(edit db, edit tx, user, id, it => it.invite(person_id, is_required))
   if is_required and booked is not none {
     fail calls.invalid("The meeting is already booked, so a new guest has to be optional.")
   }
@@ -63,9 +64,9 @@ export mutation invite(user: User, edit db: State, edit tx: Tx, id: Text, invite
   )
 }
 
-export mutation set_required(user: User, edit db: State, now: Now, id: Text, invitee: Invitee) {
+export mutation set_required(user: User, edit db: State, edit tx: Tx, id: Text, invitee: Invitee) {
   Invitee { user_id: person_id, is_required } = invitee
-  booked = change_guests(edit db, user, id, now, it => it.set_required(person_id, is_required))
+  booked = change_guests(edit db, edit tx, user, id, it => it.set_required(person_id, is_required))
   if is_required and booked?.attendees.has(person_id) == false {
     fail calls.invalid("Only someone who is booked for the meeting can be made required.")
   }
@@ -73,27 +74,29 @@ export mutation set_required(user: User, edit db: State, now: Now, id: Text, inv
 
 export mutation remove_guest(user: User, edit db: State, edit tx: Tx, id: Text, person_id: Text) {
   var booked =
-    change_guests(edit db, user, id, tx.now, it => it.remove_guest(person_id)) else return
+    change_guests(edit db, edit tx, user, id, it => it.remove_guest(person_id)) else return
   if not booked.attendees.has(person_id) { return }
 
   booked.free(person_id)
   notices.tell(edit db, edit tx, id, person_id, :removed, freed_start: booked.start)
   db.put_meeting(id, booked)
+  db.drop_mail_outdated_by_freeing(edit tx, [person_id])
 }
 
 // Returns the poll's meeting, if it has one.
 fn change_guests(
   edit db: State,
+  edit tx: Tx,
   user: User,
   id: Str,
-  now: Moment,
   change: fn(edit Poll) fails calls.CallError,
 ) -> Meeting? {
   var changed = db.organized_poll(user.id, id)
   if changed.status != :closed { changed.check_is_open() }
-  booked = if changed.status == :closed { db.meeting_to_change(user.id, id, now) } else { none }
+  booked = if changed.status == :closed { db.meeting_to_change(user.id, id, tx.now) } else { none }
   change(edit changed)
   db.put_poll(id, changed)
+  db.drop_outdated_mail(edit tx, id)
   booked
 }
 

@@ -22,6 +22,18 @@ fn State.stranded_by(self, meeting_id: Str, before: State, now: Moment) -> List<
   })
 }
 
+// A poll could regain a time and lose it again while its mail waits, and the mail would then blame
+// the wrong thing. So each change that can end a stranding calls this, or the next function.
+pub fn State.drop_outdated_mail(self, edit tx: Tx, id: Str) {
+  if notices.has_stranding(tx, id) and not @is_stranded(id, tx.now) {
+    notices.drop_stranding(edit tx, id)
+  }
+}
+
+pub fn State.drop_mail_outdated_by_freeing(self, edit tx: Tx, people: [Text]) {
+  for id in @open_polls_of(people) { @drop_outdated_mail(edit tx, id) }
+}
+
 pub fn State.is_stranded(self, id: Str, now: Moment) -> Bool {
   @polls.get(id) is some(asking)
     and asking.status == :open

@@ -1,4 +1,5 @@
 import server/scenarios { Checkpoint, checkpoint, last_as_reply, wait }
+import ./canceling
 import ./helpers { Member, in_an_outage, mail_to, march, member, once_mail_has_gone }
 import ./main { play }
 import ./organizing
@@ -234,6 +235,76 @@ test "the mail is dropped if the poll has a workable time again, or is no longer
     })
 
     expect alarms(since).is_empty()
+  })
+}
+
+type Rescue =
+  | add_time
+  | answer
+  | make_optional
+  | remove_from_panel
+  | reopen_panel
+  | cancel_talk
+  | drop_out
+  | remove_from_talk
+  | move_talk
+
+test "it stays dropped if an answer then ends the last time" {
+  rescue = Rescue.all[each(0..9)]
+  play(() => {
+    Clash { ann, bo, cy, panel, talk } = clash([monday + 30m, tuesday], [monday, monday + 48h])
+    bo.answer(panel, tuesday, :no)
+    since = in_an_outage(() => {
+      ann.close(talk, monday)
+      match rescue {
+        :add_time => cy.client.send(Server.organizing.add_time(panel, tuesday + 1h))
+        :answer => bo.answer(panel, tuesday, :yes)
+        :make_optional => cy.set_required(panel, bo, false)
+        :remove_from_panel => cy.remove(panel, bo)
+        :reopen_panel => {
+          cy.cancel(panel)
+          cy.client.send(Server.canceling.reopen(panel))
+        }
+        :cancel_talk => ann.cancel(talk)
+        :drop_out => bo.drop_out(talk)
+        :remove_from_talk => ann.remove(talk, bo)
+        :move_talk => {
+          ann.search(talk)
+          ann.move(talk, monday + 48h)
+        }
+      }
+
+      for start in cy.page(panel).best_first { cy.answer(panel, start, :no) }
+    })
+
+    expect cy.page(panel).best_first.is_empty() and alarms(since).is_empty()
+  })
+}
+
+test "of several losses in one outage, only the latest is told of" {
+  play(() => {
+    Clash { ann, bo, talk, .. } = clash()
+    since = in_an_outage(() => {
+      ann.close(talk, monday)
+      bo.drop_out(talk)
+      bo.join(talk)
+    })
+
+    expect alarms(since) == [told("Bo has joined")]
+  })
+}
+
+test "canceling the meeting doesn't drop it while another holds the time, and nor does deleting it" {
+  play(() => {
+    Clash { ann, bo, talk, .. } = clash()
+    since = in_an_outage(() => {
+      ann.close(talk, monday)
+      _ = ann.book("Lunch", monday + 1h, required: [copy bo])
+      ann.cancel(talk)
+      ann.client.send(Server.canceling.delete(talk))
+    })
+
+    expect alarms(since) == [by_another_meeting]
   })
 }
 

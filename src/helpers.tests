@@ -204,8 +204,8 @@ pub fn once_mail_has_gone() -> Checkpoint {
 }
 
 // Runs `act` before any mail can go. Returns a checkpoint from just before it does.
-pub fn in_an_outage(act: fn()) -> Checkpoint {
-  set_peer("smtp", :down)
+pub fn in_an_outage(act: fn(), may_mail_nobody: Bool = false) -> Checkpoint {
+  set_peer("smtp", :down, optional: may_mail_nobody)
   act()
   wait(2s)
   since = checkpoint()

@@ -6,7 +6,7 @@ import server/scenarios
 import ./attending
 import ./canceling
 import ./closing { Plan }
-import ./helpers { Member, march, member }
+import ./helpers { Member, in_an_outage, mail_to, march, member }
 import ./main { play }
 import ./moving
 import ./organizing
@@ -62,6 +62,18 @@ fn Model.holds(self, person: Int, time: Int) -> Bool {
 
 fn Model.is_suspended(self, other: Model, person: Int, time: Int) -> Bool {
   @accepts.get((person, time)) == true and other.holds(person, time)
+}
+
+fn Model.workable_times(self, other: Model) -> Int {
+  @times.count(time => {
+    left =
+      @guests.filter(it => @accepts.get((it, time)) != false and not @is_suspended(other, it, time))
+    not left.is_empty() and @required.all(it => left.has(it))
+  })
+}
+
+fn Step.is_booking_by_other_than(self, person: Int) -> Bool {
+  (@action is :close | :move and @poll != person) or (@action == :join and @person != person)
 }
 
 // Returns none if the step is to be refused.
@@ -188,23 +200,49 @@ fn Model.expect_on(self, page: PollPage, other: Model, people: [Member]) {
 }
 
 // Most steps would be refused, so this favors those that aren't.
-fn draw(edit rng: random.Rng, models: [Model]) -> Step {
+fn draw(edit rng: random.Rng, models: [Model], times: Size = 4) -> Step {
   actions = Action.all.flat_map(it => List.filled(it.weight, it))
   action = actions[rng.below(actions.size)]
   tries = List.filled_by(if rng.chance(0.7) { 20 } else { 1 }, _ => {
-    Step { action, poll: rng.below(2), person: rng.below(3), time: rng.below(4) }
+    Step { action, poll: rng.below(2), person: rng.below(3), time: rng.below(times) }
   })
 
   tries.first_where(step => models[step.poll].after(models[1 - step.poll], step) is not none)
     else tries[0]
 }
 
-test "the server takes just the changes that the rules allow, and shows what they leave"
+// Few steps take a poll's last time, so this favors those that take the first poll's or lead there.
+fn draw_for_mail(edit rng: random.Rng, models: [Model]) -> Step {
+  tries =
+    List.filled_by(if rng.chance(0.7) { 30 } else { 1 }, _ => draw(edit rng, models, times: 3))
+  had_time = models[0].workable_times(models[1]) > 0
+  tries.max_by(step => {
+    changed = models[step.poll].after(models[1 - step.poll], step) else return 0
+    (first, second) = if step.poll == 0 { (changed, models[1]) } else { (models[0], changed) }
+    if not first.is_open() {
+      return if first.is_canceled { 2 } else { 1 }
+    }
+
+    if had_time and first.workable_times(second) == 0 and step.poll == 1 { return 100 }
+    at_stake = first.accepts.count((key, is_yes) => {
+      is_yes
+        and first.required.has(key.0)
+        and second.times.any(it => second.accepts.get((key.0, it)) == true)
+    })
+
+    3 + at_stake
+  }) else tries[0]
+}
+
+test "the server takes just the changes that the rules allow, and shows and mails what they leave"
     with scenarios {
   set_time_limit(3m)
-  var rng = random.new(each(1..=4))
+  seed = each(1..=8)
+  is_for_mail = seed > 4
+  var rng = random.new(seed)
   play(() => {
-    people = ["Ann", "Bo", "Cy"].map(name => member(name))
+    names = ["Ann", "Bo", "Cy"]
+    people = names.map(name => member(name))
     ids = [0, 1].map(i => people[i].start_poll("Budget", [start_of(1)], optional: [
       copy people[1 - i],
       copy people[2],
@@ -215,24 +253,46 @@ test "the server takes just the changes that the rules allow, and shows what the
       model
     })
 
-    var taken = Set<Action>()
-    for _ in 0..500 {
-      step = draw(edit rng, models)
-      poll = step.poll
-      if models[poll].after(models[1 - poll], step) is some(changed) {
-        expect step.send(people, ids[poll]) succeeds
-        models[poll] = changed
-        taken.add(step.action)
-      } else {
-        // A broken rule would fail in another way, though it too saves nothing.
-        expect step.send(people, ids[poll]) fails e and e.kind is :invalid | :not_found
-      }
+    var taken = Set<Action>(), mails = 0
+    for _ in 0..100 {
+      var is_owed_mail = [false, false]
+      since = in_an_outage(may_mail_nobody: true, () => {
+        for _ in 0..5 {
+          step = if is_for_mail { draw_for_mail(edit rng, models) } else { draw(edit rng, models) }
+          (poll, was) = (step.poll, copy models)
+          if models[poll].after(models[1 - poll], step) is some(changed) {
+            expect step.send(people, ids[poll]) succeeds
+            models[poll] = changed
+            taken.add(step.action)
+          } else {
+            // A broken rule would fail in another way, though it too saves nothing.
+            expect step.send(people, ids[poll]) fails e and e.kind is :invalid | :not_found
+          }
 
-      for i, model in models {
-        model.expect_on(people[i].page(ids[i]), models[1 - i], people)
+          for i, model in models {
+            model.expect_on(people[i].page(ids[i]), models[1 - i], people)
+            is_news = step.is_booking_by_other_than(i) and was[i].workable_times(was[1 - i]) > 0
+            is_owed_mail[i] = (is_owed_mail[i] or is_news)
+              and model.is_open()
+              and model.workable_times(models[1 - i]) == 0
+          }
+        }
+      })
+
+      // Each mail is listed by whether it names the meeting.
+      for i, name in names {
+        sent = mail_to(name, since).filter(it => it.contains("no workable time"))
+        is_due = i < 2 and is_owed_mail[i]
+        expect sent.map(it => it.contains("organized by"))
+          == if is_due { [models[1 - i].guests.has(i)] } else { [] }
+        mails += sent.size
       }
     }
 
-    expect Action.all.filter(it => not taken.has(it)).is_empty()
+    if is_for_mail {
+      expect mails >= 5
+    } else {
+      expect Action.all.filter(it => not taken.has(it)).is_empty()
+    }
   })
 }

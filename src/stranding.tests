@@ -1,8 +1,13 @@
-import server/scenarios { Checkpoint, checkpoint, last_as_reply, wait }
+import calls { Seen }
+import tasks
+import server/scenarios { Checkpoint, checkpoint, kill, last_as_reply, set_peer, start, wait }
+import ./attending
 import ./canceling
+import ./closing
 import ./helpers { Member, in_an_outage, mail_to, march, member, once_mail_has_gone }
 import ./main { play }
 import ./organizing
+import ./overview
 import ./topic { Details }
 
 with scenarios
@@ -319,5 +324,45 @@ test "otherwise it goes however late, even if the guest has since refused the ti
 
     wait(10m)
     expect alarms(since) == [by_booking]
+  })
+}
+
+// ## Races and crashes
+
+test "when two people join meetings that take a poll's two times at once, there's one mail" {
+  play(() => {
+    (ann, cy, guests, starts) =
+      (member("Ann"), member("Cy"), [member("Bo"), member("Di")], [monday, tuesday])
+    _ = cy.agreed_poll("Panel", starts, guests)
+    joinings = [0, 1].map(i => {
+      talk = ann.book("Talk", starts[i], optional: [member("Ed{i}")])
+      ann.invite(talk, guests[i])
+      Server.attending.join(Seen.of(guests[i].plan_to_join(talk)))
+    })
+
+    since = once_mail_has_gone()
+    simulate(only: [], () => {
+      replies = tasks.map_index(2, i => guests[i].client.post_call(joinings[i]))
+
+      // Whoever comes second now has a warning to see.
+      [late] = [0, 1].filter(i => replies[i].status() != 200) else panic("just one is refused")
+      guests[late].join(guests[late].client.send(Server.overview.current()).invitations[0].id)
+      expect alarms(since) == [by_another_meeting]
+    })
+  })
+}
+
+test "the mail goes just if the booking was saved, even if the server crashes or its disk fails" {
+  play(() => {
+    Clash { ann, talk, .. } = clash()
+    closing = Server.closing.close(Seen.of(ann.time(talk, monday).plan))
+    set_peer("smtp", :down, optional: true)
+    _ = simulate(() => ann.client.post_call(closing))
+    kill()
+    since = checkpoint()
+    set_peer("smtp", :ok, optional: true)
+    start([])
+    wait(10m)
+    expect alarms(since) == if ann.page(talk).booking is none { [] } else { [by_booking] }
   })
 }

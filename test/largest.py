@@ -4,7 +4,8 @@
 That's 50 open polls, each with 50 people and the same 30 times, so that all of them compete.
 They're tried again on a day that's full of the shortest meetings. A meeting of 50 is changed, and
 then canceled by a guest. Another is left, joined and moved. Then 50 searches for a new time compete
-with 50 open polls. Last, an office of 2,000 gets the longest search for a name that fits in a request.
+with 50 open polls. A booking, a joining and a move each take the last time of 200 polls.
+Last, an office of 2,000 gets the longest search for a name that fits in a request.
 """
 import http.client
 import json
@@ -188,6 +189,42 @@ def check_searches_for_a_time():
     call("moving/move", seen=page["times"][0]["plan"])
 
 
+def check_stranded_polls():
+    proposal = largest_proposal()
+    guest_logins = logins_of_guests()
+    elsewhere = (datetime.fromisoformat(proposal["starts"][0]) + timedelta(days=2)).isoformat()
+    both = {"starts": [proposal["starts"][0], elsewhere], "is_organizer_required": False}
+    id = call("polls/create", proposal=proposal | both)
+    admin_id = call("poll_page/get", id=id)["my_id"]
+    for start in both["starts"]:
+        call("answers/set", time={"poll_id": id, "start": start}, answer="yes")
+
+    rival_ids = []
+    for login in guest_logins[:4]:
+        call("account/sign_in", **login)
+        call("answers/set", time={"poll_id": id, "start": proposal["starts"][0]}, answer="yes")
+        everyone = [{"user_id": it["id"], "is_required": it["id"] == admin_id} for it in call("directory/search", typed="")]
+        changes = {"invitees": everyone, "is_organizer_required": False}
+        rival_ids += [call("polls/create", proposal=proposal | changes) for _ in range(50)]
+
+    # Only each poll's latest time is workable, so that all of the others are looked at.
+    call("account/sign_in", **LOGIN)
+    for rival_id in rival_ids:
+        call("answers/set", time={"poll_id": rival_id, "start": proposal["starts"][-1]}, answer="yes")
+        call("answers/decline_rest", id=rival_id, starts=proposal["starts"])
+
+    call("closing/close", seen=call("poll_page/get", id=id)["times"][0]["plan"])
+    mailed("has booked a time for .*, which took its last one", 200)
+    call("attending/drop_out", seen=call("poll_page/get", id=id)["stage"])
+    call("attending/join", seen=call("poll_page/get", id=id)["joining"])
+    mailed("has joined .*, which took its last one", 200)
+    for _ in range(2):
+        call("moving/start_search", id=id)
+        call("moving/move", seen=call("poll_page/get", id=id)["times"][0]["plan"])
+    mailed("has moved .*, which took its last one", 200)
+    call("canceling/cancel", seen=call("poll_page/get", id=id)["stage"])
+
+
 def check_search():
     for i in range(2000):
         call("people/invite", name=f"Member {i}", email=f"member{i}@example.com", role="member")
@@ -219,6 +256,7 @@ for check in [
     check_meeting,
     check_changed_plans,
     check_searches_for_a_time,
+    check_stranded_polls,
     check_search,
 ]:
     run_on_new_server(check)

@@ -47,6 +47,11 @@ pub fn plan_to_join(
 
 export mutation join(user: User, edit db: State, edit tx: Tx, seen: Seen<Plan>) {
   claim if succeeds { db.has_settled(seen.value.poll_id, user.id, :yes) }
+  claim if succeeds {
+    any State.tell_stranded(after, earlier, _, _) returned _ {
+      identical(after, db) and identical(earlier, old db)
+    }
+  }
 
   id = seen.value.poll_id
   var changed = db.poll_for(user.id, id), booked = db.meeting_to_change(user.id, id, tx.now)
@@ -56,8 +61,8 @@ export mutation join(user: User, edit db: State, edit tx: Tx, seen: Seen<Plan>) 
 
   booked.add(user.id)
   changed.answer_for(booked, user.id, :yes)
-  notices.tell(edit db, edit tx, id, changed.organizer_id, :joined)
   before = copy db
+  notices.tell(edit db, edit tx, id, changed.organizer_id, :joined)
   db.put_poll(id, changed)
   db.put_meeting(id, booked)
   proof state.joining_keeps_valid(before, db, id, user.id)

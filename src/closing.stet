@@ -39,6 +39,12 @@ export mutation close(user: User, edit db: State, edit tx: Tx, seen: Seen<Plan>)
     db.has_booked_all_who_could_come(old db, seen.value.poll_id, seen.value.start)
   }
 
+  claim if succeeds {
+    any State.tell_stranded(after, earlier, _, _) returned _ {
+      identical(after, db) and identical(earlier, old db)
+    }
+  }
+
   Plan { poll_id: id, start, .. } = seen.value
   closing = db.organized_poll(user.id, id)
   plan = plan_to_book(db, tx.members, user.id, id, closing, booked: none, start, tx.now)

@@ -36,6 +36,12 @@ export mutation move(user: User, edit db: State, edit tx: Tx, seen: Seen<Plan>) 
     db.has_booked_all_who_could_come(old db, seen.value.poll_id, seen.value.start)
   }
 
+  claim if succeeds {
+    any State.tell_stranded(after, earlier, _, _) returned _ {
+      identical(after, db) and identical(earlier, old db)
+    }
+  }
+
   Plan { poll_id: id, start, .. } = seen.value
   saved = db.organized_poll(user.id, id)
   was = db.meeting_to_change(user.id, id, tx.now)

@@ -202,7 +202,7 @@ fn words_for(db: State, notice: Notice, now: Moment) -> (Text, Text)? {
   (subject, place) = (on_one_line(about.subject), on_one_line(about.place))
   actor = account.name_of(db, actor_id)
   if notice.cause is some(cause) {
-    why = explain(db, notice.person_id, actor, cause) catch _ { hidden_cause }
+    why = explain(db, notice.person_id, actor, cause)
     return ("{notice.news.label}: {subject}", "“{subject}” has no workable time left. {why}")
   }
 
@@ -221,15 +221,18 @@ fn words_for(db: State, notice: Notice, now: Moment) -> (Text, Text)? {
 }
 
 // This names nobody, since whoever booked, joined or moved the meeting is on its guest list.
-const hidden_cause =
-  "Another meeting took its last one. The poll shows whose answers are suspended, so you can ask them."
+const hidden_cause = "Another meeting took its last one. "
+  + "The poll shows whose answers are suspended, so you can ask them."
 
-// Fails if the reader isn't part of the meeting's poll.
 fn explain(db: State, reader_id: Str, actor: Str, cause: Cause) -> Text {
-  subject = on_one_line(db.topic_for(reader_id, cause.poll_id).subject)
+  claim succeeds and (db.is_part_of(reader_id, cause.poll_id) or result == hidden_cause)
+
+  about = db.topic_for(reader_id, cause.poll_id) catch _ { return hidden_cause }
+  subject = on_one_line(about.subject)
   organizer_id = db.poll_for(reader_id, cause.poll_id).organizer_id
   organizer = if organizer_id == reader_id { "you" } else { account.name_of(db, organizer_id) }
-  "{actor} {cause.news.action} “{subject}”, which took its last one. That meeting is organized by {organizer}."
+  "{actor} {cause.news.action} “{subject}”, which took its last one. "
+    + "That meeting is organized by {organizer}."
 }
 
 fn on_one_line(text: Str) -> Text { text.words().list().join(" ") }

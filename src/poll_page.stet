@@ -87,6 +87,19 @@ pub fn page_for(user: User, db: State, accounts: Members, now: Moment, id: Text)
   }
 
   claim if succeeds
+      and result.booking is some(shown)
+      and db.saved_meeting(id) is some(booked)
+      and db.saved_poll(id) is some(asking) {
+    every person_id: Text {
+      shown.awaited.has(person_id)
+        == (asking.guests.has(person_id)
+          and asking.starts.has(booked.start)
+          and now < booked.start
+          and asking.answer_of(person_id, booked.start) is none)
+    }
+  }
+
+  claim if succeeds
       and result.joining is some(plan)
       and db.saved_meeting(id) is some(booked)
       and db.saved_poll(id) is some(asking) {

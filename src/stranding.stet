@@ -5,6 +5,19 @@ part of state
 
 // `before` is the store as it was before the meeting of `cause` was booked, joined or moved.
 pub fn State.tell_stranded(self, before: State, edit tx: Tx, cause: Cause) {
+  proved require @differs_only_in(cause.poll_id, before)
+
+  // The booking goes through, whatever this finds.
+  claim succeeds
+
+  claim before notices.tell_stranded(_, id, organizer_id, _) {
+    @has_lost_last_time(id, before, old tx.now) and @polls.row(id)?.organizer_id == organizer_id
+  }
+
+  claim every id: Text {
+    if @has_lost_last_time(id, before, old tx.now) { notices.tell_stranded(poll_id: id) called }
+  }
+
   for (id, organizer_id) in @stranded_by(cause.poll_id, before, tx.now) {
     notices.tell_stranded(edit tx, id, organizer_id, cause)
   }
@@ -12,6 +25,13 @@ pub fn State.tell_stranded(self, before: State, edit tx: Tx, cause: Cause) {
 
 // Gives the id and the organizer of each poll that has lost its last workable time to this meeting.
 fn State.stranded_by(self, meeting_id: Str, before: State, now: Moment) -> List<(Text, Text)> {
+  proved require @differs_only_in(meeting_id, before)
+  claim every id: Text {
+    result.any(it => it.0 == id) == @has_lost_last_time(id, before, now)
+  }
+
+  claim every (id, organizer_id) in result { @polls.row(id)?.organizer_id == organizer_id }
+
   booked = @meetings.get(meeting_id) else return []
   @open_polls_of(booked.attendees).filter_map(id => {
     other = try @polls.get(id)
@@ -35,11 +55,39 @@ pub fn State.drop_mail_outdated_by_freeing(self, edit tx: Tx, people: [Text]) {
 }
 
 pub fn State.is_stranded(self, id: Str, now: Moment) -> Bool {
+  claim result
+    == (@polls.row(id) is some(asking)
+      and asking.status == :open
+      and not @shows_workable_time(id, asking, now))
+
   @polls.get(id) is some(asking)
     and asking.status == :open
     and not @has_workable_time(id, asking, now)
 }
 
 fn State.has_workable_time(self, id: Str, asking: Poll, now: Moment) -> Bool {
+  claim result == @shows_workable_time(id, asking, now)
+
   asking.starts.any(start => @turnout(id, asking, start).verdict(now).is_workable)
+}
+
+// ## For proofs
+
+// ranking.stet proves that a poll's page goes by the same test.
+spec fn State.shows_workable_time(self, id: Str, asking: Poll, now: Moment) -> Bool {
+  any start in asking.starts { now < start and @could_close(id, asking, start, blank: :yes) }
+}
+
+spec fn State.has_lost_last_time(self, id: Str, before: State, now: Moment) -> Bool {
+  @polls.row(id) is some(asking)
+    and asking.status == :open
+    and before.shows_workable_time(id, asking, now)
+    and not @shows_workable_time(id, asking, now)
+}
+
+// Whether no meeting has changed but that of the poll `id`.
+spec fn State.differs_only_in(self, id: Text, before: State) -> Bool {
+  every other_id: Text {
+    other_id == id or identical(@meetings.row(other_id), before.meetings.row(other_id))
+  }
 }

@@ -1,6 +1,6 @@
 # Accord
 
-Meeting polls that know about each other. An organizer proposes times and marks people as required or optional, and they answer yes, if necessary or no. Accord ranks the times, and warns when one would take away another poll's last workable option. Closing a poll books its meeting and suspends those people's clashing answers elsewhere, until that meeting is canceled. Until it begins, guests can join or drop out, and its organizer can change the guests, or search for a new time and move it there. Each person also gets a calendar of what they've promised, in their own time zone, and mail when a poll needs them or their meeting changes.
+Meeting polls that know about each other. An organizer proposes times and marks people as required or optional, and they answer yes, if necessary or no. Accord ranks the times, and warns when one would take away another poll's last workable option. Closing a poll books its meeting and suspends those people's clashing answers elsewhere, until that meeting is canceled. Until it begins, guests can join or drop out, and its organizer can change the guests, or search for a new time and move it there. Each person also gets a calendar of what they've promised, in their own time zone, and mail when a poll needs them, their meeting changes, or someone else's booking takes their poll's last workable time.
 
     stet run --watch    # serves it at http://127.0.0.1:8081, and prints its mail, such as your code to join
     stet test           # needs Node 22.15 or later, and Chromium
@@ -36,10 +36,15 @@ The proofs take the word of Stet's store for what it saves and finds, and of its
 - Whoever may cancel is only ever refused by the check that their screen is up to date. That check is only tested.
 - After a meeting is canceled, an answer is still suspended exactly if another meeting was suspending it, and nothing that anyone said has changed.
 
+**Of the mail about a poll's last time** (src/stranding.stet and src/notices.stet):
+- Closing, joining and moving hand on for mailing exactly the open polls that had a workable time and now have none, as their own pages show them, each with its organizer. That step never refuses the booking, and can't edit a poll or a meeting. Queuing the mail once, skipping an organizer who did it themselves, dropping it and sending it are only tested.
+- The function that says what took the time gives the same fixed words to everyone who isn't part of that meeting's poll.
+
 **Of the reply that a poll's page is drawn from** (src/poll_page.stet, src/ranking.stet and src/losses.stet):
 - It lists every guest, and says exactly which of them are disabled.
 - It has all the times of an open poll, and in a search all but the booked one. Each has its saved hours, answers and required people. An answer is suspended exactly when it's a yes or an "if necessary", and another poll's meeting books its owner at an overlapping time. Whether the time is agreed, waiting, ruled out or past follows from those.
 - A workable time has a warning exactly when booking it would take another open poll's last workable or last agreed time, even if that poll requires nobody. For a move, that counts the time that it frees. That's as far as the reader may know: a meeting that's hidden from them only counts where it suspends an answer.
+- Until a meeting begins, it says exactly which guests haven't answered for its time.
 - It offers joining to just those who aren't in a meeting that's still to come, with exactly the warnings for booking them alone.
 - The function that ranks times gives just the workable ones, and puts an agreed one first if there is any.
 
@@ -64,14 +69,14 @@ So a suspended answer and an unnamed warning do depend on hidden polls, as the b
 - That the first screen, the calendar and the archive leave nothing out, such as a search or a meeting that someone has yet to answer for.
 - That a poll keeps its organizer, its subject and at least one time.
 - Which names count as the same, and finding people by name.
-- Who is mailed, what a mail says, that it tells nobody of a poll they aren't part of, and the daily limit.
+- Apart from the above, who is mailed, what a mail says, that it tells nobody of a poll they aren't part of, what outlasts an outage, and the daily limit.
 - Races, crashes, lost replies, and screens that are out of date.
 - That the largest polls, meetings and searches are answered in time (test/largest.py).
 - Whom a refusal to close names, and that the page offers Cancel to just those who may.
 - What the page shows.
 
 ## Reading the code
-Start with src/poll.stet and share/turnout.stet, and then src/state.stet and its parts: rules, bookings and access. src/losses.stet, src/secrecy.stet and src/proofs/ are only for proofs. The other files in src/ mostly export what the screens in site/src/ call. After changing a saved type, run `stet accept`.
+Start with src/poll.stet and share/turnout.stet, and then src/state.stet and its parts: rules, bookings, access and stranding. src/losses.stet, src/secrecy.stet and src/proofs/ are only for proofs. The other files in src/ mostly export what the screens in site/src/ call. After changing a saved type, run `stet accept`.
 
 The page uses Stet's look, data table, combobox, dialog, toasts, tooltips, avatars and icons. It leaves out these parts:
 - MultiSelect, since Backspace there removes the last chip, and each guest needs a row with room for Required and Optional.

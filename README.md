@@ -17,41 +17,47 @@ Nobody is shown the subject, place or guest list of a poll they aren't part of. 
 ## What's proved
 The proofs take the word of Stet's store for what it saves and finds, and of its sign-in for who is calling and who is disabled. They say nothing of a call that panics.
 
+They also go by what's saved. Someone has *accepted* a time if their saved answer is yes or "if necessary". It's only tested that the answer which is saved is the one that they gave, and that a poll is saved with the times and required people that its organizer chose.
+
 **Of every mutation,** including any that's added later (src/rules.stet):
-- A poll only closes on one of its own times that's still to come, and that every required person has accepted, and a meeting only moves to one. All of them are booked, and nobody is booked for a time that they didn't accept.
+- A poll only closes, and a meeting only moves, if the time is one of the poll's own, is still to come, and has been accepted by everyone who is required. Those people are all booked, and nobody is booked for a time that they didn't accept.
 - Nobody gets booked for a time while their account is disabled, whether by closing, joining or moving.
-- While a meeting stands, everyone in it is still a guest who accepts its time, everyone who is required is in it, and it isn't empty. Nobody is booked for two meetings that overlap. Both are proved to stay true, from an empty store or from rows of which they're true.
-- A meeting only loses its time by being canceled, or by a move in a search, which that ends. Starting a search or keeping the time changes nobody's booking.
+- While a meeting stands, everyone in it is still a guest who accepts its time, everyone who is required is in it, and it isn't empty. Nobody is booked for two meetings that overlap. Both are true of an empty store, and no change makes them false.
+- A meeting only loses its time by being canceled or moved. It only moves during a search for a new time, and moving ends the search. Starting a search, or ending it without a move, changes nobody's booking.
 - While a meeting keeps its time, people only join it by their own call, and only leave it by their own call or by being removed from the poll.
 - Once a meeting has begun, its time and its people don't change unless it's canceled.
-- A poll's length never changes. Its times, guests and answers only change if it's left open, or its meeting is still to come. In that case its other times, and a guest's answers for them, only change in a search.
+- A poll's length never changes. Its times, guests and answers only change while it's open, or its meeting is still to come. Once it's booked, its other times and a guest's answers for them only change during a search.
 - Only its organizer changes a poll's details, guests or times, closes, reopens or deletes it, or searches or moves its meeting.
 - Nobody else cancels it either, unless its organizer is disabled. Even then, only a guest cancels an open poll, and only someone who is booked cancels a meeting, before it's over.
 - Nobody answers for anyone else. Someone else's answer is only removed along with its time, its guest or its poll.
 
 **Of closing, moving, joining and canceling** (src/closing.stet, src/moving.stet, src/attending.stet, src/canceling.stet and src/bookings.stet):
-- Closing books exactly the guests, required or optional, who accepted that time and are still free. Its check of the time passes exactly when an open poll offers it, it's still to come, and those guests include somebody, everyone required, and nobody who is disabled.
-- A move books the same people and passes the same check, for a search's times other than the booked one. The meeting's own hours count as free.
+- Closing books exactly the guests, required or optional, who accepted that time and are still free.
+- Closing's check of a time passes exactly when an open poll offers it, it's still to come, and it would book at least one person, everyone who is required, and nobody who is disabled.
+- A move books whomever closing on the new time would, so it can leave out an optional guest who was in the meeting. It has the same check, for a search's times other than the booked one. The meeting's own hours count as free.
 - Joining leaves someone booked with a yes, and declining or dropping out leaves them out with a no. Joining's check of the person passes exactly when they aren't in the meeting, have none that overlaps it, and aren't disabled.
 - Whoever may cancel is only ever refused by the check that their screen is up to date. That check is only tested.
 - After a meeting is canceled, an answer is still suspended exactly if another meeting was suspending it, and nothing that anyone said has changed.
 
 **Of the mail about a poll's last time** (src/stranding.stet and src/notices.stet):
-- Closing, joining and moving hand on for mailing exactly the open polls that had a workable time and now have none, as their own pages show them, each with its organizer. That step never refuses the booking, and can't edit a poll or a meeting. Queuing the mail once, skipping an organizer who did it themselves, dropping it and sending it are only tested.
-- The function that says what took the time gives the same fixed words to everyone who isn't part of that meeting's poll.
+- Closing, joining and moving find exactly the open polls whose pages showed a workable time and now show none, and who organizes each. That step never refuses the booking, and can't edit a poll or a meeting.
+- The explanation of what took the time is the same fixed words for everyone who isn't part of that meeting's poll.
+
+The rest is only tested: that the mail has that explanation, is sent once, skips an organizer who did it themselves, and is dropped once it's out of date.
 
 **Of the reply that a poll's page is drawn from** (src/poll_page.stet, src/ranking.stet and src/losses.stet):
 - It lists every guest, and says exactly which of them are disabled.
 - It has all the times of an open poll, and in a search all but the booked one. Each has its saved hours, answers and required people. An answer is suspended exactly when it's a yes or an "if necessary", and another poll's meeting books its owner at an overlapping time. Whether the time is agreed, waiting, ruled out or past follows from those.
-- A workable time has a warning exactly when booking it would take another open poll's last workable or last agreed time, even if that poll requires nobody. For a move, that counts the time that it frees. That's as far as the reader may know: a meeting that's hidden from them only counts where it suspends an answer.
-- Until a meeting begins, it says exactly which guests haven't answered for its time.
-- It offers joining to just those who aren't in a meeting that's still to come, with exactly the warnings for booking them alone.
-- The function that ranks times gives just the workable ones, and puts an agreed one first if there is any.
+- A workable time has a warning exactly when booking those who have accepted it so far would take another open poll's last workable time, or the last that it could already close on. A move's warnings allow for the time that it frees.
+- Warnings go by what the reader may know. A meeting whose poll they're part of counts for everyone in it, and a hidden one only where it suspends an answer. So a warning can disagree with the other poll's own page, and with the mail to its organizer.
+- Until the poll's meeting begins, it offers joining to just the guests who aren't in that meeting, with exactly the warnings for booking them alone.
+- Until a meeting begins, its list of guests who haven't answered for that time is exact. That the reply has the meeting at all, with the right time and people, is only tested.
+- The function that ranks times gives just the workable ones. If the poll could close on any, it puts one of those first.
 
 **Of what's hidden** (src/access.stet and src/secrecy.stet):
-- The functions that give an export a poll, its guest list, its meeting or its subject only do so for one of its guests. A poll's page is refused to anyone else, in the same words as if it didn't exist.
+- The functions that look up a poll, its guest list, its meeting or its subject for someone only do so for one of its guests. A poll's page is refused to anyone else, in the same words as if it didn't exist.
 - The first screen, the calendar and the archive only list the caller's own polls, and a warning on a poll's page only links to one of those.
-- Whoever is in other people's polls and meetings, as long as the same answers are suspended in the reader's own, a poll's page has the same guests, marks, answers, verdicts, booking, offer to cancel, warnings about joining and linked warnings. For a search's page, the same answers must also stay suspended without its meeting.
+- Most of a poll's page tells nothing about hidden polls, except which answers they suspend in the reader's own. That's proved of its guests, who is disabled, the answers, where each time stands, the meeting, the offer to cancel, the warnings about joining, and the warnings that name a poll. During a search, it may also tell which answers they'd still suspend once the meeting has moved.
 - A warning about a hidden poll only comes if one of its guests has accepted that time in the reader's poll.
 
 So a suspended answer and an unnamed warning do depend on hidden polls, as the brief requires. "Two limits", above, says what they give away.
@@ -66,7 +72,7 @@ So a suspended answer and an unnamed warning do depend on hidden polls, as the b
 - That a valid request to close, cancel, join, drop out, change guests, search or move goes through from end to end, and that closing, joining and moving are refused if their warnings have changed. Long runs of changes are compared with a plain model (src/plans.tests).
 - That a search counts toward the 50 open polls, and that a move which is cut short by a crash saves all or nothing.
 - The rest of the ranking's order, and that a poll's page and the first screen get the ranked times.
-- That the first screen, the calendar and the archive leave nothing out, such as a search or a meeting that someone has yet to answer for.
+- That the first screen, the calendar and the archive give the right times and states, and leave nothing out, such as a search or a meeting that someone has yet to answer for.
 - That a poll keeps its organizer, its subject and at least one time.
 - Which names count as the same, and finding people by name.
 - Apart from the above, who is mailed, what a mail says, that it tells nobody of a poll they aren't part of, what outlasts an outage, and the daily limit.

@@ -1,9 +1,9 @@
 import calls { Edit }
 import test_tabs { css }
-import server/scenarios { anonymous, checkpoint }
+import server/scenarios { anonymous, checkpoint, wait }
 import ./account
 import ./account { mailed_code, signed_in }
-import ./helpers { Member, invite_by_name, march, member }
+import ./helpers { Member, invite_by_name, march, member, once_mail_has_gone }
 import ./main { play }
 import ./people
 import ./people { id_of }
@@ -98,5 +98,28 @@ test "someone changes their name, but not to one that's taken" with test_tabs {
 
     expect tab.has_text(css("main"), "already has that name")
     expect ann.client.send(Server.directory.search("")).map(it => it.name) == ["Zoe"]
+  })
+}
+
+// ## Typing a name, and Enter
+
+test "the name of someone who is already in the poll doesn't invite the next match" with test_tabs {
+  play(() => {
+    (ann, _, dan, _) = (member("Ann"), member("Joanna"), member("Dan"), member("Jordan"))
+    id = ann.start_poll("Layoffs", [march(2, 12)], required: [dan])
+    (tab, since) = (ann.client.open_tab("/polls/{id}/edit"), once_mail_has_gone())
+    for (typed, name) in [(" dan", "Dan"), ("Ann", "Ann")] {
+      invite_by_name(tab, typed)
+      expect ann.page(id).guests.map(it => it.name) == ["Ann", "Dan"]
+      expect tab.is_visible("{name} is already in the poll.")
+    }
+
+    wait(10s)
+    expect since.outgoing_calls("MAIL").is_empty()
+
+    tab.type("Invite someone", "Dan")
+    tab.click(css("[role=option]", text: "Jordan"))
+    invite_by_name(tab, "Joa")
+    expect ann.page(id).guests.map(it => it.name) == ["Ann", "Dan", "Jordan", "Joanna"]
   })
 }

@@ -1,5 +1,6 @@
 import calls { Edit }
-import test_tabs { css }
+import test_tabs { BrowserTab, css }
+import unicode
 import server/scenarios { anonymous, checkpoint, wait }
 import ./account
 import ./account { mailed_code, signed_in }
@@ -121,5 +122,72 @@ test "the name of someone who is already in the poll doesn't invite the next mat
     tab.click(css("[role=option]", text: "Jordan"))
     invite_by_name(tab, "Joa")
     expect ann.page(id).guests.map(it => it.name) == ["Ann", "Dan", "Jordan", "Joanna"]
+  })
+}
+
+type Screen = new_poll | editor | meetings_editor
+
+// Ann's poll has Dan Lee, and Éva, who has since been disabled. Each name is part of an outsider's.
+fn open_picker(screen: Screen) -> BrowserTab {
+  (ann, dan, eva, noon) = (member("Ann"), member("Dan"), member("Eva"), march(2, 12))
+  dan.rename("Dan Lee")
+  eva.rename("Éva")
+  for i, name in ["Joanna", "Jordan Lee", "Maéva", "Ed", "Ahmed"] { member("m{i}").rename(name) }
+
+  if screen == :new_poll {
+    tab = ann.client.open_tab("/new")
+    for name in ["Dan Lee", "Éva"] { invite_by_name(tab, name) }
+    eva.set_disabled(true)
+    return tab
+  }
+
+  id = ann.start_poll("Layoffs", [noon], optional: [dan, copy eva])
+  if screen == :meetings_editor { ann.close(id, noon) }
+  eva.set_disabled(true)
+  ann.client.open_tab("/polls/{id}/edit")
+}
+
+// The guests who have been added to the first three.
+fn added(tab: BrowserTab) -> List<Text> { tab.texts(css(".guests .name"))[3..] }
+
+fn spellings(name: Str) -> List<Text> {
+  spaced = " {name.replace(" ", " \u{a0}")} "
+  [name, unicode.upper(name), unicode.lower(spaced), unicode.nfd(name)]
+}
+
+// What happens between the typing and Enter, short of choosing someone.
+type Distraction = nothing | pointer_over_list | arrow_before_last_letter | list_closed
+
+fn Distraction.type_and_enter(self, tab: BrowserTab, typed: Str) {
+  if self == :arrow_before_last_letter {
+    tab.type("Invite someone", "a")
+    tab.press_in("Invite someone", "down")
+  }
+
+  tab.type("Invite someone", typed)
+  if self == :pointer_over_list { tab.hover(css("[role=option]:last-child")) }
+  if self == :list_closed { tab.press_in("Invite someone", "escape") }
+  tab.press_in("Invite someone", "enter")
+}
+
+test "Enter on the whole name of anyone in the poll invites nobody, and says why" with test_tabs {
+  set_time_limit(2m)
+  (screen, distraction) = (each(Screen.all), each(Distraction.all))
+  play(() => {
+    tab = open_picker(screen)
+    for name in ["Ann", "Dan Lee", "Éva"] {
+      for typed in spellings(name) {
+        distraction.type_and_enter(tab, typed)
+        expect added(tab).is_empty()
+        expect tab.is_visible("{name} is already in the poll.")
+        tab.type("Invite someone", "")
+        wait(10s)
+        expect not tab.screen().contains("already in")
+      }
+    }
+
+    tab.type("Invite someone", "Dan Lee")
+    for key in ["enter", "down", "enter"] { tab.press_in("Invite someone", key) }
+    expect added(tab) == ["Jordan Lee"]
   })
 }

@@ -34,6 +34,10 @@ pub fn Member.set_disabled(self, is_disabled: Bool) {
   signed_in("admin").send(Server.people.set_disabled(@id, is_disabled))
 }
 
+pub fn Member.rename(self, name: Str) {
+  _ = @client.send(Server.account.rename(Edit.of(@client.send(Server.account.my_name()), name)))
+}
+
 // A poll for an hour's meeting, which the organizer has to attend.
 pub fn proposal_for(
   subject: Str,

@@ -22,6 +22,7 @@ Who may see and do what:
   it's over, and any guest may cancel the poll if it's still open. Being staff or an admin adds nothing
   to that.
 - Nobody answers, joins or drops out for anyone else.
+- Typing a guest's whole name and Enter never invites someone else.
 
 Meetings:
 - A poll never closes on a time that a required person refused, hasn't answered or has since booked,
@@ -86,6 +87,9 @@ Mail:
 - Nobody can take a name that someone else has, even with other capitals or spacing, since guests are
   picked by name. A name can't have a character that doesn't show, which rules out some emoji.
 - Looking someone up gives up to 60 people. Whoever has just the name that was typed is first.
+- Enter on the whole name of someone who is already in the poll, in any capitals or spacing, says so and
+  leaves the field as it is. That includes the organizer and disabled guests. Another match can still
+  be chosen by a click or the arrow keys.
 - Disabling an account cancels nothing and erases nothing. Answers, verdicts, ranking, warnings and
   booked meetings stay as they are, so the first screen may still say "Ready to book".
 - A poll's page and its editor mark each guest whose account is disabled. A canceled poll's page names

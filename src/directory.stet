@@ -1,8 +1,8 @@
 // Finding people to invite. Everyone who is signed in can see names, but not email addresses.
 import text_search
 import server/backend { User }
+import ../share/reading { reading_of }
 import ./account
-import ./names { reading_of }
 import ./state { database }
 
 pub data Contact { key id: Text, name: Text }

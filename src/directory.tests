@@ -175,19 +175,30 @@ test "Enter on the whole name of anyone in the poll invites nobody, and says why
   (screen, distraction) = (each(Screen.all), each(Distraction.all))
   play(() => {
     tab = open_picker(screen)
-    for name in ["Ann", "Dan Lee", "Éva"] {
-      for typed in spellings(name) {
-        distraction.type_and_enter(tab, typed)
+    for way in 0..4 {
+      for name in ["Ann", "Dan Lee", "Éva"] {
+        distraction.type_and_enter(tab, spellings(name)[way])
         expect added(tab).is_empty()
-        expect tab.is_visible("{name} is already in the poll.")
-        tab.type("Invite someone", "")
-        wait(10s)
-        expect not tab.screen().contains("already in")
+        newest_toast = tab.texts(css("[data-kind]")).first()
+        expect newest_toast == "{name} is already in the poll. ×"
       }
     }
 
     tab.type("Invite someone", "Dan Lee")
     for key in ["enter", "down", "enter"] { tab.press_in("Invite someone", key) }
     expect added(tab) == ["Jordan Lee"]
+  })
+}
+
+test "nor does the name that someone has taken since a new poll was begun" with test_tabs {
+  play(() => {
+    (ann, bo, _, _) = (member("Ann"), member("Bo"), member("Jordan"), member("Joanna"))
+    tab = ann.client.open_tab("/new")
+    invite_by_name(tab, "Bo")
+    bo.rename("Dan")
+    ann.rename("Anna")
+    wait(3s)
+    for typed in ["Dan", "Anna"] { invite_by_name(tab, typed) }
+    expect tab.texts(css(".guests .name")) == ["Anna (you)", "Bo"]
   })
 }

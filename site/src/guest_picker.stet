@@ -2,7 +2,9 @@
 import avatar { Avatar }
 import icons { Icon }
 import widgets/combobox
-import ../../src/directory
+import widgets/toasts
+import ../../share/reading { reading_of }
+import ../../src/directory { Contact }
 import ../../src/poll_page { ShownGuest }
 import ./disabled_mark { DisabledMark }
 
@@ -17,6 +19,7 @@ pub view GuestPicker(
   var typed = ""
   live matches = Server.directory.search(@typed)
   live offered = (@matches else []).filter(contact => not guests.any(it => it.id == contact.id))
+  live named_guest = guest_named(@typed, guests, @matches else [])
 
   <hgroup>
     <h2>"Who"</h2>
@@ -27,16 +30,21 @@ pub view GuestPicker(
     }
   </hgroup>
 
-  // Enter mustn't send the whole poll when a name has no match.
-  <div on.keydown.enter.prevent={}>
+  // Enter gets here if the list has no active option, as when a guest is named. It mustn't send the
+  // whole poll.
+  <div on.keydown.enter.prevent={if @named_guest is some(guest) { toasts.show(already_in(guest)) }}>
     <combobox.Combobox
       aria-label="Invite someone"
       placeholder="Invite someone by name"
-      mode={:auto_highlight}
+      mode={if @named_guest is none { :auto_highlight } else { :suggest }}
       text={@typed}
       options={@offered}
       no_options={
-        if @matches is none { "" } else { "Nobody else has that name. They have to join first." }
+        if @matches is none or @named_guest is not none {
+          ""
+        } else {
+          "Nobody else has that name. They have to join first."
+        }
       }
       on.input={@typed = value}
       on.pick={
@@ -81,3 +89,14 @@ pub view GuestPicker(
     }
   </ul>
 }
+
+fn is_named(name: Str, typed: Str) -> Bool { reading_of(name) == reading_of(typed) }
+
+// The matches leave out the reader and whoever is disabled, but have any name that has changed
+// since its owner was picked.
+fn guest_named(typed: Str, guests: [ShownGuest], matches: [Contact]) -> ShownGuest? {
+  named_id = matches.first_where(it => is_named(it.name, typed))?.id
+  guests.first_where(it => it.id == named_id or is_named(it.name, typed))
+}
+
+fn already_in(guest: ShownGuest) -> Text { "{guest.name} is already in the poll." }

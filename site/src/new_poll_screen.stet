@@ -77,7 +77,9 @@ view NewPollScreen() at "/new" in Shell {
       </div>
       <div class="card stack">
         <GuestPicker
-          guests={@guests}
+          guests={
+            @guests.map(it => if it.id == my_row { ShownGuest { ..it, name: @my_name } } else { it })
+          }
           organizer_id={my_row}
           on.add={@guests.push(value)}
           on.change={@guests = @guests.map(it => if it.id == value.id { value } else { it })}

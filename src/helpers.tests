@@ -192,6 +192,16 @@ pub fn invite_by_name(tab: BrowserTab, typed: Str) {
   tab.press_in("Invite someone", "enter")
 }
 
+// The matches take a second to come, even if Enter asks for them again.
+pub fn enter_before_matches(tab: BrowserTab, typed: Str) {
+  search = "\"typed\":\"{typed}\""
+  tab.set_network(:late_reply(1s), only: search)
+  tab.type("Invite someone", typed)
+  tab.set_network(:late_reply(1s), only: search, optional: true)
+  tab.press_in("Invite someone", "enter")
+  tab.set_network(:ok)
+}
+
 // ## Mail
 
 // The first line of each.

@@ -1,9 +1,9 @@
-import test_tabs { css }
+import test_tabs { BrowserTab, css }
 import server/scenarios
 import server/scenarios { anonymous, wait }
 import ./account { signed_in }
 import ./canceling
-import ./helpers { Member, invite_by_name, march, member }
+import ./helpers { Member, enter_before_matches, invite_by_name, march, member }
 import ./main { play }
 import ./overview
 import ./poll_page
@@ -144,5 +144,56 @@ test "a poll isn't sent without a time that has been typed but not added" with t
     expect tab.is_visible("Add the time that you've typed, or clear it.")
     for label in ["Add time", "Send poll"] { tab.click(label) }
     expect tab.texts(css(".time .date-tile")) == ["Tue Mar 2", "Wed Mar 10"]
+  })
+}
+
+// ## A name that has been typed
+
+const invite_or_clear = "Invite the person whose name you've typed, or clear that field."
+
+// Ann has filled in a poll with Cy and one time.
+fn filled_in(ann: Member) -> BrowserTab {
+  (tab, _, _) = (ann.client.open_tab("/new"), member("Cy"), member("Zed"))
+  tab.type("Subject", "Budget")
+  invite_by_name(tab, "Cy")
+  tab.type("Or type a time", "2027-03-10T14:00")
+  tab.click("Add time")
+  tab
+}
+
+// The guests of each poll that has been saved.
+fn sent_to(organizer: Member) -> List<Text> {
+  organizer.client.send(Server.overview.current()).polls.map(listed => {
+    organizer.page(listed.id).guests.map(it => it.name).join(", ")
+  })
+}
+
+test "a poll isn't sent without a guest whose name has been typed" with test_tabs {
+  play(() => {
+    ann = member("Ann")
+    tab = filled_in(ann)
+    tab.type("Invite someone", "Zed")
+    tab.click("Send poll")
+    expect sent_to(ann).is_empty() and tab.is_visible(invite_or_clear)
+    expect tab.value("Subject") == "Budget" and tab.value("Invite someone") == "Zed"
+    expect tab.texts(css(".name, .chosen span")) == ["Ann (you)", "Cy", "Wed, Mar 10 at 2:00 PM"]
+
+    tab.type("Invite someone", each("", " \u{a0}"))
+    tab.click("Send poll")
+    expect sent_to(ann) == ["Ann, Cy"]
+  })
+}
+
+test "Enter before the matches come invites whoever has that whole name" with test_tabs {
+  play(() => {
+    ann = member("Ann")
+    (tab, typed) = (filled_in(ann), each("Zed", "Ze"))
+    enter_before_matches(tab, typed)
+    expect tab.texts(css(".name")) == ["Ann (you)", "Cy"]
+
+    wait(2s)
+    tab.click("Send poll")
+    expect sent_to(ann) == if typed == "Zed" { ["Ann, Cy, Zed"] } else { [] }
+    expect tab.is_visible(invite_or_clear) == (typed == "Ze")
   })
 }

@@ -4,7 +4,7 @@ import unicode
 import server/scenarios { anonymous, checkpoint, wait }
 import ./account
 import ./account { mailed_code, signed_in }
-import ./helpers { Member, invite_by_name, march, member, once_mail_has_gone }
+import ./helpers { Member, enter_before_matches, invite_by_name, march, member, once_mail_has_gone }
 import ./main { play }
 import ./people
 import ./people { id_of }
@@ -200,5 +200,54 @@ test "nor does the name that someone has taken since a new poll was begun" with 
     wait(3s)
     for typed in ["Dan", "Anna"] { invite_by_name(tab, typed) }
     expect tab.texts(css(".guests .name")) == ["Anna (you)", "Bo"]
+  })
+}
+
+// What she does after Enter, while the matches may still be on their way.
+type Meanwhile = nothing | enter_again | leave_field | retype
+
+test "Enter invites whoever is named, once and however late, and a part only if it's on offer"
+    with test_tabs {
+  set_time_limit(2m)
+  (screen, is_late, meanwhile) = (each(Screen.all), each(false, true), each(Meanwhile.all))
+  play(() => {
+    tab = open_picker(screen)
+    var due = List<Text>()
+
+    // Each has the first person whom it offers, and whether that's their whole name.
+    for (typed, first, is_whole) in [
+      (" ED", "Ed", true),
+      ("Jord", "Jordan Lee", false),
+      ("maéva", "Maéva", true),
+    ] {
+      if is_late { enter_before_matches(tab, typed) } else { invite_by_name(tab, typed) }
+      match meanwhile {
+        :nothing => {}
+        :enter_again => tab.press_in("Invite someone", "enter")
+        :leave_field => tab.press_in("Invite someone", "tab")
+        :retype => tab.type("Invite someone", "Joanna")
+      }
+
+      wait(2s)
+      is_invited = not is_late or (is_whole and meanwhile != :retype)
+      if is_invited { due.push(first) }
+      expect added(tab) == due
+      left = if meanwhile == :retype { "Joanna" } else if is_invited { "" } else { typed }
+      expect tab.value("Invite someone") == left
+    }
+  })
+}
+
+test "they're invited even if she has left the editor by then" with test_tabs {
+  play(() => {
+    (ann, cy, _) = (member("Ann"), member("Cy"), member("Zed"))
+    id = ann.start_poll("Budget", [march(2, 12)], required: [cy])
+    tab = ann.client.open_tab("/polls/{id}/edit")
+    enter_before_matches(tab, "Zed")
+    tab.click("Back to the poll")
+    expect tab.address() == "/polls/{id}" and ann.page(id).guests.size == 2
+
+    wait(2s)
+    expect ann.page(id).guests.map(it => it.name) == ["Ann", "Cy", "Zed"]
   })
 }

@@ -197,3 +197,15 @@ test "Enter before the matches come invites whoever has that whole name" with te
     expect tab.is_visible(invite_or_clear) == (typed == "Ze")
   })
 }
+
+test "whatever is left in that field, a poll is only sent if it's blank" with test_tabs {
+  play(() => {
+    ann = member("Ann")
+    tab = filled_in(ann)
+    for typed in ["Zed", "z", "Nobody", "Cy", "Ann", "?", "z".repeat(101)] {
+      tab.type("Invite someone", typed)
+      tab.press_in("Subject", "enter")
+      expect sent_to(ann).is_empty() and tab.is_visible(invite_or_clear)
+    }
+  })
+}

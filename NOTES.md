@@ -90,6 +90,9 @@ Mail:
 - Enter on the whole name of someone who is already in the poll, in any capitals or spacing, says so and
   leaves the field as it is. That includes the organizer and disabled guests. Another match can still
   be chosen by a click or the arrow keys.
+- Enter on anyone else's whole name invites them, even if the matches come later, unless the field has
+  been changed by then. Enter on part of a name only picks someone who is already on offer.
+- A new poll isn't sent while "Invite someone" holds anything but spaces.
 - Disabling an account cancels nothing and erases nothing. Answers, verdicts, ranking, warnings and
   booked meetings stay as they are, so the first screen may still say "Ready to book".
 - A poll's page and its editor mark each guest whose account is disabled. A canceled poll's page names

@@ -102,6 +102,7 @@ test "a poll is saved once, as it was filled in, in the organizer's time zone" w
     tab.press_in("Or type a time", "enter")
     invite_by_name(tab, "nobody")
     expect tab.address() == "/new"
+    tab.type("Invite someone", "")
     tab.set_network(each(:ok, :lost_reply(1)))
     tab.click("Send poll")
     wait(45s)

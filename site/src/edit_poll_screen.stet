@@ -71,11 +71,14 @@ view DetailsEditor(poll: PollPage) {
 }
 
 view GuestEditor(poll: PollPage) {
+  var typed = ""
+
   <div class="card stack">
     <GuestPicker
       guests={poll.guests}
       organizer_id={poll.organizer_id}
       is_booked={poll.booking is not none}
+      typed={edit @typed}
       on.add={Server.organizing.invite(poll.id, as_invitee(value))}
       on.change={Server.organizing.set_required(poll.id, as_invitee(value))}
       on.remove={

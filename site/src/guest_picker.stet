@@ -12,14 +12,31 @@ pub view GuestPicker(
   guests: [ShownGuest],
   organizer_id: Str,
   is_booked: Bool = false,  // whether the poll has a meeting
+  edit typed: Text,  // what's in the field, and hasn't been invited yet
   on.add: ShownGuest,
   on.change: ShownGuest,
   on.remove: ShownGuest,
 ) {
-  var typed = ""
   live matches = Server.directory.search(@typed)
   live offered = (@matches else []).filter(contact => not guests.any(it => it.id == contact.id))
   live named_guest = guest_named(@typed, guests, @matches else [])
+
+  fn invite(contact: Contact) {
+    @typed = ""
+    await on.add(ShownGuest { id: contact.id, name: contact.name, is_required: not is_booked })
+  }
+
+  // This is for an Enter that the list doesn't take, as when a guest is named or the matches have
+  // yet to come. It asks for those itself, so that it can finish even if the screen is left.
+  action enter_name(take name: Text) {
+    restart if running
+
+    if name.is_blank() { return }
+    if @named_guest is some(guest) { return say_already_in(guest) }
+    found = @matches else await Server.directory.search(name)
+    if guest_named(name, guests, found) is some(guest) { return say_already_in(guest) }
+    await invite(found.first_where(it => is_named(it.name, name)) else return)
+  }
 
   <hgroup>
     <h2>"Who"</h2>
@@ -30,9 +47,8 @@ pub view GuestPicker(
     }
   </hgroup>
 
-  // Enter gets here if the list has no active option, as when a guest is named. It mustn't send the
-  // whole poll.
-  <div on.keydown.enter.prevent={if @named_guest is some(guest) { toasts.show(already_in(guest)) }}>
+  // Enter mustn't send the whole poll.
+  <div on.keydown.enter.prevent={enter_name(@typed)}>
     <combobox.Combobox
       aria-label="Invite someone"
       placeholder="Invite someone by name"
@@ -46,10 +62,13 @@ pub view GuestPicker(
           "Nobody else has that name. They have to join first."
         }
       }
-      on.input={@typed = value}
+      on.input={
+        enter_name.stop()
+        @typed = value
+      }
       on.pick={
-        @typed = ""
-        on.add(ShownGuest { id: value.id, name: value.name, is_required: not is_booked })
+        enter_name.stop()
+        await invite(value)
       }
     >
       view row(contact) { {contact.name} }
@@ -99,4 +118,4 @@ fn guest_named(typed: Str, guests: [ShownGuest], matches: [Contact]) -> ShownGue
   guests.first_where(it => it.id == named_id or is_named(it.name, typed))
 }
 
-fn already_in(guest: ShownGuest) -> Text { "{guest.name} is already in the poll." }
+fn say_already_in(guest: ShownGuest) { toasts.show("{guest.name} is already in the poll.") }

@@ -27,6 +27,7 @@ view NewPollScreen() at "/new" in Shell {
   var minutes: Minutes = 60
   var guests: List<ShownGuest> = [ShownGuest { id: my_row, name: @my_name, is_required: true }]
   var starts: List<Moment> = []
+  var typed_name = ""
   var typed_time: Moment? = none
 
   // A reload brings back what was typed, but not what was picked.
@@ -45,6 +46,10 @@ view NewPollScreen() at "/new" in Shell {
   }
 
   fn send(details: Details) {
+    if not @typed_name.is_blank() {
+      fail calls.invalid("Invite the person whose name you've typed, or clear that field.")
+    }
+
     if @typed_time is not none {
       fail calls.invalid("Add the time that you've typed, or clear it.")
     }
@@ -81,6 +86,7 @@ view NewPollScreen() at "/new" in Shell {
             @guests.map(it => if it.id == my_row { ShownGuest { ..it, name: @my_name } } else { it })
           }
           organizer_id={my_row}
+          typed={edit @typed_name}
           on.add={@guests.push(value)}
           on.change={@guests = @guests.map(it => if it.id == value.id { value } else { it })}
           on.remove={@guests.retain(it => it.id != value.id)}

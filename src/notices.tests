@@ -433,3 +433,78 @@ test "they hear of it even if the relay is down for four days" with scenarios {
     expect mail_to("bo", since) == [not_expected]
   })
 }
+
+// ## Another meeting at the time that was lost
+
+// The subject and the first line of each of Bo's mails that gives only a time.
+fn bare_mail(since: Checkpoint) -> List<(Text, Text)> {
+  lines = mail_to("bo", since)
+  var found = List<(Text, Text)>()
+  for i, sent in since.outgoing_calls("MAIL bo@") {
+    if lines[i].contains("UTC") { found.push((sent.header("subject"), lines[i])) }
+  }
+
+  found
+}
+
+test "a late mail about a canceling doesn't seem to call off the meeting that took its place"
+    with scenarios {
+  play(() => {
+    (ann, bo, ten) = (member("ann"), member("bo"), march(15, 10))
+    id = ann.book("Talk", ten, required: [copy bo])
+    wait(10s)
+    sequel = each("same time", "later", "same poll")
+    since = in_an_outage(() => {
+      ann.cancel(id)
+      if sequel == "same poll" {
+        for step in [Step.reopen, :close] { step.attempt(ann, bo, id) }
+      } else {
+        Step.delete.attempt(ann, bo, id)
+        _ = ann.book("Talk", if sequel == "later" { ten + 30m } else { ten }, required: [copy bo])
+      }
+    })
+
+    expect mail_to("bo", since).has("ann has booked a time for “Talk”.")
+    expect bare_mail(since) == match sequel {
+      "same time" => [
+        (
+          "Canceled: your earlier booking for 2027-03-15 at 10:00 UTC",
+          "Your earlier booking for 2027-03-15 at 10:00 UTC has been canceled. "
+            + "You're still booked for “Talk” at that time.",
+        ),
+      ]
+      "later" => [
+        (
+          "Canceled: your meeting on 2027-03-15 at 10:00 UTC",
+          "Your meeting on 2027-03-15 at 10:00 UTC has been canceled.",
+        ),
+      ]
+      else => []
+    }
+  })
+}
+
+test "nor does one about being removed, unless that meeting has been canceled too" with scenarios {
+  play(() => {
+    (ann, bo, cy, ten) = (member("ann"), member("bo"), member("cy"), march(15, 10))
+    id = ann.book("Talk", ten, required: [copy bo])
+    wait(10s)
+    stands = each(true, false)
+    since = in_an_outage(() => {
+      ann.remove(id, bo)
+      panel = cy.book("Panel", ten, required: [copy bo])
+      if not stands { cy.cancel(panel) }
+    })
+
+    due = if stands {
+      "You're no longer expected at your earlier booking for 2027-03-15 at 10:00 UTC. "
+        + "You're still booked for “Panel” at that time."
+    } else {
+      "You're no longer expected at your meeting on 2027-03-15 at 10:00 UTC."
+    }
+
+    expect bare_mail(since).map(it => it.1) == [due]
+    expect mail_to("bo", since).has("cy has canceled “Panel”.") == not stands
+    expect since.places_reached("Talk").is_empty()
+  })
+}

@@ -508,3 +508,68 @@ test "nor does one about being removed, unless that meeting has been canceled to
     expect since.places_reached("Talk").is_empty()
   })
 }
+
+// Each way to lose a time and be told nothing else, with the mail's label and its sentence.
+table Loss              | label: Str           | before: Str                         | after: Str {
+  canceled_and_deleted  | "Canceled"           | "Your"                              | " has been canceled."
+  canceled_and_reopened | "Canceled"           | "Your"                              | " has been canceled."
+  removed               | "No longer expected" | "You're no longer expected at your" | "."
+  moved_and_canceled    | "Moved"              | "Your"                              | " has moved, so you're no longer expected then."
+  moved_and_removed     | "Moved"              | "Your"                              | " has moved, so you're no longer expected then."
+}
+
+fn Loss.bring_about(self, ann: Member, bo: Member, id: Text) {
+  if self is :moved_and_canceled | :moved_and_removed {
+    ann.search(id, [march(16, 10)])
+    bo.answer(id, march(16, 10), :yes)
+    ann.move(id, march(16, 10))
+  }
+
+  if self is :removed | :moved_and_removed { ann.remove(id, bo) } else { ann.cancel(id) }
+  if self == :canceled_and_deleted { Step.delete.attempt(ann, bo, id) }
+  if self == :canceled_and_reopened { Step.reopen.attempt(ann, bo, id) }
+}
+
+type Panel = booked | joined | moved_there | overlapping | moved_away | dropped_out | hidden
+
+fn Panel.arrange(self, cy: Member, bo: Member, ten: Moment) {
+  start = if self is :moved_there | :overlapping { ten - 30m } else { ten }
+  id = cy.book("Panel", start, optional: [
+    if self is :joined | :hidden { member("di") } else { copy bo },
+  ])
+  match self {
+    :joined => {
+      cy.invite(id, bo)
+      bo.join(id)
+    }
+    :moved_there | :moved_away => {
+      cy.search(id, [start + 30m])
+      bo.answer(id, start + 30m, :yes)
+      cy.move(id, start + 30m)
+    }
+    :dropped_out => bo.drop_out(id)
+    else => {}
+  }
+
+  cy.save_details(id, Details { subject: "Hiring\npanel" })
+}
+
+test "a mail that gives only a time names a meeting just if its reader's first screen has one then"
+    with scenarios {
+  (loss, panel) = (each(Loss.all), each(Panel.all))
+  play(() => {
+    (ann, bo, cy, ten) = (member("ann"), member("bo"), member("cy"), march(15, 10))
+    id = ann.book("Talk", ten, required: [copy bo])
+    wait(10s)
+    since = in_an_outage(() => {
+      loss.bring_about(ann, bo, id)
+      panel.arrange(cy, bo, ten)
+    })
+
+    is_booked = bo.client.send(Server.overview.current()).meetings.any(it => it.span.start == ten)
+    lost = "{if is_booked { "earlier booking for" } else { "meeting on" }} 2027-03-15 at 10:00 UTC"
+    more = if is_booked { " You're still booked for “Hiring panel” at that time." } else { "" }
+    expect bare_mail(since).filter(it => it.0.contains("03-15"))
+      == [("{loss.label}: your {lost}", "{loss.before} {lost}{loss.after}{more}")]
+  })
+}

@@ -1,11 +1,5 @@
 # Notes
 
-## Open question
-- **May the mail about a poll's last time name a meeting that its reader isn't part of?** The ticket asks
-  it to say which meeting took the time and who organizes that. But SPEC.md says that nobody sees the
-  subject or guest list of a poll they aren't part of, and an organizer is on the guest list. That rule
-  wins, so such a reader is only told that another meeting took the time.
-
 ## Rules that always hold
 Who may see and do what:
 - A visitor can only join, sign in or reset a password.
@@ -45,7 +39,8 @@ Meetings:
 Mail:
 - An organizer is mailed once each time that someone else's booking takes their open poll's last
   workable time, unless the mail is out of date or they're disabled.
-- That mail never stops or changes a booking.
+- That mail never stops or changes a booking, and never names a meeting that its reader isn't part of.
+- A mail that gives only a lost time says so if its reader has another meeting starting then.
 
 ## Other rules
 - A poll has up to 30 times and 50 people. Its meeting lasts from 5 minutes to 12 hours, and that
@@ -117,9 +112,12 @@ Mail:
   account is dropped, so an organizer who comes back finds a canceled poll only in their archive.
 - Being made required or optional isn't mailed.
 - A mail that's out of date before it can be sent is dropped, except that someone who was booked hears
-  that their meeting was canceled however late the mail goes, unless they're booked for that time again
-  or are disabled. If by then the poll has been reopened or deleted, or they've been removed, that mail
-  gives only the meeting's time, in UTC.
+  that their meeting was canceled however late the mail goes, unless that poll has booked them for that
+  time again or they're disabled. If by then the poll has been reopened or deleted, or they've been
+  removed, that mail gives only the meeting's time, in UTC.
+- If another poll books its reader for the same start as it's sent, a mail that gives only a time says
+  "earlier booking for" in place of "meeting on", and names the meeting that they're still booked for.
+  A meeting that only overlaps that time changes nothing.
 - Mail is given up after three days of outage, unless it tells of a lost booking or a poll's last time.
 
 ## When a booking takes a poll's last time
@@ -170,5 +168,5 @@ Mail:
 - Someone who is removed while booked is mailed that they're no longer expected, with only the
   meeting's time, in UTC.
 - Whoever was booked for a time that a move or a removal takes from them hears of it however late the
-  mail goes, unless they're booked for that time again or are disabled. If by then the meeting has been
-  canceled, or they've been removed, the mail about a move gives only the old time.
+  mail goes, unless that poll has booked them for that time again or they're disabled. If by then the
+  meeting has been canceled, or they've been removed, the mail about a move gives only the old time.

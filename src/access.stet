@@ -114,6 +114,18 @@ pub fn State.is_booked_during(self, user_id: Str, span: Span) -> Bool {
   @meetings_during(span).any(it => it.1.attendees.has(user_id))
 }
 
+// The subject of the user's own meeting that starts just then, if they have one.
+pub fn State.subject_booked_at(self, user_id: Str, start: Moment) -> Text? {
+  claim (result is not none) == any id: Text {
+    @meetings.row(id) is some(booked) and booked.start == start and booked.attendees.has(user_id)
+  }
+
+  (id, _) = try @meetings_during(Span { start, end: start + 1m })
+    .first_where(((_, booked)) => booked.start == start and booked.attendees.has(user_id))
+  about = @topic_for(user_id, id) catch _ { panic("whoever is booked is a guest") }
+  about.subject
+}
+
 // The open polls that share people and hours with any of `own`, which may include those themselves.
 // Only the ones that the user is part of are named.
 pub fn State.rivals_for(self, user_id: Str, own: [(Text, Poll)], now: Moment) -> List<Rival> {

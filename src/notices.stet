@@ -167,13 +167,24 @@ fn subject_and_text(db: State, notice: Notice, site_url: Href, now: Moment) -> (
   start = try notice.freed_start
   clock = time.time_of_day(start)
   when = "{time.date(start)} at {clock.hour.zero_pad(2)}:{clock.minute.zero_pad(2)} UTC"
-  text = match notice.news {
-    :removed => "You're no longer expected at your meeting on {when}."
-    :moved => "Your meeting on {when} has moved, so you're no longer expected then."
-    else => "Your meeting on {when} has been canceled."
+
+  // Nor may it seem to call off another meeting that they have then.
+  (lost, more) = if db.subject_booked_at(notice.person_id, start) is some(subject) {
+    (
+      "earlier booking for {when}",
+      " You're still booked for “{on_one_line(subject)}” at that time.",
+    )
+  } else {
+    ("meeting on {when}", "")
   }
 
-  ("{notice.news.label}: your meeting on {when}", "{text}\n\n{site_url}\n")
+  text = match notice.news {
+    :removed => "You're no longer expected at your {lost}."
+    :moved => "Your {lost} has moved, so you're no longer expected then."
+    else => "Your {lost} has been canceled."
+  }
+
+  ("{notice.news.label}: your {lost}", "{text}{more}\n\n{site_url}\n")
 }
 
 // Fails if the person is no longer part of the poll.

@@ -510,12 +510,12 @@ test "nor does one about being removed, unless that meeting has been canceled to
 }
 
 // Each way to lose a time and be told nothing else, with the mail's label and its sentence.
-table Loss              | label: Str           | before: Str                         | after: Str {
-  canceled_and_deleted  | "Canceled"           | "Your"                              | " has been canceled."
-  canceled_and_reopened | "Canceled"           | "Your"                              | " has been canceled."
-  removed               | "No longer expected" | "You're no longer expected at your" | "."
-  moved_and_canceled    | "Moved"              | "Your"                              | " has moved, so you're no longer expected then."
-  moved_and_removed     | "Moved"              | "Your"                              | " has moved, so you're no longer expected then."
+table Loss              | label: Str           | sentence: Str {
+  canceled_and_deleted  | "Canceled"           | "Your … has been canceled."
+  canceled_and_reopened | "Canceled"           | "Your … has been canceled."
+  removed               | "No longer expected" | "You're no longer expected at your …."
+  moved_and_canceled    | "Moved"              | "Your … has moved, so you're no longer expected then."
+  moved_and_removed     | "Moved"              | "Your … has moved, so you're no longer expected then."
 }
 
 fn Loss.bring_about(self, ann: Member, bo: Member, id: Text) {
@@ -532,11 +532,10 @@ fn Loss.bring_about(self, ann: Member, bo: Member, id: Text) {
 
 type Panel = booked | joined | moved_there | overlapping | moved_away | dropped_out | hidden
 
-fn Panel.arrange(self, cy: Member, bo: Member, ten: Moment) {
+fn Panel.arrange(self, ann: Member, bo: Member, cy: Member, ten: Moment) {
   start = if self is :moved_there | :overlapping { ten - 30m } else { ten }
-  id = cy.book("Panel", start, optional: [
-    if self is :joined | :hidden { member("di") } else { copy bo },
-  ])
+  guest = if self is :joined | :hidden { ann } else { bo }
+  id = cy.book("Panel", start, optional: [copy guest])
   match self {
     :joined => {
       cy.invite(id, bo)
@@ -563,13 +562,13 @@ test "a mail that gives only a time names a meeting just if its reader's first s
     wait(10s)
     since = in_an_outage(() => {
       loss.bring_about(ann, bo, id)
-      panel.arrange(cy, bo, ten)
+      panel.arrange(ann, bo, cy, ten)
     })
 
     is_booked = bo.client.send(Server.overview.current()).meetings.any(it => it.span.start == ten)
     lost = "{if is_booked { "earlier booking for" } else { "meeting on" }} 2027-03-15 at 10:00 UTC"
     more = if is_booked { " You're still booked for “Hiring panel” at that time." } else { "" }
     expect bare_mail(since).filter(it => it.0.contains("03-15"))
-      == [("{loss.label}: your {lost}", "{loss.before} {lost}{loss.after}{more}")]
+      == [("{loss.label}: your {lost}", loss.sentence.replace("…", lost) + more)]
   })
 }

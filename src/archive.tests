@@ -1,6 +1,7 @@
 import test_tabs { css }
-import server/scenarios { wait }
-import ./helpers { march }
+import server/scenarios { kill, start, wait }
+import ./canceling
+import ./helpers { Member, march, member }
 import ./main { play }
 import ./office { busy_week }
 
@@ -28,5 +29,55 @@ test "a poll moves to the archive when it's over, with what became of it" {
     expect week.bo.client.send(Server.archive.list())
       .any(it => it.id == week.hiring and it.outcome == :lapsed)
     expect week.cy.client.send(Server.overview.current()).polls.map(it => it.id) == [week.hiring]
+  })
+}
+
+// ## A canceled meeting
+
+// What each of them has in their archive, and is told on the poll's page.
+fn expect_canceled(people: [Member], id: Str, date: Str, time: Text?) {
+  for person in people {
+    tab = person.client.open_tab("/archive")
+    expect tab.texts(css("tbody td")) == ["1:1", "Ann", "Canceled", date]
+    tab.visit("/polls/{id}")
+    expect tab.is_visible("This has been canceled")
+    if time is some(shown) {
+      expect tab.has_text(css("main"), "It was booked for {shown}.")
+    } else {
+      expect not tab.has_text(css("main"), "Mar ")
+    }
+
+    tab.close()
+  }
+}
+
+test "it has the time that it was booked for, even after a restart" {
+  play(() => {
+    (ann, bo) = (member("Ann"), member("Bo"))
+    id = ann.agreed_poll("1:1", [8, 10, 15].map(day => march(day, 10)), [copy bo])
+    ann.close(id, march(8, 10))
+    ann.cancel(id)
+    if each(false, true) {
+      kill()
+      start([])
+    }
+
+    expect_canceled([ann, bo], id, "Mar 8, 2027", "Mon, Mar 8 at 10:00 AM")
+  })
+}
+
+test "it has the time that it had moved to, and none once it's canceled as an open poll" {
+  play(() => {
+    (ann, bo) = (member("Ann"), member("Bo"))
+    id = ann.agreed_poll("1:1", [8, 10, 15].map(day => march(day, 10)), [copy bo])
+    ann.close(id, march(8, 10))
+    ann.search(id)
+    ann.move(id, march(10, 10))
+    ann.cancel(id)
+    expect_canceled([copy ann, copy bo], id, "Mar 10, 2027", "Wed, Mar 10 at 10:00 AM")
+
+    ann.client.send(Server.canceling.reopen(id))
+    ann.cancel(id)
+    expect_canceled([ann, bo], id, "Mar 15, 2027", none)
   })
 }

@@ -3,6 +3,7 @@
 import calls { Seen }
 import random
 import server/scenarios
+import ./archive
 import ./attending
 import ./canceling
 import ./closing { Plan }
@@ -46,6 +47,7 @@ data Model {
   accepts: Map<(Int, Int), Bool> = Map(),  // by person and time
   is_canceled: Bool = false,
   booked: Int? = none,
+  booked_when_canceled: Int? = none,
   coming: List<Int> = [],
   is_searching: Bool = false,
 }
@@ -111,6 +113,7 @@ fn Model.apply(edit self, other: Model, step: Step) -> Bool {
     }
     :cancel => {
       if @is_canceled { return false }
+      @booked_when_canceled = @booked
       self = Model { ..self, is_canceled: true, booked: none, coming: [], is_searching: false }
       true
     }
@@ -199,6 +202,16 @@ fn Model.expect_on(self, page: PollPage, other: Model, people: [Member]) {
   expect @coming.all(it => @accepts.get((it, booked)) == true and not other.holds(it, booked))
 }
 
+// A meeting is dated by the time that it has or had, and an open poll by its last time.
+fn Model.expect_in_archive(self, reader: Member, id: Str) {
+  listed = reader.client.send(Server.archive.list()).first_where(it => it.id == id)
+  if @is_canceled {
+    expect listed?.date == start_of(@booked_when_canceled else @times.sorted()[@times.size - 1])
+  } else if listed is some(row) {
+    expect row.date == @booked.map(start_of)
+  }
+}
+
 // Most steps would be refused, so this favors those that aren't.
 fn draw(edit rng: random.Rng, models: [Model], times: Size = 4) -> Step {
   actions = Action.all.flat_map(it => List.filled(it.weight, it))
@@ -269,6 +282,7 @@ test "the server takes just the changes that the rules allow, and shows and mail
             expect step.send(people, ids[poll]) fails e and e.kind is :invalid | :not_found
           }
 
+          models[poll].expect_in_archive(people[poll], ids[poll])
           for i, model in models {
             model.expect_on(people[i].page(ids[i]), models[1 - i], people)
             is_news = step.is_booking_by_other_than(i) and was[i].workable_times(was[1 - i]) > 0

@@ -35,6 +35,7 @@ Meetings:
 - A yes or an "if necessary" is suspended exactly while another poll's meeting books its owner at an
   overlapping time.
 - Canceling a meeting restores exactly the answers that it alone had suspended.
+- A canceled meeting shows the time that it had.
 
 Mail:
 - An organizer is mailed once each time that someone else's booking takes their open poll's last
@@ -101,6 +102,9 @@ Mail:
   or all of its times have passed. In that last case its organizer still sees it, and can add more.
   A meeting that doesn't include them stays on their first screen during a search, and also until it
   begins if they've never answered for its time.
+- The archive dates a meeting by its time, which for a canceled one is the time that it had then. That
+  is on its page too, until it's reopened. A poll that has no meeting is dated by its last time, and so
+  is one that was canceled while open, or by a release that didn't save the meeting's time.
 - Guests are mailed when they're invited, when a poll is booked, canceled or reopened, and when a time
   is added after they'd answered all the rest. A mail links to the poll, and doesn't give its times.
 - The mail that a poll is booked tells a guest who isn't in the meeting that it was booked without them.

@@ -47,7 +47,12 @@ pub fn State.put_meeting(edit self, id: Str, take changed: Meeting) { @meetings.
 pub fn State.cancel(edit self, id: Str) {
   claim @has_canceled_just(old self, id)
 
-  _ = @polls.update(id, it => it.status = :canceled)
+  start = @meetings.get(id)?.start
+  _ = @polls.update(id, it => {
+    it.status = :canceled
+    it.canceled_start = start
+  })
+
   @meetings.remove(id)
 }
 

@@ -45,6 +45,7 @@ export mutation reopen(user: User, edit db: State, edit tx: Tx, id: Text) {
   var reopened = canceled_poll(db, user, id)
   polls.check_can_open_another(db, user, tx.now)
   reopened.status = :open
+  reopened.canceled_start = none
   notices.tell_guests(edit db, edit tx, id, reopened, :reopened)
   db.put_poll(id, reopened)
 }

@@ -186,6 +186,8 @@ fn Model.expect_on(self, page: PollPage, other: Model, people: [Member]) {
   expect page.guests.map(it => (it.id, it.is_required))
     == @guests.map(it => (people[it].id, @required.has(it)))
   expect page.stage.booked_start == @booked.map(start_of)
+  expect page.canceled_start
+    == if @is_canceled { @booked_when_canceled.map(start_of) } else { none }
   expect (page.booking?.attendees else []).sorted() == @coming.map(it => people[it].id).sorted()
   expect (page.booking?.is_searching == true) == @is_searching
 

@@ -17,6 +17,8 @@ pub data Poll {
   status: Status = :open,
   starts: List<Moment> = [],
   guests: Map<Text, Guest> = Map(),  // by user id, including the organizer
+  // While it's canceled, the start of the meeting that it had, unless an older release canceled it.
+  canceled_start: Moment? = none,
 }
 
 pub data PollIndexes { guest: store.Index<Text>, guest_while_open: store.Index<Text> }

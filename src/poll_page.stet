@@ -39,6 +39,7 @@ pub data PollPage {
   times: List<Candidate>,    // earliest first, while it's open or searching, and not the booked one
   best_first: List<Moment>,  // the starts of the workable times
   booking: Booking?,
+  canceled_start: Moment?,  // that of the meeting which was canceled
   joining: Plan?,  // for a reader who isn't in a meeting that's still to come
 }
 
@@ -73,6 +74,7 @@ pub fn page_for(user: User, db: State, accounts: Members, now: Moment, id: Text)
       and every time in result.times { time.is_true_of(db.seen_by(user.id, now), id, asking) }
   }
 
+  claim if succeeds { result.canceled_start == db.saved_poll(id)?.canceled_start }
   claim if succeeds {
     every guest in result.guests {
       guest.is_disabled == (accounts.get(guest.id)?.disabled == true)
@@ -152,6 +154,7 @@ pub fn page_for(user: User, db: State, accounts: Members, now: Moment, id: Text)
       has_begun: it.has_begun(now),
       is_over: it.is_over(now),
     }),
+    canceled_start: saved.canceled_start,
     joining: if could_join and booked is some(meeting) {
       attending.plan_to_join(db, user.id, id, saved, meeting, others, now)
     } else {

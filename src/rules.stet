@@ -107,6 +107,18 @@ fn meetings_keep_their_times(before: State, after: State, user_id: Str) -> Bool 
   })
 }
 
+// A poll has that time from the moment that its meeting is canceled until it's reopened.
+fn canceled_meetings_keep_their_times(before: State, after: State) -> Bool {
+  after.polls.all_changes(before.polls, (id, old_poll, new_poll) => {
+    changed = new_poll else return true
+    changed.canceled_start == match (old_poll?.status == :canceled, changed.status == :canceled) {
+      (false, true) => before.meetings.get(id)?.start
+      (true, false) => none
+      else => old_poll?.canceled_start
+    }
+  })
+}
+
 // `meetings_stay_agreed` covers a meeting that keeps its time.
 fn meetings_are_agreed(before: State, after: State, now: Moment) -> Bool {
   after.meetings.all_changes(before.meetings, (id, old_meeting, new_meeting) => {

@@ -51,6 +51,7 @@ pub fn hidden_guests_change_no_page(
       and (every i, guest in first.guests { guest.is_disabled == second.guests[i].is_disabled })
       and first.may_cancel == second.may_cancel
       and first.booking == second.booking
+      and first.canceled_start == second.canceled_start
       and offer_joining_alike(a, id, first.joining, second.joining)
       and first.times.size == second.times.size
       and every i, time in first.times { agree(time, second.times[i]) },

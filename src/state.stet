@@ -117,6 +117,12 @@ pub State is saved_state.Stored {
     )
     proved require kept_times
 
+    kept_canceled = tx.keeps_rule(
+      "a canceled meeting keeps the time that it had, until its poll is reopened",
+      canceled_meetings_keep_their_times(before, after),
+    )
+    proved require kept_canceled
+
     kept_closing = tx.keeps_rule(
       "a meeting is one that its people accepted, with everyone who is required",
       meetings_are_agreed(before, after, tx.now),

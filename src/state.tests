@@ -212,6 +212,29 @@ test "the organizer can't put someone in a meeting, and only they cancel it" {
   ) is not none
 }
 
+test "a canceled meeting keeps the time that it had, until its poll is reopened" {
+  var closed = with_anns_poll()
+  book_noon(edit closed)
+  var canceled = copy closed
+  canceled.cancel("1")
+  for start in [none, some(noon), some(noon + 1h)] {
+    on_canceling = broken_rule(closed, "ann", db => {
+      db.cancel("1")
+      _ = db.polls.update("1", it => it.canceled_start = start)
+    })
+
+    expect (on_canceling is none) == (start == noon)
+    expect may_edit_poll("ann", it => it.canceled_start = start) == (start is none)
+    for status in [Status.canceled, :open] {
+      afterward = broken_rule(canceled, "ann", db => {
+        _ = db.polls.update("1", it => it = Poll { ..it, status, canceled_start: start })
+      })
+
+      expect (afterward is none) == (start == if status == :open { none } else { some(noon) })
+    }
+  }
+}
+
 test "just the closed polls have meetings" {
   expect not may_edit_poll("ann", it => it.status = :closed)
   booked = Meeting { start: noon, minutes: 60, attendees: ["ann", "bo"] }

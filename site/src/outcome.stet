@@ -55,11 +55,13 @@ fn download(poll: PollPage, booking: Booking) {
   Files.download(File([calendar_file.write(meeting, Clock.now())], "meeting.ics"))
 }
 
-pub view Canceled() {
+// `start` is its meeting's, if it had one.
+pub view Canceled(start: Moment?) {
   <section class="card">
     <div class="empty">
       <Icon name={icons.calendar_x}/>
       <h2>"This has been canceled"</h2>
+      if start is some(had) { <p>"It was booked for {when.start(had)}. {when.zone_note()}"</p> }
       <p>
         "It books nobody, and suspends no answers. If it's reopened, everyone's answers will still be there."
       </p>

@@ -39,7 +39,7 @@ view PollScreen(id: Text) at "/polls/{id}" in Shell {
     </div>
     <AnswerTable poll={@poll}/>
   }
-  if @poll.stage.status == :canceled { <Canceled/> }
+  if @poll.stage.status == :canceled { <Canceled start={@poll.canceled_start}/> }
 }
 
 view Heading(poll: PollPage) {

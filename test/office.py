@@ -1,0 +1,179 @@
+#!/usr/bin/env python3
+"""Keeps 100 first screens open in a busy office of 400, and times every call.
+
+Each hour of ten working days has 40 meetings of four, and everyone has an open poll of ten people.
+The argument is how many seconds the screens stay open. slow/office.sh asks for a minute.
+"""
+import http.client
+import json
+import os
+import random
+import re
+import subprocess
+import sys
+import time
+import uuid
+from concurrent.futures import ThreadPoolExecutor
+from datetime import datetime, timedelta, timezone
+
+MEMBERS = 400
+OPEN_SCREENS = 100
+REFRESH_SECONDS = 2
+MOST_SECONDS = 1
+PASSWORD = "a-password"
+
+
+class Member:
+    def __init__(self, email):
+        self.cookie = ""
+        self.call("account/sign_in", email=email, password=PASSWORD)
+
+    def call(self, export, **arguments):
+        body, cookie = post(export, arguments, self.cookie)
+        self.cookie = cookie.split(";")[0]
+        return body
+
+    def seconds_for(self, export, **arguments):
+        began = time.monotonic()
+        self.call(export, **arguments)
+        return time.monotonic() - began
+
+    def start_poll(self, starts, required, optional=()):
+        invitees = [{"user_id": it.id, "is_required": it in required} for it in [*required, *optional]]
+        proposal = {
+            "details": {"subject": "Planning", "place": "", "note": ""},
+            "minutes": 60,
+            "starts": starts,
+            "is_organizer_required": True,
+            "invitees": invitees,
+        }
+        return self.call("polls/create", proposal=proposal)
+
+    def answer(self, poll_id, start, answer="yes"):
+        self.call("answers/set", time={"poll_id": poll_id, "start": start}, answer=answer)
+
+
+def post(export, arguments, cookie=""):
+    headers = {"content-type": "application/json", "cookie": cookie, "idempotency-key": uuid.uuid4().hex}
+    connection = http.client.HTTPConnection("127.0.0.1", int(os.environ["PORT"]), timeout=60)
+    connection.request("POST", f"/_calls/{export}", json.dumps(arguments), headers)
+    reply = connection.getresponse()
+    body = reply.read()
+    connection.close()
+    assert reply.status == 200, (export, reply.status, body)
+    return json.loads(body), reply.getheader("set-cookie", cookie)
+
+
+def in_parallel(work, items, threads=8):
+    with ThreadPoolExecutor(threads) as pool:
+        return list(pool.map(work, items))
+
+
+def admin_once_started():
+    for _ in range(300):
+        try:
+            return Member("admin@example.com")
+        except ConnectionRefusedError:
+            time.sleep(0.1)
+    raise SystemExit("The server didn't start.")
+
+
+def mailed_codes():
+    for _ in range(600):
+        with open("server.log", encoding="utf-8", errors="replace") as log:
+            codes = re.findall(r"/reset#(\w+)", log.read())
+        if len(codes) == MEMBERS:
+            return codes
+        time.sleep(0.1)
+    raise SystemExit("The invitations weren't mailed.")
+
+
+def hire():
+    admin = admin_once_started()
+    for i in range(MEMBERS):
+        admin.call("people/invite", name=f"Member {i}", email=f"member{i}@example.com", role="member")
+
+    def sign_in(i):
+        member = Member(f"member{i}@example.com")
+        member.id = admin.call("directory/search", typed=f"Member {i}")[0]["id"]
+        return member
+
+    in_parallel(lambda code: post("reset/set_password", {"code": code, "password": PASSWORD}), mailed_codes(), 4)
+    return in_parallel(sign_in, range(MEMBERS), 4)
+
+
+def working_hours():
+    today = datetime.now(timezone.utc).replace(hour=0, minute=0, second=0, microsecond=0)
+    monday = today + timedelta(days=7 - today.weekday())
+    days = [monday + timedelta(days=day) for day in range(12) if day % 7 < 5]
+    return [(day + timedelta(hours=hour)).isoformat() for day in days for hour in range(9, 17)]
+
+
+def book_meetings(members, start):
+    people = random.Random(f"hour {working_hours().index(start)}").sample(members, 160)
+    for at in range(0, len(people), 4):
+        organizer, *guests = people[at : at + 4]
+        poll_id = organizer.start_poll([start], guests)
+        for guest in guests:
+            guest.answer(poll_id, start)
+        organizer.call("closing/close", seen=organizer.call("poll_page/get", id=poll_id)["times"][0]["plan"])
+
+
+def open_poll(members, organizer):
+    rng = random.Random(members.index(organizer))
+    organizer.starts = rng.sample(working_hours(), 8)
+    guests = rng.sample([it for it in members if it is not organizer], 9)
+    organizer.poll_id = organizer.start_poll(organizer.starts, guests[:3], guests[3:])
+    for guest in rng.sample(guests, 4):
+        for start in rng.sample(organizer.starts, 4):
+            guest.answer(organizer.poll_id, start)
+
+
+def fill_office():
+    members = hire()
+    in_parallel(lambda start: book_meetings(members, start), working_hours())
+    in_parallel(lambda member: open_poll(members, member), members)
+    return members
+
+
+def check_open_screens(members, seconds):
+    """The screens all refresh at the same moment, which is the worst that they can do."""
+    began = time.monotonic()
+
+    def at_each_refresh(work):
+        waits = []
+        for due in range(0, seconds, REFRESH_SECONDS):
+            time.sleep(max(0, began + due - time.monotonic()))
+            waits.append(work())
+        return waits
+
+    def answer_a_time():
+        member = random.choice(members)
+        member.answer(member.poll_id, random.choice(member.starts), random.choice(["yes", "no"]))
+        return member.seconds_for("poll_page/get", id=member.poll_id)
+
+    screens = [lambda it=it: it.seconds_for("overview/current") for it in members[:OPEN_SCREENS]]
+    waits = sorted(sum(in_parallel(at_each_refresh, [*screens, answer_a_time], OPEN_SCREENS + 1), []))
+    print(f"{len(waits)} calls: half within {waits[len(waits) // 2]:.3f} s, and all within {waits[-1]:.3f} s")
+    assert waits[-1] < MOST_SECONDS
+
+
+def main():
+    settings = {
+        "DATA": os.path.abspath("data"),
+        "SMTP": "log",
+        "ADMIN_EMAIL": "admin@example.com",
+        "ADMIN_PASSWORD": PASSWORD,
+    }
+    with open("server.log", "w") as log:
+        server = subprocess.Popen([os.environ["PROGRAM"]], env=os.environ | settings, stdout=log, stderr=log)
+        try:
+            members = fill_office()
+            check_open_screens(members, seconds=int(sys.argv[1]) if len(sys.argv) > 1 else 10)
+        finally:
+            server.terminate()
+            server.wait()
+
+
+if __name__ == "__main__":
+    main()

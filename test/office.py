@@ -9,6 +9,7 @@ import json
 import os
 import random
 import re
+import statistics
 import subprocess
 import sys
 import time
@@ -20,6 +21,7 @@ MEMBERS = 400
 OPEN_SCREENS = 100
 REFRESH_SECONDS = 2
 MOST_SECONDS = 1
+SERVER_CORES = 4
 PASSWORD = "a-password"
 
 
@@ -136,6 +138,24 @@ def fill_office():
     return members
 
 
+def check_each_query(members):
+    """Any screen may be left open, so the server has to keep up with 100 of each query that one follows."""
+    share = REFRESH_SECONDS * SERVER_CORES / OPEN_SCREENS
+    queries = {
+        "overview/current": lambda member: {},
+        "poll_page/get": lambda member: {"id": member.poll_id},
+        "agenda/mine": lambda member: {},
+        "archive/list": lambda member: {},
+        "directory/search": lambda member: {"typed": ""},
+    }
+    usual = {
+        export: round(statistics.median(it.seconds_for(export, **arguments(it)) for it in members[:25]), 4)
+        for export, arguments in queries.items()
+    }
+    print(usual)
+    assert [export for export, seconds in usual.items() if seconds > share] == [], usual
+
+
 def check_open_screens(members, seconds):
     """The screens all refresh at the same moment, which is the worst that they can do."""
     began = time.monotonic()
@@ -169,6 +189,7 @@ def main():
         server = subprocess.Popen([os.environ["PROGRAM"]], env=os.environ | settings, stdout=log, stderr=log)
         try:
             members = fill_office()
+            check_each_query(members)
             check_open_screens(members, seconds=int(sys.argv[1]) if len(sys.argv) > 1 else 10)
         finally:
             server.terminate()

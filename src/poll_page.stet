@@ -40,7 +40,7 @@ pub data PollPage {
   best_first: List<Moment>,  // the starts of the workable times
   booking: Booking?,
   canceled_start: Moment?,  // that of the meeting which was canceled
-  joining: Plan?,  // for a reader who isn't in a meeting that's still to come
+  joining: Plan?,           // for a reader who isn't in a meeting that's still to come
 }
 
 // A query that took `db` couldn't read the accounts. The claims here carry those of `page_for`

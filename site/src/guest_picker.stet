@@ -12,7 +12,7 @@ pub view GuestPicker(
   guests: [ShownGuest],
   organizer_id: Str,
   is_booked: Bool = false,  // whether the poll has a meeting
-  edit typed: Text,  // what's in the field, and hasn't been invited yet
+  edit typed: Text,         // what's in the field, and hasn't been invited yet
   on.add: ShownGuest,
   on.change: ShownGuest,
   on.remove: ShownGuest,

@@ -82,9 +82,11 @@ view NewPollScreen() at "/new" in Shell {
       </div>
       <div class="card stack">
         <GuestPicker
-          guests={
-            @guests.map(it => if it.id == my_row { ShownGuest { ..it, name: @my_name } } else { it })
-          }
+          guests={@guests.map(it => if it.id == my_row {
+            ShownGuest { ..it, name: @my_name }
+          } else {
+            it
+          })}
           organizer_id={my_row}
           typed={edit @typed_name}
           on.add={@guests.push(value)}

@@ -61,7 +61,9 @@ pub view Canceled(start: Moment?) {
     <div class="empty">
       <Icon name={icons.calendar_x}/>
       <h2>"This has been canceled"</h2>
-      if start is some(had) { <p>"It was booked for {when.start(had)}. {when.zone_note()}"</p> }
+      if start is some(had) {
+        <p>"It was booked for {when.start(had)}. {when.zone_note()}"</p>
+      }
       <p>
         "It books nobody, and suspends no answers. If it's reopened, everyone's answers will still be there."
       </p>

@@ -11,6 +11,11 @@ pub fn State.poll_for(self, user_id: Str, id: Str) -> Poll {
   fail no_such_poll()
 }
 
+// Each list asks this of every poll, so it doesn't copy the poll as `poll_for` would.
+fn State.check_is_part_of(self, user_id: Str, id: Str) {
+  if @polls.read(id, it => it.guests.has(user_id)) != true { fail no_such_poll() }
+}
+
 fn no_such_poll() -> calls.CallError {
   calls.not_found("There's no such poll, or you aren't part of it.")
 }
@@ -73,8 +78,7 @@ pub fn State.meeting_for(self, user_id: Str, id: Str) -> Meeting? {
   claim succeeds == @is_part_of(user_id, id)
   claim if succeeds { identical(result, @meetings.row(id)) }
 
-  // Each list asks this of every poll, so it doesn't copy the poll as `poll_for` would.
-  if @polls.read(id, it => it.guests.has(user_id)) != true { fail no_such_poll() }
+  @check_is_part_of(user_id, id)
   @meetings.get(id)
 }
 
@@ -94,7 +98,7 @@ pub fn State.topic_for(self, user_id: Str, id: Str) -> Topic {
   claim succeeds == @is_part_of(user_id, id)
   claim before private_rows.read_as(owner) { owner == id }
 
-  _ = @poll_for(user_id, id)
+  @check_is_part_of(user_id, id)
   stored = @topics.get(id) else panic("a poll is saved with its topic")
   stored.read(private_rows.read_as(id)) else panic("a topic's owner is its poll")
 }
@@ -120,8 +124,9 @@ pub fn State.subject_booked_at(self, user_id: Str, start: Moment) -> Text? {
     @meetings.row(id) is some(booked) and booked.start == start and booked.attendees.has(user_id)
   }
 
-  (id, _) = try @meetings_during(Span { start, end: start + 1m })
-    .first_where(((_, booked)) => booked.start == start and booked.attendees.has(user_id))
+  starting = @meetings.all_with_key(it => it.short_start, start).to_list()
+    + @meetings.all_with_key(it => it.long_start, start).to_list()
+  (id, _) = try starting.first_where(it => it.1.attendees.has(user_id))
   about = @topic_for(user_id, id) catch _ { panic("whoever is booked is a guest") }
   about.subject
 }
@@ -136,22 +141,47 @@ pub fn State.rivals_for(self, user_id: Str, own: [(Text, Poll)], now: Moment) ->
   }
 
   movable = own.filter_map(((id, asking)) => asking.freed_by_booking(id))
-  @polls_competing_with(own).map(id => {
-    other = @polls.get(id) else panic("the index has just given its id")
-    @rival_for(user_id, id, other, movable, now)
+  others = @polls_competing_with(own)
+  spans = upcoming_spans(others, now)
+  meetings = @meetings_around(spans)
+  booked = @diary_for(user_id, meetings, spans)
+  others.map(((id, other)) => @rival_for(user_id, id, other, booked, movable, now))
+}
+
+fn upcoming_spans(others: [(Text, Poll)], now: Moment) -> List<Span> {
+  claim every (_, other) in others {
+    every start in other.starts { start <= now or result.has(other.span(start)) }
+  }
+
+  others.flat_map(((_, other)) => {
+    other.starts.filter(start => now < start).map(start => other.span(start))
   })
 }
 
-fn State.polls_competing_with(self, own: [(Text, Poll)]) -> List<Text> {
-  claim every id in result { @polls.row(id)?.status == :open }
+fn State.diary_for(self, user_id: Str, meetings: [(Text, Meeting)], spans: [Span]) -> Diary {
+  from meetings
+  proved require @are_meetings_around(meetings, spans)
+  claim every span in spans { @is_diary_for(result, user_id, span) }
+
+  readers_polls = Set.of(@polls.all_with_key(it => it.guest, user_id).keys())
+  prove every id: Text { readers_polls.has(id) == @is_part_of(user_id, id) }
+  Diary(meetings, readers_polls)
+}
+
+fn State.polls_competing_with(self, own: [(Text, Poll)]) -> List<(Text, Poll)> {
+  claim every (id, other) in result {
+    identical(@polls.row(id), some(other)) and other.status == :open
+  }
+
   claim every (_, asking) in own {
     every id: Text {
-      if @competes(asking, id) { result.has(id) }
+      if @competes(asking, id) { result.any(it => it.0 == id) }
     }
   }
 
-  @open_polls_of(guests_of(own)).filter(id => {
-    @polls.read(id, other => own.any(((_, asking)) => other.shares_hours_with(asking))) == true
+  @open_polls_of(guests_of(own)).filter_map(id => {
+    other = @polls.get(id) else panic("the index has just given its id")
+    if own.any(((_, asking)) => other.shares_hours_with(asking)) { (id, other) } else { none }
   })
 }
 
@@ -187,15 +217,24 @@ fn State.rival_for(
   user_id: Str,
   id: Str,
   other: Poll,
+  booked: Diary,
   movable: [Text],
   now: Moment,
 ) -> Rival {
   proved require identical(@polls.row(id), some(other)) and other.status == :open
+  proved require every start in other.starts {
+    if now < start { @is_diary_for(booked, user_id, other.span(start)) }
+  }
+
   claim result.stands_for(@seen_by(user_id, now), id, freed: none)
   claim every freed in movable { result.stands_for(@seen_by(user_id, now), id, freed) }
 
   upcoming = other.starts.filter(start => now < start)
-  times = upcoming.map(start => RivalTime { start, busy: @busy_people_for(user_id, other, start) })
+  times = upcoming.map(start => RivalTime {
+    start,
+    busy: @busy_guests_for(user_id, booked, other, start),
+  })
+
   made = Rival(id, @link_for(user_id, id), other, times, movable)
   proof made.keeps_enough(@seen_by(user_id, now), id, other, times, freed: none)
   prove every freed in movable { made.stands_for(@seen_by(user_id, now), id, freed) } by {
@@ -205,21 +244,38 @@ fn State.rival_for(
   made
 }
 
-// Who is booked at one of a poll's times. A meeting that's hidden from the user only counts for
-// those whose answer it suspends. Otherwise anyone could start a poll for each colleague, and read
-// off from the warnings who is in that meeting.
-fn State.busy_people_for(self, user_id: Str, asking: Poll, start: Moment) -> Map<Text, List<Text>> {
-  claim every person_id: Text {
+fn State.busy_guests_for(
+  self,
+  user_id: Str,
+  booked: Diary,
+  asking: Poll,
+  start: Moment,
+) -> Map<Text, List<Text>> {
+  proved require @is_diary_for(booked, user_id, asking.span(start))
+  claim every person_id, _ in asking.guests {
     every id: Text {
       (result.get(person_id)?.has(id) == true)
         == @seems_to_book(user_id, id, asking, person_id, start)
     }
   }
 
-  rivals.meetings_by_person(@meetings_during(asking.span(start)).map(((id, booked)) => {
-    is_known = @polls.read(id, it => it.guests.has(user_id)) == true
-    (id, booked.attendees.filter(it => is_known or accepts(asking.answer_of(it, start))))
-  }))
+  span = asking.span(start)
+  var busy = Map<Text, List<Text>>()
+  for person_id, guest in asking.guests {
+    invariant every done: Text {
+      every id: Text {
+        (busy.get(done)?.has(id) == true)
+          == (asking.guests.has(done)
+            and not _rest.has(done)
+            and @seems_to_book(user_id, id, asking, done, start))
+      }
+    }
+
+    ids = booked.meetings_of(person_id, span, accepts(guest.answers.get(start)))
+    if not ids.is_empty() { busy[person_id] = ids }
+  }
+
+  busy
 }
 
 fn State.link_for(self, user_id: Str, id: Str) -> PollLink? {
@@ -259,6 +315,18 @@ pub spec fn State.seems_to_book(
 ) -> Bool {
   @suspends(id, other, person_id, start)
     or (@is_part_of(user_id, id) and @books(id, person_id, other.span(start)))
+}
+
+// Whether the diary has all that the user may count during this span, and nothing else.
+spec fn State.is_diary_for(self, booked: Diary, user_id: Str, span: Span) -> Bool {
+  every id: Text {
+    every person_id: Text {
+      every has_accepted: Bool {
+        booked.shows(id, person_id, span, has_accepted)
+          == (@books(id, person_id, span) and (has_accepted or @is_part_of(user_id, id)))
+      }
+    }
+  }
 }
 
 pub spec fn State.seems_busy(

@@ -57,8 +57,18 @@ pub fn Meeting.free(edit self, person_id: Str) {
   }
 }
 
-pub data MeetingIndexes { start: store.Index<Moment> }
+// Most meetings are short, and one of those can only overlap a time if it starts soon before. So
+// they have an index of their own, in which a search needn't look back as far.
+pub const short_minutes = 60
+
+pub data MeetingIndexes { short_start: store.Index<Moment>, long_start: store.Index<Moment> }
 
 pub MeetingIndexes is store.Indexes<Text, Meeting> {
-  fn add_keys(edit self, _poll_id: Text, meeting: Meeting) { @start.add(meeting.start) }
+  fn add_keys(edit self, _poll_id: Text, meeting: Meeting) {
+    if meeting.minutes <= short_minutes {
+      @short_start.add(meeting.start)
+    } else {
+      @long_start.add(meeting.start)
+    }
+  }
 }

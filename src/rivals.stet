@@ -15,44 +15,9 @@ pub data PollLink { id: Text, subject: Text }
 // `poll` is none for polls that the reader isn't part of.
 pub data Warning { loss: Loss, poll: PollLink? }
 
-// One of a rival's times that's still to come. `busy` has the people whom the reader may count as
+// One of a rival's times that's still to come. `busy` has the guests whom the reader may count as
 // booked, each with the ids of the meetings that book them.
 pub data RivalTime { start: Moment, busy: Map<Text, List<Text>> }
-
-// Takes each meeting's id and people.
-pub fn meetings_by_person(meetings: [(Text, List<Text>)]) -> Map<Text, List<Text>> {
-  claim every person_id: Text {
-    every id: Text {
-      (result.get(person_id)?.has(id) == true)
-        == any it in meetings { it.0 == id and it.1.has(person_id) }
-    }
-  }
-
-  var found = Map<Text, List<Text>>()
-  for at, (meeting_id, people) in meetings {
-    invariant every person_id: Text {
-      every id: Text {
-        (found.get(person_id)?.has(id) == true)
-          == any it in meetings[..at] { it.0 == id and it.1.has(person_id) }
-      }
-    }
-
-    spec so_far = found
-    for done, attendee in people {
-      invariant every person_id: Text {
-        every id: Text {
-          (found.get(person_id)?.has(id) == true)
-            == (so_far.get(person_id)?.has(id) == true
-              or (id == meeting_id and people[..done].has(person_id)))
-        }
-      }
-
-      found.get_or_insert(attendee, []).push(meeting_id)
-    }
-  }
-
-  found
-}
 
 // `blank` stands in for an answer that hasn't been given. Here and below, `freed` is the id of a
 // meeting that's taken to have left its time, as it does by moving.

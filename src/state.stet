@@ -14,8 +14,9 @@ import server/store
 import ../share/schedule { Answer, Span, max_minutes }
 import ../share/turnout { Reply, Turnout, accepts }
 import ./allowance { Allowance }
+import ./diary { Diary }
 import ./losses { Viewpoint }
-import ./meeting { Meeting, MeetingIndexes }
+import ./meeting { Meeting, MeetingIndexes, short_minutes }
 import ./names { is_someone_elses }
 import ./notices { Cause }
 import ./poll { Guest, Poll, PollIndexes }

@@ -102,7 +102,7 @@ proof fn summary_is_enough(
 spec fn are_times_of(times: [RivalTime], seen: Viewpoint, other: Poll) -> Bool {
   times.map(it => it.start) == other.starts.filter(start => seen.now < start)
     and every time in times {
-      every person_id: Text {
+      every person_id, _ in other.guests {
         every id: Text {
           (time.busy.get(person_id)?.has(id) == true)
             == seen.db.seems_to_book(seen.reader_id, id, other, person_id, time.start)
@@ -114,7 +114,7 @@ spec fn are_times_of(times: [RivalTime], seen: Viewpoint, other: Poll) -> Bool {
 proof fn busy_people_agree(seen: Viewpoint, other: Poll, times: [RivalTime], freed: Text?) {
   require are_times_of(times, seen, other)
   claim every time in times {
-    every id: Text {
+    every id, _ in other.guests {
       time.is_busy(id, freed) == seen.db.seems_busy(seen.reader_id, other, id, time.start, freed)
     }
   }

@@ -150,7 +150,8 @@ test "a poll isn't sent without a time that has been typed but not added" with t
 
 // ## A name that has been typed
 
-const invite_or_clear = "Invite the person whose name you've typed, or clear that field."
+const invite_or_clear =
+  "Invite the person whose name you've typed under “Who”, or clear that field."
 
 // Ann has filled in a poll with Cy and one time.
 fn filled_in(ann: Member) -> BrowserTab {

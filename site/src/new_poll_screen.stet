@@ -47,7 +47,9 @@ view NewPollScreen() at "/new" in Shell {
 
   fn send(details: Details) {
     if not @typed_name.is_blank() {
-      fail calls.invalid("Invite the person whose name you've typed under “Who”, or clear that field.")
+      fail calls.invalid(
+        "Invite the person whose name you've typed under “Who”, or clear that field."
+      )
     }
 
     if @typed_time is not none {

@@ -117,3 +117,40 @@ test "the first screen has both a meeting and its search, even for a guest who i
     expect cy.client.send(Server.archive.list()).size == 1
   })
 }
+
+// A save that had every open first screen worked out at once would swamp a large office's server.
+test "however often others save, it's only brought up to date every two seconds" {
+  play(() => {
+    (ann, bo) = (member("Ann"), member("Bo"))
+    tab = bo.client.open_tab("/")
+    var counts = Set<Int>()
+    for _ in 0..12 {
+      _ = ann.start_poll("Talk", [march(2, 10)], required: [copy bo])
+      wait(250ms)
+      counts.add(tab.count(css("section a")))
+    }
+
+    expect counts.size <= 3
+    expect becomes_true(3s, () => tab.count(css("section a")) == 12)
+  })
+}
+
+test "it follows the clock, says when it's behind, and catches up" {
+  play(() => {
+    (ann, bo) = (member("Ann"), member("Bo"))
+    _ = ann.book("Talk", march(1, 9, 5), required: [copy bo])
+    wait(64m)
+    tab = bo.client.open_tab("/calendar")
+    tab.click("Polls")
+    expect tab.is_visible("Talk")
+    wait(1m)
+    expect becomes_true(3s, () => not tab.is_visible("Talk"))
+
+    tab.set_network(:offline)
+    _ = ann.start_poll("Budget", [march(2, 10)], required: [bo])
+    expect becomes_true(15s, () => tab.screen().contains("up to date"))
+    tab.set_network(:ok)
+    expect becomes_true(5s, () => tab.is_visible("Budget"))
+    expect not tab.screen().contains("up to date")
+  })
+}

@@ -83,6 +83,7 @@ Mail:
 - Nobody can take a name that someone else has, even with other capitals or spacing, since guests are
   picked by name. A name can't have a character that doesn't show, which rules out some emoji.
 - In an office of 400 with 100 first screens open, a first screen or a poll's page comes within a second.
+  An open first screen is brought up to date every two seconds, and the other screens after each save.
 - Looking someone up gives up to 60 people. Whoever has just the name that was typed is first.
 - Enter on the whole name of someone who is already in the poll, in any capitals or spacing, says so and
   leaves the field as it is. That includes the organizer and disabled guests. Another match can still

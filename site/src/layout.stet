@@ -2,6 +2,7 @@
 import avatar { Avatar }
 import icons { Icon }
 import router
+import tab
 import widgets/dialog
 import widgets/toasts
 import widgets/tooltips
@@ -38,8 +39,24 @@ pub view Doorway(children: view()) {
 // Goes around the screens that need an account.
 pub view Shell(children: view()) in Layout {
   live name = await Server.account.my_name()
+  live is_first_screen = router.segments().is_empty()
 
-  task live { await Server.follow_changes() }
+  task live {
+    run while not @is_first_screen
+
+    await Server.follow_changes()
+  }
+
+  // Much of an office leaves the first screen open, and it costs the most. If it were followed too,
+  // each save would have the server work out all of those at once.
+  task refresh {
+    run while @is_first_screen and tab.visible and not Server.session_ended
+
+    loop {
+      await sleep(2s)
+      Server.refresh()
+    }
+  }
 
   <div class="shell">
     <header>

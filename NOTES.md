@@ -1,5 +1,10 @@
 # Notes
 
+## Open question
+- **Should Enter on the whole name of a disabled member who isn't in the poll invite nobody?** They aren't
+  offered, so for now that counts as part of a name, and "Dan" picks Jordan if he's on offer. Stopping
+  it would tell any member that Dan has an account, and that it's disabled.
+
 ## Rules that always hold
 Who may see and do what:
 - A visitor can only join, sign in or reset a password.

@@ -14,6 +14,29 @@ Nobody is shown the subject, place or guest list of a poll they aren't part of. 
 - **Accepting a time tells that poll's guests whether you're booked or needed elsewhere then,** as a shared calendar would. Someone whose colleagues all accept a time can work out which of them are in a hidden meeting, though never what it's about. A move's warnings also tell whether you'd still be booked at such a time once the meeting has left it. The server also answers slightly more slowly if someone you've invited has a hidden poll at those hours, which thousands of timed requests can detect.
 - **A warning may be missing or needless, to keep a meeting hidden.** Say that another poll needs Bo at noon or at three, he hasn't answered it, and a meeting that you can't see has him at three. You get no warning as you book him at noon, though that takes the other poll's last time.
 
+## Known faults
+Reviews found these, and they've been left as they are. REVIEWS.md has an example of each.
+
+Answers and times:
+- A move can book someone on an old yes, which they couldn't take back while the poll was closed.
+- A guest whose yes was suspended when the poll closed has no Decline button.
+- The ranking asks whether a time harms other polls, and not how many, so one that harms three can come before one that harms one.
+- When the clocks go back, two times can read the same. Typing a time that they skip gets a false message about someone else's change.
+- A calendar that's left open stays on the week that it was opened in.
+- "Back to the poll" leaves changed details unsaved, and doesn't ask.
+
+Mail:
+- The mail that someone is booked is given up after three days of outage, or at once if their mailbox is full.
+- After an outage, some mail comes though it's out of date, as about a time that has been removed or a meeting that's over.
+- A guest who left a ruled-out time unanswered isn't mailed about new times.
+- An organizer isn't told that their last time is gone if the guest was booked first and accepted afterward. Nor, once enabled again, that a guest canceled their meeting meanwhile.
+
+What a member could do on purpose:
+- Take a name that looks like someone else's, as with a hair space, a Cyrillic letter or Turkish capitals, or be called "you". Nobody can take a name back from an impostor, even a disabled one.
+- Put line breaks in their name, and so open the app's mail with a paragraph and a link of their own.
+- Send an organizer any amount of mail, by taking their poll's last time again and again.
+- With several others, slow a guest's first screen by inviting them to hundreds of the largest polls.
+
 ## What's proved
 The proofs take the word of Stet's store for what it saves and finds, and of its sign-in for who is calling and who is disabled. They say nothing of a call that panics.
 
@@ -26,6 +49,7 @@ They also go by what's saved. Someone has *accepted* a time if their saved answe
 - A meeting only loses its time by being canceled or moved. It only moves during a search for a new time, and moving ends the search. Starting a search, or ending it without a move, changes nobody's booking.
 - While a meeting keeps its time, people only join it by their own call, and only leave it by their own call or by being removed from the poll.
 - Once a meeting has begun, its time and its people don't change unless it's canceled.
+- Canceling a meeting saves the time that it had, which stays until its poll is reopened or deleted. Canceling an open poll saves none.
 - A poll's length never changes. Its times, guests and answers only change while it's open, or its meeting is still to come. Once it's booked, its other times and a guest's answers for them only change during a search.
 - Only its organizer changes a poll's details, guests or times, closes, reopens or deletes it, or searches or moves its meeting.
 - Nobody else cancels it either, unless its organizer is disabled. Even then, only a guest cancels an open poll, and only someone who is booked cancels a meeting, before it's over.
@@ -38,12 +62,15 @@ They also go by what's saved. Someone has *accepted* a time if their saved answe
 - Joining leaves someone booked with a yes, and declining or dropping out leaves them out with a no. Joining's check of the person passes exactly when they aren't in the meeting, have none that overlaps it, and aren't disabled.
 - Whoever may cancel is only ever refused by the check that their screen is up to date. That check is only tested.
 - After a meeting is canceled, an answer is still suspended exactly if another meeting was suspending it, and nothing that anyone said has changed.
+- Where a canceled meeting's time was saved, the replies for its page and for its row in the archive give that time (src/poll_page.stet and src/archive.stet).
 
 **Of the mail about a poll's last time** (src/stranding.stet and src/notices.stet):
 - Closing, joining and moving find exactly the open polls whose pages showed a workable time and now show none, and who organizes each. That step never refuses the booking, and can't edit a poll or a meeting.
 - The explanation of what took the time is the same fixed words for everyone who isn't part of that meeting's poll.
 
 The rest is only tested: that the mail has that explanation, is sent once, skips an organizer who did it themselves, and is dropped once it's out of date.
+
+**Of a mail that gives only a lost time** (src/access.stet): the search for a meeting that its reader still has then finds one exactly when they're booked for that start. That the mail says so, with the right subject, is only tested.
 
 **Of the reply that a poll's page is drawn from** (src/poll_page.stet, src/ranking.stet and src/losses.stet):
 - It lists every guest, and says exactly which of them are disabled.
@@ -57,7 +84,7 @@ The rest is only tested: that the mail has that explanation, is sent once, skips
 **Of what's hidden** (src/access.stet and src/secrecy.stet):
 - The functions that look up a poll, its guest list, its meeting or its subject for someone only do so for one of its guests. A poll's page is refused to anyone else, in the same words as if it didn't exist.
 - The first screen, the calendar and the archive only list the caller's own polls, and a warning on a poll's page only links to one of those.
-- Most of a poll's page tells nothing about hidden polls, except which answers they suspend in the reader's own. That's proved of its guests, who is disabled, the answers, where each time stands, the meeting, the offer to cancel, the warnings about joining, and the warnings that name a poll. During a search, it may also tell which answers they'd still suspend once the meeting has moved.
+- Most of a poll's page tells nothing about hidden polls, except which answers they suspend in the reader's own. That's proved of its guests, who is disabled, the answers, where each time stands, the meeting, a canceled meeting's time, the offer to cancel, the warnings about joining, and the warnings that name a poll. During a search, it may also tell which answers they'd still suspend once the meeting has moved.
 - A warning about a hidden poll only comes if one of its guests has accepted that time in the reader's poll.
 
 So a suspended answer and an unnamed warning do depend on hidden polls, as the brief requires. "Two limits", above, says what they give away.
@@ -75,9 +102,11 @@ So a suspended answer and an unnamed warning do depend on hidden polls, as the b
 - That the first screen, the calendar and the archive give the right times and states, and leave nothing out, such as a search or a meeting that someone has yet to answer for.
 - That a poll keeps its organizer, its subject and at least one time.
 - Which names count as the same, and finding people by name.
+- Whom Enter invites, that it's never someone else when a guest's whole name is typed, and that a new poll isn't sent with a name left in the field.
 - Apart from the above, who is mailed, what a mail says, that it tells nobody of a poll they aren't part of, what outlasts an outage, and the daily limit.
 - Races, crashes, lost replies, and screens that are out of date.
 - That the largest polls, meetings and searches are answered in time (test/largest.py).
+- That an office of 400 is answered within a second with 100 first screens open. test/office.py tries that for ten seconds, and slow/office.sh for a minute.
 - Whom a refusal to close names, and that the page offers Cancel to just those who may.
 - What the page shows.
 

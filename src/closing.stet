@@ -98,6 +98,7 @@ pub fn plan_to_book(
 
   check_required_can_come(db, expected)
   if expected.attendees().is_empty() { fail calls.invalid("Nobody can come at that time.") }
+  prove db.could_close(id, closing, start, blank: :no)
   check_none_is_disabled(db, accounts, expected.attendees())
   plan_for(
     id,

@@ -15,7 +15,7 @@ Nobody is shown the subject, place or guest list of a poll they aren't part of. 
 - **A warning may be missing or needless, to keep a meeting hidden.** Say that another poll needs Bo at noon or at three, he hasn't answered it, and a meeting that you can't see has him at three. You get no warning as you book him at noon, though that takes the other poll's last time.
 
 ## Known faults
-Reviews found these, and they've been left as they are. REVIEWS.md has an example of each.
+Reviews found these, and they've been left as they are.
 
 Answers and times:
 - A move can book someone on an old yes, which they couldn't take back while the poll was closed.

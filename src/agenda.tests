@@ -1,8 +1,10 @@
 import test_tabs { BrowserTab, css }
-import server/scenarios
+import server/scenarios { wait }
+import ./archive
 import ./helpers { march, member }
 import ./main { play }
 import ./office { busy_week }
+import ./overview
 
 with scenarios, test_tabs
 
@@ -80,5 +82,18 @@ test "the calendar has both a meeting and the times offered to its search, until
         .filter(it => it.poll_id == week.budget)
         .map(it => it.hold)
       == [:booked]
+  })
+}
+
+test "on Sunday, Monday's meeting is still on the calendar, though it has gone to the archive" {
+  play(() => {
+    (ann, bo) = (member("Ann"), member("Bo"))
+    _ = ann.book("Talk", march(1, 10), required: [copy bo])
+    wait(6 * 24h + 3h)
+    tab = bo.client.open_tab("/calendar")
+    expect tab.is_visible("Week of March 1, 2027") and tab.texts(css(".block b")) == ["Talk"]
+    expect bo.client.send(Server.overview.current()).meetings.is_empty()
+    expect bo.client.send(Server.archive.list()).map(it => "{it.subject}: {it.outcome.name}")
+      == ["Talk: held"]
   })
 }

@@ -81,3 +81,15 @@ test "it has the time that it had moved to, and none once it's canceled as an op
     expect_canceled([ann, bo], id, "Mar 15, 2027", none)
   })
 }
+
+test "a canceled meeting is dated in its reader's time zone" {
+  play(() => {
+    (ann, bo) = (member("Ann"), member("Bo"))
+    id = ann.book("Talk", march(8, 2), required: [copy bo])
+    ann.cancel(id)
+    tab = bo.open_in_zone("/archive", "America/New_York")
+    expect tab.texts(css("tbody td")) == ["Talk", "Ann", "Canceled", "Mar 7, 2027"]
+    tab.visit("/polls/{id}")
+    expect tab.has_text(css("main"), "It was booked for Sun, Mar 7 at 9:00 PM.")
+  })
+}

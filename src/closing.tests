@@ -52,6 +52,20 @@ test "closing suspends the answers that overlap the meeting, and not those that 
   })
 }
 
+test "a meeting of an hour, or just over, suspends answers up to its last minute" {
+  play(() => {
+    (ann, bo, cy, ten) = (member("Ann"), member("Bo"), member("Cy"), march(8, 10))
+    times = [ten - 60m, ten - 59m, ten + 59m, ten + 60m, ten + 61m]
+    panel = cy.agreed_poll("Panel", times, [copy bo])
+    (minutes, last) = each((60, 2), (61, 3))
+    asked = Proposal { ..proposal_for("Talk", [ten], [copy bo]), minutes }
+    talk = ann.client.send(Server.polls.create(asked))
+    bo.answer(talk, ten, :yes)
+    ann.close(talk, ten)
+    expect times.filter(it => cy.replies(panel, it).contains("(yes)")) == times[1..=last]
+  })
+}
+
 test "the longest meeting suspends an answer in its last minute, even one that's given later" {
   play(() => {
     (ann, bo, eight, late) = (member("Ann"), member("Bo"), march(2, 8), march(2, 19, 59))

@@ -125,6 +125,17 @@ test "the name of someone who is already in the poll doesn't invite the next mat
   })
 }
 
+test "the name of a disabled member who isn't in the poll is only part of someone else's"
+    with test_tabs {
+  play(() => {
+    (ann, bo, dan, _) = (member("Ann"), member("Bo"), member("Dan"), member("Jordan"))
+    dan.set_disabled(true)
+    id = ann.start_poll("Budget", [march(2, 12)], required: [bo])
+    invite_by_name(ann.client.open_tab("/polls/{id}/edit"), "Dan")
+    expect ann.page(id).guests.map(it => it.name) == ["Ann", "Bo", "Jordan"]
+  })
+}
+
 type Screen = new_poll | editor | meetings_editor
 
 // Ann's poll has Dan Lee, and Éva, who has since been disabled. Each name is part of an outsider's.

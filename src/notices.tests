@@ -4,13 +4,13 @@ import server/scenarios { Checkpoint, checkpoint, last_as_reply, wait }
 import ./archive
 import ./canceling
 import ./closing
-import ./helpers { Member, in_an_outage, mail_to, march, member }
+import ./helpers { Member, in_an_outage, mail_to, march, member, proposal_for }
 import ./main { play }
 import ./organizing
 import ./overview
 import ./overview { Overview }
 import ./poll { Guest }
-import ./polls { Invitee }
+import ./polls { Invitee, Proposal }
 import ./state { empty_state }
 import ./topic { Details, Topic }
 
@@ -33,6 +33,55 @@ test "guests are mailed at each turn, and once for several new times" with scena
     ann.client.send(Server.canceling.reopen(id))
     expect mail_to("bo", since)[4..] == ["ann has reopened the poll for “Budget review”."]
     expect mail_to("ann", since).is_empty()
+  })
+}
+
+// All the mail that `act` causes, as in "bo | Booked: Talk | ann has booked…".
+fn mail_from(act: fn()) -> List<Text> {
+  since = checkpoint()
+  act()
+  ["ann", "bo", "cy"].flat_map(name => {
+    _ = mail_to(name, since)
+    since.outgoing_calls("MAIL {name}@").map(sent => {
+      "{name} | {sent.header("subject")} | {last_as_reply([sent]).body.lines()[0]}"
+    })
+  })
+}
+
+test "each kind of mail has its own subject line and sentence" with scenarios {
+  play(() => {
+    (ann, bo, cy) = (member("ann"), member("bo"), member("cy"))
+    (monday, tuesday) = (march(8, 10), march(9, 10))
+    var id = ""
+    expect mail_from(() => id = ann.agreed_poll("Talk", [monday], [copy bo]))
+      == ["bo | New poll: Talk | ann is looking for a time for “Talk”."]
+    expect mail_from(() => ann.client.send(Server.organizing.add_time(id, tuesday)))
+      == ["bo | New times: Talk | ann has proposed more times for “Talk”."]
+    expect mail_from(() => ann.cancel(id)) == ["bo | Canceled: Talk | ann has canceled “Talk”."]
+    expect mail_from(() => ann.client.send(Server.canceling.reopen(id)))
+      == ["bo | Reopened: Talk | ann has reopened the poll for “Talk”."]
+    expect mail_from(() => ann.close(id, monday))
+      == ["bo | Booked: Talk | ann has booked a time for “Talk”."]
+    expect mail_from(() => ann.save_details(id, Details { subject: "Talk", note: "Bring tea." }))
+      == ["bo | Changed: Talk | ann has changed the details of “Talk”."]
+    expect mail_from(() => ann.invite(id, cy))
+      == ["cy | Invitation: Talk | ann has invited you to “Talk”. Its time is already booked."]
+    expect mail_from(() => cy.join(id)) == ["ann | Joined: Talk | cy has joined “Talk”."]
+    expect mail_from(() => cy.drop_out(id))
+      == ["ann | Dropped out: Talk | cy has dropped out of “Talk”."]
+
+    searching = "May move: Talk | ann is looking for a new time for “Talk”. "
+      + "The meeting still stands, unless you hear that it has moved."
+    expect mail_from(() => ann.search(id)) == ["bo | {searching}", "cy | {searching}"]
+    bo.answer(id, tuesday, :yes)
+    expect mail_from(() => ann.move(id, tuesday)) == [
+      "bo | Moved: Talk | ann has moved “Talk”. You're booked for its new time.",
+      "cy | Moved without you: Talk | ann has moved “Talk”. It has moved without you.",
+    ]
+
+    lost = "your meeting on 2027-03-09 at 10:00 UTC"
+    expect mail_from(() => ann.remove(id, bo))
+      == ["bo | No longer expected: {lost} | You're no longer expected at {lost}."]
   })
 }
 
@@ -506,6 +555,26 @@ test "nor does one about being removed, unless that meeting has been canceled to
     expect bare_mail(since).map(it => it.1) == [due]
     expect mail_to("bo", since).has("cy has canceled “Panel”.") == not stands
     expect since.places_reached("Talk").is_empty()
+  })
+}
+
+test "a late mail about a removal names a meeting of two hours that has the same start"
+    with scenarios {
+  play(() => {
+    (ann, bo, cy, ten) = (member("ann"), member("bo"), member("cy"), march(15, 10))
+    id = ann.book("Talk", ten, required: [copy bo])
+    wait(10s)
+    since = in_an_outage(() => {
+      ann.remove(id, bo)
+      asked = Proposal { ..proposal_for("Panel", [ten], [copy bo]), minutes: 120 }
+      panel = cy.client.send(Server.polls.create(asked))
+      bo.answer(panel, ten, :yes)
+      cy.close(panel, ten)
+    })
+
+    due = "You're no longer expected at your earlier booking for 2027-03-15 at 10:00 UTC. "
+      + "You're still booked for “Panel” at that time."
+    expect bare_mail(since).map(it => it.1) == [due]
   })
 }
 

@@ -171,6 +171,30 @@ test "the organizer changes who comes to a meeting, and a disabled guest holds u
   })
 }
 
+test "an invitation that's wrong in several ways gets the first refusal, and changes nothing" {
+  play(() => {
+    (ann, bo, cy, dan) = (member("Ann"), member("Bo"), member("Cy"), member("Dan"))
+    id = ann.book("Talk", march(8, 10), required: [copy bo])
+    dan.set_disabled(true)
+    since = once_mail_has_gone()
+    expect ann.invite(id, bo, is_required: true) fails e
+      and e.message == "That person is already invited."
+    for guest in [cy, copy dan] {
+      expect ann.invite(id, guest, is_required: true) fails e
+        and e.message == "The meeting is already booked, so a new guest has to be optional."
+    }
+
+    expect ann.invite(id, dan) fails e
+      and e.message == "Someone you've chosen doesn't have an account here any more."
+    wait(10s)
+    expect ann.page(id).guests.map(it => it.name) == ["Ann", "Bo"]
+    expect since.outgoing_calls("MAIL").is_empty()
+
+    ann.cancel(id)
+    expect ann.invite(id, bo) fails e and e.message == "This poll has been canceled."
+  })
+}
+
 test "the last one in a meeting can't be removed" {
   play(() => {
     (ann, bo) = (member("Ann"), member("Bo"))

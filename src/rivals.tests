@@ -66,6 +66,18 @@ test "a time doesn't save a poll if a required person is booked then, though the
   })
 }
 
+test "a meeting that runs past midnight counts against a time on the next day" with scenarios {
+  play(() => {
+    (ann, bo, cy, ten) = (member("Ann"), member("Bo"), member("Cy"), march(10, 10))
+    is_past_midnight = each(true, false)
+    _ = ann.book("Night", march(8, 23, if is_past_midnight { 30 } else { 0 }), required: [copy bo])
+    _ = cy.start_poll("Panel", [march(9, 0), ten], required: [copy bo], optional: [copy ann])
+    talk = ann.agreed_poll("Talk", [ten], [bo])
+    expect warned(ann, talk, ten)
+      == if is_past_midnight { ["Panel: last_workable_time"] } else { [] }
+  })
+}
+
 test "a hidden meeting only counts against a time once the person who is booked has accepted it"
     with scenarios {
   play(() => {

@@ -35,7 +35,7 @@ export mutation cancel(user: User, edit db: State, edit tx: Tx, seen: Seen<Stage
   if booked?.is_over(tx.now) == true { fail calls.invalid("This meeting has already taken place.") }
 
   db.cancel(id)
-  notices.tell_guests(edit db, edit tx, id, saved, :canceled, freed: booked)
+  notices.tell_guests_of_freeing(edit db, edit tx, id, saved, :canceled, freed: booked)
   db.drop_outdated_mail(edit tx, id)
   if booked is some(was) { db.drop_mail_outdated_by_freeing(edit tx, was.attendees) }
 }

@@ -50,7 +50,7 @@ export mutation move(user: User, edit db: State, edit tx: Tx, seen: Seen<Plan>) 
   seen.check_unchanged(plan)
   before = copy db
   db.put_meeting(id, Meeting { start, minutes: saved.minutes, attendees: plan.attendees })
-  notices.tell_guests(edit db, edit tx, id, saved, :moved, freed: was)
+  notices.tell_guests_of_freeing(edit db, edit tx, id, saved, :moved, freed: was)
   db.drop_mail_outdated_by_freeing(edit tx, was.attendees)
   db.tell_stranded(before, edit tx, Cause { poll_id: id, news: :moved })
 }

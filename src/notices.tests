@@ -91,9 +91,9 @@ test "a late notice isn't sent if it's no longer true, or its guest has been rem
   db.add_poll("1", saved)
   db.put_topic("1", Topic { subject: "Budget" })
   now = march(1, 9)
-  expect words_for(db, Notice { poll_id: "1", person_id: "bo", news: :invited }, now) is not none
-  expect words_for(db, Notice { poll_id: "1", person_id: "bo", news: :booked }, now) is none
-  expect words_for(db, Notice { poll_id: "1", person_id: "cy", news: :invited }, now) fails _
+  expect Notice { poll_id: "1", person_id: "bo", news: :invited }.letter(db, now) is not none
+  expect Notice { poll_id: "1", person_id: "bo", news: :booked }.letter(db, now) is none
+  expect Notice { poll_id: "1", person_id: "cy", news: :invited }.letter(db, now) is none
 }
 
 test "the mail names whoever canceled, even if the organizer is back before it goes"

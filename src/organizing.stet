@@ -78,7 +78,7 @@ export mutation remove_guest(user: User, edit db: State, edit tx: Tx, id: Text, 
   if not booked.attendees.has(person_id) { return }
 
   booked.free(person_id)
-  notices.tell(edit db, edit tx, id, person_id, :removed, freed_start: booked.start)
+  notices.tell_of_lost_booking(edit tx, id, person_id, :removed, booked.start)
   db.put_meeting(id, booked)
   db.drop_mail_outdated_by_freeing(edit tx, [person_id])
 }

@@ -47,7 +47,7 @@ pub fn add(edit router: backend.Router) {
   backend.add_sign_out(edit router, database)
   router.background(() => account_mail.send_codes(database))
   router.background(() => account_mail.send_links(database))
-  router.background(() => notices.send_all())
+  router.background(() => notices.send_ordinary_news())
   router.background(() => notices.send_lost_bookings())
   router.background(() => notices.send_strandings())
 }

@@ -124,9 +124,7 @@ pub fn State.subject_booked_at(self, user_id: Str, start: Moment) -> Text? {
     @meetings.row(id) is some(booked) and booked.start == start and booked.attendees.has(user_id)
   }
 
-  starting = @meetings.all_with_key(it => it.short_start, start).to_list()
-    + @meetings.all_with_key(it => it.long_start, start).to_list()
-  (id, _) = try starting.first_where(it => it.1.attendees.has(user_id))
+  (id, _) = try @meetings_starting_at(start).first_where(it => it.1.attendees.has(user_id))
   about = @topic_for(user_id, id) catch _ { panic("whoever is booked is a guest") }
   about.subject
 }

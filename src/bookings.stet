@@ -2,60 +2,6 @@
 // each time, so there's nothing to forget when one is booked or canceled.
 part of state
 
-// Each is paired with its poll's id.
-fn State.meetings_during(self, span: Span) -> List<(Text, Meeting)> {
-  claim every (id, found) in result {
-    identical(@meetings.row(id), some(found)) and found.span().overlaps(span)
-  }
-
-  claim every id: Text {
-    if @meetings.row(id) is some(saved) and saved.span().overlaps(span) {
-      result.any(it => it.0 == id)
-    }
-  }
-
-  var nearby = @short_meetings_near(span)
-  nearby.append(@long_meetings_near(span))
-  nearby.retain(it => it.1.span().overlaps(span))
-  nearby
-}
-
-// This leaves out those that start a whole hour before, since back-to-back meetings are common.
-fn State.short_meetings_near(self, span: Span) -> List<(Text, Meeting)> {
-  claim every (id, found) in result { identical(@meetings.row(id), some(found)) }
-  claim every id: Text {
-    if @meetings.row(id) is some(saved)
-        and saved.minutes <= short_minutes
-        and saved.span().overlaps(span) {
-      result.any(it => it.0 == id)
-    }
-  }
-
-  earliest = span.start - (short_minutes * 1m - 1us)
-  @meetings.all_by(it => it.short_start).from(earliest).before(span.end).to_list()
-}
-
-fn State.long_meetings_near(self, span: Span) -> List<(Text, Meeting)> {
-  claim every (id, found) in result { identical(@meetings.row(id), some(found)) }
-  claim every id: Text {
-    if @meetings.row(id) is some(saved)
-        and saved.minutes > short_minutes
-        and saved.span().overlaps(span) {
-      result.any(it => it.0 == id)
-    }
-  }
-
-  earliest = span.start - max_minutes * 1m
-  @meetings.all_by(it => it.long_start).from(earliest).before(span.end).to_list()
-}
-
-// Every meeting that overlaps one of these spans, and others on those days. Some may come twice.
-fn State.meetings_around(self, spans: [Span]) -> List<(Text, Meeting)> {
-  claim @are_meetings_around(result, spans)
-
-  diary.by_day(spans).flat_map(day => @meetings_during(day))
-}
-
 // All that this tells a poll about other meetings is which of its own answers they suspend. If it
 // showed who is booked without their answering, anyone could invite the whole office and read off
 // who is in a meeting. The poll's own meeting suspends nothing, so that it can move by half an
@@ -100,17 +46,6 @@ pub fn State.cancel(edit self, id: Str) {
 spec fn State.suspends(self, id: Str, asking: Poll, person_id: Str, start: Moment) -> Bool {
   asking.answer_of(person_id, start) is some(:yes | :if_necessary)
     and @books(id, person_id, asking.span(start))
-}
-
-spec fn State.are_meetings_around(self, given: [(Text, Meeting)], spans: [Span]) -> Bool {
-  (every (id, found) in given { identical(@meetings.row(id), some(found)) })
-    and every span in spans {
-      every id: Text {
-        if @meetings.row(id) is some(saved) and saved.span().overlaps(span) {
-          given.any(it => it.0 == id)
-        }
-      }
-    }
 }
 
 spec fn State.books(self, id: Str, person_id: Str, span: Span) -> Bool {

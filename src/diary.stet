@@ -91,22 +91,6 @@ pub fn Diary.meetings_of(self, person_id: Str, span: Span, has_accepted: Bool) -
   entries.filter_map(it => if it.span.overlaps(span) { Text(it.meeting_id) } else { none })
 }
 
-// For each day, one span that covers all of those which start on it.
-pub fn by_day(spans: [Span]) -> List<Span> {
-  claim every span in spans {
-    any day in result { day.start <= span.start and span.end <= day.end }
-  }
-
-  var days = Map<Moment, Span>()
-  for span in spans {
-    midnight = span.start.round_down(24h)
-    so_far = days.get(midnight) else span
-    days[midnight] = Span { start: min(so_far.start, span.start), end: max(so_far.end, span.end) }
-  }
-
-  days.values()
-}
-
 // ## For proofs
 
 // Whether the meeting `id` counts as booking this person during the span.

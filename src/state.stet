@@ -4,6 +4,7 @@ part access
 part bookings
 part rules
 part stranding
+part timetable
 
 import calls
 import server/backend { Tx }

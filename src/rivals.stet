@@ -50,8 +50,8 @@ fn Options.new(other: Poll, times: [RivalTime], blank: Answer, freed: Text?) -> 
 
 // A time is lost with anyone who is required, or with all who could come. A long meeting can take
 // several at once.
-fn Options.are_lost(self, booked: Span, attendees: Set<Text>) -> Bool {
-  @spans.all(it => it.overlaps(booked))
+fn Options.are_lost(self, hours: Span, attendees: Set<Text>) -> Bool {
+  @spans.all(it => it.overlaps(hours))
     and (@required.any(id => attendees.has(id)) or @people.all(id => attendees.has(id)))
 }
 
@@ -91,13 +91,13 @@ pub fn Rival.new(
 }
 
 // A poll that has no time now has nothing to lose, even if a move would free one and take it again.
-fn Rival.loss(self, booked: Span, attendees: Set<Text>, freed: Text?) -> Loss? {
+fn Rival.loss(self, hours: Span, attendees: Set<Text>, freed: Text?) -> Loss? {
   left = if freed is some(id) { @without[id] } else { @as_is }
-  if not @as_is.workable.spans.is_empty() and left.workable.are_lost(booked, attendees) {
+  if not @as_is.workable.spans.is_empty() and left.workable.are_lost(hours, attendees) {
     return :last_workable_time
   }
 
-  if not @as_is.agreed.spans.is_empty() and left.agreed.are_lost(booked, attendees) {
+  if not @as_is.agreed.spans.is_empty() and left.agreed.are_lost(hours, attendees) {
     return :last_agreed_time
   }
 

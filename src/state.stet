@@ -2,6 +2,7 @@
 // synced to a log on disk before the reply is sent.
 part access
 part bookings
+part competition
 part rules
 part stranding
 part timetable
@@ -29,7 +30,7 @@ import ./topic { Topic }
 pub type UserName = Text
   where not it.is_blank() and it.char_count() <= 100, "Enter a name of up to 100 characters."
 
-// Other modules can only read the tables that aren't `pub` through access.stet.
+// Other modules can only read the tables that aren't `pub` through this module's parts.
 pub type State {
   // By user id. Show these to others, and not email addresses.
   pub names: store.Table<Text, UserName> = store.Table(),

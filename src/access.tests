@@ -4,8 +4,9 @@ import server/scenarios { anonymous, checkpoint, wait }
 import server/two_worlds
 import ./account { joined, mailed_code, signed_in }
 import ./answers
-import ./canceling { Stage }
-import ./closing { Plan }
+import ./canceling
+import ./closing
+import ./decisions { Plan, Stage }
 import ./helpers { Member, march, member, proposal_for }
 import ./main { play }
 import ./organizing

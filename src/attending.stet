@@ -4,8 +4,7 @@ import server/backend { Now, Tx, User }
 import server/members { Members }
 import ../share/refusals
 import ../share/turnout { Reply, Turnout }
-import ./canceling { Stage }
-import ./closing { Plan }
+import ./decisions { Plan, Stage }
 import ./losses { Reservation, Viewpoint }
 import ./meeting { Meeting }
 import ./notices { Cause }
@@ -42,7 +41,7 @@ pub fn plan_to_join(
     )
   }
 
-  closing.plan_for(id, alone, freed: none, others, now)
+  decisions.plan_for(id, alone, freed: none, others, now)
 }
 
 export mutation join(user: User, edit db: State, edit tx: Tx, seen: Seen<Plan>) {
@@ -83,7 +82,7 @@ fn check_can_join(db: State, accounts: Members, user_id: Str, booked: Meeting) {
     fail calls.invalid("You can't join, since you have another meeting at that time.")
   }
 
-  closing.check_none_is_disabled(db, accounts, [user_id])
+  decisions.check_none_is_disabled(db, accounts, [user_id])
 }
 
 // This is apart from dropping out, so that a screen that's behind can't undo someone's joining.
@@ -93,7 +92,7 @@ export mutation decline(user: User, edit db: State, now: Now, seen: Seen<Stage>)
   id = seen.value.poll_id
   var changed = db.poll_for(user.id, id)
   booked = db.meeting_to_change(user.id, id, now)
-  seen.check_unchanged(canceling.stage_of(db, user.id, id))
+  seen.check_unchanged(decisions.stage_of(db, user.id, id))
   if booked.attendees.has(user.id) {
     fail calls.invalid("You're already booked for this meeting.")
   }
@@ -108,7 +107,7 @@ export mutation drop_out(user: User, edit db: State, edit tx: Tx, seen: Seen<Sta
 
   id = seen.value.poll_id
   var changed = db.poll_for(user.id, id), booked = db.meeting_to_change(user.id, id, tx.now)
-  seen.check_unchanged(canceling.stage_of(db, user.id, id))
+  seen.check_unchanged(decisions.stage_of(db, user.id, id))
   if not booked.attendees.has(user.id) { fail calls.invalid("You aren't booked for this meeting.") }
   if changed.guests[user.id].is_required {
     fail calls.invalid(refusals.cannot_drop_out(is_organizer: changed.organizer_id == user.id))

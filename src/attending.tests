@@ -7,6 +7,7 @@ import ./helpers {
 }
 import ./main { play }
 import ./polls { Proposal }
+import ./canceling
 
 with scenarios
 

@@ -1,19 +1,11 @@
 // Canceling a meeting or an open poll, and then reopening or deleting it.
 import calls { Seen }
 import server/backend { Tx, User }
+import ./decisions { Stage }
 import ./notices
-import ./poll { Poll, Status }
+import ./poll { Poll }
 import ./polls
 import ./state { State }
-
-// How far a poll has got. Someone who meant to call off a poll mustn't cancel a meeting that has
-// been booked since, as from their other device.
-pub data Stage { poll_id: Text, status: Status, booked_start: Moment? }
-
-pub fn stage_of(db: State, user_id: Str, poll_id: Str) -> Stage {
-  status = db.poll_for(user_id, poll_id).status
-  Stage { poll_id, status, booked_start: db.meeting_for(user_id, poll_id)?.start }
-}
 
 export mutation cancel(user: User, edit db: State, edit tx: Tx, seen: Seen<Stage>) {
   claim if succeeds {
@@ -30,7 +22,7 @@ export mutation cancel(user: User, edit db: State, edit tx: Tx, seen: Seen<Stage
   id = seen.value.poll_id
   saved = db.poll_to_cancel(tx.members, user.id, id)
   if saved.status == :canceled { fail calls.invalid("This has already been canceled.") }
-  seen.check_unchanged(stage_of(db, user.id, id))
+  seen.check_unchanged(decisions.stage_of(db, user.id, id))
   booked = db.meeting_for(user.id, id)
   if booked?.is_over(tx.now) == true { fail calls.invalid("This meeting has already taken place.") }
 

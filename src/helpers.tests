@@ -8,7 +8,8 @@ import ./account { joined, signed_in }
 import ./answers { TimeId }
 import ./attending
 import ./canceling
-import ./closing { Plan }
+import ./closing
+import ./decisions { Plan }
 import ./moving
 import ./people { id_of }
 import ./poll_page { PollPage }

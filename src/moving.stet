@@ -1,8 +1,7 @@
 // Searching for a new time for a meeting, which stands meanwhile, and moving it there.
 import calls { Seen }
 import server/backend { Now, Tx, User }
-import ./canceling { Stage }
-import ./closing { Plan }
+import ./decisions { Plan, Stage }
 import ./meeting { Meeting }
 import ./notices { Cause }
 import ./polls
@@ -24,7 +23,7 @@ export mutation keep_time(user: User, edit db: State, now: Now, seen: Seen<Stage
   id = seen.value.poll_id
   _ = db.organized_poll(user.id, id)
   var booked = db.meeting_to_change(user.id, id, now)
-  seen.check_unchanged(canceling.stage_of(db, user.id, id))
+  seen.check_unchanged(decisions.stage_of(db, user.id, id))
   booked.check_has_search()
 
   booked.has_search = false
@@ -46,7 +45,7 @@ export mutation move(user: User, edit db: State, edit tx: Tx, seen: Seen<Plan>) 
   saved = db.organized_poll(user.id, id)
   was = db.meeting_to_change(user.id, id, tx.now)
   was.check_has_search()
-  plan = closing.plan_to_book(db, tx.members, user.id, id, saved, was, start, tx.now)
+  plan = decisions.plan_to_book(db, tx.members, user.id, id, saved, was, start, tx.now)
   seen.check_unchanged(plan)
   before = copy db
   db.put_meeting(id, Meeting { start, minutes: saved.minutes, attendees: plan.attendees })

@@ -6,6 +6,8 @@ import ./attending
 import ./helpers { Member, in_an_outage, mail_to, march, member, once_mail_has_gone }
 import ./main { play }
 import ./organizing
+import ./canceling
+import ./closing
 
 with scenarios
 

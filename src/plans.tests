@@ -6,7 +6,8 @@ import server/scenarios
 import ./archive
 import ./attending
 import ./canceling
-import ./closing { Plan }
+import ./closing
+import ./decisions { Plan }
 import ./helpers { Member, in_an_outage, mail_to, march, member }
 import ./main { play }
 import ./moving

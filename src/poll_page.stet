@@ -6,8 +6,7 @@ import server/saved_state
 import ../share/schedule { Minutes, Span }
 import ./account
 import ./attending
-import ./canceling { Stage }
-import ./closing { Plan }
+import ./decisions { Plan, Stage }
 import ./meeting { Meeting }
 import ./poll { Poll }
 import ./ranking { Candidate }
@@ -138,7 +137,7 @@ pub fn page_for(user: User, db: State, accounts: Members, now: Moment, id: Text)
     id,
     details: db.topic_for(user.id, id).details(),
     minutes: saved.minutes,
-    stage: canceling.stage_of(db, user.id, id),
+    stage: decisions.stage_of(db, user.id, id),
     my_id: user.id,
     organizer_id: saved.organizer_id,
     may_cancel: db.may_cancel(accounts, user.id, id, now),

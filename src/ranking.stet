@@ -1,6 +1,6 @@
 // Putting a poll's times in order, from best to worst.
 import ../share/turnout { Turnout, Verdict }
-import ./closing { Plan }
+import ./decisions { Plan }
 import ./losses { Viewpoint }
 import ./meeting { Meeting }
 import ./poll { Poll }
@@ -62,7 +62,7 @@ fn candidate_at(
     expected.attendees().has(person_id) == db.could_come(id, asking, person_id, start, blank: :no)
   }
 
-  plan = closing.plan_for(id, expected, asking.freed_by_booking(id), others, now)
+  plan = decisions.plan_for(id, expected, asking.freed_by_booking(id), others, now)
   spec taken = rivals.reservation_for(expected, asking.freed_by_booking(id))
   prove every loss: Loss {
     every named: Text? {

@@ -5,7 +5,7 @@ import server/backend { User }
 import server/members { Members }
 import ../share/schedule { Answer }
 import ./attending { is_true_plan }
-import ./closing { Plan }
+import ./decisions { Plan }
 import ./losses { Reservation, Viewpoint }
 import ./poll { Poll }
 import ./poll_page { PollPage }

@@ -4,7 +4,7 @@ import widgets/dialog
 import ../../share/refusals
 import ../../src/agenda { Commitment }
 import ../../src/attending
-import ../../src/closing { Plan }
+import ../../src/decisions { Plan }
 import ../../src/poll_page { Booking, PollPage }
 import ./warnings { Warnings }
 import ./when

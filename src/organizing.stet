@@ -3,7 +3,7 @@
 import calls { Edit }
 import server/backend { Now, Tx, User }
 import ./meeting { Meeting }
-import ./notices
+import ./notices { News }
 import ./poll { Poll }
 import ./polls { Invitee }
 import ./state { State }
@@ -49,55 +49,54 @@ export mutation remove_time(user: User, edit db: State, now: Now, id: Text, star
 
 export mutation invite(user: User, edit db: State, edit tx: Tx, id: Text, invitee: Invitee) {
   Invitee { user_id: person_id, is_required } = invitee
-  booked = change_guests(edit db, edit tx, user, id, it => it.invite(person_id, is_required))
+  var changed = db.organized_poll(user.id, id)
+  booked = check_guests_can_change(db, user, id, changed, tx.now)
+  changed.invite(person_id, is_required)
   if is_required and booked is not none {
     fail calls.invalid("The meeting is already booked, so a new guest has to be optional.")
   }
 
   polls.check_can_be_invited(tx, person_id)
-  notices.tell(
-    edit db,
-    edit tx,
-    id,
-    person_id,
-    if booked is none { :invited } else { :invited_late },
-  )
+  news: News = if booked is none { :invited } else { :invited_late }
+  notices.tell(edit db, edit tx, id, person_id, news)
+  save_guests(edit db, edit tx, id, changed)
 }
 
 export mutation set_required(user: User, edit db: State, edit tx: Tx, id: Text, invitee: Invitee) {
   Invitee { user_id: person_id, is_required } = invitee
-  booked = change_guests(edit db, edit tx, user, id, it => it.set_required(person_id, is_required))
+  var changed = db.organized_poll(user.id, id)
+  booked = check_guests_can_change(db, user, id, changed, tx.now)
+  changed.set_required(person_id, is_required)
   if is_required and booked?.attendees.has(person_id) == false {
     fail calls.invalid("Only someone who is booked for the meeting can be made required.")
   }
+
+  save_guests(edit db, edit tx, id, changed)
 }
 
 export mutation remove_guest(user: User, edit db: State, edit tx: Tx, id: Text, person_id: Text) {
-  var booked =
-    change_guests(edit db, edit tx, user, id, it => it.remove_guest(person_id)) else return
-  if not booked.attendees.has(person_id) { return }
+  var changed = db.organized_poll(user.id, id)
+  var booked = check_guests_can_change(db, user, id, changed, tx.now)
+  changed.remove_guest(person_id)
+  if edit booked is some(meeting) and meeting.attendees.has(person_id) {
+    meeting.free(person_id)
+    notices.tell_of_lost_booking(edit tx, id, person_id, :removed, meeting.start)
+    db.put_meeting(id, meeting)
+    db.drop_mail_outdated_by_freeing(edit tx, [person_id])
+  }
 
-  booked.free(person_id)
-  notices.tell_of_lost_booking(edit tx, id, person_id, :removed, booked.start)
-  db.put_meeting(id, booked)
-  db.drop_mail_outdated_by_freeing(edit tx, [person_id])
+  save_guests(edit db, edit tx, id, changed)
 }
 
 // Returns the poll's meeting, if it has one.
-fn change_guests(
-  edit db: State,
-  edit tx: Tx,
-  user: User,
-  id: Str,
-  change: fn(edit Poll) fails calls.CallError,
-) -> Meeting? {
-  var changed = db.organized_poll(user.id, id)
-  if changed.status != :closed { changed.check_is_open() }
-  booked = if changed.status == :closed { db.meeting_to_change(user.id, id, tx.now) } else { none }
-  change(edit changed)
+fn check_guests_can_change(db: State, user: User, id: Str, saved: Poll, now: Moment) -> Meeting? {
+  saved.check_is_not_canceled()
+  if saved.status == :closed { db.meeting_to_change(user.id, id, now) } else { none }
+}
+
+fn save_guests(edit db: State, edit tx: Tx, id: Str, take changed: Poll) {
   db.put_poll(id, changed)
   db.drop_outdated_mail(edit tx, id)
-  booked
 }
 
 fn change_times(

@@ -87,16 +87,15 @@ pub fn Poll.freed_by_booking(self, id: Str) -> Text? {
   if @status == :closed { id } else { none }
 }
 
-pub fn Poll.check_is_open(self) {
-  match @status {
-    :open => {}
-    :closed => fail calls.invalid("This poll has closed, and its meeting is booked.")
-    :canceled => fail calls.invalid("This poll has been canceled.")
-  }
+pub fn Poll.check_is_not_canceled(self) {
+  if @status == :canceled { fail calls.invalid("This poll has been canceled.") }
 }
 
 pub fn Poll.check_is_asking(self, booked: Meeting?, now: Moment) {
-  if not @is_asking(booked, now) { @check_is_open() }
+  @check_is_not_canceled()
+  if not @is_asking(booked, now) {
+    fail calls.invalid("This poll has closed, and its meeting is booked.")
+  }
 }
 
 pub fn Poll.check_offers(self, start: Moment, booked: Meeting?, now: Moment) {

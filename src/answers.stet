@@ -9,7 +9,7 @@ export mutation set(user: User, edit db: State, edit tx: Tx, time: TimeId, answe
   var answered = db.poll_for(user.id, time.poll_id)
   answered.answer(user.id, time.start, answer, db.meeting_for(user.id, time.poll_id), tx.now)
   db.put_poll(time.poll_id, answered)
-  db.drop_outdated_mail(edit tx, time.poll_id)
+  db.drop_stranding_mail_if_outdated(edit tx, time.poll_id)
 }
 
 // Says no to those of `starts` that still need an answer. The page names the times that it showed,

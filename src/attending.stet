@@ -7,7 +7,7 @@ import ../share/turnout { Reply, Turnout }
 import ./decisions { Plan, Stage }
 import ./losses { Reservation, Viewpoint }
 import ./meeting { Meeting }
-import ./notices { Cause }
+import ./notices
 import ./poll { Poll }
 import ./rivals { Loss, Rival, has_warning }
 import ./state { State }
@@ -48,7 +48,7 @@ export mutation join(user: User, edit db: State, edit tx: Tx, seen: Seen<Plan>) 
   claim if succeeds { db.has_settled(seen.value.poll_id, user.id, :yes) }
   claim if succeeds {
     any State.tell_stranded(after, earlier, _, _) returned _ {
-      identical(after, db) and identical(earlier, old db)
+      identical(after, db) and earlier.has_same_meetings_as(old db)
     }
   }
 
@@ -60,12 +60,11 @@ export mutation join(user: User, edit db: State, edit tx: Tx, seen: Seen<Plan>) 
 
   booked.add(user.id)
   changed.answer_for(booked, user.id, :yes)
-  before = copy db
+  spec before = db
   notices.tell(edit db, edit tx, id, changed.organizer_id, :joined)
   db.put_poll(id, changed)
-  db.put_meeting(id, booked)
+  db.save_booking(edit tx, id, booked, :joined)
   proof state.joining_keeps_valid(before, db, id, user.id)
-  db.tell_stranded(before, edit tx, Cause { poll_id: id, news: :joined })
 }
 
 fn check_can_join(db: State, accounts: Members, user_id: Str, booked: Meeting) {
@@ -118,7 +117,7 @@ export mutation drop_out(user: User, edit db: State, edit tx: Tx, seen: Seen<Sta
   notices.tell(edit db, edit tx, id, changed.organizer_id, :dropped_out)
   db.put_poll(id, changed)
   db.put_meeting(id, booked)
-  db.drop_mail_outdated_by_freeing(edit tx, [user.id])
+  db.drop_stranding_mail_outdated_by_freeing(edit tx, [user.id])
 }
 
 // ## For proofs

@@ -28,8 +28,8 @@ export mutation cancel(user: User, edit db: State, edit tx: Tx, seen: Seen<Stage
 
   db.cancel(id)
   notices.tell_guests_of_freeing(edit db, edit tx, id, saved, :canceled, freed: booked)
-  db.drop_outdated_mail(edit tx, id)
-  if booked is some(was) { db.drop_mail_outdated_by_freeing(edit tx, was.attendees) }
+  db.drop_stranding_mail_if_outdated(edit tx, id)
+  if booked is some(was) { db.drop_stranding_mail_outdated_by_freeing(edit tx, was.attendees) }
 }
 
 // The poll still has everyone's answers.

@@ -3,7 +3,7 @@ import calls { Seen }
 import server/backend { Tx, User }
 import ./decisions { Plan }
 import ./meeting { Meeting }
-import ./notices { Cause }
+import ./notices
 import ./state { State }
 
 export mutation close(user: User, edit db: State, edit tx: Tx, seen: Seen<Plan>) {
@@ -13,7 +13,7 @@ export mutation close(user: User, edit db: State, edit tx: Tx, seen: Seen<Plan>)
 
   claim if succeeds {
     any State.tell_stranded(after, earlier, _, _) returned _ {
-      identical(after, db) and identical(earlier, old db)
+      identical(after, db) and earlier.has_same_meetings_as(old db)
     }
   }
 
@@ -21,8 +21,7 @@ export mutation close(user: User, edit db: State, edit tx: Tx, seen: Seen<Plan>)
   closing = db.organized_poll(user.id, id)
   plan = decisions.plan_to_book(db, tx.members, user.id, id, closing, booked: none, start, tx.now)
   seen.check_unchanged(plan)
-  before = copy db
-  db.book(id, Meeting { start, minutes: closing.minutes, attendees: plan.attendees })
   notices.tell_guests(edit db, edit tx, id, closing, :booked)
-  db.tell_stranded(before, edit tx, Cause { poll_id: id, news: :booked })
+  booked = Meeting { start, minutes: closing.minutes, attendees: plan.attendees }
+  db.save_booking(edit tx, id, booked, :booked)
 }

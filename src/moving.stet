@@ -3,7 +3,7 @@ import calls { Seen }
 import server/backend { Now, Tx, User }
 import ./decisions { Plan, Stage }
 import ./meeting { Meeting }
-import ./notices { Cause }
+import ./notices
 import ./polls
 import ./state { State }
 
@@ -37,7 +37,7 @@ export mutation move(user: User, edit db: State, edit tx: Tx, seen: Seen<Plan>) 
 
   claim if succeeds {
     any State.tell_stranded(after, earlier, _, _) returned _ {
-      identical(after, db) and identical(earlier, old db)
+      identical(after, db) and earlier.has_same_meetings_as(old db)
     }
   }
 
@@ -47,9 +47,8 @@ export mutation move(user: User, edit db: State, edit tx: Tx, seen: Seen<Plan>) 
   was.check_has_search()
   plan = decisions.plan_to_book(db, tx.members, user.id, id, saved, was, start, tx.now)
   seen.check_unchanged(plan)
-  before = copy db
-  db.put_meeting(id, Meeting { start, minutes: saved.minutes, attendees: plan.attendees })
   notices.tell_guests_of_freeing(edit db, edit tx, id, saved, :moved, freed: was)
-  db.drop_mail_outdated_by_freeing(edit tx, was.attendees)
-  db.tell_stranded(before, edit tx, Cause { poll_id: id, news: :moved })
+  moved = Meeting { start, minutes: saved.minutes, attendees: plan.attendees }
+  db.save_booking(edit tx, id, moved, :moved)
+  db.drop_stranding_mail_outdated_by_freeing(edit tx, was.attendees)
 }

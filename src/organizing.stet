@@ -31,7 +31,7 @@ export mutation update_details(
 
 export mutation add_time(user: User, edit db: State, edit tx: Tx, id: Text, start: Moment) {
   change_times(edit db, user, id, tx.now, it => it.propose(start, tx.now))
-  db.drop_outdated_mail(edit tx, id)
+  db.drop_stranding_mail_if_outdated(edit tx, id)
 
   // Anyone who already had a time to answer has been told.
   (changed, booked) = (db.poll_for(user.id, id), db.meeting_for(user.id, id))
@@ -82,7 +82,7 @@ export mutation remove_guest(user: User, edit db: State, edit tx: Tx, id: Text, 
     meeting.free(person_id)
     notices.tell_of_lost_booking(edit tx, id, person_id, :removed, meeting.start)
     db.put_meeting(id, meeting)
-    db.drop_mail_outdated_by_freeing(edit tx, [person_id])
+    db.drop_stranding_mail_outdated_by_freeing(edit tx, [person_id])
   }
 
   save_guests(edit db, edit tx, id, changed)
@@ -96,7 +96,7 @@ fn check_guests_can_change(db: State, user: User, id: Str, saved: Poll, now: Mom
 
 fn save_guests(edit db: State, edit tx: Tx, id: Str, take changed: Poll) {
   db.put_poll(id, changed)
-  db.drop_outdated_mail(edit tx, id)
+  db.drop_stranding_mail_if_outdated(edit tx, id)
 }
 
 fn change_times(

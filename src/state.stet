@@ -20,7 +20,7 @@ import ./diary { Diary }
 import ./losses { Viewpoint }
 import ./meeting { Meeting, MeetingIndexes, short_minutes }
 import ./names { is_someone_elses }
-import ./notices { Cause }
+import ./notices { Cause, News }
 import ./poll { Guest, Poll, PollIndexes }
 import ./rivals { PollLink, Rival, RivalTime }
 import ./roles { Role }

@@ -3,6 +3,14 @@
 // mutation what it found.
 part of state
 
+// Saves a meeting that has just been booked, joined or moved, as `news` says. The organizer of each
+// poll that this strands is mailed.
+pub fn State.save_booking(edit self, edit tx: Tx, id: Str, take booked: Meeting, news: News) {
+  before = copy self
+  if news == :booked { @book(id, booked) } else { @put_meeting(id, booked) }
+  @tell_stranded(before, edit tx, Cause { poll_id: id, news })
+}
+
 // `before` is the store as it was before the meeting of `cause` was booked, joined or moved.
 pub fn State.tell_stranded(self, before: State, edit tx: Tx, cause: Cause) {
   proved require @differs_only_in(cause.poll_id, before)
@@ -44,14 +52,14 @@ fn State.stranded_by(self, meeting_id: Str, before: State, now: Moment) -> List<
 
 // A poll could regain a time and lose it again while its mail waits, and the mail would then blame
 // the wrong thing. So each change that can end a stranding calls this, or the next function.
-pub fn State.drop_outdated_mail(self, edit tx: Tx, id: Str) {
+pub fn State.drop_stranding_mail_if_outdated(self, edit tx: Tx, id: Str) {
   if notices.has_stranding(tx, id) and not @is_stranded(id, tx.now) {
     notices.drop_stranding(edit tx, id)
   }
 }
 
-pub fn State.drop_mail_outdated_by_freeing(self, edit tx: Tx, people: [Text]) {
-  for id in @open_polls_of(people) { @drop_outdated_mail(edit tx, id) }
+pub fn State.drop_stranding_mail_outdated_by_freeing(self, edit tx: Tx, people: [Text]) {
+  for id in @open_polls_of(people) { @drop_stranding_mail_if_outdated(edit tx, id) }
 }
 
 pub fn State.is_stranded(self, id: Str, now: Moment) -> Bool {
@@ -90,4 +98,9 @@ spec fn State.differs_only_in(self, id: Text, before: State) -> Bool {
   every other_id: Text {
     other_id == id or identical(@meetings.row(other_id), before.meetings.row(other_id))
   }
+}
+
+// Whether a poll has a workable time depends on nothing else in the store.
+pub spec fn State.has_same_meetings_as(self, other: State) -> Bool {
+  every id: Text { identical(@meetings.row(id), other.meetings.row(id)) }
 }

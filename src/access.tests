@@ -138,12 +138,9 @@ test "the admin who disables an organizer learns nothing of their poll" with sce
 // Makes the calls for which two_worlds can't find arguments by itself.
 fn organize(outsider: Member, guest: Member, latecomer: Member) {
   id = outsider.start_poll("Review", [march(2, 12)], required: [guest])
-  outsider.client.send(Server.organizing.add_time(id, march(2, 12, 30)))
+  outsider.add_time(id, march(2, 12, 30))
   outsider.client.send(Server.answers.decline_rest(id, [march(2, 12)]))
-  outsider.client.send(Server.organizing.invite(id, Invitee {
-    user_id: latecomer.id,
-    is_required: true,
-  }))
+  outsider.invite(id, latecomer, is_required: true)
 
   for call in [Server.canceling.reopen(id), Server.canceling.delete(id)] {
     outsider.cancel(id)

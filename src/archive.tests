@@ -1,6 +1,5 @@
 import test_tabs { css }
 import server/scenarios { kill, start, wait }
-import ./canceling
 import ./helpers { Member, march, member }
 import ./main { play }
 import ./office { busy_week }
@@ -76,7 +75,7 @@ test "it has the time that it had moved to, and none once it's canceled as an op
     ann.cancel(id)
     expect_canceled([copy ann, copy bo], id, "Mar 10, 2027", "Wed, Mar 10 at 10:00 AM")
 
-    ann.client.send(Server.canceling.reopen(id))
+    ann.reopen(id)
     ann.cancel(id)
     expect_canceled([ann, bo], id, "Mar 15, 2027", none)
   })

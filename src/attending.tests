@@ -7,7 +7,6 @@ import ./helpers {
 }
 import ./main { play }
 import ./polls { Proposal }
-import ./canceling
 
 with scenarios
 
@@ -28,7 +27,7 @@ test "an optional guest who drops out has said no and is free, and the organizer
     expect since.outgoing_calls("MAIL").size == 1
 
     ann.cancel(talk)
-    ann.client.send(Server.canceling.reopen(talk))
+    ann.reopen(talk)
     expect ann.replies(talk, monday) == "agreed: yes, no"
   })
 }
@@ -48,7 +47,7 @@ test "the last one in a meeting can't drop out, and nor can anyone once it has b
   play(() => {
     (ann, bo, cy, ten) = (member("Ann"), member("Bo"), member("Cy"), march(1, 10))
     lunch = proposal_for("Lunch", [ten], optional: [copy bo, copy cy])
-    id = ann.client.send(Server.polls.create(Proposal { ..lunch, is_organizer_required: false }))
+    id = ann.create(Proposal { ..lunch, is_organizer_required: false })
     for guest in [copy bo, copy cy] { guest.answer(id, ten, :yes) }
     expect bo.drop_out(id) fails e and e.message == "This poll has no booked meeting."
     ann.close(id, ten)
@@ -109,7 +108,7 @@ test "joining is warned of, refused while they're booked elsewhere, and never au
       and e.message == "You're already booked for this meeting."
     expect ann.coming(talk) == "ann, bo" and mail_to("ann", since) == ["bo has joined “Talk”."]
     ann.cancel(talk)
-    ann.client.send(Server.canceling.reopen(talk))
+    ann.reopen(talk)
     expect ann.replies(talk, monday) == "agreed: yes, yes"
   })
 }

@@ -29,7 +29,9 @@ export mutation cancel(user: User, edit db: State, edit tx: Tx, seen: Seen<Stage
   db.cancel(id)
   notices.tell_guests_of_freeing(edit db, edit tx, id, saved, :canceled, freed: booked)
   db.drop_stranding_mail_if_outdated(edit tx, id)
-  if booked is some(was) { db.drop_stranding_mail_outdated_by_freeing(edit tx, was.attendees) }
+  if booked is some(was) {
+    db.drop_stranding_mail_outdated_by_freeing(edit tx, was.attendees)
+  }
 }
 
 // The poll still has everyone's answers.

@@ -43,7 +43,7 @@ test "a reopened poll has its answers, but not a time that has been taken meanwh
     expect bo.answer(id, noon, :no) fails e and e.message == "This poll has been canceled."
 
     bo.close(bo.start_poll("Dentist", [noon], optional: [copy ann]), noon)
-    ann.client.send(Server.canceling.reopen(id))
+    ann.reopen(id)
     expect ann.close(id, noon) fails e and e.message.contains("is now booked")
     ann.close(id, three)
   })
@@ -62,7 +62,7 @@ test "only the organizer cancels, reopens or deletes, and a booked meeting isn't
 
     ann.cancel(id)
     for call in later_calls { expect bo.client.send(call) fails e and e.kind is :forbidden }
-    ann.client.send(Server.canceling.delete(id))
+    ann.delete(id)
     expect bo.page(id) fails e and e.kind is :not_found
   })
 }

@@ -4,7 +4,6 @@ import ./account { signed_in }
 import ./answers { TimeId }
 import ./helpers { march, member, proposal_for }
 import ./main { play }
-import ./organizing
 import ./polls { Proposal }
 import ./people
 
@@ -59,7 +58,7 @@ test "a meeting of an hour, or just over, suspends answers up to its last minute
     panel = cy.agreed_poll("Panel", times, [copy bo])
     (minutes, last) = each((60, 2), (61, 3))
     asked = Proposal { ..proposal_for("Talk", [ten], [copy bo]), minutes }
-    talk = ann.client.send(Server.polls.create(asked))
+    talk = ann.create(asked)
     bo.answer(talk, ten, :yes)
     ann.close(talk, ten)
     expect times.filter(it => cy.replies(panel, it).contains("(yes)")) == times[1..=last]
@@ -70,7 +69,7 @@ test "the longest meeting suspends an answer in its last minute, even one that's
   play(() => {
     (ann, bo, eight, late) = (member("Ann"), member("Bo"), march(2, 8), march(2, 19, 59))
     all_day = Proposal { ..proposal_for("Retreat", [eight], optional: [copy bo]), minutes: 720 }
-    ann.close(ann.client.send(Server.polls.create(all_day)), eight)
+    ann.close(ann.create(all_day), eight)
     expect bo.replies(bo.agreed_poll("Dinner", [late], [ann]), late) == "ruled_out: yes, (yes)"
   })
 }
@@ -150,7 +149,7 @@ test "a poll in which nobody is required still needs someone to come" {
   play(() => {
     (ann, bo, noon) = (member("Ann"), member("Bo"), march(2, 12))
     lunch = proposal_for("Lunch", [noon], optional: [copy bo])
-    id = ann.client.send(Server.polls.create(Proposal { ..lunch, is_organizer_required: false }))
+    id = ann.create(Proposal { ..lunch, is_organizer_required: false })
     expect ann.replies(id, noon) == "waiting: -, -"
     expect ann.close(id, noon) fails e and e.message == "Nobody can come at that time."
     for guest in [copy ann, copy bo] { guest.answer(id, noon, :no) }
@@ -221,7 +220,7 @@ test "an optional guest who is disabled only holds up the times that would book 
     expect ann.close(id, monday) fails e and e.message == remove_bo
 
     chosen = each(monday, tuesday, wednesday, thursday)
-    if chosen == monday { ann.client.send(Server.organizing.remove_guest(id, bo.id)) }
+    if chosen == monday { ann.remove(id, bo) }
     ann.close(id, chosen)
     expect ann.page(id).booking?.attendees == some([ann.id, cy.id])
   })

@@ -57,6 +57,10 @@ pub fn proposal_for(
   }
 }
 
+pub fn Member.create(self, proposal: Proposal) -> Text {
+  @client.send(Server.polls.create(proposal))
+}
+
 pub fn Member.start_poll(
   self,
   subject: Str,
@@ -64,7 +68,7 @@ pub fn Member.start_poll(
   required: [Member] = [],
   optional: [Member] = [],
 ) -> Text {
-  @client.send(Server.polls.create(proposal_for(subject, starts, required, optional)))
+  @create(proposal_for(subject, starts, required, optional))
 }
 
 pub fn Member.page(self, id: Str) -> PollPage { @client.send(Server.poll_page.get(id)) }
@@ -112,6 +116,9 @@ pub fn Member.cancel(self, id: Str) {
   @client.send(Server.canceling.cancel(Seen.of(@page(id).stage)))
 }
 
+pub fn Member.reopen(self, id: Str) { @client.send(Server.canceling.reopen(id)) }
+pub fn Member.delete(self, id: Str) { @client.send(Server.canceling.delete(id)) }
+
 // Books an hour's meeting, for which everyone has said yes.
 pub fn Member.book(
   self,
@@ -130,6 +137,14 @@ pub fn Member.book(
 pub fn Member.coming(self, id: Str) -> Text {
   page = @page(id)
   page.guests.filter(it => page.booking?.attendees.has(it.id) == true).map(it => it.name).join(", ")
+}
+
+pub fn Member.add_time(self, id: Str, start: Moment) {
+  @client.send(Server.organizing.add_time(id, start))
+}
+
+pub fn Member.remove_time(self, id: Str, start: Moment) {
+  @client.send(Server.organizing.remove_time(id, start))
 }
 
 pub fn Member.invite(self, id: Str, guest: Member, is_required: Bool = false) {
@@ -163,7 +178,7 @@ pub fn Member.drop_out(self, id: Str) {
 // Starts a search for a new time for a meeting, and adds these times to it.
 pub fn Member.search(self, id: Str, starts: [Moment] = []) {
   @client.send(Server.moving.start_search(id))
-  for start in starts { @client.send(Server.organizing.add_time(id, start)) }
+  for start in starts { @add_time(id, start) }
 }
 
 pub fn Member.move(self, id: Str, start: Moment) {

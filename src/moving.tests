@@ -5,7 +5,6 @@ import ./answers
 import ./attending
 import ./helpers { Member, in_an_outage, mail_to, march, member, once_mail_has_gone }
 import ./main { play }
-import ./organizing
 import ./canceling
 import ./closing
 
@@ -55,9 +54,8 @@ test "the booked time can't be removed or answered as one of a search's, though 
       and cy.page(id).booking?.awaits_me == true
     expect ann.close(id, tuesday) fails e and e.message.contains("has closed")
 
-    ann.client.send(Server.organizing.remove_time(id, tuesday))
-    expect ann.client.send(Server.organizing.remove_time(id, monday)) fails e
-      and e.message == "The booked time can't be removed."
+    ann.remove_time(id, tuesday)
+    expect ann.remove_time(id, monday) fails e and e.message == "The booked time can't be removed."
   })
 }
 
@@ -71,12 +69,12 @@ test "a search counts toward the 50 open polls, and its answers outlast the meet
     ann.cancel(others[0])
     ann.search(id, [tuesday])
     expect ann.start_poll("Review", [monday], required: [copy bo]) fails e and e.message == full
-    expect ann.client.send(Server.canceling.reopen(others[0])) fails e and e.message == full
+    expect ann.reopen(others[0]) fails e and e.message == full
 
     bo.answer(id, tuesday, :if_necessary)
     ann.cancel(id)
     expect ann.replies(others[1], monday) == "waiting: yes, -"
-    ann.client.send(Server.canceling.reopen(id))
+    ann.reopen(id)
     expect [monday, tuesday].map(it => ann.replies(id, it))
       == ["agreed: yes, yes", "agreed: yes, if_necessary"]
     ann.close(id, monday)
@@ -217,7 +215,7 @@ test "guests are mailed as a search starts, and once for its new times, but not 
     ann.search(id)
     expect mail_to("bo", since) == [still_stands] and mail_to("cy", since) == [still_stands]
 
-    for time in [tuesday, tuesday + 1h] { ann.client.send(Server.organizing.add_time(id, time)) }
+    for time in [tuesday, tuesday + 1h] { ann.add_time(id, time) }
     for name in ["bo", "cy"] {
       expect mail_to(name, since)[1..] == ["ann has proposed more times for “Budget”."]
     }
@@ -240,7 +238,7 @@ type Sequel = nothing | cancel | delete | remove_cy | move_back | move_back_with
 // Ann's meeting has just moved from Monday to Tuesday, without Cy.
 fn Sequel.apply(self, ann: Member, cy: Member, id: Text) {
   if self is :cancel | :delete { ann.cancel(id) }
-  if self == :delete { ann.client.send(Server.canceling.delete(id)) }
+  if self == :delete { ann.delete(id) }
   if self == :remove_cy { ann.remove(id, cy) }
   if self is :move_back | :move_back_without_cy {
     ann.search(id)

@@ -1,12 +1,9 @@
-import calls { Seen }
+import calls
 import test_tabs { css }
 import server/scenarios { Checkpoint, checkpoint, last_as_reply, wait }
 import ./archive
-import ./canceling
-import ./closing
 import ./helpers { Member, in_an_outage, mail_to, march, member, proposal_for }
 import ./main { play }
-import ./organizing
 import ./overview
 import ./overview { Overview }
 import ./poll { Guest }
@@ -21,16 +18,14 @@ test "guests are mailed at each turn, and once for several new times" with scena
     expect mail_to("bo", since) == ["ann is looking for a time for “Budget review”."]
     expect last_as_reply(since.outgoing_calls("MAIL")).contains("https://app.example/polls/{id}")
 
-    for day in [3, 4] {
-      ann.client.send(Server.organizing.add_time(id, march(day, 12)))
-    }
+    for day in [3, 4] { ann.add_time(id, march(day, 12)) }
 
     expect mail_to("bo", since)[1..] == ["ann has proposed more times for “Budget review”."]
     ann.close(id, noon)
     expect mail_to("bo", since)[2..] == ["ann has booked a time for “Budget review”."]
     ann.cancel(id)
     expect mail_to("bo", since)[3..] == ["ann has canceled “Budget review”."]
-    ann.client.send(Server.canceling.reopen(id))
+    ann.reopen(id)
     expect mail_to("bo", since)[4..] == ["ann has reopened the poll for “Budget review”."]
     expect mail_to("ann", since).is_empty()
   })
@@ -55,10 +50,10 @@ test "each kind of mail has its own subject line and sentence" with scenarios {
     var id = ""
     expect mail_from(() => id = ann.agreed_poll("Talk", [monday], [copy bo]))
       == ["bo | New poll: Talk | ann is looking for a time for “Talk”."]
-    expect mail_from(() => ann.client.send(Server.organizing.add_time(id, tuesday)))
+    expect mail_from(() => ann.add_time(id, tuesday))
       == ["bo | New times: Talk | ann has proposed more times for “Talk”."]
     expect mail_from(() => ann.cancel(id)) == ["bo | Canceled: Talk | ann has canceled “Talk”."]
-    expect mail_from(() => ann.client.send(Server.canceling.reopen(id)))
+    expect mail_from(() => ann.reopen(id))
       == ["bo | Reopened: Talk | ann has reopened the poll for “Talk”."]
     expect mail_from(() => ann.close(id, monday))
       == ["bo | Booked: Talk | ann has booked a time for “Talk”."]
@@ -121,19 +116,25 @@ test "the mail names whoever canceled, even if the organizer is back before it g
 type Step = reopen | remove_bo | invite_bo | add_time | remove_time | close | cancel | delete
 type Steps = List<Step> where it.size <= 5
 
-// A step that the poll isn't ready for is refused, and so does nothing.
-fn Step.attempt(self, ann: Member, bo: Member, id: Text) {
-  page = ann.page(id) catch _ { return }
-  _ = ann.client.post_call(match self {
-    :reopen => Server.canceling.reopen(id)
-    :remove_bo => Server.organizing.remove_guest(id, bo.id)
-    :invite_bo => Server.organizing.invite(id, Invitee { user_id: bo.id, is_required: false })
-    :add_time => Server.organizing.add_time(id, march(3, 12))
-    :remove_time => Server.organizing.remove_time(id, march(3, 12))
-    :close => Server.closing.close(Seen.of((page.times.first() else return).plan))
-    :cancel => Server.canceling.cancel(Seen.of(page.stage))
-    :delete => Server.canceling.delete(id)
-  })
+fn Step.apply(self, ann: Member, bo: Member, id: Text) {
+  match self {
+    :reopen => ann.reopen(id)
+    :remove_bo => ann.remove(id, bo)
+    :invite_bo => ann.invite(id, bo)
+    :add_time => ann.add_time(id, march(3, 12))
+    :remove_time => ann.remove_time(id, march(3, 12))
+    :close => ann.close(
+      id,
+      ann.page(id).times.first()?.plan.start else fail calls.invalid("It offers no time."),
+    )
+    :cancel => ann.cancel(id)
+    :delete => ann.delete(id)
+  }
+}
+
+// This is for a step that's drawn at random, or repeated until it passes a limit.
+fn Step.apply_unless_refused(self, ann: Member, bo: Member, id: Text) {
+  @apply(ann, bo, id) catch _ {}
 }
 
 // ## While the relay is down
@@ -147,7 +148,7 @@ fn cancel_in_an_outage(bo: Member, steps: [Step]) -> Checkpoint {
 
   in_an_outage(() => {
     ann.cancel(id)
-    for step in steps { step.attempt(ann, bo, id) }
+    for step in steps { step.apply_unless_refused(ann, bo, id) }
   })
 }
 
@@ -227,7 +228,9 @@ test "a mail about booking agrees with the guest's page, however they came to be
     wait(10s)
 
     since = in_an_outage(() => {
-      for step in [Step.close, :cancel, :reopen] { step.attempt(ann, bo, id) }
+      ann.close(id, noon)
+      ann.cancel(id)
+      ann.reopen(id)
       if each(false, true) { bo.answer(id, noon, each(:if_necessary, :no)) }
       ann.close(id, noon)
     })
@@ -244,7 +247,7 @@ test "a new place is mailed once to those who are booked, until the meeting is o
   play(() => {
     (ann, bo, cy, ten) = (member("ann"), member("bo"), member("cy"), march(1, 10))
     id = ann.agreed_poll("Budget", [ten], [copy bo])
-    ann.client.send(Server.organizing.invite(id, Invitee { user_id: cy.id, is_required: false }))
+    ann.invite(id, cy)
     cy.answer(id, ten, :no)
     ann.save_details(id, Details { subject: "Budget", place: "Room 1" })
     ann.close(id, ten)
@@ -297,7 +300,7 @@ test "a late mail about the details only reaches someone who is still booked" wi
     taken = each(0..=8)
     since = in_an_outage(() => {
       ann.save_details(id, Details { subject: "Budget", place: "Room 9" })
-      for step in steps[..taken] { step.attempt(ann, bo, id) }
+      for step in steps[..taken] { step.apply(ann, bo, id) }
     })
 
     expect mail_to("bo", since).any(it => it.contains("details")) == (taken == 0)
@@ -330,7 +333,7 @@ test "an edit mails someone exactly if it changes a meeting that they're expecte
     id = ann.start_poll("Budget", [ten], optional: [copy bo, cy])
     bo.answer(id, ten, :if_necessary)
     for step in [Step.close] + steps {
-      step.attempt(ann, bo, id)
+      step.apply_unless_refused(ann, bo, id)
       wait(10s + minutes_later * 1m)
       for revision in Revision.all {
         (before, since) = (expected_at(bo), checkpoint())
@@ -350,15 +353,16 @@ test "an organizer who has asked all that they may can still close and cancel" w
     (ann, bo, noon) = (member("ann"), member("bo"), march(2, 12))
     id = ann.agreed_poll("Budget", [noon], [copy bo])
     for _ in 0..99 {
-      for step in [Step.cancel, :reopen] { step.attempt(ann, bo, id) }
+      ann.cancel(id)
+      ann.reopen(id)
     }
 
     ann.close(id, noon)
     ann.cancel(id)
-    expect ann.client.send(Server.canceling.reopen(id)) fails e and e.message.contains("tomorrow")
+    expect ann.reopen(id) fails e and e.message.contains("tomorrow")
     _ = member("cy").start_poll("Hiring", [noon], required: [bo])
     wait(15h)
-    ann.client.send(Server.canceling.reopen(id))
+    ann.reopen(id)
   })
 }
 
@@ -409,7 +413,7 @@ test "whatever an organizer repeats, a guest is asked at most 100 times a day" w
     for i in 1..=110 {
       for step in round {
         wait(1s)
-        step.attempt(ann, bo, id)
+        step.apply_unless_refused(ann, bo, id)
       }
 
       if ann.page(id).stage.status != :open {
@@ -506,9 +510,10 @@ test "a late mail about a canceling doesn't seem to call off the meeting that to
     since = in_an_outage(() => {
       ann.cancel(id)
       if sequel == "same poll" {
-        for step in [Step.reopen, :close] { step.attempt(ann, bo, id) }
+        ann.reopen(id)
+        ann.close(id, ten)
       } else {
-        Step.delete.attempt(ann, bo, id)
+        ann.delete(id)
         _ = ann.book("Talk", if sequel == "later" { ten + 30m } else { ten }, required: [copy bo])
       }
     })
@@ -567,7 +572,7 @@ test "a late mail about a removal names a meeting of two hours that has the same
     since = in_an_outage(() => {
       ann.remove(id, bo)
       asked = Proposal { ..proposal_for("Panel", [ten], [copy bo]), minutes: 120 }
-      panel = cy.client.send(Server.polls.create(asked))
+      panel = cy.create(asked)
       bo.answer(panel, ten, :yes)
       cy.close(panel, ten)
     })
@@ -595,8 +600,8 @@ fn Loss.bring_about(self, ann: Member, bo: Member, id: Text) {
   }
 
   if self is :removed | :moved_and_removed { ann.remove(id, bo) } else { ann.cancel(id) }
-  if self == :canceled_and_deleted { Step.delete.attempt(ann, bo, id) }
-  if self == :canceled_and_reopened { Step.reopen.attempt(ann, bo, id) }
+  if self == :canceled_and_deleted { ann.delete(id) }
+  if self == :canceled_and_reopened { ann.reopen(id) }
 }
 
 type Panel = booked | joined | moved_there | overlapping | moved_away | dropped_out | hidden

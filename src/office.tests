@@ -35,7 +35,7 @@ fn start_budget(ann: Member, bo: Member, cy: Member, di: Member) -> Text {
   (tue, wed, thu, fri) = (march(2, 14), march(3, 10), march(4, 15), march(5, 9))
   details = Details { subject: "Q2 budget", place: "Room 4", note: "Bring your team's forecast." }
   asked = proposal_for("Budget", [fri, tue, thu, wed], [copy bo], [copy cy, copy di])
-  id = ann.client.send(Server.polls.create(Proposal { ..asked, details }))
+  id = ann.create(Proposal { ..asked, details })
   for start in [tue, wed] { bo.answer(id, start, :yes) }
   bo.answer(id, thu, :if_necessary)
   for start in [tue, thu] { cy.answer(id, start, :yes) }

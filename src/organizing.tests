@@ -10,17 +10,16 @@ test "a time or a guest that's removed and put back has no answers" {
   play(() => {
     (ann, bo, noon, three) = (member("Ann"), member("Bo"), march(2, 12), march(2, 15))
     id = ann.agreed_poll("Budget", [noon, three], [copy bo])
-    ann.client.send(Server.organizing.remove_time(id, noon))
-    ann.client.send(Server.organizing.add_time(id, noon))
+    ann.remove_time(id, noon)
+    ann.add_time(id, noon)
     expect [noon, three].map(it => ann.replies(id, it)) == ["waiting: yes, -", "agreed: yes, yes"]
 
-    ann.client.send(Server.organizing.remove_guest(id, bo.id))
+    ann.remove(id, bo)
     expect bo.page(id) fails e and e.kind is :not_found
     expect bo.answer(id, noon, :yes) fails e and e.kind is :not_found
-    required_bo = Invitee { user_id: bo.id, is_required: true }
-    expect ann.client.send(Server.organizing.set_required(id, required_bo)) fails e
+    expect ann.set_required(id, bo, true) fails e
       and e.message == "That person is no longer invited."
-    ann.client.send(Server.organizing.invite(id, required_bo))
+    ann.invite(id, bo, is_required: true)
     expect ann.replies(id, three) == "waiting: yes, -"
   })
 }
@@ -30,10 +29,7 @@ test "someone who refused can be made optional, and then isn't booked" {
     (ann, bo, noon) = (member("Ann"), member("Bo"), march(2, 12))
     id = ann.start_poll("Budget", [noon], required: [copy bo])
     bo.answer(id, noon, :no)
-    ann.client.send(Server.organizing.set_required(id, Invitee {
-      user_id: bo.id,
-      is_required: false,
-    }))
+    ann.set_required(id, bo, false)
 
     ann.close(id, noon)
     expect bo.page(id).booking?.attendees == some([ann.id])
@@ -44,10 +40,8 @@ test "a poll keeps its organizer, and at least one time" {
   play(() => {
     (ann, noon) = (member("Ann"), march(2, 12))
     id = ann.start_poll("Budget", [noon], required: [member("Bo")])
-    expect ann.client.send(Server.organizing.remove_guest(id, ann.id)) fails e
-      and e.message == "The organizer can't be removed."
-    expect ann.client.send(Server.organizing.remove_time(id, noon)) fails e
-      and e.message.contains("at least one time")
+    expect ann.remove(id, ann) fails e and e.message == "The organizer can't be removed."
+    expect ann.remove_time(id, noon) fails e and e.message.contains("at least one time")
   })
 }
 

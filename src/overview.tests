@@ -4,7 +4,6 @@ import ./archive
 import ./helpers { march, member }
 import ./main { play }
 import ./office { busy_week }
-import ./organizing
 
 with scenarios, test_tabs
 
@@ -95,7 +94,7 @@ test "the first screen has both a meeting and its search, even for a guest who i
     tabs = [copy ann, copy bo, copy cy].map(it => it.client.open_tab("/"))
     expect outline(tabs[0]) == ["Waiting for your decision", "Talk", "No new time yet"]
 
-    ann.client.send(Server.organizing.add_time(id, tuesday))
+    ann.add_time(id, tuesday)
     bo.answer(id, tuesday, :yes)
     wait(3s)
     expect tabs.map(outline) == [

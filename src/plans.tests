@@ -5,13 +5,11 @@ import random
 import server/scenarios
 import ./archive
 import ./attending
-import ./canceling
 import ./closing
 import ./decisions { Plan }
 import ./helpers { Member, in_an_outage, mail_to, march, member }
 import ./main { play }
 import ./moving
-import ./organizing
 import ./poll_page { PollPage }
 
 // The weights let meetings get booked, changed and moved between cancelings.
@@ -164,11 +162,11 @@ fn Step.send(self, people: [Member], id: Text) {
   match @action {
     :accept => person.answer(id, start, :yes)
     :refuse => person.answer(id, start, :no)
-    :add_time => organizer.client.send(Server.organizing.add_time(id, start))
-    :remove_time => organizer.client.send(Server.organizing.remove_time(id, start))
+    :add_time => organizer.add_time(id, start)
+    :remove_time => organizer.remove_time(id, start)
     :close => organizer.client.send(Server.closing.close(plan))
     :cancel => organizer.cancel(id)
-    :reopen => organizer.client.send(Server.canceling.reopen(id))
+    :reopen => organizer.reopen(id)
     :join =>
       person.client.send(Server.attending.join(Seen.of(person.page(id).joining else unoffered)))
     :decline => person.decline(id)

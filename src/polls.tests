@@ -2,7 +2,6 @@ import test_tabs { BrowserTab, css }
 import server/scenarios
 import server/scenarios { anonymous, wait }
 import ./account { signed_in }
-import ./canceling
 import ./helpers { Member, enter_before_matches, invite_by_name, march, member }
 import ./main { play }
 import ./overview
@@ -10,41 +9,28 @@ import ./poll_page
 
 with scenarios
 
-fn proposal(starts: [Moment], user_ids: [Text]) -> Proposal {
-  invitees = user_ids.map(id => Invitee { user_id: id, is_required: true })
-  Proposal {
-    details: Details { subject: "Budget" },
-    minutes: 60,
-    starts,
-    is_organizer_required: true,
-    invitees,
-  }
-}
-
-fn refusal(organizer: Member, starts: [Moment], user_ids: [Text]) -> Text {
-  _ = organizer.client.send(Server.polls.create(proposal(starts, user_ids))) catch e {
-    return e.message
-  }
-
+fn refusal(organizer: Member, starts: [Moment], guests: [Member]) -> Text {
+  _ = organizer.start_poll("Budget", starts, required: guests) catch e { return e.message }
   "accepted"
 }
 
 test "each mistake in a new poll is explained" {
   play(() => {
     (ann, bo, noon) = (member("Ann"), member("Bo"), march(2, 12))
-    expect refusal(ann, [noon], [bo.id]) == "accepted"
-    expect refusal(ann, [], [bo.id]) == "Propose at least one time."
+    expect refusal(ann, [noon], [copy bo]) == "accepted"
+    expect refusal(ann, [], [copy bo]) == "Propose at least one time."
     expect refusal(ann, [noon], []) == "Invite at least one person."
-    expect refusal(ann, [noon], [ann.id]) == "That person is already invited."
-    expect refusal(ann, [noon], ["nobody"]).contains("doesn't have an account")
-    expect refusal(ann, [noon, noon], [bo.id]) == "That time is already in the poll."
-    expect refusal(ann, [march(1, 9)], [bo.id]).contains("already passed")
-    expect refusal(ann, [march(2_000, 9)], [bo.id]) == "Propose times in the next five years."
-    expect refusal(ann, [noon + 1s], [bo.id]) == "A time has to start on a whole minute."
+    expect refusal(ann, [noon], [copy ann]) == "That person is already invited."
+    expect refusal(ann, [noon], [Member { id: "nobody", client: anonymous() }])
+      .contains("doesn't have an account")
+    expect refusal(ann, [noon, noon], [copy bo]) == "That time is already in the poll."
+    expect refusal(ann, [march(1, 9)], [copy bo]).contains("already passed")
+    expect refusal(ann, [march(2_000, 9)], [copy bo]) == "Propose times in the next five years."
+    expect refusal(ann, [noon + 1s], [copy bo]) == "A time has to start on a whole minute."
 
     hourly = List.filled_by(31, i => noon + i * 1h)
-    expect refusal(ann, hourly[..30], [bo.id]) == "accepted"
-    expect refusal(ann, hourly, [bo.id]) == "A poll can have up to 30 times."
+    expect refusal(ann, hourly[..30], [copy bo]) == "accepted"
+    expect refusal(ann, hourly, [copy bo]) == "A poll can have up to 30 times."
   })
 }
 
@@ -68,11 +54,10 @@ test "an organizer can have 50 polls open, however many they've been invited to"
     (ann, bo, noon) = (member("Ann"), member("Bo"), march(2, 12))
     canceled = ann.start_poll("Budget", [noon], required: [copy bo])
     ann.cancel(canceled)
-    for _ in 0..50 { expect refusal(ann, [noon], [bo.id]) == "accepted" }
-    expect refusal(ann, [noon], [bo.id]) == "You have 50 open polls. Close or cancel one first."
-    expect ann.client.send(Server.canceling.reopen(canceled)) fails e
-      and e.message.contains("50 open")
-    expect refusal(bo, [noon], [ann.id]) == "accepted"
+    for _ in 0..50 { expect refusal(ann, [noon], [copy bo]) == "accepted" }
+    expect refusal(ann, [noon], [copy bo]) == "You have 50 open polls. Close or cancel one first."
+    expect ann.reopen(canceled) fails e and e.message.contains("50 open")
+    expect refusal(bo, [noon], [copy ann]) == "accepted"
   })
 }
 

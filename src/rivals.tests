@@ -97,7 +97,7 @@ test "a poll that requires nobody loses a time when all who could come are booke
   play(() => {
     (ann, bo, cy, noon) = (member("Ann"), member("Bo"), member("Cy"), march(2, 12))
     asked = proposal_for("Lunch", [noon], optional: [copy bo])
-    lunch = cy.client.send(Server.polls.create(Proposal { ..asked, is_organizer_required: false }))
+    lunch = cy.create(Proposal { ..asked, is_organizer_required: false })
     cy.answer(lunch, noon, :yes)
     budget = ann.start_poll("Budget", [noon], optional: [copy bo, copy cy])
     cy.answer(budget, noon, :yes)
@@ -186,7 +186,7 @@ test "joining frees nobody, so the meeting's own hours don't save another poll" 
     id = ann.book("Budget", monday, required: [copy cy])
     ann.invite(id, bo)
     asked = proposal_for("Lunch", [monday], optional: [copy bo])
-    lunch = cy.client.send(Server.polls.create(Proposal { ..asked, is_organizer_required: false }))
+    lunch = cy.create(Proposal { ..asked, is_organizer_required: false })
     for guest in [copy bo, copy cy] { guest.answer(lunch, monday, :yes) }
     ann.search(id)
     expect warnings_in(bo.plan_to_join(id)) == ["Lunch: last_workable_time"]

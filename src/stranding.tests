@@ -2,11 +2,9 @@ import calls { Seen }
 import tasks
 import server/scenarios { Checkpoint, checkpoint, kill, last_as_reply, set_peer, start, wait }
 import ./attending
-import ./canceling
 import ./closing
 import ./helpers { Member, in_an_outage, mail_to, march, member, once_mail_has_gone }
 import ./main { play }
-import ./organizing
 import ./overview
 import ./topic { Details }
 
@@ -71,7 +69,7 @@ test "a time that waits for an answer is still workable, and refusing it mails n
 
     // The talk would suspend a yes to the second of these, but the page can't show that yet.
     unanswered = each(tuesday, monday)
-    cy.client.send(Server.organizing.add_time(panel, unanswered))
+    cy.add_time(panel, unanswered)
     since = once_mail_has_gone()
     ann.close(talk, monday)
     expect alarms(since).is_empty()
@@ -132,11 +130,7 @@ test "a time that has passed saves no poll, and the clock or an edit mails nobod
     Clash { ann, cy, panel, talk, .. } = clash([soon, monday + 30m])
     (since, is_booked_first) = (checkpoint(), each(false, true))
     if is_booked_first { ann.close(talk, monday) }
-    if each(false, true) {
-      wait(1h)
-    } else {
-      cy.client.send(Server.organizing.remove_time(panel, soon))
-    }
+    if each(false, true) { wait(1h) } else { cy.remove_time(panel, soon) }
 
     if not is_booked_first { ann.close(talk, monday) }
     expect alarms(since) == if is_booked_first { [] } else { [by_booking] }
@@ -233,7 +227,7 @@ test "the mail is dropped if the poll has a workable time again, or is no longer
     since = in_an_outage(() => {
       ann.close(talk, monday)
       match each(0..3) {
-        0 => cy.client.send(Server.organizing.add_time(panel, tuesday))
+        0 => cy.add_time(panel, tuesday)
         1 => cy.cancel(panel)
         else => ann.cancel(talk)
       }
@@ -262,13 +256,13 @@ test "it stays dropped if an answer then ends the last time" {
     since = in_an_outage(() => {
       ann.close(talk, monday)
       match rescue {
-        :add_time => cy.client.send(Server.organizing.add_time(panel, tuesday + 1h))
+        :add_time => cy.add_time(panel, tuesday + 1h)
         :answer => bo.answer(panel, tuesday, :yes)
         :make_optional => cy.set_required(panel, bo, false)
         :remove_from_panel => cy.remove(panel, bo)
         :reopen_panel => {
           cy.cancel(panel)
-          cy.client.send(Server.canceling.reopen(panel))
+          cy.reopen(panel)
         }
         :cancel_talk => ann.cancel(talk)
         :drop_out => bo.drop_out(talk)
@@ -306,7 +300,7 @@ test "canceling the meeting doesn't drop it while another holds the time, and no
       ann.close(talk, monday)
       _ = ann.book("Lunch", monday + 1h, required: [copy bo])
       ann.cancel(talk)
-      ann.client.send(Server.canceling.delete(talk))
+      ann.delete(talk)
     })
 
     expect alarms(since) == [by_another_meeting]

@@ -7,7 +7,7 @@ import ./answers
 import ./canceling
 import ./closing
 import ./decisions { Plan, Stage }
-import ./helpers { Member, march, member, proposal_for }
+import ./helpers { Member, let_mail_go, march, member, proposal_for }
 import ./main { play }
 import ./organizing
 import ./overview
@@ -130,7 +130,7 @@ test "the admin who disables an organizer learns nothing of their poll" with sce
     )
 
     expect replies[0] == replies[1] and replies[0].all(it => it.starts_with("404"))
-    wait(10s)
+    let_mail_go()
     expect since.outgoing_calls("MAIL").size == since.outgoing_calls("MAIL bo@example.com").size
   })
 }

@@ -50,7 +50,7 @@ fn expect_canceled(people: [Member], id: Str, date: Str, time: Text?) {
   }
 }
 
-test "it has the time that it was booked for, even after a restart" {
+test "a canceled meeting has the time that it was booked for, even after a restart" {
   play(() => {
     (ann, bo) = (member("Ann"), member("Bo"))
     id = ann.agreed_poll("1:1", [8, 10, 15].map(day => march(day, 10)), [copy bo])
@@ -65,7 +65,7 @@ test "it has the time that it was booked for, even after a restart" {
   })
 }
 
-test "it has the time that it had moved to, and none once it's canceled as an open poll" {
+test "a canceled meeting has the time that it had moved to, and a canceled open poll has none" {
   play(() => {
     (ann, bo) = (member("Ann"), member("Bo"))
     id = ann.agreed_poll("1:1", [8, 10, 15].map(day => march(day, 10)), [copy bo])

@@ -3,7 +3,8 @@ import test_tabs { css }
 import server/scenarios { wait }
 import ./account { signed_in }
 import ./helpers {
-  Member, in_an_outage, mail_to, march, member, once_mail_has_gone, proposal_for, warnings_in,
+  Member, in_an_outage, let_mail_go, mail_to, march, member, once_mail_has_gone, proposal_for,
+  warnings_in,
 }
 import ./main { play }
 import ./polls { Proposal }
@@ -195,7 +196,7 @@ test "a late mail only tells the organizer of where a guest has ended up" {
   play(() => {
     (ann, bo) = (member("ann"), member("bo"))
     id = ann.book("Talk", monday, optional: [copy bo])
-    wait(10s)
+    let_mail_go()
     since = in_an_outage(() => {
       bo.drop_out(id)
       bo.join(id)

@@ -82,7 +82,7 @@ test "a meeting isn't canceled from a screen that's behind, or once it's over" {
 
 // ## While the organizer is disabled
 
-test "someone who is booked can cancel the meeting, and gains nothing else" {
+test "someone who is booked can cancel a disabled organizer's meeting, and gains nothing else" {
   play(() => {
     (ann, bo, cy, di) = (member("Ann"), member("Bo"), member("Cy"), member("Di"))
     noon = march(2, 12)
@@ -108,7 +108,7 @@ test "someone who is booked can cancel the meeting, and gains nothing else" {
   })
 }
 
-test "a guest can join the meeting, and then cancel it" {
+test "a guest can join a disabled organizer's meeting, and then cancel it" {
   play(() => {
     (cy, di) = (member("Cy"), member("Di"))
     id = di.start_poll("Review", [march(2, 12)], optional: [copy cy])
@@ -120,7 +120,7 @@ test "a guest can join the meeting, and then cancel it" {
   })
 }
 
-test "any guest can cancel an open poll but not change it, and its organizer can reopen it" {
+test "any guest can cancel a disabled organizer's open poll but not change it, and it can be reopened" {
   play(() => {
     (bo, cy, di, noon) = (member("Bo"), member("Cy"), member("Di"), march(2, 12))
     id = di.start_poll("Review", [noon, march(3, 12)], optional: [copy cy])
@@ -149,7 +149,7 @@ test "any guest can cancel an open poll but not change it, and its organizer can
   })
 }
 
-test "someone who is booked can cancel the meeting until it's over" {
+test "someone who is booked can cancel a disabled organizer's meeting until it's over" {
   play(() => {
     (bo, di, ten) = (member("Bo"), member("Di"), march(1, 10))
     id = di.agreed_poll("Review", [ten], [copy bo])
@@ -162,7 +162,7 @@ test "someone who is booked can cancel the meeting until it's over" {
   })
 }
 
-test "of two people who cancel the meeting at once, one is told that it's done" {
+test "of two people who cancel a disabled organizer's meeting at once, one is told that it's done" {
   play(() => {
     (di, guests, noon) = (member("Di"), [member("Bo"), member("Cy")], march(2, 12))
     id = di.agreed_poll("Review", [noon], guests)

@@ -4,7 +4,9 @@ import unicode
 import server/scenarios { anonymous, checkpoint, wait }
 import ./account
 import ./account { mailed_code, signed_in }
-import ./helpers { Member, enter_before_matches, invite_by_name, march, member, once_mail_has_gone }
+import ./helpers {
+  Member, enter_before_matches, invite_by_name, let_mail_go, march, member, once_mail_has_gone,
+}
 import ./main { play }
 import ./people
 import ./people { id_of }
@@ -115,7 +117,7 @@ test "the name of someone who is already in the poll doesn't invite the next mat
       expect tab.is_visible("{name} is already in the poll.")
     }
 
-    wait(10s)
+    let_mail_go()
     expect since.outgoing_calls("MAIL").is_empty()
 
     tab.type("Invite someone", "Dan")
@@ -201,7 +203,8 @@ test "Enter on the whole name of anyone in the poll invites nobody, and says why
   })
 }
 
-test "nor does the name that someone has taken since a new poll was begun" with test_tabs {
+test "Enter on a name that a guest has taken since a new poll was begun invites nobody"
+    with test_tabs {
   play(() => {
     (ann, bo, _, _) = (member("Ann"), member("Bo"), member("Jordan"), member("Joanna"))
     tab = ann.client.open_tab("/new")
@@ -249,7 +252,8 @@ test "Enter invites whoever is named, once and however late, and a part only if 
   })
 }
 
-test "they're invited even if she has left the editor by then" with test_tabs {
+test "Enter on a whole name invites that person, even if the editor is left before the matches"
+    with test_tabs {
   play(() => {
     (ann, cy, _) = (member("Ann"), member("Cy"), member("Zed"))
     id = ann.start_poll("Budget", [march(2, 12)], required: [cy])

@@ -220,16 +220,19 @@ pub fn enter_before_matches(tab: BrowserTab, typed: Str) {
 
 // ## Mail
 
+// Waits until all the mail so far has been sent, if the relay is up.
+pub fn let_mail_go() { wait(10s) }
+
 // The first line of each.
 pub fn mail_to(name: Str, since: Checkpoint) -> List<Text> {
-  wait(10s)
+  let_mail_go()
   since.outgoing_calls("MAIL {name}@example.com")
     .map(call => Text(last_as_reply([call]).body.lines()[0]))
 }
 
-// Lets the mail so far go, so that what comes after the checkpoint is news.
+// What comes after this checkpoint is news.
 pub fn once_mail_has_gone() -> Checkpoint {
-  wait(10s)
+  let_mail_go()
   checkpoint()
 }
 

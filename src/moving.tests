@@ -3,7 +3,7 @@ import server/scenarios { kill, start, wait }
 import ./account { signed_in }
 import ./answers
 import ./attending
-import ./helpers { Member, in_an_outage, mail_to, march, member, once_mail_has_gone }
+import ./helpers { Member, in_an_outage, let_mail_go, mail_to, march, member, once_mail_has_gone }
 import ./main { play }
 import ./canceling
 import ./closing
@@ -82,7 +82,7 @@ test "a search counts toward the 50 open polls, and its answers outlast the meet
   })
 }
 
-test "a search no longer counts toward them once its meeting has begun" {
+test "a search no longer counts toward the 50 open polls once its meeting has begun" {
   play(() => {
     (ann, bo) = (member("Ann"), member("Bo"))
     ann.search(ann.book("Budget", march(1, 10), required: [copy bo]))
@@ -221,7 +221,7 @@ test "guests are mailed as a search starts, and once for its new times, but not 
     }
 
     ann.keep_time(id)
-    wait(10s)
+    let_mail_go()
     expect since.outgoing_calls("MAIL").size == 4
 
     too_late = in_an_outage(() => {
@@ -252,8 +252,8 @@ test "whoever a move leaves out hears of it, however late, unless they have that
     (ann, cy) = (member("ann"), member("cy"))
     id = ann.book("Budget", monday, optional: [copy cy])
     ann.search(id, [tuesday])
-    wait(10s)
-    sequel = Sequel.all[each(0..6)]
+    let_mail_go()
+    sequel = each(Sequel.all)
     since = in_an_outage(() => {
       ann.move(id, tuesday)
       sequel.apply(ann, cy, id)

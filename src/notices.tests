@@ -2,7 +2,9 @@ import calls
 import test_tabs { css }
 import server/scenarios { Checkpoint, checkpoint, last_as_reply, wait }
 import ./archive
-import ./helpers { Member, in_an_outage, mail_to, march, member, proposal_for }
+import ./helpers {
+  Member, in_an_outage, let_mail_go, mail_to, march, member, once_mail_has_gone, proposal_for,
+}
 import ./main { play }
 import ./overview
 import ./overview { Overview }
@@ -100,7 +102,7 @@ test "the mail names whoever canceled, even if the organizer is back before it g
     cy.answer(id, noon, :no)
     if each(false, true) { di.close(id, noon) }
     di.set_disabled(true)
-    wait(10s)
+    let_mail_go()
 
     is_back = each(false, true)
     since = in_an_outage(() => {
@@ -144,7 +146,7 @@ fn cancel_in_an_outage(bo: Member, steps: [Step]) -> Checkpoint {
   (ann, noon) = (member("ann"), march(2, 12))
   id = ann.agreed_poll("Budget", [noon], [copy bo])
   ann.close(id, noon)
-  wait(10s)
+  let_mail_go()
 
   in_an_outage(() => {
     ann.cancel(id)
@@ -160,14 +162,14 @@ test "someone who was booked hears of the canceling, even if the poll is deleted
   })
 }
 
-test "after four days of outage they still hear of it, unlike a guest who wasn't booked"
+test "a canceling outlasts four days of outage for someone who was booked, and no other guest"
     with scenarios {
   play(() => {
     (ann, bo, cy, noon) = (member("ann"), member("bo"), member("cy"), march(15, 12))
     id = ann.start_poll("Talk", [noon], optional: [copy bo, cy])
     bo.answer(id, noon, :yes)
     ann.close(id, noon)
-    wait(10s)
+    let_mail_go()
     since = in_an_outage(() => {
       ann.cancel(id)
       wait(96h)
@@ -178,7 +180,7 @@ test "after four days of outage they still hear of it, unlike a guest who wasn't
   })
 }
 
-test "they hear of it exactly if they're no longer booked, and the subject only as a guest" (
+test "a late canceling is told just if the booking is still lost, and named only to a guest" (
   steps: Steps,
 ) with scenarios {
   play(() => {
@@ -204,9 +206,8 @@ test "a guest who said no is told that it was booked without them" with scenario
     id = ann.start_poll("Budget", [noon], required: [copy bo], optional: [copy cy])
     bo.answer(id, noon, :yes)
     cy.answer(id, noon, :no)
-    wait(10s)
 
-    since = checkpoint()
+    since = once_mail_has_gone()
     ann.close(id, noon)
     expect mail_to("bo", since) == [with_you] and mail_to("cy", since) == [without_you]
     expect ["bo", "cy"].map(name => since.outgoing_calls("MAIL {name}@")[0].header("subject"))
@@ -225,7 +226,7 @@ test "a mail about booking agrees with the guest's page, however they came to be
     }
 
     if each(false, true) { bo.answer(id, noon, :yes) }
-    wait(10s)
+    let_mail_go()
 
     since = in_an_outage(() => {
       ann.close(id, noon)
@@ -251,9 +252,8 @@ test "a new place is mailed once to those who are booked, until the meeting is o
     cy.answer(id, ten, :no)
     ann.save_details(id, Details { subject: "Budget", place: "Room 1" })
     ann.close(id, ten)
-    wait(10s)
 
-    since = checkpoint()
+    since = once_mail_has_gone()
     for _ in 0..2 {
       ann.save_details(id, Details { subject: "Budget", place: "Room 9" })
     }
@@ -272,7 +272,7 @@ test "a late mail has the details as they stand when it's sent" with scenarios {
     (ann, bo, noon) = (member("ann"), member("bo"), march(2, 12))
     id = ann.agreed_poll("Budget", [noon], [bo])
     ann.close(id, noon)
-    wait(10s)
+    let_mail_go()
 
     (place, shown) = each(("Room\n9", "Place: Room 9"), (" ", ""))
     since = in_an_outage(() => {
@@ -294,10 +294,10 @@ test "a late mail about the details only reaches someone who is still booked" wi
     (ann, bo, noon) = (member("ann"), member("bo"), march(2, 12))
     id = ann.agreed_poll("Budget", [noon], [copy bo])
     ann.close(id, noon)
-    wait(10s)
+    let_mail_go()
 
     steps = [Step.cancel, :reopen, :remove_bo, :close, :cancel, :reopen, :invite_bo, :close]
-    taken = each(0..=8)
+    taken = each(0..=steps.size)
     since = in_an_outage(() => {
       ann.save_details(id, Details { subject: "Budget", place: "Room 9" })
       for step in steps[..taken] { step.apply(ann, bo, id) }
@@ -334,7 +334,8 @@ test "an edit mails someone exactly if it changes a meeting that they're expecte
     bo.answer(id, ten, :if_necessary)
     for step in [Step.close] + steps {
       step.apply_unless_refused(ann, bo, id)
-      wait(10s + minutes_later * 1m)
+      let_mail_go()
+      wait(minutes_later * 1m)
       for revision in Revision.all {
         (before, since) = (expected_at(bo), checkpoint())
         page = ann.page(id) catch _ { return }
@@ -405,7 +406,7 @@ const rounds: List<List<Step>> = [
 
 test "whatever an organizer repeats, a guest is asked at most 100 times a day" with scenarios {
   set_time_limit(3m)
-  round = rounds[each(0..5)]
+  round = each(rounds)
   play(() => {
     (ann, bo, noon) = (member("ann"), member("bo"), march(2, 12))
     since = checkpoint()
@@ -434,7 +435,7 @@ test "a late invitation says that the time is booked, and is dropped once the me
   play(() => {
     (ann, bo, cy, ten) = (member("ann"), member("bo"), member("cy"), march(1, 10))
     id = ann.book("Budget", ten, required: [bo])
-    wait(10s)
+    let_mail_go()
     has_begun = each(false, true)
     since = in_an_outage(() => {
       ann.invite(id, cy)
@@ -456,7 +457,7 @@ test "someone who is removed while booked gets only the time, unless they have i
     id = ann.book("Budget", monday, required: [copy bo], optional: [copy cy])
     ann.save_details(id, Details { subject: "Budget", place: "Room 9" })
     cy.drop_out(id)
-    wait(10s)
+    let_mail_go()
 
     (is_invited, has_joined) = each((false, false), (true, false), (true, true))
     since = in_an_outage(() => {
@@ -472,11 +473,11 @@ test "someone who is removed while booked gets only the time, unless they have i
   })
 }
 
-test "they hear of it even if the relay is down for four days" with scenarios {
+test "the mail about being removed while booked outlasts four days of outage" with scenarios {
   play(() => {
     (ann, bo) = (member("ann"), member("bo"))
     id = ann.book("Budget", march(8, 10), required: [copy bo])
-    wait(10s)
+    let_mail_go()
     since = in_an_outage(() => {
       ann.remove(id, bo)
       wait(96h)
@@ -505,7 +506,7 @@ test "a late mail about a canceling doesn't seem to call off the meeting that to
   play(() => {
     (ann, bo, ten) = (member("ann"), member("bo"), march(15, 10))
     id = ann.book("Talk", ten, required: [copy bo])
-    wait(10s)
+    let_mail_go()
     sequel = each("same time", "later", "same poll")
     since = in_an_outage(() => {
       ann.cancel(id)
@@ -538,11 +539,12 @@ test "a late mail about a canceling doesn't seem to call off the meeting that to
   })
 }
 
-test "nor does one about being removed, unless that meeting has been canceled too" with scenarios {
+test "a late mail about a removal names the meeting that took its place, while that stands"
+    with scenarios {
   play(() => {
     (ann, bo, cy, ten) = (member("ann"), member("bo"), member("cy"), march(15, 10))
     id = ann.book("Talk", ten, required: [copy bo])
-    wait(10s)
+    let_mail_go()
     stands = each(true, false)
     since = in_an_outage(() => {
       ann.remove(id, bo)
@@ -568,7 +570,7 @@ test "a late mail about a removal names a meeting of two hours that has the same
   play(() => {
     (ann, bo, cy, ten) = (member("ann"), member("bo"), member("cy"), march(15, 10))
     id = ann.book("Talk", ten, required: [copy bo])
-    wait(10s)
+    let_mail_go()
     since = in_an_outage(() => {
       ann.remove(id, bo)
       asked = Proposal { ..proposal_for("Panel", [ten], [copy bo]), minutes: 120 }
@@ -633,7 +635,7 @@ test "a mail that gives only a time names a meeting just if its reader's first s
   play(() => {
     (ann, bo, cy, ten) = (member("ann"), member("bo"), member("cy"), march(15, 10))
     id = ann.book("Talk", ten, required: [copy bo])
-    wait(10s)
+    let_mail_go()
     since = in_an_outage(() => {
       loss.bring_about(ann, bo, id)
       panel.arrange(ann, bo, cy, ten)

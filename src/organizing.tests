@@ -1,6 +1,6 @@
 import test_tabs { css }
 import server/scenarios { wait }
-import ./helpers { invite_by_name, mail_to, march, member, once_mail_has_gone }
+import ./helpers { invite_by_name, let_mail_go, mail_to, march, member, once_mail_has_gone }
 import ./main { play }
 import ./office { busy_week }
 
@@ -180,7 +180,7 @@ test "an invitation that's wrong in several ways gets the first refusal, and cha
 
     expect ann.invite(id, dan) fails e
       and e.message == "Someone you've chosen doesn't have an account here any more."
-    wait(10s)
+    let_mail_go()
     expect ann.page(id).guests.map(it => it.name) == ["Ann", "Bo"]
     expect since.outgoing_calls("MAIL").is_empty()
 

@@ -28,7 +28,7 @@ test "the first screen groups each person's polls by what they need" {
   })
 }
 
-test "it follows a booking by itself, and lists meetings soonest first until they're over" {
+test "the first screen follows a booking, and lists meetings soonest first until they're over" {
   play(() => {
     week = busy_week()
     (bo, cy) = (week.bo.client.open_tab("/"), week.cy.client.open_tab("/"))
@@ -118,7 +118,7 @@ test "the first screen has both a meeting and its search, even for a guest who i
 }
 
 // A save that had every open first screen worked out at once would swamp a large office's server.
-test "however often others save, it's only brought up to date every two seconds" {
+test "however often others save, the first screen is only refreshed every two seconds" {
   play(() => {
     (ann, bo) = (member("Ann"), member("Bo"))
     tab = bo.client.open_tab("/")
@@ -134,7 +134,7 @@ test "however often others save, it's only brought up to date every two seconds"
   })
 }
 
-test "it follows the clock, says when it's behind, and catches up" {
+test "the first screen follows the clock, says when it's behind, and catches up" {
   play(() => {
     (ann, bo) = (member("Ann"), member("Bo"))
     _ = ann.book("Talk", march(1, 9, 5), required: [copy bo])

@@ -185,7 +185,7 @@ test "Enter before the matches come invites whoever has that whole name" with te
   })
 }
 
-test "whatever is left in that field, a poll is only sent if it's blank" with test_tabs {
+test "a poll isn't sent with anything but spaces left in “Invite someone”" with test_tabs {
   play(() => {
     ann = member("Ann")
     tab = filled_in(ann)

@@ -3,7 +3,7 @@ import tasks
 import server/scenarios { Checkpoint, checkpoint, kill, last_as_reply, set_peer, start, wait }
 import ./attending
 import ./closing
-import ./helpers { Member, in_an_outage, mail_to, march, member, once_mail_has_gone }
+import ./helpers { Member, in_an_outage, let_mail_go, mail_to, march, member, once_mail_has_gone }
 import ./main { play }
 import ./overview
 import ./topic { Details }
@@ -26,7 +26,7 @@ fn clash(panel_starts: [Moment] = [monday + 30m], talk_starts: [Moment] = [monda
     cy.answer(talk, start, :no)
   }
 
-  wait(10s)
+  let_mail_go()
   Clash { ann, bo, cy, panel, talk }
 }
 
@@ -78,7 +78,7 @@ test "a time that waits for an answer is still workable, and refusing it mails n
   })
 }
 
-test "a move is told of, unless the time that it frees saves the poll" {
+test "a move that takes a last time is told of, unless the time that it frees saves the poll" {
   play(() => {
     is_saved = each(false, true)
     Clash { ann, talk, .. } = clash(
@@ -106,7 +106,7 @@ test "a poll that has no time already loses none to a move, or to a second meeti
   })
 }
 
-test "nobody is mailed if its organizer did it, or about a search" {
+test "a lost last time isn't mailed if the poll's own organizer took it, or if it's a search's" {
   play(() => {
     is_search = each(false, true)
     Clash { ann, bo, cy, panel, talk } =
@@ -165,7 +165,7 @@ test "a disabled organizer isn't mailed, and the booking goes through" {
   })
 }
 
-test "the mail neither counts toward the daily limit nor is stopped by it" {
+test "the mail about a last time neither counts toward the daily limit nor is stopped by it" {
   play(() => {
     Clash { ann, bo, cy, talk, .. } = clash()
     chat = ann.book("Chat", tuesday, required: [copy cy])
@@ -200,7 +200,7 @@ test "someone who isn't part of the meeting's poll when the mail goes learns not
 
     if how == "move" { ann.search(talk) }
     if is_removed_first { ann.remove(talk, cy) }
-    wait(10s)
+    let_mail_go()
 
     since = in_an_outage(() => {
       match how {
@@ -221,7 +221,7 @@ test "someone who isn't part of the meeting's poll when the mail goes learns not
 
 // ## While the relay is down
 
-test "the mail is dropped if the poll has a workable time again, or is no longer open" {
+test "the mail about a last time is dropped if the poll has one again, or is no longer open" {
   play(() => {
     Clash { ann, cy, panel, talk, .. } = clash()
     since = in_an_outage(() => {
@@ -248,8 +248,8 @@ type Rescue =
   | remove_from_talk
   | move_talk
 
-test "it stays dropped if an answer then ends the last time" {
-  rescue = Rescue.all[each(0..9)]
+test "the mail about a last time stays dropped if the poll regains one and an answer ends that" {
+  rescue = each(Rescue.all)
   play(() => {
     Clash { ann, bo, cy, panel, talk } = clash([monday + 30m, tuesday], [monday, monday + 48h])
     bo.answer(panel, tuesday, :no)
@@ -280,7 +280,7 @@ test "it stays dropped if an answer then ends the last time" {
   })
 }
 
-test "of several losses in one outage, only the latest is told of" {
+test "of several losses of a last time in one outage, only the latest is told of" {
   play(() => {
     Clash { ann, bo, talk, .. } = clash()
     since = in_an_outage(() => {
@@ -293,7 +293,7 @@ test "of several losses in one outage, only the latest is told of" {
   })
 }
 
-test "canceling the meeting doesn't drop it while another holds the time, and nor does deleting it" {
+test "the mail about a last time outlives its deleted meeting, while another holds that time" {
   play(() => {
     Clash { ann, bo, talk, .. } = clash()
     since = in_an_outage(() => {
@@ -307,7 +307,7 @@ test "canceling the meeting doesn't drop it while another holds the time, and no
   })
 }
 
-test "otherwise it goes however late, even if the guest has since refused the time" {
+test "the mail about a last time goes however late, even if the guest has since refused it" {
   play(() => {
     Clash { ann, bo, panel, talk, .. } = clash()
     since = in_an_outage(() => {
@@ -346,7 +346,7 @@ test "when two people join meetings that take a poll's two times at once, there'
   })
 }
 
-test "the mail goes just if the booking was saved, even if the server crashes or its disk fails" {
+test "a last time is mailed just if the booking was saved, even through a crash or a bad disk" {
   play(() => {
     Clash { ann, talk, .. } = clash()
     closing = Server.closing.close(Seen.of(ann.time(talk, monday).plan))

@@ -7,44 +7,16 @@ then canceled by a guest. Another is left, joined and moved. Then 50 searches fo
 with 50 open polls. A booking, a joining and a move each take the last time of 200 polls.
 Last, an office of 2,000 gets the longest search for a name that fits in a request.
 """
-import http.client
-import json
-import os
-import re
-import subprocess
-import time
-import uuid
 from datetime import datetime, timedelta, timezone
 
-LOGIN = {"email": "admin@example.com", "password": "a-password"}
-cookie = ""
+from harness import ADMIN_EMAIL, PASSWORD, Client, invitation_codes, mailed, running_server
 
 # A call holds up the others on its core. The slowest here needs a small part of this.
 MOST_SECONDS = 5
 
-
-def call(export, **arguments):
-    global cookie
-    headers = {"content-type": "application/json", "cookie": cookie, "idempotency-key": uuid.uuid4().hex}
-    connection = http.client.HTTPConnection("127.0.0.1", int(os.environ["PORT"]), timeout=30)
-    began = time.monotonic()
-    connection.request("POST", f"/_calls/{export}", json.dumps(arguments), headers)
-    reply = connection.getresponse()
-    body = reply.read()
-    assert reply.status == 200, (export, reply.status, body)
-    took = time.monotonic() - began
-    assert took < MOST_SECONDS, (export, took)
-    cookie = reply.getheader("set-cookie", cookie).split(";")[0]
-    return json.loads(body)
-
-
-def sign_in_once_started():
-    for _ in range(300):
-        try:
-            return call("account/sign_in", **LOGIN)
-        except ConnectionRefusedError:
-            time.sleep(0.1)
-    raise SystemExit("The server didn't start.")
+# One browser signs in as each person in turn.
+browser = Client(MOST_SECONDS)
+call, sign_in = browser.call, browser.sign_in
 
 
 def largest_proposal():
@@ -92,42 +64,31 @@ def check_polls_on_a_full_day():
     assert call("archive/list") == []
 
 
-def mailed(pattern, count):
-    """Waits until the mail in the server's log has this many matches, and returns them."""
-    for _ in range(600):
-        with open("server.log", encoding="utf-8", errors="replace") as log:
-            found = re.findall(pattern, log.read())
-        if len(found) >= count:
-            break
-        time.sleep(0.1)
-    assert len(found) == count, (pattern, len(found))
-    return found
+def emails_of_guests():
+    """Has each guest choose a password first."""
+    for code in invitation_codes(49):
+        call("reset/set_password", code=code, password=PASSWORD)
 
-
-def logins_of_guests():
-    for code in mailed(r"/reset#(\w+)", 49):
-        call("reset/set_password", code=code, password=LOGIN["password"])
-
-    return [LOGIN | {"email": f"guest{i}@example.com"} for i in range(49)]
+    return [f"guest{i}@example.com" for i in range(49)]
 
 
 def check_meeting():
     proposal = largest_proposal()
     id = call("polls/create", proposal=proposal)
-    guest_logins = logins_of_guests()
-    for login in guest_logins:
-        call("account/sign_in", **login)
+    guest_emails = emails_of_guests()
+    for email in guest_emails:
+        sign_in(email)
         call("answers/set", time={"poll_id": id, "start": proposal["starts"][0]}, answer="yes")
 
     last_guest_id = call("poll_page/get", id=id)["my_id"]
-    call("account/sign_in", **LOGIN)
+    sign_in(ADMIN_EMAIL)
     call("closing/close", seen=call("poll_page/get", id=id)["times"][0]["plan"])
     moved = proposal["details"] | {"place": "ü" * 200}
     call("organizing/update_details", id=id, change={"was": proposal["details"], "now": moved})
     mailed("Place: ü{200}", 49)
 
     call("people/set_role", id=last_guest_id, role="admin")
-    call("account/sign_in", **guest_logins[-1])
+    sign_in(guest_emails[-1])
     page = call("poll_page/get", id=id)
     call("people/set_disabled", id=page["organizer_id"], is_disabled=True)
     call("canceling/cancel", seen=page["stage"])
@@ -137,24 +98,24 @@ def check_meeting():
 def check_changed_plans():
     proposal = largest_proposal()
     id = call("polls/create", proposal=proposal)
-    guest_logins = logins_of_guests()
-    for login in guest_logins:
-        call("account/sign_in", **login)
+    guest_emails = emails_of_guests()
+    for email in guest_emails:
+        sign_in(email)
         for start in proposal["starts"][:2]:
             call("answers/set", time={"poll_id": id, "start": start}, answer="yes")
 
-    call("account/sign_in", **LOGIN)
+    sign_in(ADMIN_EMAIL)
     call("closing/close", seen=call("poll_page/get", id=id)["times"][0]["plan"])
     call("moving/start_search", id=id)
     mailed("still stands", 49)
 
-    call("account/sign_in", **guest_logins[0])
+    sign_in(guest_emails[0])
     stage = call("poll_page/get", id=id)["stage"]
     call("attending/drop_out", seen=stage)
     call("attending/decline", seen=stage)
     call("attending/join", seen=call("poll_page/get", id=id)["joining"])
 
-    call("account/sign_in", **LOGIN)
+    sign_in(ADMIN_EMAIL)
     call("moving/move", seen=call("poll_page/get", id=id)["times"][0]["plan"])
     mailed("booked for its new time", 49)
     invitee = proposal["invitees"][0]
@@ -166,7 +127,7 @@ def check_changed_plans():
 
 def check_searches_for_a_time():
     proposal = largest_proposal()
-    guest_login = logins_of_guests()[0]
+    guest_email = emails_of_guests()[0]
     first = datetime.fromisoformat(proposal["starts"][0])
     for i in range(50):
         starts = proposal["starts"][:29] + [(first + timedelta(days=i + 1)).isoformat()]
@@ -174,13 +135,13 @@ def check_searches_for_a_time():
         call("closing/close", seen=call("poll_page/get", id=id)["times"][-1]["plan"])
         call("moving/start_search", id=id)
 
-    call("account/sign_in", **guest_login)
+    sign_in(guest_email)
     everyone = [{"user_id": it["id"], "is_required": True} for it in call("directory/search", typed="")]
     for _ in range(50):
         call("polls/create", proposal=proposal | {"invitees": everyone})
 
     call("attending/join", seen=call("poll_page/get", id=id)["joining"])
-    call("account/sign_in", **LOGIN)
+    sign_in(ADMIN_EMAIL)
     current = call("overview/current")
     assert (len(current["polls"]), len(current["meetings"])) == (100, 50)
     assert len(call("agenda/mine")) == 50 * 30
@@ -191,7 +152,7 @@ def check_searches_for_a_time():
 
 def check_stranded_polls():
     proposal = largest_proposal()
-    guest_logins = logins_of_guests()
+    guest_emails = emails_of_guests()
     elsewhere = (datetime.fromisoformat(proposal["starts"][0]) + timedelta(days=2)).isoformat()
     both = {"starts": [proposal["starts"][0], elsewhere], "is_organizer_required": False}
     id = call("polls/create", proposal=proposal | both)
@@ -200,15 +161,15 @@ def check_stranded_polls():
         call("answers/set", time={"poll_id": id, "start": start}, answer="yes")
 
     rival_ids = []
-    for login in guest_logins[:4]:
-        call("account/sign_in", **login)
+    for email in guest_emails[:4]:
+        sign_in(email)
         call("answers/set", time={"poll_id": id, "start": proposal["starts"][0]}, answer="yes")
         everyone = [{"user_id": it["id"], "is_required": it["id"] == admin_id} for it in call("directory/search", typed="")]
         changes = {"invitees": everyone, "is_organizer_required": False}
         rival_ids += [call("polls/create", proposal=proposal | changes) for _ in range(50)]
 
     # Only each poll's latest time is workable, so that all of the others are looked at.
-    call("account/sign_in", **LOGIN)
+    sign_in(ADMIN_EMAIL)
     for rival_id in rival_ids:
         call("answers/set", time={"poll_id": rival_id, "start": proposal["starts"][-1]}, answer="yes")
         call("answers/decline_rest", id=rival_id, starts=proposal["starts"])
@@ -233,23 +194,6 @@ def check_search():
     assert call("directory/search", typed="É" * 330_000) == []
 
 
-def run_on_new_server(check):
-    settings = {
-        "DATA": os.path.abspath(check.__name__),
-        "SMTP": "log",
-        "ADMIN_EMAIL": LOGIN["email"],
-        "ADMIN_PASSWORD": LOGIN["password"],
-    }
-    with open("server.log", "w") as log:
-        server = subprocess.Popen([os.environ["PROGRAM"]], env=os.environ | settings, stdout=log, stderr=log)
-        try:
-            sign_in_once_started()
-            check()
-        finally:
-            server.terminate()
-            server.wait()
-
-
 for check in [
     check_polls,
     check_polls_on_a_full_day,
@@ -259,4 +203,6 @@ for check in [
     check_stranded_polls,
     check_search,
 ]:
-    run_on_new_server(check)
+    with running_server(check.__name__):
+        sign_in(ADMIN_EMAIL)
+        check()

@@ -4,36 +4,26 @@
 Each hour of ten working days has 40 meetings of four, and everyone has an open poll of ten people.
 The argument is how many seconds the screens stay open. slow/office.sh asks for a minute.
 """
-import http.client
-import json
-import os
 import random
-import re
 import statistics
-import subprocess
 import sys
 import time
-import uuid
 from concurrent.futures import ThreadPoolExecutor
 from datetime import datetime, timedelta, timezone
+
+from harness import ADMIN_EMAIL, PASSWORD, Client, invitation_codes, running_server
 
 MEMBERS = 400
 OPEN_SCREENS = 100
 REFRESH_SECONDS = 2
 MOST_SECONDS = 1
 SERVER_CORES = 4
-PASSWORD = "a-password"
 
 
-class Member:
+class Member(Client):
     def __init__(self, email):
-        self.cookie = ""
-        self.call("account/sign_in", email=email, password=PASSWORD)
-
-    def call(self, export, **arguments):
-        body, cookie = post(export, arguments, self.cookie)
-        self.cookie = cookie.split(";")[0]
-        return body
+        super().__init__()
+        self.sign_in(email)
 
     def seconds_for(self, export, **arguments):
         began = time.monotonic()
@@ -55,43 +45,13 @@ class Member:
         self.call("answers/set", time={"poll_id": poll_id, "start": start}, answer=answer)
 
 
-def post(export, arguments, cookie=""):
-    headers = {"content-type": "application/json", "cookie": cookie, "idempotency-key": uuid.uuid4().hex}
-    connection = http.client.HTTPConnection("127.0.0.1", int(os.environ["PORT"]), timeout=60)
-    connection.request("POST", f"/_calls/{export}", json.dumps(arguments), headers)
-    reply = connection.getresponse()
-    body = reply.read()
-    connection.close()
-    assert reply.status == 200, (export, reply.status, body)
-    return json.loads(body), reply.getheader("set-cookie", cookie)
-
-
 def in_parallel(work, items, threads=8):
     with ThreadPoolExecutor(threads) as pool:
         return list(pool.map(work, items))
 
 
-def admin_once_started():
-    for _ in range(300):
-        try:
-            return Member("admin@example.com")
-        except ConnectionRefusedError:
-            time.sleep(0.1)
-    raise SystemExit("The server didn't start.")
-
-
-def mailed_codes():
-    for _ in range(600):
-        with open("server.log", encoding="utf-8", errors="replace") as log:
-            codes = re.findall(r"/reset#(\w+)", log.read())
-        if len(codes) == MEMBERS:
-            return codes
-        time.sleep(0.1)
-    raise SystemExit("The invitations weren't mailed.")
-
-
 def hire():
-    admin = admin_once_started()
+    admin = Member(ADMIN_EMAIL)
     for i in range(MEMBERS):
         admin.call("people/invite", name=f"Member {i}", email=f"member{i}@example.com", role="member")
 
@@ -100,7 +60,8 @@ def hire():
         member.id = admin.call("directory/search", typed=f"Member {i}")[0]["id"]
         return member
 
-    in_parallel(lambda code: post("reset/set_password", {"code": code, "password": PASSWORD}), mailed_codes(), 4)
+    codes = invitation_codes(MEMBERS)
+    in_parallel(lambda code: Client().call("reset/set_password", code=code, password=PASSWORD), codes, 4)
     return in_parallel(sign_in, range(MEMBERS), 4)
 
 
@@ -179,21 +140,10 @@ def check_open_screens(members, seconds):
 
 
 def main():
-    settings = {
-        "DATA": os.path.abspath("data"),
-        "SMTP": "log",
-        "ADMIN_EMAIL": "admin@example.com",
-        "ADMIN_PASSWORD": PASSWORD,
-    }
-    with open("server.log", "w") as log:
-        server = subprocess.Popen([os.environ["PROGRAM"]], env=os.environ | settings, stdout=log, stderr=log)
-        try:
-            members = fill_office()
-            check_each_query(members)
-            check_open_screens(members, seconds=int(sys.argv[1]) if len(sys.argv) > 1 else 10)
-        finally:
-            server.terminate()
-            server.wait()
+    with running_server("data"):
+        members = fill_office()
+        check_each_query(members)
+        check_open_screens(members, seconds=int(sys.argv[1]) if len(sys.argv) > 1 else 10)
 
 
 if __name__ == "__main__":

@@ -1,9 +1,10 @@
 // The polls that the first screen no longer lists.
 import fields
 import server/backend { Now, User }
+import ../share/status { Status }
 import ./account
 import ./overview
-import ./poll { Poll, Status }
+import ./poll { Poll }
 import ./state { State }
 
 pub type Outcome = held | booked_without_you | canceled | lapsed

@@ -3,10 +3,11 @@
 import calls
 import server/members { Members }
 import ../share/refusals
+import ../share/status { Status }
 import ../share/turnout { Turnout }
 import ./account
 import ./meeting { Meeting }
-import ./poll { Poll, Status }
+import ./poll { Poll }
 import ./rivals { Rival, Warning }
 import ./state { State, is_disabled }
 

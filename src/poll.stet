@@ -3,9 +3,8 @@
 import calls
 import server/store
 import ../share/schedule { Answer, Minutes, Span, max_guests, max_times }
+import ../share/status { Status }
 import ./meeting { Meeting }
-
-pub type Status = open | closed | canceled
 
 pub data Guest { is_required: Bool, answers: Map<Moment, Answer> = Map() }
 
@@ -69,9 +68,8 @@ pub fn Poll.times_awaiting(self, person_id: Str, booked: Meeting?, now: Moment) 
   @choices(booked).count(start => @awaits(person_id, start, now))
 }
 
-// Whether it's open, or its meeting is searching for a new time.
 pub fn Poll.is_asking(self, booked: Meeting?, now: Moment) -> Bool {
-  @status == :open or (@status == :closed and booked?.is_searching(now) == true)
+  @status.is_asking(booked?.is_searching(now) == true)
 }
 
 // Its times, other than the one that's booked.

@@ -6,6 +6,7 @@ import ../../src/agenda { Commitment }
 import ../../src/attending
 import ../../src/decisions { Plan }
 import ../../src/poll_page { Booking, PollPage }
+import ./poll_facts { is_organizer }
 import ./warnings { Warnings }
 import ./when
 import ./wording
@@ -37,7 +38,7 @@ view Booked(poll: PollPage, booking: Booking) {
     <p>
       "You're booked. Any answers of yours that clash with this are suspended."
       if @is_required and not booking.has_begun {
-        " {refusals.cannot_drop_out(is_organizer: poll.organizer_id == poll.my_id)}"
+        " {refusals.cannot_drop_out(is_organizer(poll))}"
       }
     </p>
     if not @is_required and not booking.has_begun {

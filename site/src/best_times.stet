@@ -3,6 +3,7 @@
 import ../../src/poll_page { PollPage }
 import ../../src/ranking { Candidate }
 import ./booking_dialog { BookingDialog }
+import ./poll_facts { is_organizer }
 import ./warnings { Warnings }
 import ./when
 import ./wording
@@ -12,7 +13,6 @@ pub view BestTimes(poll: PollPage) {
   live ranked =
     poll.best_first.filter_map(start => poll.times.first_where(it => it.plan.start == start))
   live bookable = @ranked.filter(it => it.verdict == :agreed and wording.refusal(poll, it) is none)
-  live is_organizer = poll.organizer_id == poll.my_id
   live is_move = poll.booking is not none
 
   <aside class="stack" aria-label="Best times">
@@ -20,7 +20,7 @@ pub view BestTimes(poll: PollPage) {
     if @ranked.is_empty() {
       <p class="alert danger">
         "No time is workable at the moment. "
-        if @is_organizer {
+        if is_organizer(poll) {
           "Edit the poll to propose more, or to make someone optional."
         } else {
           "The organizer can propose more."
@@ -30,7 +30,7 @@ pub view BestTimes(poll: PollPage) {
       <ol class="panel">
         for i, time in @ranked key time.plan.start {
           <RankedTime poll={poll} time={time} rank={i + 1}>
-            if @is_organizer
+            if is_organizer(poll)
                 and @bookable.find_where(it => it.plan.start == time.plan.start) is some(index) {
               <button
                 class="small"
@@ -67,7 +67,7 @@ view RankedTime(poll: PollPage, time: Candidate, rank: Int, children: view()) {
     <TurnoutBar time={time}/>
     <small class="tally">{wording.tally(time)}</small>
     if wording.obstacle(poll, time) is some(obstacle) { <small class="tally">{obstacle}</small> }
-    if poll.organizer_id == poll.my_id and wording.refusal(poll, time) is some(refusal) {
+    if is_organizer(poll) and wording.refusal(poll, time) is some(refusal) {
       <p class="refusal alert danger">{refusal}</p>
     }
     <Warnings warnings={time.plan.warnings}/>

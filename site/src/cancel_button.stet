@@ -3,10 +3,10 @@ import calls
 import widgets/dialog
 import ../../src/canceling
 import ../../src/poll_page { PollPage }
+import ./poll_facts { is_organizer }
 
 pub view CancelButton(poll: PollPage) {
   live decision = calls.deciding_on(poll.stage)
-  live is_organizer = poll.organizer_id == poll.my_id
 
   fn cancel(noun: Str, detail: Str) {
     is_sure = await dialog.confirm(
@@ -20,13 +20,13 @@ pub view CancelButton(poll: PollPage) {
   }
 
   if poll.stage.status == :open {
-    reopening = if @is_organizer {
+    reopening = if is_organizer(poll) {
       "you reopen it"
     } else {
       "its organizer comes back and reopens it"
     }
     <button
-      class.ghost={@is_organizer}
+      class.ghost={is_organizer(poll)}
       on.click={await cancel("poll", "Nobody can answer it unless {reopening}.")}
     >
       "Cancel poll"

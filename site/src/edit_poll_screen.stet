@@ -10,13 +10,14 @@ import ../../src/polls { Invitee }
 import ./details_fields { DetailsFields }
 import ./guest_picker { GuestPicker }
 import ./layout { Shell }
+import ./poll_facts { is_organizer }
 import ./time_picker { TimePicker }
 import ./when
 
 view EditPollScreen(id: Text) at "/polls/{id}/edit" in Shell {
   live poll = await Server.poll_page.get(id)
   live commitments = await Server.agenda.mine()
-  live is_asking = @poll.stage.status == :open or @poll.booking?.is_searching == true
+  live is_asking = @poll.stage.status.is_asking(@poll.booking?.is_searching == true)
   live is_upcoming = @poll.booking?.has_begun == false
 
   <title>"Edit {@poll.details.subject}"</title>
@@ -35,7 +36,7 @@ view EditPollScreen(id: Text) at "/polls/{id}/edit" in Shell {
     </hgroup>
     <a class="button" href="/polls/{id}">"Back to the poll"</a>
   </header>
-  if @poll.organizer_id != @poll.my_id {
+  if not is_organizer(@poll) {
     <p class="alert">"Only the poll's organizer can edit it."</p>
     return
   }

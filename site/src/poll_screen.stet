@@ -9,6 +9,7 @@ import ./disabled_mark { DisabledMark }
 import ./layout { Shell }
 import ./organizer_buttons { OrganizerButtons }
 import ./outcome { BookedMeeting, Canceled }
+import ./poll_facts { is_organizer }
 import ./time_list { TimeList }
 import ./when
 import ./wording
@@ -20,13 +21,13 @@ view PollScreen(id: Text) at "/polls/{id}" in Shell {
   <title>{@poll.details.subject}</title>
   <header>
     <Heading poll={@poll}/>
-    if @poll.organizer_id == @poll.my_id {
+    if is_organizer(@poll) {
       <div class="row">
         <OrganizerButtons poll={@poll}/>
       </div>
     }
   </header>
-  if @poll.may_cancel and @poll.organizer_id != @poll.my_id { <OfferToCancel poll={@poll}/> }
+  if @poll.may_cancel and not is_organizer(@poll) { <OfferToCancel poll={@poll}/> }
   if @poll.booking is some(booking) {
     <BookedMeeting poll={@poll} booking={booking} commitments={@commitments}/>
   }
@@ -79,7 +80,7 @@ view NoOtherTimes(poll: PollPage) {
   <div class="empty card">
     <Icon name={icons.calendar_plus}/>
     <h2>"No other time has been proposed yet"</h2>
-    if poll.organizer_id == poll.my_id {
+    if is_organizer(poll) {
       <a class="button primary" href="/polls/{poll.id}/edit">"Propose times"</a>
     }
   </div>

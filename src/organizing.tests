@@ -113,6 +113,22 @@ test "the organizer edits a poll, and is asked before answers are thrown away" w
   })
 }
 
+test "the organizer's own row in the editor is first, and can be made optional but not removed"
+    with test_tabs {
+  play(() => {
+    ann = member("Ann")
+    id = ann.start_poll("Budget", [march(2, 12)], required: [member("Bo")])
+    tab = ann.client.open_tab("/polls/{id}/edit")
+    expect tab.texts(css(".guests .name")) == ["Ann (you)", "Bo"]
+    expect tab.count(css(".guests .icon:disabled[aria-label='Remove Ann']")) == 1
+    for (label, is_required) in [("Optional: Ann", false), ("Required: Ann", true)] {
+      tab.click(label)
+      expect ann.page(id).guests.map(it => it.is_required) == [is_required, true]
+      expect tab.attribute(label, "aria-pressed") == "true"
+    }
+  })
+}
+
 test "a time that's typed while the last one is being saved can be added too" with test_tabs {
   play(() => {
     ann = member("Ann")

@@ -74,12 +74,15 @@ view DetailsEditor(poll: PollPage) {
 view GuestEditor(poll: PollPage) {
   var typed = ""
 
+  me = poll.guests.first_where(it => it.id == poll.my_id) else return
   <div class="card stack">
     <GuestPicker
-      guests={poll.guests}
-      organizer_id={poll.organizer_id}
+      my_name={me.name}
+      is_organizer_required={me.is_required}
+      invitees={poll.guests.filter(it => it.id != me.id)}
       is_booked={poll.booking is not none}
       typed={edit @typed}
+      on.require_organizer={Server.organizing.set_required(poll.id, Invitee { user_id: me.id, is_required: value })}
       on.add={Server.organizing.invite(poll.id, as_invitee(value))}
       on.change={Server.organizing.set_required(poll.id, as_invitee(value))}
       on.remove={

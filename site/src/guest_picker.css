@@ -1,4 +1,3 @@
-div :global(input) { width: 100% }
 .guests { display: grid; gap: 0.5rem; margin: 0; padding: 0 }
 .guests li { display: flex; align-items: center; gap: 0.5rem; margin: 0 }
 .guests .segmented { flex: none }

@@ -17,22 +17,20 @@ import ./when
 
 const lengths: List<Minutes> = [15, 30, 45, 60, 90, 120, 180, 240, 360, 480, 720]
 
-// The server knows who the organizer is, so until the poll is sent their row has this id.
-const my_row = "me"
-
 view NewPollScreen() at "/new" in Shell {
   live my_name = await Server.account.my_name()
   live commitments = await Server.agenda.mine()
   var draft = Draft<Details>.blank()
   var minutes: Minutes = 60
-  var guests: List<ShownGuest> = [ShownGuest { id: my_row, name: @my_name, is_required: true }]
+  var is_organizer_required = true
+  var invitees: List<ShownGuest> = []
   var starts: List<Moment> = []
   var typed_name = ""
   var typed_time: Moment? = none
 
   // A reload brings back what was typed, but not what was picked.
   task guard_choices {
-    run while @guests.size > 1 or not @starts.is_empty()
+    run while not @invitees.is_empty() or not @starts.is_empty()
 
     await router.ask_before_leaving("Leave without sending this poll?")
   }
@@ -56,13 +54,12 @@ view NewPollScreen() at "/new" in Shell {
       fail calls.invalid("Add the time that you've typed, or clear it.")
     }
 
-    invitees = @guests.filter(it => it.id != my_row)
     proposal = Proposal {
       details,
       minutes: @minutes,
       starts: @starts,
-      is_organizer_required: @guests.any(it => it.id == my_row and it.is_required),
-      invitees: invitees.map(it => Invitee { user_id: it.id, is_required: it.is_required }),
+      is_organizer_required: @is_organizer_required,
+      invitees: @invitees.map(it => Invitee { user_id: it.id, is_required: it.is_required }),
     }
 
     id = await Server.polls.create(proposal)
@@ -84,16 +81,14 @@ view NewPollScreen() at "/new" in Shell {
       </div>
       <div class="card stack">
         <GuestPicker
-          guests={@guests.map(it => if it.id == my_row {
-            ShownGuest { ..it, name: @my_name }
-          } else {
-            it
-          })}
-          organizer_id={my_row}
+          my_name={@my_name}
+          is_organizer_required={@is_organizer_required}
+          invitees={@invitees}
           typed={edit @typed_name}
-          on.add={@guests.push(value)}
-          on.change={@guests = @guests.map(it => if it.id == value.id { value } else { it })}
-          on.remove={@guests.retain(it => it.id != value.id)}
+          on.require_organizer={@is_organizer_required = value}
+          on.add={@invitees.push(value)}
+          on.change={@invitees = @invitees.map(it => if it.id == value.id { value } else { it })}
+          on.remove={@invitees.retain(it => it.id != value.id)}
         />
       </div>
     </div>

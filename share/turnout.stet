@@ -32,14 +32,9 @@ pub table Verdict | is_workable: Bool {
 }
 
 pub fn Turnout.verdict(self, now: Moment) -> Verdict {
-  // Nobody is offered a time to book that would leave out someone required.
-  claim every reply in @replies {
-    if result == :agreed and reply.is_required {
-      reply.answer is some(:yes | :if_necessary) and not reply.is_suspended
-    }
-  }
-
   claim (result == :passed) == (@span.start <= now)
+
+  // Nobody is offered a time to book that would leave out someone required.
   claim (result == :agreed)
     == (now < @span.start
       and (any reply in @replies { reply.stands() })

@@ -1,5 +1,5 @@
-// Changing a poll once it has begun. Each mutation makes one small change, so that a screen that's
-// out of date can't undo another.
+// Changing a poll's details, times and guests after it has been sent. Each mutation makes one small
+// change, so that a screen that's out of date can't undo another.
 import calls { Edit }
 import server/backend { Now, Tx, User }
 import ./meeting { Meeting }

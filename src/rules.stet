@@ -119,19 +119,21 @@ fn canceled_meetings_keep_their_times(before: State, after: State) -> Bool {
   })
 }
 
-// `meetings_stay_agreed` covers a meeting that keeps its time.
-fn meetings_are_agreed(before: State, after: State, now: Moment) -> Bool {
+// `changes_leave_meetings_allowed` covers a meeting that keeps its time.
+fn new_times_are_upcoming_and_allowed(before: State, after: State, now: Moment) -> Bool {
   after.meetings.all_changes(before.meetings, (id, old_meeting, new_meeting) => {
     booked = new_meeting else return true
     if old_meeting?.start == booked.start { return true }
     asked = before.polls.get(id) else return false
     (asked.status == :open or old_meeting is not none)
       and now < booked.start
-      and is_agreed(asked, booked)
+      and poll_allows_meeting(asked, booked)
   })
 }
 
-fn is_agreed(asked: Poll, booked: Meeting) -> Bool {
+// Whether the meeting is at one of the poll's times, which its people have accepted, and has
+// everyone who is required.
+fn poll_allows_meeting(asked: Poll, booked: Meeting) -> Bool {
   asked.starts.has(booked.start)
     and asked.minutes == booked.minutes
     and not booked.attendees.is_empty()
@@ -151,15 +153,19 @@ fn no_disabled_account_is_booked(before: State, after: State, accounts: Members)
 }
 
 // This can be broken from either side, so it looks at the changes to both tables.
-fn meetings_stay_agreed(before: State, after: State) -> Bool {
+fn changes_leave_meetings_allowed(before: State, after: State) -> Bool {
   after.polls.all_changes(before.polls, (id, _, new_poll) => {
-    new_poll?.status != :closed or after.meeting_is_agreed(id)
-  }) and after.meetings.all_changes(before.meetings, (id, _, _) => after.meeting_is_agreed(id))
+    new_poll?.status != :closed or after.saved_poll_allows_its_meeting(id)
+  })
+    and after.meetings.all_changes(
+      before.meetings,
+      (id, _, _) => after.saved_poll_allows_its_meeting(id),
+    )
 }
 
-fn State.meeting_is_agreed(self, id: Str) -> Bool {
+fn State.saved_poll_allows_its_meeting(self, id: Str) -> Bool {
   booked = @meetings.get(id) else return true
-  @polls.get(id) is some(asked) and is_agreed(asked, booked)
+  @polls.get(id) is some(asked) and poll_allows_meeting(asked, booked)
 }
 
 fn meetings_match_polls(before: State, after: State) -> Bool {
@@ -190,7 +196,7 @@ fn State.is_clear(self, id: Str, booked: Meeting) -> Bool {
 
 // What's true of all the rows in a new store, and stays true through every change.
 spec fn State.is_valid(self) -> Bool {
-  @all_meetings_match_polls() and @all_meetings_are_agreed() and @nobody_is_booked_twice()
+  @all_meetings_match_polls() and @every_poll_allows_its_meeting() and @nobody_is_booked_twice()
 }
 
 pub proof fn new_state_is_valid() { claim State {}.is_valid() }
@@ -217,10 +223,10 @@ spec fn State.all_meetings_match_polls(self) -> Bool {
   }
 }
 
-spec fn State.all_meetings_are_agreed(self) -> Bool {
+spec fn State.every_poll_allows_its_meeting(self) -> Bool {
   every id: Text {
     if @meetings.row(id) is some(booked) {
-      @polls.row(id) is some(asked) and is_agreed(asked, booked)
+      @polls.row(id) is some(asked) and poll_allows_meeting(asked, booked)
     }
   }
 }

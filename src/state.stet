@@ -52,7 +52,7 @@ pub const store_options: saved_state.Options = saved_state.Options {
     token_transport: :cookie,
     names: :confirmed_emails,
     // So that an admin who leaves can be removed by another. Any admin can then demote or disable
-    // the rest, so say that in your README.
+    // the rest.
     top_role: Role.admin.rank(),
   },
 }
@@ -128,7 +128,7 @@ pub State is saved_state.Stored {
 
     kept_closing = tx.keeps_rule(
       "a meeting is one that its people accepted, with everyone who is required",
-      meetings_are_agreed(before, after, tx.now),
+      new_times_are_upcoming_and_allowed(before, after, tx.now),
     )
     proved require kept_closing
 
@@ -155,7 +155,7 @@ pub State is saved_state.Stored {
     checks.guard_rule("nobody is booked twice at once", new_meetings_are_clear(before, after))
     checks.guard_rule(
       "a meeting stays one that its people accept, with everyone who is required",
-      meetings_stay_agreed(before, after),
+      changes_leave_meetings_allowed(before, after),
     )
   }
 }

@@ -162,7 +162,7 @@ test "a poll can't be set at odds with its meeting, as it closes or afterward" {
     // Two rules refuse that, but only this one is tested on the rows that a server starts with.
     var after = copy closed
     upset.apply(edit after)
-    expect not meetings_stay_agreed(closed, after)
+    expect not changes_leave_meetings_allowed(closed, after)
   }
 }
 

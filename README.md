@@ -57,12 +57,12 @@ A member could also do these things on purpose:
 ## What's proved
 `stet prove` proves these for every input.
 
-- **A meeting is one that its people agreed to.** A poll only closes, and a meeting only moves, on one of its own times that is still to come and that everyone required has accepted. That books exactly the guests who accepted it and are free. Nobody is booked twice at once, or newly booked while disabled, and a meeting that has begun only changes by being canceled.
+- **A meeting is one that its people agreed to.** A poll only closes, and a meeting only moves, on one of its own times that is still to come and that everyone required has accepted. That books exactly the guests who accepted it and are free. Nobody is booked twice at once, or newly booked while disabled, and a meeting that has begun keeps its time and its people unless it's canceled.
 - **Only the right person changes a poll.** Nobody answers, joins or drops out for anyone else. Only the organizer changes the rest, except that a poll's people can cancel it while its organizer is disabled.
 - **An answer is suspended exactly while another poll's meeting books its owner then.** Canceling a meeting restores exactly the answers that it alone had suspended, and keeps the time that it had.
 - **The reply for a poll's page is right** about the answers, where each time stands and the warnings. Warnings go by what the reader may know, so one can disagree with the other poll's own page.
 - **Closing, joining and moving find exactly the polls whose last workable time they take.** The explanation for an organizer who isn't part of that meeting's poll is always the same fixed words.
-- **A poll's page, subject and guest list are only looked up for its guests,** and the first screen, the calendar and the archive only list the caller's own polls. Most of a poll's page depends on hidden polls only through the answers that they suspend, or would still suspend after a move. A warning about a hidden poll only comes if one of its guests has accepted that time in the reader's poll. "Two limits" says what those give away.
+- **A poll's page is refused to anyone who isn't one of its guests,** and so are the functions that look up its subject, guest list or meeting for someone. The first screen, the calendar and the archive only list the caller's own polls. Most of a poll's page depends on hidden polls only through the answers that they suspend, or would still suspend after a move. A warning about a hidden poll only comes if one of its guests has accepted that time in the reader's poll. "Two limits" says what those give away.
 
 The rules in src/rules.stet are proved of every mutation, including any that's added later. The other claims, some of which aren't listed here, stand beside the code that they're about.
 

@@ -75,6 +75,7 @@ view GuestEditor(poll: PollPage) {
   var typed = ""
 
   me = poll.guests.first_where(it => it.id == poll.my_id) else return
+
   <div class="card stack">
     <GuestPicker
       my_name={me.name}
@@ -82,7 +83,10 @@ view GuestEditor(poll: PollPage) {
       invitees={poll.guests.filter(it => it.id != me.id)}
       is_booked={poll.booking is not none}
       typed={edit @typed}
-      on.require_organizer={Server.organizing.set_required(poll.id, Invitee { user_id: me.id, is_required: value })}
+      on.require_organizer={Server.organizing.set_required(poll.id, Invitee {
+        user_id: me.id,
+        is_required: value,
+      })}
       on.add={Server.organizing.invite(poll.id, as_invitee(value))}
       on.change={Server.organizing.set_required(poll.id, as_invitee(value))}
       on.remove={

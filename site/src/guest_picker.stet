@@ -28,7 +28,11 @@ pub view GuestPicker(
     my_name={my_name}
     invitees={invitees}
     typed={edit @typed}
-    on.invite={await on.add(ShownGuest { id: value.id, name: value.name, is_required: not is_booked })}
+    on.invite={await on.add(ShownGuest {
+      id: value.id,
+      name: value.name,
+      is_required: not is_booked,
+    })}
   />
   <ul class="guests">
     <GuestRow

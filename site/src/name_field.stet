@@ -48,7 +48,12 @@ pub view NameField(
     restart if running
 
     if name.is_blank() { return }
-    found = if @is_guests_name { @matches else [] } else { @matches else await Server.directory.search(name) }
+    found = if @is_guests_name {
+      @matches else []
+    } else {
+      @matches else await Server.directory.search(name)
+    }
+
     match meaning_of(name, my_name, invitees, found) {
       :guest(guest_name) => toasts.show("{guest_name} is already in the poll.")
       :member(contact) => await invite(contact)
